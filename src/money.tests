@@ -1,0 +1,21 @@
+test prorate {
+  100, [100, 100, 100] => [34, 33, 33]
+  100, [100, 200]      => [33, 67]
+  2, [1, 1, 1]         => [1, 1, 0]
+  1, [0, 5, 0]         => [0, 1, 0]
+  0, [5, 7]            => [0, 0]
+  50, [5, 7]           => [5, 7]
+  50, [0, 0]           => [0, 0]
+}
+
+test "the largest amounts are divided exactly" {
+  most = Int.max_value()
+  expect prorate(most, [most, most]) == [most / 2 + 1, most / 2]
+}
+
+test format {
+  0         => "0.00"
+  5         => "0.05"
+  123456789 => "1,234,567.89"
+  -100000   => "-1,000.00"
+}
