@@ -1,0 +1,64 @@
+import random
+
+fn cover(budget: Cents, caps: [Cents]) -> Cover { Cover { caps, budget } }
+
+test "one policy spreads its budget over the categories, within their caps" {
+  shares = share([cover(300, [200, 900, 0])], [500, 400, 70])
+  expect shares.paid == [[100, 200, 0]]
+  expect shares.unpaid == [400, 200, 70]
+}
+
+test "two policies share in proportion to what each would pay alone" {
+  expect share([cover(900, [900]), cover(300, [900])], [600]).paid == [[400], [200]]
+  expect share([cover(900, [900]), cover(900, [900])], [101]).paid == [[51], [50]]
+}
+
+test "budget that sharing saved goes to what's still unpaid" {
+  shares = share([cover(1000, [1000, 0]), cover(1500, [1000, 1000])], [1000, 1000])
+  expect shares.paid == [[571, 0], [429, 1000]]
+}
+
+test "a policy takes over a shared category, to free another's budget" {
+  shares = share([cover(1000, [1000, 0]), cover(1000, [1000, 1000])], [1000, 1000])
+  expect shares.paid == [[1000, 0], [0, 1000]]
+}
+
+test "a chain can pass through several policies" {
+  covers = [cover(60, [60, 0, 0]), cover(60, [60, 60, 0]), cover(60, [0, 60, 60])]
+  expect share(covers, [60, 60, 60]).paid == [[60, 0, 0], [0, 60, 0], [0, 0, 60]]
+}
+
+// The most that any sharing could pay. Each set of policies gives a bound: the budgets of those in
+// it, and for each category, the smaller of its loss and the caps of the others. By the max-flow
+// min-cut theorem, the lowest of those bounds can be reached.
+fn most_payable(covers: [Cover], losses: [Cents]) -> Int {
+  var lowest = Int.max_value()
+  for chosen in 0..(1 << covers.size) {
+    var bound = 0, caps = List.filled(losses.size, 0)
+    for policy, each_cover in covers {
+      if ((chosen >> policy) & 1) == 1 {
+        bound += each_cover.budget
+      } else {
+        for category, cap in each_cover.caps { caps[category] += cap }
+      }
+    }
+
+    for category, loss in losses { bound += min(loss, caps[category]) }
+    lowest = min(lowest, bound)
+  }
+
+  lowest
+}
+
+test "no other way of sharing would pay more" (seed: u64) {
+  var rng = random.new(seed)
+  for _ in 0..20 {
+    losses = List.filled_by(1 + rng.below(5), _ => Cents(rng.below(1000)))
+    covers = List.filled_by(1 + rng.below(5), _ => {
+      caps = losses.map(_ => Cents(rng.below(2) * rng.below(1000)))
+      cover(rng.below(1000), caps)
+    })
+
+    expect share(covers, losses).paid.sum(row => row.sum()) == most_payable(covers, losses)
+  }
+}
