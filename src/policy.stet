@@ -1,0 +1,56 @@
+// A policy's terms, and what they make of a loss when no other policy is involved.
+import ./money { Cents }
+
+pub data Policy {
+  name: Text,
+  order: Int = 1,  // A lower order pays first, and equal orders share.
+  covers: List<Text>,
+  category_limits: Map<Text, Cents> = Map(),
+  limit: Cents? = none,
+  deductible: Cents = 0,
+  absorbs_deductible: Bool = false,
+}
+
+// Whether a payment for a category is allowed by the policy's cover and its limit there.
+pub spec fn allows(policy: Policy, category: Str, payment: Int) -> Bool {
+  (payment == 0 or policy.covers.has(category))
+    and if policy.category_limits.get(category) is some(limit) { payment <= limit }
+}
+
+// How a policy would settle a loss by itself.
+pub data Assessment {
+  caps: List<Cents>,     // For each category, the covered loss that's within its limit.
+  covered: Cents,        // The loss in all the categories that the policy covers.
+  within_limits: Cents,  // What the policy would pay if it had no deductible.
+  payable: Cents,
+}
+
+pub fn Policy.assess(self, categories: [Text], losses: [Cents]) -> Assessment {
+  proved require categories.size == losses.size
+  claim result.caps.size == losses.size
+  claim every at, cap in result.caps { cap <= losses[at] and allows(self, categories[at], cap) }
+  claim if @limit is some(limit) { result.within_limits <= limit }
+  claim result.payable <= result.within_limits <= result.payable + @deductible
+
+  // Absorbing moves the deductible, but the policy still never pays it.
+  claim result.payable == 0 or result.payable + @deductible <= result.covered
+  claim result.covered == @covered_parts(categories, losses).sum()
+
+  parts = @covered_parts(categories, losses)
+  caps: List<Cents> =
+    List.filled_by(parts.size, at => { up_to(@category_limits.get(categories[at]), parts[at]) })
+  covered = parts.sum()
+  within_limits = up_to(@limit, caps.sum())
+  absorbed = if @absorbs_deductible { min(@deductible, covered - within_limits) } else { 0 }
+  payable = max(within_limits - (@deductible - absorbed), 0)
+  Assessment { caps, covered, within_limits, payable }
+}
+
+// Returns the amounts, with 0 for each category that the policy doesn't cover.
+pub fn Policy.covered_parts(self, categories: [Text], amounts: [Cents]) -> List<Cents> {
+  List.filled_by(amounts.size, at => if @covers.has(categories[at]) { amounts[at] } else { 0 })
+}
+
+fn up_to(limit: Cents?, amount: Cents) -> Cents {
+  if limit is some(most) { min(amount, most) } else { amount }
+}
