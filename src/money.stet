@@ -27,5 +27,24 @@ pub fn prorate(wanted: Cents, amounts: [Cents]) -> List<Cents> {
   shares.map(share => Cents(share.units))
 }
 
+// Adds two lists of amounts, position by position.
+pub fn plus(amounts: [Cents], more: [Cents]) -> List<Cents> {
+  proved require amounts.size == more.size
+  claim result.size == amounts.size and result.sum() == amounts.sum() + more.sum()
+  claim every at, amount in result { amount == amounts[at] + more[at] }
+
+  List.filled_by(amounts.size, at => amounts[at] + more[at])
+}
+
+// Subtracts one list of amounts from another, position by position.
+pub fn minus(amounts: [Cents], less: [Cents]) -> List<Cents> {
+  proved require amounts.size == less.size
+  proved require every at, amount in less { amount <= amounts[at] }
+  claim result.size == amounts.size and result.sum() == amounts.sum() - less.sum()
+  claim every at, amount in result { amount == amounts[at] - less[at] }
+
+  List.filled_by(amounts.size, at => amounts[at] - less[at])
+}
+
 // Formats an amount, as in 1,234.50.
 pub fn format(cents: Int) -> Text { Money.units(cents).text().with_commas() }

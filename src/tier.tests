@@ -1,0 +1,61 @@
+const shop: List<Text> = ["stock", "tools"]
+
+fn insurer(deductible: Cents, covers: [Text] = shop, limit: Cents? = none) -> Policy {
+  Policy { name: "", covers, limit, deductible }
+}
+
+fn absorbing(policy: Policy) -> Policy { Policy { ..policy, absorbs_deductible: true } }
+
+fn with_stock_limit(policy: Policy, limit: Cents) -> Policy {
+  Policy { ..policy, category_limits: Map.of_pairs([("stock", limit)]) }
+}
+
+// Each policy's payment, and its deductible as withheld and as absorbed.
+fn totals(policies: [Policy], stock: Cents, tools: Cents) -> List<(Int, Int, Int)> {
+  settle(policies, shop, [stock, tools]).accounts.map(account => {
+    (account.paid.sum(), account.withheld.sum(), account.absorbed.sum())
+  })
+}
+
+test "a deductible is spread over the categories" {
+  account = settle([insurer(100)], shop, [3000, 1000]).accounts[0]
+  expect account.paid == [2925, 975] and account.withheld == [75, 25]
+}
+
+test "a deductible is absorbed as far as the loss is over a limit" {
+  limited = with_stock_limit(insurer(500), 5000)
+  expect totals([absorbing(limited)], 5200, 1000) == [(5700, 300, 200)]
+  expect totals([absorbing(limited)], 8000, 1000) == [(6000, 0, 500)]
+  expect totals([limited], 8000, 1000) == [(5500, 500, 0)]
+  expect settle([absorbing(limited)], shop, [8000, 1000]).unsettled == [2500, 0]
+}
+
+test "a loss below the deductible is all the customer's" {
+  expect totals([insurer(500)], 300, 100) == [(0, 400, 0)]
+}
+
+test "two policies share all but the smaller deductible" {
+  expect totals([insurer(1000), insurer(500)], 10_000, 0) == [(4622, 0, 0), (4878, 500, 0)]
+  expect totals([insurer(500), insurer(500)], 6000, 4000) == [(4750, 500, 0), (4750, 0, 0)]
+}
+
+test "a second policy with a large deductible costs the customer nothing" {
+  expect totals([insurer(25_000), insurer(500)], 10_000, 0) == [(0, 0, 0), (9500, 500, 0)]
+}
+
+test "once the smaller deductible's policy is used up, the larger deductible applies" {
+  policies = [absorbing(insurer(100, limit: 1000)), insurer(5000)]
+  expect totals(policies, 10_000, 0) == [(1000, 0, 0), (5000, 4000, 0)]
+}
+
+test "a deductible isn't absorbed by an excess that another sharing policy pays" {
+  policies = [absorbing(with_stock_limit(insurer(1000), 5000)), insurer(1000)]
+  tier = settle(policies, shop, [10_000, 10_000])
+  expect tier.accounts.sum(account => account.paid.sum()) == 19_000
+  expect tier.accounts.sum(account => account.withheld.sum()) == 1000
+}
+
+test "policies that don't overlap each take their own deductible" {
+  policies = [insurer(500, ["stock"]), insurer(200, ["tools"]), insurer(300, ["tools"])]
+  expect totals(policies, 1000, 1000) == [(500, 500, 0), (426, 200, 0), (374, 0, 0)]
+}
