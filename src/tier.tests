@@ -1,3 +1,6 @@
+import random
+import ./samples
+
 const shop: List<Text> = ["stock", "tools"]
 
 fn insurer(deductible: Cents, covers: [Text] = shop, limit: Cents? = none) -> Policy {
@@ -58,4 +61,56 @@ test "a deductible isn't absorbed by an excess that another sharing policy pays"
 test "policies that don't overlap each take their own deductible" {
   policies = [insurer(500, ["stock"]), insurer(200, ["tools"]), insurer(300, ["tools"])]
   expect totals(policies, 1000, 1000) == [(500, 500, 0), (426, 200, 0), (374, 0, 0)]
+}
+
+fn for_random_tiers(seed: u64, check: fn(Tier)) {
+  var rng = random.new(seed)
+  for _ in 0..50 {
+    losses = samples.categories.map(_ => samples.amount(edit rng))
+    check(settle(samples.policies(edit rng, last_order: 1), samples.categories, losses))
+  }
+}
+
+test "sharing leaves neither the customer nor an insurer worse off" (seed: u64) {
+  for_random_tiers(seed, tier => {
+    total = tier.accounts.sum(account => account.paid.sum())
+    for account in tier.accounts {
+      expect account.paid.sum() <= samples.pays_alone(account.policy, tier.losses) <= total
+    }
+  })
+}
+
+test "if anything is paid, the customer bears a whole deductible of a liable policy" (seed: u64) {
+  for_random_tiers(seed, tier => {
+    borne = tier.accounts.sum(account => account.withheld.sum() + account.absorbed.sum())
+    liable = tier.accounts.filter(account => samples.pays_alone(account.policy, tier.losses) > 0)
+    expect liable.is_empty() or liable.any(account => borne >= account.policy.deductible)
+  })
+}
+
+test "with the same cover and no limits, the customer bears just the smallest deductible" (
+  deductibles: [u16; 3],
+  stock: u16,
+  tools: u16,
+) {
+  tier = settle(deductibles.map(deductible => insurer(deductible)), shop, [stock, tools])
+  smallest = min(deductibles[0], min(deductibles[1], deductibles[2]))
+  expect tier.accounts.sum(account => account.paid.sum()) == max(Int(stock) + tools - smallest, 0)
+  expect tier.unsettled == [0, 0]
+}
+
+test "a loss is only left over where each policy that covers it has reached a limit" (seed: u64) {
+  for_random_tiers(seed, tier => {
+    for at, category in samples.categories {
+      withheld_here = tier.accounts.sum(account => account.withheld[at])
+      withheld = tier.accounts.sum(account => account.withheld.sum())
+      for account in tier.accounts {
+        policy = account.policy
+        if tier.unsettled[at] == 0 or not policy.covers.has(category) { continue }
+        expect (policy.limit is some(limit) and account.paid.sum() + withheld >= limit)
+          or (policy.category_limits.get(category) is some(cap)
+            and account.paid[at] + withheld_here >= cap)
+      }
+    }
+  })
 }

@@ -1,0 +1,54 @@
+// Random policies for the tests, and a plain model of one policy.
+import random
+import ./money { Cents }
+import ./policy { Policy }
+
+pub const categories: List<Text> = ["stock", "tools", "signs", "cash"]
+
+// Amounts of a few cents are common, since that's where ties and rounding matter most.
+pub fn amount(edit rng: random.Rng) -> Cents {
+  ceilings = [1, 5, 100, 10_000, 10_000, 10_000]
+  rng.below(ceilings[rng.below(ceilings.size)])
+}
+
+// From one to four policies, whose orders go up to `last_order`.
+pub fn policies(edit rng: random.Rng, last_order: Int) -> List<Policy> {
+  var all = List<Policy>()
+  for number in 0..=rng.below(4) {
+    var policy = Policy {
+      name: "policy {number}",
+      order: 1 + rng.below(last_order),
+      covers: [],
+      limit: if rng.below(2) == 0 { amount(edit rng) } else { none },
+      deductible: amount(edit rng) / 4,
+      absorbs_deductible: rng.below(2) == 0,
+    }
+    for category in categories {
+      if rng.below(3) == 0 { continue }
+      policy.covers.push(category)
+      if rng.below(3) == 0 { policy.category_limits[category] = amount(edit rng) }
+    }
+
+    all.push(policy)
+  }
+
+  all
+}
+
+// What a policy pays alone, given the loss in each of `categories`. Absorbing comes to the same as
+// taking the deductible before the limits, and not absorbing, as taking it after them.
+pub fn pays_alone(policy: Policy, losses: [Cents]) -> Int {
+  var covered = 0, limited = 0
+  for at, category in categories {
+    if not policy.covers.has(category) { continue }
+    covered += losses[at]
+    limited += min(losses[at], policy.category_limits.get(category) else losses[at])
+  }
+
+  if policy.limit is some(limit) { limited = min(limited, limit) }
+  if policy.absorbs_deductible {
+    max(0, min(limited, covered - policy.deductible))
+  } else {
+    max(0, limited - policy.deductible)
+  }
+}
