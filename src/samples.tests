@@ -1,5 +1,6 @@
-// Random policies for the tests, and a plain model of one policy.
+// Random policies and items for the tests, and a plain model of one policy.
 import random
+import ./itemizing { Item }
 import ./money { Cents }
 import ./policy { Policy }
 
@@ -23,6 +24,7 @@ pub fn policies(edit rng: random.Rng, last_order: Int) -> List<Policy> {
       deductible: amount(edit rng) / 4,
       absorbs_deductible: rng.below(2) == 0,
     }
+
     for category in categories {
       if rng.below(3) == 0 { continue }
       policy.covers.push(category)
@@ -33,6 +35,30 @@ pub fn policies(edit rng: random.Rng, last_order: Int) -> List<Policy> {
   }
 
   all
+}
+
+pub fn items(edit rng: random.Rng) -> List<Item> {
+  var all = List<Item>()
+  for number in 0..rng.below(12) {
+    replacement_cost = amount(edit rng)
+    all.push(Item {
+      name: "item {number}",
+      category: categories[rng.below(categories.size)],
+      replacement_cost,
+      depreciation: rng.below(2) * rng.below(replacement_cost + 1),
+    })
+  }
+
+  all
+}
+
+// The depreciated loss in each of `categories`.
+pub fn losses(all: [Item]) -> List<Cents> {
+  categories.map(category => {
+    all
+      .filter(item => item.category == category)
+      .sum(item => item.replacement_cost - item.depreciation)
+  })
 }
 
 // What a policy pays alone, given the loss in each of `categories`. Absorbing comes to the same as

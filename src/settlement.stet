@@ -1,0 +1,158 @@
+// Settles a whole event, from its policies and its items as they stand.
+import ./itemizing { Item, Line, Totals, itemize }
+import ./money { Cents }
+import ./policy { Policy, allows }
+import ./ranking
+import ./tier { Account, keeps_terms, policies_of, settled }
+
+pub data Section { category: Text, lines: List<Line> }
+
+// The payments on each line are in the same order as `accounts`.
+pub data Settlement { accounts: List<Account>, sections: List<Section> }
+
+// Whether the insurers' payments and the customer's part add up to each item's loss.
+spec fn adds_up(section: Section, policy_count: Int) -> Bool {
+  every line in section.lines {
+    customer =
+      line.item.depreciation + line.withheld + line.absorbed + line.over_limit + line.not_covered
+    line.payments.size == policy_count
+      and line.payments.sum() + customer == line.item.replacement_cost
+  }
+}
+
+spec fn paid(section: Section, policy: Int) -> Int {
+  section.lines.sum(line => line.payments.get(policy) else 0)
+}
+
+spec fn withheld(sections: [Section]) -> Int {
+  sections.sum(section => section.lines.sum(line => line.withheld))
+}
+
+spec fn absorbed(sections: [Section]) -> Int {
+  sections.sum(section => section.lines.sum(line => line.absorbed))
+}
+
+pub fn settle(policies: [Policy], items: [Item]) -> Settlement {
+  // Each policy has one account, each category has one section, and each item has one line.
+  claim identical(policies_of(result.accounts), ranking.ranked(policies))
+  claim every at, section in result.sections {
+    every before in 0..at { result.sections[before].category != section.category }
+  }
+
+  claim every item in items {
+    any section in result.sections { section.category == item.category }
+  }
+
+  claim every section in result.sections {
+    section.lines.map(line => line.item) == items.filter(item => item.category == section.category)
+  }
+
+  claim every section in result.sections { adds_up(section, policies.size) }
+
+  // The rounded payments for the items keep to every limit.
+  claim every at, account in result.accounts {
+    every section in result.sections { allows(account.policy, section.category, paid(section, at)) }
+  }
+
+  claim every at, account in result.accounts {
+    result.sections.sum(section => paid(section, at)) == account.paid.sum()
+      and account.paid.sum() <= account.alone.payable
+      and if account.policy.limit is some(limit) { account.paid.sum() <= limit }
+  }
+
+  // The deductible on the lines is what the accounts took, and none takes its own more than once.
+  claim withheld(result.sections) == result.accounts.sum(account => account.withheld.sum())
+  claim absorbed(result.sections) == result.accounts.sum(account => account.absorbed.sum())
+  claim every account in result.accounts {
+    account.withheld.sum() + account.absorbed.sum() <= account.policy.deductible
+      and (account.policy.absorbs_deductible or account.absorbed.sum() == 0)
+  }
+
+  by_category = items.group_by(item => item.category)
+  categories = by_category.keys()
+  groups = by_category.values()
+  losses: List<Cents> = groups.map(group => group.sum(item => item.value()))
+  accounts = ranking.settle(policies, categories, losses)
+  Settlement { accounts, sections: itemize_categories(categories, groups, accounts) }
+}
+
+fn itemize_categories(
+  categories: [Text],
+  groups: [List<Item>],
+  accounts: [Account],
+) -> List<Section> {
+  proved require groups.size == categories.size
+  proved require every account in accounts { keeps_terms(account, categories) }
+  proved require every at, group in groups {
+    accounts.sum(account => settled(account, at)) <= group.sum(item => item.value())
+  }
+
+  claim result.size == groups.size
+  claim every at, section in result {
+    section.category == categories[at] and section.lines.map(line => line.item) == groups[at]
+  }
+
+  claim every section in result { adds_up(section, accounts.size) }
+  claim every at, section in result {
+    every policy, account in accounts { paid(section, policy) == account.paid[at] }
+  }
+
+  claim withheld(result) == accounts.sum(account => account.withheld.sum())
+  claim absorbed(result) == accounts.sum(account => account.absorbed.sum())
+
+  var sections = List<Section>()
+  for at, category in categories {
+    invariant sections.size == at
+    invariant every done, section in sections {
+      section.category == categories[done] and section.lines.map(line => line.item) == groups[done]
+    }
+
+    invariant every section in sections { adds_up(section, accounts.size) }
+    invariant every done, section in sections {
+      every policy, account in accounts { paid(section, policy) == account.paid[done] }
+    }
+
+    invariant every done, section in sections { has_deductibles(section, accounts, done) }
+
+    sections.push(Section {
+      category,
+      lines: itemize(groups[at], totals_for(accounts, at, category)),
+    })
+  }
+
+  proof deductibles_add_up(sections, accounts)
+  sections
+}
+
+// Whether a section's lines bear the deductibles of the category at this position.
+spec fn has_deductibles(section: Section, accounts: [Account], at: Int) -> Bool {
+  section.lines.sum(line => line.withheld)
+      == accounts.sum(account => account.withheld.get(at) else 0)
+    and section.lines.sum(line => line.absorbed)
+      == accounts.sum(account => account.absorbed.get(at) else 0)
+}
+
+// The deductibles come to the same whether they're added up by category or by policy.
+proof fn deductibles_add_up(sections: [Section], accounts: [Account]) {
+  require every account in accounts {
+    sections.size <= account.withheld.size and sections.size <= account.absorbed.size
+  }
+
+  require every at, section in sections { has_deductibles(section, accounts, at) }
+  claim withheld(sections) == accounts.sum(account => account.withheld[..sections.size].sum())
+  claim absorbed(sections) == accounts.sum(account => account.absorbed[..sections.size].sum())
+
+  if sections.size > 0 { deductibles_add_up(sections[..sections.size - 1], accounts) }
+}
+
+fn totals_for(accounts: [Account], at: Size, category: Str) -> Totals {
+  claim result.payments.sum() + result.withheld + result.absorbed
+    == accounts.sum(account => settled(account, at))
+
+  Totals {
+    payments: accounts.map(account => account.paid[at]),
+    withheld: accounts.sum(account => account.withheld[at]),
+    absorbed: accounts.sum(account => account.absorbed[at]),
+    is_covered: accounts.any(account => account.policy.covers.has(category)),
+  }
+}

@@ -1,0 +1,68 @@
+import random
+import ./samples
+
+fn item(category: Str, replacement_cost: Cents, depreciation: Cents = 0) -> Item {
+  Item { name: "", category, replacement_cost, depreciation }
+}
+
+fn Section.paid_by(self, policy: Size) -> Int { @lines.sum(line => line.payments[policy]) }
+
+fn Settlement.paid_by(self, policy: Size) -> Int {
+  @sections.sum(section => section.paid_by(policy))
+}
+
+test "a limit applies to all of a category's items, wherever they're listed" {
+  policy = Policy {
+    name: "A",
+    covers: ["stock", "tools"],
+    category_limits: Map.of_pairs([("stock", 1000)]),
+    deductible: 100,
+    absorbs_deductible: true,
+  }
+
+  items = [item("stock", 900), item("tools", 500, 200), item("cash", 40), item("stock", 600)]
+  lines = settle([policy], items).sections.flat_map(section => section.lines)
+  expect lines.map(line => line.payments[0]) == [600, 400, 300, 0]
+  expect lines.map(line => line.absorbed) == [60, 40, 0, 0]
+  expect lines.map(line => line.over_limit) == [240, 160, 0, 0]
+  expect lines.map(line => line.not_covered) == [0, 0, 0, 40]
+}
+
+test "an event with no items, or only worthless ones, pays nothing" {
+  policy = Policy { name: "A", covers: ["stock"], deductible: 100 }
+  expect settle([policy], []).paid_by(0) == 0
+  expect settle([policy], [item("stock", 0), item("stock", 70, 70)]).paid_by(0) == 0
+}
+
+test "the largest loss can be shared" {
+  most = Int.max_value()
+  policies = ["A", "B", "C"].map(name => Policy { name, covers: ["stock"], deductible: 1 })
+  settlement = settle(policies, [item("stock", most - 5), item("stock", 5)])
+  expect settlement.accounts.map(account => account.paid.sum()) == [most / 3, most / 3, most / 3]
+}
+
+test "a single policy pays what the plain model says" (seed: u64) {
+  var rng = random.new(seed)
+  for _ in 0..20 {
+    policy = samples.policies(edit rng, last_order: 1)[0]
+    items = samples.items(edit rng)
+    expect settle([policy], items).paid_by(0) == samples.pays_alone(policy, samples.losses(items))
+  }
+}
+
+test "an item's payment is within a few cents of its proportion of the category's" (seed: u64) {
+  var rng = random.new(seed)
+  for _ in 0..20 {
+    policies = samples.policies(edit rng, last_order: 2)
+    for section in settle(policies, samples.items(edit rng)).sections {
+      whole = section.lines.sum(line => line.item.value())
+      for line in section.lines {
+        for at, payment in line.payments {
+          // Each amount that was drawn before it can add a cent of error.
+          expect (payment * whole - section.paid_by(at) * line.item.value()).abs()
+            <= (at + 3) * whole
+        }
+      }
+    }
+  }
+}
