@@ -1,0 +1,52 @@
+// Works out what's due after each revision of an event.
+//
+// A revision isn't settled as a claim of its own. The whole event is settled again with the costs
+// as they now stand, and what's due is the difference from what was owed before. That's why no
+// revision can bring a second deductible, or a fresh limit.
+import ./itemizing { Item }
+import ./policy { Policy }
+import ./settlement { Settlement, settle }
+
+// All of an event's items, as first entered or as they stand after a revision.
+pub data Version { note: Text, items: List<Item> }
+
+pub data History {
+  latest: Settlement,
+  // For each version, what each of `latest`'s accounts has to pay on top of the earlier versions'
+  // payments. It's negative if those were too much.
+  due: List<List<Int>>,
+}
+
+pub fn settle_versions(policies: [Policy], versions: [Version]) -> History {
+  require versions.size > 0
+
+  // The earlier versions leave no trace in the settlement.
+  claim identical(result.latest, settle(policies, versions[versions.size - 1].items))
+
+  // The payments add up to that one settlement, which takes each deductible once.
+  claim result.due.size == versions.size
+  claim every row in result.due { row.size == policies.size }
+  claim every at, account in result.latest.accounts {
+    result.due.sum(row => row[at]) == account.paid.sum()
+  }
+
+  var latest = settle(policies, versions[0].items)
+  var due: List<List<Int>> = [latest.accounts.map(account => Int(account.paid.sum()))]
+  for number in 1..versions.size {
+    invariant identical(latest, settle(policies, versions[number - 1].items))
+    invariant due.size == number and latest.accounts.size == policies.size
+    invariant every row in due { row.size == policies.size }
+    invariant every at, account in latest.accounts { due.sum(row => row[at]) == account.paid.sum() }
+
+    revised = settle(policies, versions[number].items)
+    due.push(
+      List.filled_by(
+        policies.size,
+        at => revised.accounts[at].paid.sum() - latest.accounts[at].paid.sum(),
+      )
+    )
+    latest = revised
+  }
+
+  History { latest, due }
+}
