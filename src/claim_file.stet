@@ -1,12 +1,15 @@
-// Reads the JSON file in which a processor enters an event's policies and items. Whatever could be
-// a slip of the pen is refused, since a guess would move somebody's money.
+// Reads the JSON file in which a processor enters an event's policies, items and revisions.
+// Whatever could be a slip of the pen is refused, since a guess would move somebody's money.
 import json { Json }
 import unicode
+import ./history { Version }
 import ./itemizing { Item }
 import ./money { Cents, Money }
 import ./policy { Policy }
 
-pub data Event { title: Text, policies: List<Policy>, items: List<Item> }
+// The first version has the items as entered, and each revision adds one. An item keeps its
+// position from one version to the next.
+pub data Event { title: Text, policies: List<Policy>, versions: List<Version> }
 
 // Why a file was refused, in words for the processor.
 pub data Mistake { message: Text }
@@ -22,6 +25,7 @@ data EventEntry is Json {
   policies: List<PolicyEntry>,
   uninsured: List<Name> = [],
   items: List<ItemEntry>,
+  revisions: List<RevisionEntry> = [],
 }
 
 data PolicyEntry {
@@ -42,6 +46,16 @@ data ItemEntry {
   depreciation_percent: Percent?,
 }
 
+data RevisionEntry { note: Name, changes: List<ChangeEntry> = [], new_items: List<ItemEntry> = [] }
+
+// What's left out stays as it was.
+data ChangeEntry {
+  name: Name,
+  replacement_cost: Amount?,
+  depreciation: Amount?,
+  depreciation_percent: Percent?,
+}
+
 pub fn read(contents: [u8]) -> Event {
   entry = json.decode_strict<EventEntry>(contents) catch e { fail Mistake { message: "{e}" } }
   if entry.policies.is_empty() { fail Mistake { message: "there are no policies" } }
@@ -49,7 +63,50 @@ pub fn read(contents: [u8]) -> Event {
   check_distinct("policies", entry.policies.map(policy => Text(policy.name)))
   entry.check_spellings()
   policies = entry.policies.map(policy => policy.to_policy(entry.uninsured))
-  Event { title: entry.event, policies, items: entry.to_items(entry.items) }
+
+  var items = copy entry.items
+  var versions: List<Version> = [Version { note: "", items: entry.to_items(items) }]
+  for revision in entry.revisions {
+    revised = {
+      revision.apply(edit items)
+      entry.to_items(items)
+    } catch mistake {
+      fail Mistake { message: "revision {versions.size}: {mistake.message}" }
+    }
+
+    versions.push(Version { note: revision.note, items: revised })
+  }
+
+  Event { title: entry.event, policies, versions }
+}
+
+fn RevisionEntry.apply(self, edit items: List<ItemEntry>) {
+  if @changes.is_empty() and @new_items.is_empty() {
+    fail Mistake { message: "it has no changes and no new items" }
+  }
+
+  check_distinct("changes", @changes.map(change => Text(change.name)))
+  positions = Map.of_pairs(List.filled_by(items.size, at => (Text(items[at].name), at)))
+  for change in @changes {
+    at = positions.get(change.name)
+      else fail Mistake { message: "no item is named \"{change.name}\"" }
+    change.apply(edit items[at])
+  }
+
+  items.extend(@new_items)
+}
+
+fn ChangeEntry.apply(self, edit item: ItemEntry) {
+  has_depreciation = @depreciation is not none or @depreciation_percent is not none
+  if @replacement_cost is none and not has_depreciation {
+    fail Mistake { message: "the change to \"{@name}\" has no cost and no depreciation" }
+  }
+
+  if @replacement_cost is some(cost) { item.replacement_cost = cost }
+  if has_depreciation {
+    item.depreciation = @depreciation
+    item.depreciation_percent = @depreciation_percent
+  }
 }
 
 fn check_distinct(kind: Str, names: [Text]) {

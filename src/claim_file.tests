@@ -36,7 +36,7 @@ test "a file's terms and items are read in cents" {
     },
     Policy { name: "B", order: 2, covers: ["tools"] },
   ]
-  expect event.items == [
+  expect event.versions[0].items == [
     Item { name: "Flour", category: "stock", replacement_cost: 8025 },
     Item { name: "Mixer", category: "tools", replacement_cost: 30_000, depreciation: 4510 },
     Item { name: "Scale", category: "tools", replacement_cost: 99, depreciation: 12 },
@@ -81,4 +81,66 @@ test "an item that can't be settled as entered is refused" {
     == `item "Mixer" has both depreciation and depreciation_percent`
   expect refusal("80.25", "92233720368547758.07")
     == "the replacement costs add up to more than 92,233,720,368,547,758.07"
+}
+
+fn with_revisions(revisions: Str) -> Text {
+  sample.replace(`"uninsured"`, `"revisions": [` + revisions + `], "uninsured"`)
+}
+
+// Each item's cost and depreciation after the last of these revisions.
+fn revised(revisions: Str) -> List<(Int, Int)> {
+  latest = read(with_revisions(revisions)).versions.last() else panic("there's a first version")
+  latest.items.map(item => (Int(item.replacement_cost), Int(item.depreciation)))
+}
+
+fn changing(changes: Str) -> Text { `{"note": "Quote", "changes": [` + changes + "]}" }
+
+test "a percentage of depreciation follows a revised cost, and an amount doesn't" {
+  costs = `{"name": "Mixer", "replacement_cost": 400}, {"name": "Scale", "replacement_cost": 8}`
+  expect revised(changing(costs)) == [(8025, 0), (40_000, 4510), (800, 100), (2000, 0)]
+}
+
+test "a new depreciation replaces the old one, of either kind" {
+  changes = `{"name": "Mixer", "depreciation_percent": 10}, {"name": "Scale", "depreciation": 0}`
+  expect revised(changing(changes)) == [(8025, 0), (30_000, 3000), (99, 0), (2000, 0)]
+}
+
+test "revisions build on each other, and leave the earlier versions alone" {
+  found =
+    `{"note": "Found", "new_items": [{"name": "Salt", "category": "stock", "replacement_cost": 5}]}`
+  revisions = found + "," + changing(`{"name": "Salt", "depreciation": 1}`)
+  expect revised(revisions)[4] == (500, 100)
+
+  versions = read(with_revisions(revisions)).versions
+  expect versions.map(version => version.note) == ["", "Found", "Quote"]
+  expect versions[0] == read(sample).versions[0] and versions[1].items[4].depreciation == 0
+}
+
+test "a revision that can't be applied is refused, with its number" {
+  expect revised(`{"note": "Quote"}`) fails Mistake {
+    message: "revision 1: it has no changes and no new items",
+  }
+
+  expect revised(changing(`{"name": "Salt", "replacement_cost": 1}`)) fails Mistake {
+    message: `revision 1: no item is named "Salt"`,
+  }
+
+  expect revised(changing(`{"name": "Till"}`)) fails Mistake {
+    message: `revision 1: the change to "Till" has no cost and no depreciation`,
+  }
+
+  till = `{"name": "Till", "replacement_cost": 1}`
+  expect revised(changing("{till}, {till}")) fails Mistake {
+    message: `revision 1: two changes are named "Till"`,
+  }
+
+  expect revised(
+    changing(till) + "," + changing(`{"name": "Mixer", "replacement_cost": 45}`)
+  ) fails Mistake {
+    message: `revision 2: item "Mixer": the depreciation is more than the replacement cost`,
+  }
+
+  expect revised(
+    `{"note": "Found", "new_items": [{"name": "Till", "category": "cash", "replacement_cost": 1}]}`
+  ) fails Mistake { message: `revision 1: two items are named "Till"` }
 }

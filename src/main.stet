@@ -5,12 +5,12 @@ import cli
 import io
 import system
 import ./claim_file
-import ./settlement
+import ./history
 import ./statement
 
 // Shows who bears every cent of a property loss.
 data Options {
-  file: cli.File,  // the event's policies and items, as JSON
+  file: cli.File,  // the event's policies, items and revisions, as JSON
 }
 
 Options is cli.Cli { file as "FILE" }
@@ -27,7 +27,8 @@ fn main() -> u8 {
     return report_error(1, "{options.file.text()}: {mistake.message}")
   }
 
-  text = statement.write(event.title, settlement.settle(event.policies, event.items))
+  text =
+    statement.write(event.title, history.settle_versions(event.policies, event.versions).latest)
   io.with_stdout(add => add(text)) catch e {
     return report_error(3, "the output is incomplete: {e}")
   }
