@@ -27,5 +27,13 @@
     {"name": "Mixer", "category": "equipment", "replacement_cost": 3499.99, "depreciation": 700},
     {"name": "Counter", "category": "fittings", "replacement_cost": 2600, "depreciation_percent": 10},
     {"name": "Till float", "category": "cash", "replacement_cost": 180}
+  ],
+  "revisions": [
+    {"note": "Oven invoice", "changes": [{"name": "Deck oven", "replacement_cost": 13200}]},
+    {
+      "note": "Stock count",
+      "changes": [{"name": "Flour", "replacement_cost": 3410.15}],
+      "new_items": [{"name": "Sugar", "category": "stock", "replacement_cost": 612.80}]
+    }
   ]
 }

@@ -1,34 +1,41 @@
 Settlement for Flood at the Mill Street Bakery
+Revision 2: Stock count
+
+REVISED ITEMS  Old cost  New cost  Old depreciation  New depreciation
+Flour          3,150.40  3,410.15              0.00              0.00
+Sugar          new item    612.80                 -              0.00
 
 WHO BEARS EACH ITEM       Loss     Harbor  Keystone  Customer
 stock
-  Flour               3,150.40   2,825.60      0.00    324.80
-  Packaging           2,249.60   2,017.66      0.00    231.94
-  All stock           5,400.00   4,843.26      0.00    556.74
+  Flour               3,410.15   2,718.32      0.00    691.83
+  Packaging           2,249.60   1,793.21      0.00    456.39
+  Sugar                 612.80     488.47      0.00    124.33
+  All stock           6,272.55   5,000.00      0.00  1,272.55
 equipment
-  Deck oven          12,000.00   6,255.21  2,462.66  3,282.13
-  Mixer               3,499.99   1,946.05    766.16    787.78
-  All equipment      15,499.99   8,201.26  3,228.82  4,069.91
+  Deck oven          13,200.00   7,309.89  2,590.11  3,300.00
+  Mixer               3,499.99   2,067.43    732.56    700.00
+  All equipment      16,699.99   9,377.32  3,322.67  4,000.00
 fittings
-  Counter             2,600.00   2,266.65      0.00    333.35
+  Counter             2,600.00   2,340.00      0.00    260.00
 cash
   Till float            180.00       0.00      0.00    180.00
-Total                23,679.99  15,311.17  3,228.82  5,140.00
+Total                25,752.54  16,717.32  3,322.67  5,712.55
 
 WHY THE CUSTOMER BEARS IT  Depreciation  Deductible  Absorbed  Over limit  Not covered
 stock
-  Flour                            0.00       91.44    233.36        0.00         0.00
-  Packaging                        0.00       65.30    166.64        0.00         0.00
-  All stock                        0.00      156.74    400.00        0.00         0.00
+  Flour                            0.00        0.00    543.66      148.17         0.00
+  Packaging                        0.00        0.00    358.64       97.75         0.00
+  Sugar                            0.00        0.00     97.70       26.63         0.00
+  All stock                        0.00        0.00  1,000.00      272.55         0.00
 equipment
-  Deck oven                    3,000.00      282.13      0.00        0.00         0.00
-  Mixer                          700.00       87.78      0.00        0.00         0.00
-  All equipment                3,700.00      369.91      0.00        0.00         0.00
+  Deck oven                    3,300.00        0.00      0.00        0.00         0.00
+  Mixer                          700.00        0.00      0.00        0.00         0.00
+  All equipment                4,000.00        0.00      0.00        0.00         0.00
 fittings
-  Counter                        260.00       73.35      0.00        0.00         0.00
+  Counter                        260.00        0.00      0.00        0.00         0.00
 cash
   Till float                       0.00        0.00      0.00        0.00       180.00
-Total                          3,960.00      600.00    400.00        0.00       180.00
+Total                          4,260.00        0.00  1,000.00      272.55       180.00
 Absorbed is loss over a limit that also counts as deductible.
 
 TERMS APPLIED                      Harbor     Keystone
@@ -40,8 +47,17 @@ Limit for cash                not covered  not covered
 Policy limit                    50,000.00     6,000.00
 Deductible                       1,000.00     1,500.00
 May be absorbed                       yes           no
-Covered loss that reaches it    19,539.99    11,799.99
-Would pay without sharing       18,539.99     4,500.00
-Deductible withheld                600.00         0.00
-Deductible absorbed                400.00         0.00
-Pays                            15,311.17     3,228.82
+Covered loss that reaches it    21,312.54    12,699.99
+Would pay without sharing       20,039.99     4,500.00
+Deductible withheld                  0.00         0.00
+Deductible absorbed              1,000.00         0.00
+Pays                            16,717.32     3,322.67
+
+PAYMENTS                     Harbor  Keystone
+First settlement          15,311.17  3,228.82
+Revision 1: Oven invoice     832.76     67.24
+Revision 2: Stock count      573.39     26.61
+Total                     16,717.32  3,322.67
+
+Extra payment due from Harbor: 573.39
+Extra payment due from Keystone: 26.61

@@ -14,6 +14,44 @@ test "the example is settled" with scenarios {
   })
 }
 
+test "an earlier statement can be printed again, as it was before later revisions" with scenarios {
+  with_tool(() => {
+    (unrevised, _) = bakery.cut_text(",\n  \"revisions\"")
+    write_file("first.json", unrevised + "}")
+    first = run_command("first.json")
+    expect first.stdout.ends_with(
+      "Payment due from Harbor: 15,311.17\nPayment due from Keystone: 3,228.82\n"
+    )
+    expect run_command("bakery.json --revision 0") == first
+    expect run_command("bakery.json --revision 2").stdout == bakery_statement
+    expect run_command("bakery.json --revision 3") == CommandResult {
+      exit_code: 2,
+      stderr: "allocate: there's no revision 3: the file has 2 revisions\n",
+    }
+
+    expect run_command("bakery.json --revision -1").exit_code == 2
+  })
+}
+
+test "a lower cost is shown as an overpayment" with scenarios {
+  with_tool(() => {
+    write_file("lower.json", bakery.replace("13200", "10000"))
+    expect run_command("lower.json --revision 1").stdout
+      .ends_with("Overpaid by Harbor: 1,369.76\nOverpaid by Keystone: 130.24\n")
+  })
+}
+
+test "a revision that confirms a cost makes nothing due" with scenarios {
+  with_tool(() => {
+    write_file("same.json", bakery.replace("13200", "12000"))
+    printed = run_command("same.json --revision 1").stdout
+    expect printed.contains("This revision leaves every item as it was.")
+    expect printed.ends_with(
+      "Extra payment due from Harbor: 0.00\nExtra payment due from Keystone: 0.00\n"
+    )
+  })
+}
+
 test "a mistake in the file exits with 1, and prints no settlement" with scenarios {
   with_tool(() => {
     write_file("bad.json", bakery.replace("3150.40", "-3150.40"))
@@ -37,7 +75,7 @@ test "a name can't forge a line of the statement, or control the terminal" with 
   with_tool(() => {
     write_file(
       "odd.json",
-      bakery.replace(each("Flood", "Flour", "Harbor", "stock"), `x\n\u001b[2J`),
+      bakery.replace(each("Flood", "Flour", "Harbor", "stock", "Stock count"), `x\n\u001b[2J`),
     )
     printed = run_command("odd.json").stdout
     expect printed.lines().size == bakery_statement.lines().size and not printed.contains("\u{1b}")

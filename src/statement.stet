@@ -1,19 +1,52 @@
 // Writes a settlement as plain-text tables.
 import printf
 import unicode
-import ./itemizing { Line }
+import ./history { History, Version }
+import ./itemizing { Item, Line }
 import ./money { Cents }
 import ./settlement { Settlement }
 import ./tier { Account }
 
-pub fn write(title: Str, settled: Settlement) -> Text {
-  parts: List<Text> = [
-    "Settlement for {printf.replace_control_chars(title)}\n",
-    who_bears_what(settled),
-    customer_parts(settled),
-    terms_applied(settled),
+// The statement for the last of these versions.
+pub fn write(title: Str, versions: [Version], history: History) -> Text {
+  number = versions.size - 1
+  var parts: List<Text> = [
+    plain_line("Settlement for {title}") + plain_line(version_name(number, versions[number])),
   ]
+  if number > 0 {
+    parts.push(revised_items(versions[number - 1].items, versions[number].items))
+  }
+
+  parts.extend([
+    who_bears_what(history.latest),
+    customer_parts(history.latest),
+    terms_applied(history.latest),
+    payments(versions, history),
+    due_now(history),
+  ])
   parts.join("\n")
+}
+
+fn version_name(number: Int, version: Version) -> Text {
+  if number == 0 { "First settlement" } else { "Revision {number}: {version.note}" }
+}
+
+fn revised_items(before: [Item], after: [Item]) -> Text {
+  var rows: List<List<Text>> = [
+    row("REVISED ITEMS", ["Old cost", "New cost", "Old depreciation", "New depreciation"]),
+  ]
+  for at, item in after {
+    earlier = before.get(at)
+    if earlier == item { continue }
+    rows.push(row(item.name, [
+      format_or(earlier?.replacement_cost, "new item"),
+      money.format(item.replacement_cost),
+      format_or(earlier?.depreciation, "-"),
+      money.format(item.depreciation),
+    ]))
+  }
+
+  if rows.size == 1 { "This revision leaves every item as it was.\n" } else { lay_out(rows) }
 }
 
 fn who_bears_what(settled: Settlement) -> Text {
@@ -75,7 +108,7 @@ fn terms_applied(settled: Settlement) -> Text {
   for section in settled.sections {
     rows.push(row("Limit for {section.category}", accounts.map(account => {
       if account.policy.covers.has(section.category) {
-        limit_text(account.policy.category_limits.get(section.category))
+        format_or(account.policy.category_limits.get(section.category), "no limit")
       } else {
         "not covered"
       }
@@ -83,7 +116,7 @@ fn terms_applied(settled: Settlement) -> Text {
   }
 
   rows.extend([
-    row("Policy limit", accounts.map(account => limit_text(account.policy.limit))),
+    row("Policy limit", accounts.map(account => format_or(account.policy.limit, "no limit"))),
     policy_row("Deductible", accounts, account => account.policy.deductible),
     row("May be absorbed", accounts.map(account => if account.policy.absorbs_deductible {
       "yes"
@@ -99,8 +132,40 @@ fn terms_applied(settled: Settlement) -> Text {
   lay_out(rows)
 }
 
-fn limit_text(limit: Cents?) -> Text {
-  if limit is some(amount) { money.format(amount) } else { "no limit" }
+fn payments(versions: [Version], history: History) -> Text {
+  var rows: List<List<Text>> = [row("PAYMENTS", policy_names(history.latest))]
+  for number, due in history.due {
+    rows.push(row(version_name(number, versions[number]), due.map(amount => money.format(amount))))
+  }
+
+  rows.push(policy_row("Total", history.latest.accounts, account => account.paid.sum()))
+  lay_out(rows)
+}
+
+fn due_now(history: History) -> Text {
+  number = history.due.size - 1
+  payment = if number == 0 { "Payment" } else { "Extra payment" }
+  var text = ""
+  for at, amount in history.due[number] {
+    insurer = history.latest.accounts[at].policy.name
+    text += plain_line(
+      if amount < 0 {
+        "Overpaid by {insurer}: {money.format(-amount)}"
+      } else {
+        "{payment} due from {insurer}: {money.format(amount)}"
+      }
+    )
+  }
+
+  text
+}
+
+// Names come from the claim file, so they mustn't break a line or control the terminal. In a table,
+// `format_table` sees to that.
+fn plain_line(text: Str) -> Text { printf.replace_control_chars(text) + "\n" }
+
+fn format_or(amount: Cents?, missing: Str) -> Text {
+  if amount is some(cents) { money.format(cents) } else { missing }
 }
 
 fn policy_names(settled: Settlement) -> List<Text> {
