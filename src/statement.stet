@@ -69,34 +69,32 @@ fn customer_parts(settled: Settlement) -> Text {
   reasons + "Absorbed is loss over a limit that also counts as deductible.\n"
 }
 
-// A row for each item, under a row that totals its category. The totals add up the rows as printed.
+// A row for each item, under its category. The totals add up the rows as they're printed.
 fn item_table(
   title: Str,
   headings: [Text],
   settled: Settlement,
   amounts_of: fn(Line) -> List<Cents>,
 ) -> Text {
-  nothing = List.filled(headings.size, Cents(0))
-  var rows: List<List<Text>> = [row(title, headings)], total = copy nothing
+  var rows: List<List<Text>> = [row(title, headings)], subtotals = List<List<Cents>>()
   for section in settled.sections {
-    var item_rows = List<List<Text>>(), subtotal = copy nothing
-    for line in section.lines {
-      amounts = amounts_of(line)
-      item_rows.push(row("  {line.item.name}", formatted(amounts)))
-      subtotal = money.plus(subtotal, amounts)
-    }
-
+    amounts = section.lines.map(amounts_of)
+    subtotal = column_totals(amounts, headings.size)
     rows.push(row(section.category, []))
-    rows.append(item_rows)
+    for at, line in section.lines { rows.push(row("  {line.item.name}", formatted(amounts[at]))) }
     if section.lines.size > 1 {
       rows.push(row("  All {section.category}", formatted(subtotal)))
     }
 
-    total = money.plus(total, subtotal)
+    subtotals.push(subtotal)
   }
 
-  rows.push(row("Total", formatted(total)))
+  rows.push(row("Total", formatted(column_totals(subtotals, headings.size))))
   lay_out(rows)
+}
+
+fn column_totals(rows: [List<Cents>], columns: Size) -> List<Cents> {
+  List.filled_by(columns, column => rows.sum(amounts => amounts[column]))
 }
 
 fn terms_applied(settled: Settlement) -> Text {

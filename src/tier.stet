@@ -63,7 +63,9 @@ pub fn settle(policies: [Policy], categories: [Text], losses: [Cents]) -> Tier {
   smallest_first = List.filled_by(policies.size, at => at).sorted_by(at => policies[at].deductible)
   for at in smallest_first { tier.withhold_deductible(at) }
   for at in smallest_first { tier.absorb_deductible(at) }
-  for group in overlapping_groups(policies, categories, losses) { tier.restore_deductible(group) }
+  for group in tier.overlapping_groups(smallest_first) {
+    for at in group { tier.restore_deductible(at, group) }
+  }
 
   tier
 }
@@ -122,37 +124,59 @@ fn Tier.absorb_deductible(edit self, at: Size) {
   @unsettled = minus(@unsettled, amounts)
 }
 
-// Groups the policies that cover some damaged category in common, directly or through others.
-fn overlapping_groups(policies: [Policy], categories: [Text], losses: [Cents]) -> List<List<Int>> {
-  positions = List.filled_by(policies.size, at => at)
+// Groups the policies that cover some damaged category in common, directly or through others. It
+// leaves out those that would pay nothing alone.
+fn Tier.overlapping_groups(self, positions: [Int]) -> List<List<Int>> {
+  liable = positions.filter(at => @accounts[at].alone.payable > 0)
   var links = graph.UnionFind.new()
-  for category, name in categories {
-    if losses[category] == 0 { continue }
-    covering = positions.filter(at => policies[at].covers.has(name))
+  for category, name in @categories {
+    if @losses[category] == 0 { continue }
+    covering = liable.filter(at => @accounts[at].policy.covers.has(name))
     for at in covering { _ = links.union(covering[0], at) }
   }
 
-  labels = links.labels(policies.size)
-  positions.group_by(at => labels[at]).values()
+  labels = links.labels(@accounts.size)
+  liable.group_by(at => labels[at]).values()
 }
 
-// Overlapping policies can end up paying each other's deductibles. This cuts their payments in
-// proportion, until the customer bears the smallest deductible of those that would pay alone.
-fn Tier.restore_deductible(edit self, group: [Int]) {
-  liable = group.filter(at => @accounts[at].alone.payable > 0)
-  smallest = copy liable.min_by(at => @accounts[at].policy.deductible) else return
-  borne_for_others = group
-    .filter(at => at != smallest)
-    .sum(at => @accounts[at].withheld.sum() + @accounts[at].absorbed.sum())
-  shortfall = Cents.of(@accounts[smallest].deductible_left() - borne_for_others) else return
+// How much more of a policy's deductible the customer has to bear. Only a policy with a smaller
+// deductible may pay part of it, and no more than that policy would pay alone.
+fn Tier.deductible_shortfall(self, at: Size, group: [Int]) -> Cents {
+  claim result <= @accounts[at].deductible_left()
 
+  account = @accounts[at]
+  smaller = group.filter(other => @accounts[other].policy.deductible < account.policy.deductible)
+  relief = smaller.sum(other => i128(@accounts[other].alone.payable))
+
+  // Another policy's deductible counts toward this one, anywhere in the group's cover. Otherwise
+  // the customer could bear both, and be worse off than with one policy.
+  var shortfall = i128(account.deductible_left()) - relief
+  for category, name in @categories {
+    invariant shortfall <= account.deductible_left()
+
+    if not group.any(member => @accounts[member].policy.covers.has(name)) { continue }
+    for position, other in @accounts {
+      invariant shortfall <= account.deductible_left()
+
+      if position != at {
+        shortfall -= other.withheld[category] + other.absorbed[category]
+      }
+    }
+  }
+
+  if shortfall > 0 { Int(shortfall) } else { 0 }
+}
+
+// Overlapping policies can end up paying each other's deductibles. This cuts the payments for a
+// policy's categories in proportion, to leave its deductible with the customer.
+fn Tier.restore_deductible(edit self, at: Size, group: [Int]) {
+  shortfall = @deductible_shortfall(at, group)
   paid: List<Cents> =
     List.filled_by(@losses.size, category => @accounts.sum(account => account.paid[category]))
-  cuts = prorate(shortfall, @accounts[smallest].policy.covered_parts(@categories, paid))
-  prove borne_for_others >= 0
+  cuts = prorate(shortfall, @accounts[at].policy.covered_parts(@categories, paid))
   for category, cut in cuts {
     invariant @unsettled.size == cuts.size
-    invariant cuts.sum() <= @accounts[smallest].deductible_left()
+    invariant cuts.sum() <= @accounts[at].deductible_left()
     invariant every done in 0..category { cuts[done] <= @unsettled[done] }
     invariant every later in category..cuts.size {
       cuts[later] <= @accounts.sum(account => account.paid[later])
@@ -161,7 +185,7 @@ fn Tier.restore_deductible(edit self, group: [Int]) {
     @cut_payments(category, cut)
   }
 
-  @withhold(smallest, cuts)
+  @withhold(at, cuts)
 }
 
 // Takes an amount back from those who pay for a category, in proportion.

@@ -63,6 +63,16 @@ test "policies that don't overlap each take their own deductible" {
   expect totals(policies, 1000, 1000) == [(500, 500, 0), (426, 200, 0), (374, 0, 0)]
 }
 
+test "a small policy with no deductible waives no more of the others' than it could pay" {
+  tier = settle([insurer(1000), insurer(1000), insurer(0, ["tools"])], shop, [50_000, 10])
+  expect tier.accounts.sum(account => account.withheld.sum()) == 990
+}
+
+test "a deductible that's absorbed elsewhere isn't taken again from a shared category" {
+  policies = [insurer(500, ["tools"]), absorbing(with_stock_limit(insurer(1000), 5000))]
+  expect totals(policies, 8000, 10_000) == [(4872, 0, 0), (10_128, 0, 1000)]
+}
+
 fn for_random_tiers(seed: u64, check: fn(Tier)) {
   var rng = random.new(seed)
   for _ in 0..50 {
@@ -85,6 +95,19 @@ test "if anything is paid, the customer bears a whole deductible of a liable pol
     borne = tier.accounts.sum(account => account.withheld.sum() + account.absorbed.sum())
     liable = tier.accounts.filter(account => samples.pays_alone(account.policy, tier.losses) > 0)
     expect liable.is_empty() or liable.any(account => borne >= account.policy.deductible)
+  })
+}
+
+test "only policies with smaller deductibles relieve the customer of a deductible" (seed: u64) {
+  for_random_tiers(seed, tier => {
+    borne = tier.accounts.sum(account => account.withheld.sum() + account.absorbed.sum())
+    policies = tier.accounts.map(account => account.policy)
+    for policy in policies {
+      if samples.pays_alone(policy, tier.losses) == 0 { continue }
+      smaller = policies.filter(other => other.deductible < policy.deductible)
+      expect borne + smaller.sum(other => samples.pays_alone(other, tier.losses))
+        >= policy.deductible
+    }
   })
 }
 
@@ -111,6 +134,20 @@ test "a loss is only left over where each policy that covers it has reached a li
           or (policy.category_limits.get(category) is some(cap)
             and account.paid[at] + withheld_here >= cap)
       }
+    }
+  })
+}
+
+// This doesn't hold for any number of policies, as NOTES.md says.
+test "a higher loss never lowers what two policies pay together" (seed: u64, rise: u8) {
+  for_random_tiers(seed, tier => {
+    policies = tier.accounts.first_items(2).map(account => account.policy)
+    before = settle(policies, tier.categories, tier.losses)
+    for category in 0..tier.losses.size {
+      var higher = copy tier.losses
+      higher[category] += rise
+      expect settle(policies, tier.categories, higher).accounts.sum(account => account.paid.sum())
+        >= before.accounts.sum(account => account.paid.sum())
     }
   })
 }
