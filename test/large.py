@@ -1,0 +1,80 @@
+#!/usr/bin/env python3
+"""Settles a large claim with the built program, and checks the figures as they're printed."""
+import json
+import os
+import random
+import re
+import subprocess
+
+ITEMS, CATEGORIES, POLICIES, REVISIONS = 10_000, 40, 8, 50
+
+rng = random.Random(1)
+categories = [f"category {n}" for n in range(CATEGORIES)]
+policies = []
+for n in range(POLICIES):
+    covers = rng.sample(categories, 25)
+    policies.append({
+        "name": f"policy {n}",
+        "order": 1 + n // 3,
+        "covers": covers,
+        "category_limits": {category: rng.randrange(200_000) for category in covers[:10]},
+        "limit": rng.randrange(4_000_000),
+        "deductible": rng.randrange(20_000),
+        "absorbs_deductible": n % 2 == 0,
+    })
+
+costs = {f"item {n}": rng.randrange(500_000) for n in range(ITEMS)}
+items = [
+    {
+        "name": name,
+        "category": rng.choice(categories),
+        "replacement_cost": cost / 100,
+        "depreciation_percent": rng.randrange(60),
+    }
+    for name, cost in costs.items()
+]
+revisions = []
+for n in range(REVISIONS):
+    name = rng.choice(items)["name"]
+    costs[name] = rng.randrange(500_000)
+    revisions.append({"note": "quote", "changes": [{"name": name, "replacement_cost": costs[name] / 100}]})
+
+uninsured = [name for name in categories if not any(name in policy["covers"] for policy in policies)]
+with open("large.json", "w") as file:
+    claim = {"event": "Flood", "policies": policies, "uninsured": uninsured, "items": items}
+    json.dump(claim | {"revisions": revisions}, file)
+
+printed = subprocess.run([os.environ["PROGRAM"], "large.json"], check=True, stdout=subprocess.PIPE, text=True)
+
+
+def table(title):
+    """Returns the amounts in each row of a printed table, in cents, by the row's label."""
+    block = next(block for block in printed.stdout.split("\n\n") if block.startswith(title))
+    rows = [re.split(r"  +", line.strip()) for line in block.splitlines()[1:]]
+    return {label: [int(re.sub("[,.]", "", cell)) for cell in cells] for label, *cells in rows}
+
+
+bearers, reasons, payments = table("WHO BEARS"), table("WHY THE CUSTOMER"), table("PAYMENTS")
+for name, cost in costs.items():
+    loss, *parts = bearers[name]
+    assert loss == cost == sum(parts) and min(parts) >= 0, name
+    assert sum(reasons[name]) == parts[-1], name
+
+total_paid = payments.pop("Total")
+assert len(payments) == REVISIONS + 1
+for at, policy in enumerate(policies):
+    paid = dict.fromkeys(categories, 0)
+    for item in items:
+        paid[item["category"]] += bearers[item["name"]][1 + at]
+
+    for category, amount in paid.items():
+        assert amount == bearers[f"All {category}"][1 + at]
+        assert amount == 0 or category in policy["covers"]
+    for category, limit in policy["category_limits"].items():
+        assert paid[category] <= limit * 100
+    assert 0 < sum(paid.values()) <= policy["limit"] * 100
+    assert sum(paid.values()) == total_paid[at] == sum(row[at] for row in payments.values())
+
+_, withheld, absorbed, over_limit, _ = reasons["Total"]
+assert 0 < withheld + absorbed <= sum(policy["deductible"] for policy in policies) * 100
+assert over_limit > 0, "the claim is meant to reach some limits"
