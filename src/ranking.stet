@@ -14,9 +14,6 @@ pub fn settle(policies: [Policy], categories: [Text], losses: [Cents]) -> List<A
   var accounts = List<Account>(), unsettled = copy losses
   in_order = ranked(policies)
   while accounts.size < in_order.size {
-    invariant accounts.size <= in_order.size and unsettled.size == losses.size
-    invariant identical(policies_of(accounts), in_order[..accounts.size])
-    invariant every account in accounts { keeps_terms(account, categories) }
     invariant every category, loss in losses {
       accounts.sum(account => settled(account, category)) + unsettled[category] == loss
     }

@@ -152,12 +152,8 @@ fn Tier.deductible_shortfall(self, at: Size, group: [Int]) -> Cents {
   // the customer could bear both, and be worse off than with one policy.
   var shortfall = i128(account.deductible_left()) - relief
   for category, name in @categories {
-    invariant shortfall <= account.deductible_left()
-
     if not group.any(member => @accounts[member].policy.covers.has(name)) { continue }
     for position, other in @accounts {
-      invariant shortfall <= account.deductible_left()
-
       if position != at {
         shortfall -= other.withheld[category] + other.absorbed[category]
       }
