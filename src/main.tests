@@ -3,6 +3,7 @@ import server/scenarios { CommandResult, run_command, start_command, write_file 
 
 const bakery: Str = embed "../examples/bakery.json"
 const bakery_statement: Str = embed "../examples/bakery.txt"
+const sharing_examples = embed "../examples/sharing/"
 
 fn with_tool(scene: fn()) {
   scenarios.run(main, autostart: false, files: [("bakery.json", bakery)], scene)
@@ -12,6 +13,18 @@ test "the example is settled" with scenarios {
   with_tool(() => {
     expect run_command("bakery.json") == CommandResult { stdout: bakery_statement }
   })
+}
+
+fn expect_sharing_example(name: Str) {
+  files = Map.of(sharing_examples, ((file, bytes)) => (Text(file), bytes.utf8_lossy()))
+  with_tool(() => {
+    write_file("claim.json", files["{name}.json"])
+    expect run_command("claim.json") == CommandResult { stdout: files["{name}.txt"] }
+  })
+}
+
+test "a shared category is divided by what each policy would pay for it alone" with scenarios {
+  expect_sharing_example(each("limit-forces-a-handover", "different-deductibles"))
 }
 
 test "an earlier statement can be printed again, as it was before later revisions" with scenarios {
