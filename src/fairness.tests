@@ -1,0 +1,115 @@
+// Checks each insurer's share on random claims, as an insurer who doubted the statement would.
+import random
+import ./money { Cents }
+import ./policy { Policy }
+import ./samples { categories, pays_alone }
+import ./tier { Tier }
+
+fn settle(policies: [Policy], losses: [Cents]) -> Tier { tier.settle(policies, categories, losses) }
+
+// What each policy would pay for each category, if it were the only one.
+fn paid_alone(policies: [Policy], losses: [Cents]) -> List<List<Cents>> {
+  policies.map(policy => settle([policy], losses).accounts[0].paid)
+}
+
+// Divides each category's total in proportion to those amounts. Returns none if that would take an
+// insurer past a limit or past what it would pay alone, or within a cent for each category of that.
+fn proportional(policies: [Policy], losses: [Cents], totals: [F64]) -> List<List<F64>>? {
+  alone = paid_alone(policies, losses)
+  var rows = List<List<F64>>()
+  for number, policy in policies {
+    var row = List<F64>()
+    for at, total in totals {
+      weight = alone.sum(other => other[at])
+      if total < 0.0 or (total > 0.0 and weight == 0) { return none }
+      share = if weight == 0 { 0.0 } else { total * F64(alone[number][at]) / F64(weight) }
+      if share > F64(within_limit(policy, losses, at)) { return none }
+      row.push(share)
+    }
+
+    if row.sum() > F64(pays_alone(policy, losses) - categories.size) { return none }
+    rows.push(row)
+  }
+
+  rows
+}
+
+// What a policy with no policy limit would pay for a category, if it had no deductible.
+fn within_limit(policy: Policy, losses: [Cents], at: Size) -> Int {
+  if not policy.covers.has(categories[at]) { return 0 }
+  min(losses[at], policy.category_limits.get(categories[at]) else losses[at])
+}
+
+fn expect_near(amounts: [Cents], exact: [F64], cents: Int) {
+  for at, amount in amounts { expect (F64(amount) - exact[at]).abs() <= F64(cents) }
+}
+
+test "with no limits, a category is divided in proportion if each insurer can bear that" (
+  seed: u64,
+) {
+  var rng = random.new(seed)
+  for _ in 0..50 {
+    losses = categories.map(_ => samples.amount(edit rng))
+    policies = samples.policies(edit rng, last_order: 1)
+      .map(policy => Policy { ..policy, limit: none, category_limits: Map() })
+    accounts = settle(policies, losses).accounts
+    totals = List.filled_by(losses.size, at => F64(accounts.sum(account => account.paid[at])))
+    shares = proportional(policies, losses, totals) else continue
+    for at, account in accounts { expect_near(account.paid, shares[at], 1) }
+  }
+}
+
+// Two or three policies that all cover stock. Some have category limits, and none absorbs.
+fn overlapping_policies(edit rng: random.Rng) -> List<Policy> {
+  var policies = List<Policy>()
+  for number in 0..2 + rng.below(2) {
+    var policy = Policy { name: "", covers: ["stock"], deductible: rng.below(4) * 50_000 + number }
+    for category in categories[1..] {
+      if rng.below(2) == 0 { continue }
+      policy.covers.push(category)
+      if rng.below(4) == 0 { policy.category_limits[category] = rng.below(1_000_000) }
+    }
+
+    policies.push(policy)
+  }
+
+  policies
+}
+
+// The part of the deductible that belongs under a policy, when the customer bears just one.
+fn proper_part(policy: Policy, policies: [Policy]) -> F64 {
+  if policies.any(other => other.deductible < policy.deductible) { return 0.0 }
+  F64(policy.deductible)
+}
+
+test "where nothing forces a departure, every amount is what the rules give" (seed: u64) {
+  var rng = random.new(seed)
+  for _ in 0..50 {
+    losses = categories.map(_ => Cents(1 + rng.below(1_000_000)))
+    policies = overlapping_policies(edit rng)
+    if policies.any(policy => pays_alone(policy, losses) == 0) { continue }
+
+    withheld = policies.map(policy => {
+      caps = List.filled_by(losses.size, at => within_limit(policy, losses, at))
+      caps.map(cap => proper_part(policy, policies) * F64(cap) / F64(caps.sum()))
+    })
+
+    totals = List.filled_by(losses.size, at => {
+      covered = min(losses[at], policies.sum(policy => within_limit(policy, losses, at)))
+      F64(covered) - withheld.sum(row => row[at])
+    })
+
+    shares = proportional(policies, losses, totals) else continue
+    accounts = settle(policies, losses).accounts
+
+    // With three policies, the customer may have to bear more than the smallest deductible.
+    borne = accounts.sum(account => account.withheld.sum())
+    if policies.size > 2 and policies.any(policy => policy.deductible < borne) { continue }
+
+    // Each policy's part, its spread and the division can each be rounded by a cent.
+    for at, account in accounts {
+      expect_near(account.withheld, withheld[at], 2)
+      expect_near(account.paid, shares[at], 2 + policies.size)
+    }
+  }
+}
