@@ -27,6 +27,30 @@ pub fn prorate(wanted: Cents, amounts: [Cents]) -> List<Cents> {
   shares.map(share => Cents(share.units))
 }
 
+// Divides an amount in proportion to the weights, but gives nobody more than its room. What doesn't
+// fit goes to the others in the same way, and last to those with no weight, by their room.
+pub fn divide(amount: Cents, weights: [Cents], room: [Cents]) -> List<Cents> {
+  require weights.size == room.size
+  claim result.size == room.size and result.sum() == min(amount, room.sum())
+  claim every at, share in result { share <= room[at] }
+
+  if room.sum(most => i128(most)) <= amount { return copy room }
+
+  var shares = List.filled(room.size, Cents(0))
+  while shares.sum() < amount {
+    invariant shares.size == room.size and shares.sum() <= amount
+    invariant every at, share in shares { share <= room[at] }
+
+    left = minus(room, shares)
+    rest = amount - shares.sum()
+    open = List.filled_by(room.size, at => if left[at] > 0 { Int(weights[at]) } else { 0 })
+    wanted = Money.units(rest).split_by_weights(open) else return plus(shares, prorate(rest, left))
+    shares = plus(shares, List.filled_by(room.size, at => min(Cents(wanted[at].units), left[at])))
+  }
+
+  shares
+}
+
 // Adds two lists of amounts, position by position.
 pub fn plus(amounts: [Cents], more: [Cents]) -> List<Cents> {
   proved require amounts.size == more.size

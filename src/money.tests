@@ -8,9 +8,19 @@ test prorate {
   50, [0, 0]           => [0, 0]
 }
 
+test divide {
+  100, [1, 3], [100, 100]        => [25, 75]
+  101, [1, 1], [100, 100]        => [51, 50]
+  100, [6, 1, 3], [20, 100, 100] => [20, 20, 60]
+  100, [1, 0, 0], [40, 100, 200] => [40, 20, 40]
+  100, [1, 1], [30, 40]          => [30, 40]
+  0, [0, 0], [5, 5]              => [0, 0]
+}
+
 test "the largest amounts are divided exactly" {
   most = Int.max_value()
   expect prorate(most, [most, most]) == [most / 2 + 1, most / 2]
+  expect divide(most, [most, most], [most, most]) == [most / 2 + 1, most / 2]
 }
 
 test format {

@@ -37,11 +37,9 @@ pub fn share(covers: [Cover], losses: [Cents]) -> Shares {
     }
   }
 
-  nothing = List.filled(losses.size, Cents(0))
-  var shares = Shares { covers, losses, paid: List.filled(covers.size, nothing), unpaid: losses }
-
+  var shares = Shares.new(covers, losses)
   loop {
-    offers = List.filled_by(covers.size, policy => shares.offer(policy))
+    offers = List.filled_by(covers.size, policy => shares.offer(policy, shares.budget_left(policy)))
     if offers.any(offer => offer.sum() > 0) {
       shares.accept(offers)
     } else {
@@ -50,19 +48,64 @@ pub fn share(covers: [Cover], losses: [Cents]) -> Shares {
   }
 }
 
+// Pays as much as `share` does, but starts from what each policy is wanted to pay. It departs from
+// that only as caps, budgets and unpaid losses require, and then in proportion over all the
+// policies and categories that can help, so that their order decides nothing but odd cents.
+pub fn share_like(covers: [Cover], losses: [Cents], wanted: [List<Cents>]) -> Shares {
+  require every cover in covers { cover.caps.size == losses.size }
+  claim result.covers == covers and result.losses == losses
+
+  var shares = Shares.new(covers, losses)
+  shares.accept(List.filled_by(covers.size, policy => {
+    cover = covers[policy]
+    prorate(
+      cover.budget,
+      List.filled_by(losses.size, at => min(wanted[policy][at], cover.caps[at])),
+    )
+  }))
+
+  // Policies first offer what's left of their budgets. Only if that pays nothing do they also offer
+  // what others could take over from them, one link further away each time.
+  var is_open = List.filled(losses.size, false)
+  loop {
+    offers = List.filled_by(covers.size, at => shares.offer(at, shares.spare(at, is_open)))
+    if offers.any(offer => offer.sum() > 0) {
+      shares.shift(offers, wanted, is_open)
+      is_open = List.filled(losses.size, false)
+    } else {
+      is_open = shares.open_further(is_open) else return shares
+    }
+  }
+}
+
+// For each policy, how much it pays where others could take over, directly or through a chain.
+pub fn Shares.replaceable(self) -> List<Cents> {
+  var is_open = List.filled(@losses.size, false)
+  while @open_further(is_open) is some(wider) { is_open = wider }
+  List.filled_by(@covers.size, policy => @paid_where(policy, is_open).sum())
+}
+
+fn Shares.new(covers: [Cover], losses: [Cents]) -> Shares {
+  proved require every cover in covers { cover.caps.size == losses.size }
+  claim result.covers == covers and result.losses == losses
+
+  nothing = List.filled(losses.size, Cents(0))
+  Shares { covers, losses, paid: List.filled(covers.size, nothing), unpaid: losses }
+}
+
 fn Shares.budget_left(self, policy: Size) -> Cents { @covers[policy].budget - @paid[policy].sum() }
 
 fn Shares.cap_left(self, policy: Size, category: Size) -> Cents {
   @covers[policy].caps[category] - @paid[policy][category]
 }
 
-// What a policy would pay toward each category's unpaid loss, if no other policy paid any more.
-fn Shares.offer(self, policy: Size) -> List<Cents> {
+// How a policy would spend an amount on the unpaid losses, if no other policy paid any more.
+fn Shares.offer(self, policy: Size, amount: Cents) -> List<Cents> {
   payable: List<Cents> = List.filled_by(@unpaid.size, category => {
     min(@unpaid[category], @cap_left(policy, category))
   })
 
-  prorate(@budget_left(policy), payable)
+  prorate(amount, payable)
 }
 
 // Where the offers for a category come to more than is unpaid, each is scaled down in proportion.
@@ -80,6 +123,8 @@ fn Shares.accept(edit self, offers: [List<Cents>]) {
 fn Shares.pay_up_to(edit self, policy: Size, category: Size, wanted: Cents) {
   claim @covers == old @covers and @losses == old @losses
 
+  if wanted == 0 { return }
+
   room = min(@budget_left(policy), @cap_left(policy, category))
   amount = min(wanted, min(room, @unpaid[category]))
   @paid[policy][category] += amount
@@ -93,6 +138,39 @@ fn Shares.take_back(edit self, policy: Size, category: Size, amount: Cents) {
 
   @paid[policy][category] -= amount
   @unpaid[category] += amount
+}
+
+fn Shares.paid_where(self, policy: Size, is_open: [Bool]) -> List<Cents> {
+  List.filled_by(@losses.size, at => if is_open[at] { @paid[policy][at] } else { 0 })
+}
+
+// What a policy could spend, if others took over its payments for the open categories.
+fn Shares.spare(self, policy: Size, is_open: [Bool]) -> Cents {
+  @budget_left(policy) + @paid_where(policy, is_open).sum()
+}
+
+// A category is open if a policy with something to spare could pay more for it. Returns none if
+// that opens no further category.
+fn Shares.open_further(self, is_open: [Bool]) -> List<Bool>? {
+  able = List.filled_by(@covers.size, at => at).filter(policy => @spare(policy, is_open) > 0)
+  wider = List.filled_by(@losses.size, at => able.any(policy => @cap_left(policy, at) > 0))
+  if wider == is_open { none } else { wider }
+}
+
+// Takes up the offers, in the proportions that are wanted. Each policy pays that much less for the
+// open categories, which leaves it for the others to take over.
+fn Shares.shift(edit self, offers: [List<Cents>], wanted: [List<Cents>], is_open: [Bool]) {
+  claim @covers == old @covers and @losses == old @losses
+
+  taken = List.filled_by(@losses.size, at => {
+    money.divide(@unpaid[at], wanted.map(row => row[at]), offers.map(offer => offer[at]))
+  })
+
+  for policy in 0..@covers.size {
+    freed = prorate(taken.sum(column => column[policy]), @paid_where(policy, is_open))
+    for category, amount in freed { @take_back(policy, category, amount) }
+    for category, column in taken { @pay_up_to(policy, category, column[policy]) }
+  }
 }
 
 // One link in a chain. The first link's policy has budget left, and takes over some of what the

@@ -28,6 +28,25 @@ test "a chain can pass through several policies" {
   expect share(covers, [60, 60, 60]).paid == [[60, 0, 0], [0, 60, 0], [0, 0, 60]]
 }
 
+test "wanted payments are kept if they fit" {
+  wanted: List<List<Cents>> = [[70, 10], [30, 90]]
+  expect share_like([cover(500, [100, 100]), cover(500, [100, 100])], [100, 100], wanted).paid
+    == wanted
+}
+
+test "what a budget can't bear comes off all its shared categories, and goes to all the others" {
+  covers = [cover(700, [400, 800, 400]), cover(900, [0, 800, 400]), cover(900, [0, 800, 400])]
+  wanted: List<List<Cents>> = [[400, 400, 200], [0, 300, 100], [0, 100, 100]]
+  expect share_like(covers, [400, 800, 400], wanted).paid
+    == [[400, 200, 100], [0, 450, 150], [0, 150, 150]]
+}
+
+test "a payment is replaceable only where a policy with budget left could take it over" {
+  covers = [cover(90, [60, 60, 0]), cover(100, [0, 60, 0]), cover(10, [0, 0, 60])]
+  wanted: List<List<Cents>> = [[60, 20, 0], [0, 40, 0], [0, 0, 10]]
+  expect share_like(covers, [60, 60, 60], wanted).replaceable() == [20, 40, 0]
+}
+
 // The most that any sharing could pay. Each set of policies gives a bound: the budgets of those in
 // it, and for each category, the smaller of its loss and the caps of the others. By the max-flow
 // min-cut theorem, the lowest of those bounds can be reached.
@@ -60,5 +79,9 @@ test "no other way of sharing would pay more" (seed: u64) {
     })
 
     expect share(covers, losses).paid.sum(row => row.sum()) == most_payable(covers, losses)
+
+    wanted = covers.map(_ => losses.map(_ => Cents(rng.below(2) * rng.below(1000))))
+    expect share_like(covers, losses, wanted).paid.sum(row => row.sum())
+      == most_payable(covers, losses)
   }
 }
