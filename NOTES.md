@@ -2,24 +2,7 @@
 
 ## Open questions about the spec
 
-1. **In proportion to what is overlapping cover shared?** Here, to what each policy would have paid
-   alone (the independent liability method). Some wordings share by the policies' limits instead.
-   That would move money between insurers.
-2. **Does the customer bear both deductibles when two policies share a loss?** Read literally, "each
-   deductible" says yes, but then a second policy with a large deductible would leave the customer
-   worse off than with one. So no policy pays more than it would alone after its own deductible, and
-   the customer bears at least the smallest of the deductibles, but not always their sum. Only a
-   policy with a smaller deductible may pay part of a larger one.
-3. **What if strict proportion uses up a limit that's needed elsewhere?** Here the customer comes
-   first: a policy with room takes over part of a shared category, if that frees the other to pay
-   for something that only it covers.
-4. **May a later policy pay an earlier one's deductible?** Here it may not, even if that deductible
-   was absorbed. It covers only what's over the earlier limits or outside the earlier cover, and takes
-   its own deductible from that.
-5. **Is depreciation ever paid back?** Here the customer bears it under every policy. For cover at
-   replacement cost, leave it out, or revise it to 0 once the item is replaced.
-6. **What if a revision lowers a payment?** Here it's shown as an overpayment by that insurer. It's
-   not set against what another insurer owes.
+None.
 
 ## Rules that must always hold
 
@@ -33,14 +16,49 @@
 5. Sharing a loss never leaves the customer with less than one of the sharing policies would have
    paid alone, and never makes an insurer pay more than it would have alone.
 6. Nothing is left to the customer as over a limit while a policy that covers it could still pay.
+7. Where no limit applies, and proportion keeps each insurer within what it would pay alone, each
+   shared category is divided in that proportion, to within odd cents.
 
 ## Other rules
+
+### Settled by the owner
+
+- Overlapping cover is shared by what each policy would have paid alone (the independent liability
+  method), and not by the policies' limits.
+- Where policies share, the customer bears at least the smallest of their deductibles, but not always
+  their sum. Only a policy with a smaller deductible may pay part of a larger one.
+- The customer comes before strict proportion. A policy with room takes over part of a shared
+  category, if that frees the other to pay for something that only it covers.
+- A later policy never pays an earlier one's deductible, even an absorbed one. It covers only what's
+  over the earlier limits or outside the earlier cover, and takes its own deductible from that.
+- The customer bears depreciation under every policy. For cover at replacement cost, leave it out, or
+  revise it to 0 once the item is replaced.
+- If a revision lowers a payment, that's shown as an overpayment by that insurer. It's not set against
+  what another insurer owes.
+
+### Departing from the parts and proportions
+
+Sharing departs from those in README.md only where a limit, or what an insurer would pay alone, forces
+it, or where the customer would otherwise get less. These are tried in turn:
+
+1. An insurer that can't pay its proportion hands the difference to those that can. It comes off its
+   shared categories in proportion, and the others take it in their own proportions.
+2. A part of the deductible moves to those of its policy's categories that the insurers can't pay in
+   full. It comes off the policy's other categories in proportion.
+3. Deductible moves to the policies that cover those categories. It comes off the other policies'
+   parts in proportion.
+
+Where some of a category's loss is over the limits, an insurer that's at its policy limit doesn't take
+over any of it from one that isn't.
+
+### The rest
 
 - The customer's deductible is spread over the items in proportion to what would have been paid for
   them, and an absorbed one in proportion to what's over the limits. So a revision can move the
   shares of items that it doesn't name.
 - Where several deductibles could explain the same unpaid loss, the statement puts it down to the
-  smallest, and in a tie to the policy that's listed first.
+  smallest, and in a tie to the policy that's listed first. If the customer has to bear more than the
+  smallest, each policy has the part that it leaves unpaid.
 - A higher cost can lower one insurer's share. With several orders, or three policies or more, it can
   even lower the total a little, as limits and deductibles are spread again.
 - An odd cent goes to the largest remainder, and in a tie to the item or policy that's listed first.

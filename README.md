@@ -54,13 +54,16 @@ an item, revise its cost and its depreciation to 0.
 2. Each policy works out what it would pay alone: the loss that it covers, held to its limits, less
    its deductible. With a limit of 5,000 and a deductible of 1,000, a loss of 5,400 pays 4,000. If
    the deductible may be absorbed, the 400 over the limit counts toward it, and it pays 4,400.
-3. Policies of the same order share each category in proportion to those amounts, and none pays more
-   than it would alone. The customer still bears at least the smallest of their deductibles.
-4. The next order gets what's over those limits or outside that cover, and takes its own deductible.
-5. Each category's amounts are spread over its items, by their depreciated values.
-6. A revision settles the whole event again, and the difference is what's due.
+3. Policies of the same order share, and none pays more than it would alone. The customer still bears
+   at least the smallest of their deductibles. It's spread over the categories of the policy that
+   it's taken under, in proportion to what that policy would have paid for them without it.
+4. What's then paid for a shared category is divided in proportion to what each policy would pay for
+   that category alone. [examples/sharing](examples/sharing) has some claims with their statements.
+5. The next order gets what's over those limits or outside that cover, and takes its own deductible.
+6. Each category's amounts are spread over its items, by their depreciated values.
+7. A revision settles the whole event again, and the difference is what's due.
 
-[NOTES.md](NOTES.md) has the choices that the spec left open.
+[NOTES.md](NOTES.md) says when sharing departs from those proportions, and has the other rules.
 
 ## What's proved, and what's only tested
 

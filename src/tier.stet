@@ -1,6 +1,7 @@
 // Settles the policies that have the same order, category by category: what each pays, and which
 // part of the rest is the customer's deductible.
 import graph
+import ./dividing
 import ./money { Cents, minus, plus, prorate }
 import ./policy { Assessment, Policy, allows }
 import ./sharing { Cover }
@@ -26,6 +27,8 @@ pub spec fn keeps_terms(account: Account, categories: [Text]) -> Bool {
     and account.withheld.size == categories.size
     and account.absorbed.size == categories.size
     and account.alone.caps.size == categories.size
+    and (every at, cap in account.alone.caps { allows(policy, categories[at], cap) })
+    and (if policy.limit is some(limit) { account.alone.payable <= limit })
     and (every at, payment in account.paid { allows(policy, categories[at], payment) })
     and (if policy.limit is some(limit) { account.paid.sum() <= limit })
     and account.paid.sum() <= account.alone.payable
@@ -53,6 +56,21 @@ pub type Tier {
 pub spec fn policies_of(accounts: [Account]) -> [Policy] { accounts.map(account => account.policy) }
 
 pub fn settle(policies: [Policy], categories: [Text], losses: [Cents]) -> Tier {
+  proved require categories.size == losses.size
+  claim result.categories == categories and result.losses == losses
+  claim identical(policies_of(result.accounts), policies)
+
+  var tier = settle_totals(policies, categories, losses)
+  for group in tier.overlapping_groups(List.filled_by(policies.size, at => at)) {
+    if group.size > 1 { tier.divide_among(group) }
+  }
+
+  tier
+}
+
+// Finds how much the policies pay, and how much deductible the customer bears. Where policies
+// overlap, only their totals are final.
+fn settle_totals(policies: [Policy], categories: [Text], losses: [Cents]) -> Tier {
   proved require categories.size == losses.size
   claim result.categories == categories and result.losses == losses
   claim identical(policies_of(result.accounts), policies)
@@ -201,4 +219,48 @@ fn Tier.cut_payments(edit self, category: Size, amount: Cents) {
     @accounts[at].paid[category] -= cut
     @unsettled[category] += cut
   }
+}
+
+// Gives overlapping policies their proper shares of what they settle together.
+fn Tier.divide_among(edit self, group: [Int]) {
+  var members = List<Account>()
+  for at in group {
+    members.push(@accounts[at])
+    @enter(at, @accounts[at].blank())
+  }
+
+  divided = dividing.divide(members, @categories, @unsettled)
+  for member, at in group {
+    invariant every category, amount in @unsettled {
+      divided[member..].sum(account => settled(account, category)) <= amount
+    }
+
+    @enter(at, divided[member])
+  }
+}
+
+// Replaces a policy's account, and takes the difference out of what's unsettled.
+fn Tier.enter(edit self, at: Size, account: Account) {
+  proved require at < @accounts.size and identical(account.policy, @accounts[at].policy)
+  proved require keeps_terms(account, @categories)
+  proved require every category, amount in @unsettled { settled(account, category) <= amount }
+  claim every category, amount in @unsettled {
+    amount >= old @unsettled[category] - settled(account, category)
+  }
+
+  before = @accounts[at]
+  @unsettled = List.filled_by(@unsettled.size, category => {
+    @unsettled[category] - account.settles(category) + before.settles(category)
+  })
+
+  @accounts[at] = account
+}
+
+fn Account.settles(self, category: Size) -> Cents {
+  @paid[category] + @withheld[category] + @absorbed[category]
+}
+
+fn Account.blank(self) -> Account {
+  nothing = List.filled(@paid.size, Cents(0))
+  Account { ..self, paid: nothing, withheld: nothing, absorbed: nothing }
 }

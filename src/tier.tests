@@ -60,7 +60,7 @@ test "a deductible isn't absorbed by an excess that another sharing policy pays"
 
 test "policies that don't overlap each take their own deductible" {
   policies = [insurer(500, ["stock"]), insurer(200, ["tools"]), insurer(300, ["tools"])]
-  expect totals(policies, 1000, 1000) == [(500, 500, 0), (426, 200, 0), (374, 0, 0)]
+  expect totals(policies, 1000, 1000) == [(500, 500, 0), (427, 200, 0), (373, 0, 0)]
 }
 
 test "a small policy with no deductible waives no more of the others' than it could pay" {
@@ -71,6 +71,35 @@ test "a small policy with no deductible waives no more of the others' than it co
 test "a deductible that's absorbed elsewhere isn't taken again from a shared category" {
   policies = [insurer(500, ["tools"]), absorbing(with_stock_limit(insurer(1000), 5000))]
   expect totals(policies, 8000, 10_000) == [(4872, 0, 0), (10_128, 0, 1000)]
+}
+
+fn paid_and_withheld(tier: Tier) -> List<(List<Cents>, List<Cents>)> {
+  tier.accounts.map(account => (account.paid, account.withheld))
+}
+
+test "one deductible goes under the smallest, even where a larger one could explain some of it" {
+  policies = [insurer(1000, ["stock", "tools"]), insurer(1200, ["tools", "signs"])]
+  tier = settle(policies, ["stock", "tools", "signs"], [100, 2100, 10_000])
+  expect paid_and_withheld(tier) == [([55, 432, 0], [45, 955, 0]), ([0, 713, 10_000], [0, 0, 0])]
+}
+
+test "an insurer that proportion would cost more than it pays alone hands over the difference" {
+  // In proportion, the second would pay 784 for tools, which is 284 more in all than alone.
+  policies = [insurer(1000), insurer(1500, ["tools", "signs"])]
+  expect paid_and_withheld(settle(policies, ["stock", "tools", "signs"], [1000, 2000, 30_000]))
+    == [([667, 833, 0], [333, 667, 0]), ([0, 500, 30_000], [0, 0, 0])]
+}
+
+test "a deductible moves off a shared category if the customer would otherwise get less" {
+  policies = [insurer(1000, limit: 10_000), insurer(0, ["tools"])]
+  expect paid_and_withheld(settle(policies, shop, [20_000, 5000]))
+    == [([9000, 0], [1000, 0]), ([0, 5000], [0, 0])]
+}
+
+test "a policy at its limit doesn't displace one with room, where loss is over the limits" {
+  policies = [insurer(0, limit: 2000), with_stock_limit(insurer(1000), 3000)]
+  account = settle(policies, shop, [10_000, 1000]).accounts[1]
+  expect account.paid[0] + account.withheld[0] == 3000
 }
 
 fn for_random_tiers(seed: u64, check: fn(Tier)) {
@@ -86,6 +115,24 @@ test "sharing leaves neither the customer nor an insurer worse off" (seed: u64) 
     total = tier.accounts.sum(account => account.paid.sum())
     for account in tier.accounts {
       expect account.paid.sum() <= samples.pays_alone(account.policy, tier.losses) <= total
+    }
+  })
+}
+
+fn payments(tier: Tier) -> Int { tier.accounts.sum(account => account.paid.sum()) }
+
+test "dividing changes no total, and nothing of a policy that shares with no other" (seed: u64) {
+  for_random_tiers(seed, tier => {
+    policies = tier.accounts.map(account => account.policy)
+    found = settle_totals(policies, tier.categories, tier.losses)
+    expect payments(tier) == payments(found) and tier.unsettled == found.unsettled
+    for at, account in tier.accounts {
+      sharers = tier.accounts.count(other => {
+        other.alone.payable > 0
+          and account.policy.covers.any(category => other.policy.covers.has(category))
+      })
+
+      if account.alone.payable == 0 or sharers == 1 { expect account == found.accounts[at] }
     }
   })
 }

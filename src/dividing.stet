@@ -1,0 +1,217 @@
+// Divides what overlapping policies settle together, without changing how much they pay in all or
+// how much deductible the customer bears. The deductible is placed first: under which policies, and
+// then on which categories. What's left of each category is divided among the insurers.
+//
+// A deductible is shared out just as a payment is, with its policy's part as its budget. It has two
+// columns for each category: first all those for what's withheld, then those for what's absorbed.
+import ./money { Cents, minus, plus, prorate }
+import ./sharing { Cover, Shares, share_like }
+import ./tier { Account, keeps_terms, settled }
+
+type Group {
+  accounts: List<Account>,  // As they were found, when only their totals were final.
+  categories: List<Text>,
+  available: List<Cents>,  // For each category, what the group settles and what's over the limits.
+  pool: List<Cents>,       // For each category, what's to be paid or withheld.
+  absorbed: List<Cents>,   // For each category, what's to be absorbed.
+}
+  claim @available.size == @categories.size
+  claim @pool.size == @categories.size and @absorbed.size == @categories.size
+  claim every account in @accounts { keeps_terms(account, @categories) }
+  claim every at, amount in @available { @pool[at] + @absorbed[at] <= amount }
+
+// Returns new accounts for the policies. `available` is what they settle of each category, and
+// what's over the limits there.
+pub fn divide(accounts: [Account], categories: [Text], available: [Cents]) -> List<Account> {
+  proved require available.size == categories.size
+  proved require every account in accounts { keeps_terms(account, categories) }
+  proved require every at, amount in available {
+    accounts.sum(account => settled(account, at)) <= amount
+  }
+
+  claim result.size == accounts.size
+  claim every at, account in result {
+    identical(account.policy, accounts[at].policy) and keeps_terms(account, categories)
+  }
+
+  claim every at, amount in available { result.sum(account => settled(account, at)) <= amount }
+
+  size = categories.size
+  group = Group {
+    accounts,
+    categories,
+    available,
+    pool: List.filled_by(size, at => accounts.sum(each => each.paid[at] + each.withheld[at])),
+    absorbed: List.filled_by(size, at => accounts.sum(account => account.absorbed[at])),
+  }
+
+  payers = accounts.map(account => group.payer(account))
+  borne = group.place_deductible(payers)
+  shares = group.divide_payments(payers, borne.unpaid[..size])
+  divided = List.filled_by(accounts.size, at => Account {
+    ..accounts[at],
+    paid: shares.paid[at],
+    withheld: borne.paid[at][..size],
+    absorbed: borne.paid[at][size..],
+  })
+
+  prove every at in 0..size {
+    divided.sum(account => settled(account, at)) + shares.unpaid[at] + borne.unpaid[size + at]
+      == group.pool[at] + group.absorbed[at]
+  } by {
+    prove divided.sum(account => account.paid[at]) == shares.paid.sum(row => row[at])
+    prove divided.sum(account => account.withheld[at]) == borne.paid.sum(row => row[at])
+    prove divided.sum(account => account.absorbed[at]) == borne.paid.sum(row => row[size + at])
+    prove borne.paid.sum(row => row[at]) + borne.unpaid[at] == group.pool[at]
+    prove borne.paid.sum(row => row[size + at]) + borne.unpaid[size + at] == group.absorbed[at]
+  }
+
+  divided
+}
+
+fn borne_under(account: Account) -> Cents { account.withheld.sum() + account.absorbed.sum() }
+
+fn Group.deductible(self) -> Cents { @accounts.sum(borne_under) }
+
+fn Group.withheld(self) -> Cents { @accounts.sum(account => account.withheld.sum()) }
+
+// Whether something is withheld, but the customer bears no more than the smallest deductible.
+fn Group.bears_one_deductible(self) -> Bool {
+  deductible = @deductible()
+  @withheld() > 0 and @accounts.all(account => deductible <= account.policy.deductible)
+}
+
+fn Group.is_at_limit(self, account: Account) -> Bool {
+  account.policy.limit is some(limit) and account.paid.sum() + @withheld() >= limit
+}
+
+// The most that an insurer may pay. Where some loss is over the limits, one that's at its policy
+// limit mustn't displace one that isn't, or the customer would bear loss that the other has room
+// for.
+fn Group.payer(self, account: Account) -> Cover {
+  claim result.budget == account.alone.payable and result.caps.size == @categories.size
+  claim every at, cap in result.caps { cap <= account.alone.caps[at] }
+
+  is_held = @is_at_limit(account)
+  caps: List<Cents> = List.filled_by(@categories.size, at => {
+    cap = account.alone.caps[at]
+    has_excess = @pool[at] + @absorbed[at] < @available[at]
+    if is_held and has_excess { min(cap, account.paid[at] + account.withheld[at]) } else { cap }
+  })
+
+  Cover { caps, budget: account.alone.payable }
+}
+
+// The part of the deductible that belongs under each policy. One deductible goes under the
+// smallest, and more than that stays where it was found.
+fn Group.proper_parts(self) -> List<Cents> {
+  claim are_parts(result, @accounts)
+
+  if not @bears_one_deductible() { return @accounts.map(borne_under) }
+
+  smallest = @accounts.find_min_by(account => account.policy.deductible)
+  List.filled_by(@accounts.size, at => if smallest == at { @deductible() } else { 0 })
+}
+
+spec fn are_parts(parts: [Cents], accounts: [Account]) -> Bool {
+  parts.size == accounts.size and every at, part in parts { part <= accounts[at].policy.deductible }
+}
+
+fn Group.deductibles(self) -> List<Cents> { @accounts.map(account => account.policy.deductible) }
+
+// Where each policy's part of the deductible may fall.
+fn Group.bearers(self, parts: [Cents]) -> List<Cover> {
+  claim result.size == @accounts.size
+  claim every at, cover in result {
+    cover.budget == parts[at]
+      and cover.caps.size == 2 * @categories.size
+      and (@accounts[at].policy.absorbs_deductible or cover.caps[@categories.size..].sum() == 0)
+  }
+
+  List.filled_by(@accounts.size, at => {
+    policy = @accounts[at].policy
+    absorbable = if policy.absorbs_deductible { @absorbed } else { @nothing() }
+    caps = policy.covered_parts(@categories, @pool) + policy.covered_parts(@categories, absorbable)
+    Cover { caps, budget: parts[at] }
+  })
+}
+
+fn Group.nothing(self) -> List<Cents> { List.filled(@categories.size, Cents(0)) }
+
+// Absorbs what it can of each part, and spreads the rest over the policy's categories, in
+// proportion to what it would have paid for them without a deductible.
+fn Group.spread_deductible(self, parts: [Cents]) -> Shares {
+  claim result.losses == @pool + @absorbed
+  claim every at, amount in @pool { result.unpaid[at] <= amount }
+
+  bearers = @bearers(parts)
+  absorbers = bearers.map(bearer => Cover { ..bearer, caps: bearer.caps[@pool.size..] })
+  is_one = @bears_one_deductible()
+  as_found = @accounts.map(account => if is_one { @nothing() } else { account.absorbed })
+  absorbed = share_like(absorbers, @absorbed, as_found).paid
+  wanted = List.filled_by(@accounts.size, at => {
+    prorate(parts[at] - absorbed[at].sum(), @accounts[at].alone.caps) + absorbed[at]
+  })
+
+  share_like(bearers, @pool + @absorbed, wanted)
+}
+
+// What each policy would pay for each category alone.
+fn Group.alone(self) -> List<List<Cents>> {
+  @accounts.map(account => prorate(account.alone.payable, account.alone.caps))
+}
+
+// Pays as much as possible of what the deductible leaves.
+fn Group.pay_rest(self, payers: [Cover], borne: Shares) -> Shares {
+  claim result.unpaid.size == @pool.size
+  claim every at, amount in result.unpaid { amount <= borne.unpaid[at] }
+
+  share_like(payers, borne.unpaid[..@pool.size], @alone())
+}
+
+// Places the deductible so that the insurers can pay all the rest. If they can't even by taking
+// over from each other, it moves between a policy's categories, and failing that, between policies.
+fn Group.place_deductible(self, payers: [Cover]) -> Shares {
+  claim result.losses == @pool + @absorbed and result.paid.size == @accounts.size
+  claim every at, row in result.paid {
+    policy = @accounts[at].policy
+    row.sum() <= policy.deductible and (policy.absorbs_deductible or row[@pool.size..].sum() == 0)
+  }
+
+  count = @accounts.size
+  losses = @pool + @absorbed
+  paying = payers.map(payer => Cover { ..payer, caps: payer.caps + @nothing() })
+  var parts = @proper_parts()
+  loop {
+    invariant are_parts(parts, @accounts)
+
+    borne = @spread_deductible(parts)
+    wanted = borne.paid + @pay_rest(payers, borne).paid.map(row => row + @nothing())
+    shares = share_like(@bearers(parts) + copy paying, losses, wanted)
+    short = shares.unpaid.sum()
+    if short == 0 {
+      return share_like(@bearers(parts), losses, shares.paid[..count])
+    }
+
+    // Raise the parts that can bear what's short, and lower those that an insurer can replace.
+    raised = row_totals(share_like(@bearers(@deductibles()) + copy paying, losses, shares.paid))
+    lowering = prorate(short, shares.replaceable()[..count])
+    if lowering.sum() < short { panic("the accounts as found show that the deductible fits") }
+
+    parts = List.filled_by(count, at => raised[at] - lowering[at])
+  }
+}
+
+fn row_totals(shares: Shares) -> List<Cents> { shares.paid.map(row => row.sum()) }
+
+// Divides each category's total in proportion to what each policy would pay for it alone.
+fn Group.divide_payments(self, payers: [Cover], totals: [Cents]) -> Shares {
+  claim result.covers == payers and result.losses == totals
+
+  alone = @alone()
+  columns = List.filled_by(totals.size, at => {
+    money.divide(totals[at], alone.map(row => row[at]), payers.map(payer => payer.caps[at]))
+  })
+
+  share_like(payers, totals, List.filled_by(payers.size, at => columns.map(column => column[at])))
+}
