@@ -2,7 +2,11 @@
 
 ## Open questions about the spec
 
-None.
+1. **May the new proportions change what a later policy pays?** If all the sharing policies are at
+   their policy limits, keeping the proportions decides which categories the loss over those limits is
+   in. Its total doesn't change, but a later policy that covers or limits only some of those categories
+   can then pay more or less. The ticket asks both for the proportions and for no change to policies
+   that don't share. Here the proportions win.
 
 ## Rules that must always hold
 

@@ -19,10 +19,20 @@ type Group {
   claim @pool.size == @categories.size and @absorbed.size == @categories.size
   claim every account in @accounts { keeps_terms(account, @categories) }
   claim every at, amount in @available { @pool[at] + @absorbed[at] <= amount }
+  claim every method {
+    identical(@accounts, old @accounts)
+      and @categories == old @categories
+      and @available == old @available
+  }
 
 // Returns new accounts for the policies. `available` is what they settle of each category, and
-// what's over the limits there.
-pub fn divide(accounts: [Account], categories: [Text], available: [Cents]) -> List<Account> {
+// what's over the limits there. `bystanders` have the same order, but would pay nothing alone.
+pub fn divide(
+  accounts: [Account],
+  bystanders: [Account],
+  categories: [Text],
+  available: [Cents],
+) -> List<Account> {
   proved require available.size == categories.size
   proved require every account in accounts { keeps_terms(account, categories) }
   proved require every at, amount in available {
@@ -37,7 +47,7 @@ pub fn divide(accounts: [Account], categories: [Text], available: [Cents]) -> Li
   claim every at, amount in available { result.sum(account => settled(account, at)) <= amount }
 
   size = categories.size
-  group = Group {
+  var group = Group {
     accounts,
     categories,
     available,
@@ -45,7 +55,10 @@ pub fn divide(accounts: [Account], categories: [Text], available: [Cents]) -> Li
     absorbed: List.filled_by(size, at => accounts.sum(account => account.absorbed[at])),
   }
 
-  payers = accounts.map(account => group.payer(account))
+  are_all_at_limits = group.are_all_at_limits(bystanders)
+  payers = accounts.map(account => group.payer(account, are_all_at_limits))
+  if are_all_at_limits and group.withheld() > 0 { group.spread_over_excess(payers) }
+
   borne = group.place_deductible(payers)
   shares = group.divide_payments(payers, borne.unpaid[..size])
   divided = List.filled_by(accounts.size, at => Account {
@@ -85,14 +98,21 @@ fn Group.is_at_limit(self, account: Account) -> Bool {
   account.policy.limit is some(limit) and account.paid.sum() + @withheld() >= limit
 }
 
+// Whether every policy that covers some of the pool has reached its policy limit.
+fn Group.are_all_at_limits(self, bystanders: [Account]) -> Bool {
+  (@accounts + bystanders).all(account => {
+    @is_at_limit(account) or account.policy.covered_parts(@categories, @pool).sum() == 0
+  })
+}
+
 // The most that an insurer may pay. Where some loss is over the limits, one that's at its policy
 // limit mustn't displace one that isn't, or the customer would bear loss that the other has room
 // for.
-fn Group.payer(self, account: Account) -> Cover {
+fn Group.payer(self, account: Account, are_all_at_limits: Bool) -> Cover {
   claim result.budget == account.alone.payable and result.caps.size == @categories.size
   claim every at, cap in result.caps { cap <= account.alone.caps[at] }
 
-  is_held = @is_at_limit(account)
+  is_held = not are_all_at_limits and @is_at_limit(account)
   caps: List<Cents> = List.filled_by(@categories.size, at => {
     cap = account.alone.caps[at]
     has_excess = @pool[at] + @absorbed[at] < @available[at]
@@ -100,6 +120,19 @@ fn Group.payer(self, account: Account) -> Cover {
   })
 
   Cover { caps, budget: account.alone.payable }
+}
+
+// Policy limits don't say which categories the loss that's over them is in. So put it where it
+// leaves the proper proportions, unless that would change a total.
+fn Group.spread_over_excess(edit self, payers: [Cover]) {
+  room = minus(@available, @absorbed)
+  borne = Group { ..self, pool: room }.spread_deductible(@proper_parts())
+  pool = minus(room, @pay_rest(payers, borne).unpaid)
+  if pool.sum() == @pool.sum()
+      and row_totals(borne).sum() == @deductible()
+      and borne.unpaid[pool.size..].sum() == 0 {
+    @pool = pool
+  }
 }
 
 // The part of the deductible that belongs under each policy. One deductible goes under the

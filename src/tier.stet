@@ -229,7 +229,8 @@ fn Tier.divide_among(edit self, group: [Int]) {
     @enter(at, @accounts[at].blank())
   }
 
-  divided = dividing.divide(members, @categories, @unsettled)
+  bystanders = @accounts.filter(account => account.alone.payable == 0)
+  divided = dividing.divide(members, bystanders, @categories, @unsettled)
   for member, at in group {
     invariant every category, amount in @unsettled {
       divided[member..].sum(account => settled(account, category)) <= amount

@@ -102,6 +102,21 @@ test "a policy at its limit doesn't displace one with room, where loss is over t
   expect account.paid[0] + account.withheld[0] == 3000
 }
 
+// The first policy has a limit of 15,000, and both are at their limits.
+fn at_limits(second_limit: Cents) -> List<(List<Cents>, List<Cents>)> {
+  policies = [insurer(1000, limit: 15_000), insurer(500, ["tools", "signs"], second_limit)]
+  paid_and_withheld(settle(policies, ["stock", "tools", "signs"], [20_000, 5000, 20_000]))
+}
+
+test "policies at their limits settle as they would alone, if a shared category has room" {
+  expect at_limits(8000) == [([11_200, 2800, 0], [800, 200, 0]), ([0, 1500, 6000], [0, 100, 400])]
+}
+
+test "policies at their limits divide a shared category in proportion, if it hasn't" {
+  // Alone, they would pay 2,800 and 2,300 for tools.
+  expect at_limits(12_000) == [([11_420, 2580, 0], [800, 200, 0]), ([0, 2120, 9380], [0, 100, 400])]
+}
+
 fn for_random_tiers(seed: u64, check: fn(Tier)) {
   var rng = random.new(seed)
   for _ in 0..50 {
@@ -125,7 +140,11 @@ test "dividing changes no total, and nothing of a policy that shares with no oth
   for_random_tiers(seed, tier => {
     policies = tier.accounts.map(account => account.policy)
     found = settle_totals(policies, tier.categories, tier.losses)
-    expect payments(tier) == payments(found) and tier.unsettled == found.unsettled
+    expect payments(tier) == payments(found) and tier.unsettled.sum() == found.unsettled.sum()
+
+    // What's over the limits can only move between categories under two or more policy limits.
+    expect tier.unsettled == found.unsettled
+      or tier.accounts.count(account => account.policy.limit is not none) >= 2
     for at, account in tier.accounts {
       sharers = tier.accounts.count(other => {
         other.alone.payable > 0
