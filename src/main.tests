@@ -27,6 +27,12 @@ test "a shared category is divided by what each policy would pay for it alone" w
   expect_sharing_example(each("limit-forces-a-handover", "different-deductibles"))
 }
 
+test "policies with equal deductibles each have an equal part, whoever is first" with scenarios {
+  variant =
+    each("", "-reversed", "-revised", "-unequal-cover", "-category-limits", "-three-policies")
+  expect_sharing_example("equal-deductibles{variant}")
+}
+
 test "an earlier statement can be printed again, as it was before later revisions" with scenarios {
   with_tool(() => {
     (unrevised, _) = bakery.cut_text(",\n  \"revisions\"")

@@ -1,0 +1,11 @@
+{
+  "event": "Flood",
+  "policies": [
+    {"name": "Harbor", "order": 1, "covers": ["stock", "equipment"], "deductible": 1000, "absorbs_deductible": false},
+    {"name": "Keystone", "order": 1, "covers": ["equipment"], "deductible": 1000, "absorbs_deductible": false}
+  ],
+  "items": [
+    {"name": "Flour", "category": "stock", "replacement_cost": 8000},
+    {"name": "Oven", "category": "equipment", "replacement_cost": 2000}
+  ]
+}
