@@ -1,8 +1,10 @@
 // Checks each insurer's share on random claims, as an insurer who doubted the statement would.
 import random
+import ./itemizing { Item }
 import ./money { Cents }
 import ./policy { Policy }
 import ./samples { categories, pays_alone }
+import ./settlement
 import ./tier { Tier }
 
 fn settle(policies: [Policy], losses: [Cents]) -> Tier { tier.settle(policies, categories, losses) }
@@ -63,7 +65,7 @@ test "with no limits, a category is divided in proportion if each insurer can be
 fn overlapping_policies(edit rng: random.Rng) -> List<Policy> {
   var policies = List<Policy>()
   for number in 0..2 + rng.below(2) {
-    var policy = Policy { name: "", covers: ["stock"], deductible: rng.below(4) * 50_000 + number }
+    var policy = Policy { name: "", covers: ["stock"], deductible: rng.below(4) * 50_000 }
     for category in categories[1..] {
       if rng.below(2) == 0 { continue }
       policy.covers.push(category)
@@ -79,7 +81,7 @@ fn overlapping_policies(edit rng: random.Rng) -> List<Policy> {
 // The part of the deductible that belongs under a policy, when the customer bears just one.
 fn proper_part(policy: Policy, policies: [Policy]) -> F64 {
   if policies.any(other => other.deductible < policy.deductible) { return 0.0 }
-  F64(policy.deductible)
+  F64(policy.deductible) / F64(policies.count(other => other.deductible == policy.deductible))
 }
 
 test "where nothing forces a departure, every amount is what the rules give" (seed: u64) {
@@ -110,6 +112,31 @@ test "where nothing forces a departure, every amount is what the rules give" (se
     for at, account in accounts {
       expect_near(account.withheld, withheld[at], 2)
       expect_near(account.paid, shares[at], 2 + policies.size)
+    }
+  }
+}
+
+// Lists the policies the other way around and the items in any order, and renames them all. Each
+// category can have an odd cent in its deductible, and another in its division.
+fn expect_order_to_move_only_cents(first: Policy, second: Policy, items: [Item], seed: u64) {
+  var rng = random.new(seed), shuffled = items.map(item => Item { ..item, name: "" })
+  rng.shuffle(edit shuffled)
+  swapped = [Policy { ..second, name: first.name }, Policy { ..first, name: second.name }]
+  before = settlement.settle([first, second], items).accounts.map(account => account.paid.sum())
+  after = settlement.settle(swapped, shuffled).accounts.map(account => account.paid.sum())
+  expect before.sum() == after.sum()
+  expect (before[0] - after[1]).abs() <= 2 * categories.size
+}
+
+test "with two policies, neither order nor names change a total by more than odd cents" (
+  seed: u64,
+) {
+  var rng = random.new(seed)
+  for _ in 0..50 {
+    [first, second, ..] = samples.policies(edit rng, last_order: 1) else continue
+    items = samples.items(edit rng)
+    for deductible in [first.deductible, second.deductible] {
+      expect_order_to_move_only_cents(first, Policy { ..second, deductible }, items, seed)
     }
   }
 }
