@@ -22,6 +22,8 @@
 6. Nothing is left to the customer as over a limit while a policy that covers it could still pay.
 7. Where no limit applies, and proportion keeps each insurer within what it would pay alone, each
    shared category is divided in that proportion, to within odd cents.
+8. With two policies, the order in which policies or items are listed, and what they're called,
+   changes nobody's total by more than odd cents.
 
 ## Other rules
 
@@ -61,8 +63,14 @@ over any of it from one that isn't.
   them, and an absorbed one in proportion to what's over the limits. So a revision can move the
   shares of items that it doesn't name.
 - Where several deductibles could explain the same unpaid loss, the statement puts it down to the
-  smallest, and in a tie to the policy that's listed first. If the customer has to bear more than the
-  smallest, each policy has the part that it leaves unpaid.
+  smallest. If the customer has to bear more than the smallest, each policy has the part that it
+  leaves unpaid, but sharing policies with equal deductibles still have equal parts.
+- A policy that would pay nothing alone shares with nobody, and has no equal part. Unpaid loss in its
+  cover is shown under it first if its deductible is smaller, or is equal and it's listed first.
+- Where sharing policies withhold some of just one deductible, only loss that they couldn't pay even
+  with no deductibles counts as absorbed.
+- With three or more policies of one order, how they're listed can still move more than odd cents, if
+  a limit applies, one would pay nothing alone, or the customer bears more than one deductible.
 - A higher cost can lower one insurer's share. With several orders, or three policies or more, it can
   even lower the total a little, as limits and deductibles are spread again.
 - An odd cent goes to the largest remainder, and in a tie to the item or policy that's listed first.

@@ -55,8 +55,9 @@ an item, revise its cost and its depreciation to 0.
    its deductible. With a limit of 5,000 and a deductible of 1,000, a loss of 5,400 pays 4,000. If
    the deductible may be absorbed, the 400 over the limit counts toward it, and it pays 4,400.
 3. Policies of the same order share, and none pays more than it would alone. The customer still bears
-   at least the smallest of their deductibles. It's spread over the categories of the policy that
-   it's taken under, in proportion to what that policy would have paid for them without it.
+   at least the smallest of their deductibles, and in a tie bears it once, in equal parts, one under
+   each policy. A part is spread over its policy's categories, in proportion to what that policy would
+   have paid for them without a deductible.
 4. What's then paid for a shared category is divided in proportion to what each policy would pay for
    that category alone. [examples/sharing](examples/sharing) has some claims with their statements.
 5. The next order gets what's over those limits or outside that cover, and takes its own deductible.
@@ -81,7 +82,11 @@ Proved of every settlement that the program works out, from the policies and ite
 Only tested, on examples and on random claims:
 
 - The amounts themselves: that a single policy pays what a plain model says, that the deductible is
-  really taken, that policies pay in their order, and that shares are in proportion.
+  really taken, and that policies pay in their order.
+- The parts of a deductible, their spread and each insurer's share are in the proportions above, where
+  nothing forces a departure. Giving them those proportions changes neither the total that's paid nor
+  the deductible that the customer bears.
+- With two policies, listing or naming things differently changes no total by more than odd cents.
 - Sharing never pays the customer less than one of those policies would alone, or costs an insurer
   more. Nothing is called over a limit while a policy that covers it has room.
 

@@ -55,6 +55,8 @@ pub fn divide(
     absorbed: List.filled_by(size, at => accounts.sum(account => account.absorbed[at])),
   }
 
+  if group.bears_one_deductible() { group.absorb_only_excess() }
+
   are_all_at_limits = group.are_all_at_limits(bystanders)
   payers = accounts.map(account => group.payer(account, are_all_at_limits))
   if are_all_at_limits and group.withheld() > 0 { group.spread_over_excess(payers) }
@@ -92,6 +94,18 @@ fn Group.withheld(self) -> Cents { @accounts.sum(account => account.withheld.sum
 fn Group.bears_one_deductible(self) -> Bool {
   deductible = @deductible()
   @withheld() > 0 and @accounts.all(account => deductible <= account.policy.deductible)
+}
+
+// Counts as absorbed just what the policies couldn't pay even with no deductibles. What was found
+// to be absorbed can depend on how they and the items were listed.
+fn Group.absorb_only_excess(edit self) {
+  whole = plus(@pool, @absorbed)
+  covers = @accounts.map(account => {
+    Cover { caps: account.alone.caps, budget: account.alone.within_limits }
+  })
+
+  @absorbed = share_like(covers, whole, covers.map(cover => cover.caps)).unpaid
+  @pool = minus(whole, @absorbed)
 }
 
 fn Group.is_at_limit(self, account: Account) -> Bool {
@@ -136,14 +150,24 @@ fn Group.spread_over_excess(edit self, payers: [Cover]) {
 }
 
 // The part of the deductible that belongs under each policy. One deductible goes under the
-// smallest, and more than that stays where it was found.
+// smallest, and more than that stays where it was found. Either way, equal deductibles get equal
+// parts.
 fn Group.proper_parts(self) -> List<Cents> {
-  claim are_parts(result, @accounts)
+  is_one = @bears_one_deductible()
+  deductibles = @deductibles()
+  found = @accounts.map(borne_under)
+  List.filled_by(deductibles.size, at => {
+    own = deductibles[at]
+    total = if not is_one {
+      @accounts.filter(other => other.policy.deductible == own).sum(borne_under)
+    } else if deductibles.min() == own {
+      found.sum()
+    } else {
+      0
+    }
 
-  if not @bears_one_deductible() { return @accounts.map(borne_under) }
-
-  smallest = @accounts.find_min_by(account => account.policy.deductible)
-  List.filled_by(@accounts.size, at => if smallest == at { @deductible() } else { 0 })
+    prorate(total, deductibles.map(other => if other == own { own } else { 0 }))[at]
+  })
 }
 
 spec fn are_parts(parts: [Cents], accounts: [Account]) -> Bool {
@@ -180,7 +204,11 @@ fn Group.spread_deductible(self, parts: [Cents]) -> Shares {
   bearers = @bearers(parts)
   absorbers = bearers.map(bearer => Cover { ..bearer, caps: bearer.caps[@pool.size..] })
   is_one = @bears_one_deductible()
-  as_found = @accounts.map(account => if is_one { @nothing() } else { account.absorbed })
+  as_found = @accounts.map(account => {
+    is_tied = @accounts.count(other => other.policy.deductible == account.policy.deductible) > 1
+    if is_one or is_tied { @nothing() } else { account.absorbed }
+  })
+
   absorbed = share_like(absorbers, @absorbed, as_found).paid
   wanted = List.filled_by(@accounts.size, at => {
     prorate(parts[at] - absorbed[at].sum(), @accounts[at].alone.caps) + absorbed[at]
@@ -214,7 +242,7 @@ fn Group.place_deductible(self, payers: [Cover]) -> Shares {
   count = @accounts.size
   losses = @pool + @absorbed
   paying = payers.map(payer => Cover { ..payer, caps: payer.caps + @nothing() })
-  var parts = @proper_parts()
+  var parts = @fit_to_cover(@proper_parts())
   loop {
     invariant are_parts(parts, @accounts)
 
@@ -233,6 +261,17 @@ fn Group.place_deductible(self, payers: [Cover]) -> Shares {
 
     parts = List.filled_by(count, at => raised[at] - lowering[at])
   }
+}
+
+// If some policies cover too little to bear their parts, gives the rest to the others.
+fn Group.fit_to_cover(self, parts: [Cents]) -> List<Cents> {
+  claim are_parts(result, @accounts)
+
+  borne = @spread_deductible(parts)
+  least = row_totals(borne)
+  most = row_totals(share_like(@bearers(@deductibles()), borne.losses, borne.paid))
+  room: List<Cents> = List.filled_by(least.size, at => most[at] - least[at])
+  plus(least, prorate(parts.sum() - least.sum(), room))
 }
 
 fn row_totals(shares: Shares) -> List<Cents> { shares.paid.map(row => row.sum()) }

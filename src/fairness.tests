@@ -140,3 +140,19 @@ test "with two policies, neither order nor names change a total by more than odd
     }
   }
 }
+
+test "order doesn't matter where a policy limit absorbs only some of a tied deductible" {
+  first = Policy { name: "A", covers: ["tools", "cash"], limit: 587_417, deductible: 202_285 }
+  second = Policy {
+    name: "B",
+    covers: ["tools", "signs", "cash"],
+    limit: 373_783,
+    deductible: 202_285,
+    absorbs_deductible: true,
+  }
+
+  items = [("tools", 161_070), ("signs", 202_930), ("cash", 84_470)].map(
+    ((category, cost)) => Item { name: category, category, replacement_cost: cost }
+  )
+  expect_order_to_move_only_cents(first, second, items, 0)
+}

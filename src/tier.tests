@@ -39,7 +39,7 @@ test "a loss below the deductible is all the customer's" {
 
 test "two policies share all but the smaller deductible" {
   expect totals([insurer(1000), insurer(500)], 10_000, 0) == [(4622, 0, 0), (4878, 500, 0)]
-  expect totals([insurer(500), insurer(500)], 6000, 4000) == [(4750, 500, 0), (4750, 0, 0)]
+  expect totals([insurer(500), insurer(500)], 6000, 4000) == [(4750, 250, 0), (4750, 250, 0)]
 }
 
 test "a second policy with a large deductible costs the customer nothing" {
@@ -115,6 +115,35 @@ test "policies at their limits settle as they would alone, if a shared category 
 test "policies at their limits divide a shared category in proportion, if it hasn't" {
   // Alone, they would pay 2,800 and 2,300 for tools.
   expect at_limits(12_000) == [([11_420, 2580, 0], [800, 200, 0]), ([0, 2120, 9380], [0, 100, 400])]
+}
+
+test "the odd cent of a tied deductible goes to the policy that's listed first" {
+  expect totals([insurer(501), insurer(501)], 1001, 0) == [(250, 251, 0), (250, 250, 0)]
+}
+
+test "a policy that would pay nothing alone has no equal part" {
+  expect totals([insurer(500), insurer(500, ["tools"])], 9600, 400) == [(9500, 500, 0), (0, 0, 0)]
+}
+
+test "tied policies absorb equal parts too" {
+  limited = absorbing(insurer(1000, limit: 5000))
+  expect totals([limited, limited], 10_600, 0) == [(4800, 200, 300), (4800, 200, 300)]
+}
+
+test "a tied deductible stays where it's absorbed, if the customer would otherwise get less" {
+  policies = [insurer(1000, ["tools"]), absorbing(with_stock_limit(insurer(1000), 5000))]
+  expect totals(policies, 8000, 9500) == [(4486, 0, 0), (10_014, 0, 1000)]
+}
+
+test "where the customer has to bear more than a tied deductible, the parts are still equal" {
+  policies = [insurer(1000), insurer(1000, ["tools", "signs"])]
+  expect paid_and_withheld(settle(policies, ["stock", "tools", "signs"], [9900, 100, 9900]))
+    == [([8959, 41, 0], [941, 9, 0]), ([0, 40, 8960], [0, 10, 940])]
+}
+
+test "tied policies that cover too little for their parts leave the rest to another" {
+  policies = [insurer(1000, ["tools"]), insurer(1000, ["tools"]), insurer(1000, limit: 5000)]
+  expect totals(policies, 20_000, 1100) == [(100, 450, 0), (100, 450, 0), (4000, 791, 0)]
 }
 
 fn for_random_tiers(seed: u64, check: fn(Tier)) {
