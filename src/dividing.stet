@@ -203,6 +203,8 @@ fn Group.spread_deductible(self, parts: [Cents]) -> Shares {
 
   bearers = @bearers(parts)
   absorbers = bearers.map(bearer => Cover { ..bearer, caps: bearer.caps[@pool.size..] })
+
+  // What was found to be absorbed is kept, except where it depended on the order of listing.
   is_one = @bears_one_deductible()
   as_found = @accounts.map(account => {
     is_tied = @accounts.count(other => other.policy.deductible == account.policy.deductible) > 1
@@ -211,7 +213,8 @@ fn Group.spread_deductible(self, parts: [Cents]) -> Shares {
 
   absorbed = share_like(absorbers, @absorbed, as_found).paid
   wanted = List.filled_by(@accounts.size, at => {
-    prorate(parts[at] - absorbed[at].sum(), @accounts[at].alone.caps) + absorbed[at]
+    rest = parts[at] - absorbed[at].sum()
+    money.divide(rest, @accounts[at].alone.caps, bearers[at].caps[..@pool.size]) + absorbed[at]
   })
 
   share_like(bearers, @pool + @absorbed, wanted)

@@ -141,6 +141,12 @@ test "where the customer has to bear more than a tied deductible, the parts are 
     == [([8959, 41, 0], [941, 9, 0]), ([0, 40, 8960], [0, 10, 940])]
 }
 
+test "a part that's larger than its policy's limits is still spread in proportion to them" {
+  limits: Map<Text, Cents> = Map.of_pairs([("stock", 300), ("tools", 100)])
+  policies = [Policy { ..absorbing(insurer(1000)), category_limits: limits }, insurer(1000)]
+  expect settle(policies, shop, [5000, 5000]).accounts[0].withheld == [375, 125]
+}
+
 test "tied policies that cover too little for their parts leave the rest to another" {
   policies = [insurer(1000, ["tools"]), insurer(1000, ["tools"]), insurer(1000, limit: 5000)]
   expect totals(policies, 20_000, 1100) == [(100, 450, 0), (100, 450, 0), (4000, 791, 0)]
