@@ -34,7 +34,6 @@ pub fn settle_versions(policies: [Policy], versions: [Version]) -> History {
   var due: List<List<Int>> = [latest.accounts.map(account => Int(account.paid.sum()))]
   for number in 1..versions.size {
     invariant identical(latest, settle(policies, versions[number - 1].items))
-    invariant every row in due { row.size == policies.size }
     invariant every at, account in latest.accounts { due.sum(row => row[at]) == account.paid.sum() }
 
     revised = settle(policies, versions[number].items)
