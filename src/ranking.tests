@@ -1,4 +1,5 @@
 import random
+import ./model { Outcome }
 import ./samples
 
 const primary = Policy {
@@ -38,4 +39,52 @@ test "a later policy never changes an earlier one's account" (seed: u64) {
     without = settle(policies.filter(policy => policy.order < 3), samples.categories, losses)
     expect settle(policies, samples.categories, losses)[..without.size] == without
   }
+}
+
+fn outcome(account: Account) -> Outcome {
+  Outcome { paid: account.paid, withheld: account.withheld, absorbed: account.absorbed }
+}
+
+test "with an order for each policy, every amount is what the plain model says" (seed: u64) {
+  var rng = random.new(seed)
+  for _ in 0..50 {
+    var policies = samples.policies(edit rng, last_order: 1)
+    for at in 0..policies.size { policies[at].order = 1 + 2 * at }
+    var listed = copy policies
+    rng.shuffle(edit listed)
+
+    var left = samples.categories.map(_ => samples.amount(edit rng))
+    accounts = settle(listed, samples.categories, left)
+    for at, policy in policies {
+      expected = model.settle_alone(policy, left)
+      expect accounts[at].policy == policy and outcome(accounts[at]) == expected
+      left = expected.leaves(left)
+    }
+  }
+}
+
+// Draws claims, and checks the accounts of each order with the losses that the earlier ones left.
+fn for_random_orders(seed: u64, check: fn([Account], [Cents])) {
+  var rng = random.new(seed)
+  for _ in 0..50 {
+    policies = samples.policies(edit rng, last_order: 3) + samples.policies(edit rng, last_order: 3)
+    var left = samples.categories.map(_ => Cents(3 * samples.amount(edit rng)))
+    all = settle(policies, samples.categories, left)
+    for order in 1..=3 {
+      accounts = all.filter(account => account.policy.order == order)
+      expect accounts.map(account => account.policy)
+        == policies.filter(policy => policy.order == order)
+      check(accounts, left)
+      for account in accounts { left = outcome(account).leaves(left) }
+    }
+  }
+}
+
+test "an order settles what's left as if it were the whole loss" (seed: u64) {
+  for_random_orders(seed, (accounts, left) => {
+    expect accounts == settle(accounts.map(account => account.policy), samples.categories, left)
+    if accounts is [only] {
+      expect outcome(only) == model.settle_alone(only.policy, left)
+    }
+  })
 }
