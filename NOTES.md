@@ -7,6 +7,13 @@
    in. Its total doesn't change, but a later policy that covers or limits only some of those categories
    can then pay more or less. The ticket asks both for the proportions and for no change to policies
    that don't share. Here the proportions win.
+2. **Should rule 8 also hold for a policy that comes after two that share?** It doesn't today. How the
+   two, or the items, are listed can decide which categories their excess or their deductibles fall
+   in. Their own totals stay the same, but a later policy's can change. Say that stock lost 9,000 and
+   tools 6,000. A covers both up to 3,000 and B covers tools up to 1,000, each absorbing a deductible
+   of 1,000. C comes after them, and covers tools with no deductible. It pays 2,454.55 if A is listed
+   first, and 2,520.00 if B is. A cure would change some claims that were already paid, and the owner
+   asked for no change to policies that don't share, so it's left as it is.
 
 ## Rules that must always hold
 

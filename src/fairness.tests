@@ -1,8 +1,10 @@
 // Checks each insurer's share on random claims, as an insurer who doubted the statement would.
 import random
 import ./itemizing { Item }
+import ./model
 import ./money { Cents }
 import ./policy { Policy }
+import ./ranking
 import ./samples { categories, pays_alone }
 import ./settlement
 import ./tier { Tier }
@@ -57,6 +59,21 @@ test "with no limits, a category is divided in proportion if each insurer can be
     accounts = settle(policies, losses).accounts
     totals = List.filled_by(losses.size, at => F64(accounts.sum(account => account.paid[at])))
     shares = proportional(policies, losses, totals) else continue
+    for at, account in accounts { expect_near(account.paid, shares[at], 1) }
+  }
+}
+
+test "a later order divides what reaches it in that proportion too" (seed: u64) {
+  var rng = random.new(seed)
+  for _ in 0..50 {
+    losses = categories.map(_ => samples.amount(edit rng))
+    first = samples.policies(edit rng, last_order: 1)[0]
+    later = samples.policies(edit rng, last_order: 1)
+      .map(policy => Policy { ..policy, order: 2, limit: none, category_limits: Map() })
+    accounts = ranking.settle(later + [first], categories, losses).last_items(later.size)
+    totals = List.filled_by(losses.size, at => F64(accounts.sum(account => account.paid[at])))
+    left = model.settle_alone(first, losses).leaves(losses)
+    shares = proportional(later, left, totals) else continue
     for at, account in accounts { expect_near(account.paid, shares[at], 1) }
   }
 }
@@ -155,4 +172,54 @@ test "order doesn't matter where a policy limit absorbs only some of a tied dedu
     ((category, cost)) => Item { name: category, category, replacement_cost: cost }
   )
   expect_order_to_move_only_cents(first, second, items, 0)
+}
+
+// What each policy pays, by its name.
+fn totals_by_name(policies: [Policy], items: [Item]) -> Map<Text, Int> {
+  accounts = settlement.settle(policies, items).accounts
+  Map.of(accounts, account => (account.policy.name, account.paid.sum()))
+}
+
+// A name for a category that sorts differently.
+fn alias(category: Str) -> Text { "{categories.size - (categories.find(category) else never)}" }
+
+fn with_aliases(policy: Policy) -> Policy {
+  var category_limits = Map<Text, Cents>()
+  for category, limit in policy.category_limits { category_limits[alias(category)] = limit }
+  Policy { ..policy, covers: policy.covers.reversed().map(name => alias(name)), category_limits }
+}
+
+// The last order may have two policies. If an earlier one has, see the next test.
+test "across orders too, listing and names change no total by more than odd cents" (seed: u64) {
+  shapes: List<List<Int>> = [[1, 2], [1, 2, 3], [1, 2, 2]]
+  var rng = random.new(seed)
+  for _ in 0..50 {
+    var policies = List<Policy>()
+    for at, order in shapes[rng.below(shapes.size)] {
+      policies.push(Policy { ..samples.policies(edit rng, last_order: 1)[0], name: "{at}", order })
+    }
+
+    items = samples.items(edit rng)
+    var shuffled = items.map(item => Item { ..item, name: "", category: alias(item.category) })
+    rng.shuffle(edit shuffled)
+    before = totals_by_name(policies, items)
+    after = totals_by_name(policies.reversed().map(with_aliases), shuffled)
+    for name, paid in before { expect (paid - after[name]).abs() <= 2 * categories.size }
+    expect (before.values().sum() - after.values().sum()).abs() <= 2 * categories.size
+  }
+}
+
+// This is open question 2 in NOTES.md. It's how things stand, and not a rule to keep.
+test "how two sharing policies are listed can change what a later one pays" {
+  both = Policy { name: "A", covers: ["stock", "tools"], limit: 300_000, deductible: 100_000 }
+  tools = Policy { name: "B", covers: ["tools"], limit: 100_000, deductible: 100_000 }
+  [a, b] = [both, tools].map(policy => Policy { ..policy, absorbs_deductible: true }) else never
+  later = Policy { name: "C", order: 2, covers: ["tools"] }
+  items = [
+    Item { name: "", category: "stock", replacement_cost: 900_000 },
+    Item { name: "", category: "tools", replacement_cost: 600_000 },
+  ]
+
+  expect totals_by_name([a, b, later], items).values() == [300_000, 100_000, 245_455]
+  expect totals_by_name([b, a, later], items).values() == [100_000, 300_000, 252_000]
 }

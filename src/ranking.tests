@@ -88,3 +88,12 @@ test "an order settles what's left as if it were the whole loss" (seed: u64) {
     }
   })
 }
+
+test "in any order, sharing leaves neither the customer nor an insurer worse off" (seed: u64) {
+  for_random_orders(seed, (accounts, left) => {
+    total = accounts.sum(account => account.paid.sum())
+    for account in accounts {
+      expect account.paid.sum() <= samples.pays_alone(account.policy, left) <= total
+    }
+  })
+}

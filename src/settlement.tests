@@ -66,3 +66,29 @@ test "an item's payment is within a few cents of its proportion of the category'
     }
   }
 }
+
+// Whether a policy has reached a limit that applies to the category at this position. The limits
+// come before the deductible, so what its order withholds counts toward them.
+fn Settlement.is_used_up(self, account: Account, at: Size) -> Bool {
+  policy = account.policy
+  peers = @accounts.filter(other => other.policy.order == policy.order)
+  (policy.limit is some(limit)
+      and account.paid.sum() + peers.sum(peer => peer.withheld.sum()) >= limit)
+    or (policy.category_limits.get(@sections[at].category) is some(limit)
+      and account.paid[at] + peers.sum(peer => peer.withheld[at]) >= limit)
+}
+
+test "no item is over a limit or not covered while a policy of any order has room" (seed: u64) {
+  var rng = random.new(seed)
+  for _ in 0..50 {
+    settlement = settle(samples.policies(edit rng, last_order: 3), samples.items(edit rng))
+    for at, section in settlement.sections {
+      covering = settlement.accounts.filter(account => account.policy.covers.has(section.category))
+      for line in section.lines {
+        if line.not_covered > 0 { expect covering.is_empty() }
+        if line.over_limit == 0 { continue }
+        expect covering.size > 0 and covering.all(account => settlement.is_used_up(account, at))
+      }
+    }
+  }
+}
