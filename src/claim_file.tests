@@ -1,3 +1,6 @@
+import random
+import ./claim_drafts
+
 const sample = """
   \{
     "event": "Flood",
@@ -143,4 +146,14 @@ test "a revision that can't be applied is refused, with its number" {
   expect revised(
     `{"note": "Found", "new_items": [{"name": "Till", "category": "cash", "replacement_cost": 1}]}`
   ) fails Mistake { message: `revision 1: two items are named "Till"` }
+}
+
+test "a random file is read as its policies, and its items after each revision" (seed: u64) {
+  var rng = random.new(seed)
+  for _ in 0..10 {
+    draft = claim_drafts.draw(edit rng)
+    event = read(draft.file)
+    expect event.policies == draft.policies
+    expect event.versions.map(version => version.items) == draft.versions
+  }
 }
