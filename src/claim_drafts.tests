@@ -121,7 +121,7 @@ fn write_policy(policy: Policy) -> Text {
   object(fields)
 }
 
-pub fn decimal(hundredths: Cents) -> Text { "{hundredths / 100}.{(hundredths % 100).zero_pad(2)}" }
+fn decimal(hundredths: Cents) -> Text { "{hundredths / 100}.{(hundredths % 100).zero_pad(2)}" }
 
 fn quoted(text: Str) -> Text { "\"{text}\"" }
 

@@ -1,5 +1,8 @@
 // These tests run the real main on a simulated machine.
+import random
 import server/scenarios { CommandResult, run_command, start_command, write_file }
+import ./audit
+import ./claim_drafts
 
 const bakery: Str = embed "../examples/bakery.json"
 const bakery_statement: Str = embed "../examples/bakery.txt"
@@ -49,6 +52,26 @@ test "an earlier statement can be printed again, as it was before later revision
     }
 
     expect run_command("bakery.json --revision -1").exit_code == 2
+  })
+}
+
+test "every statement of a random file has the right figures" (seed: u64) with scenarios {
+  var rng = random.new(seed)
+  draft = claim_drafts.draw(edit rng)
+  with_tool(() => {
+    write_file("claim.json", draft.file)
+    for number, items in draft.versions {
+      printed = run_command("claim.json --revision {number}")
+      expect printed.exit_code == 0 and printed.stderr == ""
+      audit.expect_rules(printed.stdout, draft.policies, items)
+      audit.expect_settlement(printed.stdout, draft.policies, items)
+      audit.expect_payments(printed.stdout, draft.policies, draft.versions[..number + 1])
+      if number > 0 {
+        audit.expect_revised(printed.stdout, draft.versions[number - 1], items)
+      }
+
+      if number == draft.versions.size - 1 { expect run_command("claim.json") == printed }
+    }
   })
 }
 

@@ -1,0 +1,166 @@
+// Reads the figures back out of a printed statement, and checks them against the claim.
+import ./itemizing { Item }
+import ./money { Cents }
+import ./policy { Policy }
+import ./settlement
+
+// A printed table's cells, by the label of their row. The title is the label of the headings.
+data Table { rows: Map<Text, List<Text>> }
+
+fn find_table(statement: Str, title: Str) -> Table {
+  block = statement.split_text("\n\n").first_where(block => block.starts_with(title))
+    else panic("the statement has every table")
+  var rows = Map<Text, List<Text>>()
+  for line in block.lines() {
+    cells = line.split_text("  ").map(cell => Text(cell.trim())).filter(cell => cell != "")
+    expect not rows.has(cells[0])
+    rows[cells[0]] = copy cells[1..]
+  }
+
+  Table { rows }
+}
+
+fn cents(cell: Str) -> Int {
+  expect cell.find('.') == cell.size - 3
+  cell.replace(",", "").replace(".", "").to_int() else panic("a cell holds an amount")
+}
+
+fn Table.amounts(self, label: Str) -> List<Int> { @rows[label].map(cell => cents(cell)) }
+
+// Adds up one column over the rows of these items.
+fn Table.total(self, items: [Item], column: Size) -> Int {
+  items.sum(item => @amounts(item.name)[column])
+}
+
+fn Table.expect_totals(self, items: [Item]) {
+  for column, total in @amounts("Total") {
+    expect total == @total(items, column)
+    for category, group in items.group_by(item => item.category) {
+      if group.size > 1 {
+        expect @amounts("All {category}")[column] == @total(group, column)
+      }
+    }
+  }
+}
+
+// The statement has a column for each policy, in this order.
+fn by_order(policies: [Policy]) -> List<Policy> { policies.sorted_by(policy => policy.order) }
+
+// Checks rules 1 to 3 of NOTES.md, from nothing but the claim and what's printed.
+pub fn expect_rules(statement: Str, policies: [Policy], items: [Item]) {
+  bearers = find_table(statement, "WHO BEARS EACH ITEM")
+  reasons = find_table(statement, "WHY THE CUSTOMER BEARS IT")
+  terms = find_table(statement, "TERMS APPLIED")
+  bearers.expect_totals(items)
+  reasons.expect_totals(items)
+  for item in items {
+    row = bearers.amounts(item.name)
+    why = reasons.amounts(item.name)
+    expect row[0] == item.replacement_cost and row[1..].sum() == row[0]
+    expect why[0] == item.depreciation and why.sum() == row.last()
+    expect row.all(amount => amount >= 0) and why.all(amount => amount >= 0)
+  }
+
+  withheld = terms.amounts("Deductible withheld")
+  absorbed = terms.amounts("Deductible absorbed")
+  expect withheld.sum() == reasons.total(items, 1) and absorbed.sum() == reasons.total(items, 2)
+  for at, policy in by_order(policies) {
+    paid = bearers.total(items, 1 + at)
+    expect paid == terms.amounts("Pays")[at] and paid <= (policy.limit else paid)
+    for category, group in items.group_by(item => item.category) {
+      most = if policy.covers.has(category) { policy.category_limits.get(category) } else { 0 }
+      expect bearers.total(group, 1 + at) <= (most else paid)
+    }
+
+    expect withheld[at] + absorbed[at] <= policy.deductible
+    if paid > 0 and policies.count(other => other.order == policy.order) == 1 {
+      expect withheld[at] + absorbed[at] == policy.deductible
+    }
+  }
+}
+
+// Checks that each figure is the settlement's own, and is under the right heading.
+pub fn expect_settlement(statement: Str, policies: [Policy], items: [Item]) {
+  settled = settlement.settle(policies, items)
+  names = by_order(policies).map(policy => policy.name)
+  bearers = find_table(statement, "WHO BEARS EACH ITEM")
+  reasons = find_table(statement, "WHY THE CUSTOMER BEARS IT")
+  terms = find_table(statement, "TERMS APPLIED")
+  expect bearers.rows["WHO BEARS EACH ITEM"][1..1 + names.size] == names
+  expect terms.rows["TERMS APPLIED"] == names
+  for line in settled.sections.flat_map(section => section.lines) {
+    expect bearers.amounts(line.item.name)[1..1 + names.size]
+      == line.payments.map(paid => Int(paid))
+    expect reasons.amounts(line.item.name)[1..]
+      == [Int(line.withheld), line.absorbed, line.over_limit, line.not_covered]
+  }
+
+  for at, account in settled.accounts {
+    policy = account.policy
+    expect terms.rows["Order"][at] == "{policy.order}"
+    expect_limit(terms.rows["Policy limit"][at], policy.limit)
+    for item in items {
+      cell = terms.rows["Limit for {item.category}"][at]
+      if policy.covers.has(item.category) {
+        expect_limit(cell, policy.category_limits.get(item.category))
+      } else {
+        expect cell == "not covered"
+      }
+    }
+
+    expect terms.amounts("Deductible")[at] == policy.deductible
+    expect terms.rows["May be absorbed"][at] == if policy.absorbs_deductible { "yes" } else { "no" }
+    expect terms.amounts("Covered loss that reaches it")[at] == account.alone.covered
+    expect terms.amounts("Would pay without sharing")[at] == account.alone.payable
+    expect terms.amounts("Deductible withheld")[at] == account.withheld.sum()
+    expect terms.amounts("Deductible absorbed")[at] == account.absorbed.sum()
+  }
+}
+
+fn expect_limit(cell: Str, limit: Cents?) {
+  if limit is some(most) { expect cents(cell) == most } else { expect cell == "no limit" }
+}
+
+// Checks rule 4: each payment takes an insurer to what it owes for the costs as they then stood.
+pub fn expect_payments(statement: Str, policies: [Policy], versions: [List<Item>]) {
+  payments = find_table(statement, "PAYMENTS")
+  names = by_order(policies).map(policy => policy.name)
+  expect payments.rows["PAYMENTS"] == names and payments.rows.size == versions.size + 2
+
+  var paid = names.map(_ => 0), due = List<Int>()
+  for number, items in versions {
+    label: Text = if number == 0 { "First settlement" } else { "Revision {number}: note {number}" }
+    due = payments.amounts(label)
+    for at, amount in due { paid[at] += amount }
+    expect paid == settlement.settle(policies, items).accounts.map(each => Int(each.paid.sum()))
+  }
+
+  expect payments.amounts("Total") == paid
+  kind = if versions.size == 1 { "Payment" } else { "Extra payment" }
+  for at, line in statement.lines().last_items(names.size) {
+    (words, some(amount)) = line.cut_text(": ") else panic("a line ends with its amount")
+    expect cents(amount) == due[at].abs()
+    expect words
+      == if due[at] < 0 { "Overpaid by {names[at]}" } else { "{kind} due from {names[at]}" }
+  }
+}
+
+// Checks that the revised items, and no others, are listed with their old and new amounts.
+pub fn expect_revised(statement: Str, before: [Item], after: [Item]) {
+  if before == after {
+    expect statement.contains("This revision leaves every item as it was.")
+    return
+  }
+
+  revised = find_table(statement, "REVISED ITEMS")
+  for item in after {
+    expect revised.rows.has(item.name) == not before.has(item)
+    [old_cost, cost, old_depreciation, depreciation] = revised.rows.get(item.name) else continue
+    expect cents(cost) == item.replacement_cost and cents(depreciation) == item.depreciation
+    if before.first_where(each => each.name == item.name) is some(was) {
+      expect cents(old_cost) == was.replacement_cost and cents(old_depreciation) == was.depreciation
+    } else {
+      expect old_cost == "new item" and old_depreciation == "-"
+    }
+  }
+}
