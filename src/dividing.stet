@@ -41,7 +41,9 @@ pub fn divide(
 
   claim result.size == accounts.size
   claim every at, account in result {
-    identical(account.policy, accounts[at].policy) and keeps_terms(account, categories)
+    identical(account.policy, accounts[at].policy)
+      and account.alone == accounts[at].alone
+      and keeps_terms(account, categories)
   }
 
   claim every at, amount in available { result.sum(account => settled(account, at)) <= amount }

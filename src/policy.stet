@@ -25,8 +25,48 @@ pub data Assessment {
   payable: Cents,
 }
 
+// The total of the amounts in the categories that a policy covers.
+pub spec fn in_cover(policy: Policy, categories: [Text], amounts: [Int]) -> Int {
+  range_list(0, min(categories.size, amounts.size))
+    .sum(at => if policy.covers.has(categories[at]) { amounts[at] } else { 0 })
+}
+
+spec fn held_to(limit: Cents?, amount: Int) -> Int {
+  if limit is some(most) and most < amount { most } else { amount }
+}
+
+// Whether every figure of an assessment is what the policy's terms make of these losses. Absorbing
+// comes to the same as taking the deductible before the limits, and not absorbing, after them.
+pub spec fn is_assessed(
+  alone: Assessment,
+  policy: Policy,
+  categories: [Text],
+  losses: [Int],
+) -> Bool {
+  after_deductible = if policy.absorbs_deductible {
+    min(alone.covered - policy.deductible, alone.within_limits)
+  } else {
+    alone.within_limits - policy.deductible
+  }
+
+  alone.caps.size == categories.size
+    and losses.size == categories.size
+    and (every at, category in categories {
+      alone.caps[at]
+        == if policy.covers.has(category) {
+          held_to(policy.category_limits.get(category), losses[at])
+        } else {
+          0
+        }
+    })
+    and alone.covered == in_cover(policy, categories, losses)
+    and alone.within_limits == held_to(policy.limit, alone.caps.sum())
+    and alone.payable == max(after_deductible, 0)
+}
+
 pub fn Policy.assess(self, categories: [Text], losses: [Cents]) -> Assessment {
   proved require categories.size == losses.size
+  claim is_assessed(result, self, categories, losses)
   claim result.caps.size == losses.size
   claim every at, cap in result.caps { cap <= losses[at] and allows(self, categories[at], cap) }
   claim if @limit is some(limit) { result.within_limits <= limit }

@@ -1,8 +1,14 @@
 // Applies the policies in their order. Each tier gets only what the earlier ones left unsettled, so
 // a later policy never changes an earlier one's payment, or pays its deductible.
 import ./money { Cents }
-import ./policy { Policy }
+import ./policy { Policy, is_assessed }
 import ./tier { Account, keeps_terms, policies_of, settled }
+
+// What the policies that come before an order leave of each category's loss.
+pub spec fn reaching(order: Int, accounts: [Account], losses: [Int]) -> [Int] {
+  earlier = accounts.filter(account => account.policy.order < order)
+  range_list(0, losses.size).map(at => losses[at] - earlier.sum(account => settled(account, at)))
+}
 
 // Returns an account for each policy, in the order in which they pay.
 pub fn settle(policies: [Policy], categories: [Text], losses: [Cents]) -> List<Account> {
@@ -11,6 +17,12 @@ pub fn settle(policies: [Policy], categories: [Text], losses: [Cents]) -> List<A
   claim every account in result { keeps_terms(account, categories) }
   claim every category, loss in losses { result.sum(account => settled(account, category)) <= loss }
 
+  // What a policy would pay alone follows from its terms, and from the loss that reaches it.
+  claim every account in result {
+    left = reaching(account.policy.order, result, losses)
+    is_assessed(account.alone, account.policy, categories, left)
+  }
+
   var accounts = List<Account>(), unsettled = copy losses
   in_order = ranked(policies)
   while accounts.size < in_order.size {
@@ -18,19 +30,52 @@ pub fn settle(policies: [Policy], categories: [Text], losses: [Cents]) -> List<A
       accounts.sum(account => settled(account, category)) + unsettled[category] == loss
     }
 
+    invariant identical(policies_of(accounts), in_order[..accounts.size])
+    invariant every account in accounts { keeps_terms(account, categories) }
+    invariant every account in accounts {
+      every policy in in_order[accounts.size..] { account.policy.order < policy.order }
+    }
+
+    invariant every account in accounts {
+      left = reaching(account.policy.order, accounts, losses)
+      is_assessed(account.alone, account.policy, categories, left)
+    }
+
     waiting = in_order[accounts.size..]
     tier_size = waiting.count(policy => policy.order == waiting[0].order)
     next = tier.settle(waiting[..tier_size], categories, unsettled)
+    proof first_tier(waiting, tier_size)
+    spec before = accounts
+    prove every account in next.accounts { account.policy.order == waiting[0].order }
+    prove reaching(waiting[0].order, before, losses) == unsettled
     accounts.extend(next.accounts)
+    prove every account in accounts {
+      reaching(account.policy.order, accounts, losses)
+        == reaching(account.policy.order, before, losses)
+    }
+
     unsettled = next.unsettled
   }
 
   accounts
 }
 
+// In a ranked list, the policies of the first order come before all the others.
+proof fn first_tier(waiting: [Policy], size: Int) {
+  require every at, policy in waiting {
+    every before in 0..at { waiting[before].order <= policy.order }
+  }
+
+  require waiting.size > 0 and size == waiting.count(policy => policy.order == waiting[0].order)
+  claim every at, policy in waiting { (at < size) == (policy.order == waiting[0].order) }
+}
+
 // Policies of equal order stay as they were listed.
 pub fn ranked(policies: [Policy]) -> List<Policy> {
   claim is_permutation(result, policies)
+  claim every at, policy in result {
+    every before in 0..at { result[before].order <= policy.order }
+  }
 
   policies.sorted_by(policy => policy.order)
 }

@@ -1,7 +1,7 @@
 // Settles a whole event, from its policies and its items as they stand.
 import ./itemizing { Item, Line, Totals, itemize }
 import ./money { Cents }
-import ./policy { Policy, allows }
+import ./policy { Policy, allows, is_assessed }
 import ./ranking
 import ./tier { Account, keeps_terms, policies_of, settled }
 
@@ -30,6 +30,13 @@ spec fn withheld(sections: [Section]) -> Int {
 
 spec fn absorbed(sections: [Section]) -> Int {
   sections.sum(section => section.lines.sum(line => line.absorbed))
+}
+
+// Each section's loss, less depreciation.
+spec fn claimable(sections: [Section]) -> [Int] {
+  sections.map(section => {
+    section.lines.sum(line => line.item.replacement_cost - line.item.depreciation)
+  })
 }
 
 pub fn settle(policies: [Policy], items: [Item]) -> Settlement {
@@ -68,12 +75,33 @@ pub fn settle(policies: [Policy], items: [Item]) -> Settlement {
       and (account.policy.absorbs_deductible or account.absorbed.sum() == 0)
   }
 
+  // Each account's figures for a category are those on its lines.
+  claim every at, section in result.sections {
+    has_deductibles(section, result.accounts, at)
+      and every policy, account in result.accounts { paid(section, policy) == account.paid[at] }
+  }
+
+  // What a policy would pay alone follows from its terms, and from what the earlier orders leave of
+  // the items' loss.
+  claim every account in result.accounts {
+    left = ranking.reaching(account.policy.order, result.accounts, claimable(result.sections))
+    names = result.sections.map(section => section.category)
+    is_assessed(account.alone, account.policy, names, left)
+  }
+
   by_category = items.group_by(item => item.category)
   categories = by_category.keys()
   groups = by_category.values()
   losses: List<Cents> = groups.map(group => group.sum(item => item.value()))
   accounts = ranking.settle(policies, categories, losses)
-  Settlement { accounts, sections: itemize_categories(categories, groups, accounts) }
+  sections = itemize_categories(categories, groups, accounts)
+  prove every at, section in sections {
+    section.lines.sum(line => line.item.replacement_cost - line.item.depreciation) == losses[at]
+  }
+
+  prove claimable(sections) == losses
+  prove sections.map(section => section.category) == categories
+  Settlement { accounts, sections }
 }
 
 fn itemize_categories(
@@ -97,6 +125,7 @@ fn itemize_categories(
     every policy, account in accounts { paid(section, policy) == account.paid[at] }
   }
 
+  claim every at, section in result { has_deductibles(section, accounts, at) }
   claim withheld(result) == accounts.sum(account => account.withheld.sum())
   claim absorbed(result) == accounts.sum(account => account.absorbed.sum())
 

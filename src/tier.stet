@@ -3,7 +3,7 @@
 import graph
 import ./dividing
 import ./money { Cents, minus, plus, prorate }
-import ./policy { Assessment, Policy, allows }
+import ./policy { Assessment, Policy, allows, is_assessed }
 import ./sharing { Cover }
 
 // One policy's part in a settlement. Each list has an amount for each category.
@@ -44,6 +44,9 @@ pub type Tier {
 }
   claim @losses.size == @categories.size and @unsettled.size == @categories.size
   claim every account in @accounts { keeps_terms(account, @categories) }
+  claim every account in @accounts {
+    is_assessed(account.alone, account.policy, @categories, @losses)
+  }
   claim every category, loss in @losses {
     @accounts.sum(account => settled(account, category)) + @unsettled[category] == loss
   }
@@ -243,7 +246,7 @@ fn Tier.divide_among(edit self, group: [Int]) {
 // Replaces a policy's account, and takes the difference out of what's unsettled.
 fn Tier.enter(edit self, at: Size, account: Account) {
   proved require at < @accounts.size and identical(account.policy, @accounts[at].policy)
-  proved require keeps_terms(account, @categories)
+  proved require account.alone == @accounts[at].alone and keeps_terms(account, @categories)
   proved require every category, amount in @unsettled { settled(account, category) <= amount }
   claim every category, amount in @unsettled {
     amount >= old @unsettled[category] - settled(account, category)
