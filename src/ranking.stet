@@ -2,12 +2,16 @@
 // a later policy never changes an earlier one's payment, or pays its deductible.
 import ./money { Cents }
 import ./policy { Policy, is_assessed }
-import ./tier { Account, keeps_terms, policies_of, settled }
+import ./tier { Account, is_deductible_taken, keeps_terms, policies_of, settled }
 
 // What the policies that come before an order leave of each category's loss.
 pub spec fn reaching(order: Int, accounts: [Account], losses: [Int]) -> [Int] {
   earlier = accounts.filter(account => account.policy.order < order)
   range_list(0, losses.size).map(at => losses[at] - earlier.sum(account => settled(account, at)))
+}
+
+pub spec fn of_order(order: Int, accounts: [Account]) -> [Account] {
+  accounts.filter(account => account.policy.order == order)
 }
 
 // Returns an account for each policy, in the order in which they pay.
@@ -21,6 +25,10 @@ pub fn settle(policies: [Policy], categories: [Text], losses: [Cents]) -> List<A
   claim every account in result {
     left = reaching(account.policy.order, result, losses)
     is_assessed(account.alone, account.policy, categories, left)
+  }
+
+  claim every account in result {
+    is_deductible_taken(account, of_order(account.policy.order, result))
   }
 
   var accounts = List<Account>(), unsettled = copy losses
@@ -41,6 +49,10 @@ pub fn settle(policies: [Policy], categories: [Text], losses: [Cents]) -> List<A
       is_assessed(account.alone, account.policy, categories, left)
     }
 
+    invariant every account in accounts {
+      is_deductible_taken(account, of_order(account.policy.order, accounts))
+    }
+
     waiting = in_order[accounts.size..]
     tier_size = waiting.count(policy => policy.order == waiting[0].order)
     next = tier.settle(waiting[..tier_size], categories, unsettled)
@@ -52,6 +64,11 @@ pub fn settle(policies: [Policy], categories: [Text], losses: [Cents]) -> List<A
     prove every account in accounts {
       reaching(account.policy.order, accounts, losses)
         == reaching(account.policy.order, before, losses)
+    }
+
+    prove identical(of_order(waiting[0].order, accounts), next.accounts)
+    prove every account in before {
+      identical(of_order(account.policy.order, accounts), of_order(account.policy.order, before))
     }
 
     unsettled = next.unsettled

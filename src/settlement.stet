@@ -3,7 +3,7 @@ import ./itemizing { Item, Line, Totals, itemize }
 import ./money { Cents }
 import ./policy { Policy, allows, is_assessed }
 import ./ranking
-import ./tier { Account, keeps_terms, policies_of, settled }
+import ./tier { Account, is_deductible_taken, keeps_terms, policies_of, settled }
 
 pub data Section { category: Text, lines: List<Line> }
 
@@ -73,6 +73,11 @@ pub fn settle(policies: [Policy], items: [Item]) -> Settlement {
   claim every account in result.accounts {
     account.withheld.sum() + account.absorbed.sum() <= account.policy.deductible
       and (account.policy.absorbs_deductible or account.absorbed.sum() == 0)
+  }
+
+  // Nor is it left out. Each order takes its own.
+  claim every account in result.accounts {
+    is_deductible_taken(account, ranking.of_order(account.policy.order, result.accounts))
   }
 
   // Each account's figures for a category are those on its lines.

@@ -1,5 +1,7 @@
 // Settles the policies that have the same order, category by category: what each pays, and which
 // part of the rest is the customer's deductible.
+part proofs/tier
+
 import graph
 import ./dividing
 import ./money { Cents, minus, plus, prorate }
@@ -36,6 +38,25 @@ pub spec fn keeps_terms(account: Account, categories: [Text]) -> Bool {
     and (policy.absorbs_deductible or account.absorbed.sum() == 0)
 }
 
+// All of the deductible that the customer bears under a policy.
+pub spec fn borne(account: Account) -> Int { account.withheld.sum() + account.absorbed.sum() }
+
+// The most of a policy's deductible that others may pay: what those with smaller ones would alone.
+pub spec fn relief(policy: Policy, accounts: [Account]) -> Int {
+  accounts.sum(other => if other.policy.deductible < policy.deductible {
+    other.alone.payable
+  } else {
+    0
+  })
+}
+
+// Whether the customer bears the deductible of a policy that would pay something, under it or under
+// another of these accounts, apart from that relief.
+pub spec fn is_deductible_taken(account: Account, accounts: [Account]) -> Bool {
+  account.alone.payable == 0
+    or accounts.sum(borne) + relief(account.policy, accounts) >= account.policy.deductible
+}
+
 pub type Tier {
   pub readonly categories: List<Text>,
   pub readonly losses: List<Cents>,
@@ -51,9 +72,7 @@ pub type Tier {
     @accounts.sum(account => settled(account, category)) + @unsettled[category] == loss
   }
   claim every method {
-    @categories == old @categories
-      and @losses == old @losses
-      and identical(policies_of(@accounts), policies_of(old @accounts))
+    identical(policies_of(@accounts), policies_of(old @accounts)) and is_same_claim(old self, self)
   }
 
 pub spec fn policies_of(accounts: [Account]) -> [Policy] { accounts.map(account => account.policy) }
@@ -62,13 +81,37 @@ pub fn settle(policies: [Policy], categories: [Text], losses: [Cents]) -> Tier {
   proved require categories.size == losses.size
   claim result.categories == categories and result.losses == losses
   claim identical(policies_of(result.accounts), policies)
+  claim every account in result.accounts { is_deductible_taken(account, result.accounts) }
 
   var tier = settle_totals(policies, categories, losses)
+  spec found = tier
+  totals = tier.totals()
   for group in tier.overlapping_groups(List.filled_by(policies.size, at => at)) {
+    invariant is_same_claim(found, tier)
+
     if group.size > 1 { tier.divide_among(group) }
   }
 
+  // What's proved of the totals only carries over because of this check.
+  if tier.totals() != totals { panic("dividing changes no total") }
+
+  prove tier.accounts.sum(borne) == found.accounts.sum(borne)
+  prove every at, account in tier.accounts {
+    relief(account.policy, tier.accounts) == relief(found.accounts[at].policy, found.accounts)
+  }
+
   tier
+}
+
+// All that the policies pay, and all the deductible that the customer bears.
+fn Tier.totals(self) -> (Cents, Cents) {
+  claim result.0 == @accounts.sum(account => account.paid.sum())
+    and result.1 == @accounts.sum(borne)
+
+  (
+    @accounts.sum(account => account.paid.sum()),
+    @accounts.sum(account => account.withheld.sum() + account.absorbed.sum()),
+  )
 }
 
 // Finds how much the policies pay, and how much deductible the customer bears. Where policies
@@ -77,15 +120,44 @@ fn settle_totals(policies: [Policy], categories: [Text], losses: [Cents]) -> Tie
   proved require categories.size == losses.size
   claim result.categories == categories and result.losses == losses
   claim identical(policies_of(result.accounts), policies)
+  claim every account in result.accounts { is_deductible_taken(account, result.accounts) }
 
   var tier = share_payments(policies, categories, losses)
 
   // Where several deductibles could explain the same unpaid loss, it's put down to the smallest.
   smallest_first = List.filled_by(policies.size, at => at).sorted_by(at => policies[at].deductible)
-  for at in smallest_first { tier.withhold_deductible(at) }
-  for at in smallest_first { tier.absorb_deductible(at) }
-  for group in tier.overlapping_groups(smallest_first) {
-    for at in group { tier.restore_deductible(at, group) }
+  prove every at in 0..policies.size { smallest_first.has(at) }
+  for done, at in smallest_first {
+    invariant has_surplus(tier)
+    invariant every earlier in smallest_first[..done] {
+      policies[earlier].absorbs_deductible or has_room(tier, earlier)
+    }
+
+    tier.withhold_deductible(at)
+  }
+
+  for done, at in smallest_first {
+    invariant has_surplus(tier)
+    invariant every position, policy in policies {
+      policy.absorbs_deductible or has_room(tier, position)
+    }
+
+    invariant every earlier in smallest_first[..done] { has_room(tier, earlier) }
+
+    tier.absorb_deductible(at)
+  }
+
+  prove every at in smallest_first { smallest_first.count_of(at) == 1 }
+  groups = tier.overlapping_groups(smallest_first)
+  spec found = tier
+  for done, group in groups {
+    invariant is_same_claim(found, tier) and tier.unsettled == found.unsettled
+    invariant every at in 0..policies.size { has_room(tier, at) }
+    invariant every earlier in groups[..done] {
+      every at in earlier { is_deductible_taken(tier.accounts[at], tier.accounts) }
+    }
+
+    tier.restore_deductibles(group)
   }
 
   tier
@@ -96,6 +168,8 @@ fn share_payments(policies: [Policy], categories: [Text], losses: [Cents]) -> Ti
   proved require categories.size == losses.size
   claim result.categories == categories and result.losses == losses
   claim identical(policies_of(result.accounts), policies)
+
+  claim has_surplus(result)
 
   assessments = policies.map(policy => policy.assess(categories, losses))
   covers = assessments.map(alone => Cover { caps: alone.caps, budget: alone.payable })
@@ -109,26 +183,61 @@ fn share_payments(policies: [Policy], categories: [Text], losses: [Cents]) -> Ti
     absorbed: nothing,
   })
 
-  Tier { categories, losses, accounts, unsettled: shares.unpaid }
+  tier = Tier { categories, losses, accounts, unsettled: shares.unpaid }
+  prove every at, account in tier.accounts { surplus(tier, at) >= 0 } by {
+    spec part = cover_of(account.policy, categories)
+    prove every category in 0..losses.size {
+      account.paid[category] <= settled_by_category(tier)[category]
+    }
+
+    if account.paid.sum() == account.alone.payable {
+      reaches_caps(part, account.paid, settled_by_category(tier))
+    } else {
+      reaches_caps(part, account.alone.caps, settled_by_category(tier))
+    }
+  }
+
+  tier
 }
 
 fn Account.deductible_left(self) -> Cents { @policy.deductible - @withheld.sum() - @absorbed.sum() }
 
 // Marks as deductible the unpaid loss that the policy would have paid if it had none.
 fn Tier.withhold_deductible(edit self, at: Size) {
+  proved require at < @accounts.size and has_surplus(self)
+  claim has_surplus(self) and (@accounts[at].policy.absorbs_deductible or has_room(self, at))
+  claim every other in 0..@accounts.size { surplus(self, other) >= surplus(old self, other) }
+
   account = @accounts[at]
   within_caps: List<Cents> = List.filled_by(@unsettled.size, category => {
     min(@unsettled[category], account.alone.caps[category] - account.paid[category])
   })
 
   wanted = min(account.alone.within_limits - account.alone.payable, account.deductible_left())
-  @withhold(at, prorate(wanted, within_caps))
+  amounts = prorate(wanted, within_caps)
+  @withhold(at, amounts)
+  proof surplus_grows(old self, self, at, amounts)
+  prove if amounts.sum() < wanted {
+    surplus(self, at) + @accounts[at].alone.payable >= @accounts[at].alone.caps.sum()
+  } by {
+    prove amounts == within_caps
+    prove every category in 0..@losses.size {
+      @accounts[at].paid[category] <= settled_by_category(old self)[category]
+    }
+
+    reaches_caps(
+      cover_of(@accounts[at].policy, @categories),
+      @accounts[at].alone.caps,
+      settled_by_category(self),
+    )
+  }
 }
 
 fn Tier.withhold(edit self, at: Size, amounts: [Cents]) {
   proved require at < @accounts.size and amounts.size == @unsettled.size
   proved require every category, amount in amounts { amount <= @unsettled[category] }
   proved require amounts.sum() <= @accounts[at].deductible_left()
+  claim @accounts.sum(borne) == (old @accounts).sum(borne) + amounts.sum()
 
   @accounts[at].withheld = plus(@accounts[at].withheld, amounts)
   @unsettled = minus(@unsettled, amounts)
@@ -136,6 +245,10 @@ fn Tier.withhold(edit self, at: Size, amounts: [Cents]) {
 
 // Counts what's over the limits toward the rest of the policy's deductible, if its terms allow.
 fn Tier.absorb_deductible(edit self, at: Size) {
+  proved require at < @accounts.size and has_surplus(self)
+  claim has_surplus(self) and if @accounts[at].policy.absorbs_deductible { has_room(self, at) }
+  claim every other in 0..@accounts.size { surplus(self, other) >= surplus(old self, other) }
+
   account = @accounts[at]
   if not account.policy.absorbs_deductible { return }
 
@@ -143,11 +256,24 @@ fn Tier.absorb_deductible(edit self, at: Size) {
   amounts = prorate(account.deductible_left(), over_limits)
   @accounts[at].absorbed = plus(account.absorbed, amounts)
   @unsettled = minus(@unsettled, amounts)
+  proof surplus_grows(old self, self, at, amounts)
+  prove if amounts.sum() == over_limits.sum() {
+    surplus(self, at) + @accounts[at].alone.payable >= @accounts[at].alone.covered
+  } by {
+    prove amounts == over_limits
+    total_grows(cover_of(@accounts[at].policy, @categories), @losses, settled_by_category(self))
+  }
 }
 
 // Groups the policies that cover some damaged category in common, directly or through others. It
 // leaves out those that would pay nothing alone.
 fn Tier.overlapping_groups(self, positions: [Int]) -> List<List<Int>> {
+  proved require every at in positions { 0 <= at < @accounts.size and positions.count_of(at) == 1 }
+  claim every group in result { is_group(group, @accounts) }
+  claim every at in positions {
+    @accounts[at].alone.payable == 0 or any group in result { group.has(at) }
+  }
+
   liable = positions.filter(at => @accounts[at].alone.payable > 0)
   var links = graph.UnionFind.new()
   for category, name in @categories {
@@ -163,38 +289,117 @@ fn Tier.overlapping_groups(self, positions: [Int]) -> List<List<Int>> {
 // How much more of a policy's deductible the customer has to bear. Only a policy with a smaller
 // deductible may pay part of it, and no more than that policy would pay alone.
 fn Tier.deductible_shortfall(self, at: Size, group: [Int]) -> Cents {
+  proved require is_group(group, @accounts) and group.has(at)
   claim result <= @accounts[at].deductible_left()
+  claim result + @accounts.sum(borne) + relief(@accounts[at].policy, @accounts)
+    >= @accounts[at].policy.deductible
+  claim result == 0
+    or result
+        + total_in(group_cover(group, policies_of(@accounts), @categories), borne_by_category(self))
+      <= @accounts[at].policy.deductible
 
   account = @accounts[at]
   smaller = group.filter(other => @accounts[other].policy.deductible < account.policy.deductible)
-  relief = smaller.sum(other => i128(@accounts[other].alone.payable))
+  relieved = smaller.sum(other => i128(@accounts[other].alone.payable))
+  prove relieved <= relief(account.policy, @accounts) by {
+    spec amounts = @accounts.map(other => if other.policy.deductible < account.policy.deductible {
+      other.alone.payable
+    } else {
+      0
+    })
+
+    members_add_up_to_less(smaller, amounts)
+    prove relieved == smaller.sum(member => amounts[member])
+  }
 
   // Another policy's deductible counts toward this one, anywhere in the group's cover. Otherwise
   // the customer could bear both, and be worse off than with one policy.
-  var shortfall = i128(account.deductible_left()) - relief
+  var shortfall = i128(account.deductible_left()) - relieved
+  spec part = group_cover(group, policies_of(@accounts), @categories)
+  spec others = borne_elsewhere(self, at)
+  spec start = shortfall
   for category, name in @categories {
+    invariant shortfall
+      == start - range_list(0, category).sum(done => if part[done] { others[done] } else { 0 })
+
+    prove part[category] == group.any(member => @accounts[member].policy.covers.has(name))
     if not group.any(member => @accounts[member].policy.covers.has(name)) { continue }
+    spec before = shortfall
     for position, other in @accounts {
+      invariant shortfall
+        == before
+          - @accounts[..position].sum(each => each.withheld[category] + each.absorbed[category])
+          + if at < position { borne_under(account)[category] } else { 0 }
+
       if position != at {
         shortfall -= other.withheld[category] + other.absorbed[category]
       }
     }
   }
 
+  proof borne_is_between(self, at, part)
   if shortfall > 0 { Int(shortfall) } else { 0 }
 }
 
-// Overlapping policies can end up paying each other's deductibles. This cuts the payments for a
-// policy's categories in proportion, to leave its deductible with the customer.
+// Overlapping policies can end up paying each other's deductibles. This leaves them with the
+// customer.
+fn Tier.restore_deductibles(edit self, group: [Int]) {
+  proved require is_group(group, @accounts) and every at in group { has_room(self, at) }
+  claim @unsettled == old @unsettled and @accounts.sum(borne) >= (old @accounts).sum(borne)
+  claim every at in group { is_deductible_taken(@accounts[at], @accounts) }
+
+  for done, at in group {
+    invariant is_same_claim(old self, self)
+    invariant @unsettled == old @unsettled and @accounts.sum(borne) >= (old @accounts).sum(borne)
+    invariant every earlier in group[..done] { is_deductible_taken(@accounts[earlier], @accounts) }
+
+    @restore_deductible(at, group)
+  }
+}
+
+// Cuts the payments for a policy's categories in proportion, by what's short of its deductible.
 fn Tier.restore_deductible(edit self, at: Size, group: [Int]) {
+  proved require is_group(group, @accounts) and group.has(at) and has_room(self, at)
+  claim @unsettled == old @unsettled and @accounts.sum(borne) >= (old @accounts).sum(borne)
+  claim is_deductible_taken(@accounts[at], @accounts)
+
   shortfall = @deductible_shortfall(at, group)
   paid: List<Cents> =
     List.filled_by(@losses.size, category => @accounts.sum(account => account.paid[category]))
-  cuts = prorate(shortfall, @accounts[at].policy.covered_parts(@categories, paid))
+  payable = @accounts[at].policy.covered_parts(@categories, paid)
+  cuts = prorate(shortfall, payable)
+  prove cuts.sum() == shortfall by {
+    spec own = cover_of(@accounts[at].policy, @categories)
+    settled_is_paid_or_borne(self, own, group_cover(group, policies_of(@accounts), @categories))
+    total_is_sum(own, paid_by_category(self), payable)
+  }
+
+  @turn_into_deductible(at, cuts)
+  prove relief(@accounts[at].policy, @accounts) == relief((old @accounts)[at].policy, old @accounts)
+}
+
+// Takes an amount back from the payments for each category, and withholds it under this policy.
+fn Tier.turn_into_deductible(edit self, at: Size, cuts: [Cents]) {
+  proved require at < @accounts.size and cuts.size == @losses.size
+  proved require cuts.sum() <= @accounts[at].deductible_left()
+  proved require every category, cut in cuts {
+    cut <= @accounts.sum(account => account.paid[category])
+  }
+
+  claim @unsettled == old @unsettled
+  claim @accounts.sum(borne) == (old @accounts).sum(borne) + cuts.sum()
+
   for category, cut in cuts {
-    invariant @unsettled.size == cuts.size
-    invariant cuts.sum() <= @accounts[at].deductible_left()
-    invariant every done in 0..category { cuts[done] <= @unsettled[done] }
+    invariant is_same_claim(old self, self)
+    invariant every position, account in @accounts {
+      account.withheld == (old @accounts)[position].withheld
+        and account.absorbed == (old @accounts)[position].absorbed
+    }
+
+    invariant every position, amount in @unsettled {
+      amount == (old @unsettled)[position] + if position < category { cuts[position] } else { 0 }
+    }
+
     invariant every later in category..cuts.size {
       cuts[later] <= @accounts.sum(account => account.paid[later])
     }
@@ -202,6 +407,7 @@ fn Tier.restore_deductible(edit self, at: Size, group: [Int]) {
     @cut_payments(category, cut)
   }
 
+  prove @accounts.sum(borne) == (old @accounts).sum(borne)
   @withhold(at, cuts)
 }
 
@@ -210,6 +416,12 @@ fn Tier.cut_payments(edit self, category: Size, amount: Cents) {
   proved require category < @unsettled.size
   proved require amount <= @accounts.sum(account => account.paid[category])
   claim @unsettled == (old @unsettled).with_item_at(category, old @unsettled[category] + amount)
+  claim every other in 0..@losses.size {
+    other == category
+      or @accounts.sum(account => account.paid[other])
+        == (old @accounts).sum(account => account.paid[other])
+  }
+
   claim every at, account in @accounts {
     account.withheld == (old @accounts)[at].withheld
       and account.absorbed == (old @accounts)[at].absorbed
