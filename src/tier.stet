@@ -2,7 +2,6 @@
 // part of the rest is the customer's deductible.
 part proofs/tier
 
-import graph
 import ./dividing
 import ./money { Cents, minus, plus, prorate }
 import ./policy { Assessment, Policy, allows, is_assessed }
@@ -274,16 +273,61 @@ fn Tier.overlapping_groups(self, positions: [Int]) -> List<List<Int>> {
     @accounts[at].alone.payable == 0 or any group in result { group.has(at) }
   }
 
-  liable = positions.filter(at => @accounts[at].alone.payable > 0)
-  var links = graph.UnionFind.new()
-  for category, name in @categories {
-    if @losses[category] == 0 { continue }
-    covering = liable.filter(at => @accounts[at].policy.covers.has(name))
-    for at in covering { _ = links.union(covering[0], at) }
+  claim every number, group in result {
+    every other, second in result { other == number or are_apart(group, second, self) }
   }
 
-  labels = links.labels(@accounts.size)
-  liable.group_by(at => labels[at]).values()
+  liable = positions.filter(at => @accounts[at].alone.payable > 0)
+  labels = @group_labels(liable)
+  by_label = liable.group_by(at => labels[at])
+  groups = by_label.values()
+  spec keys = by_label.keys()
+  prove every number, group in groups {
+    every at in group { liable.has(at) and labels[at] == keys[number] }
+  }
+
+  prove every at in liable {
+    any group in groups { group.has(at) }
+  } by {
+    if keys.find(labels[at]) is some(number) { prove groups[number].has(at) }
+  }
+
+  prove every number, group in groups {
+    every other, second in groups {
+      if other != number { are_apart(group, second, self) }
+    }
+  } by {
+    labeled_apart(self, liable, labels, group, second, keys[number], keys[other])
+  }
+
+  groups
+}
+
+// Gives each policy a label, which it has in common with the others of its group.
+fn Tier.group_labels(self, liable: [Int]) -> List<Int> {
+  proved require every at in liable { 0 <= at < @accounts.size }
+  claim result.size == @accounts.size
+  claim every category, name in @categories {
+    @losses[category] == 0 or has_one_label(liable, result, @accounts, name)
+  }
+
+  var labels = List.filled_by(@accounts.size, at => at)
+  for category, name in @categories {
+    invariant labels.size == @accounts.size
+    invariant every done in 0..category {
+      @losses[done] == 0 or has_one_label(liable, labels, @accounts, @categories[done])
+    }
+
+    if @losses[category] == 0 { continue }
+    joined = liable.filter(at => @accounts[at].policy.covers.has(name)).map(at => labels[at])
+    prove every at in liable {
+      if @accounts[at].policy.covers.has(name) { joined.has(labels[at]) }
+    }
+
+    labels = labels.map(label => if joined.has(label) { joined[0] } else { label })
+  }
+
+  labels
 }
 
 // How much more of a policy's deductible the customer has to bear. Only a policy with a smaller

@@ -155,6 +155,46 @@ spec fn is_group(group: [Int], accounts: [Account]) -> Bool {
   }
 }
 
+// Whether the policies at these positions that cover a category all have the same label.
+spec fn has_one_label(positions: [Int], labels: [Int], accounts: [Account], name: Text) -> Bool {
+  every first in positions {
+    every second in positions {
+      if accounts[first].policy.covers.has(name) and accounts[second].policy.covers.has(name) {
+        labels[first] == labels[second]
+      }
+    }
+  }
+}
+
+// Whether two groups have no damaged category in common.
+spec fn are_apart(first: [Int], second: [Int], tier: Tier) -> Bool {
+  policies = policies_of(tier.accounts)
+  every at, loss in tier.losses {
+    loss == 0
+      or not group_cover(first, policies, tier.categories)[at]
+      or not group_cover(second, policies, tier.categories)[at]
+  }
+}
+
+proof fn labeled_apart(
+  tier: Tier,
+  liable: [Int],
+  labels: [Int],
+  first: [Int],
+  second: [Int],
+  label: Int,
+  other_label: Int,
+) {
+  require labels.size == tier.accounts.size and every at in liable { 0 <= at < labels.size }
+  require every at, name in tier.categories {
+    tier.losses[at] == 0 or has_one_label(liable, labels, tier.accounts, name)
+  }
+
+  require every at in first { liable.has(at) and labels[at] == label }
+  require every at in second { liable.has(at) and labels[at] == other_label }
+  claim if label != other_label { are_apart(first, second, tier) }
+}
+
 proof fn members_add_up_to_less(members: [Int], amounts: [Int]) {
   require every member in members { 0 <= member < amounts.size and members.count_of(member) <= 1 }
   require every amount in amounts { amount >= 0 }
