@@ -2,7 +2,7 @@
 // a later policy never changes an earlier one's payment, or pays its deductible.
 import ./money { Cents }
 import ./policy { Policy, is_assessed }
-import ./tier { Account, is_deductible_taken, keeps_terms, policies_of, settled }
+import ./tier { Account, is_deductible_taken, is_matched, keeps_terms, policies_of, settled }
 
 // What the policies that come before an order leave of each category's loss.
 pub spec fn reaching(order: Int, accounts: [Account], losses: [Int]) -> [Int] {
@@ -31,6 +31,8 @@ pub fn settle(policies: [Policy], categories: [Text], losses: [Cents]) -> List<A
     is_deductible_taken(account, of_order(account.policy.order, result))
   }
 
+  claim every account in result { is_matched(account, of_order(account.policy.order, result)) }
+
   var accounts = List<Account>(), unsettled = copy losses
   in_order = ranked(policies)
   while accounts.size < in_order.size {
@@ -51,6 +53,10 @@ pub fn settle(policies: [Policy], categories: [Text], losses: [Cents]) -> List<A
 
     invariant every account in accounts {
       is_deductible_taken(account, of_order(account.policy.order, accounts))
+    }
+
+    invariant every account in accounts {
+      is_matched(account, of_order(account.policy.order, accounts))
     }
 
     waiting = in_order[accounts.size..]

@@ -3,7 +3,7 @@ import ./itemizing { Item, Line, Totals, itemize }
 import ./money { Cents }
 import ./policy { Policy, allows, is_assessed }
 import ./ranking
-import ./tier { Account, is_deductible_taken, keeps_terms, policies_of, settled }
+import ./tier { Account, is_deductible_taken, is_matched, keeps_terms, policies_of, settled }
 
 pub data Section { category: Text, lines: List<Line> }
 
@@ -80,6 +80,19 @@ pub fn settle(policies: [Policy], items: [Item]) -> Settlement {
     is_deductible_taken(account, ranking.of_order(account.policy.order, result.accounts))
   }
 
+  // Each order pays at least what any one of its policies would alone.
+  claim every account in result.accounts {
+    is_matched(account, ranking.of_order(account.policy.order, result.accounts))
+  }
+
+  // So a policy that has its order to itself pays exactly that, and takes exactly one deductible.
+  claim every account in result.accounts {
+    if ranking.of_order(account.policy.order, result.accounts).size == 1 {
+      account.paid.sum() == account.alone.payable
+        and (account.alone.payable == 0 or tier.borne(account) == account.policy.deductible)
+    }
+  }
+
   // Each account's figures for a category are those on its lines.
   claim every at, section in result.sections {
     has_deductibles(section, result.accounts, at)
@@ -99,6 +112,11 @@ pub fn settle(policies: [Policy], items: [Item]) -> Settlement {
   groups = by_category.values()
   losses: List<Cents> = groups.map(group => group.sum(item => item.value()))
   accounts = ranking.settle(policies, categories, losses)
+  prove every account in accounts {
+    peers = ranking.of_order(account.policy.order, accounts)
+    if peers.size == 1 { identical(peers, [account]) }
+  }
+
   sections = itemize_categories(categories, groups, accounts)
   prove every at, section in sections {
     section.lines.sum(line => line.item.replacement_cost - line.item.depreciation) == losses[at]

@@ -56,6 +56,11 @@ pub spec fn is_deductible_taken(account: Account, accounts: [Account]) -> Bool {
     or accounts.sum(borne) + relief(account.policy, accounts) >= account.policy.deductible
 }
 
+// Whether these accounts pay at least as much together as this one's policy would alone.
+pub spec fn is_matched(account: Account, accounts: [Account]) -> Bool {
+  account.alone.payable <= accounts.sum(other => other.paid.sum())
+}
+
 pub type Tier {
   pub readonly categories: List<Text>,
   pub readonly losses: List<Cents>,
@@ -81,6 +86,7 @@ pub fn settle(policies: [Policy], categories: [Text], losses: [Cents]) -> Tier {
   claim result.categories == categories and result.losses == losses
   claim identical(policies_of(result.accounts), policies)
   claim every account in result.accounts { is_deductible_taken(account, result.accounts) }
+  claim every account in result.accounts { is_matched(account, result.accounts) }
 
   var tier = settle_totals(policies, categories, losses)
   spec found = tier
@@ -120,35 +126,23 @@ fn settle_totals(policies: [Policy], categories: [Text], losses: [Cents]) -> Tie
   claim result.categories == categories and result.losses == losses
   claim identical(policies_of(result.accounts), policies)
   claim every account in result.accounts { is_deductible_taken(account, result.accounts) }
+  claim every account in result.accounts { is_matched(account, result.accounts) }
 
   var tier = share_payments(policies, categories, losses)
+  spec shared = tier
 
   // Where several deductibles could explain the same unpaid loss, it's put down to the smallest.
   smallest_first = List.filled_by(policies.size, at => at).sorted_by(at => policies[at].deductible)
   prove every at in 0..policies.size { smallest_first.has(at) }
-  for done, at in smallest_first {
-    invariant has_surplus(tier)
-    invariant every earlier in smallest_first[..done] {
-      policies[earlier].absorbs_deductible or has_room(tier, earlier)
-    }
-
-    tier.withhold_deductible(at)
-  }
-
-  for done, at in smallest_first {
-    invariant has_surplus(tier)
-    invariant every position, policy in policies {
-      policy.absorbs_deductible or has_room(tier, position)
-    }
-
-    invariant every earlier in smallest_first[..done] { has_room(tier, earlier) }
-
-    tier.absorb_deductible(at)
-  }
-
   prove every at in smallest_first { smallest_first.count_of(at) == 1 }
+  tier.record_deductibles(smallest_first)
+
   groups = tier.overlapping_groups(smallest_first)
   spec found = tier
+  prove every group in groups { pays_enough(group, tier) } by {
+    starts_with_enough(shared, tier, group)
+  }
+
   for done, group in groups {
     invariant is_same_claim(found, tier) and tier.unsettled == found.unsettled
     invariant every at in 0..policies.size { has_room(tier, at) }
@@ -156,10 +150,55 @@ fn settle_totals(policies: [Policy], categories: [Text], losses: [Cents]) -> Tie
       every at in earlier { is_deductible_taken(tier.accounts[at], tier.accounts) }
     }
 
+    invariant every each in groups { pays_enough(each, tier) }
+
+    spec before = tier
     tier.restore_deductibles(group)
+    prove every number, other in groups {
+      if number != done { pays_enough(other, tier) }
+    } by {
+      prove are_apart(group, other, found)
+      others_keep_enough(before, tier, group, other)
+    }
+  }
+
+  prove every group in groups {
+    every at in group { is_matched(tier.accounts[at], tier.accounts) }
+  } by {
+    paid_in_is_part(group, tier)
   }
 
   tier
+}
+
+// Puts unpaid loss down to the policies' deductibles, in the order of these positions.
+fn Tier.record_deductibles(edit self, positions: [Int]) {
+  proved require has_surplus(self)
+  proved require every at in positions { 0 <= at < @accounts.size }
+  claim every at in positions { has_room(self, at) }
+  claim paid_by_category(self) == paid_by_category(old self)
+
+  for done, at in positions {
+    invariant is_same_claim(old self, self) and has_surplus(self)
+    invariant paid_by_category(self) == paid_by_category(old self)
+    invariant every earlier in positions[..done] {
+      @accounts[earlier].policy.absorbs_deductible or has_room(self, earlier)
+    }
+
+    @withhold_deductible(at)
+  }
+
+  for done, at in positions {
+    invariant is_same_claim(old self, self) and has_surplus(self)
+    invariant paid_by_category(self) == paid_by_category(old self)
+    invariant every each in positions {
+      @accounts[each].policy.absorbs_deductible or has_room(self, each)
+    }
+
+    invariant every earlier in positions[..done] { has_room(self, earlier) }
+
+    @absorb_deductible(at)
+  }
 }
 
 // Each policy pays at most what it would alone, so its own deductible is already allowed for.
@@ -167,8 +206,7 @@ fn share_payments(policies: [Policy], categories: [Text], losses: [Cents]) -> Ti
   proved require categories.size == losses.size
   claim result.categories == categories and result.losses == losses
   claim identical(policies_of(result.accounts), policies)
-
-  claim has_surplus(result)
+  claim has_surplus(result) and every account in result.accounts { borne(account) == 0 }
 
   assessments = policies.map(policy => policy.assess(categories, losses))
   covers = assessments.map(alone => Cover { caps: alone.caps, budget: alone.payable })
@@ -206,6 +244,7 @@ fn Tier.withhold_deductible(edit self, at: Size) {
   proved require at < @accounts.size and has_surplus(self)
   claim has_surplus(self) and (@accounts[at].policy.absorbs_deductible or has_room(self, at))
   claim every other in 0..@accounts.size { surplus(self, other) >= surplus(old self, other) }
+  claim paid_by_category(self) == paid_by_category(old self)
 
   account = @accounts[at]
   within_caps: List<Cents> = List.filled_by(@unsettled.size, category => {
@@ -237,6 +276,7 @@ fn Tier.withhold(edit self, at: Size, amounts: [Cents]) {
   proved require every category, amount in amounts { amount <= @unsettled[category] }
   proved require amounts.sum() <= @accounts[at].deductible_left()
   claim @accounts.sum(borne) == (old @accounts).sum(borne) + amounts.sum()
+  claim paid_by_category(self) == paid_by_category(old self)
 
   @accounts[at].withheld = plus(@accounts[at].withheld, amounts)
   @unsettled = minus(@unsettled, amounts)
@@ -247,6 +287,7 @@ fn Tier.absorb_deductible(edit self, at: Size) {
   proved require at < @accounts.size and has_surplus(self)
   claim has_surplus(self) and if @accounts[at].policy.absorbs_deductible { has_room(self, at) }
   claim every other in 0..@accounts.size { surplus(self, other) >= surplus(old self, other) }
+  claim paid_by_category(self) == paid_by_category(old self)
 
   account = @accounts[at]
   if not account.policy.absorbs_deductible { return }
@@ -337,10 +378,7 @@ fn Tier.deductible_shortfall(self, at: Size, group: [Int]) -> Cents {
   claim result <= @accounts[at].deductible_left()
   claim result + @accounts.sum(borne) + relief(@accounts[at].policy, @accounts)
     >= @accounts[at].policy.deductible
-  claim result == 0
-    or result
-        + total_in(group_cover(group, policies_of(@accounts), @categories), borne_by_category(self))
-      <= @accounts[at].policy.deductible
+  claim is_safe_cut(result, at, group, self)
 
   account = @accounts[at]
   smaller = group.filter(other => @accounts[other].policy.deductible < account.policy.deductible)
@@ -355,6 +393,8 @@ fn Tier.deductible_shortfall(self, at: Size, group: [Int]) -> Cents {
     members_add_up_to_less(smaller, amounts)
     prove relieved == smaller.sum(member => amounts[member])
   }
+
+  prove every member in smaller { @accounts[member].alone.payable <= relieved }
 
   // Another policy's deductible counts toward this one, anywhere in the group's cover. Otherwise
   // the customer could bear both, and be worse off than with one policy.
@@ -391,11 +431,15 @@ fn Tier.restore_deductibles(edit self, group: [Int]) {
   proved require is_group(group, @accounts) and every at in group { has_room(self, at) }
   claim @unsettled == old @unsettled and @accounts.sum(borne) >= (old @accounts).sum(borne)
   claim every at in group { is_deductible_taken(@accounts[at], @accounts) }
+  claim changes_only(group, old self, self)
+  claim if pays_enough(group, old self) { pays_enough(group, self) }
 
   for done, at in group {
     invariant is_same_claim(old self, self)
     invariant @unsettled == old @unsettled and @accounts.sum(borne) >= (old @accounts).sum(borne)
     invariant every earlier in group[..done] { is_deductible_taken(@accounts[earlier], @accounts) }
+    invariant changes_only(group, old self, self)
+    invariant if pays_enough(group, old self) { pays_enough(group, self) }
 
     @restore_deductible(at, group)
   }
@@ -403,9 +447,12 @@ fn Tier.restore_deductibles(edit self, group: [Int]) {
 
 // Cuts the payments for a policy's categories in proportion, by what's short of its deductible.
 fn Tier.restore_deductible(edit self, at: Size, group: [Int]) {
-  proved require is_group(group, @accounts) and group.has(at) and has_room(self, at)
+  proved require is_group(group, @accounts) and group.has(at)
+  proved require every member in group { has_room(self, member) }
   claim @unsettled == old @unsettled and @accounts.sum(borne) >= (old @accounts).sum(borne)
   claim is_deductible_taken(@accounts[at], @accounts)
+  claim changes_only(group, old self, self)
+  claim if pays_enough(group, old self) { pays_enough(group, self) }
 
   shortfall = @deductible_shortfall(at, group)
   paid: List<Cents> =
@@ -419,6 +466,7 @@ fn Tier.restore_deductible(edit self, at: Size, group: [Int]) {
   }
 
   @turn_into_deductible(at, cuts)
+  proof cut_leaves_enough(old self, self, group, at, cuts)
   prove relief(@accounts[at].policy, @accounts) == relief((old @accounts)[at].policy, old @accounts)
 }
 
@@ -432,6 +480,9 @@ fn Tier.turn_into_deductible(edit self, at: Size, cuts: [Cents]) {
 
   claim @unsettled == old @unsettled
   claim @accounts.sum(borne) == (old @accounts).sum(borne) + cuts.sum()
+  claim every category, cut in cuts {
+    paid_by_category(self)[category] + cut == paid_by_category(old self)[category]
+  }
 
   for category, cut in cuts {
     invariant is_same_claim(old self, self)
@@ -444,8 +495,10 @@ fn Tier.turn_into_deductible(edit self, at: Size, cuts: [Cents]) {
       amount == (old @unsettled)[position] + if position < category { cuts[position] } else { 0 }
     }
 
-    invariant every later in category..cuts.size {
-      cuts[later] <= @accounts.sum(account => account.paid[later])
+    invariant every position, amount in paid_by_category(self) {
+      amount
+        == paid_by_category(old self)[position]
+          - if position < category { cuts[position] } else { 0 }
     }
 
     @cut_payments(category, cut)
@@ -460,10 +513,8 @@ fn Tier.cut_payments(edit self, category: Size, amount: Cents) {
   proved require category < @unsettled.size
   proved require amount <= @accounts.sum(account => account.paid[category])
   claim @unsettled == (old @unsettled).with_item_at(category, old @unsettled[category] + amount)
-  claim every other in 0..@losses.size {
-    other == category
-      or @accounts.sum(account => account.paid[other])
-        == (old @accounts).sum(account => account.paid[other])
+  claim every other, paid in paid_by_category(self) {
+    paid == paid_by_category(old self)[other] - if other == category { amount } else { 0 }
   }
 
   claim every at, account in @accounts {

@@ -1,4 +1,4 @@
-// Terms and lemmas for proving that a tier takes its deductible.
+// Terms and lemmas for proving that a tier takes its deductible, and still pays enough.
 //
 // They add up amounts over a part of the categories, which is given as a Bool for each.
 part of tier
@@ -270,4 +270,140 @@ proof fn settled_is_paid_or_borne(tier: Tier, part: [Bool], wider: [Bool]) {
 
   total_adds(part, paid_by_category(tier), borne_by_category(tier), settled_by_category(tier))
   total_widens(part, wider, borne_by_category(tier))
+}
+
+// What's paid in a group's cover.
+spec fn paid_in(group: [Int], tier: Tier) -> Int {
+  total_in(group_cover(group, policies_of(tier.accounts), tier.categories), paid_by_category(tier))
+}
+
+// Whether that's at least what any one of its members would pay alone.
+spec fn pays_enough(group: [Int], tier: Tier) -> Bool {
+  every at in group {
+    0 <= at < tier.accounts.size and tier.accounts[at].alone.payable <= paid_in(group, tier)
+  }
+}
+
+// Whether the payments are as they were, except for damaged categories in the group's cover.
+spec fn changes_only(group: [Int], before: Tier, after: Tier) -> Bool {
+  cover = group_cover(group, policies_of(before.accounts), before.categories)
+  before.losses == after.losses and every at, loss in before.losses {
+    (loss > 0 and cover[at]) or paid_by_category(after)[at] == paid_by_category(before)[at]
+  }
+}
+
+// Before any deductible is recorded, all that's settled is paid.
+proof fn starts_with_enough(shared: Tier, tier: Tier, group: [Int]) {
+  require has_surplus(shared) and every account in shared.accounts { borne(account) == 0 }
+  require is_same_claim(shared, tier) and paid_by_category(tier) == paid_by_category(shared)
+  require is_group(group, tier.accounts)
+  claim pays_enough(group, tier)
+
+  cover = group_cover(group, policies_of(tier.accounts), tier.categories)
+  prove every at in 0..shared.losses.size { borne_by_category(shared)[at] == 0 }
+  prove settled_by_category(shared) == paid_by_category(shared)
+  prove every at in group { tier.accounts[at].alone.payable <= paid_in(group, tier) } by {
+    prove surplus(shared, at) >= 0
+    total_widens(cover_of(tier.accounts[at].policy, tier.categories), cover, paid_by_category(tier))
+  }
+}
+
+// A group's cover has room for each member's payment and deductible. So after a cut that leaves no
+// more borne than one member's deductible, enough is still paid for those whose deductibles are as
+// large. For those with smaller ones, the cut has already allowed for what they would pay.
+proof fn cut_leaves_enough(before: Tier, after: Tier, group: [Int], at: Int, cuts: [Int]) {
+  require is_same_claim(before, after) and is_group(group, before.accounts) and group.has(at)
+  require every member in group { has_room(before, member) }
+  require cuts.size == before.losses.size and is_safe_cut(cuts.sum(), at, group, before)
+  require every category, cut in cuts {
+    cut >= 0
+      and paid_by_category(after)[category] + cut == paid_by_category(before)[category]
+      and (cut == 0 or before.accounts[at].policy.covers.has(before.categories[category]))
+  }
+
+  claim changes_only(group, before, after)
+  claim if pays_enough(group, before) { pays_enough(group, after) }
+
+  cover = group_cover(group, policies_of(before.accounts), before.categories)
+  prove cover == group_cover(group, policies_of(after.accounts), after.categories)
+  total_adds(cover, paid_by_category(after), cuts, paid_by_category(before))
+  total_is_whole(cover, cuts)
+  prove every member in group { has_group_room(member, group, before) } by {
+    room_in_group(before, group, member)
+  }
+
+  prove paid_in(group, after) == paid_in(group, before) - cuts.sum()
+  prove every category, cut in cuts {
+    cut == 0 or (before.losses[category] > 0 and cover[category])
+  } by {
+    columns_are_parts(before, category)
+    columns_are_parts(after, category)
+  }
+}
+
+spec fn has_group_room(at: Int, group: [Int], tier: Tier) -> Bool {
+  require 0 <= at < tier.accounts.size
+
+  cover = group_cover(group, policies_of(tier.accounts), tier.categories)
+  tier.accounts[at].alone.payable + tier.accounts[at].policy.deductible
+    <= paid_in(group, tier) + total_in(cover, borne_by_category(tier))
+}
+
+proof fn room_in_group(tier: Tier, group: [Int], at: Int) {
+  require is_group(group, tier.accounts) and group.has(at) and has_room(tier, at)
+  claim has_group_room(at, group, tier)
+
+  own = cover_of(tier.accounts[at].policy, tier.categories)
+  cover = group_cover(group, policies_of(tier.accounts), tier.categories)
+  prove every category, is_in in own {
+    if is_in { cover[category] }
+  }
+
+  prove every amount in paid_by_category(tier) { amount >= 0 }
+  settled_is_paid_or_borne(tier, own, cover)
+  total_widens(own, cover, paid_by_category(tier))
+}
+
+// A category's loss is paid, borne as deductible, or unsettled.
+proof fn columns_are_parts(tier: Tier, at: Int) {
+  require 0 <= at < tier.losses.size
+  claim paid_by_category(tier)[at] >= 0 and borne_by_category(tier)[at] >= 0
+  claim paid_by_category(tier)[at] + borne_by_category(tier)[at] + tier.unsettled[at]
+    == tier.losses[at]
+}
+
+// Whether the customer may be made to bear this much more, for the sake of one policy's deductible.
+spec fn is_safe_cut(cut: Int, at: Int, group: [Int], tier: Tier) -> Bool {
+  require 0 <= at < tier.accounts.size and is_group(group, tier.accounts)
+
+  deductible = tier.accounts[at].policy.deductible
+  cover = group_cover(group, policies_of(tier.accounts), tier.categories)
+  spare = deductible - cut - total_in(cover, borne_by_category(tier))
+  cut == 0
+    or (spare >= 0 and every member in group {
+      if tier.accounts[member].policy.deductible < deductible {
+        tier.accounts[member].alone.payable <= spare
+      }
+    })
+}
+
+// Cutting one group's payments leaves another's alone.
+proof fn others_keep_enough(before: Tier, after: Tier, group: [Int], other: [Int]) {
+  require is_same_claim(before, after) and changes_only(group, before, after)
+  require are_apart(group, other, before) and pays_enough(other, before)
+  claim pays_enough(other, after)
+
+  cover = group_cover(other, policies_of(before.accounts), before.categories)
+  prove cover == group_cover(other, policies_of(after.accounts), after.categories)
+  total_grows(cover, paid_by_category(before), paid_by_category(after))
+}
+
+proof fn paid_in_is_part(group: [Int], tier: Tier) {
+  claim paid_in(group, tier) <= tier.accounts.sum(account => account.paid.sum())
+
+  columns_add_up(tier)
+  total_is_part(
+    group_cover(group, policies_of(tier.accounts), tier.categories),
+    paid_by_category(tier),
+  )
 }
