@@ -17,6 +17,11 @@ pub data History {
   due: List<List<Int>>,
 }
 
+// Whether these payments come to just what each insurer owes under a settlement.
+spec fn is_paid_up(due: [List<Int>], settled: Settlement) -> Bool {
+  every at, account in settled.accounts { due.sum(row => row.get(at) else 0) == account.paid.sum() }
+}
+
 pub fn settle_versions(policies: [Policy], versions: [Version]) -> History {
   require versions.size > 0
 
@@ -30,19 +35,32 @@ pub fn settle_versions(policies: [Policy], versions: [Version]) -> History {
     result.due.sum(row => row[at]) == account.paid.sum()
   }
 
+  // The same held after each earlier version, so no payment is shown under the wrong revision.
+  claim every number, version in versions {
+    is_paid_up(result.due[..number + 1], settle(policies, version.items))
+  }
+
   var latest = settle(policies, versions[0].items)
   var due: List<List<Int>> = [latest.accounts.map(account => Int(account.paid.sum()))]
   for number in 1..versions.size {
     invariant identical(latest, settle(policies, versions[number - 1].items))
     invariant every at, account in latest.accounts { due.sum(row => row[at]) == account.paid.sum() }
+    invariant due.size == number and every row in due { row.size == policies.size }
+    invariant every done in 0..number {
+      is_paid_up(due[..done + 1], settle(policies, versions[done].items))
+    }
 
     revised = settle(policies, versions[number].items)
+    spec before = due
     due.push(
       List.filled_by(
         policies.size,
         at => revised.accounts[at].paid.sum() - latest.accounts[at].paid.sum(),
       )
     )
+    prove due[..number] == before
+    prove is_paid_up(due[..number + 1], revised)
+    prove every done in 0..number { due[..done + 1] == before[..done + 1] }
     latest = revised
   }
 
