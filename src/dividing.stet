@@ -237,6 +237,10 @@ fn Group.pay_rest(self, payers: [Cover], borne: Shares) -> Shares {
 
 // Places the deductible so that the insurers can pay all the rest. If they can't even by taking
 // over from each other, it moves between a policy's categories, and failing that, between policies.
+//
+// The accounts as found are one placing that fits. So while something is short, an insurer with
+// room can replace some of a part, and the next round is less short. That isn't proved, so it's
+// checked.
 fn Group.place_deductible(self, payers: [Cover]) -> Shares {
   claim result.losses == @pool + @absorbed and result.paid.size == @accounts.size
   claim every at, row in result.paid {
@@ -248,6 +252,7 @@ fn Group.place_deductible(self, payers: [Cover]) -> Shares {
   losses = @pool + @absorbed
   paying = payers.map(payer => Cover { ..payer, caps: payer.caps + @nothing() })
   var parts = @fit_to_cover(@proper_parts())
+  var last_short: Int? = none
   loop {
     invariant are_parts(parts, @accounts)
 
@@ -258,6 +263,9 @@ fn Group.place_deductible(self, payers: [Cover]) -> Shares {
     if short == 0 {
       return share_like(@bearers(parts), losses, shares.paid[..count])
     }
+
+    if last_short is some(last) and short >= last { panic("each round is less short") }
+    last_short = short
 
     // Raise the parts that can bear what's short, and lower those that an insurer can replace.
     raised = row_totals(share_like(@bearers(@deductibles()) + copy paying, losses, shares.paid))

@@ -252,3 +252,53 @@ test "a higher loss never lowers what two policies pay together" (seed: u64, ris
     }
   })
 }
+
+// Settling panics if placing a deductible gets stuck or changes a total, so the tests below check
+// that too.
+fn expect_same_totals(policies: [Policy], categories: [Text], losses: [Cents]) {
+  found = settle_totals(policies, categories, losses)
+  tier = settle(policies, categories, losses)
+  expect payments(tier) == payments(found) and tier.unsettled.sum() == found.unsettled.sum()
+}
+
+fn with_limits(policy: Policy, limits: [(Text, Cents)]) -> Policy {
+  Policy { ..policy, category_limits: Map.of_pairs(limits) }
+}
+
+test "a deductible is placed even if that takes four rounds" {
+  policies = [
+    with_limits(insurer(6666, ["a", "d"], 10_000), [("a", 10_000), ("d", 40_000)]),
+    with_limits(insurer(0, ["b", "c"], 90_000), [("b", 20_000), ("c", 50_000)]),
+    with_limits(absorbing(insurer(23_333, ["a", "b", "d"], 40_000)), [
+      ("a", 90_000),
+      ("d", 70_000),
+    ]),
+    with_limits(insurer(23_333, ["a", "b", "c"], 40_000), [("a", 0), ("b", 90_000), ("c", 30_000)]),
+    with_limits(insurer(23_333, ["b", "c"], 80_000), [("b", 10_000)]),
+  ]
+  expect_same_totals(policies, ["a", "b", "c", "d"], [50_000, 60_000, 50_000, 80_000])
+}
+
+// Several rounds are mostly needed where many policies have patchy cover and tied deductibles.
+test "a deductible is placed among many policies, with tiny or huge amounts" (seed: u64) {
+  var rng = random.new(seed)
+  for ceiling in [6, 20, 1_000_000, Int.max_value() / 8] {
+    categories: List<Text> = List.filled_by(2 + rng.below(7), at => "category {at}")
+    tied = rng.below(ceiling)
+    var policies = List<Policy>()
+    for _ in 0..3 + rng.below(8) {
+      var policy = insurer(if rng.below(2) == 0 { tied } else { rng.below(ceiling) }, [])
+      policy.absorbs_deductible = rng.below(2) == 0
+      if rng.below(3) == 0 { policy.limit = rng.below(ceiling) }
+      for category in categories {
+        if rng.below(2) == 0 { continue }
+        policy.covers.push(category)
+        if rng.below(4) == 0 { policy.category_limits[category] = rng.below(ceiling) }
+      }
+
+      policies.push(policy)
+    }
+
+    expect_same_totals(policies, categories, categories.map(_ => Cents(rng.below(ceiling))))
+  }
+}
