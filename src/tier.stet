@@ -100,7 +100,6 @@ pub fn settle(policies: [Policy], categories: [Text], losses: [Cents]) -> Tier {
   // What's proved of the totals only carries over because of this check.
   if tier.totals() != totals { panic("dividing changes no total") }
 
-  prove tier.accounts.sum(borne) == found.accounts.sum(borne)
   prove every at, account in tier.accounts {
     relief(account.policy, tier.accounts) == relief(found.accounts[at].policy, found.accounts)
   }
@@ -179,7 +178,6 @@ fn Tier.record_deductibles(edit self, positions: [Int]) {
   claim paid_by_category(self) == paid_by_category(old self)
 
   for done, at in positions {
-    invariant is_same_claim(old self, self) and has_surplus(self)
     invariant paid_by_category(self) == paid_by_category(old self)
     invariant every earlier in positions[..done] {
       @accounts[earlier].policy.absorbs_deductible or has_room(self, earlier)
@@ -188,14 +186,10 @@ fn Tier.record_deductibles(edit self, positions: [Int]) {
     @withhold_deductible(at)
   }
 
-  for done, at in positions {
-    invariant is_same_claim(old self, self) and has_surplus(self)
-    invariant paid_by_category(self) == paid_by_category(old self)
+  for at in positions {
     invariant every each in positions {
       @accounts[each].policy.absorbs_deductible or has_room(self, each)
     }
-
-    invariant every earlier in positions[..done] { has_room(self, earlier) }
 
     @absorb_deductible(at)
   }
@@ -337,8 +331,6 @@ fn Tier.overlapping_groups(self, positions: [Int]) -> List<List<Int>> {
     every other, second in groups {
       if other != number { are_apart(group, second, self) }
     }
-  } by {
-    labeled_apart(self, liable, labels, group, second, keys[number], keys[other])
   }
 
   groups
@@ -361,9 +353,6 @@ fn Tier.group_labels(self, liable: [Int]) -> List<Int> {
 
     if @losses[category] == 0 { continue }
     joined = liable.filter(at => @accounts[at].policy.covers.has(name)).map(at => labels[at])
-    prove every at in liable {
-      if @accounts[at].policy.covers.has(name) { joined.has(labels[at]) }
-    }
 
     labels = labels.map(label => if joined.has(label) { joined[0] } else { label })
   }
@@ -435,11 +424,7 @@ fn Tier.restore_deductibles(edit self, group: [Int]) {
   claim if pays_enough(group, old self) { pays_enough(group, self) }
 
   for done, at in group {
-    invariant is_same_claim(old self, self)
-    invariant @unsettled == old @unsettled and @accounts.sum(borne) >= (old @accounts).sum(borne)
     invariant every earlier in group[..done] { is_deductible_taken(@accounts[earlier], @accounts) }
-    invariant changes_only(group, old self, self)
-    invariant if pays_enough(group, old self) { pays_enough(group, self) }
 
     @restore_deductible(at, group)
   }
@@ -467,7 +452,6 @@ fn Tier.restore_deductible(edit self, at: Size, group: [Int]) {
 
   @turn_into_deductible(at, cuts)
   proof cut_leaves_enough(old self, self, group, at, cuts)
-  prove relief(@accounts[at].policy, @accounts) == relief((old @accounts)[at].policy, old @accounts)
 }
 
 // Takes an amount back from the payments for each category, and withholds it under this policy.

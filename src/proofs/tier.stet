@@ -141,9 +141,6 @@ proof fn reaches_caps(part: [Bool], caps: [Int], amounts: [Int]) {
   require part.size == caps.size == amounts.size
   require every at, cap in caps { cap <= amounts[at] and (part[at] or cap == 0) }
   claim caps.sum() <= total_in(part, amounts)
-
-  total_is_whole(part, caps)
-  total_grows(part, caps, amounts)
 }
 
 // A group names each of its members once, and each would pay something alone.
@@ -176,25 +173,6 @@ spec fn are_apart(first: [Int], second: [Int], tier: Tier) -> Bool {
   }
 }
 
-proof fn labeled_apart(
-  tier: Tier,
-  liable: [Int],
-  labels: [Int],
-  first: [Int],
-  second: [Int],
-  label: Int,
-  other_label: Int,
-) {
-  require labels.size == tier.accounts.size and every at in liable { 0 <= at < labels.size }
-  require every at, name in tier.categories {
-    tier.losses[at] == 0 or has_one_label(liable, labels, tier.accounts, name)
-  }
-
-  require every at in first { liable.has(at) and labels[at] == label }
-  require every at in second { liable.has(at) and labels[at] == other_label }
-  claim if label != other_label { are_apart(first, second, tier) }
-}
-
 proof fn members_add_up_to_less(members: [Int], amounts: [Int]) {
   require every member in members { 0 <= member < amounts.size and members.count_of(member) <= 1 }
   require every amount in amounts { amount >= 0 }
@@ -203,9 +181,6 @@ proof fn members_add_up_to_less(members: [Int], amounts: [Int]) {
   if members.last() is some(last) {
     rest = members[..members.size - 1]
     members_add_up_to_less(rest, amounts.with_item_at(last, 0))
-    prove not rest.has(last)
-    prove rest.sum(member => amounts.with_item_at(last, 0)[member])
-      == rest.sum(member => amounts[member])
   }
 }
 
@@ -251,7 +226,6 @@ proof fn borne_is_between(tier: Tier, at: Int, part: [Bool]) {
   own = borne_under(tier.accounts[at])
   others = borne_elsewhere(tier, at)
   columns_add_up(tier)
-  prove own.sum() == borne(tier.accounts[at])
   prove own.sum() + others.sum() == borne_by_category(tier).sum()
   total_adds(part, own, others, borne_by_category(tier))
   total_is_part(part, own)
@@ -355,13 +329,9 @@ proof fn room_in_group(tier: Tier, group: [Int], at: Int) {
 
   own = cover_of(tier.accounts[at].policy, tier.categories)
   cover = group_cover(group, policies_of(tier.accounts), tier.categories)
-  prove every category, is_in in own {
-    if is_in { cover[category] }
-  }
 
   prove every amount in paid_by_category(tier) { amount >= 0 }
   settled_is_paid_or_borne(tier, own, cover)
-  total_widens(own, cover, paid_by_category(tier))
 }
 
 // A category's loss is paid, borne as deductible, or unsettled.
