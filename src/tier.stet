@@ -76,7 +76,7 @@ pub type Tier {
     @accounts.sum(account => settled(account, category)) + @unsettled[category] == loss
   }
   claim every method {
-    identical(policies_of(@accounts), policies_of(old @accounts)) and is_same_claim(old self, self)
+    identical(policies_of(@accounts), policies_of(old @accounts)) and has_same_terms(old self, self)
   }
 
 pub spec fn policies_of(accounts: [Account]) -> [Policy] { accounts.map(account => account.policy) }
@@ -92,7 +92,7 @@ pub fn settle(policies: [Policy], categories: [Text], losses: [Cents]) -> Tier {
   spec found = tier
   totals = tier.totals()
   for group in tier.overlapping_groups(List.filled_by(policies.size, at => at)) {
-    invariant is_same_claim(found, tier)
+    invariant has_same_terms(found, tier)
 
     if group.size > 1 { tier.divide_among(group) }
   }
@@ -143,7 +143,7 @@ fn settle_totals(policies: [Policy], categories: [Text], losses: [Cents]) -> Tie
   }
 
   for done, group in groups {
-    invariant is_same_claim(found, tier) and tier.unsettled == found.unsettled
+    invariant has_same_terms(found, tier) and tier.unsettled == found.unsettled
     invariant every at in 0..policies.size { has_room(tier, at) }
     invariant every earlier in groups[..done] {
       every at in earlier { is_deductible_taken(tier.accounts[at], tier.accounts) }
@@ -402,7 +402,7 @@ fn Tier.deductible_shortfall(self, at: Size, group: [Int]) -> Cents {
       invariant shortfall
         == before
           - @accounts[..position].sum(each => each.withheld[category] + each.absorbed[category])
-          + if at < position { borne_under(account)[category] } else { 0 }
+          + if at < position { own_by_category(account)[category] } else { 0 }
 
       if position != at {
         shortfall -= other.withheld[category] + other.absorbed[category]
@@ -469,7 +469,7 @@ fn Tier.turn_into_deductible(edit self, at: Size, cuts: [Cents]) {
   }
 
   for category, cut in cuts {
-    invariant is_same_claim(old self, self)
+    invariant has_same_terms(old self, self)
     invariant every position, account in @accounts {
       account.withheld == (old @accounts)[position].withheld
         and account.absorbed == (old @accounts)[position].absorbed

@@ -1,6 +1,11 @@
 // Terms and lemmas for proving that a tier takes its deductible, and still pays enough.
 //
-// They add up amounts over a part of the categories, which is given as a Bool for each.
+// Once the deductibles are first recorded, enough is settled in each policy's cover for both what
+// it would pay alone and its deductible (`has_room`). So what's still short of a deductible can
+// always be cut from the payments, and a cut leaves enough paid (`cut_leaves_enough`). Groups have
+// no loss in common, so one group's cuts don't touch another's payments.
+//
+// Most of these add up amounts over a part of the categories, which is given as a Bool for each.
 part of tier
 
 spec fn total_in(part: [Bool], amounts: [Int]) -> Int {
@@ -101,7 +106,7 @@ proof fn total_is_part(part: [Bool], amounts: [Int]) {
 
 // Recording some more of a policy's deductible, within its cover, adds that much to its surplus.
 proof fn surplus_grows(before: Tier, after: Tier, at: Int, amounts: [Int]) {
-  require is_same_claim(before, after) and 0 <= at < before.accounts.size
+  require has_same_terms(before, after) and 0 <= at < before.accounts.size
   require amounts.size == before.losses.size
   require every category, amount in amounts {
     amount >= 0
@@ -126,7 +131,8 @@ proof fn surplus_grows(before: Tier, after: Tier, at: Int, amounts: [Int]) {
   }
 }
 
-spec fn is_same_claim(before: Tier, after: Tier) -> Bool {
+// Whether two tiers have the same losses, policies and assessments.
+spec fn has_same_terms(before: Tier, after: Tier) -> Bool {
   after.categories == before.categories
     and after.losses == before.losses
     and after.accounts.size == before.accounts.size
@@ -184,7 +190,8 @@ proof fn members_add_up_to_less(members: [Int], amounts: [Int]) {
   }
 }
 
-spec fn borne_under(account: Account) -> [Int] {
+// What's borne under one policy.
+spec fn own_by_category(account: Account) -> [Int] {
   range_list(0, min(account.withheld.size, account.absorbed.size))
     .map(at => account.withheld[at] + account.absorbed[at])
 }
@@ -193,8 +200,9 @@ spec fn borne_under(account: Account) -> [Int] {
 spec fn borne_elsewhere(tier: Tier, at: Int) -> [Int] {
   require 0 <= at < tier.accounts.size
 
-  range_list(0, tier.losses.size)
-    .map(category => borne_by_category(tier)[category] - borne_under(tier.accounts[at])[category])
+  range_list(0, tier.losses.size).map(
+    category => borne_by_category(tier)[category] - own_by_category(tier.accounts[at])[category]
+  )
 }
 
 // The amounts come to the same whether they're added up by category or by policy.
@@ -223,7 +231,7 @@ proof fn borne_is_between(tier: Tier, at: Int, part: [Bool]) {
     <= borne(tier.accounts[at]) + total_in(part, borne_elsewhere(tier, at))
     <= tier.accounts.sum(borne)
 
-  own = borne_under(tier.accounts[at])
+  own = own_by_category(tier.accounts[at])
   others = borne_elsewhere(tier, at)
   columns_add_up(tier)
   prove own.sum() + others.sum() == borne_by_category(tier).sum()
@@ -269,7 +277,7 @@ spec fn changes_only(group: [Int], before: Tier, after: Tier) -> Bool {
 // Before any deductible is recorded, all that's settled is paid.
 proof fn starts_with_enough(shared: Tier, tier: Tier, group: [Int]) {
   require has_surplus(shared) and every account in shared.accounts { borne(account) == 0 }
-  require is_same_claim(shared, tier) and paid_by_category(tier) == paid_by_category(shared)
+  require has_same_terms(shared, tier) and paid_by_category(tier) == paid_by_category(shared)
   require is_group(group, tier.accounts)
   claim pays_enough(group, tier)
 
@@ -286,7 +294,7 @@ proof fn starts_with_enough(shared: Tier, tier: Tier, group: [Int]) {
 // more borne than one member's deductible, enough is still paid for those whose deductibles are as
 // large. For those with smaller ones, the cut has already allowed for what they would pay.
 proof fn cut_leaves_enough(before: Tier, after: Tier, group: [Int], at: Int, cuts: [Int]) {
-  require is_same_claim(before, after) and is_group(group, before.accounts) and group.has(at)
+  require has_same_terms(before, after) and is_group(group, before.accounts) and group.has(at)
   require every member in group { has_room(before, member) }
   require cuts.size == before.losses.size and is_safe_cut(cuts.sum(), at, group, before)
   require every category, cut in cuts {
@@ -315,6 +323,7 @@ proof fn cut_leaves_enough(before: Tier, after: Tier, group: [Int], at: Int, cut
   }
 }
 
+// As `has_room`, but over the whole of a group's cover.
 spec fn has_group_room(at: Int, group: [Int], tier: Tier) -> Bool {
   require 0 <= at < tier.accounts.size
 
@@ -359,7 +368,7 @@ spec fn is_safe_cut(cut: Int, at: Int, group: [Int], tier: Tier) -> Bool {
 
 // Cutting one group's payments leaves another's alone.
 proof fn others_keep_enough(before: Tier, after: Tier, group: [Int], other: [Int]) {
-  require is_same_claim(before, after) and changes_only(group, before, after)
+  require has_same_terms(before, after) and changes_only(group, before, after)
   require are_apart(group, other, before) and pays_enough(other, before)
   claim pays_enough(other, after)
 
