@@ -68,28 +68,61 @@ an item, revise its cost and its depreciation to 0.
 
 ## What's proved, and what's only tested
 
-Proved of every settlement that the program works out, from the policies and items as they were read:
+### Proved
+
+These hold of every settlement that the program works out. The proofs start from the policies and
+items as they were read, and stop at the figures that are handed over to be printed.
 
 - Every item appears once. The insurers' payments and the customer's part add up exactly to its loss,
   and no part is negative.
 - An insurer's rounded payments for the items never add up to more than a category limit or its policy
   limit, and it pays nothing for a category that it doesn't cover.
+- What a policy would pay alone is just what its terms make of the loss that reaches it. That's the
+  items' depreciated loss, less what earlier orders paid or took as deductible. No insurer pays more.
 - No policy charges the customer more than its one deductible, and it's only absorbed if the terms
   allow that.
-- Earlier revisions have no effect on the latest settlement, and each insurer's first and extra
-  payments add up to exactly that settlement. So no revision brings a second deductible or a new limit.
+- A policy that has its order to itself pays exactly what it would alone. If that's anything, the
+  customer bears exactly one deductible under it.
+- Earlier revisions have no effect on the latest settlement. After each revision, an insurer's first
+  and extra payments add up to exactly what it owes for the costs as they then stood. So no revision
+  brings a second deductible or a new limit.
 
-Only tested, on examples and on random claims:
+Where several policies have one order, these two are proved of the pass that finds their totals. That
+dividing those totals among the insurers changes neither is checked on every run.
 
-- The amounts themselves: that a single policy pays what a plain model says, that the deductible is
-  really taken, and that policies pay in their order.
+- Together they pay at least what any one of them would alone.
+- For each of them that would pay something alone, the deductibles that the customer bears in that
+  order come to at least its own, less what those with smaller deductibles would pay alone. So the
+  customer bears at least the smallest.
+
+### Checked on every run
+
+If one of these checks failed, the program would stop before it printed anything. It isn't proved that
+none can fail, or that the loops that share a loss always end.
+
+- Dividing changes neither the total that an order pays nor the deductible that the customer bears.
+- A shared deductible is moved in rounds, until the insurers can pay all the rest. Each round has to
+  find enough to move, and leave less unpaid than the last, so the rounds can't go on forever. They
+  should always succeed, since the first pass has already found one way that fits. In a one-time search
+  of over six million random claims, with up to 13 policies, none failed or took more than five rounds.
+- No sum overflows, and no index is out of range.
+
+### Only tested
+
+On examples and on random claims:
+
+- What a policy that has its order to itself pays, withholds and absorbs in each category is what a
+  plain model says, to the cent, however many orders come before it. Sharing policies settle what
+  reaches them as if it were the whole loss.
+- How much sharing policies pay and withhold, between the bounds above. With the same cover and no
+  limits, the customer bears just the smallest deductible.
 - The parts of a deductible, their spread and each insurer's share are in the proportions above, where
-  nothing forces a departure. Giving them those proportions changes neither the total that's paid nor
-  the deductible that the customer bears.
-- With two policies, listing or naming things differently changes no total by more than odd cents.
-- Sharing never pays the customer less than one of those policies would alone, or costs an insurer
-  more. Nothing is called over a limit while a policy that covers it has room.
-
-Reading the file and printing the statement are only tested, on examples and on one claim of 10,000
-items, 8 policies and 50 revisions, which takes about a second. Overflow and indexes are checked at run
-time, so a bug there would stop the program before it printed anything.
+  nothing forces a departure. A category's amounts are spread over its items by their values.
+- With two policies, of the same order or not, listing or naming things differently changes no total by
+  more than odd cents. That isn't so for a policy that comes after two that share, as
+  [NOTES.md](NOTES.md) explains.
+- Nothing is called over a limit while a policy of any order that covers it has room, or called not
+  covered if one covers it.
+- Reading the file and printing the statement. Random files with revisions are run through the command,
+  and the figures in each statement are read back and checked. So are the payments for one claim of
+  10,000 items, 8 policies and 50 revisions, which takes about a second.
