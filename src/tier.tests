@@ -68,6 +68,18 @@ test "a small policy with no deductible waives no more of the others' than it co
   expect tier.accounts.sum(account => account.withheld.sum()) == 990
 }
 
+test "a policy waives no more of the others' deductible than it could pay of their loss" {
+  twin = insurer(1000, ["tools", "signs"])
+  tier = settle([insurer(0), twin, twin], ["stock", "tools", "signs"], [50_000, 10, 10_000])
+  expect tier.accounts.map(account => account.withheld.sum()) == [0, 495, 495]
+}
+
+test "a limit that's spent on other loss waives none of the others' deductible" {
+  twin = insurer(1000, ["tools"])
+  expect totals([insurer(0, limit: 1000), twin, twin], 5000, 5000)
+    == [(1000, 0, 0), (2000, 500, 0), (2000, 500, 0)]
+}
+
 test "a deductible that's absorbed elsewhere isn't taken again from a shared category" {
   policies = [insurer(500, ["tools"]), absorbing(with_stock_limit(insurer(1000), 5000))]
   expect totals(policies, 8000, 10_000) == [(4872, 0, 0), (10_128, 0, 1000)]
