@@ -1,7 +1,7 @@
 // Checks each insurer's share on random claims, as an insurer who doubted the statement would.
 import random
 import ./itemizing { Item }
-import ./model
+import ./model { within_limit }
 import ./money { Cents }
 import ./policy { Policy }
 import ./ranking
@@ -36,12 +36,6 @@ fn proportional(policies: [Policy], losses: [Cents], totals: [F64]) -> List<List
   }
 
   rows
-}
-
-// What a policy with no policy limit would pay for a category, if it had no deductible.
-fn within_limit(policy: Policy, losses: [Cents], at: Size) -> Int {
-  if not policy.covers.has(categories[at]) { return 0 }
-  min(losses[at], policy.category_limits.get(categories[at]) else losses[at])
 }
 
 fn expect_near(amounts: [Cents], exact: [F64], cents: Int) {

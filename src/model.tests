@@ -1,8 +1,10 @@
-// A slow, plain model of a policy that has its order to itself, exact to the cent. It's written
-// from README.md and NOTES.md, and calls none of the program's code.
+// Slow, plain models, exact to the cent: of a policy that has its order to itself, and of the most
+// that several could pay. They're written from README.md and NOTES.md, and call none of the
+// program's code.
 import ./money { Cents }
 import ./policy { Policy }
 import ./samples { categories, pays_alone }
+import ./sharing { Cover }
 
 // Divides an amount by the weights. Odd cents go to the largest remainders, and in a tie to the
 // first.
@@ -48,4 +50,42 @@ pub fn settle_alone(policy: Policy, losses: [Cents]) -> Outcome {
   absorbable = if policy.absorbs_deductible { over_limits.sum() } else { 0 }
   absorbed = spread(min(policy.deductible - withheld.sum(), absorbable), over_limits)
   Outcome { paid, withheld, absorbed }
+}
+
+// The most that any sharing could pay. Each set of policies gives a bound: the budgets of those in
+// it, and for each category, the smaller of its loss and the caps of the others. By the max-flow
+// min-cut theorem, the lowest of those bounds can be reached.
+pub fn most_payable(covers: [Cover], losses: [Cents]) -> Int {
+  var lowest = Int.max_value()
+  for chosen in 0..(1 << covers.size) {
+    var bound = 0, caps = List.filled(losses.size, 0)
+    for policy, each_cover in covers {
+      if ((chosen >> policy) & 1) == 1 {
+        bound += each_cover.budget
+      } else {
+        for category, cap in each_cover.caps { caps[category] += cap }
+      }
+    }
+
+    for category, loss in losses { bound += min(loss, caps[category]) }
+    lowest = min(lowest, bound)
+  }
+
+  lowest
+}
+
+// The most that these policies could pay together, if none paid more than it would alone.
+pub fn most_paid_by(policies: [Policy], losses: [Cents]) -> Int {
+  covers = policies.map(policy => Cover {
+    caps: List.filled_by(losses.size, at => within_limit(policy, losses, at)),
+    budget: pays_alone(policy, losses),
+  })
+
+  most_payable(covers, losses)
+}
+
+// What a policy with no policy limit would pay for a category, if it had no deductible.
+pub fn within_limit(policy: Policy, losses: [Cents], at: Size) -> Int {
+  if not policy.covers.has(categories[at]) { return 0 }
+  min(losses[at], policy.category_limits.get(categories[at]) else losses[at])
 }

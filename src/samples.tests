@@ -37,6 +37,32 @@ pub fn policies(edit rng: random.Rng, last_order: Int) -> List<Policy> {
   all
 }
 
+// From three to five policies of one order, on losses of up to 10,000. Their cover is patchy, their
+// deductibles often tie, and their limits are often small enough to be used up.
+pub fn crowded(edit rng: random.Rng) -> List<Policy> {
+  deductibles = [0, rng.below(1000), rng.below(4000)]
+  var all = List<Policy>()
+  for number in 0..3 + rng.below(3) {
+    var policy = Policy {
+      name: "policy {number}",
+      covers: [],
+      limit: if rng.below(3) == 0 { rng.below(3000) } else { none },
+      deductible: deductibles[rng.below(3)],
+      absorbs_deductible: rng.below(2) == 0,
+    }
+
+    for category in categories {
+      if rng.below(2) == 0 { continue }
+      policy.covers.push(category)
+      if rng.below(4) == 0 { policy.category_limits[category] = rng.below(3000) }
+    }
+
+    all.push(policy)
+  }
+
+  all
+}
+
 pub fn items(edit rng: random.Rng) -> List<Item> {
   var all = List<Item>()
   for number in 0..rng.below(12) {

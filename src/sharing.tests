@@ -1,4 +1,5 @@
 import random
+import ./model { most_payable }
 
 fn cover(budget: Cents, caps: [Cents]) -> Cover { Cover { caps, budget } }
 
@@ -45,28 +46,6 @@ test "a payment is replaceable only where a policy with budget left could take i
   covers = [cover(90, [60, 60, 0]), cover(100, [0, 60, 0]), cover(10, [0, 0, 60])]
   wanted: List<List<Cents>> = [[60, 20, 0], [0, 40, 0], [0, 0, 10]]
   expect share_like(covers, [60, 60, 60], wanted).replaceable() == [20, 40, 0]
-}
-
-// The most that any sharing could pay. Each set of policies gives a bound: the budgets of those in
-// it, and for each category, the smaller of its loss and the caps of the others. By the max-flow
-// min-cut theorem, the lowest of those bounds can be reached.
-fn most_payable(covers: [Cover], losses: [Cents]) -> Int {
-  var lowest = Int.max_value()
-  for chosen in 0..(1 << covers.size) {
-    var bound = 0, caps = List.filled(losses.size, 0)
-    for policy, each_cover in covers {
-      if ((chosen >> policy) & 1) == 1 {
-        bound += each_cover.budget
-      } else {
-        for category, cap in each_cover.caps { caps[category] += cap }
-      }
-    }
-
-    for category, loss in losses { bound += min(loss, caps[category]) }
-    lowest = min(lowest, bound)
-  }
-
-  lowest
 }
 
 test "no other way of sharing would pay more" (seed: u64) {

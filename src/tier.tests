@@ -1,4 +1,5 @@
 import random
+import ./model
 import ./samples
 
 const shop: List<Text> = ["stock", "tools"]
@@ -222,6 +223,64 @@ test "only policies with smaller deductibles relieve the customer of a deductibl
         >= policy.deductible
     }
   })
+}
+
+// Which categories had a loss that's covered by this policy, or by those of the others that overlap
+// with it, directly or through each other.
+fn reach(policy: Policy, others: [Policy], losses: [Cents]) -> List<Text> {
+  damaged = samples.categories.filter(name => losses[samples.categories.find(name) else never] > 0)
+  var reached = damaged.filter(name => policy.covers.has(name))
+  for _ in others {
+    joined = others.filter(other => other.covers.any(name => reached.has(name)))
+    reached = damaged.filter(name => joined.any(other => other.covers.has(name)))
+  }
+
+  reached
+}
+
+// Overlapping policies have at most their loss to pay, less the smallest of their deductibles. What
+// the customer bears on other loss counts toward that. Any more has to come from the other
+// policies.
+test "no more is paid than if only smaller deductibles' policies paid a larger one" (seed: u64) {
+  var rng = random.new(seed)
+  for _ in 0..50 {
+    losses = samples.categories.map(_ => samples.amount(edit rng))
+    policies = samples.crowded(edit rng)
+    found = settle_totals(policies, samples.categories, losses)
+    liable = policies.filter(policy => samples.pays_alone(policy, losses) > 0)
+    for policy in liable {
+      as_large = liable.filter(other => other.deductible >= policy.deductible)
+      reached = reach(policy, as_large, losses)
+      others = liable.filter(other => {
+        not as_large.has(other) or not other.covers.any(name => reached.has(name))
+      })
+
+      var most = model.most_paid_by(others, losses) - policy.deductible
+      for at, name in samples.categories {
+        borne = found.accounts.sum(account => account.withheld[at] + account.absorbed[at])
+        most += if reached.has(name) { losses[at] } else { borne }
+      }
+
+      expect payments(found) <= most
+    }
+  }
+}
+
+test "policies with no deductible waive just as much of the others' as they can pay" (seed: u64) {
+  var rng = random.new(seed)
+  for _ in 0..50 {
+    losses = samples.categories.map(_ => Cents(1 + samples.amount(edit rng)))
+    [first, second, ..] = samples.crowded(edit rng) else never
+    small = samples.crowded(edit rng).first_items(2).map(each => Policy { ..each, deductible: 0 })
+    deductible = 1 + rng.below(3000)
+    tied = [first, second].map(policy => insurer(deductible, policy.covers + ["stock"]))
+    if tied.any(policy => samples.pays_alone(policy, losses) == 0) { continue }
+
+    policies = small + tied
+    theirs = samples.pays_alone(insurer(deductible, tied[0].covers + tied[1].covers), losses)
+    expect payments(settle(policies, samples.categories, losses))
+      == min(model.most_paid_by(policies, losses), model.most_paid_by(small, losses) + theirs)
+  }
 }
 
 test "with the same cover and no limits, the customer bears just the smallest deductible" (
