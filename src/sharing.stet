@@ -48,6 +48,30 @@ pub fn share(covers: [Cover], losses: [Cents]) -> Shares {
   }
 }
 
+// The most that these policies could pay together.
+pub fn capacity(covers: [Cover], losses: [Cents]) -> Cents {
+  proved require every cover in covers {
+    cover.caps.size == losses.size and every at, cap in cover.caps { cap <= losses[at] }
+  }
+
+  claim every cover in covers { min(cover.budget, cover.caps.sum()) <= result }
+
+  shares = share(covers, losses)
+  paid = money.minus(losses, shares.unpaid)
+  prove every row in shares.paid {
+    every at, amount in row { amount <= paid[at] }
+  }
+
+  prove every row in shares.paid { row.sum() <= paid.sum() }
+  prove every policy, cover in covers { min(cover.budget, cover.caps.sum()) <= paid.sum() } by {
+    if shares.paid[policy].sum() != cover.budget {
+      prove every at, cap in cover.caps { cap <= paid[at] }
+    }
+  }
+
+  paid.sum()
+}
+
 // Pays as much as `share` does, but starts from what each policy is wanted to pay. It departs from
 // that only as caps, budgets and unpaid losses require, and then in proportion over all the
 // policies and categories that can help, so that their order decides nothing but odd cents.

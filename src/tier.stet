@@ -360,14 +360,12 @@ fn Tier.group_labels(self, liable: [Int]) -> List<Int> {
   labels
 }
 
-// How much more of a policy's deductible the customer has to bear. Only a policy with a smaller
-// deductible may pay part of it, and no more than that policy would pay alone.
-fn Tier.deductible_shortfall(self, at: Size, group: [Int]) -> Cents {
+// How much of a policy's deductible the insurers may pay. Only a policy with a smaller deductible
+// may pay part of it, and no more than that policy would pay alone, or has to spare.
+fn Tier.waivable(self, at: Size, group: [Int]) -> Cents {
   proved require is_group(group, @accounts) and group.has(at)
-  claim result <= @accounts[at].deductible_left()
-  claim result + @accounts.sum(borne) + relief(@accounts[at].policy, @accounts)
-    >= @accounts[at].policy.deductible
-  claim is_safe_cut(result, at, group, self)
+  proved require every member in group { has_room(self, member) }
+  claim is_fair_waiver(result, at, group, self)
 
   account = @accounts[at]
   smaller = group.filter(other => @accounts[other].policy.deductible < account.policy.deductible)
@@ -384,10 +382,72 @@ fn Tier.deductible_shortfall(self, at: Size, group: [Int]) -> Cents {
   }
 
   prove every member in smaller { @accounts[member].alone.payable <= relieved }
+  prove every member in group { has_group_room(member, group, self) } by {
+    room_in_group(self, group, member)
+  }
+
+  if relieved == 0 { return 0 }
+  Int(min(relieved, i128(@spare_for(at, group))))
+}
+
+// A policy's peers overlap with it, directly or through each other, and have deductibles at least
+// as large, so they mustn't pay its own. This is what the rest of the group could pay in their
+// cover, on top of all that's paid outside it.
+fn Tier.spare_for(self, at: Size, group: [Int]) -> Cents {
+  proved require is_group(group, @accounts) and group.has(at) and has_room(self, at)
+  claim every member in group {
+    if @accounts[member].policy.deductible < @accounts[at].policy.deductible {
+      @accounts[member].alone.payable + @accounts[at].policy.deductible
+        <= settled_in(group, self) + result
+    }
+  }
+
+  deductible = @accounts[at].policy.deductible
+  as_large = group.filter(other => @accounts[other].policy.deductible >= deductible)
+  labels = @group_labels(as_large)
+  peers = as_large.filter(other => labels[other] == labels[at])
+  rest = group.filter(other => not peers.has(other))
+  covers = rest.map(other => {
+    Cover { caps: @accounts[other].alone.caps, budget: @accounts[other].alone.payable }
+  })
+
+  outside: List<Cents> = List.filled_by(@losses.size, category => {
+    name = @categories[category]
+    if @is_covered_by(group, name) and not @is_covered_by(peers, name) {
+      @accounts.sum(account => account.paid[category])
+    } else {
+      0
+    }
+  })
+
+  most = sharing.capacity(covers, @losses)
+  prove peers.has(at)
+  proof room_beside(self, group, at, outside)
+  prove every number, member in rest { @accounts[member].alone.payable <= most } by {
+    prove covers[number].budget <= covers[number].caps.sum()
+  }
+
+  most - outside.sum()
+}
+
+fn Tier.is_covered_by(self, positions: [Int], category: Text) -> Bool {
+  proved require every at in positions { 0 <= at < @accounts.size }
+
+  positions.any(at => @accounts[at].policy.covers.has(category))
+}
+
+// How much more of a policy's deductible the customer has to bear, if some of it is waived.
+fn Tier.deductible_shortfall(self, at: Size, group: [Int], waived: Cents) -> Cents {
+  proved require is_group(group, @accounts) and group.has(at)
+  claim result <= @accounts[at].deductible_left()
+  claim result + @accounts.sum(borne) + waived >= @accounts[at].policy.deductible
+  claim result == 0 or result + borne_in(group, self) + waived <= @accounts[at].policy.deductible
+
+  account = @accounts[at]
 
   // Another policy's deductible counts toward this one, anywhere in the group's cover. Otherwise
   // the customer could bear both, and be worse off than with one policy.
-  var shortfall = i128(account.deductible_left()) - relieved
+  var shortfall = i128(account.deductible_left()) - waived
   spec part = group_cover(group, policies_of(@accounts), @categories)
   spec others = borne_elsewhere(self, at)
   spec start = shortfall
@@ -395,8 +455,8 @@ fn Tier.deductible_shortfall(self, at: Size, group: [Int]) -> Cents {
     invariant shortfall
       == start - range_list(0, category).sum(done => if part[done] { others[done] } else { 0 })
 
-    prove part[category] == group.any(member => @accounts[member].policy.covers.has(name))
-    if not group.any(member => @accounts[member].policy.covers.has(name)) { continue }
+    prove part[category] == @is_covered_by(group, name)
+    if not @is_covered_by(group, name) { continue }
     spec before = shortfall
     for position, other in @accounts {
       invariant shortfall
@@ -423,23 +483,28 @@ fn Tier.restore_deductibles(edit self, group: [Int]) {
   claim changes_only(group, old self, self)
   claim if pays_enough(group, old self) { pays_enough(group, self) }
 
+  // These come first, since each cut lowers the payments that they're worked out from.
+  waived = group.map(at => @waivable(at, group))
   for done, at in group {
     invariant every earlier in group[..done] { is_deductible_taken(@accounts[earlier], @accounts) }
+    invariant has_same_terms(old self, self) and @unsettled == old @unsettled
 
-    @restore_deductible(at, group)
+    prove is_fair_waiver(waived[done], at, group, old self)
+    prove settled_in(group, self) == settled_in(group, old self)
+    @restore_deductible(at, group, waived[done])
   }
 }
 
 // Cuts the payments for a policy's categories in proportion, by what's short of its deductible.
-fn Tier.restore_deductible(edit self, at: Size, group: [Int]) {
-  proved require is_group(group, @accounts) and group.has(at)
-  proved require every member in group { has_room(self, member) }
+fn Tier.restore_deductible(edit self, at: Size, group: [Int], waived: Cents) {
+  proved require is_group(group, @accounts) and group.has(at) and has_room(self, at)
+  proved require is_fair_waiver(waived, at, group, self)
   claim @unsettled == old @unsettled and @accounts.sum(borne) >= (old @accounts).sum(borne)
   claim is_deductible_taken(@accounts[at], @accounts)
   claim changes_only(group, old self, self)
   claim if pays_enough(group, old self) { pays_enough(group, self) }
 
-  shortfall = @deductible_shortfall(at, group)
+  shortfall = @deductible_shortfall(at, group, waived)
   paid: List<Cents> =
     List.filled_by(@losses.size, category => @accounts.sum(account => account.paid[category]))
   payable = @accounts[at].policy.covered_parts(@categories, paid)
@@ -451,7 +516,7 @@ fn Tier.restore_deductible(edit self, at: Size, group: [Int]) {
   }
 
   @turn_into_deductible(at, cuts)
-  proof cut_leaves_enough(old self, self, group, at, cuts)
+  proof cut_leaves_enough(old self, self, group, at, waived, cuts)
 }
 
 // Takes an amount back from the payments for each category, and withholds it under this policy.

@@ -77,8 +77,9 @@ test "a policy waives no more of the others' deductible than it could pay of the
 
 test "a limit that's spent on other loss waives none of the others' deductible" {
   twin = insurer(1000, ["tools"])
-  expect totals([insurer(0, limit: 1000), twin, twin], 5000, 5000)
-    == [(1000, 0, 0), (2000, 500, 0), (2000, 500, 0)]
+  tier = settle([insurer(0, limit: 1000), twin, twin], shop, [5000, 5000])
+  expect tier.accounts.map(account => account.withheld.sum()) == [0, 500, 500]
+  expect tier.accounts[0].paid == [1000, 0] and payments(tier) == 5000
 }
 
 test "a deductible that's absorbed elsewhere isn't taken again from a shared category" {

@@ -259,7 +259,16 @@ spec fn paid_in(group: [Int], tier: Tier) -> Int {
   total_in(group_cover(group, policies_of(tier.accounts), tier.categories), paid_by_category(tier))
 }
 
-// Whether that's at least what any one of its members would pay alone.
+spec fn borne_in(group: [Int], tier: Tier) -> Int {
+  total_in(group_cover(group, policies_of(tier.accounts), tier.categories), borne_by_category(tier))
+}
+
+spec fn settled_in(group: [Int], tier: Tier) -> Int {
+  cover = group_cover(group, policies_of(tier.accounts), tier.categories)
+  total_in(cover, settled_by_category(tier))
+}
+
+// Whether a group pays at least what any one of its members would alone.
 spec fn pays_enough(group: [Int], tier: Tier) -> Bool {
   every at in group {
     0 <= at < tier.accounts.size and tier.accounts[at].alone.payable <= paid_in(group, tier)
@@ -290,13 +299,20 @@ proof fn starts_with_enough(shared: Tier, tier: Tier, group: [Int]) {
   }
 }
 
-// A group's cover has room for each member's payment and deductible. So after a cut that leaves no
-// more borne than one member's deductible, enough is still paid for those whose deductibles are as
-// large. For those with smaller ones, the cut has already allowed for what they would pay.
-proof fn cut_leaves_enough(before: Tier, after: Tier, group: [Int], at: Int, cuts: [Int]) {
+// A cut leaves no more borne than one member's deductible, less what's waived. A fair waiver allows
+// for that, so enough is still paid.
+proof fn cut_leaves_enough(
+  before: Tier,
+  after: Tier,
+  group: [Int],
+  at: Int,
+  waived: Int,
+  cuts: [Int],
+) {
   require has_same_terms(before, after) and is_group(group, before.accounts) and group.has(at)
-  require every member in group { has_room(before, member) }
-  require cuts.size == before.losses.size and is_safe_cut(cuts.sum(), at, group, before)
+  require cuts.size == before.losses.size and is_fair_waiver(waived, at, group, before)
+  require cuts.sum() == 0
+    or cuts.sum() + borne_in(group, before) + waived <= before.accounts[at].policy.deductible
   require every category, cut in cuts {
     cut >= 0
       and paid_by_category(after)[category] + cut == paid_by_category(before)[category]
@@ -310,10 +326,12 @@ proof fn cut_leaves_enough(before: Tier, after: Tier, group: [Int], at: Int, cut
   prove cover == group_cover(group, policies_of(after.accounts), after.categories)
   total_adds(cover, paid_by_category(after), cuts, paid_by_category(before))
   total_is_whole(cover, cuts)
-  prove every member in group { has_group_room(member, group, before) } by {
-    room_in_group(before, group, member)
-  }
-
+  total_adds(
+    cover,
+    paid_by_category(before),
+    borne_by_category(before),
+    settled_by_category(before),
+  )
   prove paid_in(group, after) == paid_in(group, before) - cuts.sum()
   prove every category, cut in cuts {
     cut == 0 or (before.losses[category] > 0 and cover[category])
@@ -327,9 +345,7 @@ proof fn cut_leaves_enough(before: Tier, after: Tier, group: [Int], at: Int, cut
 spec fn has_group_room(at: Int, group: [Int], tier: Tier) -> Bool {
   require 0 <= at < tier.accounts.size
 
-  cover = group_cover(group, policies_of(tier.accounts), tier.categories)
-  tier.accounts[at].alone.payable + tier.accounts[at].policy.deductible
-    <= paid_in(group, tier) + total_in(cover, borne_by_category(tier))
+  tier.accounts[at].alone.payable + tier.accounts[at].policy.deductible <= settled_in(group, tier)
 }
 
 proof fn room_in_group(tier: Tier, group: [Int], at: Int) {
@@ -338,9 +354,46 @@ proof fn room_in_group(tier: Tier, group: [Int], at: Int) {
 
   own = cover_of(tier.accounts[at].policy, tier.categories)
   cover = group_cover(group, policies_of(tier.accounts), tier.categories)
+  prove every category, amount in settled_by_category(tier) { amount >= 0 } by {
+    columns_are_parts(tier, category)
+  }
 
-  prove every amount in paid_by_category(tier) { amount >= 0 }
-  settled_is_paid_or_borne(tier, own, cover)
+  total_widens(own, cover, settled_by_category(tier))
+}
+
+// A group's cover has room for a member's deductible, besides what's paid outside that one's cover.
+proof fn room_beside(tier: Tier, group: [Int], at: Int, outside: [Int]) {
+  require is_group(group, tier.accounts) and group.has(at) and has_room(tier, at)
+  require outside.size == tier.losses.size
+  require every category, amount in outside {
+    amount == 0
+      or (amount == paid_by_category(tier)[category]
+        and group_cover(group, policies_of(tier.accounts), tier.categories)[category]
+        and not tier.accounts[at].policy.covers.has(tier.categories[category]))
+  }
+
+  claim tier.accounts[at].policy.deductible + outside.sum() <= settled_in(group, tier)
+
+  own = cover_of(tier.accounts[at].policy, tier.categories)
+  cover = group_cover(group, policies_of(tier.accounts), tier.categories)
+  prove every category, amount in outside {
+    0 <= amount <= settled_by_category(tier)[category]
+  } by {
+    columns_are_parts(tier, category)
+  }
+
+  totals_beside(own, cover, outside, settled_by_category(tier))
+}
+
+proof fn totals_beside(part: [Bool], wider: [Bool], outside: [Int], amounts: [Int]) {
+  require part.size == wider.size == outside.size == amounts.size
+  require every at, amount in outside {
+    0 <= amount <= amounts[at]
+      and (wider[at] or not part[at])
+      and (amount == 0 or (wider[at] and not part[at]))
+  }
+
+  claim total_in(part, amounts) + outside.sum() <= total_in(wider, amounts)
 }
 
 // A category's loss is paid, borne as deductible, or unsettled.
@@ -351,19 +404,15 @@ proof fn columns_are_parts(tier: Tier, at: Int) {
     == tier.losses[at]
 }
 
-// Whether the customer may be made to bear this much more, for the sake of one policy's deductible.
-spec fn is_safe_cut(cut: Int, at: Int, group: [Int], tier: Tier) -> Bool {
+// Whether a waiver of part of a policy's deductible is within its relief, and yet so large that the
+// customer can bear the rest and still get what any member of the group would pay alone.
+spec fn is_fair_waiver(waived: Int, at: Int, group: [Int], tier: Tier) -> Bool {
   require 0 <= at < tier.accounts.size and is_group(group, tier.accounts)
 
-  deductible = tier.accounts[at].policy.deductible
-  cover = group_cover(group, policies_of(tier.accounts), tier.categories)
-  spare = deductible - cut - total_in(cover, borne_by_category(tier))
-  cut == 0
-    or (spare >= 0 and every member in group {
-      if tier.accounts[member].policy.deductible < deductible {
-        tier.accounts[member].alone.payable <= spare
-      }
-    })
+  policy = tier.accounts[at].policy
+  waived <= relief(policy, tier.accounts) and every member in group {
+    tier.accounts[member].alone.payable + policy.deductible <= settled_in(group, tier) + waived
+  }
 }
 
 // Cutting one group's payments leaves another's alone.
