@@ -82,6 +82,14 @@ test "a limit that's spent on other loss waives none of the others' deductible" 
   expect tier.accounts[0].paid == [1000, 0] and payments(tier) == 5000
 }
 
+test "paying what's over the others' limits waives their deductible only if it's absorbed there" {
+  small = insurer(0, ["stock"], 1500)
+  limited = with_stock_limit(insurer(2500), 2000)
+  tools = insurer(2500, ["tools"])
+  expect payments(settle([small, limited, tools], shop, [6000, 10_000])) == 11_000
+  expect payments(settle([small, absorbing(limited), tools], shop, [6000, 10_000])) == 13_500
+}
+
 test "a deductible that's absorbed elsewhere isn't taken again from a shared category" {
   policies = [insurer(500, ["tools"]), absorbing(with_stock_limit(insurer(1000), 5000))]
   expect totals(policies, 8000, 10_000) == [(4872, 0, 0), (10_128, 0, 1000)]
