@@ -247,6 +247,12 @@ fn reach(policy: Policy, others: [Policy], losses: [Cents]) -> List<Text> {
   reached
 }
 
+// The loss that a deductible comes out of. If it may be absorbed, it comes before the limits.
+fn subject_to_deductible(policy: Policy, losses: [Cents], at: Size) -> Int {
+  unlimited = Policy { ..policy, category_limits: Map() }
+  model.within_limit(if policy.absorbs_deductible { unlimited } else { policy }, losses, at)
+}
+
 // Overlapping policies have at most their loss to pay, less the smallest of their deductibles. What
 // the customer bears on other loss counts toward that. Any more has to come from the other
 // policies.
@@ -260,14 +266,13 @@ test "no more is paid than if only smaller deductibles' policies paid a larger o
     for policy in liable {
       as_large = liable.filter(other => other.deductible >= policy.deductible)
       reached = reach(policy, as_large, losses)
-      others = liable.filter(other => {
-        not as_large.has(other) or not other.covers.any(name => reached.has(name))
-      })
-
+      peers = as_large.filter(other => other.covers.any(name => reached.has(name)))
+      others = liable.filter(other => not peers.has(other))
       var most = model.most_paid_by(others, losses) - policy.deductible
-      for at, name in samples.categories {
+      for at, loss in losses {
+        theirs = peers.sum(peer => subject_to_deductible(peer, losses, at))
         borne = found.accounts.sum(account => account.withheld[at] + account.absorbed[at])
-        most += if reached.has(name) { losses[at] } else { borne }
+        most += min(loss, theirs + borne)
       }
 
       expect payments(found) <= most
