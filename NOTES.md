@@ -73,8 +73,8 @@ over any of it from one that isn't.
   smallest. If the customer has to bear more than the smallest, each policy has the part that it
   leaves unpaid, but sharing policies with equal deductibles still have equal parts.
 - Policies with smaller deductibles waive no more of a larger one than they could pay of the loss that
-  it applies to, on top of what's paid elsewhere. That's the loss that its policy covers, or that
-  overlapping policies with deductibles at least as large do.
+  it comes out of, on top of what's paid elsewhere. That's the loss that its policy covers, held to its
+  category limits unless it absorbs, and likewise for overlapping policies with deductibles as large.
 - A policy that would pay nothing alone shares with nobody, and has no equal part. Unpaid loss in its
   cover is shown under it first if its deductible is smaller, or is equal and it's listed first.
 - Where sharing policies withhold some of just one deductible, only loss that they couldn't pay even

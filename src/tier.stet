@@ -173,7 +173,8 @@ fn settle_totals(policies: [Policy], categories: [Text], losses: [Cents]) -> Tie
 // Puts unpaid loss down to the policies' deductibles, in the order of these positions.
 fn Tier.record_deductibles(edit self, positions: [Int]) {
   proved require has_surplus(self)
-  proved require every at in positions { 0 <= at < @accounts.size }
+  proved require every at in positions { 0 <= at < @accounts.size and positions.count_of(at) == 1 }
+  proved require every account in @accounts { borne(account) == 0 }
   claim every at in positions { has_room(self, at) }
   claim paid_by_category(self) == paid_by_category(old self)
 
@@ -183,6 +184,11 @@ fn Tier.record_deductibles(edit self, positions: [Int]) {
       @accounts[earlier].policy.absorbs_deductible or has_room(self, earlier)
     }
 
+    invariant every other, account in @accounts {
+      positions[..done].has(other) or borne(account) == 0
+    }
+
+    prove not positions[..done].has(at)
     @withhold_deductible(at)
   }
 
@@ -235,9 +241,13 @@ fn Account.deductible_left(self) -> Cents { @policy.deductible - @withheld.sum()
 
 // Marks as deductible the unpaid loss that the policy would have paid if it had none.
 fn Tier.withhold_deductible(edit self, at: Size) {
-  proved require at < @accounts.size and has_surplus(self)
+  proved require at < @accounts.size and has_surplus(self) and borne(@accounts[at]) == 0
   claim has_surplus(self) and (@accounts[at].policy.absorbs_deductible or has_room(self, at))
-  claim every other in 0..@accounts.size { surplus(self, other) >= surplus(old self, other) }
+  claim keeps_room(old self, self)
+  claim every other, account in @accounts {
+    other == at or borne(account) == borne((old @accounts)[other])
+  }
+
   claim paid_by_category(self) == paid_by_category(old self)
 
   account = @accounts[at]
@@ -249,6 +259,26 @@ fn Tier.withhold_deductible(edit self, at: Size) {
   amounts = prorate(wanted, within_caps)
   @withhold(at, amounts)
   proof surplus_grows(old self, self, at, amounts)
+  prove every category in 0..@losses.size { settled_by_category(old self)[category] >= 0 } by {
+    columns_are_parts(old self, category)
+  }
+
+  prove if amounts.sum() == wanted { wanted <= settled_subject(self, at) } by {
+    prove every category, amount in amounts { amount <= subject(self, at)[category] }
+    within_subject(self, at, amounts)
+  }
+
+  prove if amounts.sum() < wanted {
+    @accounts[at].alone.caps.sum() <= settled_subject(self, at)
+  } by {
+    prove amounts == within_caps
+    prove every category in 0..@losses.size {
+      @accounts[at].paid[category] <= settled_by_category(old self)[category]
+    }
+
+    within_subject(self, at, @accounts[at].alone.caps)
+  }
+
   prove if amounts.sum() < wanted {
     surplus(self, at) + @accounts[at].alone.payable >= @accounts[at].alone.caps.sum()
   } by {
@@ -280,7 +310,7 @@ fn Tier.withhold(edit self, at: Size, amounts: [Cents]) {
 fn Tier.absorb_deductible(edit self, at: Size) {
   proved require at < @accounts.size and has_surplus(self)
   claim has_surplus(self) and if @accounts[at].policy.absorbs_deductible { has_room(self, at) }
-  claim every other in 0..@accounts.size { surplus(self, other) >= surplus(old self, other) }
+  claim keeps_room(old self, self)
   claim paid_by_category(self) == paid_by_category(old self)
 
   account = @accounts[at]
@@ -391,8 +421,8 @@ fn Tier.waivable(self, at: Size, group: [Int]) -> Cents {
 }
 
 // A policy's peers overlap with it, directly or through each other, and have deductibles at least
-// as large, so they mustn't pay its own. This is what the rest of the group could pay in their
-// cover, on top of all that's paid outside it.
+// as large, so they mustn't pay its own. This is what the rest of the group could pay of the loss
+// that the peers' deductibles come out of, on top of all that's paid outside that.
 fn Tier.spare_for(self, at: Size, group: [Int]) -> Cents {
   proved require is_group(group, @accounts) and group.has(at) and has_room(self, at)
   claim every member in group {
@@ -412,22 +442,50 @@ fn Tier.spare_for(self, at: Size, group: [Int]) -> Cents {
   })
 
   outside: List<Cents> = List.filled_by(@losses.size, category => {
-    name = @categories[category]
-    if @is_covered_by(group, name) and not @is_covered_by(peers, name) {
-      @accounts.sum(account => account.paid[category])
-    } else {
-      0
-    }
+    if @is_covered_by(group, @categories[category]) { @paid_beyond(peers, category) } else { 0 }
   })
 
   most = sharing.capacity(covers, @losses)
   prove peers.has(at)
+  prove every category, amount in outside {
+    amount <= max(settled_by_category(self)[category] - subject(self, at)[category], 0)
+  }
+
   proof room_beside(self, group, at, outside)
   prove every number, member in rest { @accounts[member].alone.payable <= most } by {
     prove covers[number].budget <= covers[number].caps.sum()
   }
 
   most - outside.sum()
+}
+
+// What's paid for a category, beyond the loss that these policies' deductibles come out of.
+fn Tier.paid_beyond(self, peers: [Int], category: Size) -> Cents {
+  proved require category < @losses.size and every at in peers { 0 <= at < @accounts.size }
+  claim every at in peers {
+    result <= max(settled_by_category(self)[category] - subject(self, at)[category], 0)
+  }
+
+  theirs = peers.sum(at => i128(@subject_to_deductible(at, category)))
+  borne_under_others = List
+    .filled_by(@accounts.size, at => at)
+    .filter(at => not peers.has(at))
+    .sum(at => @accounts[at].withheld[category] + @accounts[at].absorbed[category])
+  beyond = i128(@losses[category] - @unsettled[category]) - borne_under_others - theirs
+  if beyond > 0 { Int(beyond) } else { 0 }
+}
+
+// The loss that a policy's deductible comes out of. If it absorbs, that's before its limits.
+fn Tier.subject_to_deductible(self, at: Size, category: Size) -> Cents {
+  proved require at < @accounts.size and category < @losses.size
+  claim result == subject(self, at)[category]
+
+  policy = @accounts[at].policy
+  if policy.absorbs_deductible and policy.covers.has(@categories[category]) {
+    @losses[category]
+  } else {
+    @accounts[at].alone.caps[category]
+  }
 }
 
 fn Tier.is_covered_by(self, positions: [Int], category: Text) -> Bool {

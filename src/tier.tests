@@ -90,6 +90,12 @@ test "paying what's over the others' limits waives their deductible only if it's
   expect payments(settle([small, absorbing(limited), tools], shop, [6000, 10_000])) == 13_500
 }
 
+test "what's withheld inside a category limit isn't waived there too" {
+  limited = with_limits(insurer(2000), [("stock", 3000), ("tools", 2000)])
+  policies = [limited, insurer(0, ["tools"], 7000), insurer(2000, ["stock"])]
+  expect payments(settle(policies, shop, [9000, 9000])) == 16_000
+}
+
 test "a deductible that's absorbed elsewhere isn't taken again from a shared category" {
   policies = [insurer(500, ["tools"]), absorbing(with_stock_limit(insurer(1000), 5000))]
   expect totals(policies, 8000, 10_000) == [(4872, 0, 0), (10_128, 0, 1000)]
@@ -254,7 +260,7 @@ fn subject_to_deductible(policy: Policy, losses: [Cents], at: Size) -> Int {
 }
 
 // Overlapping policies have at most their loss to pay, less the smallest of their deductibles. What
-// the customer bears on other loss counts toward that. Any more has to come from the other
+// the customer bears under other policies counts toward that. Any more has to come from the other
 // policies.
 test "no more is paid than if only smaller deductibles' policies paid a larger one" (seed: u64) {
   var rng = random.new(seed)
@@ -271,7 +277,9 @@ test "no more is paid than if only smaller deductibles' policies paid a larger o
       var most = model.most_paid_by(others, losses) - policy.deductible
       for at, loss in losses {
         theirs = peers.sum(peer => subject_to_deductible(peer, losses, at))
-        borne = found.accounts.sum(account => account.withheld[at] + account.absorbed[at])
+        borne = found.accounts
+          .filter(account => not peers.has(account.policy))
+          .sum(account => account.withheld[at] + account.absorbed[at])
         most += min(loss, theirs + borne)
       }
 

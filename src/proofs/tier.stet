@@ -51,12 +51,71 @@ spec fn has_surplus(tier: Tier) -> Bool {
   every at, account in tier.accounts { surplus(tier, at) >= borne(account) }
 }
 
+// The loss that a policy's deductible comes out of.
+spec fn subject(tier: Tier, at: Int) -> [Int] {
+  require 0 <= at < tier.accounts.size
+
+  account = tier.accounts[at]
+  range_list(0, tier.losses.size).map(category => {
+    if account.policy.absorbs_deductible and account.policy.covers.has(tier.categories[category]) {
+      tier.losses[category]
+    } else {
+      account.alone.caps[category]
+    }
+  })
+}
+
+spec fn overlap(first: [Int], second: [Int]) -> Int {
+  range_list(0, min(first.size, second.size)).sum(at => min(first[at], second[at]))
+}
+
+// How much of that loss is settled, by anyone.
+spec fn settled_subject(tier: Tier, at: Int) -> Int {
+  require 0 <= at < tier.accounts.size
+
+  overlap(subject(tier, at), settled_by_category(tier))
+}
+
+proof fn within_subject(tier: Tier, at: Int, amounts: [Int]) {
+  require 0 <= at < tier.accounts.size and amounts.size == tier.losses.size
+  require every category, amount in amounts {
+    amount <= subject(tier, at)[category] and amount <= settled_by_category(tier)[category]
+  }
+
+  claim amounts.sum() <= settled_subject(tier, at)
+
+  within_overlap(subject(tier, at), settled_by_category(tier), amounts)
+}
+
+proof fn within_overlap(first: [Int], second: [Int], amounts: [Int]) {
+  require first.size == second.size == amounts.size
+  require every at, amount in amounts { amount <= first[at] and amount <= second[at] }
+  claim amounts.sum() <= overlap(first, second)
+}
+
+proof fn overlap_grows(first: [Int], second: [Int], more: [Int]) {
+  require first.size == second.size == more.size
+  require every at, amount in second { amount <= more[at] }
+  claim overlap(first, second) <= overlap(first, more)
+}
+
 // Enough is settled in a policy's cover for all that it would pay alone, and for its deductible.
+// Unless that may be absorbed, there's enough for it within the category limits.
 spec fn has_room(tier: Tier, at: Int) -> Bool {
   require 0 <= at < tier.accounts.size
 
   account = tier.accounts[at]
-  account.alone.payable == 0 or surplus(tier, at) >= account.policy.deductible
+  account.alone.payable == 0
+    or (surplus(tier, at) >= account.policy.deductible
+      and (account.policy.absorbs_deductible
+        or settled_subject(tier, at) >= account.policy.deductible))
+}
+
+spec fn keeps_room(before: Tier, after: Tier) -> Bool {
+  after.accounts.size == before.accounts.size and every at in 0..before.accounts.size {
+    surplus(after, at) >= surplus(before, at)
+      and settled_subject(after, at) >= settled_subject(before, at)
+  }
 }
 
 proof fn total_grows(part: [Bool], amounts: [Int], more: [Int]) {
@@ -115,7 +174,7 @@ proof fn surplus_grows(before: Tier, after: Tier, at: Int, amounts: [Int]) {
   }
 
   claim surplus(after, at) == surplus(before, at) + amounts.sum()
-  claim every other in 0..before.accounts.size { surplus(after, other) >= surplus(before, other) }
+  claim keeps_room(before, after)
 
   cover = cover_of(before.accounts[at].policy, before.categories)
   total_adds(cover, settled_by_category(before), amounts, settled_by_category(after))
@@ -128,6 +187,13 @@ proof fn surplus_grows(before: Tier, after: Tier, at: Int, amounts: [Int]) {
       settled_by_category(before),
       settled_by_category(after),
     )
+  }
+
+  prove every other in 0..before.accounts.size {
+    settled_subject(after, other) >= settled_subject(before, other)
+  } by {
+    prove subject(after, other) == subject(before, other)
+    overlap_grows(subject(before, other), settled_by_category(before), settled_by_category(after))
   }
 }
 
@@ -361,39 +427,52 @@ proof fn room_in_group(tier: Tier, group: [Int], at: Int) {
   total_widens(own, cover, settled_by_category(tier))
 }
 
-// A group's cover has room for a member's deductible, besides what's paid outside that one's cover.
+// A group's cover has room for a member's deductible, besides what's settled beyond the loss that
+// it comes out of.
 proof fn room_beside(tier: Tier, group: [Int], at: Int, outside: [Int]) {
   require is_group(group, tier.accounts) and group.has(at) and has_room(tier, at)
   require outside.size == tier.losses.size
   require every category, amount in outside {
-    amount == 0
-      or (amount == paid_by_category(tier)[category]
-        and group_cover(group, policies_of(tier.accounts), tier.categories)[category]
-        and not tier.accounts[at].policy.covers.has(tier.categories[category]))
+    0 <= amount <= max(settled_by_category(tier)[category] - subject(tier, at)[category], 0)
+      and (amount == 0 or group_cover(group, policies_of(tier.accounts), tier.categories)[category])
   }
 
   claim tier.accounts[at].policy.deductible + outside.sum() <= settled_in(group, tier)
 
   own = cover_of(tier.accounts[at].policy, tier.categories)
   cover = group_cover(group, policies_of(tier.accounts), tier.categories)
-  prove every category, amount in outside {
-    0 <= amount <= settled_by_category(tier)[category]
-  } by {
+  prove every category, amount in settled_by_category(tier) { amount >= 0 } by {
     columns_are_parts(tier, category)
   }
 
-  totals_beside(own, cover, outside, settled_by_category(tier))
-}
-
-proof fn totals_beside(part: [Bool], wider: [Bool], outside: [Int], amounts: [Int]) {
-  require part.size == wider.size == outside.size == amounts.size
-  require every at, amount in outside {
-    0 <= amount <= amounts[at]
-      and (wider[at] or not part[at])
-      and (amount == 0 or (wider[at] and not part[at]))
+  prove every category, amount in subject(tier, at) {
+    amount == 0 or (amount > 0 and cover[category])
   }
 
-  claim total_in(part, amounts) + outside.sum() <= total_in(wider, amounts)
+  if tier.accounts[at].policy.absorbs_deductible {
+    overlap_is_total(own, subject(tier, at), settled_by_category(tier))
+  }
+
+  totals_beside(cover, subject(tier, at), outside, settled_by_category(tier))
+}
+
+proof fn overlap_is_total(part: [Bool], most: [Int], amounts: [Int]) {
+  require part.size == most.size == amounts.size
+  require every at, amount in amounts {
+    amount >= 0 and most[at] >= if part[at] { amount } else { 0 }
+  }
+
+  claim total_in(part, amounts) <= overlap(most, amounts)
+}
+
+proof fn totals_beside(part: [Bool], inside: [Int], outside: [Int], amounts: [Int]) {
+  require part.size == inside.size == outside.size == amounts.size
+  require every at, amount in amounts {
+    outside[at] <= max(amount - inside[at], 0)
+      and (part[at] or (inside[at] == 0 and outside[at] == 0))
+  }
+
+  claim overlap(inside, amounts) + outside.sum() <= total_in(part, amounts)
 }
 
 // A category's loss is paid, borne as deductible, or unsettled.
