@@ -130,6 +130,13 @@ test "a policy at its limit doesn't displace one with room, where loss is over t
   expect account.paid[0] + account.withheld[0] == 3000
 }
 
+test "the others' deductible doesn't come out of a limit that the customer still needs" {
+  shared = [insurer(2000, ["tools"]), absorbing(insurer(2000, ["tools"], 1000))]
+  tier = settle([insurer(0, limit: 500)] + shared, shop, [5000, 10_000])
+  expect tier.unsettled[0] > 0 and tier.accounts[0].paid.sum() == 500
+  expect payments(tier) == 8500
+}
+
 // The first policy has a limit of 15,000, and both are at their limits.
 fn at_limits(second_limit: Cents) -> List<(List<Cents>, List<Cents>)> {
   policies = [insurer(1000, limit: 15_000), insurer(500, ["tools", "signs"], second_limit)]
