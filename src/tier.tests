@@ -339,6 +339,31 @@ test "a loss is only left over where each policy that covers it has reached a li
   })
 }
 
+// An insurer that pays less than it would alone could still pay, unless a category limit stops it.
+test "a loss is only left over if its insurers pay all that they would alone" (seed: u64) {
+  var rng = random.new(seed)
+  for _ in 0..100 {
+    losses = samples.categories.map(_ => Cents(rng.below(10_000)))
+    var policies = samples.crowded(edit rng)
+
+    // It's hardest where one has a small limit, and the others have larger deductibles.
+    if rng.below(4) > 0 {
+      for edit policy in policies { policy.deductible = 2000 + 500 * rng.below(3) }
+      policies[0].deductible = 100 * rng.below(2)
+      policies[0].limit = rng.below(1500)
+    }
+
+    tier = settle(policies, samples.categories, losses)
+    for account in tier.accounts {
+      if account.paid.sum() == samples.pays_alone(account.policy, losses) { continue }
+      for at, left in tier.unsettled {
+        used = account.paid[at] + tier.accounts.sum(other => other.withheld[at])
+        expect left == 0 or used >= model.within_limit(account.policy, losses, at)
+      }
+    }
+  }
+}
+
 // This doesn't hold for any number of policies, as NOTES.md says.
 test "a higher loss never lowers what two policies pay together" (seed: u64, rise: u8) {
   for_random_tiers(seed, tier => {
