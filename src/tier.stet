@@ -94,7 +94,7 @@ pub fn settle(policies: [Policy], categories: [Text], losses: [Cents]) -> Tier {
   for group in tier.overlapping_groups(List.filled_by(policies.size, at => at)) {
     invariant has_same_terms(found, tier)
 
-    if group.size > 1 { tier.divide_among(group) }
+    tier.divide_group(group)
   }
 
   // What's proved of the totals only carries over because of this check.
@@ -553,7 +553,8 @@ fn Tier.restore_deductibles(edit self, group: [Int]) {
   }
 }
 
-// Cuts the payments for a policy's categories in proportion, by what's short of its deductible.
+// Cuts its peers' payments for a policy's categories in proportion, by what's short of its
+// deductible.
 fn Tier.restore_deductible(edit self, at: Size, group: [Int], waived: Cents) {
   proved require is_group(group, @accounts) and group.has(at) and has_room(self, at)
   proved require is_fair_waiver(waived, at, group, self)
@@ -566,7 +567,9 @@ fn Tier.restore_deductible(edit self, at: Size, group: [Int], waived: Cents) {
   paid: List<Cents> =
     List.filled_by(@losses.size, category => @accounts.sum(account => account.paid[category]))
   payable = @accounts[at].policy.covered_parts(@categories, paid)
-  cuts = prorate(shortfall, payable)
+  by_peers: List<Cents> =
+    List.filled_by(@losses.size, category => @paid_by_peers(at, category).sum())
+  cuts = money.divide(shortfall, by_peers, payable)
   prove cuts.sum() == shortfall by {
     spec own = cover_of(@accounts[at].policy, @categories)
     settled_is_paid_or_borne(self, own, group_cover(group, policies_of(@accounts), @categories))
@@ -575,6 +578,19 @@ fn Tier.restore_deductible(edit self, at: Size, group: [Int], waived: Cents) {
 
   @turn_into_deductible(at, cuts)
   proof cut_leaves_enough(old self, self, group, at, waived, cuts)
+}
+
+// What each policy pays for a category, or 0 if its deductible is smaller than this one's. Those
+// are spared a cut, since they may have spent a limit that the customer needs.
+fn Tier.paid_by_peers(self, at: Size, category: Size) -> List<Cents> {
+  claim result.size == @accounts.size
+
+  deductible = @accounts[at].policy.deductible
+  @accounts.map(other => if other.policy.deductible >= deductible {
+    other.paid[category]
+  } else {
+    0
+  })
 }
 
 // Takes an amount back from the payments for each category, and withholds it under this policy.
@@ -608,16 +624,16 @@ fn Tier.turn_into_deductible(edit self, at: Size, cuts: [Cents]) {
           - if position < category { cuts[position] } else { 0 }
     }
 
-    @cut_payments(category, cut)
+    @cut_payments(category, cut, @paid_by_peers(at, category))
   }
 
   prove @accounts.sum(borne) == (old @accounts).sum(borne)
   @withhold(at, cuts)
 }
 
-// Takes an amount back from those who pay for a category, in proportion.
-fn Tier.cut_payments(edit self, category: Size, amount: Cents) {
-  proved require category < @unsettled.size
+// Takes an amount back from those who pay for a category, in proportion to the weights.
+fn Tier.cut_payments(edit self, category: Size, amount: Cents, weights: [Cents]) {
+  proved require category < @unsettled.size and weights.size == @accounts.size
   proved require amount <= @accounts.sum(account => account.paid[category])
   claim @unsettled == (old @unsettled).with_item_at(category, old @unsettled[category] + amount)
   claim every other, paid in paid_by_category(self) {
@@ -629,13 +645,56 @@ fn Tier.cut_payments(edit self, category: Size, amount: Cents) {
       and account.absorbed == (old @accounts)[at].absorbed
   }
 
-  cuts = prorate(amount, @accounts.map(account => account.paid[category]))
+  cuts = money.divide(amount, weights, @accounts.map(account => account.paid[category]))
   for at, cut in cuts {
     invariant @unsettled[category] == old @unsettled[category] + cuts[..at].sum()
+    invariant @losses == old @losses
+      and every other, left in @unsettled { other == category or left == (old @unsettled)[other] }
 
     @accounts[at].paid[category] -= cut
     @unsettled[category] += cut
   }
+
+  prove borne_by_category(self) == borne_by_category(old self)
+  prove every other in 0..@losses.size {
+    paid_by_category(self)[other] + @unsettled[other]
+      == paid_by_category(old self)[other] + (old @unsettled)[other]
+  } by {
+    columns_are_parts(self, other)
+    columns_are_parts(old self, other)
+  }
+}
+
+// Divides what a group settles. If that would leave loss over the limits that an insurer could
+// still pay, that insurer keeps the account that was found for it, and the others divide the rest.
+fn Tier.divide_group(edit self, group: [Int]) {
+  var members = copy group
+  while members.size > 1 {
+    invariant has_same_terms(old self, self)
+
+    var divided = copy self
+    divided.divide_among(members)
+    rest = members.filter(at => not divided.could_pay_more(at))
+    if rest.size == members.size {
+      self = divided
+      return
+    }
+
+    members = rest
+  }
+}
+
+// Whether a policy has room for some of the loss that's unsettled.
+fn Tier.could_pay_more(self, at: Size) -> Bool {
+  account = @accounts[at]
+  if account.paid.sum() == account.alone.payable { return false }
+
+  for category, left in @unsettled {
+    used = account.paid[category] + @accounts.sum(other => other.withheld[category])
+    if left > 0 and used < account.alone.caps[category] { return true }
+  }
+
+  false
 }
 
 // Gives overlapping policies their proper shares of what they settle together.
