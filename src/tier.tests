@@ -152,6 +152,14 @@ test "policies at their limits divide a shared category in proportion, if it has
   expect at_limits(12_000) == [([11_420, 2580, 0], [800, 200, 0]), ([0, 2120, 9380], [0, 100, 400])]
 }
 
+test "a policy at its limit hands over no more of a shared category than the other takes" {
+  // Alone, they would pay 4,235 and 5,000 for tools, so none of it is over their limits.
+  policies = [insurer(1000, limit: 10_000), insurer(1000, ["tools"], 6000)]
+  tier = settle(policies, shop, [9000, 8000])
+  expect tier.accounts.map(account => account.paid.sum()) == [9000, 5000]
+  expect tier.unsettled[1] == 0
+}
+
 test "the odd cent of a tied deductible goes to the policy that's listed first" {
   expect totals([insurer(501), insurer(501)], 1001, 0) == [(250, 251, 0), (250, 250, 0)]
 }
