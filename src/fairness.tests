@@ -127,6 +127,30 @@ test "where nothing forces a departure, every amount is what the rules give" (se
   }
 }
 
+test "sharing settles as much of each category as its policies would pay for it alone" (seed: u64) {
+  var rng = random.new(seed)
+  for _ in 0..50 {
+    losses = categories.map(_ => Cents(rng.below(10_000)))
+    var policies = samples.crowded(edit rng)
+    policies.truncate(2 + rng.below(2))
+
+    // Limits leave a choice of which loss is over them.
+    if rng.below(4) > 0 {
+      deductible = rng.below(2000)
+      for edit policy in policies {
+        policy.covers.push_unique("stock")
+        policy.limit = 2000 + rng.below(8000)
+        policy.deductible = deductible
+      }
+    }
+
+    alone = policies.map(policy => model.settle_alone(policy, losses).paid)
+    for at, left in settle(policies, losses).unsettled {
+      expect left <= max(losses[at] - alone.sum(row => row[at]), 0)
+    }
+  }
+}
+
 // Lists the policies the other way around and the items in any order, and renames them all. Each
 // category can have an odd cent in its deductible, and another in its division.
 fn expect_order_to_move_only_cents(first: Policy, second: Policy, items: [Item], seed: u64) {
