@@ -62,7 +62,9 @@ it, or where the customer would otherwise get less. These are tried in turn:
    parts in proportion.
 
 Where some of a category's loss is over the limits, an insurer that's at its policy limit doesn't take
-over any of it from one that isn't.
+over any of it from one that isn't. Sharing never leaves more of a category over the limits than if
+each policy paid what it would alone. An insurer that's at its limit, with loss left over that it
+covers, stays at that limit whatever the proportions.
 
 ### The rest
 

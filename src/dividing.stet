@@ -139,16 +139,30 @@ fn Group.payer(self, account: Account, are_all_at_limits: Bool) -> Cover {
 }
 
 // Policy limits don't say which categories the loss that's over them is in. So put it where it
-// leaves the proper proportions, unless that would change a total.
+// leaves the proper proportions, unless that would change a total, or shortchange a category.
 fn Group.spread_over_excess(edit self, payers: [Cover]) {
   room = minus(@available, @absorbed)
   borne = Group { ..self, pool: room }.spread_deductible(@proper_parts())
   pool = minus(room, @pay_rest(payers, borne).unpaid)
   if pool.sum() == @pool.sum()
       and row_totals(borne).sum() == @deductible()
-      and borne.unpaid[pool.size..].sum() == 0 {
+      and borne.unpaid[pool.size..].sum() == 0
+      and not @shortchanges(pool) {
     @pool = pool
   }
+}
+
+// Whether this pool would leave over some loss that the policies would pay alone. A hand-over can
+// do that where category limits stop the others from taking it all up.
+fn Group.shortchanges(self, pool: [Cents]) -> Bool {
+  proved require pool.size == @absorbed.size
+
+  alone = @alone()
+  for at, amount in plus(pool, @absorbed) {
+    if amount < @available[at] and amount < alone.sum(row => i128(row[at])) { return true }
+  }
+
+  false
 }
 
 // The part of the deductible that belongs under each policy. One deductible goes under the

@@ -90,11 +90,12 @@ pub fn share_like(covers: [Cover], losses: [Cents], wanted: [List<Cents>]) -> Sh
 
   // Policies first offer what's left of their budgets. Only if that pays nothing do they also offer
   // what others could take over from them, one link further away each time.
+  least_unpaid = share(covers, losses).unpaid.sum()
   var is_open = List.filled(losses.size, false)
   loop {
     offers = List.filled_by(covers.size, at => shares.offer(at, shares.spare(at, is_open)))
     if offers.any(offer => offer.sum() > 0) {
-      shares.shift(offers, wanted, is_open)
+      shares.shift(offers, shares.unpaid.sum() - least_unpaid, wanted, is_open)
       is_open = List.filled(losses.size, false)
     } else {
       is_open = shares.open_further(is_open) else return shares
@@ -182,12 +183,24 @@ fn Shares.open_further(self, is_open: [Bool]) -> List<Bool>? {
 }
 
 // Takes up the offers, in the proportions that are wanted. Each policy pays that much less for the
-// open categories, which leaves it for the others to take over.
-fn Shares.shift(edit self, offers: [List<Cents>], wanted: [List<Cents>], is_open: [Bool]) {
+// open categories, which leaves it for the others to take over. An offer can be far more than they
+// have room for, so no more is taken up than `gain`, which is all that's still to be gained.
+fn Shares.shift(
+  edit self,
+  offers: [List<Cents>],
+  gain: Cents,
+  wanted: [List<Cents>],
+  is_open: [Bool],
+) {
   claim @covers == old @covers and @losses == old @losses
 
+  offered: List<Cents> = List.filled_by(@losses.size, at => {
+    Int(min(i128(@unpaid[at]), offers.sum(offer => i128(offer[at]))))
+  })
+
+  amounts = prorate(gain, offered)
   taken = List.filled_by(@losses.size, at => {
-    money.divide(@unpaid[at], wanted.map(row => row[at]), offers.map(offer => offer[at]))
+    money.divide(amounts[at], wanted.map(row => row[at]), offers.map(offer => offer[at]))
   })
 
   for policy in 0..@covers.size {
