@@ -132,7 +132,6 @@ fn settle_totals(policies: [Policy], categories: [Text], losses: [Cents]) -> Tie
 
   // Where several deductibles could explain the same unpaid loss, it's put down to the smallest.
   smallest_first = List.filled_by(policies.size, at => at).sorted_by(at => policies[at].deductible)
-  prove every at in 0..policies.size { smallest_first.has(at) }
   prove every at in smallest_first { smallest_first.count_of(at) == 1 }
   tier.record_deductibles(smallest_first)
 
@@ -179,7 +178,6 @@ fn Tier.record_deductibles(edit self, positions: [Int]) {
   claim paid_by_category(self) == paid_by_category(old self)
 
   for done, at in positions {
-    invariant paid_by_category(self) == paid_by_category(old self)
     invariant every earlier in positions[..done] {
       @accounts[earlier].policy.absorbs_deductible or has_room(self, earlier)
     }
@@ -408,7 +406,6 @@ fn Tier.waivable(self, at: Size, group: [Int]) -> Cents {
     })
 
     members_add_up_to_less(smaller, amounts)
-    prove relieved == smaller.sum(member => amounts[member])
   }
 
   prove every member in smaller { @accounts[member].alone.payable <= relieved }
@@ -670,8 +667,6 @@ fn Tier.cut_payments(edit self, category: Size, amount: Cents, weights: [Cents])
 fn Tier.divide_group(edit self, group: [Int]) {
   var members = copy group
   while members.size > 1 {
-    invariant has_same_terms(old self, self)
-
     var divided = copy self
     divided.divide_among(members)
     rest = members.filter(at => not divided.could_pay_more(at))

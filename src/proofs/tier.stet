@@ -83,20 +83,6 @@ proof fn within_subject(tier: Tier, at: Int, amounts: [Int]) {
   }
 
   claim amounts.sum() <= settled_subject(tier, at)
-
-  within_overlap(subject(tier, at), settled_by_category(tier), amounts)
-}
-
-proof fn within_overlap(first: [Int], second: [Int], amounts: [Int]) {
-  require first.size == second.size == amounts.size
-  require every at, amount in amounts { amount <= first[at] and amount <= second[at] }
-  claim amounts.sum() <= overlap(first, second)
-}
-
-proof fn overlap_grows(first: [Int], second: [Int], more: [Int]) {
-  require first.size == second.size == more.size
-  require every at, amount in second { amount <= more[at] }
-  claim overlap(first, second) <= overlap(first, more)
 }
 
 // Enough is settled in a policy's cover for all that it would pay alone, and for its deductible.
@@ -193,7 +179,6 @@ proof fn surplus_grows(before: Tier, after: Tier, at: Int, amounts: [Int]) {
     settled_subject(after, other) >= settled_subject(before, other)
   } by {
     prove subject(after, other) == subject(before, other)
-    overlap_grows(subject(before, other), settled_by_category(before), settled_by_category(after))
   }
 }
 
@@ -420,9 +405,6 @@ proof fn room_in_group(tier: Tier, group: [Int], at: Int) {
 
   own = cover_of(tier.accounts[at].policy, tier.categories)
   cover = group_cover(group, policies_of(tier.accounts), tier.categories)
-  prove every category, amount in settled_by_category(tier) { amount >= 0 } by {
-    columns_are_parts(tier, category)
-  }
 
   total_widens(own, cover, settled_by_category(tier))
 }
@@ -443,10 +425,6 @@ proof fn room_beside(tier: Tier, group: [Int], at: Int, outside: [Int]) {
   cover = group_cover(group, policies_of(tier.accounts), tier.categories)
   prove every category, amount in settled_by_category(tier) { amount >= 0 } by {
     columns_are_parts(tier, category)
-  }
-
-  prove every category, amount in subject(tier, at) {
-    amount == 0 or (amount > 0 and cover[category])
   }
 
   if tier.accounts[at].policy.absorbs_deductible {
