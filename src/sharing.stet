@@ -88,9 +88,10 @@ pub fn share_like(covers: [Cover], losses: [Cents], wanted: [List<Cents>]) -> Sh
     )
   }))
 
+  least_unpaid = share(covers, losses).unpaid.sum()
+
   // Policies first offer what's left of their budgets. Only if that pays nothing do they also offer
   // what others could take over from them, one link further away each time.
-  least_unpaid = share(covers, losses).unpaid.sum()
   var is_open = List.filled(losses.size, false)
   loop {
     offers = List.filled_by(covers.size, at => shares.offer(at, shares.spare(at, is_open)))

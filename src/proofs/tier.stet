@@ -2,8 +2,9 @@
 //
 // Once the deductibles are first recorded, enough is settled in each policy's cover for both what
 // it would pay alone and its deductible (`has_room`). So what's still short of a deductible can
-// always be cut from the payments, and a cut leaves enough paid (`cut_leaves_enough`). Groups have
-// no loss in common, so one group's cuts don't touch another's payments.
+// always be cut from the payments. Enough of it is waived (`is_fair_waiver`) that a cut leaves
+// enough paid (`cut_leaves_enough`). Groups have no loss in common, so one group's cuts don't touch
+// another's payments.
 //
 // Most of these add up amounts over a part of the categories, which is given as a Bool for each.
 part of tier
