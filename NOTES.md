@@ -6,14 +6,30 @@
    their policy limits, keeping the proportions decides which categories the loss over those limits is
    in. Its total doesn't change, but a later policy that covers or limits only some of those categories
    can then pay more or less. The ticket asks both for the proportions and for no change to policies
-   that don't share. Here the proportions win.
+   that don't share. Here the proportions win. A policy counts as at its limit if it's within the
+   withheld deductibles of it, so even a limit that can't be reached can move a later payment.
 2. **Should rule 8 also hold for a policy that comes after two that share?** It doesn't today. How the
    two, or the items, are listed can decide which categories their excess or their deductibles fall
    in. Their own totals stay the same, but a later policy's can change. Say that stock lost 9,000 and
    tools 6,000. A covers both up to 3,000 and B covers tools up to 1,000, each absorbing a deductible
    of 1,000. C comes after them, and covers tools with no deductible. It pays 2,454.55 if A is listed
    first, and 2,520.00 if B is. A cure would change some claims that were already paid, and the owner
-   asked for no change to policies that don't share, so it's left as it is.
+   asked for no change to policies that don't share, so it's left as it is. It affects about 1% of
+   random claims of this shape, by as much as 2,400 where no category lost over 12,000.
+3. **Should rule 8 also hold for three or more policies of one order?** It doesn't today, if a limit
+   applies, one would pay nothing alone, or the customer bears more than one deductible. Say that stock
+   lost 1,500 and tools 4,500. A covers both, B tools and C stock, each with a deductible of 3,000. A
+   pays 2,250.00 and B 750.00, but listed as C, B, A they pay 1,987.50 and 1,012.50. Rarely, the
+   customer's total changes too. Settling in a fixed order, such as by name, would only hide that, and
+   a rule that favors nobody would change claims that were already paid.
+4. **May a higher cost lower the total that's paid?** It can, with several orders or with three
+   policies or more, as limits and deductibles are spread again. It's rare, but it can be hundreds, and
+   the statement then shows an overpayment. The alternative is never to take money back after a rise,
+   which would break rule 4.
+5. **How much overlap makes two deductibles one?** Here any does, even through other policies. Say that
+   A and B cover stock, C and D cover tools, each category lost 5,000, and every deductible is 1,000.
+   The customer bears 2,000. If A and C also cover signs that lost 0.01, the customer bears 1,000. The
+   alternative is to count one policy's deductible toward another's only on loss that both cover.
 
 ## Rules that must always hold
 
@@ -79,12 +95,9 @@ covers, stays at that limit whatever the proportions.
   category limits unless it absorbs, and likewise for overlapping policies with deductibles as large.
 - A policy that would pay nothing alone shares with nobody, and has no equal part. Unpaid loss in its
   cover is shown under it first if its deductible is smaller, or is equal and it's listed first.
-- Where sharing policies withhold some of just one deductible, only loss that they couldn't pay even
-  with no deductibles counts as absorbed.
-- With three or more policies of one order, how they're listed can still move more than odd cents, if
-  a limit applies, one would pay nothing alone, or the customer bears more than one deductible.
-- A higher cost can lower one insurer's share. With several orders, or three policies or more, it can
-  even lower the total a little, as limits and deductibles are spread again.
+- Where something is withheld, but the customer bears no more than the smallest of the sharing
+  policies' deductibles, only loss that they couldn't pay even with no deductibles counts as absorbed.
+- A higher cost can lower one insurer's share.
 - An odd cent goes to the largest remainder, and in a tie to the item or policy that's listed first.
   A percentage of depreciation is rounded down, in the customer's favor.
 - Names of items, and of policies, have to differ by more than case. A category has to be spelled the

@@ -93,7 +93,8 @@ dividing those totals among the insurers changes neither is checked on every run
 - Together they pay at least what any one of them would alone.
 - For each of them that would pay something alone, the deductibles that the customer bears in that
   order come to at least its own, less what those with smaller deductibles would pay alone. So the
-  customer bears at least the smallest.
+  customer bears at least the smallest. This bound is loose, since it counts policies and deductibles
+  that have nothing to do with this one's loss. How much is really waived is only tested.
 
 ### Checked on every run
 
@@ -103,8 +104,8 @@ none can fail, or that the loops that share a loss always end.
 - Dividing changes neither the total that an order pays nor the deductible that the customer bears.
 - A shared deductible is moved in rounds, until the insurers can pay all the rest. Each round has to
   find enough to move, and leave less unpaid than the last, so the rounds can't go on forever. They
-  should always succeed, since the first pass has already found one way that fits. In a one-time search
-  of over six million random claims, with up to 13 policies, none failed or took more than five rounds.
+  should always succeed, since the first pass has already found one way that fits. That's tested on
+  random claims with up to 10 policies, and with tiny or huge amounts.
 - No sum overflows, and no index is out of range.
 
 ### Only tested
@@ -115,12 +116,14 @@ On examples and on random claims:
   plain model says, to the cent, however many orders come before it. Sharing policies settle what
   reaches them as if it were the whole loss.
 - How much sharing policies pay and withhold, between the bounds above. With the same cover and no
-  limits, the customer bears just the smallest deductible.
+  limits, the customer bears just the smallest deductible. No more of a deductible is waived than
+  policies with smaller ones could pay of the loss that it comes out of.
 - The parts of a deductible, their spread and each insurer's share are in the proportions above, where
-  nothing forces a departure. A category's amounts are spread over its items by their values.
+  nothing forces a departure. Sharing leaves no more of a category over the limits than if each policy
+  paid what it would alone. A category's amounts are spread over its items by their values.
 - With two policies, of the same order or not, listing or naming things differently changes no total by
-  more than odd cents. That isn't so for a policy that comes after two that share, as
-  [NOTES.md](NOTES.md) explains.
+  more than odd cents. That isn't so for three that share, or for a policy that comes after two that
+  share, as [NOTES.md](NOTES.md) explains.
 - Nothing is called over a limit while a policy of any order that covers it has room, or called not
   covered if one covers it.
 - Reading the file and printing the statement. Random files with revisions are run through the command,
