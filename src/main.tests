@@ -36,6 +36,11 @@ test "policies with equal deductibles each have an equal part, whoever is first"
   expect_sharing_example("equal-deductibles{variant}")
 }
 
+test "what's taken over from an insurer goes to its unpaid categories in proportion"
+    with scenarios {
+  expect_sharing_example(each("taken-over", "taken-over-revised"))
+}
+
 test "an earlier statement can be printed again, as it was before later revisions" with scenarios {
   with_tool(() => {
     (unrevised, _) = bakery.cut_text(",\n  \"revisions\"")

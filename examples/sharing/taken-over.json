@@ -1,0 +1,13 @@
+{
+  "event": "Flood",
+  "policies": [
+    {"name": "Harbor", "order": 1, "covers": ["stock"], "deductible": 0, "absorbs_deductible": false},
+    {"name": "Keystone", "order": 1, "covers": ["stock", "tools", "signs"], "limit": 6000, "deductible": 0, "absorbs_deductible": false},
+    {"name": "Summit", "order": 2, "covers": ["signs"], "deductible": 0, "absorbs_deductible": false}
+  ],
+  "items": [
+    {"name": "Stock", "category": "stock", "replacement_cost": 6000},
+    {"name": "Tools", "category": "tools", "replacement_cost": 9000},
+    {"name": "Signs", "category": "signs", "replacement_cost": 3000}
+  ]
+}
