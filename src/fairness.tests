@@ -151,6 +151,50 @@ test "sharing settles as much of each category as its policies would pay for it 
   }
 }
 
+// Draws claims of two to five sharing policies, most of which have a policy limit.
+fn for_limited_policies(seed: u64, check: fn([Policy], [Cents])) {
+  var rng = random.new(seed)
+  for _ in 0..50 {
+    losses = categories.map(_ => Cents(rng.below(1_000_000)))
+    deductibles = [0, rng.below(100_000), rng.below(300_000)]
+    var policies = samples.crowded(edit rng)
+    policies.truncate(2 + rng.below(4))
+    for edit policy in policies {
+      policy.covers.push_unique(categories[rng.below(categories.size)])
+      policy.limit = if rng.below(4) > 0 { rng.below(1_000_000) } else { none }
+      policy.deductible = deductibles[rng.below(3)]
+      for _, edit limit in policy.category_limits { limit *= 200 }
+    }
+
+    check(policies, losses)
+  }
+}
+
+// An insurer that's held by its policy limit pays for the categories with loss left over in the
+// proportions that it would alone, whatever was taken over from it elsewhere.
+fn expect_spread_as_alone(policies: [Policy], losses: [Cents]) {
+  settled = settle(policies, losses)
+  unpaid = List.filled_by(losses.size, at => at).filter(at => settled.unsettled[at] > 0)
+  for account in settled.accounts {
+    caps = List.filled_by(losses.size, at => within_limit(account.policy, losses, at))
+    limit = account.policy.limit else continue
+    whole = unpaid.sum(at => caps[at])
+    if limit >= caps.sum() or whole == 0 { continue }
+
+    paid = unpaid.map(at => account.paid[at])
+    exact = unpaid.map(at => F64(paid.sum()) * F64(caps[at]) / F64(whole))
+    expect_near(paid, exact, 2 * categories.size)
+  }
+}
+
+test "an insurer at its limit spreads its payment over unpaid categories as it would alone" (
+  seed: u64,
+) {
+  for_limited_policies(seed, (policies, losses) => {
+    expect_spread_as_alone(policies.map(policy => Policy { ..policy, deductible: 0 }), losses)
+  })
+}
+
 // Lists the policies the other way around and the items in any order, and renames them all. Each
 // category can have an odd cent in its deductible, and another in its division.
 fn expect_order_to_move_only_cents(first: Policy, second: Policy, items: [Item], seed: u64) {
