@@ -67,6 +67,11 @@
 
 ### Departing from the parts and proportions
 
+An insurer that's held by its policy limit spreads its payment over its categories as it would alone.
+What another takes over from it goes to its categories that are still unpaid, in those same
+proportions. If several could take over, each offers all that it can, and what isn't needed goes back
+in proportion.
+
 Sharing departs from those in README.md only where a limit, or what an insurer would pay alone, forces
 it, or where the customer would otherwise get less. These are tried in turn:
 

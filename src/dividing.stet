@@ -4,7 +4,7 @@
 //
 // A deductible is shared out just as a payment is, with its policy's part as its budget. It has two
 // columns for each category: first all those for what's withheld, then those for what's absorbed.
-import ./money { Cents, minus, plus, prorate }
+import ./money { Cents, excess_over, minus, plus, prorate }
 import ./sharing { Cover, Shares, share_like }
 import ./tier { Account, keeps_terms, settled }
 
@@ -59,12 +59,12 @@ pub fn divide(
 
   if group.bears_one_deductible() { group.absorb_only_excess() }
 
-  are_all_at_limits = group.are_all_at_limits(bystanders)
-  payers = accounts.map(account => group.payer(account, are_all_at_limits))
-  if are_all_at_limits and group.withheld() > 0 { group.spread_over_excess(payers) }
+  may_spread = group.are_all_at_limits(bystanders) and group.withheld() > 0
+  payers = accounts.map(account => group.payer(account, may_spread))
+  if may_spread { group.spread_over_excess(payers) }
 
   borne = group.place_deductible(payers)
-  shares = group.divide_payments(payers, borne.unpaid[..size])
+  shares = group.divide_payments(payers, borne, may_spread)
   divided = List.filled_by(accounts.size, at => Account {
     ..accounts[at],
     paid: shares.paid[at],
@@ -121,18 +121,22 @@ fn Group.are_all_at_limits(self, bystanders: [Account]) -> Bool {
   })
 }
 
+// Whether an insurer is at its policy limit, and some of a category's loss is over the limits.
+fn Group.is_held(self, account: Account, at: Size) -> Bool {
+  @is_at_limit(account) and @pool[at] + @absorbed[at] < @available[at]
+}
+
 // The most that an insurer may pay. Where some loss is over the limits, one that's at its policy
 // limit mustn't displace one that isn't, or the customer would bear loss that the other has room
 // for.
-fn Group.payer(self, account: Account, are_all_at_limits: Bool) -> Cover {
+fn Group.payer(self, account: Account, may_spread: Bool) -> Cover {
   claim result.budget == account.alone.payable and result.caps.size == @categories.size
   claim every at, cap in result.caps { cap <= account.alone.caps[at] }
 
-  is_held = not are_all_at_limits and @is_at_limit(account)
   caps: List<Cents> = List.filled_by(@categories.size, at => {
     cap = account.alone.caps[at]
-    has_excess = @pool[at] + @absorbed[at] < @available[at]
-    if is_held and has_excess { min(cap, account.paid[at] + account.withheld[at]) } else { cap }
+    is_held = not may_spread and @is_held(account, at)
+    if is_held { min(cap, account.paid[at] + account.withheld[at]) } else { cap }
   })
 
   Cover { caps, budget: account.alone.payable }
@@ -303,10 +307,34 @@ fn Group.fit_to_cover(self, parts: [Cents]) -> List<Cents> {
 
 fn row_totals(shares: Shares) -> List<Cents> { shares.paid.map(row => row.sum()) }
 
-// Divides each category's total in proportion to what each policy would pay for it alone.
-fn Group.divide_payments(self, payers: [Cover], totals: [Cents]) -> Shares {
-  claim result.covers == payers and result.losses == totals
+// Divides what the deductible leaves. An insurer that's at its policy limit has already spread it
+// over the categories with loss left over, so it keeps those payments if it can.
+fn Group.divide_payments(self, payers: [Cover], borne: Shares, may_spread: Bool) -> Shares {
+  claim result.covers == payers and result.losses == borne.unpaid[..@pool.size]
 
+  totals = borne.unpaid[..@pool.size]
+  var kept = List<List<Cents>>(), rest = List<Cover>()
+  for number, account in @accounts {
+    held: List<Cents> = List.filled_by(totals.size, at => {
+      if not may_spread and @is_held(account, at) { payers[number].caps[at] } else { 0 }
+    })
+
+    payments = excess_over(held, borne.paid[number])
+    rest.push(Cover {
+      caps: excess_over(payers[number].caps, held),
+      budget: max(payers[number].budget - payments.sum(), 0),
+    })
+
+    kept.push(payments)
+  }
+
+  left = excess_over(totals, List.filled_by(totals.size, at => kept.sum(row => row[at])))
+  divided = @divide_in_proportion(rest, left).paid
+  share_like(payers, totals, List.filled_by(kept.size, at => plus(kept[at], divided[at])))
+}
+
+// Divides each category's total in proportion to what each policy would pay for it alone.
+fn Group.divide_in_proportion(self, payers: [Cover], totals: [Cents]) -> Shares {
   alone = @alone()
   columns = List.filled_by(totals.size, at => {
     money.divide(totals[at], alone.map(row => row[at]), payers.map(payer => payer.caps[at]))

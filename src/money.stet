@@ -70,5 +70,10 @@ pub fn minus(amounts: [Cents], less: [Cents]) -> List<Cents> {
   List.filled_by(amounts.size, at => amounts[at] - less[at])
 }
 
+// How far each amount is above the other list's, or 0 where it isn't.
+pub fn excess_over(amounts: [Cents], others: [Cents]) -> List<Cents> {
+  List.filled_by(amounts.size, at => max(amounts[at] - others[at], 0))
+}
+
 // Formats an amount, as in 1,234.50.
 pub fn format(cents: Int) -> Text { Money.units(cents).text().with_commas() }

@@ -1,7 +1,6 @@
 // Shares a loss among policies that rank equally. It works on the total of each category, and knows
 // nothing of items or deductibles. Policies and categories are named by their positions.
-import graph
-import ./money { Cents, prorate }
+import ./money { Cents, excess_over, plus, prorate }
 
 // The most that a policy may pay for each category, and for all of them together.
 pub data Cover { caps: List<Cents>, budget: Cents }
@@ -25,25 +24,42 @@ pub type Shares {
     @paid.sum(row => row[category]) + @unpaid[category] == loss
   }
 
-// Pays as much of the losses as the covers allow, in proportion wherever that's possible.
-pub fn share(covers: [Cover], losses: [Cents]) -> Shares {
-  proved require every cover in covers { cover.caps.size == losses.size }
-  claim result.covers == covers and result.losses == losses
-
-  // Nothing is left unpaid that some policy has room for.
-  claim every policy, row in result.paid {
-    row.sum() == covers[policy].budget or every category, amount in row {
-      result.unpaid[category] == 0 or amount == covers[policy].caps[category]
+// Whether nothing is left unpaid that some policy has room for.
+pub spec fn is_spent(shares: Shares) -> Bool {
+  every policy, row in shares.paid {
+    row.sum() == shares.covers[policy].budget or every category, amount in row {
+      shares.unpaid[category] == 0 or amount == shares.covers[policy].caps[category]
     }
   }
+}
+
+// Pays as much of the losses as the covers allow, in the proportions that each would pay alone.
+pub fn share(covers: [Cover], losses: [Cents]) -> Shares {
+  proved require every cover in covers { cover.caps.size == losses.size }
+  claim result.covers == covers and result.losses == losses and is_spent(result)
+
+  weights: List<List<Cents>> = covers.map(cover => {
+    List.filled_by(losses.size, at => Cents(min(cover.caps[at], losses[at])))
+  })
+
+  share_by(covers, losses, weights)
+}
+
+// Pays as much of the losses as the covers allow. Each policy spreads its budget by its weights.
+// Whatever others then take over from it, it spreads over what's still unpaid by the same weights.
+// All the policies take each step together, so their order decides nothing but odd cents.
+pub fn share_by(covers: [Cover], losses: [Cents], weights: [List<Cents>]) -> Shares {
+  require every cover in covers { cover.caps.size == losses.size }
+  claim result.covers == covers and result.losses == losses and is_spent(result)
 
   var shares = Shares.new(covers, losses)
+  shares.accept(List.filled_by(covers.size, at => prorate(covers[at].budget, weights[at])))
   loop {
-    offers = List.filled_by(covers.size, policy => shares.offer(policy, shares.budget_left(policy)))
+    offers = shares.offers(weights)
     if offers.any(offer => offer.sum() > 0) {
       shares.accept(offers)
     } else {
-      shares.hand_over(shares.find_chain() else return shares)
+      shares.hand_over(shares.find_chain() else return shares, weights)
     }
   }
 }
@@ -94,7 +110,10 @@ pub fn share_like(covers: [Cover], losses: [Cents], wanted: [List<Cents>]) -> Sh
   // what others could take over from them, one link further away each time.
   var is_open = List.filled(losses.size, false)
   loop {
-    offers = List.filled_by(covers.size, at => shares.offer(at, shares.spare(at, is_open)))
+    offers = List.filled_by(covers.size, at => {
+      prorate(shares.spare(at, is_open), shares.room(at, shares.unpaid))
+    })
+
     if offers.any(offer => offer.sum() > 0) {
       shares.shift(offers, shares.unpaid.sum() - least_unpaid, wanted, is_open)
       is_open = List.filled(losses.size, false)
@@ -125,13 +144,23 @@ fn Shares.cap_left(self, policy: Size, category: Size) -> Cents {
   @covers[policy].caps[category] - @paid[policy][category]
 }
 
-// How a policy would spend an amount on the unpaid losses, if no other policy paid any more.
-fn Shares.offer(self, policy: Size, amount: Cents) -> List<Cents> {
-  payable: List<Cents> = List.filled_by(@unpaid.size, category => {
-    min(@unpaid[category], @cap_left(policy, category))
-  })
+// How much of each of these amounts fits under a policy's caps.
+fn Shares.room(self, policy: Size, amounts: [Cents]) -> List<Cents> {
+  List.filled_by(@losses.size, category => min(amounts[category], @cap_left(policy, category)))
+}
 
-  prorate(amount, payable)
+// How a policy would spend the rest of its budget on these amounts, if no other policy did. It aims
+// to have all that it pays for them in proportion, so that odd cents don't add up over the rounds.
+fn Shares.offer(self, policy: Size, amounts: [Cents], weights: [Cents]) -> List<Cents> {
+  room = @room(policy, amounts)
+  paid = @paid_where(policy, room.map(amount => amount > 0))
+  aim = money.divide(paid.sum() + @budget_left(policy), weights, plus(paid, room))
+  money.divide(@budget_left(policy), excess_over(aim, paid), room)
+}
+
+// What each policy offers for the unpaid losses.
+fn Shares.offers(self, weights: [List<Cents>]) -> List<List<Cents>> {
+  List.filled_by(@covers.size, policy => @offer(policy, @unpaid, weights[policy]))
 }
 
 // Where the offers for a category come to more than is unpaid, each is scaled down in proportion.
@@ -211,53 +240,67 @@ fn Shares.shift(
   }
 }
 
-// One link in a chain. The first link's policy has budget left, and takes over some of what the
-// next link's policy pays for this category. That frees the next to do the same, and so on until
-// the last link, whose category has a loss that's still unpaid.
-data Link { policy: Size, category: Size }
-
-// Finds the shortest chain. If there's none, no way of sharing would pay the customer more.
-fn Shares.find_chain(self) -> List<Link>? {
-  // The nodes are the policies, then the categories, and then the start.
-  first_category = @covers.size
-  start = first_category + @losses.size
-  moves = graph.Graph.filled_by(start + 1, (edges, node) => {
-    if node < first_category {
-      for category in 0..@losses.size {
-        if @cap_left(node, category) > 0 { edges.add(first_category + category) }
-      }
-    } else {
-      for policy, row in @paid {
-        spare = if node == start { @budget_left(policy) } else { row[node - first_category] }
-        if spare > 0 { edges.add(policy) }
-      }
-    }
-  })
-
-  path = try moves.shortest_path(start, node => {
-    first_category <= node < start and @unpaid[node - first_category] > 0
-  })
-
-  path[1..].chunks(2).map(pair => Link { policy: pair[0], category: pair[1] - first_category })
+// What these policies pay together for each category.
+fn Shares.paid_by(self, policies: [Int]) -> List<Cents> {
+  List.filled_by(@losses.size, category => policies.sum(policy => @paid[policy][category]))
 }
 
-// Moves as much along a chain as its tightest link allows.
-fn Shares.hand_over(edit self, chain: [Link]) {
+// Finds the shortest chain. If there's none, no way of sharing would pay the customer more.
+//
+// Each link is a list of policies. Some in the first have budget left, and can take over what those
+// in the next link pay. That frees them to do the same, and so on until the last link, whose
+// policies have room for loss that's still unpaid.
+fn Shares.find_chain(self) -> List<List<Int>>? {
+  var chain = List<List<Int>>(), needed = copy @unpaid
+  var others = List.filled_by(@covers.size, policy => policy)
+  loop {
+    link = others.filter(policy => @room(policy, needed).sum() > 0)
+    if link.is_empty() { return none }
+
+    chain.insert(0, link)
+    if link.any(policy => @budget_left(policy) > 0) { return chain }
+
+    others.retain(policy => not link.has(policy))
+    needed = @paid_by(link)
+  }
+}
+
+// Has each link take over all that it can from the next, which gives back what it can't spend.
+fn Shares.hand_over(edit self, chain: [List<Int>], weights: [List<Cents>]) {
   claim @covers == old @covers and @losses == old @losses
 
-  var amount = @budget_left(chain[0].policy)
-  for at, link in chain {
-    available = if chain.get(at + 1) is some(next) {
-      @paid[next.policy][link.category]
-    } else {
-      @unpaid[link.category]
-    }
-
-    amount = min(amount, min(available, @cap_left(link.policy, link.category)))
+  [takers, givers, ..] = chain else {
+    @accept(@offers(weights))
+    return
   }
 
-  for at, link in chain {
-    if chain.get(at + 1) is some(next) { @take_back(next.policy, link.category, amount) }
-    @pay_up_to(link.policy, link.category, amount)
+  before = copy @paid
+  theirs = @paid_by(givers)
+  offers = takers.map(policy => @offer(policy, theirs, weights[policy]))
+  @transfer(takers, offers, givers, givers.map(policy => before[policy]))
+  taken = takers.map(policy => excess_over(@paid[policy], before[policy]))
+  given = givers.map(policy => excess_over(before[policy], @paid[policy]))
+
+  @hand_over(chain[1..], weights)
+  unspent = List.filled_by(givers.size, at => prorate(@budget_left(givers[at]), given[at]))
+  @transfer(givers, unspent, takers, taken)
+}
+
+// Moves as much of each category as the takers offer and the givers release. Whichever side has
+// more is scaled down in proportion.
+fn Shares.transfer(
+  edit self,
+  takers: [Int],
+  offers: [List<Cents>],
+  givers: [Int],
+  released: [List<Cents>],
+) {
+  claim @covers == old @covers and @losses == old @losses
+
+  for category in 0..@losses.size {
+    most = released.map(row => row[category])
+    taken = prorate(most.sum(), offers.map(offer => offer[category]))
+    for at, amount in prorate(taken.sum(), most) { @take_back(givers[at], category, amount) }
+    for at, amount in taken { @pay_up_to(takers[at], category, amount) }
   }
 }

@@ -29,6 +29,17 @@ test "a chain can pass through several policies" {
   expect share(covers, [60, 60, 60]).paid == [[60, 0, 0], [0, 60, 0], [0, 0, 60]]
 }
 
+test "what's taken over goes to the unpaid categories in proportion, as far as they have room" {
+  covers = [cover(600, [600, 0, 0]), cover(600, [600, 900, 300])]
+  expect share(covers, [600, 900, 300]).paid == [[600, 0, 0], [0, 450, 150]]
+  expect share(covers + [cover(180, [0, 0, 300])], [600, 900, 300]).unpaid == [0, 420, 0]
+}
+
+test "no more is taken over than can be spent" {
+  covers = [cover(1000, [1000, 0]), cover(1000, [1000, 1000])]
+  expect share_by(covers, [1000, 700], [[1000, 0], [1000, 0]]).paid == [[700, 0], [300, 700]]
+}
+
 test "wanted payments are kept if they fit" {
   wanted: List<List<Cents>> = [[70, 10], [30, 90]]
   expect share_like([cover(500, [100, 100]), cover(500, [100, 100])], [100, 100], wanted).paid
