@@ -41,6 +41,10 @@ test "what's taken over from an insurer goes to its unpaid categories in proport
   expect_sharing_example(each("taken-over", "taken-over-revised"))
 }
 
+test "an insurer at its limit pays as it would alone, beside one with no limit" with scenarios {
+  expect_sharing_example("limit-and-category-limit")
+}
+
 test "an earlier statement can be printed again, as it was before later revisions" with scenarios {
   with_tool(() => {
     (unrevised, _) = bakery.cut_text(",\n  \"revisions\"")
