@@ -192,6 +192,25 @@ test "an insurer at its limit spreads its payment over unpaid categories as it w
 ) {
   for_limited_policies(seed, (policies, losses) => {
     expect_spread_as_alone(policies.map(policy => Policy { ..policy, deductible: 0 }), losses)
+    expect_spread_as_alone(policies, losses)
+  })
+}
+
+fn amounts(settled: Tier) -> List<List<List<Cents>>> {
+  settled.accounts.map(account => [account.paid, account.withheld, account.absorbed])
+}
+
+test "a policy limit that can't be reached changes nothing" (seed: u64, margin: u8) {
+  for_limited_policies(seed, (policies, losses) => {
+    for number, policy in policies {
+      var changed = copy policies
+      changed[number].limit = none
+      without = amounts(settle(changed, losses))
+
+      most = List.filled_by(losses.size, at => within_limit(policy, losses, at)).sum()
+      changed[number].limit = most + margin
+      expect amounts(settle(changed, losses)) == without
+    }
   })
 }
 
