@@ -2,13 +2,7 @@
 
 ## Open questions about the spec
 
-1. **May the new proportions change what a later policy pays?** If all the sharing policies are at
-   their policy limits, keeping the proportions decides which categories the loss over those limits is
-   in. Its total doesn't change, but a later policy that covers or limits only some of those categories
-   can then pay more or less. The ticket asks both for the proportions and for no change to policies
-   that don't share. Here the proportions win. A policy counts as at its limit if it's within the
-   withheld deductibles of it, so even a limit that can't be reached can move a later payment.
-2. **Should rule 8 also hold for a policy that comes after two that share?** It doesn't today. How the
+1. **Should rule 8 also hold for a policy that comes after two that share?** It doesn't today. How the
    two, or the items, are listed can decide which categories their excess or their deductibles fall
    in. Their own totals stay the same, but a later policy's can change. Say that stock lost 9,000 and
    tools 6,000. A covers both up to 3,000 and B covers tools up to 1,000, each absorbing a deductible
@@ -16,17 +10,17 @@
    first, and 2,520.00 if B is. A cure would change some claims that were already paid, and the owner
    asked for no change to policies that don't share, so it's left as it is. It affects about 1% of
    random claims of this shape, by as much as 2,400 where no category lost over 12,000.
-3. **Should rule 8 also hold for three or more policies of one order?** It doesn't today, if a limit
+2. **Should rule 8 also hold for three or more policies of one order?** It doesn't today, if a limit
    applies, one would pay nothing alone, or the customer bears more than one deductible. Say that stock
    lost 1,500 and tools 4,500. A covers both, B tools and C stock, each with a deductible of 3,000. A
    pays 2,250.00 and B 750.00, but listed as C, B, A they pay 1,987.50 and 1,012.50. Rarely, the
    customer's total changes too. Settling in a fixed order, such as by name, would only hide that, and
    a rule that favors nobody would change claims that were already paid.
-4. **May a higher cost lower the total that's paid?** It can, with several orders or with three
+3. **May a higher cost lower the total that's paid?** It can, with several orders or with three
    policies or more, as limits and deductibles are spread again. It's rare, but it can be hundreds, and
    the statement then shows an overpayment. The alternative is never to take money back after a rise,
    which would break rule 4.
-5. **How much overlap makes two deductibles one?** Here any does, even through other policies. Say that
+4. **How much overlap makes two deductibles one?** Here any does, even through other policies. Say that
    A and B cover stock, C and D cover tools, each category lost 5,000, and every deductible is 1,000.
    The customer bears 2,000. If A and C also cover signs that lost 0.01, the customer bears 1,000. The
    alternative is to count one policy's deductible toward another's only on loss that both cover.
@@ -47,6 +41,8 @@
    shared category is divided in that proportion, to within odd cents.
 8. With two policies, the order in which policies or items are listed, and what they're called,
    changes nobody's total by more than odd cents.
+9. A policy limit above all the loss that the policy covers, held to its category limits, changes no
+   payment.
 
 ## Other rules
 
@@ -64,13 +60,15 @@
   revise it to 0 once the item is replaced.
 - If a revision lowers a payment, that's shown as an overpayment by that insurer. It's not set against
   what another insurer owes.
+- The proportions of sharing win, even if they change what a later policy pays.
 
 ### Departing from the parts and proportions
 
 An insurer that's held by its policy limit spreads its payment over its categories as it would alone.
 What another takes over from it goes to its categories that are still unpaid, in those same
 proportions. If several could take over, each offers all that it can, and what isn't needed goes back
-in proportion.
+in proportion. Where several at their limits compete for a category, they share what their deductibles
+leave of it, unless that would change what they pay or the deductible that the customer bears.
 
 Sharing departs from those in README.md only where a limit, or what an insurer would pay alone, forces
 it, or where the customer would otherwise get less. These are tried in turn:
@@ -85,7 +83,9 @@ it, or where the customer would otherwise get less. These are tried in turn:
 Where some of a category's loss is over the limits, an insurer that's at its policy limit doesn't take
 over any of it from one that isn't. Sharing never leaves more of a category over the limits than if
 each policy paid what it would alone. An insurer that's at its limit, with loss left over that it
-covers, stays at that limit whatever the proportions.
+covers, stays at that limit whatever the proportions. Its own part of the deductible gives way to the
+spread of its payments over those categories. That spread only gives way to another policy's equal
+part, which takes three or more that share.
 
 ### The rest
 

@@ -26,13 +26,8 @@ type Group {
   }
 
 // Returns new accounts for the policies. `available` is what they settle of each category, and
-// what's over the limits there. `bystanders` have the same order, but would pay nothing alone.
-pub fn divide(
-  accounts: [Account],
-  bystanders: [Account],
-  categories: [Text],
-  available: [Cents],
-) -> List<Account> {
+// what's over the limits there.
+pub fn divide(accounts: [Account], categories: [Text], available: [Cents]) -> List<Account> {
   proved require available.size == categories.size
   proved require every account in accounts { keeps_terms(account, categories) }
   proved require every at, amount in available {
@@ -59,12 +54,9 @@ pub fn divide(
 
   if group.bears_one_deductible() { group.absorb_only_excess() }
 
-  may_spread = group.are_all_at_limits(bystanders) and group.withheld() > 0
-  payers = accounts.map(account => group.payer(account, may_spread))
-  if may_spread { group.spread_over_excess(payers) }
-
+  payers = accounts.map(account => group.payer(account))
   borne = group.place_deductible(payers)
-  shares = group.divide_payments(payers, borne, may_spread)
+  shares = group.divide_payments(payers, borne)
   divided = List.filled_by(accounts.size, at => Account {
     ..accounts[at],
     paid: shares.paid[at],
@@ -83,7 +75,7 @@ pub fn divide(
     prove borne.paid.sum(row => row[size + at]) + borne.unpaid[size + at] == group.absorbed[at]
   }
 
-  divided
+  List.filled_by(accounts.size, at => group.spread_as_alone(at, divided[at]))
 }
 
 fn borne_under(account: Account) -> Cents { account.withheld.sum() + account.absorbed.sum() }
@@ -110,63 +102,26 @@ fn Group.absorb_only_excess(edit self) {
   @pool = minus(whole, @absorbed)
 }
 
-fn Group.is_at_limit(self, account: Account) -> Bool {
-  account.policy.limit is some(limit) and account.paid.sum() + @withheld() >= limit
-}
-
-// Whether every policy that covers some of the pool has reached its policy limit.
-fn Group.are_all_at_limits(self, bystanders: [Account]) -> Bool {
-  (@accounts + bystanders).all(account => {
-    @is_at_limit(account) or account.policy.covered_parts(@categories, @pool).sum() == 0
-  })
-}
-
 // Whether an insurer is at its policy limit, and some of a category's loss is over the limits.
 fn Group.is_held(self, account: Account, at: Size) -> Bool {
-  @is_at_limit(account) and @pool[at] + @absorbed[at] < @available[at]
+  @pool[at] + @absorbed[at] < @available[at]
+    and account.alone.is_limited()
+    and account.paid.sum() + @withheld() >= account.alone.within_limits
 }
 
 // The most that an insurer may pay. Where some loss is over the limits, one that's at its policy
 // limit mustn't displace one that isn't, or the customer would bear loss that the other has room
 // for.
-fn Group.payer(self, account: Account, may_spread: Bool) -> Cover {
+fn Group.payer(self, account: Account) -> Cover {
   claim result.budget == account.alone.payable and result.caps.size == @categories.size
   claim every at, cap in result.caps { cap <= account.alone.caps[at] }
 
   caps: List<Cents> = List.filled_by(@categories.size, at => {
     cap = account.alone.caps[at]
-    is_held = not may_spread and @is_held(account, at)
-    if is_held { min(cap, account.paid[at] + account.withheld[at]) } else { cap }
+    if @is_held(account, at) { min(cap, account.paid[at] + account.withheld[at]) } else { cap }
   })
 
   Cover { caps, budget: account.alone.payable }
-}
-
-// Policy limits don't say which categories the loss that's over them is in. So put it where it
-// leaves the proper proportions, unless that would change a total, or shortchange a category.
-fn Group.spread_over_excess(edit self, payers: [Cover]) {
-  room = minus(@available, @absorbed)
-  borne = Group { ..self, pool: room }.spread_deductible(@proper_parts())
-  pool = minus(room, @pay_rest(payers, borne).unpaid)
-  if pool.sum() == @pool.sum()
-      and row_totals(borne).sum() == @deductible()
-      and borne.unpaid[pool.size..].sum() == 0
-      and not @shortchanges(pool) {
-    @pool = pool
-  }
-}
-
-// Whether this pool would leave over some loss that the policies would pay alone. A hand-over can
-// do that where category limits stop the others from taking it all up.
-fn Group.shortchanges(self, pool: [Cents]) -> Bool {
-  proved require pool.size == @absorbed.size
-
-  alone = @alone()
-  for at, amount in plus(pool, @absorbed) {
-    if amount < @available[at] and amount < alone.sum(row => i128(row[at])) { return true }
-  }
-
-  false
 }
 
 // The part of the deductible that belongs under each policy. One deductible goes under the
@@ -241,9 +196,7 @@ fn Group.spread_deductible(self, parts: [Cents]) -> Shares {
 }
 
 // What each policy would pay for each category alone.
-fn Group.alone(self) -> List<List<Cents>> {
-  @accounts.map(account => prorate(account.alone.payable, account.alone.caps))
-}
+fn Group.alone(self) -> List<List<Cents>> { @accounts.map(account => account.alone.paid()) }
 
 // Pays as much as possible of what the deductible leaves.
 fn Group.pay_rest(self, payers: [Cover], borne: Shares) -> Shares {
@@ -309,14 +262,14 @@ fn row_totals(shares: Shares) -> List<Cents> { shares.paid.map(row => row.sum())
 
 // Divides what the deductible leaves. An insurer that's at its policy limit has already spread it
 // over the categories with loss left over, so it keeps those payments if it can.
-fn Group.divide_payments(self, payers: [Cover], borne: Shares, may_spread: Bool) -> Shares {
+fn Group.divide_payments(self, payers: [Cover], borne: Shares) -> Shares {
   claim result.covers == payers and result.losses == borne.unpaid[..@pool.size]
 
   totals = borne.unpaid[..@pool.size]
   var kept = List<List<Cents>>(), rest = List<Cover>()
   for number, account in @accounts {
     held: List<Cents> = List.filled_by(totals.size, at => {
-      if not may_spread and @is_held(account, at) { payers[number].caps[at] } else { 0 }
+      if @is_held(account, at) { payers[number].caps[at] } else { 0 }
     })
 
     payments = excess_over(held, borne.paid[number])
@@ -341,4 +294,24 @@ fn Group.divide_in_proportion(self, payers: [Cover], totals: [Cents]) -> Shares 
   })
 
   share_like(payers, totals, List.filled_by(payers.size, at => columns.map(column => column[at])))
+}
+
+// Placing the deductible can push an insurer that's at its policy limit out of proportion. Where
+// loss is left over, its payments come first, so this trades them against its own part.
+fn Group.spread_as_alone(self, number: Size, account: Account) -> Account {
+  proved require keeps_terms(account, @categories)
+  claim identical(result.policy, account.policy) and result.alone == account.alone
+  claim keeps_terms(result, @categories)
+  claim every at in 0..@categories.size { settled(result, at) == settled(account, at) }
+
+  is_held = List.filled_by(@categories.size, at => @is_held(@accounts[number], at))
+  whole = plus(account.paid, account.withheld)
+  movable: List<Cents> =
+    List.filled_by(whole.size, at => if is_held[at] { account.paid[at] } else { 0 })
+  room: List<Cents> = List.filled_by(whole.size, at => {
+    if is_held[at] { min(whole[at], account.alone.caps[at]) } else { 0 }
+  })
+
+  paid = plus(minus(account.paid, movable), money.divide(movable.sum(), account.alone.caps, room))
+  Account { ..account, paid, withheld: minus(whole, paid) }
 }

@@ -181,6 +181,15 @@ fn expect_spread_as_alone(policies: [Policy], losses: [Cents]) {
     whole = unpaid.sum(at => caps[at])
     if limit >= caps.sum() or whole == 0 { continue }
 
+    // With three or more, another's equal part of a deductible can have nowhere else to fall.
+    is_displaced = policies.size > 2 and settled.accounts.any(other => {
+      other != account
+        and policies.count(policy => policy.deductible == other.policy.deductible) > 1
+        and unpaid.any(at => caps[at] > 0 and other.withheld[at] > 0)
+    })
+
+    if is_displaced { continue }
+
     paid = unpaid.map(at => account.paid[at])
     exact = unpaid.map(at => F64(paid.sum()) * F64(caps[at]) / F64(whole))
     expect_near(paid, exact, 2 * categories.size)
@@ -290,7 +299,7 @@ test "across orders too, listing and names change no total by more than odd cent
   }
 }
 
-// This is open question 2 in NOTES.md. It's how things stand, and not a rule to keep.
+// This is open question 1 in NOTES.md. It's how things stand, and not a rule to keep.
 test "how two sharing policies are listed can change what a later one pays" {
   both = Policy { name: "A", covers: ["stock", "tools"], limit: 300_000, deductible: 100_000 }
   tools = Policy { name: "B", covers: ["tools"], limit: 100_000, deductible: 100_000 }

@@ -1,5 +1,5 @@
 // A policy's terms, and what they make of a loss when no other policy is involved.
-import ./money { Cents }
+import ./money { Cents, minus, prorate }
 
 pub data Policy {
   name: Text,
@@ -24,6 +24,16 @@ pub data Assessment {
   within_limits: Cents,  // What the policy would pay if it had no deductible.
   payable: Cents,
 }
+
+// Whether the policy limit holds back any of the loss. Sharing goes by this, and never by the limit
+// itself, so one that can't be reached is the same as none.
+pub fn Assessment.is_limited(self) -> Bool { @within_limits < @caps.sum() }
+
+// What the policy would pay for each category.
+pub fn Assessment.paid(self) -> List<Cents> { prorate(@payable, @caps) }
+
+// What it would leave of each category's cap. Its deductible is withheld in these proportions.
+pub fn Assessment.unpaid(self) -> List<Cents> { minus(@caps, @paid()) }
 
 // The total of the amounts in the categories that a policy covers.
 pub spec fn in_cover(policy: Policy, categories: [Text], amounts: [Int]) -> Int {

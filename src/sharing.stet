@@ -52,8 +52,32 @@ pub fn share_by(covers: [Cover], losses: [Cents], weights: [List<Cents>]) -> Sha
   require every cover in covers { cover.caps.size == losses.size }
   claim result.covers == covers and result.losses == losses and is_spent(result)
 
+  first = List.filled_by(covers.size, at => prorate(covers[at].budget, weights[at]))
+  share_from(first, covers, losses, weights)
+}
+
+// Pays as much as `share` does, but turns to the spared part of each loss only when the rest has
+// been shared.
+pub fn share_sparing(covers: [Cover], losses: [Cents], spared: [Cents]) -> Shares {
+  proved require every cover in covers { cover.caps.size == losses.size }
+  claim result.covers == covers and result.losses == losses and is_spent(result)
+
+  weights = covers.map(cover => cover.caps)
+  first = share_by(covers, excess_over(losses, spared), weights).paid
+  share_from(first, covers, losses, weights)
+}
+
+fn share_from(
+  first_offers: [List<Cents>],
+  covers: [Cover],
+  losses: [Cents],
+  weights: [List<Cents>],
+) -> Shares {
+  proved require every cover in covers { cover.caps.size == losses.size }
+  claim result.covers == covers and result.losses == losses and is_spent(result)
+
   var shares = Shares.new(covers, losses)
-  shares.accept(List.filled_by(covers.size, at => prorate(covers[at].budget, weights[at])))
+  shares.accept(first_offers)
   loop {
     offers = shares.offers(weights)
     if offers.any(offer => offer.sum() > 0) {

@@ -127,7 +127,53 @@ fn settle_totals(policies: [Policy], categories: [Text], losses: [Cents]) -> Tie
   claim every account in result.accounts { is_deductible_taken(account, result.accounts) }
   claim every account in result.accounts { is_matched(account, result.accounts) }
 
-  var tier = share_payments(policies, categories, losses)
+  nothing = List.filled(losses.size, Cents(0))
+  found = settle_sparing(policies, categories, losses, nothing)
+  at_limits = found.accounts.filter(account => account.has_spent_limit())
+  if at_limits.size < 2 { return found }
+
+  // Their deductibles come before their payments. So if they compete for a category, they share
+  // what those leave of it, unless that would change a total.
+  var spared = nothing
+  for account in at_limits {
+    spared = plus(spared, prorate(account.withheld.sum(), account.alone.unpaid()))
+  }
+
+  if spared == nothing { return found }
+  again = settle_sparing(policies, categories, losses, spared)
+  if again.liable_totals() == found.liable_totals() { again } else { found }
+}
+
+// Whether a policy limit is used up by that policy's own payments and deductible.
+fn Account.has_spent_limit(self) -> Bool {
+  @alone.payable > 0
+    and @alone.is_limited()
+    and @paid.sum() + @withheld.sum() == @alone.within_limits
+}
+
+// What's paid, and what's borne as deductible, under the policies that would pay something alone.
+fn Tier.liable_totals(self) -> (Cents, Cents) {
+  liable = @accounts.filter(account => account.alone.payable > 0)
+  (
+    liable.sum(account => account.paid.sum()),
+    liable.sum(account => account.withheld.sum() + account.absorbed.sum()),
+  )
+}
+
+// Shares the payments, leaving the spared loss until last, and then takes the deductibles.
+fn settle_sparing(
+  policies: [Policy],
+  categories: [Text],
+  losses: [Cents],
+  spared: [Cents],
+) -> Tier {
+  proved require categories.size == losses.size
+  claim result.categories == categories and result.losses == losses
+  claim identical(policies_of(result.accounts), policies)
+  claim every account in result.accounts { is_deductible_taken(account, result.accounts) }
+  claim every account in result.accounts { is_matched(account, result.accounts) }
+
+  var tier = share_payments(policies, categories, losses, spared)
   spec shared = tier
 
   // Where several deductibles could explain the same unpaid loss, it's put down to the smallest.
@@ -200,7 +246,12 @@ fn Tier.record_deductibles(edit self, positions: [Int]) {
 }
 
 // Each policy pays at most what it would alone, so its own deductible is already allowed for.
-fn share_payments(policies: [Policy], categories: [Text], losses: [Cents]) -> Tier {
+fn share_payments(
+  policies: [Policy],
+  categories: [Text],
+  losses: [Cents],
+  spared: [Cents],
+) -> Tier {
   proved require categories.size == losses.size
   claim result.categories == categories and result.losses == losses
   claim identical(policies_of(result.accounts), policies)
@@ -208,7 +259,7 @@ fn share_payments(policies: [Policy], categories: [Text], losses: [Cents]) -> Ti
 
   assessments = policies.map(policy => policy.assess(categories, losses))
   covers = assessments.map(alone => Cover { caps: alone.caps, budget: alone.payable })
-  shares = sharing.share(covers, losses)
+  shares = sharing.share_sparing(covers, losses, spared)
   nothing = List.filled(losses.size, Cents(0))
   accounts = List.filled_by(policies.size, at => Account {
     policy: policies[at],
@@ -254,7 +305,7 @@ fn Tier.withhold_deductible(edit self, at: Size) {
   })
 
   wanted = min(account.alone.within_limits - account.alone.payable, account.deductible_left())
-  amounts = prorate(wanted, within_caps)
+  amounts = money.divide(wanted, account.alone.unpaid(), within_caps)
   @withhold(at, amounts)
   proof surplus_grows(old self, self, at, amounts)
   prove every category in 0..@losses.size { settled_by_category(old self)[category] >= 0 } by {
@@ -700,8 +751,7 @@ fn Tier.divide_among(edit self, group: [Int]) {
     @enter(at, @accounts[at].blank())
   }
 
-  bystanders = @accounts.filter(account => account.alone.payable == 0)
-  divided = dividing.divide(members, bystanders, @categories, @unsettled)
+  divided = dividing.divide(members, @categories, @unsettled)
   for member, at in group {
     invariant every category, amount in @unsettled {
       divided[member..].sum(account => settled(account, category)) <= amount

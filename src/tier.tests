@@ -218,11 +218,7 @@ test "dividing changes no total, and nothing of a policy that shares with no oth
   for_random_tiers(seed, tier => {
     policies = tier.accounts.map(account => account.policy)
     found = settle_totals(policies, tier.categories, tier.losses)
-    expect payments(tier) == payments(found) and tier.unsettled.sum() == found.unsettled.sum()
-
-    // What's over the limits can only move between categories under two or more policy limits.
-    expect tier.unsettled == found.unsettled
-      or tier.accounts.count(account => account.policy.limit is not none) >= 2
+    expect payments(tier) == payments(found) and tier.unsettled == found.unsettled
     for at, account in tier.accounts {
       sharers = tier.accounts.count(other => {
         other.alone.payable > 0
