@@ -45,6 +45,10 @@ test "an insurer at its limit pays as it would alone, beside one with no limit" 
   expect_sharing_example("limit-and-category-limit")
 }
 
+test "a policy that would pay nothing comes after those with an equal deductible" with scenarios {
+  expect_sharing_example(each("one-pays-nothing", "one-pays-nothing-with-a-limit"))
+}
+
 test "an earlier statement can be printed again, as it was before later revisions" with scenarios {
   with_tool(() => {
     (unrevised, _) = bakery.cut_text(",\n  \"revisions\"")
