@@ -223,6 +223,17 @@ test "a policy limit that can't be reached changes nothing" (seed: u64, margin: 
   })
 }
 
+test "with equal deductibles, policies that would pay nothing change nothing for the others" (
+  seed: u64,
+) {
+  for_limited_policies(seed, (drawn, losses) => {
+    policies = drawn.map(policy => Policy { ..policy, deductible: drawn[0].deductible + 100_000 })
+    liable = policies.filter(policy => pays_alone(policy, losses) > 0)
+    expect settle(policies, losses).accounts.filter(account => liable.has(account.policy))
+      == settle(liable, losses).accounts
+  })
+}
+
 // Lists the policies the other way around and the items in any order, and renames them all. Each
 // category can have an odd cent in its deductible, and another in its division.
 fn expect_order_to_move_only_cents(first: Policy, second: Policy, items: [Item], seed: u64) {
