@@ -12,8 +12,9 @@ type Group {
   accounts: List<Account>,  // As they were found, when only their totals were final.
   categories: List<Text>,
   available: List<Cents>,  // For each category, what the group settles and what's over the limits.
-  pool: List<Cents>,       // For each category, what's to be paid or withheld.
-  absorbed: List<Cents>,   // For each category, what's to be absorbed.
+  is_left_over: List<Bool>,  // For each category, whether some loss is over their limits.
+  pool: List<Cents>,  // For each category, what's to be paid or withheld.
+  absorbed: List<Cents>,  // For each category, what's to be absorbed.
 }
   claim @available.size == @categories.size
   claim @pool.size == @categories.size and @absorbed.size == @categories.size
@@ -27,7 +28,12 @@ type Group {
 
 // Returns new accounts for the policies. `available` is what they settle of each category, and
 // what's over the limits there.
-pub fn divide(accounts: [Account], categories: [Text], available: [Cents]) -> List<Account> {
+pub fn divide(
+  accounts: [Account],
+  categories: [Text],
+  available: [Cents],
+  is_left_over: [Bool],
+) -> List<Account> {
   proved require available.size == categories.size
   proved require every account in accounts { keeps_terms(account, categories) }
   proved require every at, amount in available {
@@ -48,6 +54,7 @@ pub fn divide(accounts: [Account], categories: [Text], available: [Cents]) -> Li
     accounts,
     categories,
     available,
+    is_left_over,
     pool: List.filled_by(size, at => accounts.sum(each => each.paid[at] + each.withheld[at])),
     absorbed: List.filled_by(size, at => accounts.sum(account => account.absorbed[at])),
   }
@@ -104,7 +111,7 @@ fn Group.absorb_only_excess(edit self) {
 
 // Whether an insurer is at its policy limit, and some of a category's loss is over the limits.
 fn Group.is_held(self, account: Account, at: Size) -> Bool {
-  @pool[at] + @absorbed[at] < @available[at]
+  @is_left_over[at]
     and account.alone.is_limited()
     and account.paid.sum() + @withheld() >= account.alone.within_limits
 }

@@ -177,7 +177,7 @@ fn settle_sparing(
   spec shared = tier
 
   // Where several deductibles could explain the same unpaid loss, it's put down to the smallest.
-  smallest_first = List.filled_by(policies.size, at => at).sorted_by(at => policies[at].deductible)
+  smallest_first = List.filled_by(policies.size, at => at).sorted_by(at => tier.accounts[at].rank())
   prove every at in smallest_first { smallest_first.count_of(at) == 1 }
   tier.record_deductibles(smallest_first)
 
@@ -215,6 +215,17 @@ fn settle_sparing(
   tier
 }
 
+// The lowest rank has its deductible recorded first. In a tie, one that would pay nothing is last.
+fn Account.rank(self) -> (Cents, Bool) { (@policy.deductible, @alone.payable == 0) }
+
+// Whether a policy that would pay nothing has to wait for one with an equal deductible to absorb.
+// Otherwise, all that's withheld comes before anything is absorbed.
+fn Tier.withholds_late(self, account: Account) -> Bool {
+  account.alone.payable == 0 and @accounts.any(other => {
+    other.policy.absorbs_deductible and other.rank() == (account.policy.deductible, false)
+  })
+}
+
 // Puts unpaid loss down to the policies' deductibles, in the order of these positions.
 fn Tier.record_deductibles(edit self, positions: [Int]) {
   proved require has_surplus(self)
@@ -233,7 +244,7 @@ fn Tier.record_deductibles(edit self, positions: [Int]) {
     }
 
     prove not positions[..done].has(at)
-    @withhold_deductible(at)
+    if not @withholds_late(@accounts[at]) { @withhold_deductible(at) }
   }
 
   for at in positions {
@@ -241,6 +252,7 @@ fn Tier.record_deductibles(edit self, positions: [Int]) {
       @accounts[each].policy.absorbs_deductible or has_room(self, each)
     }
 
+    if @withholds_late(@accounts[at]) { @withhold_deductible(at) }
     @absorb_deductible(at)
   }
 }
@@ -745,13 +757,19 @@ fn Tier.could_pay_more(self, at: Size) -> Bool {
 
 // Gives overlapping policies their proper shares of what they settle together.
 fn Tier.divide_among(edit self, group: [Int]) {
+  // Loss is still left over if it's only been put down to a policy that would pay nothing.
+  is_left_over = List.filled_by(@unsettled.size, category => {
+    @unsettled[category] > 0
+      or @accounts.any(account => account.alone.payable == 0 and account.settles(category) > 0)
+  })
+
   var members = List<Account>()
   for at in group {
     members.push(@accounts[at])
     @enter(at, @accounts[at].blank())
   }
 
-  divided = dividing.divide(members, @categories, @unsettled)
+  divided = dividing.divide(members, @categories, @unsettled, is_left_over)
   for member, at in group {
     invariant every category, amount in @unsettled {
       divided[member..].sum(account => settled(account, category)) <= amount

@@ -168,6 +168,12 @@ test "a policy that would pay nothing alone has no equal part" {
   expect totals([insurer(500), insurer(500, ["tools"])], 9600, 400) == [(9500, 500, 0), (0, 0, 0)]
 }
 
+test "a policy that would pay nothing alone has only what an equal deductible doesn't absorb" {
+  policies = [insurer(1000, ["stock"]), absorbing(insurer(1000, limit: 5000))]
+  expect totals(policies, 600, 5400) == [(0, 0, 0), (5000, 0, 1000)]
+  expect totals(policies, 800, 7200) == [(0, 200, 0), (5000, 0, 1000)]
+}
+
 test "tied policies absorb equal parts too" {
   limited = absorbing(insurer(1000, limit: 5000))
   expect totals([limited, limited], 10_600, 0) == [(4800, 200, 300), (4800, 200, 300)]
