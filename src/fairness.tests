@@ -310,8 +310,7 @@ test "across orders too, listing and names change no total by more than odd cent
   }
 }
 
-// This is open question 1 in NOTES.md. It's how things stand, and not a rule to keep.
-test "how two sharing policies are listed can change what a later one pays" {
+test "how two sharing policies are listed doesn't change what a later one pays" {
   both = Policy { name: "A", covers: ["stock", "tools"], limit: 300_000, deductible: 100_000 }
   tools = Policy { name: "B", covers: ["tools"], limit: 100_000, deductible: 100_000 }
   [a, b] = [both, tools].map(policy => Policy { ..policy, absorbs_deductible: true }) else never
@@ -322,5 +321,5 @@ test "how two sharing policies are listed can change what a later one pays" {
   ]
 
   expect totals_by_name([a, b, later], items).values() == [300_000, 100_000, 245_455]
-  expect totals_by_name([b, a, later], items).values() == [100_000, 300_000, 252_000]
+  expect totals_by_name([b, a, later], items).values() == [100_000, 300_000, 245_455]
 }

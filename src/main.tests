@@ -49,6 +49,10 @@ test "a policy that would pay nothing comes after those with an equal deductible
   expect_sharing_example(each("one-pays-nothing", "one-pays-nothing-with-a-limit"))
 }
 
+test "each absorbed deductible is spread by what was over the limits before any" with scenarios {
+  expect_sharing_example(each("both-absorb", "three-absorb"))
+}
+
 test "an earlier statement can be printed again, as it was before later revisions" with scenarios {
   with_tool(() => {
     (unrevised, _) = bakery.cut_text(",\n  \"revisions\"")
