@@ -234,6 +234,38 @@ test "with equal deductibles, policies that would pay nothing change nothing for
   })
 }
 
+test "absorbed deductibles are spread by what was over the limits, if they all fit" (seed: u64) {
+  for_limited_policies(seed, (drawn, losses) => {
+    settled = settle(drawn.filter(policy => pays_alone(policy, losses) > 0), losses)
+    absorbed: List<Cents> =
+      List.filled_by(losses.size, at => settled.accounts.sum(each => each.absorbed[at]))
+    over = money.plus(settled.unsettled, absorbed)
+    var exact = losses.map(_ => 0.0)
+    for account in settled.accounts {
+      own = account.policy.covered_parts(categories, over)
+      for at, amount in own {
+        if amount > 0 {
+          exact[at] += F64(account.absorbed.sum() * amount) / F64(own.sum())
+        }
+      }
+    }
+
+    if List.filled_by(losses.size, at => exact[at] <= F64(over[at])).has(false) { return }
+    expect_near(absorbed, exact, settled.accounts.size)
+  })
+}
+
+test "two that share leave the same loss for a later order, whichever is first" (seed: u64) {
+  for_limited_policies(seed, (policies, losses) => {
+    first = policies[0]
+    for deductible in [first.deductible, policies[1].deductible] {
+      second = Policy { ..policies[1], deductible }
+      left = settle([first, second], losses).unsettled.map(amount => F64(amount))
+      expect_near(settle([second, first], losses).unsettled, left, categories.size)
+    }
+  })
+}
+
 // Lists the policies the other way around and the items in any order, and renames them all. Each
 // category can have an odd cent in its deductible, and another in its division.
 fn expect_order_to_move_only_cents(first: Policy, second: Policy, items: [Item], seed: u64) {
