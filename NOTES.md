@@ -92,6 +92,10 @@ part, which takes three or more that share.
 - The customer's deductible is spread over the items in proportion to what would have been paid for
   them, and an absorbed one in proportion to what's over the limits. So a revision can move the
   shares of items that it doesn't name.
+- Where policies of one order each absorb a deductible, each is spread by what was over the limits in
+  its categories before any was absorbed, as far as they all fit. If they don't, a smaller deductible
+  goes first. Equal ones are scaled down in proportion where they compete, and move to their other
+  categories if that lets more of them fit. Equal deductibles are withheld together in the same way.
 - Where several deductibles could explain the same unpaid loss, the statement puts it down to the
   smallest. If the customer has to bear more than the smallest, each policy has the part that it
   leaves unpaid, but sharing policies with equal deductibles still have equal parts.

@@ -176,11 +176,10 @@ fn settle_sparing(
   var tier = share_payments(policies, categories, losses, spared)
   spec shared = tier
 
-  // Where several deductibles could explain the same unpaid loss, it's put down to the smallest.
-  smallest_first = List.filled_by(policies.size, at => at).sorted_by(at => tier.accounts[at].rank())
-  prove every at in smallest_first { smallest_first.count_of(at) == 1 }
-  tier.record_deductibles(smallest_first)
+  tier.record_deductibles()
 
+  smallest_first = List.filled_by(policies.size, at => at).sorted_by(at => policies[at].deductible)
+  prove every at in smallest_first { smallest_first.count_of(at) == 1 }
   groups = tier.overlapping_groups(smallest_first)
   spec found = tier
   prove every group in groups { pays_enough(group, tier) } by {
@@ -226,34 +225,35 @@ fn Tier.withholds_late(self, account: Account) -> Bool {
   })
 }
 
-// Puts unpaid loss down to the policies' deductibles, in the order of these positions.
-fn Tier.record_deductibles(edit self, positions: [Int]) {
-  proved require has_surplus(self)
-  proved require every at in positions { 0 <= at < @accounts.size and positions.count_of(at) == 1 }
-  proved require every account in @accounts { borne(account) == 0 }
-  claim every at in positions { has_room(self, at) }
+// Puts unpaid loss down to the policies' deductibles. Where several could explain the same loss, it
+// goes to the lowest rank, and policies of equal rank take their turn together.
+fn Tier.record_deductibles(edit self) {
+  proved require has_surplus(self) and every account in @accounts { borne(account) == 0 }
+  claim every at in 0..@accounts.size { has_room(self, at) }
   claim paid_by_category(self) == paid_by_category(old self)
 
-  for done, at in positions {
-    invariant every earlier in positions[..done] {
-      @accounts[earlier].policy.absorbs_deductible or has_room(self, earlier)
+  count = @accounts.size
+  turns = @accounts.map(account => @accounts.count(other => other.rank() < account.rank()))
+  is_late = @accounts.map(account => @withholds_late(account))
+  for turn in 0..count {
+    invariant has_same_terms(old self, self) and has_surplus(self)
+    invariant every at, account in @accounts { turns[at] < turn or borne(account) == 0 }
+    invariant every at, account in @accounts {
+      turns[at] >= turn or account.policy.absorbs_deductible or has_room(self, at)
     }
 
-    invariant every other, account in @accounts {
-      positions[..done].has(other) or borne(account) == 0
-    }
-
-    prove not positions[..done].has(at)
-    if not @withholds_late(@accounts[at]) { @withhold_deductible(at) }
+    @withhold_deductibles(List.filled_by(count, at => turns[at] == turn and not is_late[at]))
   }
 
-  for at in positions {
-    invariant every each in positions {
-      @accounts[each].policy.absorbs_deductible or has_room(self, each)
+  over_limits = copy @unsettled
+  for turn in 0..count {
+    invariant has_same_terms(old self, self) and has_surplus(self)
+    invariant every at, account in @accounts {
+      (turns[at] >= turn and account.policy.absorbs_deductible) or has_room(self, at)
     }
 
-    if @withholds_late(@accounts[at]) { @withhold_deductible(at) }
-    @absorb_deductible(at)
+    @withhold_deductibles(List.filled_by(count, at => turns[at] == turn and is_late[at]))
+    @absorb_deductibles(turns.map(each => each == turn), over_limits)
   }
 }
 
@@ -300,59 +300,38 @@ fn share_payments(
 
 fn Account.deductible_left(self) -> Cents { @policy.deductible - @withheld.sum() - @absorbed.sum() }
 
-// Marks as deductible the unpaid loss that the policy would have paid if it had none.
-fn Tier.withhold_deductible(edit self, at: Size) {
-  proved require at < @accounts.size and has_surplus(self) and borne(@accounts[at]) == 0
-  claim has_surplus(self) and (@accounts[at].policy.absorbs_deductible or has_room(self, at))
-  claim keeps_room(old self, self)
-  claim every other, account in @accounts {
-    other == at or borne(account) == borne((old @accounts)[other])
+// Marks as deductible the unpaid loss that the policies that are due would have paid with none.
+fn Tier.withhold_deductibles(edit self, is_due: [Bool]) {
+  proved require is_due.size == @accounts.size and has_surplus(self)
+  proved require every at, account in @accounts {
+    not is_due[at] or account.alone.payable == 0 or borne(account) == 0
+  }
+
+  claim has_surplus(self) and keeps_room(old self, self)
+  claim every at, account in @accounts {
+    if is_due[at] {
+      account.policy.absorbs_deductible or has_room(self, at)
+    } else {
+      borne(account) == borne((old @accounts)[at])
+    }
   }
 
   claim paid_by_category(self) == paid_by_category(old self)
 
-  account = @accounts[at]
-  within_caps: List<Cents> = List.filled_by(@unsettled.size, category => {
-    min(@unsettled[category], account.alone.caps[category] - account.paid[category])
-  })
+  if not is_due.has(true) { return }
 
-  wanted = min(account.alone.within_limits - account.alone.payable, account.deductible_left())
-  amounts = money.divide(wanted, account.alone.unpaid(), within_caps)
-  @withhold(at, amounts)
-  proof surplus_grows(old self, self, at, amounts)
-  prove every category in 0..@losses.size { settled_by_category(old self)[category] >= 0 } by {
-    columns_are_parts(old self, category)
-  }
+  covers = List.filled_by(is_due.size, at => @accounts[at].withholding(is_due[at]))
+  weights = @accounts.map(account => account.alone.unpaid())
+  shares = sharing.share_by(covers, @unsettled, weights)
+  for at, amounts in shares.paid { @withhold(at, amounts) }
+}
 
-  prove if amounts.sum() == wanted { wanted <= settled_subject(self, at) } by {
-    prove every category, amount in amounts { amount <= subject(self, at)[category] }
-    within_subject(self, at, amounts)
-  }
-
-  prove if amounts.sum() < wanted {
-    @accounts[at].alone.caps.sum() <= settled_subject(self, at)
-  } by {
-    prove amounts == within_caps
-    prove every category in 0..@losses.size {
-      @accounts[at].paid[category] <= settled_by_category(old self)[category]
-    }
-
-    within_subject(self, at, @accounts[at].alone.caps)
-  }
-
-  prove if amounts.sum() < wanted {
-    surplus(self, at) + @accounts[at].alone.payable >= @accounts[at].alone.caps.sum()
-  } by {
-    prove amounts == within_caps
-    prove every category in 0..@losses.size {
-      @accounts[at].paid[category] <= settled_by_category(old self)[category]
-    }
-
-    reaches_caps(
-      cover_of(@accounts[at].policy, @categories),
-      @accounts[at].alone.caps,
-      settled_by_category(self),
-    )
+// How much of its deductible a policy withholds now, and where that may fall.
+fn Account.withholding(self, is_due: Bool) -> Cover {
+  wanted = min(@alone.within_limits - @alone.payable, @deductible_left())
+  Cover {
+    caps: List.filled_by(@paid.size, category => @alone.caps[category] - @paid[category]),
+    budget: if is_due { wanted } else { 0 },
   }
 }
 
@@ -367,27 +346,42 @@ fn Tier.withhold(edit self, at: Size, amounts: [Cents]) {
   @unsettled = minus(@unsettled, amounts)
 }
 
-// Counts what's over the limits toward the rest of the policy's deductible, if its terms allow.
-fn Tier.absorb_deductible(edit self, at: Size) {
-  proved require at < @accounts.size and has_surplus(self)
-  claim has_surplus(self) and if @accounts[at].policy.absorbs_deductible { has_room(self, at) }
-  claim keeps_room(old self, self)
+// Counts what's over the limits toward the rest of the deductibles that are due, where the terms
+// allow. Each is spread by `over_limits`, which is what there was before any was absorbed.
+fn Tier.absorb_deductibles(edit self, is_due: [Bool], over_limits: [Cents]) {
+  proved require is_due.size == @accounts.size and has_surplus(self)
+  claim has_surplus(self) and keeps_room(old self, self)
+  claim every at, account in @accounts {
+    if is_due[at] and account.policy.absorbs_deductible { has_room(self, at) }
+  }
+
   claim paid_by_category(self) == paid_by_category(old self)
 
-  account = @accounts[at]
-  if not account.policy.absorbs_deductible { return }
+  if not is_due.has(true) { return }
 
-  over_limits = account.policy.covered_parts(@categories, @unsettled)
-  amounts = prorate(account.deductible_left(), over_limits)
-  @accounts[at].absorbed = plus(account.absorbed, amounts)
+  covers = List.filled_by(is_due.size, at => {
+    account = @accounts[at]
+    absorbs = is_due[at] and account.policy.absorbs_deductible
+    Cover {
+      caps: account.policy.covered_parts(@categories, @unsettled),
+      budget: if absorbs { account.deductible_left() } else { 0 },
+    }
+  })
+
+  weights = @accounts.map(account => account.policy.covered_parts(@categories, over_limits))
+  shares = sharing.share_by(covers, @unsettled, weights)
+  for at, amounts in shares.paid { @absorb(at, amounts) }
+}
+
+fn Tier.absorb(edit self, at: Size, amounts: [Cents]) {
+  proved require at < @accounts.size and amounts.size == @unsettled.size
+  proved require every category, amount in amounts { amount <= @unsettled[category] }
+  proved require amounts.sum() <= @accounts[at].deductible_left()
+  proved require @accounts[at].policy.absorbs_deductible or amounts.sum() == 0
+  claim paid_by_category(self) == paid_by_category(old self)
+
+  @accounts[at].absorbed = plus(@accounts[at].absorbed, amounts)
   @unsettled = minus(@unsettled, amounts)
-  proof surplus_grows(old self, self, at, amounts)
-  prove if amounts.sum() == over_limits.sum() {
-    surplus(self, at) + @accounts[at].alone.payable >= @accounts[at].alone.covered
-  } by {
-    prove amounts == over_limits
-    total_grows(cover_of(@accounts[at].policy, @categories), @losses, settled_by_category(self))
-  }
 }
 
 // Groups the policies that cover some damaged category in common, directly or through others. It

@@ -179,6 +179,14 @@ test "tied policies absorb equal parts too" {
   expect totals([limited, limited], 10_600, 0) == [(4800, 200, 300), (4800, 200, 300)]
 }
 
+test "an absorbed deductible leaves a category to an equal one that has nowhere else to go" {
+  both = absorbing(insurer(1000, limit: 2000))
+  tools = absorbing(insurer(1000, ["tools"], 4000))
+  for policies in [[both, tools], [tools, both]] {
+    expect settle(policies, shop, [6000, 6000]).unsettled == [4000, 0]
+  }
+}
+
 test "a tied deductible stays where it's absorbed, if the customer would otherwise get less" {
   policies = [insurer(1000, ["tools"]), absorbing(with_stock_limit(insurer(1000), 5000))]
   expect totals(policies, 8000, 9500) == [(4486, 0, 0), (10_014, 0, 1000)]
