@@ -751,10 +751,13 @@ fn Tier.could_pay_more(self, at: Size) -> Bool {
 
 // Gives overlapping policies their proper shares of what they settle together.
 fn Tier.divide_among(edit self, group: [Int]) {
-  // Loss is still left over if it's only been put down to a policy that would pay nothing.
+  // Loss is still left over if it only went to a policy that would pay nothing, after theirs.
+  afterwards = @accounts.filter(account => {
+    account.alone.payable == 0 and group.all(at => @accounts[at].rank() < account.rank())
+  })
+
   is_left_over = List.filled_by(@unsettled.size, category => {
-    @unsettled[category] > 0
-      or @accounts.any(account => account.alone.payable == 0 and account.settles(category) > 0)
+    @unsettled[category] > 0 or afterwards.any(account => account.settles(category) > 0)
   })
 
   var members = List<Account>()

@@ -174,6 +174,19 @@ test "a policy that would pay nothing alone has only what an equal deductible do
   expect totals(policies, 800, 7200) == [(0, 200, 0), (5000, 0, 1000)]
 }
 
+test "a smaller deductible's unpaid loss doesn't stop the others from dividing in proportion" {
+  limited = with_limits(absorbing(insurer(2500)), [("tools", 4000)])
+  policies: List<Policy> = [
+    absorbing(insurer(2500, limit: 1500)),
+    limited,
+    insurer(1500, limit: 1000),
+  ]
+  for listed in [policies, policies.reversed()] {
+    paid = settle(listed, shop, [2000, 7500]).accounts[1].paid.sum()
+    expect paid == 5573
+  }
+}
+
 test "tied policies absorb equal parts too" {
   limited = absorbing(insurer(1000, limit: 5000))
   expect totals([limited, limited], 10_600, 0) == [(4800, 200, 300), (4800, 200, 300)]
