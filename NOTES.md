@@ -104,7 +104,8 @@ part, which takes three or more that share.
   category limits unless it absorbs, and likewise for overlapping policies with deductibles as large.
 - A policy that would pay nothing alone shares with nobody, and has no equal part. Unpaid loss in its
   cover is shown under it first if its deductible is smaller. If it's equal, it only has what the
-  policies that would pay something don't withhold or absorb.
+  policies that would pay something don't withhold or absorb. What the customer bears under it, in
+  their cover, still counts toward their deductible.
 - Where something is withheld, but the customer bears no more than the smallest of the sharing
   policies' deductibles, only loss that they couldn't pay even with no deductibles counts as absorbed.
 - A higher cost can lower one insurer's share.

@@ -223,14 +223,24 @@ test "a policy limit that can't be reached changes nothing" (seed: u64, margin: 
   })
 }
 
-test "with equal deductibles, policies that would pay nothing change nothing for the others" (
+test "with equal deductibles, policies that would pay nothing move nothing between the others" (
   seed: u64,
 ) {
   for_limited_policies(seed, (drawn, losses) => {
     policies = drawn.map(policy => Policy { ..policy, deductible: drawn[0].deductible + 100_000 })
     liable = policies.filter(policy => pays_alone(policy, losses) > 0)
-    expect settle(policies, losses).accounts.filter(account => liable.has(account.policy))
-      == settle(liable, losses).accounts
+    all = settle(policies, losses).accounts
+    without = settle(liable, losses).accounts
+
+    // What the customer bears under them counts toward a deductible that the others are short of.
+    gain = all.sum(account => account.paid.sum()) - without.sum(account => account.paid.sum())
+    counted = all
+      .filter(account => not liable.has(account.policy))
+      .sum(account => account.withheld.sum() + account.absorbed.sum())
+    expect 0 <= gain <= counted
+    if gain == 0 {
+      expect all.filter(account => liable.has(account.policy)) == without
+    }
   })
 }
 

@@ -187,6 +187,12 @@ test "a smaller deductible's unpaid loss doesn't stop the others from dividing i
   }
 }
 
+test "what's borne under a policy that would pay nothing counts toward the others' deductible" {
+  sharing: List<Policy> = [with_stock_limit(insurer(1500), 1000), insurer(1500, ["tools"])]
+  expect payments(settle(sharing, shop, [6500, 2500])) == 2000
+  expect payments(settle(sharing + [insurer(1500, ["stock"], 300)], shop, [6500, 2500])) == 2300
+}
+
 test "tied policies absorb equal parts too" {
   limited = absorbing(insurer(1000, limit: 5000))
   expect totals([limited, limited], 10_600, 0) == [(4800, 200, 300), (4800, 200, 300)]
