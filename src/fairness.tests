@@ -365,3 +365,17 @@ test "how two sharing policies are listed doesn't change what a later one pays" 
   expect totals_by_name([a, b, later], items).values() == [300_000, 100_000, 245_455]
   expect totals_by_name([b, a, later], items).values() == [100_000, 300_000, 245_455]
 }
+
+test "an odd cent that an earlier policy leaves doesn't decide how many deductibles there are" {
+  policies = [
+    Policy { name: "A", covers: ["stock", "tools"], limit: 19_999 },
+    Policy { name: "B", order: 2, covers: ["stock", "signs"], deductible: 100_000 },
+    Policy { name: "C", order: 2, covers: ["signs"], deductible: 100_000 },
+    Policy { name: "D", order: 2, covers: ["stock", "cash"], deductible: 100_000 },
+    Policy { name: "E", order: 2, covers: ["cash"], deductible: 100_000 },
+  ]
+  items = [("stock", 10_000), ("tools", 10_000), ("signs", 500_000), ("cash", 500_000)].map(
+    ((category, cost)) => Item { name: category, category, replacement_cost: cost }
+  )
+  expect totals_by_name(policies, items.reversed()) == totals_by_name(policies, items)
+}
