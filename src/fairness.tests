@@ -332,9 +332,8 @@ fn with_aliases(policy: Policy) -> Policy {
   Policy { ..policy, covers: policy.covers.reversed().map(name => alias(name)), category_limits }
 }
 
-// The last order may have two policies. If an earlier one has, see the next test.
 test "across orders too, listing and names change no total by more than odd cents" (seed: u64) {
-  shapes: List<List<Int>> = [[1, 2], [1, 2, 3], [1, 2, 2]]
+  shapes: List<List<Int>> = [[1, 2], [1, 2, 3], [1, 2, 2], [1, 1, 2], [1, 1, 2, 2, 3]]
   var rng = random.new(seed)
   for _ in 0..50 {
     var policies = List<Policy>()
@@ -347,6 +346,57 @@ test "across orders too, listing and names change no total by more than odd cent
     rng.shuffle(edit shuffled)
     before = totals_by_name(policies, items)
     after = totals_by_name(policies.reversed().map(with_aliases), shuffled)
+    for name, paid in before { expect (paid - after[name]).abs() <= 2 * categories.size }
+    expect (before.values().sum() - after.values().sum()).abs() <= 2 * categories.size
+  }
+}
+
+// Up to six policies of orders 2 and 3, after one that leaves them just a few cents of some
+// categories. Amounts are round, so odd cents often tie.
+fn claim_with_ties(edit rng: random.Rng) -> (List<Policy>, List<Item>) {
+  items = categories.map(category => {
+    Item { name: category, category, replacement_cost: 300_000 * (1 + rng.below(2)) }
+  })
+
+  earlier = items.first_items(2 + rng.below(2))
+  var policies: List<Policy> = [
+    Policy {
+      name: "first",
+      covers: earlier.map(item => item.category),
+      limit: earlier.sum(item => item.replacement_cost)
+        - rng.below(3) * rng.below(2)
+        - rng.below(2),
+    },
+  ]
+  if rng.below(3) == 0 { policies.clear() }
+  for number in 0..2 + rng.below(5) {
+    policies.push(Policy {
+      name: "policy {number}",
+      order: 2 + rng.below(5) / 4,
+      covers: categories.filter(_ => rng.below(2) == 0),
+      limit: if rng.below(3) == 0 { 100_000 * rng.below(6) } else { none },
+      deductible: 100_000 * (1 + rng.below(4) / 3),
+      absorbs_deductible: rng.below(2) == 0,
+    })
+  }
+
+  (policies, items)
+}
+
+test "however many policies there are, listing moves only odd cents" (seed: u64) {
+  var rng = random.new(seed)
+  for round in 0..20 {
+    (policies, items) = if round % 4 > 0 {
+      claim_with_ties(edit rng)
+    } else {
+      (samples.crowded(edit rng), samples.items(edit rng))
+    }
+
+    var other_policies = copy policies, other_items = copy items
+    rng.shuffle(edit other_policies)
+    rng.shuffle(edit other_items)
+    before = totals_by_name(policies, items)
+    after = totals_by_name(other_policies, other_items)
     for name, paid in before { expect (paid - after[name]).abs() <= 2 * categories.size }
     expect (before.values().sum() - after.values().sum()).abs() <= 2 * categories.size
   }
