@@ -2,28 +2,15 @@
 
 ## Open questions about the spec
 
-1. **Should rule 8 also hold for a policy that comes after two that share?** It doesn't today. How the
-   two, or the items, are listed can decide which categories their excess or their deductibles fall
-   in. Their own totals stay the same, but a later policy's can change. Say that stock lost 9,000 and
-   tools 6,000. A covers both up to 3,000 and B covers tools up to 1,000, each absorbing a deductible
-   of 1,000. C comes after them, and covers tools with no deductible. It pays 2,454.55 if A is listed
-   first, and 2,520.00 if B is. A cure would change some claims that were already paid, and the owner
-   asked for no change to policies that don't share, so it's left as it is. It affects about 1% of
-   random claims of this shape, by as much as 2,400 where no category lost over 12,000.
-2. **Should rule 8 also hold for three or more policies of one order?** It doesn't today, if a limit
-   applies, one would pay nothing alone, or the customer bears more than one deductible. Say that stock
-   lost 1,500 and tools 4,500. A covers both, B tools and C stock, each with a deductible of 3,000. A
-   pays 2,250.00 and B 750.00, but listed as C, B, A they pay 1,987.50 and 1,012.50. Rarely, the
-   customer's total changes too. Settling in a fixed order, such as by name, would only hide that, and
-   a rule that favors nobody would change claims that were already paid.
-3. **May a higher cost lower the total that's paid?** It can, with several orders or with three
-   policies or more, as limits and deductibles are spread again. It's rare, but it can be hundreds, and
-   the statement then shows an overpayment. The alternative is never to take money back after a rise,
-   which would break rule 4.
-4. **How much overlap makes two deductibles one?** Here any does, even through other policies. Say that
-   A and B cover stock, C and D cover tools, each category lost 5,000, and every deductible is 1,000.
-   The customer bears 2,000. If A and C also cover signs that lost 0.01, the customer bears 1,000. The
-   alternative is to count one policy's deductible toward another's only on loss that both cover.
+1. **Should a policy that would pay nothing still be able to raise what the others pay?** What the
+   customer bears under it counts toward their deductible, as it always has. Say that stock lost 6,500
+   and tools 2,500, and every deductible is 1,500. A covers tools, and stock up to 1,000, and B covers
+   tools. They pay 2,000 together. If C covers stock up to 300, it pays nothing, but they pay 2,300.
+   The alternative is not to count it, and the customer would then get less.
+2. **If absorbed deductibles of different sizes don't all fit, which gives way?** Here the smaller one
+   keeps its proportions, and the larger absorbs what's left in its categories. The alternative is to
+   move the smaller one, as is done for equal ones. More would then be absorbed, and a later policy
+   could pay less.
 
 ## Rules that must always hold
 
@@ -39,8 +26,8 @@
 6. Nothing is left to the customer as over a limit while a policy that covers it could still pay.
 7. Where no limit applies, and proportion keeps each insurer within what it would pay alone, each
    shared category is divided in that proportion, to within odd cents.
-8. With two policies, the order in which policies or items are listed, and what they're called,
-   changes nobody's total by more than odd cents.
+8. However many policies there are, listing policies or items differently changes nobody's total by
+   more than odd cents. Nor does renaming them, if no order has more than two.
 9. A policy limit above all the loss that the policy covers, held to its category limits, changes no
    payment.
 
@@ -61,6 +48,8 @@
 - If a revision lowers a payment, that's shown as an overpayment by that insurer. It's not set against
   what another insurer owes.
 - The proportions of sharing win, even if they change what a later policy pays.
+- A higher cost may lower the total that's paid, and that's shown as an overpayment.
+- Any overlap makes two deductibles one, even by a cent or through other policies.
 
 ### Departing from the parts and proportions
 
@@ -110,7 +99,9 @@ part, which takes three or more that share.
   policies' deductibles, only loss that they couldn't pay even with no deductibles counts as absorbed.
 - A higher cost can lower one insurer's share.
 - An odd cent goes to the largest remainder, and in a tie to the item or policy that's listed first.
-  A percentage of depreciation is rounded down, in the customer's favor.
+  Where policies share, that's only if no amount moves by more than 4 cents from what it is in the
+  fixed order that README.md describes. Otherwise the whole claim is settled in that order.
+- A percentage of depreciation is rounded down, in the customer's favor.
 - Names of items, and of policies, have to differ by more than case. A category has to be spelled the
   same way everywhere, and a revision has to spell an item's name exactly.
 - A mistake anywhere in the file stops the whole statement, even one in a revision that comes after

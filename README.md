@@ -59,12 +59,20 @@ an item, revise its cost and its depreciation to 0.
    each policy. A part is spread over its policy's categories, in proportion to what that policy would
    have paid for them without a deductible.
 4. What's then paid for a shared category is divided in proportion to what each policy would pay for
-   that category alone. [examples/sharing](examples/sharing) has some claims with their statements.
+   that category alone. An insurer that's held by its policy limit spreads its payment as it would
+   alone. [examples/sharing](examples/sharing) has some claims with their statements.
 5. The next order gets what's over those limits or outside that cover, and takes its own deductible.
 6. Each category's amounts are spread over its items, by their depreciated values.
 7. A revision settles the whole event again, and the difference is what's due.
 
 [NOTES.md](NOTES.md) says when sharing departs from those proportions, and has the other rules.
+
+How policies and items are listed moves only odd cents. Sharing policies take each step together, with
+one exception: where three or more share and have paid each other's deductibles, those are taken back
+one policy at a time. An odd cent can also decide something larger, such as whether policies overlap.
+**In those cases a fixed order decides.** It takes the categories from the smallest loss up, and the
+policies of each order from the smallest deductible up, and then by their other terms. Names only break
+ties.
 
 ## What's proved, and what's only tested
 
@@ -121,9 +129,12 @@ On examples and on random claims:
 - The parts of a deductible, their spread and each insurer's share are in the proportions above, where
   nothing forces a departure. Sharing leaves no more of a category over the limits than if each policy
   paid what it would alone. A category's amounts are spread over its items by their values.
-- With two policies, of the same order or not, listing or naming things differently changes no total by
-  more than odd cents. That isn't so for three that share, or for a policy that comes after two that
-  share, as [NOTES.md](NOTES.md) explains.
+- Listing policies or items differently changes no total by more than odd cents, with up to 7 policies.
+  Nor does renaming them or their categories, with up to two in each order.
+- An insurer that's held by its policy limit spreads its payment over the categories with loss left
+  over as it would alone, and a policy limit that can't be reached changes nothing.
+- Absorbed deductibles are spread by what was over the limits, where they all fit. With equal
+  deductibles, a policy that would pay nothing moves no money from one of the others to another.
 - Nothing is called over a limit while a policy of any order that covers it has room, or called not
   covered if one covers it.
 - Reading the file and printing the statement. Random files with revisions are run through the command,

@@ -1,5 +1,6 @@
 // Settles a whole event, from its policies and its items as they stand.
 import ./itemizing { Item, Line, Totals, itemize }
+import ./listing
 import ./money { Cents }
 import ./policy { Policy, allows, is_assessed }
 import ./ranking
@@ -111,7 +112,7 @@ pub fn settle(policies: [Policy], items: [Item]) -> Settlement {
   categories = by_category.keys()
   groups = by_category.values()
   losses: List<Cents> = groups.map(group => group.sum(item => item.value()))
-  accounts = ranking.settle(policies, categories, losses)
+  accounts = listing.settle(policies, categories, losses)
   prove every account in accounts {
     peers = ranking.of_order(account.policy.order, accounts)
     if peers.size == 1 { identical(peers, [account]) }
