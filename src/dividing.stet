@@ -82,7 +82,12 @@ pub fn divide(
     prove borne.paid.sum(row => row[size + at]) + borne.unpaid[size + at] == group.absorbed[at]
   }
 
-  List.filled_by(accounts.size, at => group.spread_as_alone(at, divided[at]))
+  spread = List.filled_by(accounts.size, at => group.spread_as_alone(at, divided[at]))
+  prove every at in 0..size {
+    spread.sum(account => settled(account, at)) == divided.sum(account => settled(account, at))
+  }
+
+  spread
 }
 
 fn borne_under(account: Account) -> Cents { account.withheld.sum() + account.absorbed.sum() }
@@ -307,6 +312,7 @@ fn Group.divide_in_proportion(self, payers: [Cover], totals: [Cents]) -> Shares 
 // loss is left over, its payments come first, so this trades them against its own part.
 fn Group.spread_as_alone(self, number: Size, account: Account) -> Account {
   proved require keeps_terms(account, @categories)
+  proved require every at, paid in account.paid { paid <= account.alone.caps[at] }
   claim identical(result.policy, account.policy) and result.alone == account.alone
   claim keeps_terms(result, @categories)
   claim every at in 0..@categories.size { settled(result, at) == settled(account, at) }

@@ -3,10 +3,14 @@
 // An odd cent goes to whatever is listed first, and one cent can decide much more, such as whether
 // policies overlap. So where policies share, the claim is also settled in a fixed order, and that
 // settlement stands unless the two differ only by odd cents.
+part proofs/listing
+
 import ./money { Cents }
-import ./policy { Assessment, Policy, is_assessed }
-import ./ranking { of_order, ranked, reaching }
-import ./tier { Account, is_deductible_taken, is_matched, keeps_terms, policies_of, settled }
+import ./policy { Assessment, Policy, in_cover, is_assessed }
+import ./ranking { is_ranked, of_order, ranked, reaching }
+import ./tier {
+  Account, borne, is_deductible_taken, is_matched, keeps_terms, policies_of, relief, settled,
+}
 
 // The furthest that listing may take an amount from what it is in the fixed order.
 const odd_cents = 4
@@ -16,12 +20,21 @@ pub spec fn is_settlement(accounts: [Account], categories: [Text], losses: [Int]
   (every account in accounts { keeps_terms(account, categories) })
     and losses.size == categories.size
     and (every at, loss in losses { accounts.sum(account => settled(account, at)) <= loss })
-    and every account in accounts {
-      order = account.policy.order
-      is_assessed(account.alone, account.policy, categories, reaching(order, accounts, losses))
-        and is_deductible_taken(account, of_order(order, accounts))
-        and is_matched(account, of_order(order, accounts))
-    }
+    and every account in accounts { is_in_turn(account, accounts, categories, losses) }
+}
+
+// Whether an account is for the loss that reaches its order, and that order pays and takes enough.
+pub spec fn is_in_turn(
+  account: Account,
+  accounts: [Account],
+  categories: [Text],
+  losses: [Int],
+) -> Bool {
+  order = account.policy.order
+  (every each in accounts { has_size(each, losses.size) })
+    and is_assessed(account.alone, account.policy, categories, reaching(order, accounts, losses))
+    and is_deductible_taken(account, of_order(order, accounts))
+    and is_matched(account, of_order(order, accounts))
 }
 
 // Returns an account for each policy, in the order in which they pay.
@@ -58,32 +71,74 @@ fn settle_in_fixed_order(policies: [Policy], categories: [Text], losses: [Cents]
   proved require categories.size == losses.size
   claim identical(policies_of(result), policies) and is_settlement(result, categories, losses)
 
-  by_loss = Sorting.of(List.filled_by(losses.size, at => (losses[at], categories[at])))
+  by_loss = Sorting.of(positions_of(losses.size).sorted_by(at => (losses[at], categories[at])))
   fixed_categories = pick(categories, by_loss.sorted)
   fixed_losses = pick(losses, by_loss.sorted)
-  by_terms = Sorting.of(policies.map(policy => {
-    alone = policy.assess(fixed_categories, fixed_losses)
-    terms = (policy.deductible, policy.absorbs_deductible, alone.caps, alone.payable)
-    (policy.order, terms, alone.covered, alone.within_limits, policy.name)
-  }))
+  keys = policies.map(policy => sort_key(policy, fixed_categories, fixed_losses))
+  by_terms = Sorting.of(
+    positions_of(policies.size).sorted_by(at => keys[at]).sorted_by(at => policies[at].order)
+  )
 
-  accounts = ranking.settle(pick(policies, by_terms.sorted), fixed_categories, fixed_losses)
-  pick(accounts, by_terms.restored).map(account => relisted(account, by_loss.restored))
+  fixed_policies = pick(policies, by_terms.sorted)
+  prove is_ranked(fixed_policies)
+  accounts = ranking.settle(fixed_policies, fixed_categories, fixed_losses)
+  prove identical(policies_of(accounts), fixed_policies)
+  prove is_settlement(accounts, fixed_categories, fixed_losses)
+
+  in_order = pick(accounts, by_terms.restored)
+  prove identical(policies_of(in_order), policies)
+  proof any_order_is_settled(accounts, in_order, fixed_categories, fixed_losses)
+
+  as_listed = in_order.map(account => relisted(account, by_loss.restored))
+  proof any_listing_is_settled(
+    in_order, fixed_categories, fixed_losses, by_loss.restored, as_listed, categories, losses,
+  )
+  as_listed
+}
+
+// A policy's terms, as far as they bear on these losses. A limit that can't be reached doesn't.
+fn sort_key(policy: Policy, categories: [Text], losses: [Cents]) -> (List<Cents>, Bool, Text) {
+  require categories.size == losses.size
+
+  alone = policy.assess(categories, losses)
+  amounts = [policy.deductible] + alone.caps + [alone.covered, alone.within_limits]
+  (amounts, policy.absorbs_deductible, policy.name)
+}
+
+fn positions_of(size: Size) -> List<Int> {
+  claim result == range_list(0, size)
+
+  List.filled_by(size, at => at)
 }
 
 // The positions that put a list in order, and those that put it back.
 type Sorting { sorted: List<Int>, restored: List<Int> }
+  claim is_reordering(@sorted) and is_reordering(@restored) and @sorted.size == @restored.size
+  claim every at, position in @restored { @sorted[position] == at }
 
-fn Sorting.of<K: Ordered + Copy>(keys: [K]) -> Sorting {
-  positions = List.filled_by(keys.size, at => at)
-  sorted = positions.sorted_by(at => keys[at])
-  Sorting { sorted, restored: positions.sorted_by(at => sorted[at]) }
+fn Sorting.of(sorted: [Int]) -> Sorting {
+  proved require is_reordering(sorted)
+  claim result.sorted == sorted
+
+  restored = positions_of(sorted.size).sorted_by(at => sorted[at])
+  proof sorting_inverts(sorted, restored)
+  Sorting { sorted, restored }
 }
 
-fn pick<T: Copy>(all: [T], positions: [Int]) -> List<T> { positions.map(at => all[at]) }
+fn pick<T: Copy>(all: [T], positions: [Int]) -> List<T> {
+  proved require is_reordering(positions) and positions.size == all.size
+  claim is_picked(result, all, positions) and is_permutation(result, all)
+
+  picked = positions.map(at => all[at])
+  proof picking_permutes(picked, all, positions)
+  picked
+}
 
 // The same account, with its categories taken from these positions.
 fn relisted(account: Account, positions: [Int]) -> Account {
+  proved require is_reordering(positions) and has_size(account, positions.size)
+  claim is_relisted(result, account, positions)
+
   Account {
     policy: account.policy,
     alone: Assessment { ..account.alone, caps: pick(account.alone.caps, positions) },

@@ -93,12 +93,20 @@ proof fn first_tier(waiting: [Policy], size: Int) {
   claim every at, policy in waiting { (at < size) == (policy.order == waiting[0].order) }
 }
 
+pub spec fn is_ranked(policies: [Policy]) -> Bool {
+  every at, policy in policies {
+    every before in 0..at { policies[before].order <= policy.order }
+  }
+}
+
 // Policies of equal order stay as they were listed.
 pub fn ranked(policies: [Policy]) -> List<Policy> {
   claim is_permutation(result, policies)
   claim every at, policy in result {
     every before in 0..at { result[before].order <= policy.order }
   }
+
+  claim if is_ranked(policies) { identical(result, policies) }
 
   policies.sorted_by(policy => policy.order)
 }

@@ -5,7 +5,7 @@ part proofs/tier
 import ./dividing
 import ./money { Cents, minus, plus, prorate }
 import ./policy { Assessment, Policy, allows, is_assessed }
-import ./sharing { Cover }
+import ./sharing { Cover, Shares }
 
 // One policy's part in a settlement. Each list has an amount for each category.
 pub data Account {
@@ -323,7 +323,28 @@ fn Tier.withhold_deductibles(edit self, is_due: [Bool]) {
   covers = List.filled_by(is_due.size, at => @accounts[at].withholding(is_due[at]))
   weights = @accounts.map(account => account.alone.unpaid())
   shares = sharing.share_by(covers, @unsettled, weights)
-  for at, amounts in shares.paid { @withhold(at, amounts) }
+  for at, amounts in shares.paid {
+    invariant is_recording(old self, self, shares, at)
+
+    spec before = self
+    @withhold(at, amounts)
+    proof surplus_grows(before, self, at, amounts)
+  }
+
+  prove every at, account in @accounts {
+    if is_due[at] and account.alone.payable > 0 and not account.policy.absorbs_deductible {
+      has_room(self, at)
+    }
+  } by {
+    prove covers[at].budget == account.policy.deductible
+    prove @unsettled == shares.unpaid
+    prove every category, amount in shares.paid[at] {
+      amount + shares.unpaid[category] <= (old @unsettled)[category]
+    }
+
+    prove surplus(self, at) >= shares.paid[at].sum()
+    withholds_enough(old self, self, at, shares.paid[at])
+  }
 }
 
 // How much of its deductible a policy withholds now, and where that may fall.
@@ -370,7 +391,31 @@ fn Tier.absorb_deductibles(edit self, is_due: [Bool], over_limits: [Cents]) {
 
   weights = @accounts.map(account => account.policy.covered_parts(@categories, over_limits))
   shares = sharing.share_by(covers, @unsettled, weights)
-  for at, amounts in shares.paid { @absorb(at, amounts) }
+  for at, amounts in shares.paid {
+    invariant is_recording(old self, self, shares, at)
+
+    spec before = self
+    @absorb(at, amounts)
+    proof surplus_grows(before, self, at, amounts)
+  }
+
+  prove every at, account in @accounts {
+    if is_due[at] and account.policy.absorbs_deductible { has_room(self, at) }
+  } by {
+    prove covers[at].budget == account.policy.deductible - borne((old @accounts)[at])
+    prove @unsettled == shares.unpaid
+    prove if shares.paid[at].sum() != covers[at].budget {
+      every category, name in @categories {
+        @unsettled[category] == 0 or not account.policy.covers.has(name)
+      }
+    } by {
+      prove every category, amount in shares.paid[at] {
+        amount + shares.unpaid[category] <= (old @unsettled)[category]
+      }
+    }
+
+    absorbs_enough(self, at)
+  }
 }
 
 fn Tier.absorb(edit self, at: Size, amounts: [Cents]) {

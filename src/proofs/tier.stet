@@ -183,6 +183,80 @@ proof fn surplus_grows(before: Tier, after: Tier, at: Int, amounts: [Int]) {
   }
 }
 
+// Whether the first `done` rows of these shares have been recorded as deductible, and nothing else
+// has changed.
+spec fn is_recording(before: Tier, after: Tier, shares: Shares, done: Int) -> Bool {
+  require 0 <= done <= shares.paid.size == before.accounts.size
+  require shares.losses.size == before.losses.size
+
+  has_same_terms(before, after)
+    and has_surplus(after)
+    and keeps_room(before, after)
+    and paid_by_category(after) == paid_by_category(before)
+    and (every category, left in after.unsettled {
+      left == shares.unpaid[category] + shares.paid[done..].sum(row => row[category])
+    })
+    and every at, account in after.accounts {
+      borne(account)
+        == borne(before.accounts[at]) + if at < done { shares.paid[at].sum() } else { 0 }
+    }
+}
+
+// A policy has room once it has withheld its whole deductible, or all that's unpaid under its caps.
+proof fn withholds_enough(before: Tier, after: Tier, at: Int, amounts: [Int]) {
+  require has_same_terms(before, after) and 0 <= at < before.accounts.size
+  require amounts.size == before.losses.size and surplus(after, at) >= amounts.sum()
+  require not before.accounts[at].policy.absorbs_deductible
+  require every category, amount in amounts {
+    0 <= amount <= before.accounts[at].alone.caps[category]
+      and after.unsettled[category] + amount <= before.unsettled[category]
+  }
+
+  require amounts.sum() == before.accounts[at].policy.deductible
+    or every category, amount in amounts {
+      after.unsettled[category] == 0
+        or before.accounts[at].paid[category] + amount == before.accounts[at].alone.caps[category]
+    }
+
+  claim has_room(after, at)
+
+  account = before.accounts[at]
+  prove every category, paid in account.paid { paid <= settled_by_category(before)[category] } by {
+    columns_are_parts(before, category)
+  }
+
+  if amounts.sum() == account.policy.deductible {
+    within_subject(after, at, amounts)
+  } else {
+    within_subject(after, at, account.alone.caps)
+    reaches_caps(
+      cover_of(account.policy, after.categories),
+      account.alone.caps,
+      settled_by_category(after),
+    )
+  }
+}
+
+// A policy that absorbs has room once it bears its whole deductible, or all its cover is settled.
+proof fn absorbs_enough(tier: Tier, at: Int) {
+  require 0 <= at < tier.accounts.size and has_surplus(tier)
+  require tier.accounts[at].policy.absorbs_deductible
+  require borne(tier.accounts[at]) == tier.accounts[at].policy.deductible
+    or every category, name in tier.categories {
+      tier.unsettled[category] == 0 or not tier.accounts[at].policy.covers.has(name)
+    }
+
+  claim has_room(tier, at)
+
+  if borne(tier.accounts[at]) != tier.accounts[at].policy.deductible {
+    total_grows(
+      cover_of(tier.accounts[at].policy, tier.categories),
+      tier.losses,
+      settled_by_category(tier),
+    )
+  }
+}
+
 // Whether two tiers have the same losses, policies and assessments.
 spec fn has_same_terms(before: Tier, after: Tier) -> Bool {
   after.categories == before.categories
