@@ -236,7 +236,6 @@ fn Tier.record_deductibles(edit self) {
   turns = @accounts.map(account => @accounts.count(other => other.rank() < account.rank()))
   is_late = @accounts.map(account => @withholds_late(account))
   for turn in 0..count {
-    invariant has_same_terms(old self, self) and has_surplus(self)
     invariant every at, account in @accounts { turns[at] < turn or borne(account) == 0 }
     invariant every at, account in @accounts {
       turns[at] >= turn or account.policy.absorbs_deductible or has_room(self, at)
@@ -247,7 +246,6 @@ fn Tier.record_deductibles(edit self) {
 
   over_limits = copy @unsettled
   for turn in 0..count {
-    invariant has_same_terms(old self, self) and has_surplus(self)
     invariant every at, account in @accounts {
       (turns[at] >= turn and account.policy.absorbs_deductible) or has_room(self, at)
     }

@@ -18,7 +18,6 @@ proof fn sorting_inverts(sorted: [Int], restored: [Int]) {
 
   both = restored.map(position => sorted[position])
   picking_permutes(both, sorted, restored)
-  permutation_transitive(both, sorted, range_list(0, sorted.size))
   permutation_sorted(both, range_list(0, sorted.size), (a, b) => a < b)
 }
 
@@ -33,7 +32,6 @@ proof fn picking_permutes<T: Exact>(picked: [T], all: [T], positions: [Int]) {
   claim is_permutation(picked, all)
 
   if all.size > 0 {
-    permutation_map(positions, range_list(0, all.size), at => all.get(at) else all[0])
     prove identical(positions.map(at => all.get(at) else all[0]), picked)
     prove identical(range_list(0, all.size).map(at => all.get(at) else all[0]), all)
   }
@@ -44,7 +42,6 @@ proof fn picking_keeps_sum(picked: [Int], all: [Int], positions: [Int]) {
   claim picked.sum() == all.sum()
 
   picking_permutes(picked, all, positions)
-  permutation_sum(picked, all, amount => amount)
 }
 
 proof fn any_order_is_settled(
@@ -56,10 +53,7 @@ proof fn any_order_is_settled(
   require is_permutation(after, before) and is_settlement(before, categories, losses)
   claim is_settlement(after, categories, losses)
 
-  permutation_has_same_items(after, before)
-  prove every account in after { keeps_terms(account, categories) }
   prove every account in after { is_in_turn(account, after, categories, losses) } by {
-    prove is_in_turn(account, before, categories, losses)
     any_order_is_in_turn(account, before, after, categories, losses)
   }
 }
@@ -78,9 +72,7 @@ proof fn any_order_is_in_turn(
 
   order = account.policy.order
   permutation_filter(after, before, each => each.policy.order < order)
-  permutation_filter(after, before, each => each.policy.order == order)
   prove reaching(order, after, losses) == reaching(order, before, losses)
-  prove is_permutation(of_order(order, after), of_order(order, before))
 }
 
 spec fn has_size(account: Account, size: Int) -> Bool {
@@ -136,7 +128,6 @@ proof fn any_listing_is_settled(
     prove is_in_turn(before[at], before, categories, losses)
     left = reaching(order, before, losses)
     new_left = reaching(order, after, new_losses)
-    prove is_picked(new_left, left, positions)
     relisting_keeps_cover(account.policy, categories, left, positions, new_categories, new_left)
     prove is_assessed(account.alone, account.policy, new_categories, new_left)
   }
