@@ -94,7 +94,8 @@ part, which takes three or more that share.
 - A policy that would pay nothing alone shares with nobody, and has no equal part. Unpaid loss in its
   cover is shown under it first if its deductible is smaller. If it's equal, it only has what the
   policies that would pay something don't withhold or absorb. What the customer bears under it, in
-  their cover, still counts toward their deductible.
+  their cover, still counts toward their deductible. Of several such policies with equal deductibles,
+  those that a policy limit holds back share the loss, and then the first listed shows what it can.
 - Where something is withheld, but the customer bears no more than the smallest of the sharing
   policies' deductibles, only loss that they couldn't pay even with no deductibles counts as absorbed.
 - A higher cost can lower one insurer's share.

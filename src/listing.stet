@@ -59,10 +59,17 @@ fn differ_by_odd_cents(first: [Account], second: [Account]) -> Bool {
   true
 }
 
-// Every amount in these accounts, with each one's totals and the total that's paid.
+// What each policy pays for each category and in all, what they pay together, and the deductible
+// that's withheld and absorbed in each category.
 fn figures(accounts: [Account]) -> List<Cents> {
-  rows = accounts.flat_map(account => [account.paid, account.withheld, account.absorbed])
-  rows.flat_map(row => row + [row.sum()]) + [accounts.sum(account => account.paid.sum())]
+  totals: List<Cents> = accounts.map(account => account.paid.sum())
+  var all = accounts.flat_map(account => account.paid) + totals + [totals.sum()]
+  for at in 0..accounts[0].paid.size {
+    all.push(accounts.sum(account => account.withheld[at]))
+    all.push(accounts.sum(account => account.absorbed[at]))
+  }
+
+  all
 }
 
 // Settles the categories from the smallest loss up, and the policies of each order by their terms.

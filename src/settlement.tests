@@ -34,6 +34,14 @@ test "an event with no items, or only worthless ones, pays nothing" {
   expect settle([policy], [item("stock", 0), item("stock", 70, 70)]).paid_by(0) == 0
 }
 
+test "a loss below two equal deductibles is shown under the policy that's listed first" {
+  policies = each(["A", "B"], ["B", "A"])
+    .map(name => { Policy { name, covers: ["stock"], deductible: 1000 } })
+
+  accounts = settle(policies, [item("stock", 800)]).accounts
+  expect accounts.map(account => account.withheld) == [[800], [0]]
+}
+
 test "the largest loss can be shared" {
   most = Int.max_value()
   policies = ["A", "B", "C"].map(name => Policy { name, covers: ["stock"], deductible: 1 })

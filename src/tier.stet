@@ -217,6 +217,21 @@ fn settle_sparing(
 // The lowest rank has its deductible recorded first. In a tie, one that would pay nothing is last.
 fn Account.rank(self) -> (Cents, Bool) { (@policy.deductible, @alone.payable == 0) }
 
+// For each policy, how many take their turn before it. Those of equal rank go together, except
+// where a policy would pay nothing and no limit holds it back. It takes all that's unpaid under its
+// caps whenever it goes, so those go as they're listed, and the first shows the loss.
+fn Tier.turns(self) -> List<Int> {
+  claim result.size == @accounts.size and every turn in result { 0 <= turn < @accounts.size }
+
+  keys = List.filled_by(@accounts.size, at => {
+    account = @accounts[at]
+    goes_alone = account.alone.payable == 0 and not account.alone.is_limited()
+    (account.rank(), goes_alone, if goes_alone { at } else { 0 })
+  })
+
+  keys.map(key => keys.count(other => other < key))
+}
+
 // Whether a policy that would pay nothing has to wait for one with an equal deductible to absorb.
 // Otherwise, all that's withheld comes before anything is absorbed.
 fn Tier.withholds_late(self, account: Account) -> Bool {
@@ -226,14 +241,14 @@ fn Tier.withholds_late(self, account: Account) -> Bool {
 }
 
 // Puts unpaid loss down to the policies' deductibles. Where several could explain the same loss, it
-// goes to the lowest rank, and policies of equal rank take their turn together.
+// goes to the lowest rank.
 fn Tier.record_deductibles(edit self) {
   proved require has_surplus(self) and every account in @accounts { borne(account) == 0 }
   claim every at in 0..@accounts.size { has_room(self, at) }
   claim paid_by_category(self) == paid_by_category(old self)
 
   count = @accounts.size
-  turns = @accounts.map(account => @accounts.count(other => other.rank() < account.rank()))
+  turns = @turns()
   is_late = @accounts.map(account => @withholds_late(account))
   for turn in 0..count {
     invariant every at, account in @accounts { turns[at] < turn or borne(account) == 0 }
