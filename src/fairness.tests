@@ -181,6 +181,9 @@ fn expect_spread_as_alone(policies: [Policy], losses: [Cents]) {
     whole = unpaid.sum(at => caps[at])
     if limit >= caps.sum() or whole == 0 { continue }
 
+    // If the others take over so much that it has budget to spare, its limit no longer holds it.
+    if account.paid.sum() < pays_alone(account.policy, losses) { continue }
+
     // With three or more, another's equal part of a deductible can have nowhere else to fall.
     is_displaced = policies.size > 2 and settled.accounts.any(other => {
       other != account
