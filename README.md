@@ -78,8 +78,9 @@ ties.
 
 ### Proved
 
-These hold of every settlement that the program works out. The proofs start from the policies and
-items as they were read, and stop at the figures that are handed over to be printed.
+These hold of every settlement, whether it's worked out as listed or in the fixed order. The proofs
+start from the policies and items as they were read, and stop at the figures that are handed over to be
+printed.
 
 - Every item appears once. The insurers' payments and the customer's part add up exactly to its loss,
   and no part is negative.

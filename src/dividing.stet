@@ -12,8 +12,8 @@ type Group {
   accounts: List<Account>,  // As they were found, when only their totals were final.
   categories: List<Text>,
   available: List<Cents>,  // For each category, what the group settles and what's over the limits.
-  is_left_over: List<Bool>,  // For each category, whether some loss is over their limits.
-  pool: List<Cents>,  // For each category, what's to be paid or withheld.
+  is_left_over: List<Bool>,
+  pool: List<Cents>,      // For each category, what's to be paid or withheld.
   absorbed: List<Cents>,  // For each category, what's to be absorbed.
 }
   claim @available.size == @categories.size
@@ -27,7 +27,7 @@ type Group {
   }
 
 // Returns new accounts for the policies. `available` is what they settle of each category, and
-// what's over the limits there.
+// what's over the limits there. `is_left_over` says where some loss is over their limits.
 pub fn divide(
   accounts: [Account],
   categories: [Text],
@@ -103,7 +103,7 @@ fn Group.bears_one_deductible(self) -> Bool {
 }
 
 // Counts as absorbed just what the policies couldn't pay even with no deductibles. What was found
-// to be absorbed can depend on how they and the items were listed.
+// to be absorbed can be more, since each policy's payment allowed for its own deductible.
 fn Group.absorb_only_excess(edit self) {
   whole = plus(@pool, @absorbed)
   covers = @accounts.map(account => {
@@ -191,7 +191,7 @@ fn Group.spread_deductible(self, parts: [Cents]) -> Shares {
   bearers = @bearers(parts)
   absorbers = bearers.map(bearer => Cover { ..bearer, caps: bearer.caps[@pool.size..] })
 
-  // What was found to be absorbed is kept, except where it depended on the order of listing.
+  // What was found to be absorbed is kept, except where the parts may differ from what was found.
   is_one = @bears_one_deductible()
   as_found = @accounts.map(account => {
     is_tied = @accounts.count(other => other.policy.deductible == account.policy.deductible) > 1
