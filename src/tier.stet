@@ -809,15 +809,7 @@ fn Tier.could_pay_more(self, at: Size) -> Bool {
 
 // Gives overlapping policies their proper shares of what they settle together.
 fn Tier.divide_among(edit self, group: [Int]) {
-  // Loss is still left over if it only went to a policy that would pay nothing, after theirs.
-  afterwards = @accounts.filter(account => {
-    account.alone.payable == 0 and group.all(at => @accounts[at].rank() < account.rank())
-  })
-
-  is_left_over = List.filled_by(@unsettled.size, category => {
-    @unsettled[category] > 0 or afterwards.any(account => account.settles(category) > 0)
-  })
-
+  is_left_over = @left_over_by(group)
   var members = List<Account>()
   for at in group {
     members.push(@accounts[at])
@@ -832,6 +824,20 @@ fn Tier.divide_among(edit self, group: [Int]) {
 
     @enter(at, divided[member])
   }
+}
+
+// For each category, whether a group leaves some loss over. It still does if that only went to a
+// policy that would pay nothing, after the group's deductibles.
+fn Tier.left_over_by(self, group: [Int]) -> List<Bool> {
+  claim result.size == @unsettled.size
+
+  afterwards = @accounts.filter(account => {
+    account.alone.payable == 0 and group.all(at => @accounts[at].rank() < account.rank())
+  })
+
+  List.filled_by(@unsettled.size, category => {
+    @unsettled[category] > 0 or afterwards.any(account => account.settles(category) > 0)
+  })
 }
 
 // Replaces a policy's account, and takes the difference out of what's unsettled.
