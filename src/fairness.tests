@@ -213,6 +213,7 @@ fn amounts(settled: Tier) -> List<List<List<Cents>>> {
 }
 
 test "a policy limit that can't be reached changes nothing" (seed: u64, margin: u8) {
+  set_time_limit(120s)
   for_limited_policies(seed, (policies, losses) => {
     for number, policy in policies {
       var changed = copy policies
