@@ -2,17 +2,12 @@
 
 ## Open questions about the spec
 
-1. **Should a policy that would pay nothing still be able to raise what the others pay?** What the
-   customer bears under it counts toward their deductible, as it always has. Say that stock lost 6,500
-   and tools 2,500, and every deductible is 1,500. A covers tools, and stock up to 1,000, and B covers
-   tools. They pay 2,000 together. If C covers stock up to 300, it pays nothing, but they pay 2,300.
-   The alternative is not to count it, and the customer would then get less.
-2. **If absorbed deductibles of different sizes don't all fit, which gives way?** Here the smaller one
-   keeps its proportions, and the larger absorbs what's left in its categories. The alternative is to
-   move the smaller one, as is done for equal ones. More would then be absorbed, and a later policy
-   could pay less.
+None.
 
 ## Rules that must always hold
+
+A replacement-cost policy's loss is the depreciated value plus what's released. Any other policy is a
+depreciated-value policy, and its loss is the depreciated value alone.
 
 1. The insurers' payments and the customer's part add up exactly to each item's loss, and nobody's
    part is negative.
@@ -25,11 +20,17 @@
    paid alone, and never makes an insurer pay more than it would have alone.
 6. Nothing is left to the customer as over a limit while a policy that covers it could still pay.
 7. Where no limit applies, and proportion keeps each insurer within what it would pay alone, each
-   shared category is divided in that proportion, to within odd cents.
+   shared category is divided in that proportion, to within odd cents. The exception is where released
+   depreciation reaches an order in which both kinds of policy share.
 8. However many policies there are, listing policies or items differently changes nobody's total by
    more than odd cents. Nor does renaming them, if no order has more than two.
 9. A policy limit above all the loss that the policy covers, held to its category limits, changes no
    payment.
+10. Insurers never pay more for an item than its depreciated value plus what's released.
+    Depreciated-value policies, all together, never pay more for it than its depreciated value.
+11. If nothing is released, or every policy pays replacement cost, the payments are exactly those for
+    the same claim with no replacement-cost policy, and each item's depreciation lowered by what's
+    released.
 
 ## Other rules
 
@@ -43,13 +44,30 @@
   category, if that frees the other to pay for something that only it covers.
 - A later policy never pays an earlier one's deductible, even an absorbed one. It covers only what's
   over the earlier limits or outside the earlier cover, and takes its own deductible from that.
-- The customer bears depreciation under every policy. For cover at replacement cost, leave it out, or
-  revise it to 0 once the item is replaced.
 - If a revision lowers a payment, that's shown as an overpayment by that insurer. It's not set against
   what another insurer owes.
 - The proportions of sharing win, even if they change what a later policy pays.
 - A higher cost may lower the total that's paid, and that's shown as an overpayment.
 - Any overlap makes two deductibles one, even by a cent or through other policies.
+- What the customer bears under a policy that would pay nothing counts toward the others' deductible,
+  so such a policy can raise what they pay.
+- If absorbed deductibles of different sizes don't all fit, the smaller keeps its proportions, and the
+  larger absorbs what's left in its categories.
+
+### Depreciation that's held back
+
+- The customer bears an item's depreciation until it's released. An item that a replacement-cost policy
+  covers releases what was spent above its depreciated value, up to its depreciation. That follows
+  later changes to its cost or depreciation.
+- What an earlier order pays, withholds or absorbs in a category comes out of its depreciated value
+  first. A later replacement-cost policy gets all that's left, and any other gets only the depreciated
+  value that's left.
+- Where both kinds share an order, a depreciated-value policy pays what it would if no released
+  depreciation reached that order. It pays more only where the customer would otherwise get less, by
+  taking over depreciated value from a sharer. The replacement-cost policies pay the rest.
+- Within a category, a depreciated-value policy's payment and deductible are spread over the items by
+  depreciated value. Everything else is spread by what's then left of each item, including its released
+  depreciation.
 
 ### Departing from the parts and proportions
 
