@@ -36,6 +36,7 @@ data PolicyEntry {
   limit: Amount?,
   deductible: Amount,
   absorbs_deductible: Bool,
+  pays_replacement_cost: Bool = false,
 }
 
 data ItemEntry {
@@ -44,6 +45,7 @@ data ItemEntry {
   replacement_cost: Amount,
   depreciation: Amount?,
   depreciation_percent: Percent?,
+  replaced_for: Amount?,
 }
 
 data RevisionEntry { note: Name, changes: List<ChangeEntry> = [], new_items: List<ItemEntry> = [] }
@@ -54,6 +56,7 @@ data ChangeEntry {
   replacement_cost: Amount?,
   depreciation: Amount?,
   depreciation_percent: Percent?,
+  replaced_for: Amount?,
 }
 
 pub fn read(contents: [u8]) -> Event {
@@ -98,11 +101,12 @@ fn RevisionEntry.apply(self, edit items: List<ItemEntry>) {
 
 fn ChangeEntry.apply(self, edit item: ItemEntry) {
   has_depreciation = @depreciation is not none or @depreciation_percent is not none
-  if @replacement_cost is none and not has_depreciation {
+  if @replacement_cost is none and not has_depreciation and @replaced_for is none {
     fail Mistake { message: "the change to \"{@name}\" has no cost and no depreciation" }
   }
 
   if @replacement_cost is some(cost) { item.replacement_cost = cost }
+  if @replaced_for is not none { item.replaced_for = @replaced_for }
   if has_depreciation {
     item.depreciation = @depreciation
     item.depreciation_percent = @depreciation_percent
@@ -148,6 +152,7 @@ fn PolicyEntry.to_policy(self, uninsured: [Name]) -> Policy {
     limit: @limit.map(limit => Cents(limit.units)),
     deductible: @deductible.units,
     absorbs_deductible: @absorbs_deductible,
+    pays_replacement_cost: @pays_replacement_cost,
   }
 }
 
@@ -169,6 +174,12 @@ fn EventEntry.to_items(self, entries: [ItemEntry]) -> List<Item> {
         and not @policies.any(policy => policy.covers.has(item.category)) {
       fail Mistake {
         message: "item \"{item.name}\": no policy covers \"{item.category}\". If that's right, list it under \"uninsured\"",
+      }
+    }
+
+    if item.replaced_for is not none and not @policies.any(policy => policy.pays_replacement_cost) {
+      fail Mistake {
+        message: "item \"{item.name}\" has replaced_for, but no policy has \"pays_replacement_cost\": true",
       }
     }
   }
@@ -198,7 +209,13 @@ fn ItemEntry.to_item(self) -> Item {
     fail Mistake { message: "item \"{@name}\": the depreciation is more than the replacement cost" }
   }
 
-  Item { name: @name, category: @category, replacement_cost: cost, depreciation }
+  Item {
+    name: @name,
+    category: @category,
+    replacement_cost: cost,
+    depreciation,
+    replaced_for: @replaced_for.map(spent => Cents(spent.units)),
+  }
 }
 
 // This rounds down, so that the odd cent goes to the customer.

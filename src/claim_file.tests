@@ -148,6 +148,41 @@ test "a revision that can't be applied is refused, with its number" {
   ) fails Mistake { message: `revision 1: two items are named "Till"` }
 }
 
+// What each item was replaced for after each revision, if the first policy pays replacement cost.
+fn replacements(revisions: Str) -> List<List<Cents?>> {
+  file = with_revisions(revisions)
+    .replace(`"limit"`, `"pays_replacement_cost": true, "limit"`)
+    .replace("45.10", `45.10, "replaced_for": 280.50`)
+  event = read(file)
+  expect event.policies.map(policy => policy.pays_replacement_cost) == [true, false]
+  event.versions.map(version => version.items.map(item => item.replaced_for))
+}
+
+test "what an item was replaced for stands until a change corrects it" {
+  revisions = [
+    changing(`{"name": "Mixer", "replacement_cost": 400}, {"name": "Scale", "replaced_for": 1}`),
+    changing(`{"name": "Mixer", "replaced_for": 0}`),
+    `{"note": "Found", "new_items": [{"name": "Salt", "category": "stock", "replacement_cost": 5, "replaced_for": 6}]}`,
+  ]
+  expect replacements(revisions.join(",")) == [
+    [none, 28_050, none, none],
+    [none, 28_050, 100, none],
+    [none, 0, 100, none],
+    [none, 0, 100, none, 600],
+  ]
+  expect replacements(changing(`{"name": "Mixer", "replaced_for": -1}`)) fails Mistake {
+    message: `"revisions[0].changes[0].replaced_for": can't be negative`,
+  }
+}
+
+test "a replacement is refused if no policy pays replacement cost" {
+  why = `has replaced_for, but no policy has "pays_replacement_cost": true`
+  expect refusal("45.10", `45.10, "replaced_for": 0`) == `item "Mixer" ` + why
+  expect revised(changing(`{"name": "Till", "replaced_for": 20}`)) fails Mistake {
+    message: `revision 1: item "Till" has replaced_for, but no policy has "pays_replacement_cost": true`,
+  }
+}
+
 test "a random file is read as its policies, and its items after each revision" (seed: u64) {
   var rng = random.new(seed)
   for _ in 0..10 {

@@ -3,8 +3,13 @@
 import ./money { Cents, minus, prorate }
 
 // A damaged item. Its loss is its replacement cost.
-pub data Item { name: Text, category: Text, replacement_cost: Cents, depreciation: Cents = 0 }
-  where depreciation <= replacement_cost
+pub data Item {
+  name: Text,
+  category: Text,
+  replacement_cost: Cents,
+  depreciation: Cents = 0,
+  replaced_for: Cents? = none,  // What was spent on replacing it. With 0, it won't be replaced.
+} where depreciation <= replacement_cost
 
 // The part of the loss that can be claimed, which is often called its actual cash value.
 pub fn Item.value(self) -> Cents { @replacement_cost - @depreciation }

@@ -9,6 +9,7 @@ pub data Policy {
   limit: Cents? = none,
   deductible: Cents = 0,
   absorbs_deductible: Bool = false,
+  pays_replacement_cost: Bool = false,  // Otherwise it pays only depreciated value.
 }
 
 // Whether a payment for a category is allowed by the policy's cover and its limit there.
