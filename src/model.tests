@@ -56,18 +56,25 @@ pub fn settle_alone(policy: Policy, losses: [Cents]) -> Outcome {
 // it, and for each category, the smaller of its loss and the caps of the others. By the max-flow
 // min-cut theorem, the lowest of those bounds can be reached.
 pub fn most_payable(covers: [Cover], losses: [Cents]) -> Int {
+  most_payable_within(covers, losses, losses)
+}
+
+// The same, where the depreciated covers' caps only count up to a category's value.
+pub fn most_payable_within(covers: [Cover], losses: [Cents], values: [Cents]) -> Int {
   var lowest = Int.max_value()
   for chosen in 0..(1 << covers.size) {
-    var bound = 0, caps = List.filled(losses.size, 0)
+    var bound = 0, caps = List.filled(losses.size, 0), of_value = List.filled(losses.size, 0)
     for policy, each_cover in covers {
       if ((chosen >> policy) & 1) == 1 {
         bound += each_cover.budget
+      } else if each_cover.is_depreciated {
+        for category, cap in each_cover.caps { of_value[category] += cap }
       } else {
         for category, cap in each_cover.caps { caps[category] += cap }
       }
     }
 
-    for category, loss in losses { bound += min(loss, caps[category]) }
+    for at, loss in losses { bound += min(loss, caps[at] + min(of_value[at], values[at])) }
     lowest = min(lowest, bound)
   }
 

@@ -1,18 +1,26 @@
 // Shares a loss among policies that rank equally. It works on the total of each category, and knows
 // nothing of items or deductibles. Policies and categories are named by their positions.
-import ./money { Cents, excess_over, plus, prorate }
+import ./money { Cents, excess_over, minus, plus, prorate }
 
 // The most that a policy may pay for each category, and for all of them together.
-pub data Cover { caps: List<Cents>, budget: Cents }
+pub data Cover {
+  caps: List<Cents>,
+  budget: Cents,
+  is_depreciated: Bool = false,  // Whether it pays only depreciated value.
+}
 
-// What each policy pays for each category.
+// What each policy pays for each category. The depreciated covers, all together, pay no more for a
+// category than its value. Where no values are given, they're the whole losses.
 pub type Shares {
   pub readonly covers: List<Cover>,
   pub readonly losses: List<Cents>,
+  pub readonly values: List<Cents>,
   pub readonly paid: List<List<Cents>>,
   pub readonly unpaid: List<Cents>,
+  pub readonly value_left: List<Cents>,
 }
   claim @paid.size == @covers.size and @unpaid.size == @losses.size
+  claim @values.size == @losses.size and @value_left.size == @losses.size
   claim every policy, row in @paid {
     row.size == @losses.size and @covers[policy].caps.size == @losses.size
   }
@@ -23,12 +31,37 @@ pub type Shares {
   claim every category, loss in @losses {
     @paid.sum(row => row[category]) + @unpaid[category] == loss
   }
+  claim every category, value in @values {
+    paid_of_value(@covers, @paid, category) + @value_left[category] == value
+  }
+  claim every method {
+    @covers == old @covers and @losses == old @losses and @values == old @values
+  }
+
+// What the depreciated covers pay together for a category.
+pub spec fn paid_of_value(covers: [Cover], paid: [List<Cents>], category: Int) -> Int {
+  range_list(0, min(covers.size, paid.size))
+    .sum(at => if covers[at].is_depreciated { paid[at].get(category) else 0 } else { 0 })
+}
 
 // Whether nothing is left unpaid that some policy has room for.
 pub spec fn is_spent(shares: Shares) -> Bool {
   every policy, row in shares.paid {
     row.sum() == shares.covers[policy].budget or every category, amount in row {
       shares.unpaid[category] == 0 or amount == shares.covers[policy].caps[category]
+    }
+  }
+}
+
+// The same, where a depreciated cover has no room once as much is paid as a category's value.
+pub spec fn is_spent_within(shares: Shares, values: [Int]) -> Bool {
+  values.size == shares.losses.size and every policy, row in shares.paid {
+    cover = shares.covers[policy]
+    row.sum() == cover.budget or every category, amount in row {
+      shares.unpaid[category] == 0
+        or amount == cover.caps[category]
+        or (cover.is_depreciated
+          and shares.losses[category] - shares.unpaid[category] >= values[category])
     }
   }
 }
@@ -76,7 +109,7 @@ fn share_from(
   proved require every cover in covers { cover.caps.size == losses.size }
   claim result.covers == covers and result.losses == losses and is_spent(result)
 
-  var shares = Shares.new(covers, losses)
+  var shares = Shares.new(covers, losses, losses)
   shares.accept(first_offers)
   loop {
     offers = shares.offers(weights)
@@ -97,7 +130,7 @@ pub fn capacity(covers: [Cover], losses: [Cents]) -> Cents {
   claim every cover in covers { min(cover.budget, cover.caps.sum()) <= result }
 
   shares = share(covers, losses)
-  paid = money.minus(losses, shares.unpaid)
+  paid = minus(losses, shares.unpaid)
   prove every row in shares.paid {
     every at, amount in row { amount <= paid[at] }
   }
@@ -119,53 +152,118 @@ pub fn share_like(covers: [Cover], losses: [Cents], wanted: [List<Cents>]) -> Sh
   require every cover in covers { cover.caps.size == losses.size }
   claim result.covers == covers and result.losses == losses
 
-  var shares = Shares.new(covers, losses)
-  shares.accept(List.filled_by(covers.size, policy => {
-    cover = covers[policy]
-    prorate(
-      cover.budget,
-      List.filled_by(losses.size, at => min(wanted[policy][at], cover.caps[at])),
-    )
+  share_within(covers, losses, losses, wanted)
+}
+
+// As `share_like`, but the depreciated covers together keep within each category's value.
+pub fn share_within(
+  covers: [Cover],
+  losses: [Cents],
+  values: [Cents],
+  wanted: [List<Cents>],
+) -> Shares {
+  require values.size == losses.size and every cover in covers { cover.caps.size == losses.size }
+  claim result.covers == covers and result.losses == losses and result.values == values
+  claim is_spent_within(result, values)
+
+  Shares.new(covers, losses, values).completed(wanted)
+}
+
+// These shares, departed from only if they take the depreciated covers past a category's value.
+pub fn Shares.held_to(take self, values: [Cents]) -> Shares {
+  proved require is_spent(self) and values.size == @losses.size
+  claim result.covers == @covers and result.losses == @losses and is_spent_within(result, values)
+
+  for category, value in values {
+    if @values[category] - @value_left[category] > value {
+      return share_within(@covers, @losses, values, @paid)
+    }
+  }
+
+  self
+}
+
+// Adds what each policy is still wanted to pay, and then as much more as can be paid.
+fn Shares.completed(take self, wanted: [List<Cents>]) -> Shares {
+  claim result.covers == @covers and result.losses == @losses and result.values == @values
+  claim is_spent_within(result, @values)
+
+  var start = self
+  start.accept(List.filled_by(start.covers.size, at => {
+    prorate(start.budget_left(at), start.room(at, excess_over(wanted[at], start.paid[at])))
   }))
 
-  least_unpaid = share(covers, losses).unpaid.sum()
+  // The values can leave more unpaid than this. Too much is then moved in trying to pay it, so it's
+  // done again.
+  least_unpaid = share(start.covers, start.losses).unpaid.sum()
+  found = start.filled(wanted, least_unpaid)
+  if found.unpaid.sum() == least_unpaid { found } else { start.filled(wanted, found.unpaid.sum()) }
+}
 
-  // Policies first offer what's left of their budgets. Only if that pays nothing do they also offer
-  // what others could take over from them, one link further away each time.
-  var is_open = List.filled(losses.size, false)
+// Policies first offer what's left of their budgets. Only if that pays nothing do they also offer
+// what others could take over from them, one link further away each time.
+fn Shares.filled(self, wanted: [List<Cents>], least_unpaid: Cents) -> Shares {
+  claim result.covers == @covers and result.losses == @losses and result.values == @values
+  claim is_spent_within(result, @values)
+
+  var shares = copy self, openings = @all_closed()
   loop {
-    offers = List.filled_by(covers.size, at => {
-      prorate(shares.spare(at, is_open), shares.room(at, shares.unpaid))
+    offers = List.filled_by(@covers.size, at => {
+      prorate(shares.spare(at, openings), shares.room(at, shares.payable_by(at)))
     })
 
     if offers.any(offer => offer.sum() > 0) {
-      shares.shift(offers, shares.unpaid.sum() - least_unpaid, wanted, is_open)
-      is_open = List.filled(losses.size, false)
+      shares.shift(offers, shares.unpaid.sum() - least_unpaid, wanted, openings)
+      openings = @all_closed()
     } else {
-      is_open = shares.open_further(is_open) else return shares
+      openings = shares.open_further(openings) else return shares
     }
   }
 }
 
 // For each policy, how much it pays where others could take over, directly or through a chain.
 pub fn Shares.replaceable(self) -> List<Cents> {
-  var is_open = List.filled(@losses.size, false)
-  while @open_further(is_open) is some(wider) { is_open = wider }
-  List.filled_by(@covers.size, policy => @paid_where(policy, is_open).sum())
+  var openings = @all_closed()
+  while @open_further(openings) is some(wider) { openings = wider }
+  List.filled_by(@covers.size, policy => @paid_where_open(policy, openings).sum())
 }
 
-fn Shares.new(covers: [Cover], losses: [Cents]) -> Shares {
+fn Shares.new(covers: [Cover], losses: [Cents], values: [Cents]) -> Shares {
+  proved require values.size == losses.size
   proved require every cover in covers { cover.caps.size == losses.size }
-  claim result.covers == covers and result.losses == losses
+  claim result.covers == covers and result.losses == losses and result.values == values
 
   nothing = List.filled(losses.size, Cents(0))
-  Shares { covers, losses, paid: List.filled(covers.size, nothing), unpaid: losses }
+  Shares {
+    covers,
+    losses,
+    values,
+    paid: List.filled(covers.size, nothing),
+    unpaid: losses,
+    value_left: values,
+  }
 }
 
 fn Shares.budget_left(self, policy: Size) -> Cents { @covers[policy].budget - @paid[policy].sum() }
 
 fn Shares.cap_left(self, policy: Size, category: Size) -> Cents {
   @covers[policy].caps[category] - @paid[policy][category]
+}
+
+// What's unpaid of each category, as far as a policy of this kind may pay it.
+fn Shares.payable_by(self, policy: Size) -> List<Cents> {
+  if not @covers[policy].is_depreciated { return copy @unpaid }
+  List.filled_by(@losses.size, at => min(@unpaid[at], @value_left[at]))
+}
+
+// Scales down the depreciated covers' new payments for a category, if they're more than the value
+// that's left.
+fn Shares.fit_to_value(self, category: Size, take amounts: List<Cents>) -> List<Cents> {
+  if amounts.sum() <= @value_left[category] { return amounts }
+
+  theirs: List<Cents> =
+    List.filled_by(amounts.size, at => if @covers[at].is_depreciated { amounts[at] } else { 0 })
+  plus(minus(amounts, theirs), prorate(@value_left[category], theirs))
 }
 
 // How much of each of these amounts fits under a policy's caps.
@@ -189,23 +287,23 @@ fn Shares.offers(self, weights: [List<Cents>]) -> List<List<Cents>> {
 
 // Where the offers for a category come to more than is unpaid, each is scaled down in proportion.
 fn Shares.accept(edit self, offers: [List<Cents>]) {
-  claim @covers == old @covers and @losses == old @losses
-
   for category in 0..@losses.size {
-    for policy, amount in prorate(@unpaid[category], offers.map(offer => offer[category])) {
-      @pay_up_to(policy, category, amount)
-    }
+    amounts = prorate(@unpaid[category], offers.map(offer => offer[category]))
+    for policy, amount in @fit_to_value(category, amounts) { @pay_up_to(policy, category, amount) }
   }
 }
 
-// Every payment is made here, so none can pass a cap, a budget or the loss itself.
+// Every payment is made here, so none can pass a cap, a budget, a value or the loss itself.
 fn Shares.pay_up_to(edit self, policy: Size, category: Size, wanted: Cents) {
-  claim @covers == old @covers and @losses == old @losses
-
   if wanted == 0 { return }
 
   room = min(@budget_left(policy), @cap_left(policy, category))
-  amount = min(wanted, min(room, @unpaid[category]))
+  var amount = min(wanted, min(room, @unpaid[category]))
+  if @covers[policy].is_depreciated {
+    amount = min(amount, @value_left[category])
+    @value_left[category] -= amount
+  }
+
   @paid[policy][category] += amount
   @unpaid[category] -= amount
 }
@@ -213,8 +311,8 @@ fn Shares.pay_up_to(edit self, policy: Size, category: Size, wanted: Cents) {
 // Reverses part of a payment, which leaves that much unpaid again.
 fn Shares.take_back(edit self, policy: Size, category: Size, amount: Cents) {
   require amount <= @paid[policy][category]
-  claim @covers == old @covers and @losses == old @losses
 
+  if @covers[policy].is_depreciated { @value_left[category] += amount }
   @paid[policy][category] -= amount
   @unpaid[category] += amount
 }
@@ -223,17 +321,38 @@ fn Shares.paid_where(self, policy: Size, is_open: [Bool]) -> List<Cents> {
   List.filled_by(@losses.size, at => if is_open[at] { @paid[policy][at] } else { 0 })
 }
 
+// Whose payments for a category could be taken over. Once its value is all paid, a depreciated
+// cover can only take over from another.
+type Opening = closed | depreciated_only | open
+
+fn Shares.all_closed(self) -> List<Opening> { List.filled(@losses.size, Opening.closed) }
+
+fn Shares.paid_where_open(self, policy: Size, openings: [Opening]) -> List<Cents> {
+  is_depreciated = @covers[policy].is_depreciated
+  @paid_where(
+    policy,
+    openings.map(opening => opening is :open or (is_depreciated and opening is :depreciated_only)),
+  )
+}
+
 // What a policy could spend, if others took over its payments for the open categories.
-fn Shares.spare(self, policy: Size, is_open: [Bool]) -> Cents {
-  @budget_left(policy) + @paid_where(policy, is_open).sum()
+fn Shares.spare(self, policy: Size, openings: [Opening]) -> Cents {
+  @budget_left(policy) + @paid_where_open(policy, openings).sum()
 }
 
 // A category is open if a policy with something to spare could pay more for it. Returns none if
 // that opens no further category.
-fn Shares.open_further(self, is_open: [Bool]) -> List<Bool>? {
-  able = List.filled_by(@covers.size, at => at).filter(policy => @spare(policy, is_open) > 0)
-  wider = List.filled_by(@losses.size, at => able.any(policy => @cap_left(policy, at) > 0))
-  if wider == is_open { none } else { wider }
+fn Shares.open_further(self, openings: [Opening]) -> List<Opening>? {
+  able = List.filled_by(@covers.size, at => at).filter(policy => @spare(policy, openings) > 0)
+  wider: List<Opening> = List.filled_by(@losses.size, at => {
+    if not able.any(policy => @cap_left(policy, at) > 0) { return :closed }
+
+    is_open = @value_left[at] > 0
+      or able.any(policy => @cap_left(policy, at) > 0 and not @covers[policy].is_depreciated)
+    if is_open { :open } else { :depreciated_only }
+  })
+
+  if wider == openings { none } else { wider }
 }
 
 // Takes up the offers, in the proportions that are wanted. Each policy pays that much less for the
@@ -244,21 +363,20 @@ fn Shares.shift(
   offers: [List<Cents>],
   gain: Cents,
   wanted: [List<Cents>],
-  is_open: [Bool],
+  openings: [Opening],
 ) {
-  claim @covers == old @covers and @losses == old @losses
-
   offered: List<Cents> = List.filled_by(@losses.size, at => {
     Int(min(i128(@unpaid[at]), offers.sum(offer => i128(offer[at]))))
   })
 
   amounts = prorate(gain, offered)
   taken = List.filled_by(@losses.size, at => {
-    money.divide(amounts[at], wanted.map(row => row[at]), offers.map(offer => offer[at]))
+    column = money.divide(amounts[at], wanted.map(row => row[at]), offers.map(offer => offer[at]))
+    @fit_to_value(at, column)
   })
 
   for policy in 0..@covers.size {
-    freed = prorate(taken.sum(column => column[policy]), @paid_where(policy, is_open))
+    freed = prorate(taken.sum(column => column[policy]), @paid_where_open(policy, openings))
     for category, amount in freed { @take_back(policy, category, amount) }
     for category, column in taken { @pay_up_to(policy, category, column[policy]) }
   }
@@ -291,8 +409,6 @@ fn Shares.find_chain(self) -> List<List<Int>>? {
 
 // Has each link take over all that it can from the next, which gives back what it can't spend.
 fn Shares.hand_over(edit self, chain: [List<Int>], weights: [List<Cents>]) {
-  claim @covers == old @covers and @losses == old @losses
-
   [takers, givers, ..] = chain else {
     @accept(@offers(weights))
     return
@@ -319,8 +435,6 @@ fn Shares.transfer(
   givers: [Int],
   released: [List<Cents>],
 ) {
-  claim @covers == old @covers and @losses == old @losses
-
   for category in 0..@losses.size {
     most = released.map(row => row[category])
     taken = prorate(most.sum(), offers.map(offer => offer[category]))

@@ -1,5 +1,5 @@
 import random
-import ./model { most_payable }
+import ./model { most_payable, most_payable_within }
 
 fn cover(budget: Cents, caps: [Cents]) -> Cover { Cover { caps, budget } }
 
@@ -73,5 +73,42 @@ test "no other way of sharing would pay more" (seed: u64) {
     wanted = covers.map(_ => losses.map(_ => Cents(rng.below(2) * rng.below(1000))))
     expect share_like(covers, losses, wanted).paid.sum(row => row.sum())
       == most_payable(covers, losses)
+  }
+}
+
+fn depreciated(budget: Cents, caps: [Cents]) -> Cover {
+  Cover { caps, budget, is_depreciated: true }
+}
+
+test "depreciated covers are scaled down to the value together, and another pays the rest" {
+  covers = [depreciated(600, [600]), depreciated(200, [200]), cover(1000, [1000])]
+  expect share(covers, [1800]).held_to([400]).paid == [[300], [100], [1000]]
+  expect share(covers, [900]).held_to([200]).paid == [[150], [50], [700]]
+  expect share(covers, [900]).held_to([400]).paid == [[300], [100], [500]]
+}
+
+test "once a value is all paid, a depreciated cover only takes over from another" {
+  covers = [depreciated(100, [100, 0]), depreciated(100, [100, 60]), cover(50, [50, 50])]
+  wanted: List<List<Cents>> = [[0, 0], [100, 0], [50, 0]]
+  expect share_within(covers, [150, 200], [100, 200], wanted).paid == [[60, 0], [40, 60], [50, 0]]
+}
+
+test "no other way of sharing within the values would pay more" (seed: u64) {
+  var rng = random.new(seed)
+  for _ in 0..20 {
+    ceiling = [4, 1000, 1_000_000_000][rng.below(3)]
+    losses = List.filled_by(1 + rng.below(5), _ => Cents(rng.below(ceiling)))
+    values = losses.map(loss => Cents(rng.below(loss + 1)))
+    covers = List.filled_by(1 + rng.below(6), _ => Cover {
+      caps: losses.map(_ => Cents(rng.below(2) * rng.below(ceiling))),
+      budget: rng.below(ceiling),
+      is_depreciated: rng.below(3) > 0,
+    })
+
+    most = most_payable_within(covers, losses, values)
+    expect share(covers, losses).held_to(values).paid.sum(row => row.sum()) == most
+
+    wanted = covers.map(_ => losses.map(_ => Cents(rng.below(2) * rng.below(ceiling))))
+    expect share_within(covers, losses, values, wanted).paid.sum(row => row.sum()) == most
   }
 }
