@@ -5,14 +5,20 @@
 // A deductible is shared out just as a payment is, with its policy's part as its budget. It has two
 // columns for each category: first all those for what's withheld, then those for what's absorbed.
 import ./money { Cents, excess_over, minus, plus, prorate }
-import ./sharing { Cover, Shares, share_like }
+import ./sharing { Cover, Shares, share_like, share_within }
 import ./tier { Account, keeps_terms, settled }
+
+// Which loss in a category is over a group's limits. Released depreciation only counts for a policy
+// that pays replacement cost.
+pub type LeftOver = nothing | released | value
 
 type Group {
   accounts: List<Account>,  // As they were found, when only their totals were final.
   categories: List<Text>,
   available: List<Cents>,  // For each category, what the group settles and what's over the limits.
-  is_left_over: List<Bool>,
+  // For each category, the most that its depreciated-value policies may settle.
+  values: List<Cents>,
+  left_over: List<LeftOver>,
   pool: List<Cents>,      // For each category, what's to be paid or withheld.
   absorbed: List<Cents>,  // For each category, what's to be absorbed.
 }
@@ -27,12 +33,13 @@ type Group {
   }
 
 // Returns new accounts for the policies. `available` is what they settle of each category, and
-// what's over the limits there. `is_left_over` says where some loss is over their limits.
+// what's over the limits there. `values` is what the depreciated-value policies may settle.
 pub fn divide(
   accounts: [Account],
   categories: [Text],
   available: [Cents],
-  is_left_over: [Bool],
+  values: [Cents],
+  left_over: [LeftOver],
 ) -> List<Account> {
   proved require available.size == categories.size
   proved require every account in accounts { keeps_terms(account, categories) }
@@ -54,15 +61,22 @@ pub fn divide(
     accounts,
     categories,
     available,
-    is_left_over,
+    values,
+    left_over,
     pool: List.filled_by(size, at => accounts.sum(each => each.paid[at] + each.withheld[at])),
     absorbed: List.filled_by(size, at => accounts.sum(account => account.absorbed[at])),
   }
 
+  as_found = copy group
   if group.bears_one_deductible() { group.absorb_only_excess() }
 
+  // The excess can lie where none of these policies may absorb it.
   payers = accounts.map(account => group.payer(account))
-  borne = group.place_deductible(payers)
+  borne = group.place_deductible(payers) else {
+    group = as_found
+    group.place_deductible(payers) else panic("the accounts as found show that the deductible fits")
+  }
+
   shares = group.divide_payments(payers, borne)
   divided = List.filled_by(accounts.size, at => Account {
     ..accounts[at],
@@ -106,17 +120,15 @@ fn Group.bears_one_deductible(self) -> Bool {
 // to be absorbed can be more, since each policy's payment allowed for its own deductible.
 fn Group.absorb_only_excess(edit self) {
   whole = plus(@pool, @absorbed)
-  covers = @accounts.map(account => {
-    Cover { caps: account.alone.caps, budget: account.alone.within_limits }
-  })
-
-  @absorbed = share_like(covers, whole, covers.map(cover => cover.caps)).unpaid
+  covers = @accounts.map(account => account.cover(account.alone.caps, account.alone.within_limits))
+  @absorbed = share_within(covers, whole, @values, covers.map(cover => cover.caps)).unpaid
   @pool = minus(whole, @absorbed)
 }
 
 // Whether an insurer is at its policy limit, and some of a category's loss is over the limits.
 fn Group.is_held(self, account: Account, at: Size) -> Bool {
-  @is_left_over[at]
+  (@left_over[at] is :value
+      or (@left_over[at] is :released and account.policy.pays_replacement_cost))
     and account.alone.is_limited()
     and account.paid.sum() + @withheld() >= account.alone.within_limits
 }
@@ -133,7 +145,7 @@ fn Group.payer(self, account: Account) -> Cover {
     if @is_held(account, at) { min(cap, account.paid[at] + account.withheld[at]) } else { cap }
   })
 
-  Cover { caps, budget: account.alone.payable }
+  account.cover(caps, account.alone.payable)
 }
 
 // The part of the deductible that belongs under each policy. One deductible goes under the
@@ -176,11 +188,25 @@ fn Group.bearers(self, parts: [Cents]) -> List<Cover> {
     policy = @accounts[at].policy
     absorbable = if policy.absorbs_deductible { @absorbed } else { @nothing() }
     caps = policy.covered_parts(@categories, @pool) + policy.covered_parts(@categories, absorbable)
-    Cover { caps, budget: parts[at] }
+    @accounts[at].cover(caps, parts[at])
   })
 }
 
 fn Group.nothing(self) -> List<Cents> { List.filled(@categories.size, Cents(0)) }
+
+// Splits each category's value between its two columns. The depreciated-value policies may absorb
+// what they were found to, or whatever value the pool can't use.
+fn Group.column_values(self) -> List<Cents> {
+  depreciated = @accounts.filter(account => not account.policy.pays_replacement_cost)
+  absorbable: List<Cents> = List.filled_by(@values.size, at => {
+    min(
+      @absorbed[at],
+      max(depreciated.sum(account => account.absorbed[at]), @values[at] - @pool[at]),
+    )
+  })
+
+  excess_over(@values, absorbable) + absorbable
+}
 
 // Absorbs what it can of each part, and spreads the rest over the policy's categories, in
 // proportion to what it would have paid for them without a deductible.
@@ -198,13 +224,14 @@ fn Group.spread_deductible(self, parts: [Cents]) -> Shares {
     if is_one or is_tied { @nothing() } else { account.absorbed }
   })
 
-  absorbed = share_like(absorbers, @absorbed, as_found).paid
+  values = @column_values()
+  absorbed = share_within(absorbers, @absorbed, values[@pool.size..], as_found).paid
   wanted = List.filled_by(@accounts.size, at => {
     rest = parts[at] - absorbed[at].sum()
     money.divide(rest, @accounts[at].alone.caps, bearers[at].caps[..@pool.size]) + absorbed[at]
   })
 
-  share_like(bearers, @pool + @absorbed, wanted)
+  share_within(bearers, @pool + @absorbed, values, wanted)
 }
 
 // What each policy would pay for each category alone.
@@ -215,7 +242,7 @@ fn Group.pay_rest(self, payers: [Cover], borne: Shares) -> Shares {
   claim result.unpaid.size == @pool.size
   claim every at, amount in result.unpaid { amount <= borne.unpaid[at] }
 
-  share_like(payers, borne.unpaid[..@pool.size], @alone())
+  share_within(payers, borne.unpaid[..@pool.size], borne.value_left[..@pool.size], @alone())
 }
 
 // Places the deductible so that the insurers can pay all the rest. If they can't even by taking
@@ -223,16 +250,21 @@ fn Group.pay_rest(self, payers: [Cover], borne: Shares) -> Shares {
 //
 // The accounts as found are one placing that fits. So while something is short, an insurer with
 // room can replace some of a part, and the next round is less short. That isn't proved, so it's
-// checked.
-fn Group.place_deductible(self, payers: [Cover]) -> Shares {
-  claim result.losses == @pool + @absorbed and result.paid.size == @accounts.size
-  claim every at, row in result.paid {
-    policy = @accounts[at].policy
-    row.sum() <= policy.deductible and (policy.absorbs_deductible or row[@pool.size..].sum() == 0)
+// checked, and the result is none if it fails.
+fn Group.place_deductible(self, payers: [Cover]) -> Shares? {
+  claim if result is some(borne) {
+    borne.losses == @pool + @absorbed
+      and borne.paid.size == @accounts.size
+      and every at, row in borne.paid {
+        policy = @accounts[at].policy
+        row.sum() <= policy.deductible
+          and (policy.absorbs_deductible or row[@pool.size..].sum() == 0)
+      }
   }
 
   count = @accounts.size
   losses = @pool + @absorbed
+  values = @column_values()
   paying = payers.map(payer => Cover { ..payer, caps: payer.caps + @nothing() })
   var parts = @fit_to_cover(@proper_parts())
   var last_short: Int? = none
@@ -241,19 +273,20 @@ fn Group.place_deductible(self, payers: [Cover]) -> Shares {
 
     borne = @spread_deductible(parts)
     wanted = borne.paid + @pay_rest(payers, borne).paid.map(row => row + @nothing())
-    shares = share_like(@bearers(parts) + copy paying, losses, wanted)
+    shares = share_within(@bearers(parts) + copy paying, losses, values, wanted)
     short = shares.unpaid.sum()
     if short == 0 {
-      return share_like(@bearers(parts), losses, shares.paid[..count])
+      return share_within(@bearers(parts), losses, values, shares.paid[..count])
     }
 
-    if last_short is some(last) and short >= last { panic("each round is less short") }
+    if last_short is some(last) and short >= last { return none }
     last_short = short
 
     // Raise the parts that can bear what's short, and lower those that an insurer can replace.
-    raised = row_totals(share_like(@bearers(@deductibles()) + copy paying, losses, shares.paid))
+    raised =
+      row_totals(share_within(@bearers(@deductibles()) + copy paying, losses, values, shares.paid))
     lowering = prorate(short, shares.replaceable()[..count])
-    if lowering.sum() < short { panic("the accounts as found show that the deductible fits") }
+    if lowering.sum() < short { return none }
 
     parts = List.filled_by(count, at => raised[at] - lowering[at])
   }
@@ -265,7 +298,7 @@ fn Group.fit_to_cover(self, parts: [Cents]) -> List<Cents> {
 
   borne = @spread_deductible(parts)
   least = row_totals(borne)
-  most = row_totals(share_like(@bearers(@deductibles()), borne.losses, borne.paid))
+  most = row_totals(share_within(@bearers(@deductibles()), borne.losses, borne.values, borne.paid))
   room: List<Cents> = List.filled_by(least.size, at => most[at] - least[at])
   plus(least, prorate(parts.sum() - least.sum(), room))
 }
@@ -295,7 +328,12 @@ fn Group.divide_payments(self, payers: [Cover], borne: Shares) -> Shares {
 
   left = excess_over(totals, List.filled_by(totals.size, at => kept.sum(row => row[at])))
   divided = @divide_in_proportion(rest, left).paid
-  share_like(payers, totals, List.filled_by(kept.size, at => plus(kept[at], divided[at])))
+  share_within(
+    payers,
+    totals,
+    borne.value_left[..@pool.size],
+    List.filled_by(kept.size, at => plus(kept[at], divided[at])),
+  )
 }
 
 // Divides each category's total in proportion to what each policy would pay for it alone.

@@ -18,6 +18,23 @@ pub spec fn allows(policy: Policy, category: Str, payment: Int) -> Bool {
     and if policy.category_limits.get(category) is some(limit) { payment <= limit }
 }
 
+// Whether `values` can be the depreciated values of these losses. The rest is released
+// depreciation.
+pub spec fn are_values(values: [Int], losses: [Int]) -> Bool {
+  values.size == losses.size and every at, value in values { value <= losses[at] }
+}
+
+// The loss that counts for a policy.
+pub spec fn loss_for(policy: Policy, losses: [Int], values: [Int]) -> [Int] {
+  if policy.pays_replacement_cost { losses } else { values }
+}
+
+pub fn Policy.own_loss(self, losses: [Cents], values: [Cents]) -> [Cents] {
+  claim result == loss_for(self, losses, values)
+
+  if @pays_replacement_cost { losses } else { values }
+}
+
 // How a policy would settle a loss by itself.
 pub data Assessment {
   caps: List<Cents>,     // For each category, the covered loss that's within its limit.

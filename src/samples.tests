@@ -63,6 +63,30 @@ pub fn crowded(edit rng: random.Rng) -> List<Policy> {
   all
 }
 
+// The same policies, about half of which pay replacement cost.
+pub fn of_both_kinds(edit rng: random.Rng, all: [Policy]) -> List<Policy> {
+  all.map(policy => Policy { ..policy, pays_replacement_cost: rng.below(2) == 0 })
+}
+
+// Policies of one order and of both kinds, with a loss and its value for each of `categories`.
+pub data MixedOrder { policies: List<Policy>, losses: List<Cents>, values: List<Cents> }
+
+pub fn mixed_order(edit rng: random.Rng) -> MixedOrder {
+  is_crowded = rng.below(2) == 0
+  drawn = if is_crowded { crowded(edit rng) } else { policies(edit rng, last_order: 1) }
+  losses = categories.map(_ => if is_crowded { Cents(rng.below(10_000)) } else { amount(edit rng) })
+  values = losses.map(loss => [loss, rng.below(loss + 1), rng.below(loss + 1), 0][rng.below(4)])
+  MixedOrder {
+    policies: of_both_kinds(edit rng, drawn),
+    losses,
+    values: values.map(value => Cents(value)),
+  }
+}
+
+pub fn MixedOrder.loss_of(self, policy: Policy) -> [Cents] {
+  if policy.pays_replacement_cost { @losses } else { @values }
+}
+
 pub fn items(edit rng: random.Rng) -> List<Item> {
   var all = List<Item>()
   for number in 0..rng.below(12) {

@@ -122,14 +122,17 @@ fn share_from(
 }
 
 // The most that these policies could pay together.
-pub fn capacity(covers: [Cover], losses: [Cents]) -> Cents {
+pub fn capacity(covers: [Cover], losses: [Cents], values: [Cents]) -> Cents {
+  proved require values.size == losses.size
   proved require every cover in covers {
-    cover.caps.size == losses.size and every at, cap in cover.caps { cap <= losses[at] }
+    cover.caps.size == losses.size and every at, cap in cover.caps {
+      cap <= losses[at] and (not cover.is_depreciated or cap <= values[at])
+    }
   }
 
   claim every cover in covers { min(cover.budget, cover.caps.sum()) <= result }
 
-  shares = share(covers, losses)
+  shares = share(covers, losses).held_to(values)
   paid = minus(losses, shares.unpaid)
   prove every row in shares.paid {
     every at, amount in row { amount <= paid[at] }

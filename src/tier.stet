@@ -2,9 +2,9 @@
 // part of the rest is the customer's deductible.
 part proofs/tier
 
-import ./dividing
-import ./money { Cents, minus, plus, prorate }
-import ./policy { Assessment, Policy, allows, is_assessed }
+import ./dividing { LeftOver }
+import ./money { Cents, excess_over, minus, plus, prorate }
+import ./policy { Assessment, Policy, allows, are_values, is_assessed, loss_for }
 import ./sharing { Cover, Shares }
 
 // One policy's part in a settlement. Each list has an amount for each category.
@@ -37,6 +37,22 @@ pub spec fn keeps_terms(account: Account, categories: [Text]) -> Bool {
     and (policy.absorbs_deductible or account.absorbed.sum() == 0)
 }
 
+// Amounts that fall under an account's policy, up to these caps and this budget.
+pub fn Account.cover(self, take caps: List<Cents>, budget: Cents) -> Cover {
+  Cover { caps, budget, is_depreciated: not @policy.pays_replacement_cost }
+}
+
+// What's left of each category's value, after all that the depreciated-value policies settle.
+pub fn values_left(accounts: [Account], values: [Cents]) -> List<Cents> {
+  excess_over(values, List.filled_by(values.size, at => {
+    accounts.sum(account => if account.policy.pays_replacement_cost {
+      0
+    } else {
+      account.settles(at)
+    })
+  }))
+}
+
 // All of the deductible that the customer bears under a policy.
 pub spec fn borne(account: Account) -> Int { account.withheld.sum() + account.absorbed.sum() }
 
@@ -64,13 +80,20 @@ pub spec fn is_matched(account: Account, accounts: [Account]) -> Bool {
 pub type Tier {
   pub readonly categories: List<Text>,
   pub readonly losses: List<Cents>,
+  pub readonly values: List<Cents>,  // The losses, without their released depreciation.
   pub readonly accounts: List<Account>,
   pub readonly unsettled: List<Cents>,  // This is over the tier's limits, or outside its cover.
 }
   claim @losses.size == @categories.size and @unsettled.size == @categories.size
+  claim are_values(@values, @losses)
   claim every account in @accounts { keeps_terms(account, @categories) }
   claim every account in @accounts {
-    is_assessed(account.alone, account.policy, @categories, @losses)
+    is_assessed(
+      account.alone,
+      account.policy,
+      @categories,
+      loss_for(account.policy, @losses, @values),
+    )
   }
   claim every category, loss in @losses {
     @accounts.sum(account => settled(account, category)) + @unsettled[category] == loss
@@ -81,14 +104,27 @@ pub type Tier {
 
 pub spec fn policies_of(accounts: [Account]) -> [Policy] { accounts.map(account => account.policy) }
 
+// Settles a loss that's the same for every policy.
 pub fn settle(policies: [Policy], categories: [Text], losses: [Cents]) -> Tier {
   proved require categories.size == losses.size
-  claim result.categories == categories and result.losses == losses
+
+  settle_within(policies, categories, losses, losses)
+}
+
+// Settles a loss of which the depreciated-value policies, all together, only get the values.
+pub fn settle_within(
+  policies: [Policy],
+  categories: [Text],
+  losses: [Cents],
+  values: [Cents],
+) -> Tier {
+  proved require categories.size == losses.size and are_values(values, losses)
+  claim result.categories == categories and result.losses == losses and result.values == values
   claim identical(policies_of(result.accounts), policies)
   claim every account in result.accounts { is_deductible_taken(account, result.accounts) }
   claim every account in result.accounts { is_matched(account, result.accounts) }
 
-  var tier = settle_totals(policies, categories, losses)
+  var tier = settle_totals(policies, categories, losses, values)
   spec found = tier
   totals = tier.totals()
   for group in tier.overlapping_groups(List.filled_by(policies.size, at => at)) {
@@ -120,15 +156,15 @@ fn Tier.totals(self) -> (Cents, Cents) {
 
 // Finds how much the policies pay, and how much deductible the customer bears. Where policies
 // overlap, only their totals are final.
-fn settle_totals(policies: [Policy], categories: [Text], losses: [Cents]) -> Tier {
-  proved require categories.size == losses.size
-  claim result.categories == categories and result.losses == losses
+fn settle_totals(policies: [Policy], categories: [Text], losses: [Cents], values: [Cents]) -> Tier {
+  proved require categories.size == losses.size and are_values(values, losses)
+  claim result.categories == categories and result.losses == losses and result.values == values
   claim identical(policies_of(result.accounts), policies)
   claim every account in result.accounts { is_deductible_taken(account, result.accounts) }
   claim every account in result.accounts { is_matched(account, result.accounts) }
 
   nothing = List.filled(losses.size, Cents(0))
-  found = settle_sparing(policies, categories, losses, nothing)
+  found = settle_sparing(policies, categories, losses, values, nothing)
   at_limits = found.accounts.filter(account => account.has_spent_limit())
   if at_limits.size < 2 { return found }
 
@@ -140,7 +176,7 @@ fn settle_totals(policies: [Policy], categories: [Text], losses: [Cents]) -> Tie
   }
 
   if spared == nothing { return found }
-  again = settle_sparing(policies, categories, losses, spared)
+  again = settle_sparing(policies, categories, losses, values, spared)
   if again.liable_totals() == found.liable_totals() { again } else { found }
 }
 
@@ -165,15 +201,16 @@ fn settle_sparing(
   policies: [Policy],
   categories: [Text],
   losses: [Cents],
+  values: [Cents],
   spared: [Cents],
 ) -> Tier {
-  proved require categories.size == losses.size
-  claim result.categories == categories and result.losses == losses
+  proved require categories.size == losses.size and are_values(values, losses)
+  claim result.categories == categories and result.losses == losses and result.values == values
   claim identical(policies_of(result.accounts), policies)
   claim every account in result.accounts { is_deductible_taken(account, result.accounts) }
   claim every account in result.accounts { is_matched(account, result.accounts) }
 
-  var tier = share_payments(policies, categories, losses, spared)
+  var tier = share_payments(policies, categories, losses, values, spared)
   spec shared = tier
 
   tier.record_deductibles()
@@ -259,7 +296,11 @@ fn Tier.record_deductibles(edit self) {
     @withhold_deductibles(List.filled_by(count, at => turns[at] == turn and not is_late[at]))
   }
 
-  over_limits = copy @unsettled
+  value_over = minus(@unsettled, excess_over(@unsettled, values_left(@accounts, @values)))
+  over_limits = @accounts.map(account => {
+    account.policy.covered_parts(@categories, account.policy.own_loss(@unsettled, value_over))
+  })
+
   for turn in 0..count {
     invariant every at, account in @accounts {
       (turns[at] >= turn and account.policy.absorbs_deductible) or has_room(self, at)
@@ -275,16 +316,22 @@ fn share_payments(
   policies: [Policy],
   categories: [Text],
   losses: [Cents],
+  values: [Cents],
   spared: [Cents],
 ) -> Tier {
-  proved require categories.size == losses.size
-  claim result.categories == categories and result.losses == losses
+  proved require categories.size == losses.size and are_values(values, losses)
+  claim result.categories == categories and result.losses == losses and result.values == values
   claim identical(policies_of(result.accounts), policies)
   claim has_surplus(result) and every account in result.accounts { borne(account) == 0 }
 
-  assessments = policies.map(policy => policy.assess(categories, losses))
-  covers = assessments.map(alone => Cover { caps: alone.caps, budget: alone.payable })
-  shares = sharing.share_sparing(covers, losses, spared)
+  assessments = policies.map(policy => policy.assess(categories, policy.own_loss(losses, values)))
+  covers = List.filled_by(policies.size, at => Cover {
+    caps: assessments[at].caps,
+    budget: assessments[at].payable,
+    is_depreciated: not policies[at].pays_replacement_cost,
+  })
+
+  shares = sharing.share_sparing(covers, losses, spared).held_to(values)
   nothing = List.filled(losses.size, Cents(0))
   accounts = List.filled_by(policies.size, at => Account {
     policy: policies[at],
@@ -294,7 +341,7 @@ fn share_payments(
     absorbed: nothing,
   })
 
-  tier = Tier { categories, losses, accounts, unsettled: shares.unpaid }
+  tier = Tier { categories, losses, values, accounts, unsettled: shares.unpaid }
   prove every at, account in tier.accounts { surplus(tier, at) >= 0 } by {
     spec part = cover_of(account.policy, categories)
     prove every category in 0..losses.size {
@@ -335,7 +382,7 @@ fn Tier.withhold_deductibles(edit self, is_due: [Bool]) {
 
   covers = List.filled_by(is_due.size, at => @accounts[at].withholding(is_due[at]))
   weights = @accounts.map(account => account.alone.unpaid())
-  shares = sharing.share_by(covers, @unsettled, weights)
+  shares = sharing.share_by(covers, @unsettled, weights).held_to(values_left(@accounts, @values))
   for at, amounts in shares.paid {
     invariant is_recording(old self, self, shares, at)
 
@@ -363,10 +410,10 @@ fn Tier.withhold_deductibles(edit self, is_due: [Bool]) {
 // How much of its deductible a policy withholds now, and where that may fall.
 fn Account.withholding(self, is_due: Bool) -> Cover {
   wanted = min(@alone.within_limits - @alone.payable, @deductible_left())
-  Cover {
-    caps: List.filled_by(@paid.size, category => @alone.caps[category] - @paid[category]),
-    budget: if is_due { wanted } else { 0 },
-  }
+  @cover(
+    List.filled_by(@paid.size, category => @alone.caps[category] - @paid[category]),
+    if is_due { wanted } else { 0 },
+  )
 }
 
 fn Tier.withhold(edit self, at: Size, amounts: [Cents]) {
@@ -381,8 +428,8 @@ fn Tier.withhold(edit self, at: Size, amounts: [Cents]) {
 }
 
 // Counts what's over the limits toward the rest of the deductibles that are due, where the terms
-// allow. Each is spread by `over_limits`, which is what there was before any was absorbed.
-fn Tier.absorb_deductibles(edit self, is_due: [Bool], over_limits: [Cents]) {
+// allow. Each is spread by its `over_limits`, which is what it had before any was absorbed.
+fn Tier.absorb_deductibles(edit self, is_due: [Bool], over_limits: [List<Cents>]) {
   proved require is_due.size == @accounts.size and has_surplus(self)
   claim has_surplus(self) and keeps_room(old self, self)
   claim every at, account in @accounts {
@@ -396,14 +443,14 @@ fn Tier.absorb_deductibles(edit self, is_due: [Bool], over_limits: [Cents]) {
   covers = List.filled_by(is_due.size, at => {
     account = @accounts[at]
     absorbs = is_due[at] and account.policy.absorbs_deductible
-    Cover {
-      caps: account.policy.covered_parts(@categories, @unsettled),
-      budget: if absorbs { account.deductible_left() } else { 0 },
-    }
+    account.cover(
+      account.policy.covered_parts(@categories, @unsettled),
+      if absorbs { account.deductible_left() } else { 0 },
+    )
   })
 
-  weights = @accounts.map(account => account.policy.covered_parts(@categories, over_limits))
-  shares = sharing.share_by(covers, @unsettled, weights)
+  shares =
+    sharing.share_by(covers, @unsettled, over_limits).held_to(values_left(@accounts, @values))
   for at, amounts in shares.paid {
     invariant is_recording(old self, self, shares, at)
 
@@ -550,14 +597,14 @@ fn Tier.spare_for(self, at: Size, group: [Int]) -> Cents {
   peers = as_large.filter(other => labels[other] == labels[at])
   rest = group.filter(other => not peers.has(other))
   covers = rest.map(other => {
-    Cover { caps: @accounts[other].alone.caps, budget: @accounts[other].alone.payable }
+    @accounts[other].cover(@accounts[other].alone.caps, @accounts[other].alone.payable)
   })
 
   outside: List<Cents> = List.filled_by(@losses.size, category => {
     if @is_covered_by(group, @categories[category]) { @paid_beyond(peers, category) } else { 0 }
   })
 
-  most = sharing.capacity(covers, @losses)
+  most = sharing.capacity(covers, @losses, @values)
   prove peers.has(at)
   prove every category, amount in outside {
     amount <= max(settled_by_category(self)[category] - subject(self, at)[category], 0)
@@ -578,7 +625,12 @@ fn Tier.paid_beyond(self, peers: [Int], category: Size) -> Cents {
     result <= max(settled_by_category(self)[category] - subject(self, at)[category], 0)
   }
 
-  theirs = peers.sum(at => i128(@subject_to_deductible(at, category)))
+  replacing = peers.filter(at => @accounts[at].policy.pays_replacement_cost)
+  depreciated = peers.filter(at => not @accounts[at].policy.pays_replacement_cost)
+  theirs = replacing.sum(at => i128(@subject_to_deductible(at, category))) + min(
+    depreciated.sum(at => i128(@subject_to_deductible(at, category))),
+    i128(@values[category]),
+  )
   borne_under_others = List
     .filled_by(@accounts.size, at => at)
     .filter(at => not peers.has(at))
@@ -594,7 +646,7 @@ fn Tier.subject_to_deductible(self, at: Size, category: Size) -> Cents {
 
   policy = @accounts[at].policy
   if policy.absorbs_deductible and policy.covers.has(@categories[category]) {
-    @losses[category]
+    policy.own_loss(@losses, @values)[category]
   } else {
     @accounts[at].alone.caps[category]
   }
@@ -799,9 +851,11 @@ fn Tier.could_pay_more(self, at: Size) -> Bool {
   account = @accounts[at]
   if account.paid.sum() == account.alone.payable { return false }
 
+  value_left = values_left(@accounts, @values)
+  own_left = account.policy.own_loss(@unsettled, value_left)
   for category, left in @unsettled {
     used = account.paid[category] + @accounts.sum(other => other.withheld[category])
-    if left > 0 and used < account.alone.caps[category] { return true }
+    if min(left, own_left[category]) > 0 and used < account.alone.caps[category] { return true }
   }
 
   false
@@ -809,14 +863,15 @@ fn Tier.could_pay_more(self, at: Size) -> Bool {
 
 // Gives overlapping policies their proper shares of what they settle together.
 fn Tier.divide_among(edit self, group: [Int]) {
-  is_left_over = @left_over_by(group)
+  left_over = @left_over_by(group)
   var members = List<Account>()
   for at in group {
     members.push(@accounts[at])
     @enter(at, @accounts[at].blank())
   }
 
-  divided = dividing.divide(members, @categories, @unsettled, is_left_over)
+  divided =
+    dividing.divide(members, @categories, @unsettled, values_left(@accounts, @values), left_over)
   for member, at in group {
     invariant every category, amount in @unsettled {
       divided[member..].sum(account => settled(account, category)) <= amount
@@ -826,17 +881,24 @@ fn Tier.divide_among(edit self, group: [Int]) {
   }
 }
 
-// For each category, whether a group leaves some loss over. It still does if that only went to a
+// For each category, which loss a group leaves over. It still does if that only went to a
 // policy that would pay nothing, after the group's deductibles.
-fn Tier.left_over_by(self, group: [Int]) -> List<Bool> {
+fn Tier.left_over_by(self, group: [Int]) -> List<LeftOver> {
   claim result.size == @unsettled.size
 
   afterwards = @accounts.filter(account => {
     account.alone.payable == 0 and group.all(at => @accounts[at].rank() < account.rank())
   })
 
+  value_left = values_left(@accounts.filter(account => not afterwards.has(account)), @values)
   List.filled_by(@unsettled.size, category => {
-    @unsettled[category] > 0 or afterwards.any(account => account.settles(category) > 0)
+    if @unsettled[category] == 0 and afterwards.all(account => account.settles(category) == 0) {
+      LeftOver.nothing
+    } else if value_left[category] == 0 {
+      :released
+    } else {
+      :value
+    }
   })
 }
 

@@ -250,7 +250,7 @@ fn payments(tier: Tier) -> Int { tier.accounts.sum(account => account.paid.sum()
 test "dividing changes no total, and nothing of a policy that shares with no other" (seed: u64) {
   for_random_tiers(seed, tier => {
     policies = tier.accounts.map(account => account.policy)
-    found = settle_totals(policies, tier.categories, tier.losses)
+    found = settle_totals(policies, tier.categories, tier.losses, tier.losses)
     expect payments(tier) == payments(found) and tier.unsettled == found.unsettled
     for at, account in tier.accounts {
       sharers = tier.accounts.count(other => {
@@ -311,7 +311,7 @@ test "no more is paid than if only smaller deductibles' policies paid a larger o
   for _ in 0..50 {
     losses = samples.categories.map(_ => samples.amount(edit rng))
     policies = samples.crowded(edit rng)
-    found = settle_totals(policies, samples.categories, losses)
+    found = settle_totals(policies, samples.categories, losses, losses)
     liable = policies.filter(policy => samples.pays_alone(policy, losses) > 0)
     for policy in liable {
       as_large = liable.filter(other => other.deductible >= policy.deductible)
@@ -418,7 +418,7 @@ test "a higher loss never lowers what two policies pay together" (seed: u64, ris
 // Settling panics if placing a deductible gets stuck or changes a total, so the tests below check
 // that too.
 fn expect_same_totals(policies: [Policy], categories: [Text], losses: [Cents]) {
-  found = settle_totals(policies, categories, losses)
+  found = settle_totals(policies, categories, losses, losses)
   tier = settle(policies, categories, losses)
   expect payments(tier) == payments(found) and tier.unsettled.sum() == found.unsettled.sum()
 }
@@ -462,5 +462,71 @@ test "a deductible is placed among many policies, with tiny or huge amounts" (se
     }
 
     expect_same_totals(policies, categories, categories.map(_ => Cents(rng.below(ceiling))))
+  }
+}
+
+fn replacing(policy: Policy) -> Policy { Policy { ..policy, pays_replacement_cost: true } }
+
+fn settle_stock(policies: [Policy], loss: Cents, value: Cents) -> Tier {
+  settle_within(policies, ["stock"], [loss], [value])
+}
+
+test "a depreciated-value policy doesn't absorb its deductible into released depreciation" {
+  policies = [absorbing(insurer(1000)), replacing(insurer(0, limit: 0))]
+  account = settle_stock(policies, 13_000, 10_000).accounts[0]
+  expect (account.paid, account.withheld, account.absorbed) == ([9000], [1000], [0])
+}
+
+test "depreciated-value policies share one value, however much is released" {
+  tier = settle_stock([insurer(0), insurer(0), replacing(insurer(0, limit: 1000))], 13_000, 10_000)
+  expect tier.accounts.map(account => account.paid) == [[5000], [5000], [1000]]
+}
+
+test "depreciated-value policies waive no more of a deductible than the value, all together" {
+  twin = replacing(insurer(1000))
+  expect payments(settle_stock([insurer(0), insurer(0), twin, twin], 3500, 500)) == 3000
+}
+
+test "what's paid of released depreciation waives no depreciated-value policy's deductible" {
+  policies = [insurer(1000), insurer(1000), replacing(insurer(0, limit: 3000))]
+  expect payments(settle_stock(policies, 13_000, 10_000)) == 12_000
+}
+
+test "a deductible stays withheld if the excess is where no policy that's dividing absorbs it" {
+  policies: List<Policy> = [
+    replacing(absorbing(insurer(2391, ["a", "d"]))),
+    replacing(with_limits(insurer(962, ["b", "c", "d"]), [("b", 1253)])),
+    with_limits(absorbing(insurer(962, ["a", "b", "d"], 1674)), [("b", 787), ("d", 2846)]),
+    with_limits(absorbing(insurer(2391, ["b", "c"])), [("b", 2088)]),
+  ]
+  tier =
+    settle_within(policies, ["a", "b", "c", "d"], [4741, 5142, 3006, 5567], [951, 1361, 3006, 1823])
+  expect tier.totals() == (14_966, 962) and tier.accounts[1].withheld.sum() == 962
+}
+
+test "released depreciation that's over a limit doesn't hold a depreciated-value policy" {
+  policies: List<Policy> = [
+    with_limits(absorbing(insurer(916, ["a", "c"])), [("c", 2842)]),
+    replacing(with_limits(absorbing(insurer(965, ["a", "c"])), [("c", 2678)])),
+    absorbing(insurer(965, ["a", "b", "c"], 2207)),
+  ]
+  tier = settle_within(policies, ["a", "b", "c"], [3051, 1181, 7473], [1773, 1165, 4867])
+  expect tier.totals() == (10_773, 916) and tier.unsettled == [0, 16, 0]
+}
+
+test "with both kinds, nobody is worse off, and the values are kept to" (seed: u64) {
+  var rng = random.new(seed)
+  for _ in 0..100 {
+    order = samples.mixed_order(edit rng)
+    tier = settle_within(order.policies, samples.categories, order.losses, order.values)
+    for account in tier.accounts {
+      alone = samples.pays_alone(account.policy, order.loss_of(account.policy))
+      expect account.paid.sum() <= alone <= payments(tier)
+    }
+
+    depreciated = tier.accounts.filter(account => not account.policy.pays_replacement_cost)
+    for at, value in order.values {
+      expect depreciated.sum(account => account.settles(at)) <= value
+    }
   }
 }

@@ -59,7 +59,7 @@ spec fn subject(tier: Tier, at: Int) -> [Int] {
   account = tier.accounts[at]
   range_list(0, tier.losses.size).map(category => {
     if account.policy.absorbs_deductible and account.policy.covers.has(tier.categories[category]) {
-      tier.losses[category]
+      loss_for(account.policy, tier.losses, tier.values)[category]
     } else {
       account.alone.caps[category]
     }
@@ -261,6 +261,7 @@ proof fn absorbs_enough(tier: Tier, at: Int) {
 spec fn has_same_terms(before: Tier, after: Tier) -> Bool {
   after.categories == before.categories
     and after.losses == before.losses
+    and after.values == before.values
     and after.accounts.size == before.accounts.size
     and every at, account in after.accounts {
       identical(account.policy, before.accounts[at].policy)
