@@ -64,7 +64,7 @@ test "a later order divides what reaches it in that proportion too" (seed: u64) 
     first = samples.policies(edit rng, last_order: 1)[0]
     later = samples.policies(edit rng, last_order: 1)
       .map(policy => Policy { ..policy, order: 2, limit: none, category_limits: Map() })
-    accounts = ranking.settle(later + [first], categories, losses).last_items(later.size)
+    accounts = ranking.settle(later + [first], categories, losses, losses).last_items(later.size)
     totals = List.filled_by(losses.size, at => F64(accounts.sum(account => account.paid[at])))
     left = model.settle_alone(first, losses).leaves(losses)
     shares = proportional(later, left, totals) else continue

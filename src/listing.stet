@@ -6,21 +6,31 @@
 part proofs/listing
 
 import ./money { Cents }
-import ./policy { Assessment, Policy, in_cover, is_assessed }
+import ./policy { Assessment, Policy, are_values, in_cover, is_assessed, loss_for }
 import ./ranking { is_ranked, of_order, ranked, reaching }
 import ./tier {
   Account, borne, is_deductible_taken, is_matched, keeps_terms, policies_of, relief, settled,
+  settled_of_value,
 }
 
 // The furthest that listing may take an amount from what it is in the fixed order.
 const odd_cents = 4
 
 // All that `ranking.settle` claims of its accounts, apart from which policies they're for.
-pub spec fn is_settlement(accounts: [Account], categories: [Text], losses: [Int]) -> Bool {
+pub spec fn is_settlement(
+  accounts: [Account],
+  categories: [Text],
+  losses: [Int],
+  values: [Int],
+) -> Bool {
   (every account in accounts { keeps_terms(account, categories) })
     and losses.size == categories.size
+    and values.size == categories.size
+    and (every at, value in values { settled_of_value(accounts, at) <= value })
     and (every at, loss in losses { accounts.sum(account => settled(account, at)) <= loss })
-    and every account in accounts { is_in_turn(account, accounts, categories, losses) }
+    and every account in accounts {
+      is_in_turn(account, accounts, categories, loss_for(account.policy, losses, values))
+    }
 }
 
 // Whether an account is for the loss that reaches its order, and that order pays and takes enough.
@@ -38,15 +48,20 @@ pub spec fn is_in_turn(
 }
 
 // Returns an account for each policy, in the order in which they pay.
-pub fn settle(policies: [Policy], categories: [Text], losses: [Cents]) -> List<Account> {
-  proved require categories.size == losses.size
+pub fn settle(
+  policies: [Policy],
+  categories: [Text],
+  losses: [Cents],
+  values: [Cents],
+) -> List<Account> {
+  proved require categories.size == losses.size and are_values(values, losses)
   claim identical(policies_of(result), ranked(policies))
-  claim is_settlement(result, categories, losses)
+  claim is_settlement(result, categories, losses, values)
 
-  as_listed = ranking.settle(policies, categories, losses)
+  as_listed = ranking.settle(policies, categories, losses, values)
   if Set.of(policies.map(policy => policy.order)).size == policies.size { return as_listed }
 
-  fixed = settle_in_fixed_order(ranked(policies), categories, losses)
+  fixed = settle_in_fixed_order(ranked(policies), categories, losses, values)
   if differ_by_odd_cents(as_listed, fixed) { as_listed } else { fixed }
 }
 
@@ -74,31 +89,41 @@ fn figures(accounts: [Account]) -> List<Cents> {
 
 // Settles the categories from the smallest loss up, and the policies of each order by their terms.
 // Names only break ties. The accounts come back as they were listed.
-fn settle_in_fixed_order(policies: [Policy], categories: [Text], losses: [Cents]) -> List<Account> {
-  proved require categories.size == losses.size
-  claim identical(policies_of(result), policies) and is_settlement(result, categories, losses)
+fn settle_in_fixed_order(
+  policies: [Policy],
+  categories: [Text],
+  losses: [Cents],
+  values: [Cents],
+) -> List<Account> {
+  proved require categories.size == losses.size and are_values(values, losses)
+  claim identical(policies_of(result), policies)
+    and is_settlement(result, categories, losses, values)
 
   by_loss = Sorting.of(positions_of(losses.size).sorted_by(at => (losses[at], categories[at])))
   fixed_categories = pick(categories, by_loss.sorted)
   fixed_losses = pick(losses, by_loss.sorted)
-  keys = policies.map(policy => sort_key(policy, fixed_categories, fixed_losses))
+  fixed_values = pick(values, by_loss.sorted)
+  keys = policies.map(
+    policy => sort_key(policy, fixed_categories, policy.own_loss(fixed_losses, fixed_values))
+  )
   by_terms = Sorting.of(
     positions_of(policies.size).sorted_by(at => keys[at]).sorted_by(at => policies[at].order)
   )
 
   fixed_policies = pick(policies, by_terms.sorted)
   prove is_ranked(fixed_policies)
-  accounts = ranking.settle(fixed_policies, fixed_categories, fixed_losses)
+  accounts = ranking.settle(fixed_policies, fixed_categories, fixed_losses, fixed_values)
   prove identical(policies_of(accounts), fixed_policies)
-  prove is_settlement(accounts, fixed_categories, fixed_losses)
+  prove is_settlement(accounts, fixed_categories, fixed_losses, fixed_values)
 
   in_order = pick(accounts, by_terms.restored)
   prove identical(policies_of(in_order), policies)
-  proof any_order_is_settled(accounts, in_order, fixed_categories, fixed_losses)
+  proof any_order_is_settled(accounts, in_order, fixed_categories, fixed_losses, fixed_values)
 
   as_listed = in_order.map(account => relisted(account, by_loss.restored))
   proof any_listing_is_settled(
-    in_order, fixed_categories, fixed_losses, by_loss.restored, as_listed, categories, losses,
+    in_order, fixed_categories, fixed_losses, fixed_values, by_loss.restored, as_listed, categories,
+    losses, values,
   )
   as_listed
 }

@@ -35,6 +35,11 @@ pub fn Policy.own_loss(self, losses: [Cents], values: [Cents]) -> [Cents] {
   if @pays_replacement_cost { losses } else { values }
 }
 
+// Whether a replacement-cost policy covers a category, so that its items can release depreciation.
+pub fn holds_back(policies: [Policy], category: Text) -> Bool {
+  policies.any(policy => policy.pays_replacement_cost and policy.covers.has(category))
+}
+
 // How a policy would settle a loss by itself.
 pub data Assessment {
   caps: List<Cents>,     // For each category, the covered loss that's within its limit.

@@ -1,13 +1,18 @@
 // Applies the policies in their order. Each tier gets only what the earlier ones left unsettled, so
 // a later policy never changes an earlier one's payment, or pays its deductible.
-import ./money { Cents }
-import ./policy { Policy, is_assessed }
-import ./tier { Account, is_deductible_taken, is_matched, keeps_terms, policies_of, settled }
+import ./kinds
+import ./money { Cents, excess_over, minus }
+import ./policy { Policy, are_values, is_assessed, loss_for }
+import ./tier {
+  Account, is_deductible_taken, is_matched, keeps_terms, policies_of, settled, settled_of_value,
+}
 
-// What the policies that come before an order leave of each category's loss.
+// What the policies that come before an order leave of each category's loss, or of its value. All
+// that they settle comes out of the value first.
 pub spec fn reaching(order: Int, accounts: [Account], losses: [Int]) -> [Int] {
   earlier = accounts.filter(account => account.policy.order < order)
-  range_list(0, losses.size).map(at => losses[at] - earlier.sum(account => settled(account, at)))
+  range_list(0, losses.size)
+    .map(at => max(losses[at] - earlier.sum(account => settled(account, at)), 0))
 }
 
 pub spec fn of_order(order: Int, accounts: [Account]) -> [Account] {
@@ -15,15 +20,21 @@ pub spec fn of_order(order: Int, accounts: [Account]) -> [Account] {
 }
 
 // Returns an account for each policy, in the order in which they pay.
-pub fn settle(policies: [Policy], categories: [Text], losses: [Cents]) -> List<Account> {
-  proved require categories.size == losses.size
+pub fn settle(
+  policies: [Policy],
+  categories: [Text],
+  losses: [Cents],
+  values: [Cents],
+) -> List<Account> {
+  proved require categories.size == losses.size and are_values(values, losses)
   claim identical(policies_of(result), ranked(policies))
   claim every account in result { keeps_terms(account, categories) }
   claim every category, loss in losses { result.sum(account => settled(account, category)) <= loss }
+  claim every category, value in values { settled_of_value(result, category) <= value }
 
   // What a policy would pay alone follows from its terms, and from the loss that reaches it.
   claim every account in result {
-    left = reaching(account.policy.order, result, losses)
+    left = reaching(account.policy.order, result, loss_for(account.policy, losses, values))
     is_assessed(account.alone, account.policy, categories, left)
   }
 
@@ -34,12 +45,14 @@ pub fn settle(policies: [Policy], categories: [Text], losses: [Cents]) -> List<A
   claim every account in result { is_matched(account, of_order(account.policy.order, result)) }
 
   var accounts = List<Account>(), unsettled = copy losses
+  released = minus(losses, values)
   in_order = ranked(policies)
   while accounts.size < in_order.size {
     invariant every category, loss in losses {
       accounts.sum(account => settled(account, category)) + unsettled[category] == loss
     }
 
+    invariant every category, value in values { settled_of_value(accounts, category) <= value }
     invariant identical(policies_of(accounts), in_order[..accounts.size])
     invariant every account in accounts { keeps_terms(account, categories) }
     invariant every account in accounts {
@@ -47,7 +60,7 @@ pub fn settle(policies: [Policy], categories: [Text], losses: [Cents]) -> List<A
     }
 
     invariant every account in accounts {
-      left = reaching(account.policy.order, accounts, losses)
+      left = reaching(account.policy.order, accounts, loss_for(account.policy, losses, values))
       is_assessed(account.alone, account.policy, categories, left)
     }
 
@@ -61,23 +74,28 @@ pub fn settle(policies: [Policy], categories: [Text], losses: [Cents]) -> List<A
 
     waiting = in_order[accounts.size..]
     tier_size = waiting.count(policy => policy.order == waiting[0].order)
-    next = tier.settle(waiting[..tier_size], categories, unsettled)
+    value_left = excess_over(unsettled, released)
+    next = kinds.settle(waiting[..tier_size], categories, unsettled, value_left)
     proof first_tier(waiting, tier_size)
     spec before = accounts
-    prove every account in next.accounts { account.policy.order == waiting[0].order }
+    prove every account in next { account.policy.order == waiting[0].order }
     prove reaching(waiting[0].order, before, losses) == unsettled
-    accounts.extend(next.accounts)
+    prove reaching(waiting[0].order, before, values) == value_left
+    accounts.extend(next)
     prove every account in accounts {
       reaching(account.policy.order, accounts, losses)
-        == reaching(account.policy.order, before, losses)
+          == reaching(account.policy.order, before, losses)
+        and reaching(account.policy.order, accounts, values)
+          == reaching(account.policy.order, before, values)
     }
 
-    prove identical(of_order(waiting[0].order, accounts), next.accounts)
+    prove identical(of_order(waiting[0].order, accounts), next)
     prove every account in before {
       identical(of_order(account.policy.order, accounts), of_order(account.policy.order, before))
     }
 
-    unsettled = next.unsettled
+    unsettled =
+      minus(unsettled, List.filled_by(losses.size, at => next.sum(account => account.settles(at))))
   }
 
   accounts

@@ -13,7 +13,7 @@ const primary = Policy {
 const excess = Policy { name: "excess", order: 2, covers: ["stock", "tools"], deductible: 1000 }
 
 fn payments(policies: [Policy], stock: Cents, tools: Cents) -> List<(Text, Int)> {
-  settle(policies, ["stock", "tools"], [stock, tools])
+  settle(policies, ["stock", "tools"], [stock, tools], [stock, tools])
     .map(account => (account.policy.name, account.paid.sum()))
 }
 
@@ -36,8 +36,9 @@ test "a later policy never changes an earlier one's account" (seed: u64) {
   for _ in 0..20 {
     policies = samples.policies(edit rng, last_order: 3)
     losses = samples.categories.map(_ => samples.amount(edit rng))
-    without = settle(policies.filter(policy => policy.order < 3), samples.categories, losses)
-    expect settle(policies, samples.categories, losses)[..without.size] == without
+    without =
+      settle(policies.filter(policy => policy.order < 3), samples.categories, losses, losses)
+    expect settle(policies, samples.categories, losses, losses)[..without.size] == without
   }
 }
 
@@ -54,7 +55,7 @@ test "with an order for each policy, every amount is what the plain model says" 
     rng.shuffle(edit listed)
 
     var left = samples.categories.map(_ => samples.amount(edit rng))
-    accounts = settle(listed, samples.categories, left)
+    accounts = settle(listed, samples.categories, left, left)
     for at, policy in policies {
       expected = model.settle_alone(policy, left)
       expect accounts[at].policy == policy and outcome(accounts[at]) == expected
@@ -69,7 +70,7 @@ fn for_random_orders(seed: u64, check: fn([Account], [Cents])) {
   for _ in 0..50 {
     policies = samples.policies(edit rng, last_order: 3) + samples.policies(edit rng, last_order: 3)
     var left = samples.categories.map(_ => Cents(3 * samples.amount(edit rng)))
-    all = settle(policies, samples.categories, left)
+    all = settle(policies, samples.categories, left, left)
     for order in 1..=3 {
       accounts = all.filter(account => account.policy.order == order)
       expect accounts.map(account => account.policy)
@@ -82,7 +83,8 @@ fn for_random_orders(seed: u64, check: fn([Account], [Cents])) {
 
 test "an order settles what's left as if it were the whole loss" (seed: u64) {
   for_random_orders(seed, (accounts, left) => {
-    expect accounts == settle(accounts.map(account => account.policy), samples.categories, left)
+    expect accounts
+      == settle(accounts.map(account => account.policy), samples.categories, left, left)
     if accounts is [only] {
       expect outcome(only) == model.settle_alone(only.policy, left)
     }
@@ -96,4 +98,21 @@ test "in any order, sharing leaves neither the customer nor an insurer worse off
       expect account.paid.sum() <= samples.pays_alone(account.policy, left) <= total
     }
   })
+}
+
+test "with both kinds, each policy gets what the model leaves of its own loss" (seed: u64) {
+  var rng = random.new(seed)
+  for _ in 0..50 {
+    var order = samples.mixed_order(edit rng)
+    for at in 0..order.policies.size { order.policies[at].order = 1 + at }
+    for account in settle(order.policies, samples.categories, order.losses, order.values) {
+      expected = model.settle_alone(account.policy, order.loss_of(account.policy))
+      expect outcome(account) == expected
+
+      // All of it comes out of the value first.
+      left = expected.leaves(order.losses)
+      order.values = money.excess_over(order.values, model.less(order.losses, left))
+      order.losses = left
+    }
+  }
 }

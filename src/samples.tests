@@ -102,6 +102,34 @@ pub fn items(edit rng: random.Rng) -> List<Item> {
   all
 }
 
+// The same items, most of which are replaced. That may be for less than their value, or for more
+// than their cost.
+pub fn replaced(edit rng: random.Rng, all: [Item]) -> List<Item> {
+  all.map(item => Item { ..item, replaced_for: spending(edit rng, item.replacement_cost) })
+}
+
+pub fn spending(edit rng: random.Rng, cost: Cents) -> Cents? {
+  match rng.below(6) {
+    0 => none
+    1 => 0
+    2 => cost
+    else => cost / 2 + rng.below(cost + 1)
+  }
+}
+
+// A plain model of what an item releases.
+pub fn released(item: Item, all: [Policy]) -> Cents {
+  if not all.any(policy => policy.pays_replacement_cost and policy.covers.has(item.category)) {
+    return 0
+  }
+
+  max(
+    min(item.replaced_for else 0, item.replacement_cost)
+      - (item.replacement_cost - item.depreciation),
+    0,
+  )
+}
+
 // The depreciated loss in each of `categories`.
 pub fn losses(all: [Item]) -> List<Cents> {
   categories.map(category => {

@@ -1,10 +1,12 @@
 // Settles a whole event, from its policies and its items as they stand.
-import ./itemizing { Item, Line, Totals, itemize }
+import ./itemizing { Item, Line, Totals, in_all, itemize }
 import ./listing
-import ./money { Cents }
-import ./policy { Policy, allows, is_assessed }
+import ./money { Cents, plus }
+import ./policy { Policy, allows, holds_back, is_assessed, loss_for }
 import ./ranking
-import ./tier { Account, is_deductible_taken, is_matched, keeps_terms, policies_of, settled }
+import ./tier {
+  Account, is_deductible_taken, is_matched, keeps_terms, policies_of, settled, settled_of_value,
+}
 
 pub data Section { category: Text, lines: List<Line> }
 
@@ -14,8 +16,12 @@ pub data Settlement { accounts: List<Account>, sections: List<Section> }
 // Whether the insurers' payments and the customer's part add up to each item's loss.
 spec fn adds_up(section: Section, policy_count: Int) -> Bool {
   every line in section.lines {
-    customer =
-      line.item.depreciation + line.withheld + line.absorbed + line.over_limit + line.not_covered
+    customer = line.item.depreciation
+      - line.released
+      + line.withheld
+      + line.absorbed
+      + line.over_limit
+      + line.not_covered
     line.payments.size == policy_count
       and line.payments.sum() + customer == line.item.replacement_cost
   }
@@ -33,11 +39,40 @@ spec fn absorbed(sections: [Section]) -> Int {
   sections.sum(section => section.lines.sum(line => line.absorbed))
 }
 
+spec fn value_of(item: Item) -> Int { item.replacement_cost - item.depreciation }
+
 // Each section's loss, less depreciation.
+spec fn values_of(sections: [Section]) -> [Int] {
+  sections.map(section => section.lines.sum(line => value_of(line.item)))
+}
+
+// The same, with what's released.
 spec fn claimable(sections: [Section]) -> [Int] {
-  sections.map(section => {
-    section.lines.sum(line => line.item.replacement_cost - line.item.depreciation)
-  })
+  sections.map(section => section.lines.sum(line => value_of(line.item) + line.released))
+}
+
+// An item that a replacement-cost policy covers releases what was spent above its depreciated
+// value, up to its depreciation.
+spec fn release(item: Item, policies: [Policy]) -> Int {
+  is_covered = any policy in policies {
+    policy.pays_replacement_cost and policy.covers.has(item.category)
+  }
+
+  if is_covered and item.replaced_for is some(spent) and spent > value_of(item) {
+    min(spent - value_of(item), item.depreciation)
+  } else {
+    0
+  }
+}
+
+// Whether the insurers pay no more for each item than its value and what's released, and the
+// depreciated-value policies together no more than its value.
+spec fn keeps_to_values(section: Section, accounts: [Account]) -> Bool {
+  every line in section.lines {
+    of_value = range_list(0, min(accounts.size, line.payments.size))
+      .sum(at => if accounts[at].policy.pays_replacement_cost { 0 } else { line.payments[at] })
+    of_value <= value_of(line.item) and line.payments.sum() <= value_of(line.item) + line.released
+  }
 }
 
 pub fn settle(policies: [Policy], items: [Item]) -> Settlement {
@@ -56,6 +91,11 @@ pub fn settle(policies: [Policy], items: [Item]) -> Settlement {
   }
 
   claim every section in result.sections { adds_up(section, policies.size) }
+  claim every section in result.sections {
+    every line in section.lines { line.released == release(line.item, policies) }
+  }
+
+  claim every section in result.sections { keeps_to_values(section, result.accounts) }
 
   // The rounded payments for the items keep to every limit.
   claim every at, account in result.accounts {
@@ -101,9 +141,10 @@ pub fn settle(policies: [Policy], items: [Item]) -> Settlement {
   }
 
   // What a policy would pay alone follows from its terms, and from what the earlier orders leave of
-  // the items' loss.
+  // the items' loss. Released depreciation only counts if it pays replacement cost.
   claim every account in result.accounts {
-    left = ranking.reaching(account.policy.order, result.accounts, claimable(result.sections))
+    own = loss_for(account.policy, claimable(result.sections), values_of(result.sections))
+    left = ranking.reaching(account.policy.order, result.accounts, own)
     names = result.sections.map(section => section.category)
     is_assessed(account.alone, account.policy, names, left)
   }
@@ -111,40 +152,58 @@ pub fn settle(policies: [Policy], items: [Item]) -> Settlement {
   by_category = items.group_by(item => item.category)
   categories = by_category.keys()
   groups = by_category.values()
-  losses: List<Cents> = groups.map(group => group.sum(item => item.value()))
-  accounts = listing.settle(policies, categories, losses)
+  released =
+    List.filled_by(groups.size, at => releases(groups[at], holds_back(policies, categories[at])))
+  values: List<Cents> = groups.map(group => group.sum(item => item.value()))
+  losses = plus(values, released.map(amounts => amounts.sum()))
+  accounts = listing.settle(policies, categories, losses, values)
   prove every account in accounts {
     peers = ranking.of_order(account.policy.order, accounts)
     if peers.size == 1 { identical(peers, [account]) }
   }
 
-  sections = itemize_categories(categories, groups, accounts)
+  sections = itemize_categories(categories, groups, released, accounts)
   prove every at, section in sections {
-    section.lines.sum(line => line.item.replacement_cost - line.item.depreciation) == losses[at]
+    section.lines.sum(line => value_of(line.item)) == values[at]
+      and section.lines.sum(line => line.released) == released[at].sum()
   }
 
-  prove claimable(sections) == losses
+  prove claimable(sections) == losses and values_of(sections) == values
   prove sections.map(section => section.category) == categories
   Settlement { accounts, sections }
+}
+
+fn releases(items: [Item], is_held_back: Bool) -> List<Cents> {
+  items.map(item => if is_held_back { item.releasable() } else { 0 })
+}
+
+// Whether the accounts settle no more of the category at this position than its items have lost.
+spec fn fits(accounts: [Account], at: Int, items: [Item], released: [Int]) -> Bool {
+  released.size == items.size
+    and (every number, item in items { released[number] <= item.depreciation })
+    and settled_of_value(accounts, at) <= items.sum(value_of)
+    and accounts.sum(account => settled(account, at)) <= items.sum(value_of) + released.sum()
 }
 
 fn itemize_categories(
   categories: [Text],
   groups: [List<Item>],
+  released: [List<Cents>],
   accounts: [Account],
 ) -> List<Section> {
-  proved require groups.size == categories.size
+  proved require groups.size == categories.size and released.size == categories.size
   proved require every account in accounts { keeps_terms(account, categories) }
-  proved require every at, group in groups {
-    accounts.sum(account => settled(account, at)) <= group.sum(item => item.value())
-  }
-
+  proved require every at, group in groups { fits(accounts, at, group, released[at]) }
   claim result.size == groups.size
   claim every at, section in result {
     section.category == categories[at] and section.lines.map(line => line.item) == groups[at]
   }
 
-  claim every section in result { adds_up(section, accounts.size) }
+  claim every at, section in result { section.lines.map(line => line.released) == released[at] }
+  claim every section in result {
+    adds_up(section, accounts.size) and keeps_to_values(section, accounts)
+  }
+
   claim every at, section in result {
     every policy, account in accounts { paid(section, policy) == account.paid[at] }
   }
@@ -160,21 +219,52 @@ fn itemize_categories(
       section.category == categories[done] and section.lines.map(line => line.item) == groups[done]
     }
 
-    invariant every section in sections { adds_up(section, accounts.size) }
+    invariant every done, section in sections {
+      section.lines.map(line => line.released) == released[done]
+    }
+
+    invariant every section in sections {
+      adds_up(section, accounts.size) and keeps_to_values(section, accounts)
+    }
+
     invariant every done, section in sections {
       every policy, account in accounts { paid(section, policy) == account.paid[done] }
     }
 
     invariant every done, section in sections { has_deductibles(section, accounts, done) }
 
-    sections.push(Section {
-      category,
-      lines: itemize(groups[at], totals_for(accounts, at, category)),
-    })
+    sections.push(itemize_category(category, at, groups[at], released[at], accounts))
   }
 
   proof deductibles_add_up(sections, accounts)
   sections
+}
+
+fn itemize_category(
+  category: Text,
+  at: Size,
+  items: [Item],
+  released: [Cents],
+  accounts: [Account],
+) -> Section {
+  proved require every account in accounts {
+    at < account.paid.size and at < account.withheld.size and at < account.absorbed.size
+  }
+
+  proved require fits(accounts, at, items, released)
+  claim result.category == category and result.lines.map(line => line.item) == items
+  claim result.lines.map(line => line.released) == released
+  claim adds_up(result, accounts.size) and keeps_to_values(result, accounts)
+  claim every policy, account in accounts { paid(result, policy) == account.paid[at] }
+  claim has_deductibles(result, accounts, at)
+
+  // With nothing released, the kinds are alike, and even their odd cents don't depend on the kind.
+  is_by_kind = released.sum() > 0
+  first =
+    totals_for(accounts, at, account => is_by_kind and not account.policy.pays_replacement_cost)
+  rest = totals_for(accounts, at, account => not is_by_kind or account.policy.pays_replacement_cost)
+  is_covered = accounts.any(account => account.policy.covers.has(category))
+  Section { category, lines: itemize(items, released, first, rest, is_covered) }
 }
 
 // Whether a section's lines bear the deductibles of the category at this position.
@@ -198,14 +288,10 @@ proof fn deductibles_add_up(sections: [Section], accounts: [Account]) {
   if sections.size > 0 { deductibles_add_up(sections[..sections.size - 1], accounts) }
 }
 
-fn totals_for(accounts: [Account], at: Size, category: Str) -> Totals {
-  claim result.payments.sum() + result.withheld + result.absorbed
-    == accounts.sum(account => settled(account, at))
-
+fn totals_for(accounts: [Account], at: Size, is_in: fn(Account) -> Bool) -> Totals {
   Totals {
-    payments: accounts.map(account => account.paid[at]),
-    withheld: accounts.sum(account => account.withheld[at]),
-    absorbed: accounts.sum(account => account.absorbed[at]),
-    is_covered: accounts.any(account => account.policy.covers.has(category)),
+    payments: accounts.map(account => if is_in(account) { account.paid[at] } else { 0 }),
+    withheld: accounts.sum(account => if is_in(account) { account.withheld[at] } else { 0 }),
+    absorbed: accounts.sum(account => if is_in(account) { account.absorbed[at] } else { 0 }),
   }
 }

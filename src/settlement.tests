@@ -100,3 +100,61 @@ test "no item is over a limit or not covered while a policy of any order has roo
     }
   }
 }
+
+// Every amount of a settlement that isn't just copied from the claim.
+fn Settlement.figures(self) -> List<List<Cents>> {
+  @sections.flat_map(section => section.lines).map(line => {
+    line.payments
+      + [line.depreciation(), line.withheld, line.absorbed, line.over_limit, line.not_covered]
+  }) + @accounts.flat_map(account => [account.paid, account.withheld, account.absorbed])
+}
+
+test "with nothing released, the kinds of the policies change no figure" (seed: u64) {
+  var rng = random.new(seed)
+  for _ in 0..20 {
+    policies = samples.policies(edit rng, last_order: 2)
+    items = samples.items(edit rng)
+    cheap = items.map(each => Item { ..each, replaced_for: rng.below(each.value() + 1) })
+    expect settle(samples.of_both_kinds(edit rng, policies), cheap).figures()
+      == settle(policies, items).figures()
+  }
+}
+
+test "if every policy pays replacement cost, a release is the same as lower depreciation" (
+  seed: u64,
+) {
+  var rng = random.new(seed)
+  for _ in 0..20 {
+    policies = samples.policies(edit rng, last_order: 2)
+    replacing = policies.map(policy => Policy { ..policy, pays_replacement_cost: true })
+    items = samples.replaced(edit rng, samples.items(edit rng))
+    lowered = items.map(each => {
+      item(
+        each.category,
+        each.replacement_cost,
+        each.depreciation - samples.released(each, replacing),
+      )
+    })
+
+    expect settle(replacing, items).figures() == settle(policies, lowered).figures()
+  }
+}
+
+test "a depreciated-value policy's payment is spread by value, whatever is released" (seed: u64) {
+  var rng = random.new(seed)
+  for _ in 0..20 {
+    policies = samples.of_both_kinds(edit rng, samples.policies(edit rng, last_order: 2))
+    settlement = settle(policies, samples.replaced(edit rng, samples.items(edit rng)))
+    for section in settlement.sections {
+      whole = section.lines.sum(line => line.item.value())
+      for line in section.lines {
+        expect line.released == samples.released(line.item, policies)
+        for at, payment in line.payments {
+          if settlement.accounts[at].policy.pays_replacement_cost { continue }
+          expect (payment * whole - section.paid_by(at) * line.item.value()).abs()
+            <= (at + 3) * whole
+        }
+      }
+    }
+  }
+}

@@ -63,7 +63,7 @@ fn who_bears_what(settled: Settlement) -> Text {
 fn customer_parts(settled: Settlement) -> Text {
   headings: List<Text> = ["Depreciation", "Deductible", "Absorbed", "Over limit", "Not covered"]
   reasons = item_table("WHY THE CUSTOMER BEARS IT", headings, settled, line => {
-    [line.item.depreciation, line.withheld, line.absorbed, line.over_limit, line.not_covered]
+    [line.depreciation(), line.withheld, line.absorbed, line.over_limit, line.not_covered]
   })
 
   reasons + "Absorbed is loss over a limit that also counts as deductible.\n"

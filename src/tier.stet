@@ -22,6 +22,15 @@ pub spec fn settled(account: Account, category: Int) -> Int {
   account.paid[category] + account.withheld[category] + account.absorbed[category]
 }
 
+// All that the depreciated-value policies settle of a category's loss.
+pub spec fn settled_of_value(accounts: [Account], category: Int) -> Int {
+  accounts.sum(account => if account.policy.pays_replacement_cost {
+    0
+  } else {
+    settled(account, category)
+  })
+}
+
 pub spec fn keeps_terms(account: Account, categories: [Text]) -> Bool {
   policy = account.policy
   account.paid.size == categories.size
@@ -919,7 +928,7 @@ fn Tier.enter(edit self, at: Size, account: Account) {
   @accounts[at] = account
 }
 
-fn Account.settles(self, category: Size) -> Cents {
+pub fn Account.settles(self, category: Size) -> Cents {
   @paid[category] + @withheld[category] + @absorbed[category]
 }
 

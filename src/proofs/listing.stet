@@ -49,12 +49,21 @@ proof fn any_order_is_settled(
   after: [Account],
   categories: [Text],
   losses: [Int],
+  values: [Int],
 ) {
-  require is_permutation(after, before) and is_settlement(before, categories, losses)
-  claim is_settlement(after, categories, losses)
+  require is_permutation(after, before) and is_settlement(before, categories, losses, values)
+  claim is_settlement(after, categories, losses, values)
 
-  prove every account in after { is_in_turn(account, after, categories, losses) } by {
-    any_order_is_in_turn(account, before, after, categories, losses)
+  prove every account in after {
+    is_in_turn(account, after, categories, loss_for(account.policy, losses, values))
+  } by {
+    any_order_is_in_turn(
+      account,
+      before,
+      after,
+      categories,
+      loss_for(account.policy, losses, values),
+    )
   }
 }
 
@@ -106,28 +115,34 @@ proof fn any_listing_is_settled(
   before: [Account],
   categories: [Text],
   losses: [Int],
+  values: [Int],
   positions: [Int],
   after: [Account],
   new_categories: [Text],
   new_losses: [Int],
+  new_values: [Int],
 ) {
   require is_reordering(positions) and are_relisted(after, before, positions)
   require is_picked(new_categories, categories, positions)
-  require is_picked(new_losses, losses, positions)
-  require is_settlement(before, categories, losses)
-  claim is_settlement(after, new_categories, new_losses)
+  require is_picked(new_losses, losses, positions) and is_picked(new_values, values, positions)
+  require is_settlement(before, categories, losses, values)
+  claim is_settlement(after, new_categories, new_losses, new_values)
 
   prove every account in after { keeps_terms(account, new_categories) }
   prove every at, position in positions {
     after.sum(account => settled(account, at)) == before.sum(account => settled(account, position))
+      and settled_of_value(after, at) == settled_of_value(before, position)
   }
 
-  prove every at, account in after { is_in_turn(account, after, new_categories, new_losses) } by {
+  prove every at, account in after {
+    is_in_turn(account, after, new_categories, loss_for(account.policy, new_losses, new_values))
+  } by {
+    own = loss_for(account.policy, losses, values)
     order = account.policy.order
     relisting_keeps_turns(after, before, positions, account.policy)
-    prove is_in_turn(before[at], before, categories, losses)
-    left = reaching(order, before, losses)
-    new_left = reaching(order, after, new_losses)
+    prove is_in_turn(before[at], before, categories, own)
+    left = reaching(order, before, own)
+    new_left = reaching(order, after, loss_for(account.policy, new_losses, new_values))
     relisting_keeps_cover(account.policy, categories, left, positions, new_categories, new_left)
     prove is_assessed(account.alone, account.policy, new_categories, new_left)
   }
