@@ -433,3 +433,27 @@ test "an odd cent that an earlier policy leaves doesn't decide how many deductib
   )
   expect totals_by_name(policies, items.reversed()) == totals_by_name(policies, items)
 }
+
+test "with released depreciation too, listing and names move only odd cents" (seed: u64) {
+  shapes: List<List<Int>> = [[1, 1], [1, 2, 2], [1, 1, 2], [1, 1, 2, 2], [1, 1, 1, 1, 2]]
+  var rng = random.new(seed)
+  for _ in 0..20 {
+    var drawn = List<Policy>()
+    for at, order in shapes[rng.below(shapes.size)] {
+      drawn.push(Policy { ..samples.policies(edit rng, last_order: 1)[0], name: "{at}", order })
+    }
+
+    policies = samples.of_both_kinds(edit rng, drawn)
+    items = samples.replaced(edit rng, samples.items(edit rng))
+    var other_policies = policies.reversed(), other_items = copy items
+    rng.shuffle(edit other_items)
+    if policies.count(policy => policy.order == 1) <= 2 {
+      other_policies = other_policies.map(with_aliases)
+      other_items = other_items.map(item => Item { ..item, category: alias(item.category) })
+    }
+
+    before = totals_by_name(policies, items)
+    after = totals_by_name(other_policies, other_items)
+    for name, paid in before { expect (paid - after[name]).abs() <= 2 * categories.size }
+  }
+}

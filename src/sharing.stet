@@ -186,6 +186,16 @@ pub fn Shares.held_to(take self, values: [Cents]) -> Shares {
   self
 }
 
+// Goes on from these shares with new covers, which have to allow all that's paid so far. No policy
+// then pays less in all than it does now.
+pub fn Shares.extended(self, covers: [Cover], wanted: [List<Cents>]) -> Shares {
+  require every cover in covers { cover.caps.size == @losses.size }
+
+  var shares = Shares.new(covers, @losses, @values)
+  shares.accept(@paid)
+  if shares.unpaid.sum() == 0 { shares } else { shares.completed(wanted) }
+}
+
 // Adds what each policy is still wanted to pay, and then as much more as can be paid.
 fn Shares.completed(take self, wanted: [List<Cents>]) -> Shares {
   claim result.covers == @covers and result.losses == @losses and result.values == @values

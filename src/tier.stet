@@ -46,9 +46,11 @@ pub spec fn keeps_terms(account: Account, categories: [Text]) -> Bool {
     and (policy.absorbs_deductible or account.absorbed.sum() == 0)
 }
 
+pub fn Account.is_depreciated(self) -> Bool { not @policy.pays_replacement_cost }
+
 // Amounts that fall under an account's policy, up to these caps and this budget.
 pub fn Account.cover(self, take caps: List<Cents>, budget: Cents) -> Cover {
-  Cover { caps, budget, is_depreciated: not @policy.pays_replacement_cost }
+  Cover { caps, budget, is_depreciated: @is_depreciated() }
 }
 
 // What's left of each category's value, after all that the depreciated-value policies settle.

@@ -1,0 +1,242 @@
+// Divides an order's settlement again, where both kinds of policy share it. Each depreciated-value
+// policy starts from what it would pay if nothing were released, and the others pay the rest.
+//
+// The shares here have a row for each policy's payments, and then one for what each withholds.
+// What's absorbed stays as it was found.
+import ./money { Cents, excess_over, minus, plus, prorate }
+import ./sharing { Cover, Shares, share_within }
+import ./tier { Account, keeps_terms, settled, settled_of_value }
+
+// Each list of accounts has one for every policy.
+data Order {
+  found: List<Account>,       // As they share the whole loss, in the usual proportions.
+  unreleased: List<Account>,  // As they share it with nothing released.
+  categories: List<Text>,
+  losses: List<Cents>,
+  values: List<Cents>,
+}
+
+pub fn divide(
+  found: [Account],
+  unreleased: [Account],
+  categories: [Text],
+  losses: [Cents],
+  values: [Cents],
+) -> List<Account> {
+  proved require losses.size == categories.size and values.size == categories.size
+  proved require every account in found { keeps_terms(account, categories) }
+  claim result.size == found.size
+  claim every at, account in result {
+    identical(account.policy, found[at].policy)
+      and account.alone == found[at].alone
+      and keeps_terms(account, categories)
+  }
+
+  claim every at, loss in losses { result.sum(account => settled(account, at)) <= loss }
+  claim every at, value in values { settled_of_value(result, at) <= value }
+
+  count = found.size
+  rows = Order { found, unreleased, categories, losses, values }.share().paid
+  accounts = List.filled_by(count, at => Account { ..found[at], withheld: rows[count + at] })
+  pay_in_full(accounts, rows[..count], losses, values)
+}
+
+// Each step only pays what the earlier ones leave.
+fn Order.share(self) -> Shares {
+  count = @found.size
+  payers = @found.map(account => @payer(account))
+  start = @start(payers)
+
+  // The replacement-cost policies pay the rest. Failing that, they take over from the others, if
+  // that frees those to pay it.
+  var shares = @pay_more(start, by_kind(as_they_stand(start), payers), @with_rest(start))
+  shares = @pay_more(shares, by_kind(start.covers, payers), shares.paid)
+
+  // Only then does a depreciated-value policy pay more in all.
+  most = @pay_more(shares, payers, shares.paid)
+  paid =
+    List.filled_by(count, at => if payers[at].is_depreciated { most.paid[at].sum() } else { 0 })
+  excess = paid.sum() - @most_to_take_over()
+  if excess <= 0 { return most }
+
+  // That much isn't taken over from anyone. It was their deductible, so it's withheld again.
+  shares = @withhold_more(shares, excess, account => account.is_depreciated())
+  @pay_more(shares, payers, shares.paid)
+}
+
+// The most that an insurer may pay. Where loss is over the limits, one that pays replacement cost
+// mustn't displace another, which would then have room for it.
+fn Order.payer(self, account: Account) -> Cover {
+  caps = if account.is_depreciated() {
+    copy account.alone.caps
+  } else {
+    @held_where_left_over(account.alone.caps, account.paid)
+  }
+
+  account.cover(caps, account.alone.payable)
+}
+
+fn Order.is_left_over(self, at: Size) -> Bool {
+  @found.sum(account => account.settles(at)) < @losses[at]
+}
+
+fn Order.held_where_left_over(self, caps: [Cents], amounts: [Cents]) -> List<Cents> {
+  List.filled_by(caps.size, at => if @is_left_over(at) { amounts[at] } else { caps[at] })
+}
+
+// The depreciated-value policies pay what they would with nothing released, and the customer bears
+// the deductible that was found.
+fn Order.start(self, payers: [Cover]) -> Shares {
+  pool = @pool()
+  values = minus(@values, @total(depreciated(@found), (account, at) => account.absorbed[at]))
+  nothing = List.filled(pool.size, Cents(0))
+  owed = @unreleased.map(account => if account.is_depreciated() { account.paid } else { nothing })
+  owing = List.filled_by(payers.size, at => Cover { ..payers[at], budget: owed[at].sum() })
+  withheld = @found.map(account => account.withheld)
+  parts = row_totals(withheld)
+  paid =
+    share_within(owing + @bearers(pool, parts.map(_ => Cents(0))), pool, values, owed + withheld)
+  shares = paid.extended(owing + @bearers(pool, parts), owed + withheld)
+
+  // If those payments leave no room for some of a part, it goes to the other policies.
+  short = parts.sum() - row_totals(shares.paid[payers.size..]).sum()
+  @withhold_more(shares, short, account => account.alone.payable > 0)
+}
+
+// What's to be paid or withheld in each category. A depreciated-value policy that's held by its
+// limit may spread it differently with nothing released, so there's room for that too.
+fn Order.pool(self) -> List<Cents> {
+  found = @total(@found, (account, at) => account.paid[at] + account.withheld[at])
+  owed = @total(depreciated(@unreleased), (account, at) => account.paid[at] + account.withheld[at])
+  most = minus(@losses, @total(@found, (account, at) => account.absorbed[at]))
+  List.filled_by(most.size, at => min(most[at], max(found[at], owed[at])))
+}
+
+// Where each policy's part of the deductible may be withheld.
+fn Order.bearers(self, pool: [Cents], parts: [Cents]) -> List<Cover> {
+  List.filled_by(@found.size, at => {
+    account = @found[at]
+    most = account.policy.deductible - account.absorbed.sum()
+    account.cover(account.policy.covered_parts(@categories, pool), min(parts[at], most))
+  })
+}
+
+// Withholds up to this much more under some of the policies, in proportion to their room.
+fn Order.withhold_more(self, shares: Shares, amount: Cents, is_in: fn(Account) -> Bool) -> Shares {
+  if amount == 0 { return copy shares }
+
+  count = @found.size
+  payers = List.filled_by(count, at => Cover { ..shares.covers[at], budget: shares.paid[at].sum() })
+  least = row_totals(shares.paid[count..])
+  whole: List<Cents> = List.filled_by(count, at => if is_in(@found[at]) {
+    @found[at].policy.deductible
+  } else {
+    least[at]
+  })
+
+  most = shares.extended(payers + @bearers(shares.losses, whole), shares.paid).paid[count..]
+  parts = plus(least, prorate(amount, excess_over(row_totals(most), least)))
+  shares.extended(payers + @bearers(shares.losses, parts), shares.paid)
+}
+
+// Pays more under these covers. The deductible only moves if they can't pay all that it leaves, and
+// never to where loss is over the limits.
+fn Order.pay_more(self, start: Shares, payers: [Cover], wanted: [List<Cents>]) -> Shares {
+  count = payers.size
+  shares = start.extended(payers + as_they_stand(start)[count..], wanted)
+  withheld = start.paid[count..]
+  bearers = @bearers(start.losses, row_totals(withheld))
+  moving = List.filled_by(count, at => {
+    larger = plus(withheld[at], excess_over(@found[at].withheld, withheld[at]))
+    Cover { ..bearers[at], caps: @held_where_left_over(bearers[at].caps, larger) }
+  })
+
+  shares.extended(payers + moving, shares.paid)
+}
+
+// The shares, with what's unpaid divided among the replacement-cost policies in proportion to what
+// each would pay alone. If they were found to pay just that much, they keep those payments.
+fn Order.with_rest(self, shares: Shares) -> List<List<Cents>> {
+  replacing = List.filled_by(@found.size, at => at).filter(at => not @found[at].is_depreciated())
+  alone = replacing.map(at => @found[at].alone.paid())
+  var rows = copy shares.paid
+  for category, rest in shares.unpaid {
+    var amounts = replacing.map(at => @found[at].paid[category])
+    if amounts.sum() != rest {
+      caps = replacing.map(at => shares.covers[at].caps[category])
+      amounts = money.divide(rest, alone.map(row => row[category]), caps)
+    }
+
+    for number, at in replacing { rows[at][category] = amounts[number] }
+  }
+
+  rows
+}
+
+// What all the policies would pay with nothing released, in the depreciated-value policies' cover.
+fn Order.most_to_take_over(self) -> Cents {
+  policies = depreciated(@found).map(account => account.policy)
+  paid = @total(@unreleased, (account, at) => account.paid[at])
+  List
+    .filled_by(paid.size, at => at)
+    .filter(at => policies.any(policy => policy.covers.has(@categories[at])))
+    .sum(at => paid[at])
+}
+
+// Adds up one of the accounts' amounts, for each category.
+fn Order.total(self, accounts: [Account], amount_of: fn(Account, Size) -> Cents) -> List<Cents> {
+  List.filled_by(@categories.size, at => accounts.sum(account => amount_of(account, at)))
+}
+
+fn depreciated(accounts: [Account]) -> List<Account> {
+  accounts.filter(account => account.is_depreciated())
+}
+
+fn row_totals(rows: [List<Cents>]) -> List<Cents> { rows.map(row => row.sum()) }
+
+// The payers, with each depreciated one's cover taken from the first list.
+fn by_kind(covers: [Cover], payers: [Cover]) -> List<Cover> {
+  List.filled_by(payers.size, at => if payers[at].is_depreciated { covers[at] } else { payers[at] })
+}
+
+// Covers that keep every amount where it is.
+fn as_they_stand(shares: Shares) -> List<Cover> {
+  List.filled_by(shares.covers.size, at => Cover { ..shares.covers[at], caps: shares.paid[at] })
+}
+
+// Gives the accounts these payments. If that leaves loss over the limits that an insurer now has
+// room for, it pays that too. What's withheld counts toward its category limit.
+fn pay_in_full(
+  accounts: [Account],
+  payments: [List<Cents>],
+  losses: [Cents],
+  values: [Cents],
+) -> List<Account> {
+  size = losses.size
+  withheld: List<Cents> = List.filled_by(size, at => accounts.sum(account => account.withheld[at]))
+  payable: List<Cents> = List.filled_by(
+    size,
+    at => losses[at] - withheld[at] - accounts.sum(account => account.absorbed[at]),
+  )
+  value_left: List<Cents> = List.filled_by(size, at => {
+    values[at] - accounts.sum(account => if account.is_depreciated() {
+      account.withheld[at] + account.absorbed[at]
+    } else {
+      0
+    })
+  })
+
+  is_left_over = List.filled_by(size, at => payments.sum(row => row[at]) < payable[at])
+  payers = List.filled_by(accounts.size, number => {
+    alone = accounts[number].alone
+    caps: List<Cents> = List.filled_by(size, at => {
+      most = if is_left_over[at] { alone.caps[at] - withheld[at] } else { 0 }
+      min(alone.caps[at], max(payments[number][at], most))
+    })
+
+    accounts[number].cover(caps, alone.payable)
+  })
+
+  paid = share_within(payers, payable, value_left, payments).paid
+  List.filled_by(accounts.size, at => Account { ..accounts[at], paid: paid[at] })
+}

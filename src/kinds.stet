@@ -1,0 +1,98 @@
+// Settles one order, whose policies may be of either kind. Those that pay replacement cost get the
+// whole of each loss, and the others only its depreciated value.
+import ./anchoring
+import ./money { Cents }
+import ./policy { Policy, are_values, holds_back, is_assessed, loss_for }
+import ./tier {
+  Account, is_deductible_taken, is_matched, keeps_terms, policies_of, settled, settled_of_value,
+}
+
+pub fn settle(
+  policies: [Policy],
+  categories: [Text],
+  losses: [Cents],
+  values: [Cents],
+) -> List<Account> {
+  proved require categories.size == losses.size and are_values(values, losses)
+  claim identical(policies_of(result), policies)
+  claim every account in result { keeps_terms(account, categories) }
+  claim every account in result {
+    is_assessed(account.alone, account.policy, categories, loss_for(account.policy, losses, values))
+  }
+
+  claim every at, loss in losses { result.sum(account => settled(account, at)) <= loss }
+  claim every at, value in values { settled_of_value(result, at) <= value }
+  claim every account in result {
+    is_deductible_taken(account, result) and is_matched(account, result)
+  }
+
+  if losses == values or policies.all(policy => not policy.pays_replacement_cost) {
+    return tier.settle(policies, categories, values).accounts
+  }
+
+  if policies.all(policy => policy.pays_replacement_cost) {
+    return tier.settle(policies, categories, losses).accounts
+  }
+
+  unreleased = tier.settle(policies, categories, values).accounts
+  found = settle_together(policies, categories, losses, values)
+  accounts = anchoring.divide(found, unreleased, categories, losses, values)
+
+  // Dividing can change the totals here, so what's proved of those that were found doesn't carry
+  // over.
+  for account in accounts {
+    if not keeps_bounds(account, accounts) {
+      panic("dividing pays enough, and takes the deductible")
+    }
+  }
+
+  accounts
+}
+
+fn total_paid(accounts: [Account]) -> Cents { accounts.sum(account => account.paid.sum()) }
+
+fn keeps_bounds(account: Account, accounts: [Account]) -> Bool {
+  claim result == (is_deductible_taken(account, accounts) and is_matched(account, accounts))
+
+  deductible = account.policy.deductible
+  borne = accounts.sum(other => i128(other.withheld.sum()) + other.absorbed.sum())
+  relief = accounts.sum(other => if other.policy.deductible < deductible {
+    i128(other.alone.payable)
+  } else {
+    0
+  })
+
+  account.alone.payable <= total_paid(accounts)
+    and (account.alone.payable == 0 or borne + relief >= deductible)
+}
+
+// Settles both kinds as any policies share. Released depreciation only counts where it's covered,
+// and it doesn't make a depreciated-value policy overlap with another.
+fn settle_together(
+  policies: [Policy],
+  categories: [Text],
+  losses: [Cents],
+  values: [Cents],
+) -> List<Account> {
+  reached: List<Cents> = List.filled_by(losses.size, at => {
+    if holds_back(policies, categories[at]) { losses[at] } else { values[at] }
+  })
+
+  only_released = List
+    .filled_by(losses.size, at => at)
+    .filter(at => values[at] == 0 and reached[at] > 0)
+    .map(at => categories[at])
+  narrowed = policies.map(policy => Policy {
+    ..policy,
+    covers: policy.covers.filter(
+      name => policy.pays_replacement_cost or not only_released.has(name)
+    ),
+  })
+
+  accounts = tier.settle_within(narrowed, categories, reached, values).accounts
+  List.filled_by(policies.size, at => Account {
+    ..accounts[at],
+    policy: policies[at],
+    alone: policies[at].assess(categories, policies[at].own_loss(losses, values)),
+  })
+}
