@@ -15,6 +15,9 @@ pub data History {
   // For each version, what each of `latest`'s accounts has to pay on top of the earlier versions'
   // payments. It's negative if those were too much.
   due: List<List<Int>>,
+  // What each would pay on top of that, if the items that are still waiting were replaced at their
+  // cost. It's none if no policy pays replacement cost.
+  due_if_replaced: List<Int>?,
 }
 
 // Whether these payments come to just what each insurer owes under a settlement.
@@ -40,6 +43,14 @@ pub fn settle_versions(policies: [Policy], versions: [Version]) -> History {
     is_paid_up(result.due[..number + 1], settle(policies, version.items))
   }
 
+  claim (result.due_if_replaced is none) == policies.all(policy => not policy.pays_replacement_cost)
+  claim if result.due_if_replaced is some(extra) {
+    replaced = settle(policies, all_replaced(versions[versions.size - 1].items))
+    extra.size == policies.size and every at, account in replaced.accounts {
+      result.due.sum(row => row[at]) + extra[at] == account.paid.sum()
+    }
+  }
+
   var latest = settle(policies, versions[0].items)
   var due: List<List<Int>> = [latest.accounts.map(account => Int(account.paid.sum()))]
   for number in 1..versions.size {
@@ -52,17 +63,29 @@ pub fn settle_versions(policies: [Policy], versions: [Version]) -> History {
 
     revised = settle(policies, versions[number].items)
     spec before = due
-    due.push(
-      List.filled_by(
-        policies.size,
-        at => revised.accounts[at].paid.sum() - latest.accounts[at].paid.sum(),
-      )
-    )
+    due.push(extra_payments(latest, revised))
     prove due[..number] == before
     prove is_paid_up(due[..number + 1], revised)
     prove every done in 0..number { due[..done + 1] == before[..done + 1] }
     latest = revised
   }
 
-  History { latest, due }
+  due_if_replaced: List<Int>? = if policies.any(policy => policy.pays_replacement_cost) {
+    extra_payments(latest, settle(policies, all_replaced(versions[versions.size - 1].items)))
+  } else {
+    none
+  }
+
+  History { latest, due, due_if_replaced }
+}
+
+fn extra_payments(before: Settlement, after: Settlement) -> List<Int> {
+  List.filled_by(
+    before.accounts.size,
+    at => after.accounts[at].paid.sum() - before.accounts[at].paid.sum(),
+  )
+}
+
+fn all_replaced(items: [Item]) -> List<Item> {
+  items.map(item => Item { ..item, replaced_for: item.replaced_for else item.replacement_cost })
 }

@@ -7,6 +7,7 @@ import ./claim_drafts
 const bakery: Str = embed "../examples/bakery.json"
 const bakery_statement: Str = embed "../examples/bakery.txt"
 const sharing_examples = embed "../examples/sharing/"
+const replacement_examples = embed "../examples/replacement/"
 
 fn with_tool(scene: fn()) {
   scenarios.run(main, autostart: false, files: [("bakery.json", bakery)], scene)
@@ -51,6 +52,89 @@ test "a policy that would pay nothing comes after those with an equal deductible
 
 test "each absorbed deductible is spread by what was over the limits before any" with scenarios {
   expect_sharing_example(each("both-absorb", "three-absorb"))
+}
+
+fn replacement_example(name: Str) -> Text {
+  (_, bytes) =
+    replacement_examples.first_where(((file, _)) => file == name) else panic("it's an example")
+  bytes.utf8_lossy()
+}
+
+fn expect_replacement_example(name: Str) {
+  with_tool(() => {
+    write_file("claim.json", replacement_example("{name}.json"))
+    expect run_command("claim.json") == CommandResult { stdout: replacement_example("{name}.txt") }
+  })
+}
+
+test "what's released is settled under the same limits and the same deductible" with scenarios {
+  expect_replacement_example(each("receipts", "absorbed"))
+}
+
+test "a later policy gets what's left of its own kind of loss" with scenarios {
+  expect_replacement_example(each("later-policy-pays", "later-policy-gets-value"))
+}
+
+test "a depreciated-value policy that shares only pays more to help the customer" with scenarios {
+  expect_replacement_example(each("shared", "taken-over"))
+}
+
+test "an earlier statement shows what was then held back" with scenarios {
+  with_tool(() => {
+    write_file("claim.json", replacement_example("receipts.json"))
+    expect run_command("claim.json --revision 0")
+      == CommandResult { stdout: replacement_example("receipts-first.txt") }
+  })
+}
+
+test "replacing the bakery's oven costs Keystone nothing" with scenarios {
+  with_tool(() => {
+    write_file(
+      "claim.json",
+      bakery
+        .replace(`"limit": 50000,`, `"limit": 50000, "pays_replacement_cost": true,`)
+        .replace(
+          "\n  ]\n}",
+          `, {"note": "New oven", "changes": [{"name": "Deck oven", "replaced_for": 13200}]}]}`,
+        ),
+    )
+    expect run_command("claim.json").stdout
+      .ends_with("Extra payment due from Harbor: 3,300.00\nExtra payment due from Keystone: 0.00\n")
+  })
+}
+
+// Replacing the stock draws the first policy's limit away from the tools, and leaves less of the
+// stock's value to the second.
+test "what's due if the rest is replaced can be negative" with scenarios {
+  claim_text = """
+    \{"event": "Flood", "policies": [
+      \{"name": "A", "order": 1, "covers": ["stock", "tools"], "limit": 100, "deductible": 0,
+       "absorbs_deductible": false, "pays_replacement_cost": true},
+      \{"name": "B", "order": 2, "covers": ["stock"], "deductible": 0, "absorbs_deductible": false}
+    ], "items": [
+      \{"name": "Flour", "category": "stock", "replacement_cost": 300, "depreciation": 200},
+      \{"name": "Mixer", "category": "tools", "replacement_cost": 100}
+    ]}
+    """
+  with_tool(() => {
+    write_file("claim.json", claim_text)
+    expect run_command("claim.json").stdout
+      .contains("Due if the rest is replaced    0.00  -25.00\n")
+  })
+}
+
+test "a replacement is a mistake if no policy pays replacement cost" with scenarios {
+  with_tool(() => {
+    write_file(
+      "claim.json",
+      replacement_example("shared.json").replace(`cost": true`, `cost": false`),
+    )
+    expect run_command("claim.json") == CommandResult {
+      exit_code: 1,
+      stderr: `allocate: claim.json: revision 1: item "Oven" has replaced_for, but no policy has "pays_replacement_cost": true`
+        + "\n",
+    }
+  })
 }
 
 test "an earlier statement can be printed again, as it was before later revisions" with scenarios {

@@ -4,26 +4,26 @@ import unicode
 import ./history { History, Version }
 import ./itemizing { Item, Line }
 import ./money { Cents }
+import ./policy { holds_back }
 import ./settlement { Settlement }
 import ./tier { Account }
 
 // The statement for the last of these versions.
 pub fn write(title: Str, versions: [Version], history: History) -> Text {
   number = versions.size - 1
+  items = versions[number].items
   var parts: List<Text> = [
     plain_line("Settlement for {title}") + plain_line(version_name(number, versions[number])),
   ]
   if number > 0 {
-    parts.push(revised_items(versions[number - 1].items, versions[number].items))
+    parts.push(
+      revised_items(versions[number - 1].items, items, has_replacement_cost(history.latest))
+    )
   }
 
-  parts.extend([
-    who_bears_what(history.latest),
-    customer_parts(history.latest),
-    terms_applied(history.latest),
-    payments(versions, history),
-    due_now(history),
-  ])
+  parts.extend([who_bears_what(history.latest), customer_parts(history.latest)])
+  if held_back(items, history.latest) is some(table_text) { parts.push(table_text) }
+  parts.extend([terms_applied(history.latest), payments(versions, history), due_now(history)])
   parts.join("\n")
 }
 
@@ -31,23 +31,32 @@ fn version_name(number: Int, version: Version) -> Text {
   if number == 0 { "First settlement" } else { "Revision {number}: {version.note}" }
 }
 
-fn revised_items(before: [Item], after: [Item]) -> Text {
+fn has_replacement_cost(settled: Settlement) -> Bool {
+  settled.accounts.any(account => account.policy.pays_replacement_cost)
+}
+
+fn revised_items(before: [Item], after: [Item], shows_replacements: Bool) -> Text {
   var rows: List<List<Text>> = [
     row("REVISED ITEMS", ["Old cost", "New cost", "Old depreciation", "New depreciation"]),
   ]
+  if shows_replacements { rows[0].push("Replaced for") }
   for at, item in after {
     earlier = before.get(at)
     if earlier == item { continue }
-    rows.push(row(item.name, [
+    var cells: List<Text> = [
       format_or(earlier?.replacement_cost, "new item"),
       money.format(item.replacement_cost),
       format_or(earlier?.depreciation, "-"),
       money.format(item.depreciation),
-    ]))
+    ]
+    if shows_replacements { cells.push(replaced_for(item)) }
+    rows.push(row(item.name, cells))
   }
 
   if rows.size == 1 { "This revision leaves every item as it was.\n" } else { lay_out(rows) }
 }
+
+fn replaced_for(item: Item) -> Text { format_or(item.replaced_for, "not yet") }
 
 fn who_bears_what(settled: Settlement) -> Text {
   item_table(
@@ -97,6 +106,34 @@ fn column_totals(rows: [List<Cents>], columns: Size) -> List<Cents> {
   List.filled_by(columns, column => rows.sum(amounts => amounts[column]))
 }
 
+// Lists the items in the file's order. It's none if no depreciation is held back.
+fn held_back(items: [Item], settled: Settlement) -> Text? {
+  policies = settled.accounts.map(account => account.policy)
+  var released = Map<Text, Cents>()
+  for section in settled.sections {
+    if not holds_back(policies, section.category) { continue }
+    for line in section.lines {
+      if line.item.depreciation > 0 { released[line.item.name] = line.released }
+    }
+  }
+
+  if released.is_empty() { return none }
+
+  var rows: List<List<Text>> = [
+    row("DEPRECIATION HELD BACK", ["Depreciation", "Replaced for", "Released"]),
+  ]
+  for item in items {
+    amount = released.get(item.name) else continue
+    rows.push(row(item.name, [
+      money.format(item.depreciation),
+      replaced_for(item),
+      money.format(amount),
+    ]))
+  }
+
+  lay_out(rows)
+}
+
 fn terms_applied(settled: Settlement) -> Text {
   accounts = settled.accounts
   var rows: List<List<Text>> = [
@@ -116,11 +153,19 @@ fn terms_applied(settled: Settlement) -> Text {
   rows.extend([
     row("Policy limit", accounts.map(account => format_or(account.policy.limit, "no limit"))),
     policy_row("Deductible", accounts, account => account.policy.deductible),
-    row("May be absorbed", accounts.map(account => if account.policy.absorbs_deductible {
-      "yes"
-    } else {
-      "no"
-    })),
+    yes_or_no_row("May be absorbed", accounts, account => account.policy.absorbs_deductible),
+  ])
+  if has_replacement_cost(settled) {
+    rows.push(
+      yes_or_no_row(
+        "Pays replacement cost",
+        accounts,
+        account => account.policy.pays_replacement_cost,
+      )
+    )
+  }
+
+  rows.extend([
     policy_row("Covered loss that reaches it", accounts, account => account.alone.covered),
     policy_row("Would pay without sharing", accounts, account => account.alone.payable),
     policy_row("Deductible withheld", accounts, account => account.withheld.sum()),
@@ -137,6 +182,10 @@ fn payments(versions: [Version], history: History) -> Text {
   }
 
   rows.push(policy_row("Total", history.latest.accounts, account => account.paid.sum()))
+  if history.due_if_replaced is some(due) {
+    rows.push(row("Due if the rest is replaced", due.map(amount => money.format(amount))))
+  }
+
   lay_out(rows)
 }
 
@@ -172,6 +221,10 @@ fn policy_names(settled: Settlement) -> List<Text> {
 
 fn policy_row(label: Str, accounts: [Account], amount_of: fn(Account) -> Int) -> List<Text> {
   row(label, accounts.map(account => money.format(amount_of(account))))
+}
+
+fn yes_or_no_row(label: Str, accounts: [Account], is_so: fn(Account) -> Bool) -> List<Text> {
+  row(label, accounts.map(account => if is_so(account) { "yes" } else { "no" }))
 }
 
 fn formatted(amounts: [Cents]) -> List<Text> { amounts.map(amount => money.format(amount)) }
