@@ -2,6 +2,7 @@
 import ./itemizing { Item }
 import ./money { Cents }
 import ./policy { Policy }
+import ./samples
 import ./settlement
 
 // A printed table's cells, by the label of their row. The title is the label of the headings.
@@ -46,7 +47,7 @@ fn Table.expect_totals(self, items: [Item]) {
 // The statement has a column for each policy, in this order.
 fn by_order(policies: [Policy]) -> List<Policy> { policies.sorted_by(policy => policy.order) }
 
-// Checks rules 1 to 3 of NOTES.md, from nothing but the claim and what's printed.
+// Checks rules 1 to 3 and 10 of NOTES.md, from nothing but the claim and what's printed.
 pub fn expect_rules(statement: Str, policies: [Policy], items: [Item]) {
   bearers = find_table(statement, "WHO BEARS EACH ITEM")
   reasons = find_table(statement, "WHY THE CUSTOMER BEARS IT")
@@ -57,8 +58,17 @@ pub fn expect_rules(statement: Str, policies: [Policy], items: [Item]) {
     row = bearers.amounts(item.name)
     why = reasons.amounts(item.name)
     expect row[0] == item.replacement_cost and row[1..].sum() == row[0]
-    expect why[0] == item.depreciation and why.sum() == row.last()
+    released = samples.released(item, policies)
+    expect why[0] == item.depreciation - released and why.sum() == row.last()
     expect row.all(amount => amount >= 0) and why.all(amount => amount >= 0)
+
+    var of_value = 0
+    for at, policy in by_order(policies) {
+      if not policy.pays_replacement_cost { of_value += row[1 + at] }
+    }
+
+    value = item.replacement_cost - item.depreciation
+    expect of_value <= value and row[1..1 + policies.size].sum() <= value + released
   }
 
   withheld = terms.amounts("Deductible withheld")
@@ -110,10 +120,48 @@ pub fn expect_settlement(statement: Str, policies: [Policy], items: [Item]) {
 
     expect terms.amounts("Deductible")[at] == policy.deductible
     expect terms.rows["May be absorbed"][at] == if policy.absorbs_deductible { "yes" } else { "no" }
+    expect terms.rows.has("Pays replacement cost") == has_replacement_cost(policies)
+    if terms.rows.get("Pays replacement cost") is some(cells) {
+      expect cells[at] == if policy.pays_replacement_cost { "yes" } else { "no" }
+    }
+
     expect terms.amounts("Covered loss that reaches it")[at] == account.alone.covered
     expect terms.amounts("Would pay without sharing")[at] == account.alone.payable
     expect terms.amounts("Deductible withheld")[at] == account.withheld.sum()
     expect terms.amounts("Deductible absorbed")[at] == account.absorbed.sum()
+  }
+}
+
+fn has_replacement_cost(policies: [Policy]) -> Bool {
+  policies.any(policy => policy.pays_replacement_cost)
+}
+
+fn expect_spent(cell: Str, item: Item) {
+  if item.replaced_for is some(spent) {
+    expect cents(cell) == spent
+  } else {
+    expect cell == "not yet"
+  }
+}
+
+// Checks that the items whose depreciation is held back, and no others, are listed in the file's
+// order.
+pub fn expect_held_back(statement: Str, policies: [Policy], items: [Item]) {
+  title = "DEPRECIATION HELD BACK"
+  replacing = policies.filter(policy => policy.pays_replacement_cost)
+  held = items.filter(
+    item => item.depreciation > 0 and replacing.any(policy => policy.covers.has(item.category))
+  )
+  expect statement.contains(title) == (held.size > 0)
+  if held.is_empty() { return }
+
+  rows = find_table(statement, title).rows
+  expect rows.keys()[1..] == held.map(item => item.name)
+  for item in held {
+    [depreciation, spent, released] = rows[item.name] else panic("there are three columns")
+    expect cents(depreciation) == item.depreciation
+      and cents(released) == samples.released(item, policies)
+    expect_spent(spent, item)
   }
 }
 
@@ -125,7 +173,8 @@ fn expect_limit(cell: Str, limit: Cents?) {
 pub fn expect_payments(statement: Str, policies: [Policy], versions: [List<Item>]) {
   payments = find_table(statement, "PAYMENTS")
   names = by_order(policies).map(policy => policy.name)
-  expect payments.rows["PAYMENTS"] == names and payments.rows.size == versions.size + 2
+  expect payments.rows["PAYMENTS"] == names
+  expect payments.rows.size == versions.size + if has_replacement_cost(policies) { 3 } else { 2 }
 
   var paid = names.map(_ => 0), due = List<Int>()
   for number, items in versions {
@@ -136,6 +185,18 @@ pub fn expect_payments(statement: Str, policies: [Policy], versions: [List<Item>
   }
 
   expect payments.amounts("Total") == paid
+  if has_replacement_cost(policies) {
+    var replaced = copy versions[versions.size - 1]
+    for edit item in replaced {
+      if item.replaced_for is none { item.replaced_for = item.replacement_cost }
+    }
+
+    waiting = payments.amounts("Due if the rest is replaced")
+    for at, account in settlement.settle(policies, replaced).accounts {
+      expect paid[at] + waiting[at] == account.paid.sum()
+    }
+  }
+
   kind = if versions.size == 1 { "Payment" } else { "Extra payment" }
   for at, line in statement.lines().last_items(names.size) {
     (words, some(amount)) = line.cut_text(": ") else panic("a line ends with its amount")
@@ -146,7 +207,7 @@ pub fn expect_payments(statement: Str, policies: [Policy], versions: [List<Item>
 }
 
 // Checks that the revised items, and no others, are listed with their old and new amounts.
-pub fn expect_revised(statement: Str, before: [Item], after: [Item]) {
+pub fn expect_revised(statement: Str, policies: [Policy], before: [Item], after: [Item]) {
   if before == after {
     expect statement.contains("This revision leaves every item as it was.")
     return
@@ -155,7 +216,11 @@ pub fn expect_revised(statement: Str, before: [Item], after: [Item]) {
   revised = find_table(statement, "REVISED ITEMS")
   for item in after {
     expect revised.rows.has(item.name) == not before.has(item)
-    [old_cost, cost, old_depreciation, depreciation] = revised.rows.get(item.name) else continue
+    cells = revised.rows.get(item.name) else continue
+    expect cells.size == if has_replacement_cost(policies) { 5 } else { 4 }
+    if cells.get(4) is some(spent) { expect_spent(spent, item) }
+
+    [old_cost, cost, old_depreciation, depreciation, ..] = cells else never
     expect cents(cost) == item.replacement_cost and cents(depreciation) == item.depreciation
     if before.first_where(each => each.name == item.name) is some(was) {
       expect cents(old_cost) == was.replacement_cost and cents(old_depreciation) == was.depreciation

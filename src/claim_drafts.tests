@@ -11,7 +11,13 @@ pub data Draft { file: Text, policies: List<Policy>, versions: List<List<Item>> 
 // A percentage is in hundredths of a percent.
 type Depreciation = amount(Cents) | percent(Int)
 
-data Entry { name: Text, category: Text, cost: Cents, depreciation: Depreciation = :amount(0) }
+data Entry {
+  name: Text,
+  category: Text,
+  cost: Cents,
+  depreciation: Depreciation = :amount(0),
+  replaced_for: Cents? = none,
+}
 
 pub fn draw(edit rng: random.Rng) -> Draft {
   var policies = samples.policies(edit rng, last_order: 3)
@@ -21,17 +27,25 @@ pub fn draw(edit rng: random.Rng) -> Draft {
     if policy.covers.is_empty() { policy.covers.push(categories[0]) }
   }
 
+  if rng.below(2) == 0 { policies = samples.of_both_kinds(edit rng, policies) }
+  can_replace = policies.any(policy => policy.pays_replacement_cost)
+
   var entries = List<Entry>()
-  items = add_entries(edit rng, edit entries, 1 + rng.below(6))
+  items = add_entries(edit rng, edit entries, 1 + rng.below(6), can_replace)
   var versions: List<List<Item>> = [entries.map(to_item)], revisions = List<Text>()
   for number in 1..=rng.below(5) {
     var changes = List<Text>()
     for edit entry in entries {
-      if rng.below(3) == 0 { changes.push(change(edit rng, edit entry)) }
+      if rng.below(3) == 0 { changes.push(change(edit rng, edit entry, can_replace)) }
     }
 
     rng.shuffle(edit changes)
-    found = add_entries(edit rng, edit entries, if changes.is_empty() { 1 } else { rng.below(3) })
+    found = add_entries(
+      edit rng,
+      edit entries,
+      if changes.is_empty() { 1 } else { rng.below(3) },
+      can_replace,
+    )
     note = field("note", quoted("note {number}"))
     revisions.push(object([note, field("changes", list(changes)), field("new_items", found)]))
     versions.push(entries.map(to_item))
@@ -54,11 +68,22 @@ fn to_item(entry: Entry) -> Item {
     :percent(hundredths) => entry.cost * hundredths / 10_000
   }
 
-  Item { name: entry.name, category: entry.category, replacement_cost: entry.cost, depreciation }
+  Item {
+    name: entry.name,
+    category: entry.category,
+    replacement_cost: entry.cost,
+    depreciation,
+    replaced_for: entry.replaced_for,
+  }
 }
 
 // Adds some entries, and returns them as they're written in the file.
-fn add_entries(edit rng: random.Rng, edit entries: List<Entry>, count: Int) -> Text {
+fn add_entries(
+  edit rng: random.Rng,
+  edit entries: List<Entry>,
+  count: Int,
+  can_replace: Bool,
+) -> Text {
   var written = List<Text>()
   for _ in 0..count {
     category = categories[rng.below(categories.size)]
@@ -69,6 +94,7 @@ fn add_entries(edit rng: random.Rng, edit entries: List<Entry>, count: Int) -> T
       field("replacement_cost", decimal(entry.cost)),
     ]
     if rng.below(3) > 0 { fields.push(depreciate(edit rng, edit entry)) }
+    if can_replace and rng.below(2) == 0 { fields.push(spend(edit rng, edit entry)) }
 
     written.push(object(fields))
     entries.push(entry)
@@ -77,9 +103,15 @@ fn add_entries(edit rng: random.Rng, edit entries: List<Entry>, count: Int) -> T
   list(written)
 }
 
-// Changes the cost, the depreciation or both, and returns the change as it's written.
-fn change(edit rng: random.Rng, edit entry: Entry) -> Text {
+// Changes some of the cost, the depreciation and what was spent, and returns the change as it's
+// written.
+fn change(edit rng: random.Rng, edit entry: Entry, can_replace: Bool) -> Text {
   var fields: List<Text> = [field("name", quoted(entry.name))]
+  if can_replace and rng.below(2) == 0 {
+    fields.push(spend(edit rng, edit entry))
+    if rng.below(2) == 0 { return object(fields) }
+  }
+
   has_new_cost = rng.below(4) > 0
   if has_new_cost {
     entry.cost = samples.amount(edit rng)
@@ -106,6 +138,12 @@ fn depreciate(edit rng: random.Rng, edit entry: Entry) -> Text {
   }
 }
 
+fn spend(edit rng: random.Rng, edit entry: Entry) -> Text {
+  cents = samples.spending(edit rng, entry.cost) else entry.cost
+  entry.replaced_for = cents
+  field("replaced_for", decimal(cents))
+}
+
 fn write_policy(policy: Policy) -> Text {
   limits = policy.category_limits.map((category, limit) => field(category, decimal(limit)))
   var fields: List<Text> = [
@@ -117,6 +155,7 @@ fn write_policy(policy: Policy) -> Text {
     field("absorbs_deductible", "{policy.absorbs_deductible}"),
   ]
   if policy.limit is some(limit) { fields.push(field("limit", decimal(limit))) }
+  if policy.pays_replacement_cost { fields.push(field("pays_replacement_cost", "true")) }
 
   object(fields)
 }

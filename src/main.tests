@@ -166,9 +166,10 @@ test "every statement of a random file has the right figures" (seed: u64) with s
       expect printed.exit_code == 0 and printed.stderr == ""
       audit.expect_rules(printed.stdout, draft.policies, items)
       audit.expect_settlement(printed.stdout, draft.policies, items)
+      audit.expect_held_back(printed.stdout, draft.policies, items)
       audit.expect_payments(printed.stdout, draft.policies, draft.versions[..number + 1])
       if number > 0 {
-        audit.expect_revised(printed.stdout, draft.versions[number - 1], items)
+        audit.expect_revised(printed.stdout, draft.policies, draft.versions[number - 1], items)
       }
 
       if number == draft.versions.size - 1 { expect run_command("claim.json") == printed }
