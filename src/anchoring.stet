@@ -3,9 +3,10 @@
 //
 // The shares here have a row for each policy's payments, and then one for what each withholds.
 // What's absorbed stays as it was found.
-import ./money { Cents, excess_over, minus, plus, prorate }
+import ./money { Cents, excess_over, prorate }
+import ./policy { allows }
 import ./sharing { Cover, Shares, share_within }
-import ./tier { Account, keeps_terms, settled, settled_of_value }
+import ./tier { Account, borne_at, has_size, keeps_terms, settled, settled_of_value }
 
 // Each list of accounts has one for every policy.
 data Order {
@@ -16,6 +17,15 @@ data Order {
   values: List<Cents>,
 }
 
+// Whether an account keeps those of its terms that dividing leaves as they are.
+pub spec fn is_divisible(account: Account, categories: [Text]) -> Bool {
+  policy = account.policy
+  has_size(account, categories.size)
+    and (every at, cap in account.alone.caps { allows(policy, categories[at], cap) })
+    and (if policy.limit is some(limit) { account.alone.payable <= limit })
+    and (policy.absorbs_deductible or account.absorbed.sum() == 0)
+}
+
 pub fn divide(
   found: [Account],
   unreleased: [Account],
@@ -24,7 +34,7 @@ pub fn divide(
   values: [Cents],
 ) -> List<Account> {
   proved require losses.size == categories.size and values.size == categories.size
-  proved require every account in found { keeps_terms(account, categories) }
+  proved require every account in found { is_divisible(account, categories) }
   claim result.size == found.size
   claim every at, account in result {
     identical(account.policy, found[at].policy)
@@ -41,8 +51,19 @@ pub fn divide(
   pay_in_full(accounts, rows[..count], losses, values)
 }
 
+// Whether what's withheld under each policy fits in its deductible, besides what's absorbed.
+spec fn Order.keeps_deductibles(self, shares: Shares) -> Bool {
+  shares.paid.size == 2 * @found.size
+    and shares.losses.size == @categories.size
+    and every at, account in @found {
+      shares.paid[@found.size + at].sum() + account.absorbed.sum() <= account.policy.deductible
+    }
+}
+
 // Each step only pays what the earlier ones leave.
 fn Order.share(self) -> Shares {
+  claim @keeps_deductibles(result)
+
   count = @found.size
   payers = @found.map(account => @payer(account))
   start = @start(payers)
@@ -88,7 +109,8 @@ fn Order.held_where_left_over(self, caps: [Cents], amounts: [Cents]) -> List<Cen
 // the deductible that was found.
 fn Order.start(self, payers: [Cover]) -> Shares {
   pool = @pool()
-  values = minus(@values, @total(depreciated(@found), (account, at) => account.absorbed[at]))
+  absorbed = @total(depreciated(@found), (account, at) => account.absorbed[at])
+  values: List<Cents> = List.filled_by(pool.size, at => @values[at] - absorbed[at])
   nothing = List.filled(pool.size, Cents(0))
   owed = @unreleased.map(account => if account.is_depreciated() { account.paid } else { nothing })
   owing = List.filled_by(payers.size, at => Cover { ..payers[at], budget: owed[at].sum() })
@@ -108,8 +130,8 @@ fn Order.start(self, payers: [Cover]) -> Shares {
 fn Order.pool(self) -> List<Cents> {
   found = @total(@found, (account, at) => account.paid[at] + account.withheld[at])
   owed = @total(depreciated(@unreleased), (account, at) => account.paid[at] + account.withheld[at])
-  most = minus(@losses, @total(@found, (account, at) => account.absorbed[at]))
-  List.filled_by(most.size, at => min(most[at], max(found[at], owed[at])))
+  absorbed = @total(@found, (account, at) => account.absorbed[at])
+  List.filled_by(found.size, at => min(@losses[at] - absorbed[at], max(found[at], owed[at])))
 }
 
 // Where each policy's part of the deductible may be withheld.
@@ -135,19 +157,26 @@ fn Order.withhold_more(self, shares: Shares, amount: Cents, is_in: fn(Account) -
   })
 
   most = shares.extended(payers + @bearers(shares.losses, whole), shares.paid).paid[count..]
-  parts = plus(least, prorate(amount, excess_over(row_totals(most), least)))
+  more = prorate(amount, excess_over(row_totals(most), least))
+  parts: List<Cents> = List.filled_by(count, at => least[at] + more[at])
   shares.extended(payers + @bearers(shares.losses, parts), shares.paid)
 }
 
 // Pays more under these covers. The deductible only moves if they can't pay all that it leaves, and
 // never to where loss is over the limits.
 fn Order.pay_more(self, start: Shares, payers: [Cover], wanted: [List<Cents>]) -> Shares {
+  require payers.size == @found.size and start.losses.size == @categories.size
+  claim @keeps_deductibles(result)
+
   count = payers.size
   shares = start.extended(payers + as_they_stand(start)[count..], wanted)
   withheld = start.paid[count..]
   bearers = @bearers(start.losses, row_totals(withheld))
   moving = List.filled_by(count, at => {
-    larger = plus(withheld[at], excess_over(@found[at].withheld, withheld[at]))
+    larger: List<Cents> = List.filled_by(
+      @losses.size,
+      category => max(withheld[at][category], @found[at].withheld[category]),
+    )
     Cover { ..bearers[at], caps: @held_where_left_over(bearers[at].caps, larger) }
   })
 
@@ -212,20 +241,27 @@ fn pay_in_full(
   losses: [Cents],
   values: [Cents],
 ) -> List<Account> {
+  proved require values.size == losses.size
+    and every account in accounts { has_size(account, losses.size) }
+  claim result.size == accounts.size
+  claim every at, account in result {
+    identical(account, Account { ..accounts[at], paid: account.paid })
+      and account.paid.size == losses.size
+      and account.paid.sum() <= account.alone.payable
+      and every category, paid in account.paid { paid <= account.alone.caps[category] }
+  }
+
+  claim every at, loss in losses { result.sum(account => settled(account, at)) <= loss }
+  claim every at, value in values { settled_of_value(result, at) <= value }
+
   size = losses.size
   withheld: List<Cents> = List.filled_by(size, at => accounts.sum(account => account.withheld[at]))
   payable: List<Cents> = List.filled_by(
     size,
     at => losses[at] - withheld[at] - accounts.sum(account => account.absorbed[at]),
   )
-  value_left: List<Cents> = List.filled_by(size, at => {
-    values[at] - accounts.sum(account => if account.is_depreciated() {
-      account.withheld[at] + account.absorbed[at]
-    } else {
-      0
-    })
-  })
-
+  value_left: List<Cents> =
+    List.filled_by(size, at => values[at] - deductible_of_value(accounts, at))
   is_left_over = List.filled_by(size, at => payments.sum(row => row[at]) < payable[at])
   payers = List.filled_by(accounts.size, number => {
     alone = accounts[number].alone
@@ -237,6 +273,69 @@ fn pay_in_full(
     accounts[number].cover(caps, alone.payable)
   })
 
-  paid = share_within(payers, payable, value_left, payments).paid
-  List.filled_by(accounts.size, at => Account { ..accounts[at], paid: paid[at] })
+  shares = share_within(payers, payable, value_left, payments)
+  paid = List.filled_by(accounts.size, at => Account { ..accounts[at], paid: shares.paid[at] })
+  prove every at, loss in losses { paid.sum(account => settled(account, at)) <= loss } by {
+    prove paid.sum(account => account.paid[at]) == shares.paid.sum(row => row[at])
+    prove paid.sum(account => account.withheld[at] + account.absorbed[at])
+      == accounts.sum(account => account.withheld[at] + account.absorbed[at])
+  }
+
+  prove every at, value in values { settled_of_value(paid, at) <= value } by {
+    adds_payments(accounts, paid, shares, at)
+  }
+
+  paid
+}
+
+// The deductible that the customer bears in a category, under the depreciated-value policies.
+fn deductible_of_value(accounts: [Account], at: Size) -> Cents {
+  claim result == borne_of_value(accounts, at)
+
+  accounts.sum(account => if account.is_depreciated() {
+    account.withheld[at] + account.absorbed[at]
+  } else {
+    0
+  })
+}
+
+spec fn borne_of_value(accounts: [Account], at: Int) -> Int {
+  accounts.sum(account => if account.policy.pays_replacement_cost {
+    0
+  } else {
+    borne_at(account, at)
+  })
+}
+
+proof fn adds_payments(before: [Account], after: [Account], shares: Shares, at: Int) {
+  require before.size == after.size == shares.paid.size and 0 <= at < shares.losses.size
+  require every number, account in after {
+    has_size(before[number], shares.losses.size)
+      and identical(account, Account { ..before[number], paid: shares.paid[number] })
+      and shares.covers[number].is_depreciated == not account.policy.pays_replacement_cost
+  }
+
+  claim settled_of_value(after, at)
+    == sharing.paid_of_value(shares.covers, shares.paid, at) + borne_of_value(before, at)
+
+  payments = range_list(0, after.size).map(number => if shares.covers[number].is_depreciated {
+    shares.paid[number].get(at) else 0
+  } else {
+    0
+  })
+
+  deductibles = before.map(account => if account.policy.pays_replacement_cost {
+    0
+  } else {
+    borne_at(account, at)
+  })
+
+  both = after.map(account => if account.policy.pays_replacement_cost {
+    0
+  } else {
+    settled(account, at)
+  })
+
+  prove every number, amount in both { amount == payments[number] + deductibles[number] }
+  prove both.sum() == payments.sum() + deductibles.sum()
 }

@@ -99,6 +99,8 @@ pub fn divide(
   spread = List.filled_by(accounts.size, at => group.spread_as_alone(at, divided[at]))
   prove every at in 0..size {
     spread.sum(account => settled(account, at)) == divided.sum(account => settled(account, at))
+  } by {
+    prove every number, account in spread { settled(account, at) == settled(divided[number], at) }
   }
 
   spread

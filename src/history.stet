@@ -80,6 +80,12 @@ pub fn settle_versions(policies: [Policy], versions: [Version]) -> History {
 }
 
 fn extra_payments(before: Settlement, after: Settlement) -> List<Int> {
+  proved require before.accounts.size == after.accounts.size
+  claim result.size == after.accounts.size
+  claim every at, extra in result {
+    before.accounts[at].paid.sum() + extra == after.accounts[at].paid.sum()
+  }
+
   List.filled_by(
     before.accounts.size,
     at => after.accounts[at].paid.sum() - before.accounts[at].paid.sum(),

@@ -83,6 +83,14 @@ pub fn itemize(
   early = spread(edit left, first)
   left = plus(left, released)
   late = spread(edit left, rest)
+  prove every policy, row in late.payments {
+    rest.payments[policy] > 0 or every amount in row { amount == 0 }
+  }
+
+  prove every at, item in items {
+    range_list(0, rest.payments.size).sum(policy => early.payments[policy][at]) <= item.value()
+  }
+
   List.filled_by(items.size, at => Line {
     item: items[at],
     released: released[at],

@@ -74,6 +74,18 @@ fn settle_together(
   losses: [Cents],
   values: [Cents],
 ) -> List<Account> {
+  proved require categories.size == losses.size and are_values(values, losses)
+  claim identical(policies_of(result), policies)
+  claim every account in result {
+    anchoring.is_divisible(account, categories)
+      and is_assessed(
+        account.alone,
+        account.policy,
+        categories,
+        loss_for(account.policy, losses, values),
+      )
+  }
+
   reached: List<Cents> = List.filled_by(losses.size, at => {
     if holds_back(policies, categories[at]) { losses[at] } else { values[at] }
   })

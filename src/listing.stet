@@ -9,8 +9,8 @@ import ./money { Cents }
 import ./policy { Assessment, Policy, are_values, in_cover, is_assessed, loss_for }
 import ./ranking { is_ranked, of_order, ranked, reaching }
 import ./tier {
-  Account, borne, is_deductible_taken, is_matched, keeps_terms, policies_of, relief, settled,
-  settled_of_value,
+  Account, borne, has_size, is_deductible_taken, is_matched, keeps_terms, policies_of, relief,
+  settled, settled_of_value,
 }
 
 // The furthest that listing may take an amount from what it is in the fixed order.

@@ -4,7 +4,8 @@ import ./kinds
 import ./money { Cents, excess_over, minus }
 import ./policy { Policy, are_values, is_assessed, loss_for }
 import ./tier {
-  Account, is_deductible_taken, is_matched, keeps_terms, policies_of, settled, settled_of_value,
+  Account, has_size, is_deductible_taken, is_matched, keeps_terms, policies_of, settled,
+  settled_of_value,
 }
 
 // What the policies that come before an order leave of each category's loss, or of its value. All
@@ -82,11 +83,27 @@ pub fn settle(
     prove reaching(waiting[0].order, before, losses) == unsettled
     prove reaching(waiting[0].order, before, values) == value_left
     accounts.extend(next)
+    prove every at, value in values { settled_of_value(accounts, at) <= value } by {
+      prove settled_of_value(accounts, at)
+        == settled_of_value(before, at) + settled_of_value(next, at)
+      prove settled_of_value(before, at) <= before.sum(account => settled(account, at))
+    }
+
     prove every account in accounts {
-      reaching(account.policy.order, accounts, losses)
-          == reaching(account.policy.order, before, losses)
-        and reaching(account.policy.order, accounts, values)
-          == reaching(account.policy.order, before, values)
+      own = loss_for(account.policy, losses, values)
+      reaching(account.policy.order, accounts, own) == reaching(account.policy.order, before, own)
+    } by {
+      later_ones_change_nothing(
+        account.policy.order,
+        before,
+        next,
+        loss_for(account.policy, losses, values),
+      )
+    }
+
+    prove every account in next {
+      reaching(account.policy.order, before, loss_for(account.policy, losses, values))
+        == loss_for(account.policy, unsettled, value_left)
     }
 
     prove identical(of_order(waiting[0].order, accounts), next)
@@ -94,11 +111,31 @@ pub fn settle(
       identical(of_order(account.policy.order, accounts), of_order(account.policy.order, before))
     }
 
-    unsettled =
-      minus(unsettled, List.filled_by(losses.size, at => next.sum(account => account.settles(at))))
+    unsettled = left_by(next, unsettled)
   }
 
   accounts
+}
+
+fn left_by(accounts: [Account], losses: [Cents]) -> List<Cents> {
+  proved require every account in accounts { has_size(account, losses.size) }
+  claim result.size == losses.size
+  claim every at, left in result {
+    accounts.sum(account => settled(account, at)) + left == losses[at]
+  }
+
+  List.filled_by(losses.size, at => losses[at] - accounts.sum(account => account.settles(at)))
+}
+
+proof fn later_ones_change_nothing(order: Int, before: [Account], later: [Account], losses: [Int]) {
+  require every account in before + later { has_size(account, losses.size) }
+  require every account in later { account.policy.order >= order }
+  claim reaching(order, before + later, losses) == reaching(order, before, losses)
+
+  prove identical(
+    (before + later).filter(account => account.policy.order < order),
+    before.filter(account => account.policy.order < order),
+  )
 }
 
 // In a ranked list, the policies of the first order come before all the others.

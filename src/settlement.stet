@@ -1,7 +1,7 @@
 // Settles a whole event, from its policies and its items as they stand.
 import ./itemizing { Item, Line, Totals, in_all, itemize }
 import ./listing
-import ./money { Cents, plus }
+import ./money { Cents, minus, plus }
 import ./policy { Policy, allows, holds_back, is_assessed, loss_for }
 import ./ranking
 import ./tier {
@@ -259,12 +259,21 @@ fn itemize_category(
   claim has_deductibles(result, accounts, at)
 
   // With nothing released, the kinds are alike, and even their odd cents don't depend on the kind.
-  is_by_kind = released.sum() > 0
-  first =
-    totals_for(accounts, at, account => is_by_kind and not account.policy.pays_replacement_cost)
-  rest = totals_for(accounts, at, account => not is_by_kind or account.policy.pays_replacement_cost)
+  all = totals_for(accounts, at)
+  first = if released.sum() > 0 { totals_of_value(accounts, at) } else { copy all }
+  rest = Totals {
+    payments: minus(all.payments, first.payments),
+    withheld: all.withheld - first.withheld,
+    absorbed: all.absorbed - first.absorbed,
+  }
+
   is_covered = accounts.any(account => account.policy.covers.has(category))
-  Section { category, lines: itemize(items, released, first, rest, is_covered) }
+  lines = itemize(items, released, first, rest, is_covered)
+  prove every policy, account in accounts {
+    account.policy.pays_replacement_cost or rest.payments[policy] == 0
+  }
+
+  Section { category, lines }
 }
 
 // Whether a section's lines bear the deductibles of the category at this position.
@@ -288,10 +297,31 @@ proof fn deductibles_add_up(sections: [Section], accounts: [Account]) {
   if sections.size > 0 { deductibles_add_up(sections[..sections.size - 1], accounts) }
 }
 
-fn totals_for(accounts: [Account], at: Size, is_in: fn(Account) -> Bool) -> Totals {
+fn totals_for(accounts: [Account], at: Size) -> Totals {
+  claim in_all(result) == accounts.sum(account => settled(account, at))
+
   Totals {
-    payments: accounts.map(account => if is_in(account) { account.paid[at] } else { 0 }),
-    withheld: accounts.sum(account => if is_in(account) { account.withheld[at] } else { 0 }),
-    absorbed: accounts.sum(account => if is_in(account) { account.absorbed[at] } else { 0 }),
+    payments: accounts.map(account => account.paid[at]),
+    withheld: accounts.sum(account => account.withheld[at]),
+    absorbed: accounts.sum(account => account.absorbed[at]),
+  }
+}
+
+// The same, with nothing for the policies that pay replacement cost.
+fn totals_of_value(accounts: [Account], at: Size) -> Totals {
+  claim in_all(result) == settled_of_value(accounts, at)
+
+  Totals {
+    payments: accounts.map(account => if account.is_depreciated() { account.paid[at] } else { 0 }),
+    withheld: accounts.sum(account => if account.is_depreciated() {
+      account.withheld[at]
+    } else {
+      0
+    }),
+    absorbed: accounts.sum(account => if account.is_depreciated() {
+      account.absorbed[at]
+    } else {
+      0
+    }),
   }
 }

@@ -176,6 +176,11 @@ pub fn share_within(
 pub fn Shares.held_to(take self, values: [Cents]) -> Shares {
   proved require is_spent(self) and values.size == @losses.size
   claim result.covers == @covers and result.losses == @losses and is_spent_within(result, values)
+  claim every at, row in result.paid {
+    if @covers[at].is_depreciated {
+      every category, amount in row { amount <= values[category] }
+    }
+  }
 
   for category, value in values {
     if @values[category] - @value_left[category] > value {
@@ -190,6 +195,7 @@ pub fn Shares.held_to(take self, values: [Cents]) -> Shares {
 // then pays less in all than it does now.
 pub fn Shares.extended(self, covers: [Cover], wanted: [List<Cents>]) -> Shares {
   require every cover in covers { cover.caps.size == @losses.size }
+  claim result.covers == covers and result.losses == @losses
 
   var shares = Shares.new(covers, @losses, @values)
   shares.accept(@paid)

@@ -31,6 +31,13 @@ pub spec fn settled_of_value(accounts: [Account], category: Int) -> Int {
   })
 }
 
+pub spec fn has_size(account: Account, size: Int) -> Bool {
+  account.paid.size == size
+    and account.withheld.size == size
+    and account.absorbed.size == size
+    and account.alone.caps.size == size
+}
+
 pub spec fn keeps_terms(account: Account, categories: [Text]) -> Bool {
   policy = account.policy
   account.paid.size == categories.size
@@ -55,12 +62,12 @@ pub fn Account.cover(self, take caps: List<Cents>, budget: Cents) -> Cover {
 
 // What's left of each category's value, after all that the depreciated-value policies settle.
 pub fn values_left(accounts: [Account], values: [Cents]) -> List<Cents> {
+  proved require every account in accounts { has_size(account, values.size) }
+  claim result.size == values.size
+  claim every at, left in result { left == max(values[at] - settled_of_value(accounts, at), 0) }
+
   excess_over(values, List.filled_by(values.size, at => {
-    accounts.sum(account => if account.policy.pays_replacement_cost {
-      0
-    } else {
-      account.settles(at)
-    })
+    accounts.sum(account => if account.is_depreciated() { account.settles(at) } else { 0 })
   }))
 }
 
@@ -371,14 +378,64 @@ fn share_payments(
 
 fn Account.deductible_left(self) -> Cents { @policy.deductible - @withheld.sum() - @absorbed.sum() }
 
+// Shares out what's unsettled. The depreciated-value policies only have the values that are left.
+fn Tier.share_unsettled(self, covers: [Cover], weights: [List<Cents>]) -> Shares {
+  proved require covers.size == @accounts.size
+  proved require every at, cover in covers {
+    cover.is_depreciated == not @accounts[at].policy.pays_replacement_cost
+  }
+
+  claim result.covers == covers and result.losses == @unsettled
+  claim keeps_to_values(result, self)
+  claim every at, row in result.paid {
+    own = loss_for(@accounts[at].policy, @losses, @values)
+    row.sum() == covers[at].budget or every category, amount in row {
+      amount == covers[at].caps[category]
+        or @losses[category] - result.unpaid[category] >= own[category]
+    }
+  }
+
+  prove every at, left in @unsettled { settled_of_value(@accounts, at) + left <= @losses[at] }
+  sharing.share_by(covers, @unsettled, weights).held_to(values_left(@accounts, @values))
+}
+
+// Records each policy's share as its deductible.
+fn Tier.record(edit self, shares: Shares, is_absorbed: Bool) {
+  proved require shares.losses == @unsettled and has_surplus(self)
+  proved require has_room_in_subjects(self, shares.paid)
+  proved require every at, row in shares.paid {
+    policy = @accounts[at].policy
+    row.sum() + borne(@accounts[at]) <= policy.deductible
+      and (policy.absorbs_deductible or not is_absorbed or row.sum() == 0)
+      and every category, amount in row { amount == 0 or policy.covers.has(@categories[category]) }
+  }
+
+  claim has_surplus(self) and is_within_subjects(self) and keeps_room(old self, self)
+  claim @unsettled == shares.unpaid and paid_by_category(self) == paid_by_category(old self)
+  claim every at, account in @accounts {
+    borne(account) == borne((old @accounts)[at]) + shares.paid[at].sum()
+  }
+
+  for at, amounts in shares.paid {
+    invariant is_recording(old self, self, shares, at)
+    invariant is_added(old @accounts, @accounts, shares.paid, at)
+
+    spec before = self
+    if is_absorbed { @absorb(at, amounts) } else { @withhold(at, amounts) }
+    proof surplus_grows(before, self, at, amounts)
+  }
+
+  proof stays_within_subjects(old self, self, shares.paid)
+}
+
 // Marks as deductible the unpaid loss that the policies that are due would have paid with none.
 fn Tier.withhold_deductibles(edit self, is_due: [Bool]) {
-  proved require is_due.size == @accounts.size and has_surplus(self)
+  proved require is_due.size == @accounts.size and has_surplus(self) and is_within_subjects(self)
   proved require every at, account in @accounts {
     not is_due[at] or account.alone.payable == 0 or borne(account) == 0
   }
 
-  claim has_surplus(self) and keeps_room(old self, self)
+  claim has_surplus(self) and is_within_subjects(self) and keeps_room(old self, self)
   claim every at, account in @accounts {
     if is_due[at] {
       account.policy.absorbs_deductible or has_room(self, at)
@@ -393,14 +450,16 @@ fn Tier.withhold_deductibles(edit self, is_due: [Bool]) {
 
   covers = List.filled_by(is_due.size, at => @accounts[at].withholding(is_due[at]))
   weights = @accounts.map(account => account.alone.unpaid())
-  shares = sharing.share_by(covers, @unsettled, weights).held_to(values_left(@accounts, @values))
-  for at, amounts in shares.paid {
-    invariant is_recording(old self, self, shares, at)
-
-    spec before = self
-    @withhold(at, amounts)
-    proof surplus_grows(before, self, at, amounts)
+  shares = @share_unsettled(covers, weights)
+  prove every at, row in shares.paid {
+    every category, amount in row {
+      amount <= @accounts[at].alone.caps[category]
+        and (is_due[at] or amount == 0)
+        and (borne(@accounts[at]) > 0 or borne_at(@accounts[at], category) == 0)
+    }
   }
+
+  @record(shares, is_absorbed: false)
 
   prove every at, account in @accounts {
     if is_due[at] and account.alone.payable > 0 and not account.policy.absorbs_deductible {
@@ -430,7 +489,7 @@ fn Account.withholding(self, is_due: Bool) -> Cover {
 fn Tier.withhold(edit self, at: Size, amounts: [Cents]) {
   proved require at < @accounts.size and amounts.size == @unsettled.size
   proved require every category, amount in amounts { amount <= @unsettled[category] }
-  proved require amounts.sum() <= @accounts[at].deductible_left()
+  proved require amounts.sum() + borne(@accounts[at]) <= @accounts[at].policy.deductible
   claim @accounts.sum(borne) == (old @accounts).sum(borne) + amounts.sum()
   claim paid_by_category(self) == paid_by_category(old self)
 
@@ -441,8 +500,8 @@ fn Tier.withhold(edit self, at: Size, amounts: [Cents]) {
 // Counts what's over the limits toward the rest of the deductibles that are due, where the terms
 // allow. Each is spread by its `over_limits`, which is what it had before any was absorbed.
 fn Tier.absorb_deductibles(edit self, is_due: [Bool], over_limits: [List<Cents>]) {
-  proved require is_due.size == @accounts.size and has_surplus(self)
-  claim has_surplus(self) and keeps_room(old self, self)
+  proved require is_due.size == @accounts.size and has_surplus(self) and is_within_subjects(self)
+  claim has_surplus(self) and is_within_subjects(self) and keeps_room(old self, self)
   claim every at, account in @accounts {
     if is_due[at] and account.policy.absorbs_deductible { has_room(self, at) }
   }
@@ -460,15 +519,9 @@ fn Tier.absorb_deductibles(edit self, is_due: [Bool], over_limits: [List<Cents>]
     )
   })
 
-  shares =
-    sharing.share_by(covers, @unsettled, over_limits).held_to(values_left(@accounts, @values))
-  for at, amounts in shares.paid {
-    invariant is_recording(old self, self, shares, at)
-
-    spec before = self
-    @absorb(at, amounts)
-    proof surplus_grows(before, self, at, amounts)
-  }
+  shares = @share_unsettled(covers, over_limits)
+  proof absorbs_within_subjects(self, shares)
+  @record(shares, is_absorbed: true)
 
   prove every at, account in @accounts {
     if is_due[at] and account.policy.absorbs_deductible { has_room(self, at) }
@@ -477,7 +530,7 @@ fn Tier.absorb_deductibles(edit self, is_due: [Bool], over_limits: [List<Cents>]
     prove @unsettled == shares.unpaid
     prove if shares.paid[at].sum() != covers[at].budget {
       every category, name in @categories {
-        @unsettled[category] == 0 or not account.policy.covers.has(name)
+        is_used_up(self, account.policy, category) or not account.policy.covers.has(name)
       }
     } by {
       prove every category, amount in shares.paid[at] {
@@ -492,7 +545,7 @@ fn Tier.absorb_deductibles(edit self, is_due: [Bool], over_limits: [List<Cents>]
 fn Tier.absorb(edit self, at: Size, amounts: [Cents]) {
   proved require at < @accounts.size and amounts.size == @unsettled.size
   proved require every category, amount in amounts { amount <= @unsettled[category] }
-  proved require amounts.sum() <= @accounts[at].deductible_left()
+  proved require amounts.sum() + borne(@accounts[at]) <= @accounts[at].policy.deductible
   proved require @accounts[at].policy.absorbs_deductible or amounts.sum() == 0
   claim paid_by_category(self) == paid_by_category(old self)
 
@@ -636,12 +689,20 @@ fn Tier.paid_beyond(self, peers: [Int], category: Size) -> Cents {
     result <= max(settled_by_category(self)[category] - subject(self, at)[category], 0)
   }
 
-  replacing = peers.filter(at => @accounts[at].policy.pays_replacement_cost)
-  depreciated = peers.filter(at => not @accounts[at].policy.pays_replacement_cost)
-  theirs = replacing.sum(at => i128(@subject_to_deductible(at, category))) + min(
-    depreciated.sum(at => i128(@subject_to_deductible(at, category))),
-    i128(@values[category]),
-  )
+  var whole = i128(0), of_value = i128(0)
+  for done, at in peers {
+    invariant whole >= 0 and of_value >= 0
+    invariant every earlier in peers[..done] {
+      subject(self, earlier)[category]
+        <= if @accounts[earlier].policy.pays_replacement_cost { whole } else { of_value }
+    }
+
+    amount = @subject_to_deductible(at, category)
+    if @accounts[at].is_depreciated() { of_value += amount } else { whole += amount }
+  }
+
+  // The depreciated-value policies have one value among them.
+  theirs = whole + min(of_value, i128(@values[category]))
   borne_under_others = List
     .filled_by(@accounts.size, at => at)
     .filter(at => not peers.has(at))

@@ -84,13 +84,6 @@ proof fn any_order_is_in_turn(
   prove reaching(order, after, losses) == reaching(order, before, losses)
 }
 
-spec fn has_size(account: Account, size: Int) -> Bool {
-  account.paid.size == size
-    and account.withheld.size == size
-    and account.absorbed.size == size
-    and account.alone.caps.size == size
-}
-
 spec fn is_relisted(after: Account, before: Account, positions: [Int]) -> Bool {
   identical(after.policy, before.policy)
     and after.alone.covered == before.alone.covered

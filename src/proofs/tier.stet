@@ -87,15 +87,14 @@ proof fn within_subject(tier: Tier, at: Int, amounts: [Int]) {
 }
 
 // Enough is settled in a policy's cover for all that it would pay alone, and for its deductible.
-// Unless that may be absorbed, there's enough for it within the category limits.
+// There's also enough for the deductible within the loss that it comes out of.
 spec fn has_room(tier: Tier, at: Int) -> Bool {
   require 0 <= at < tier.accounts.size
 
   account = tier.accounts[at]
   account.alone.payable == 0
     or (surplus(tier, at) >= account.policy.deductible
-      and (account.policy.absorbs_deductible
-        or settled_subject(tier, at) >= account.policy.deductible))
+      and settled_subject(tier, at) >= account.policy.deductible)
 }
 
 spec fn keeps_room(before: Tier, after: Tier) -> Bool {
@@ -202,6 +201,88 @@ spec fn is_recording(before: Tier, after: Tier, shares: Shares, done: Int) -> Bo
     }
 }
 
+// The same, category by category.
+spec fn is_added(before: [Account], after: [Account], rows: [List<Cents>], done: Int) -> Bool {
+  after.size == before.size == rows.size and every at, row in rows {
+    has_size(before[at], row.size)
+      and has_size(after[at], row.size)
+      and every category, amount in row {
+        borne_at(after[at], category)
+          == borne_at(before[at], category) + if at < done { amount } else { 0 }
+      }
+  }
+}
+
+pub spec fn borne_at(account: Account, category: Int) -> Int {
+  account.withheld[category] + account.absorbed[category]
+}
+
+// What's recorded under a policy that would pay something is part of the loss that it comes out of.
+spec fn is_within_subjects(tier: Tier) -> Bool {
+  every at, account in tier.accounts {
+    account.alone.payable == 0 or every category in 0..tier.losses.size {
+      borne_at(account, category) <= subject(tier, at)[category]
+    }
+  }
+}
+
+spec fn has_room_in_subjects(tier: Tier, rows: [List<Cents>]) -> Bool {
+  rows.size == tier.accounts.size and every at, account in tier.accounts {
+    rows[at].size == tier.losses.size
+      and (account.alone.payable == 0 or every category, amount in rows[at] {
+        borne_at(account, category) + amount <= subject(tier, at)[category]
+      })
+  }
+}
+
+proof fn stays_within_subjects(before: Tier, after: Tier, rows: [List<Cents>]) {
+  require has_same_terms(before, after) and has_room_in_subjects(before, rows)
+  require is_added(before.accounts, after.accounts, rows, rows.size)
+  claim is_within_subjects(after)
+
+  prove every at in 0..after.accounts.size { subject(after, at) == subject(before, at) }
+}
+
+// Whether each depreciated-value policy's shares fit in the values that are left.
+spec fn keeps_to_values(shares: Shares, tier: Tier) -> Bool {
+  shares.losses == tier.unsettled
+    and shares.paid.size == tier.accounts.size
+    and every at, row in shares.paid {
+      tier.accounts[at].policy.pays_replacement_cost or every category, amount in row {
+        amount == 0 or settled_of_value(tier.accounts, category) + amount <= tier.values[category]
+      }
+    }
+}
+
+proof fn absorbs_within_subjects(tier: Tier, shares: Shares) {
+  require is_within_subjects(tier) and keeps_to_values(shares, tier)
+  require every at, row in shares.paid {
+    policy = tier.accounts[at].policy
+    every category, amount in row {
+      amount == 0 or (policy.absorbs_deductible and policy.covers.has(tier.categories[category]))
+    }
+  }
+
+  claim has_room_in_subjects(tier, shares.paid)
+
+  prove every at, account in tier.accounts {
+    every category, amount in shares.paid[at] {
+      amount <= tier.unsettled[category]
+        and settled(account, category) + tier.unsettled[category] <= tier.losses[category]
+        and (account.policy.pays_replacement_cost
+          or settled(account, category) <= settled_of_value(tier.accounts, category))
+    }
+  }
+}
+
+// Whether as much of a category is settled as the loss that counts for a policy.
+spec fn is_used_up(tier: Tier, policy: Policy, category: Int) -> Bool {
+  require 0 <= category < tier.losses.size
+
+  tier.losses[category] - tier.unsettled[category]
+    >= loss_for(policy, tier.losses, tier.values)[category]
+}
+
 // A policy has room once it has withheld its whole deductible, or all that's unpaid under its caps.
 proof fn withholds_enough(before: Tier, after: Tier, at: Int, amounts: [Int]) {
   require has_same_terms(before, after) and 0 <= at < before.accounts.size
@@ -214,7 +295,7 @@ proof fn withholds_enough(before: Tier, after: Tier, at: Int, amounts: [Int]) {
 
   require amounts.sum() == before.accounts[at].policy.deductible
     or every category, amount in amounts {
-      after.unsettled[category] == 0
+      is_used_up(after, before.accounts[at].policy, category)
         or before.accounts[at].paid[category] + amount == before.accounts[at].alone.caps[category]
     }
 
@@ -239,11 +320,12 @@ proof fn withholds_enough(before: Tier, after: Tier, at: Int, amounts: [Int]) {
 
 // A policy that absorbs has room once it bears its whole deductible, or all its cover is settled.
 proof fn absorbs_enough(tier: Tier, at: Int) {
-  require 0 <= at < tier.accounts.size and has_surplus(tier)
+  require 0 <= at < tier.accounts.size and has_surplus(tier) and is_within_subjects(tier)
   require tier.accounts[at].policy.absorbs_deductible
   require borne(tier.accounts[at]) == tier.accounts[at].policy.deductible
     or every category, name in tier.categories {
-      tier.unsettled[category] == 0 or not tier.accounts[at].policy.covers.has(name)
+      is_used_up(tier, tier.accounts[at].policy, category)
+        or not tier.accounts[at].policy.covers.has(name)
     }
 
   claim has_room(tier, at)
@@ -251,9 +333,16 @@ proof fn absorbs_enough(tier: Tier, at: Int) {
   if borne(tier.accounts[at]) != tier.accounts[at].policy.deductible {
     total_grows(
       cover_of(tier.accounts[at].policy, tier.categories),
-      tier.losses,
+      loss_for(tier.accounts[at].policy, tier.losses, tier.values),
       settled_by_category(tier),
     )
+    within_subject(tier, at, subject(tier, at))
+  } else if tier.accounts[at].alone.payable > 0 {
+    prove every category in 0..tier.losses.size {
+      borne_at(tier.accounts[at], category) <= settled_by_category(tier)[category]
+    }
+
+    within_subject(tier, at, own_by_category(tier.accounts[at]))
   }
 }
 
@@ -497,26 +586,12 @@ proof fn room_beside(tier: Tier, group: [Int], at: Int, outside: [Int]) {
 
   claim tier.accounts[at].policy.deductible + outside.sum() <= settled_in(group, tier)
 
-  own = cover_of(tier.accounts[at].policy, tier.categories)
   cover = group_cover(group, policies_of(tier.accounts), tier.categories)
   prove every category, amount in settled_by_category(tier) { amount >= 0 } by {
     columns_are_parts(tier, category)
   }
 
-  if tier.accounts[at].policy.absorbs_deductible {
-    overlap_is_total(own, subject(tier, at), settled_by_category(tier))
-  }
-
   totals_beside(cover, subject(tier, at), outside, settled_by_category(tier))
-}
-
-proof fn overlap_is_total(part: [Bool], most: [Int], amounts: [Int]) {
-  require part.size == most.size == amounts.size
-  require every at, amount in amounts {
-    amount >= 0 and most[at] >= if part[at] { amount } else { 0 }
-  }
-
-  claim total_in(part, amounts) <= overlap(most, amounts)
 }
 
 proof fn totals_beside(part: [Bool], inside: [Int], outside: [Int], amounts: [Int]) {
