@@ -275,11 +275,6 @@ fn pay_in_full(
 
   shares = share_within(payers, payable, value_left, payments)
   paid = List.filled_by(accounts.size, at => Account { ..accounts[at], paid: shares.paid[at] })
-  prove every at, loss in losses { paid.sum(account => settled(account, at)) <= loss } by {
-    prove paid.sum(account => account.paid[at]) == shares.paid.sum(row => row[at])
-    prove paid.sum(account => account.withheld[at] + account.absorbed[at])
-      == accounts.sum(account => account.withheld[at] + account.absorbed[at])
-  }
 
   prove every at, value in values { settled_of_value(paid, at) <= value } by {
     adds_payments(accounts, paid, shares, at)
@@ -337,5 +332,4 @@ proof fn adds_payments(before: [Account], after: [Account], shares: Shares, at: 
   })
 
   prove every number, amount in both { amount == payments[number] + deductibles[number] }
-  prove both.sum() == payments.sum() + deductibles.sum()
 }

@@ -87,10 +87,6 @@ pub fn itemize(
     rest.payments[policy] > 0 or every amount in row { amount == 0 }
   }
 
-  prove every at, item in items {
-    range_list(0, rest.payments.size).sum(policy => early.payments[policy][at]) <= item.value()
-  }
-
   List.filled_by(items.size, at => Line {
     item: items[at],
     released: released[at],
@@ -128,11 +124,8 @@ fn spread(edit left: List<Cents>, totals: Totals) -> Spread {
   var payments = List<List<Cents>>()
   for policy, total in totals.payments {
     invariant payments.size == policy and left.size == (old left).size
-    invariant left.sum() == (old left).sum() - in_all(totals) + totals.payments[policy..].sum()
-    invariant every done, row in payments {
-      row.size == left.size and row.sum() == totals.payments[done]
-    }
 
+    // Each item's amount is either drawn or still left.
     invariant every at, amount in old left {
       payments.sum(row => row[at]) + withheld[at] + absorbed[at] + left[at] == amount
     }

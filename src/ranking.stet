@@ -131,11 +131,6 @@ proof fn later_ones_change_nothing(order: Int, before: [Account], later: [Accoun
   require every account in before + later { has_size(account, losses.size) }
   require every account in later { account.policy.order >= order }
   claim reaching(order, before + later, losses) == reaching(order, before, losses)
-
-  prove identical(
-    (before + later).filter(account => account.policy.order < order),
-    before.filter(account => account.policy.order < order),
-  )
 }
 
 // In a ranked list, the policies of the first order come before all the others.

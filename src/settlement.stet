@@ -215,23 +215,6 @@ fn itemize_categories(
   var sections = List<Section>()
   for at, category in categories {
     invariant sections.size == at
-    invariant every done, section in sections {
-      section.category == categories[done] and section.lines.map(line => line.item) == groups[done]
-    }
-
-    invariant every done, section in sections {
-      section.lines.map(line => line.released) == released[done]
-    }
-
-    invariant every section in sections {
-      adds_up(section, accounts.size) and keeps_to_values(section, accounts)
-    }
-
-    invariant every done, section in sections {
-      every policy, account in accounts { paid(section, policy) == account.paid[done] }
-    }
-
-    invariant every done, section in sections { has_deductibles(section, accounts, done) }
 
     sections.push(itemize_category(category, at, groups[at], released[at], accounts))
   }

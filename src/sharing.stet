@@ -139,11 +139,6 @@ pub fn capacity(covers: [Cover], losses: [Cents], values: [Cents]) -> Cents {
   }
 
   prove every row in shares.paid { row.sum() <= paid.sum() }
-  prove every policy, cover in covers { min(cover.budget, cover.caps.sum()) <= paid.sum() } by {
-    if shares.paid[policy].sum() != cover.budget {
-      prove every at, cap in cover.caps { cap <= paid[at] }
-    }
-  }
 
   paid.sum()
 }

@@ -690,13 +690,7 @@ fn Tier.paid_beyond(self, peers: [Int], category: Size) -> Cents {
   }
 
   var whole = i128(0), of_value = i128(0)
-  for done, at in peers {
-    invariant whole >= 0 and of_value >= 0
-    invariant every earlier in peers[..done] {
-      subject(self, earlier)[category]
-        <= if @accounts[earlier].policy.pays_replacement_cost { whole } else { of_value }
-    }
-
+  for at in peers {
     amount = @subject_to_deductible(at, category)
     if @accounts[at].is_depreciated() { of_value += amount } else { whole += amount }
   }

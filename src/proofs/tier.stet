@@ -177,8 +177,6 @@ proof fn surplus_grows(before: Tier, after: Tier, at: Int, amounts: [Int]) {
 
   prove every other in 0..before.accounts.size {
     settled_subject(after, other) >= settled_subject(before, other)
-  } by {
-    prove subject(after, other) == subject(before, other)
   }
 }
 
@@ -239,8 +237,6 @@ proof fn stays_within_subjects(before: Tier, after: Tier, rows: [List<Cents>]) {
   require has_same_terms(before, after) and has_room_in_subjects(before, rows)
   require is_added(before.accounts, after.accounts, rows, rows.size)
   claim is_within_subjects(after)
-
-  prove every at in 0..after.accounts.size { subject(after, at) == subject(before, at) }
 }
 
 // Whether each depreciated-value policy's shares fit in the values that are left.
@@ -587,9 +583,6 @@ proof fn room_beside(tier: Tier, group: [Int], at: Int, outside: [Int]) {
   claim tier.accounts[at].policy.deductible + outside.sum() <= settled_in(group, tier)
 
   cover = group_cover(group, policies_of(tier.accounts), tier.categories)
-  prove every category, amount in settled_by_category(tier) { amount >= 0 } by {
-    columns_are_parts(tier, category)
-  }
 
   totals_beside(cover, subject(tier, at), outside, settled_by_category(tier))
 }
