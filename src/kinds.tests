@@ -74,6 +74,16 @@ test "a deductible that the earlier payments leave no room for goes to another p
   expect accounts[1].paid.sum() == 964 and accounts[3].paid.sum() == 995
 }
 
+test "an insurer that dividing leaves with room pays what was over its limit" {
+  policies: List<Policy> = [
+    Policy { ..depreciated(6, limit: 9), absorbs_deductible: true },
+    depreciated(6, ["stock", "tools", "cash"]),
+    Policy { ..replacing(0, ["tools", "signs"], 10), absorbs_deductible: true },
+  ]
+  accounts = settle(policies, categories, [6, 11, 8, 4], [1, 9, 3, 3])
+  expect accounts.map(account => account.paid) == [[1, 2, 0, 0], [0, 3, 0, 3], [0, 2, 8, 0]]
+}
+
 fn for_mixed_orders(seed: u64, check: fn(MixedOrder)) {
   var rng = random.new(seed)
   for _ in 0..30 { check(samples.mixed_order(edit rng)) }
