@@ -2,7 +2,11 @@
 
 ## Open questions about the spec
 
-None.
+1. **Is "pays what it would" about a depreciated-value policy's total, or each category?** Here it's the
+   total. Say that stock and tools are each worth 4,000, both policies cover both, and the one that pays
+   replacement cost has a stock limit of 4,000. Each pays 2,000 for each. If the stock releases 3,000,
+   the other policy takes over 1,000 of the stock and hands over 1,000 of the tools, so it owes nothing
+   more. The alternative is to leave the tools alone, and bill it 1,000. The customer gets the same.
 
 ## Rules that must always hold
 
@@ -94,6 +98,27 @@ covers, stays at that limit whatever the proportions. Its own part of the deduct
 spread of its payments over those categories. That spread only gives way to another policy's equal
 part, which takes three or more that share.
 
+### Where both kinds share released depreciation
+
+The policies first share as any others do, each with its own loss. That sets what the customer gets,
+and the deductible. Each depreciated-value policy is then put back to what it would pay with nothing
+released, and these are tried in turn until the rest is paid:
+
+1. The replacement-cost policies divide it, in proportion to what each would pay for that category alone.
+2. The deductible moves to the categories that they can't pay in full.
+3. They take over from a depreciated-value policy in one category, and it pays as much more in another.
+4. The depreciated-value policies pay more, in proportion to what they already pay for that category.
+
+Together, the depreciated-value policies pay no more than all the policies would have paid in their
+cover with nothing released. Anything beyond that was their deductible, which the customer still bears,
+even if that makes two. But rule 6 comes first, so they do pay loss that's left over a limit if they have room for it.
+
+If their payments leave no room for a part of the deductible, it goes to the other policies, in
+proportion to their room. If those have none, the customer doesn't bear it.
+
+Released depreciation doesn't make a depreciated-value policy overlap with another. What can't be paid
+of it is shown as over a limit, even if only a depreciated-value policy has room.
+
 ### The rest
 
 - The customer's deductible is spread over the items in proportion to what would have been paid for
@@ -120,6 +145,7 @@ part, which takes three or more that share.
 - An odd cent goes to the largest remainder, and in a tie to the item or policy that's listed first.
   Where policies share, that's only if no amount moves by more than 4 cents from what it is in the
   fixed order that README.md describes. Otherwise the whole claim is settled in that order.
+- An item that no replacement-cost policy covers may still have `replaced_for`. It releases nothing.
 - A percentage of depreciation is rounded down, in the customer's favor.
 - Names of items, and of policies, have to differ by more than case. A category has to be spelled the
   same way everywhere, and a revision has to spell an item's name exactly.

@@ -38,19 +38,47 @@ numbers with at most two decimal places. A field in italics may be left out.
 | | *`limit`* | the most that it pays for the event |
 | | `deductible` | |
 | | `absorbs_deductible` | `true` if loss that's over a limit counts toward the deductible |
+| | *`pays_replacement_cost`* | `true` if it pays depreciation once an item is replaced. Otherwise it pays only depreciated value |
 | an item | `name`, `category`, `replacement_cost` | |
 | | *`depreciation`* or *`depreciation_percent`* | an amount, or a percentage that follows a revised cost |
+| | *`replaced_for`* | what was spent on replacing it, or 0 if it won't be replaced. Some policy has to pay replacement cost |
 | a revision | `note` | why it was made |
-| | *`changes`* | for each item, its `name` and a new cost, a new depreciation or both |
+| | *`changes`* | for each item, its `name` and any of a new cost, a new depreciation and `replaced_for` |
 | | *`new_items`* | items that were found later |
 
 The program saves nothing, and takes each earlier payment to have been made as it was printed. So once
 something is paid, add a revision to the end, and don't edit what's already in the file. To withdraw
 an item, revise its cost and its depreciation to 0.
 
+## Depreciation that's held back
+
+A policy with `"pays_replacement_cost": true` pays an item's depreciated value now, and the rest once
+it's replaced. Enter what was spent in a revision. It stands until another change corrects it.
+
+    {"note": "Oven replaced", "changes": [{"name": "Oven", "replaced_for": 11600}]}
+
+The item releases what was spent above its depreciated value, up to its depreciation. In
+[examples/replacement/shared.json](examples/replacement/shared.json), Harbor pays replacement cost and
+Keystone doesn't, so [the statement](examples/replacement/shared.txt) has:
+
+    DEPRECIATION HELD BACK  Depreciation  Replaced for  Released
+    Oven                        3,600.00     11,600.00  3,600.00
+    Mixer                         500.00       not yet      0.00
+
+    PAYMENTS                       Harbor  Keystone
+    First settlement             5,400.00  3,600.00
+    Revision 1: Oven replaced    3,600.00      0.00
+    Total                        9,000.00  3,600.00
+    Due if the rest is replaced    500.00      0.00
+
+The last row is each insurer's extra payment if every item without `replaced_for` were now replaced for
+its replacement cost. It can be negative. [examples/replacement](examples/replacement) has more claims.
+
 ## How a loss is settled
 
-1. An item's loss is its replacement cost. The customer bears its depreciation.
+1. An item's loss is its replacement cost. The customer bears the depreciation that isn't released. A
+   replacement-cost policy settles the depreciated value and what's released, and any other policy only
+   the depreciated value.
 2. Each policy works out what it would pay alone: the loss that it covers, held to its limits, less
    its deductible. With a limit of 5,000 and a deductible of 1,000, a loss of 5,400 pays 4,000. If
    the deductible may be absorbed, the 400 over the limit counts toward it, and it pays 4,400.
@@ -60,9 +88,13 @@ an item, revise its cost and its depreciation to 0.
    have paid for them without a deductible.
 4. What's then paid for a shared category is divided in proportion to what each policy would pay for
    that category alone. An insurer that's held by its policy limit spreads its payment as it would
-   alone. [examples/sharing](examples/sharing) has some claims with their statements.
+   alone. [examples/sharing](examples/sharing) has some claims with their statements. But a policy that
+   pays only depreciated value pays what it would with nothing released, and more only if the customer
+   would otherwise get less.
 5. The next order gets what's over those limits or outside that cover, and takes its own deductible.
-6. Each category's amounts are spread over its items, by their depreciated values.
+   All that an earlier order settles comes out of the depreciated value first.
+6. Each category's amounts are spread over its items, by their depreciated values. What's under a
+   replacement-cost policy comes last, and goes by what's left of each item with what it has released.
 7. A revision settles the whole event again, and the difference is what's due.
 
 [NOTES.md](NOTES.md) says when sharing departs from those proportions, and has the other rules.
@@ -84,10 +116,15 @@ printed.
 
 - Every item appears once. The insurers' payments and the customer's part add up exactly to its loss,
   and no part is negative.
+- An item that a replacement-cost policy covers releases just what was spent above its depreciated
+  value, up to its depreciation. Any other item releases nothing.
+- Insurers never pay more for an item than its depreciated value plus what's released. Those that pay
+  only depreciated value, all together, never pay more for it than that value.
 - An insurer's rounded payments for the items never add up to more than a category limit or its policy
   limit, and it pays nothing for a category that it doesn't cover.
 - What a policy would pay alone is just what its terms make of the loss that reaches it. That's the
-  items' depreciated loss, less what earlier orders paid or took as deductible. No insurer pays more.
+  items' depreciated loss, with what's released if it pays replacement cost, less what earlier orders
+  paid or took as deductible. No insurer pays more.
 - No policy charges the customer more than its one deductible, and it's only absorbed if the terms
   allow that.
 - A policy that has its order to itself pays exactly what it would alone. If that's anything, the
@@ -95,9 +132,13 @@ printed.
 - Earlier revisions have no effect on the latest settlement. After each revision, an insurer's first
   and extra payments add up to exactly what it owes for the costs as they then stood. So no revision
   brings a second deductible or a new limit.
+- What's due if the rest is replaced takes each insurer's payments to exactly what it would then owe.
+  Which items that replaces, and for how much, is only tested.
 
 Where several policies have one order, these two are proved of the pass that finds their totals. That
-dividing those totals among the insurers changes neither is checked on every run.
+dividing those totals among the insurers changes neither is checked on every run. Where
+both kinds of policy share released depreciation, dividing can change the totals, so there the two rules
+themselves are checked on every run.
 
 - Together they pay at least what any one of them would alone.
 - For each of them that would pay something alone, the deductibles that the customer bears in that
@@ -110,7 +151,10 @@ dividing those totals among the insurers changes neither is checked on every run
 If one of these checks failed, the program would stop before it printed anything. It isn't proved that
 none can fail, or that the loops that share a loss always end.
 
-- Dividing changes neither the total that an order pays nor the deductible that the customer bears.
+- Dividing in proportion changes neither the total that an order pays nor the deductible that the
+  customer bears.
+- Where both kinds share released depreciation, the two rules above still hold once the
+  depreciated-value policies are put back to what they would pay without it.
 - A shared deductible is moved in rounds, until the insurers can pay all the rest. Each round has to
   find enough to move, and leave less unpaid than the last, so the rounds can't go on forever. They
   should always succeed, since the first pass has already found one way that fits. That's tested on
@@ -138,6 +182,12 @@ On examples and on random claims:
   deductibles, a policy that would pay nothing moves no money from one of the others to another.
 - Nothing is called over a limit while a policy of any order that covers it has room, or called not
   covered if one covers it.
+- If nothing is released, or every policy pays replacement cost, every figure is the same as with each
+  item's depreciation lowered by what's released.
+- Where both kinds share, no depreciated-value policy pays less than with nothing released. With no
+  limits and the same cover, it pays just the same. With no deductibles, the customer gets the most
+  that the policies can pay, and those policies take over the least that allows it.
 - Reading the file and printing the statement. Random files with revisions are run through the command,
   and the figures in each statement are read back and checked. So are the payments for one claim of
-  10,000 items, 8 policies and 50 revisions, which takes about a second.
+  10,000 items, 8 policies and 50 revisions, which takes about a second, with and without
+  replacements.
