@@ -2,11 +2,14 @@
 
 ## Open questions about the spec
 
-1. **Is "pays what it would" about a depreciated-value policy's total, or each category?** Here it's the
-   total. Say that stock and tools are each worth 4,000, both policies cover both, and the one that pays
-   replacement cost has a stock limit of 4,000. Each pays 2,000 for each. If the stock releases 3,000,
-   the other policy takes over 1,000 of the stock and hands over 1,000 of the tools, so it owes nothing
-   more. The alternative is to leave the tools alone, and bill it 1,000. The customer gets the same.
+1. **Does the clean-up allowance count toward the policy limit?** The ticket doesn't mention the limit,
+   so rule 2 stands, and it does. At 5%, an insurer that pays 8,000.00 for the items under a limit of
+   8,100.00 has an allowance of 100.00, and not 400.00. One that's at its limit has none. If your
+   policies pay it on top of the limit, rule 2 has to change.
+2. **Should sharing be able to lower the customer's allowance?** Each insurer's is on its own share,
+   and isn't shared, so rule 5 is read as being about the items. Say that Harbor, at 10%, would pay
+   9,000.00 alone, and so 9,900.00 in all. If it pays 5,400.00, and Keystone pays 3,600.00 with no
+   allowance, the customer gets 9,540.00. To make that up, Harbor would have to pay more than its rate.
 
 ## Rules that must always hold
 
@@ -16,12 +19,12 @@ depreciated-value policy, and its loss is the depreciated value alone.
 1. The insurers' payments and the customer's part add up exactly to each item's loss, and nobody's
    part is negative.
 2. No insurer pays more than a category limit or its policy limit, not even by a rounded cent, or
-   pays for a category that it doesn't cover.
+   pays for a category that it doesn't cover. Its clean-up allowance counts toward its policy limit.
 3. A deductible is taken only once per event, however many revisions follow.
 4. The first payment and all the extra payments add up to what the insurer would have paid had the
    final costs been known from the start.
-5. Sharing a loss never leaves the customer with less than one of the sharing policies would have
-   paid alone, and never makes an insurer pay more than it would have alone.
+5. Sharing a loss never leaves the customer with less for the items than one of the sharing policies
+   would have paid alone, and never makes an insurer pay more than it would have alone.
 6. Nothing is left to the customer as over a limit while a policy that covers it could still pay.
 7. Where no limit applies, and proportion keeps each insurer within what it would pay alone, each
    shared category is divided in that proportion, to within odd cents. The exception is where released
@@ -29,12 +32,14 @@ depreciated-value policy, and its loss is the depreciated value alone.
 8. However many policies there are, listing policies or items differently changes nobody's total by
    more than odd cents. Nor does renaming them, if no order has more than two.
 9. A policy limit above all the loss that the policy covers, held to its category limits, changes no
-   payment.
+   payment for an item. It only lowers a clean-up allowance where rule 2 needs that.
 10. Insurers never pay more for an item than its depreciated value plus what's released.
     Depreciated-value policies, all together, never pay more for it than its depreciated value.
 11. If nothing is released, or every policy pays replacement cost, the payments are exactly those for
     the same claim with no replacement-cost policy, and each item's depreciation lowered by what's
     released.
+12. A clean-up allowance changes nobody's figure for any item, and a claim with none prints nothing
+    about it.
 
 ## Other rules
 
@@ -57,6 +62,16 @@ depreciated-value policy, and its loss is the depreciated value alone.
   so such a policy can raise what they pay.
 - If absorbed deductibles of different sizes don't all fit, the smaller keeps its proportions, and the
   larger absorbs what's left in its categories.
+- That a depreciated-value policy "pays what it would" with nothing released is about its total. It may
+  pay more in one category and less in another, before it's billed any more.
+
+### The clean-up allowance
+
+- It's the policy's percentage of all that the insurer pays for the items, rounded up to a cent. A
+  revision works it out again on the new total.
+- It belongs to no item or category, so no category limit holds it, and it bears no deductible.
+- The items come first under the policy limit, and the allowance gets no more than they leave. No other
+  insurer pays what's cut off. The statement still shows the policy's full rate.
 
 ### Depreciation that's held back
 
