@@ -4,7 +4,7 @@ import json { Json }
 import unicode
 import ./history { Version }
 import ./itemizing { Item }
-import ./money { Cents, Money }
+import ./money { Cents, Money, Percent, Rate }
 import ./policy { Policy }
 
 // The first version has the items as entered, and each revision adds one. An item keeps its
@@ -16,8 +16,6 @@ pub data Mistake { message: Text }
 
 type Name = Text where not unicode.trim(it).is_empty(), "can't be blank"
 type Amount = Money where it >= 0, "can't be negative"
-type Rate = Decimal(4)
-type Percent = Rate where 0 <= it <= 100, "must be from 0 to 100"
 type Order = Int where it >= 1, "must be 1 or more"
 
 data EventEntry is Json {
@@ -37,6 +35,7 @@ data PolicyEntry {
   deductible: Amount,
   absorbs_deductible: Bool,
   pays_replacement_cost: Bool = false,
+  cleanup_percent: Percent?,
 }
 
 data ItemEntry {
@@ -153,6 +152,7 @@ fn PolicyEntry.to_policy(self, uninsured: [Name]) -> Policy {
     deductible: @deductible.units,
     absorbs_deductible: @absorbs_deductible,
     pays_replacement_cost: @pays_replacement_cost,
+    cleanup_percent: @cleanup_percent else 0,
   }
 }
 

@@ -183,6 +183,31 @@ test "a replacement is refused if no policy pays replacement cost" {
   }
 }
 
+fn with_cleanup(percent: Str) -> Text { `"cleanup_percent": ` + percent + `, "limit"` }
+
+// The first policy's rate, if it's written like this.
+fn cleanup_percent(written: Str) -> Percent {
+  read(sample.replace(`"limit"`, with_cleanup(written))).policies[0].cleanup_percent
+}
+
+test cleanup_percent {
+  "0"      => 0
+  "0.0001" => 0.0001
+  "7.50"   => 7.5
+  "100"    => 100
+}
+
+test "any other clean-up rate is refused, by the field's name" {
+  field = `"policies[0].cleanup_percent": `
+  expect refusal(`"limit"`, with_cleanup(each("-0.0001", "100.0001", "100.5")))
+    == field + "must be from 0 to 100"
+  expect refusal(`"limit"`, with_cleanup("5.00001"))
+    == field + "must have at most 4 digits after the point"
+  expect refusal(`"limit"`, with_cleanup(each("true", "[5]"))) == field + "must be a number"
+  expect refusal(`"limit"`, with_cleanup(`"5%"`)) == field + "isn't valid"
+  expect refusal(`"limit"`, with_cleanup("1e30")) == field + "is out of range"
+}
+
 test "a random file is read as its policies, and its items after each revision" (seed: u64) {
   var rng = random.new(seed)
   for _ in 0..10 {

@@ -4,6 +4,9 @@
 pub type Money = Decimal(2)
 pub type Cents = Int where it >= 0
 
+pub type Rate = Decimal(4)
+pub type Percent = Rate where 0 <= it <= 100, "must be from 0 to 100"
+
 // Takes `wanted` out of the amounts, in proportion to their sizes, and returns what each one gives.
 // If they don't come to that much, each gives all that it has. Odd cents go to the largest
 // remainders, and to the earlier amount in a tie.

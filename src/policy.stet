@@ -1,5 +1,5 @@
 // A policy's terms, and what they make of a loss when no other policy is involved.
-import ./money { Cents, minus, prorate }
+import ./money { Cents, Percent, minus, prorate }
 
 pub data Policy {
   name: Text,
@@ -10,6 +10,7 @@ pub data Policy {
   deductible: Cents = 0,
   absorbs_deductible: Bool = false,
   pays_replacement_cost: Bool = false,  // Otherwise it pays only depreciated value.
+  cleanup_percent: Percent = 0,
 }
 
 // Whether a payment for a category is allowed by the policy's cover and its limit there.
