@@ -79,4 +79,7 @@ pub fn excess_over(amounts: [Cents], others: [Cents]) -> List<Cents> {
 }
 
 // Formats an amount, as in 1,234.50.
-pub fn format(cents: Int) -> Text { Money.units(cents).text().with_commas() }
+pub fn format(cents: i128) -> Text {
+  sign = if cents < 0 { "-" } else { "" }
+  "{sign}{Int(cents.abs() / 100).with_commas()}.{Int(cents.abs() % 100).zero_pad(2)}"
+}

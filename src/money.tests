@@ -28,4 +28,11 @@ test format {
   5         => "0.05"
   123456789 => "1,234,567.89"
   -100000   => "-1,000.00"
+  -5        => "-0.05"
+}
+
+test "twice the largest amount is formatted exactly" {
+  twice = i128(Int.max_value()) * 2
+  expect format(twice) == "184,467,440,737,095,516.14"
+  expect format(-twice) == "-184,467,440,737,095,516.14"
 }

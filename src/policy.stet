@@ -1,5 +1,5 @@
 // A policy's terms, and what they make of a loss when no other policy is involved.
-import ./money { Cents, Percent, minus, prorate }
+import ./money { Cents, Percent, Rate, minus, prorate }
 
 pub data Policy {
   name: Text,
@@ -123,6 +123,24 @@ pub fn Policy.assess(self, categories: [Text], losses: [Cents]) -> Assessment {
 // Returns the amounts, with 0 for each category that the policy doesn't cover.
 pub fn Policy.covered_parts(self, categories: [Text], amounts: [Cents]) -> List<Cents> {
   List.filled_by(amounts.size, at => if @covers.has(categories[at]) { amounts[at] } else { 0 })
+}
+
+// What the insurer adds for cleaning up, given all that it pays for the items. The items come first
+// under the policy limit.
+pub fn Policy.cleanup_allowance(self, paid: Cents) -> Cents {
+  require paid <= (@limit else paid)
+
+  // It's never a whole cent above the percentage, and it's only below it at the limit. A Percent's
+  // units are millionths of the whole.
+  claim (result - 1) * 1_000_000 < paid * @cleanup_percent.units
+  claim result * 1_000_000 >= paid * @cleanup_percent.units or @limit == paid + result
+
+  // Nobody pays past a limit, or for a clean-up that costs more than the items.
+  claim if @limit is some(limit) { paid + result <= limit }
+  claim result <= paid and if @cleanup_percent == 0 { result == 0 }
+
+  in_full = paid.mul_div(@cleanup_percent.units, Rate(100).units, :ceiling) else never
+  up_to(@limit.map(limit => Cents(limit - paid)), in_full)
 }
 
 fn up_to(limit: Cents?, amount: Cents) -> Cents {
