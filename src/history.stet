@@ -2,7 +2,8 @@
 //
 // A revision isn't settled as a claim of its own. The whole event is settled again with the costs
 // as they now stand, and what's due is the difference from what was owed before. That's why no
-// revision can bring a second deductible, or a fresh limit.
+// revision can bring a second deductible, or a fresh limit. Every payment includes the clean-up
+// allowance, so that's worked out on the new total too, and only ever rounded once.
 import ./itemizing { Item }
 import ./policy { Policy }
 import ./settlement { Settlement, settle }
@@ -14,15 +15,15 @@ pub data History {
   latest: Settlement,
   // For each version, what each of `latest`'s accounts has to pay on top of the earlier versions'
   // payments. It's negative if those were too much.
-  due: List<List<Int>>,
+  due: List<List<i128>>,
   // What each would pay on top of that, if the items that are still waiting were replaced at their
   // cost. It's none if no policy pays replacement cost.
-  due_if_replaced: List<Int>?,
+  due_if_replaced: List<i128>?,
 }
 
 // Whether these payments come to just what each insurer owes under a settlement.
-spec fn is_paid_up(due: [List<Int>], settled: Settlement) -> Bool {
-  every at, account in settled.accounts { due.sum(row => row.get(at) else 0) == account.paid.sum() }
+spec fn is_paid_up(due: [List<i128>], settled: Settlement) -> Bool {
+  every at, account in settled.accounts { due.sum(row => row.get(at) else 0) == account.owed() }
 }
 
 pub fn settle_versions(policies: [Policy], versions: [Version]) -> History {
@@ -35,7 +36,13 @@ pub fn settle_versions(policies: [Policy], versions: [Version]) -> History {
   claim result.due.size == versions.size
   claim every row in result.due { row.size == policies.size }
   claim every at, account in result.latest.accounts {
-    result.due.sum(row => row[at]) == account.paid.sum()
+    result.due.sum(row => row[at]) == account.owed()
+  }
+
+  // With their allowances, they're never less than what's paid for the items, or over the limit.
+  claim every at, account in result.latest.accounts {
+    total = result.due.sum(row => row[at])
+    account.paid.sum() <= total and if account.policy.limit is some(limit) { total <= limit }
   }
 
   // The same held after each earlier version, so no payment is shown under the wrong revision.
@@ -47,15 +54,15 @@ pub fn settle_versions(policies: [Policy], versions: [Version]) -> History {
   claim if result.due_if_replaced is some(extra) {
     replaced = settle(policies, all_replaced(versions[versions.size - 1].items))
     extra.size == policies.size and every at, account in replaced.accounts {
-      result.due.sum(row => row[at]) + extra[at] == account.paid.sum()
+      result.due.sum(row => row[at]) + extra[at] == account.owed()
     }
   }
 
   var latest = settle(policies, versions[0].items)
-  var due: List<List<Int>> = [latest.accounts.map(account => Int(account.paid.sum()))]
+  var due: List<List<i128>> = [latest.accounts.map(account => account.owed())]
   for number in 1..versions.size {
     invariant identical(latest, settle(policies, versions[number - 1].items))
-    invariant every at, account in latest.accounts { due.sum(row => row[at]) == account.paid.sum() }
+    invariant every at, account in latest.accounts { due.sum(row => row[at]) == account.owed() }
     invariant due.size == number and every row in due { row.size == policies.size }
     invariant every done in 0..number {
       is_paid_up(due[..done + 1], settle(policies, versions[done].items))
@@ -70,7 +77,7 @@ pub fn settle_versions(policies: [Policy], versions: [Version]) -> History {
     latest = revised
   }
 
-  due_if_replaced: List<Int>? = if policies.any(policy => policy.pays_replacement_cost) {
+  due_if_replaced: List<i128>? = if policies.any(policy => policy.pays_replacement_cost) {
     extra_payments(latest, settle(policies, all_replaced(versions[versions.size - 1].items)))
   } else {
     none
@@ -79,17 +86,14 @@ pub fn settle_versions(policies: [Policy], versions: [Version]) -> History {
   History { latest, due, due_if_replaced }
 }
 
-fn extra_payments(before: Settlement, after: Settlement) -> List<Int> {
+fn extra_payments(before: Settlement, after: Settlement) -> List<i128> {
   proved require before.accounts.size == after.accounts.size
   claim result.size == after.accounts.size
   claim every at, extra in result {
-    before.accounts[at].paid.sum() + extra == after.accounts[at].paid.sum()
+    before.accounts[at].owed() + extra == after.accounts[at].owed()
   }
 
-  List.filled_by(
-    before.accounts.size,
-    at => after.accounts[at].paid.sum() - before.accounts[at].paid.sum(),
-  )
+  List.filled_by(before.accounts.size, at => after.accounts[at].owed() - before.accounts[at].owed())
 }
 
 fn all_replaced(items: [Item]) -> List<Item> {

@@ -1,5 +1,5 @@
 import random
-import ./money { Cents }
+import ./money { Cents, Percent }
 import ./samples
 
 const insurer = Policy {
@@ -11,13 +11,13 @@ const insurer = Policy {
 }
 
 // What the insurer has to pay as one item's cost goes through these amounts.
-fn payments(costs: [Cents]) -> List<Int> {
+fn payments(costs: [Cents], cleanup_percent: Percent = 0) -> List<Int> {
   versions = costs.map(replacement_cost => Version {
     note: "",
     items: [Item { name: "Flour", category: "stock", replacement_cost }],
   })
 
-  settle_versions([insurer], versions).due.map(row => row[0])
+  settle_versions([Policy { ..insurer, cleanup_percent }], versions).due.map(row => Int(row[0]))
 }
 
 test "once the deductible is met, each rise is paid in full" {
@@ -38,6 +38,14 @@ test "a lower cost is an overpayment, and raising it again brings no new deducti
 
 test "a thousand revisions take one deductible" {
   expect payments(List.filled_by(1000, at => Cents(at * 3))).sum() == 999 * 3 - 500
+}
+
+test "a thousand revisions round the allowance up once" {
+  expect payments(List.filled_by(1000, at => Cents(at * 3)), 10).sum() == 2497 + 250
+}
+
+test "the allowance gives way to the items at the limit, and comes back if they fall" {
+  expect payments([4500, 5200, 5400, 9000, 4500], 10) == [4400, 600, 0, 0, -600]
 }
 
 test "after every revision, an insurer has paid what it would have for those costs at first" (

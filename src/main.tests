@@ -8,6 +8,7 @@ const bakery: Str = embed "../examples/bakery.json"
 const bakery_statement: Str = embed "../examples/bakery.txt"
 const sharing_examples = embed "../examples/sharing/"
 const replacement_examples = embed "../examples/replacement/"
+const cleanup_examples = embed "../examples/cleanup/"
 
 fn with_tool(scene: fn()) {
   scenarios.run(main, autostart: false, files: [("bakery.json", bakery)], scene)
@@ -134,6 +135,84 @@ test "a replacement is a mistake if no policy pays replacement cost" with scenar
       stderr: `allocate: claim.json: revision 1: item "Oven" has replaced_for, but no policy has "pays_replacement_cost": true`
         + "\n",
     }
+  })
+}
+
+fn cleanup_example(name: Str) -> Text {
+  (_, bytes) =
+    cleanup_examples.first_where(((file, _)) => file == name) else panic("it's an example")
+  bytes.utf8_lossy()
+}
+
+fn expect_cleanup_example(name: Str, options: Str = "") {
+  with_tool(() => {
+    write_file("claim.json", cleanup_example("{name}.json"))
+    expect run_command("claim.json {options}")
+      == CommandResult { stdout: cleanup_example("{name}.txt") }
+  })
+}
+
+test "the allowance is a percentage of what's paid, and follows each revision" with scenarios {
+  expect_cleanup_example(each("rounded-up", "revised", "nothing-paid"))
+}
+
+test "each insurer has its own allowance" with scenarios {
+  expect_cleanup_example(each("shared", "later-policy"))
+}
+
+test "what's due if the rest is replaced includes the allowance" with scenarios {
+  expect_cleanup_example("held-back", "--revision 0")
+}
+
+test "a rate of 0 adds nothing to the statement" with scenarios {
+  expect_cleanup_example("zero-rate")
+}
+
+test "a rate above 100 is a mistake in the file" with scenarios {
+  with_tool(() => {
+    write_file(
+      "claim.json",
+      cleanup_example("zero-rate.json").replace(`percent": 0`, `percent": 100.5`),
+    )
+    expect run_command("claim.json") == CommandResult {
+      exit_code: 1,
+      stderr: `allocate: claim.json: "policies[0].cleanup_percent": must be from 0 to 100` + "\n",
+    }
+  })
+}
+
+test "an allowance stops at the policy limit, and no later policy pays the rest" with scenarios {
+  with_tool(() => {
+    write_file(
+      "claim.json",
+      cleanup_example("later-policy.json")
+        .replace(`"order": 1,`, `"order": 1, "limit": 9100, "cleanup_percent": 20,`),
+    )
+    printed = run_command("claim.json").stdout
+    expect printed.contains("Clean-up rate                         20%    12.25%\n")
+    expect printed.contains("Clean-up allowance               1,100.00    287.88\n")
+    expect printed.ends_with(
+      "Payment due from Harbor: 9,100.00\nPayment due from Keystone: 2,637.88\n"
+    )
+  })
+}
+
+test "the largest loss can have the largest allowance, and be withdrawn" with scenarios {
+  claim_text = """
+    \{"event": "Flood", "policies": [
+      \{"name": "A", "order": 1, "covers": ["stock"], "deductible": 0, "absorbs_deductible": false,
+       "cleanup_percent": 100}
+    ], "items": [
+      \{"name": "Flour", "category": "stock", "replacement_cost": 92233720368547758.07}
+    ], "revisions": [
+      \{"note": "Withdrawn", "changes": [\{"name": "Flour", "replacement_cost": 0}]}
+    ]}
+    """
+  twice = "184,467,440,737,095,516.14"
+  with_tool(() => {
+    write_file("claim.json", claim_text)
+    expect run_command("claim.json --revision 0").stdout.ends_with("due from A: {twice}\n")
+    expect run_command("claim.json").stdout.ends_with("Overpaid by A: {twice}\n")
   })
 }
 

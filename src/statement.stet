@@ -3,7 +3,7 @@ import printf
 import unicode
 import ./history { History, Version }
 import ./itemizing { Item, Line }
-import ./money { Cents }
+import ./money { Cents, Percent }
 import ./policy { holds_back }
 import ./settlement { Settlement }
 import ./tier { Account }
@@ -172,6 +172,13 @@ fn terms_applied(settled: Settlement) -> Text {
     policy_row("Deductible absorbed", accounts, account => account.absorbed.sum()),
     policy_row("Pays", accounts, account => account.paid.sum()),
   ])
+  if accounts.any(account => account.policy.cleanup_percent > 0) {
+    rows.extend([
+      row("Clean-up rate", accounts.map(account => format_rate(account.policy.cleanup_percent))),
+      policy_row("Clean-up allowance", accounts, account => account.allowance()),
+    ])
+  }
+
   lay_out(rows)
 }
 
@@ -181,7 +188,7 @@ fn payments(versions: [Version], history: History) -> Text {
     rows.push(row(version_name(number, versions[number]), due.map(amount => money.format(amount))))
   }
 
-  rows.push(policy_row("Total", history.latest.accounts, account => account.paid.sum()))
+  rows.push(policy_row("Total", history.latest.accounts, account => account.owed()))
   if history.due_if_replaced is some(due) {
     rows.push(row("Due if the rest is replaced", due.map(amount => money.format(amount))))
   }
@@ -215,11 +222,15 @@ fn format_or(amount: Cents?, missing: Str) -> Text {
   if amount is some(cents) { money.format(cents) } else { missing }
 }
 
+fn format_rate(percent: Percent) -> Text {
+  if percent == 0 { "none" } else { "{percent.text().without_trailing_zeros()}%" }
+}
+
 fn policy_names(settled: Settlement) -> List<Text> {
   settled.accounts.map(account => account.policy.name)
 }
 
-fn policy_row(label: Str, accounts: [Account], amount_of: fn(Account) -> Int) -> List<Text> {
+fn policy_row(label: Str, accounts: [Account], amount_of: fn(Account) -> i128) -> List<Text> {
   row(label, accounts.map(account => money.format(amount_of(account))))
 }
 

@@ -55,6 +55,11 @@ pub spec fn keeps_terms(account: Account, categories: [Text]) -> Bool {
 
 pub fn Account.is_depreciated(self) -> Bool { not @policy.pays_replacement_cost }
 
+pub fn Account.allowance(self) -> Cents { @policy.cleanup_allowance(@paid.sum()) }
+
+// All that the insurer owes for the event. With its allowance, that may not fit in an Int.
+pub fn Account.owed(self) -> i128 { i128(@paid.sum()) + @allowance() }
+
 // Amounts that fall under an account's policy, up to these caps and this budget.
 pub fn Account.cover(self, take caps: List<Cents>, budget: Cents) -> Cover {
   Cover { caps, budget, is_depreciated: @is_depreciated() }
