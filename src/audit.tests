@@ -1,6 +1,6 @@
 // Reads the figures back out of a printed statement, and checks them against the claim.
 import ./itemizing { Item }
-import ./money { Cents }
+import ./money { Cents, Rate }
 import ./policy { Policy }
 import ./samples
 import ./settlement
@@ -77,6 +77,8 @@ pub fn expect_rules(statement: Str, policies: [Policy], items: [Item]) {
   for at, policy in by_order(policies) {
     paid = bearers.total(items, 1 + at)
     expect paid == terms.amounts("Pays")[at] and paid <= (policy.limit else paid)
+    sent = find_table(statement, "PAYMENTS").amounts("Total")[at]
+    expect paid <= sent <= (policy.limit else sent)
     for category, group in items.group_by(item => item.category) {
       most = if policy.covers.has(category) { policy.category_limits.get(category) } else { 0 }
       expect bearers.total(group, 1 + at) <= (most else paid)
@@ -165,8 +167,37 @@ pub fn expect_held_back(statement: Str, policies: [Policy], items: [Item]) {
   }
 }
 
+// Checks each policy's clean-up rate and allowance, which are only shown if some policy has one.
+pub fn expect_allowances(statement: Str, policies: [Policy]) {
+  if policies.all(policy => policy.cleanup_percent == 0) {
+    expect not statement.contains("Clean-up")
+    return
+  }
+
+  terms = find_table(statement, "TERMS APPLIED")
+  expect terms.rows.keys().last_items(3) == ["Pays", "Clean-up rate", "Clean-up allowance"]
+  for at, policy in by_order(policies) {
+    paid = terms.amounts("Pays")[at]
+    expect paid + terms.amounts("Clean-up allowance")[at] == samples.with_cleanup(policy, paid)
+
+    cell = terms.rows["Clean-up rate"][at]
+    expect (cell == "none") == (policy.cleanup_percent == 0)
+    if cell == "none" { continue }
+
+    rate = cell.strip_suffix("%") else panic("a rate is a percentage")
+    expect Rate.read(rate) == policy.cleanup_percent
+    expect not rate.ends_with(".") and not (rate.contains(".") and rate.ends_with("0"))
+  }
+}
+
 fn expect_limit(cell: Str, limit: Cents?) {
   if limit is some(most) { expect cents(cell) == most } else { expect cell == "no limit" }
+}
+
+// What each insurer owes for these items, with its allowance.
+fn owed(policies: [Policy], items: [Item]) -> List<Int> {
+  settlement.settle(policies, items).accounts
+    .map(account => samples.with_cleanup(account.policy, account.paid.sum()))
 }
 
 // Checks rule 4: each payment takes an insurer to what it owes for the costs as they then stood.
@@ -181,7 +212,7 @@ pub fn expect_payments(statement: Str, policies: [Policy], versions: [List<Item>
     label: Text = if number == 0 { "First settlement" } else { "Revision {number}: note {number}" }
     due = payments.amounts(label)
     for at, amount in due { paid[at] += amount }
-    expect paid == settlement.settle(policies, items).accounts.map(each => Int(each.paid.sum()))
+    expect paid == owed(policies, items)
   }
 
   expect payments.amounts("Total") == paid
@@ -192,9 +223,7 @@ pub fn expect_payments(statement: Str, policies: [Policy], versions: [List<Item>
     }
 
     waiting = payments.amounts("Due if the rest is replaced")
-    for at, account in settlement.settle(policies, replaced).accounts {
-      expect paid[at] + waiting[at] == account.paid.sum()
-    }
+    for at, total in owed(policies, replaced) { expect paid[at] + waiting[at] == total }
   }
 
   kind = if versions.size == 1 { "Payment" } else { "Extra payment" }

@@ -28,6 +28,7 @@ pub fn draw(edit rng: random.Rng) -> Draft {
   }
 
   if rng.below(2) == 0 { policies = samples.of_both_kinds(edit rng, policies) }
+  if rng.below(2) == 0 { policies = samples.with_allowances(edit rng, policies) }
   can_replace = policies.any(policy => policy.pays_replacement_cost)
 
   var entries = List<Entry>()
@@ -156,6 +157,9 @@ fn write_policy(policy: Policy) -> Text {
   ]
   if policy.limit is some(limit) { fields.push(field("limit", decimal(limit))) }
   if policy.pays_replacement_cost { fields.push(field("pays_replacement_cost", "true")) }
+  if policy.cleanup_percent > 0 {
+    fields.push(field("cleanup_percent", policy.cleanup_percent.text()))
+  }
 
   object(fields)
 }

@@ -246,6 +246,7 @@ test "every statement of a random file has the right figures" (seed: u64) with s
       audit.expect_rules(printed.stdout, draft.policies, items)
       audit.expect_settlement(printed.stdout, draft.policies, items)
       audit.expect_held_back(printed.stdout, draft.policies, items)
+      audit.expect_allowances(printed.stdout, draft.policies)
       audit.expect_payments(printed.stdout, draft.policies, draft.versions[..number + 1])
       if number > 0 {
         audit.expect_revised(printed.stdout, draft.policies, draft.versions[number - 1], items)

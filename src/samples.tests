@@ -1,7 +1,7 @@
 // Random policies and items for the tests, and a plain model of one policy.
 import random
 import ./itemizing { Item }
-import ./money { Cents }
+import ./money { Cents, Percent, Rate }
 import ./policy { Policy }
 
 pub const categories: List<Text> = ["stock", "tools", "signs", "cash"]
@@ -66,6 +66,25 @@ pub fn crowded(edit rng: random.Rng) -> List<Policy> {
 // The same policies, about half of which pay replacement cost.
 pub fn of_both_kinds(edit rng: random.Rng, all: [Policy]) -> List<Policy> {
   all.map(policy => Policy { ..policy, pays_replacement_cost: rng.below(2) == 0 })
+}
+
+// The same policies, most of which have a clean-up allowance.
+pub fn with_allowances(edit rng: random.Rng, all: [Policy]) -> List<Policy> {
+  all.map(policy => {
+    units = [0, 1, 1_000_000, 10_000 * rng.below(101), rng.below(1_000_001)][rng.below(5)]
+    Policy { ..policy, cleanup_percent: Percent(Rate.units(units)) }
+  })
+}
+
+// A plain model of what an insurer sends, if it pays this much for the items. It adds a cent at a
+// time, until it has reached the percentage or the limit.
+pub fn with_cleanup(policy: Policy, paid: Int) -> Int {
+  var sent = paid
+  while (sent - paid) * 1_000_000 < paid * policy.cleanup_percent.units and policy.limit != sent {
+    sent += 1
+  }
+
+  sent
 }
 
 // Policies of one order and of both kinds, with a loss and its value for each of `categories`.

@@ -158,3 +158,20 @@ test "a depreciated-value policy's payment is spread by value, whatever is relea
     }
   }
 }
+
+test "a clean-up allowance changes nobody's figure for any item" (seed: u64) {
+  var rng = random.new(seed)
+  for _ in 0..10 {
+    drawn = if rng.below(2) == 0 {
+      samples.crowded(edit rng)
+    } else {
+      samples.policies(edit rng, last_order: 3)
+    }
+
+    policies = samples.of_both_kinds(edit rng, drawn)
+    unreplaced = samples.items(edit rng)
+    items = samples.replaced(edit rng, unreplaced)
+    expect settle(samples.with_allowances(edit rng, policies), items).sections
+      == settle(policies, items).sections
+  }
+}

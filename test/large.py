@@ -76,7 +76,10 @@ def settle_and_check():
         for category, limit in policy["category_limits"].items():
             assert paid[category] <= limit * 100
         assert 0 < sum(paid.values()) <= policy["limit"] * 100
-        assert sum(paid.values()) == total_paid[at] == sum(row[at] for row in payments.values())
+        for_items = sum(paid.values())
+        allowance = -(-for_items * policy.get("cleanup_percent", 0) // 100)
+        owed = min(for_items + allowance, policy["limit"] * 100)
+        assert owed == total_paid[at] == sum(row[at] for row in payments.values())
 
     _, withheld, absorbed, over_limit, _ = reasons["Total"]
     assert 0 < withheld + absorbed <= sum(policy["deductible"] for policy in policies) * 100
@@ -102,3 +105,9 @@ for item in items:
 
     of_value = sum(paid for paid, policy in zip(bearers[name][1:], policies) if policy not in replacing)
     assert of_value <= costs[name] - depreciation, name
+
+# The same again with clean-up allowances, which change no item's figures.
+for n, policy in enumerate(policies):
+    policy["cleanup_percent"] = 7 * n
+
+assert settle_and_check() == (bearers, reasons)
