@@ -5,8 +5,9 @@
 // revision can bring a second deductible, or a fresh limit. Every payment includes the clean-up
 // allowance, so that's worked out on the new total too, and only ever rounded once.
 import ./itemizing { Item }
-import ./policy { Policy }
+import ./policy { Policy, with_allowance }
 import ./settlement { Settlement, settle }
+import ./tier { Account }
 
 // All of an event's items, as first entered or as they stand after a revision.
 pub data Version { note: Text, items: List<Item> }
@@ -21,9 +22,11 @@ pub data History {
   due_if_replaced: List<i128>?,
 }
 
+spec fn owes(account: Account) -> Int { with_allowance(account.policy, account.paid.sum()) }
+
 // Whether these payments come to just what each insurer owes under a settlement.
 spec fn is_paid_up(due: [List<i128>], settled: Settlement) -> Bool {
-  every at, account in settled.accounts { due.sum(row => row.get(at) else 0) == account.owed() }
+  every at, account in settled.accounts { due.sum(row => row.get(at) else 0) == owes(account) }
 }
 
 pub fn settle_versions(policies: [Policy], versions: [Version]) -> History {
@@ -36,7 +39,7 @@ pub fn settle_versions(policies: [Policy], versions: [Version]) -> History {
   claim result.due.size == versions.size
   claim every row in result.due { row.size == policies.size }
   claim every at, account in result.latest.accounts {
-    result.due.sum(row => row[at]) == account.owed()
+    result.due.sum(row => row[at]) == owes(account)
   }
 
   // With their allowances, they're never less than what's paid for the items, or over the limit.
@@ -54,7 +57,7 @@ pub fn settle_versions(policies: [Policy], versions: [Version]) -> History {
   claim if result.due_if_replaced is some(extra) {
     replaced = settle(policies, all_replaced(versions[versions.size - 1].items))
     extra.size == policies.size and every at, account in replaced.accounts {
-      result.due.sum(row => row[at]) + extra[at] == account.owed()
+      result.due.sum(row => row[at]) + extra[at] == owes(account)
     }
   }
 
@@ -62,13 +65,15 @@ pub fn settle_versions(policies: [Policy], versions: [Version]) -> History {
   var due: List<List<i128>> = [latest.accounts.map(account => account.owed())]
   for number in 1..versions.size {
     invariant identical(latest, settle(policies, versions[number - 1].items))
-    invariant every at, account in latest.accounts { due.sum(row => row[at]) == account.owed() }
+    invariant every at, account in latest.accounts { due.sum(row => row[at]) == owes(account) }
+    invariant latest.accounts.size == policies.size
     invariant due.size == number and every row in due { row.size == policies.size }
     invariant every done in 0..number {
       is_paid_up(due[..done + 1], settle(policies, versions[done].items))
     }
 
     revised = settle(policies, versions[number].items)
+    prove revised.accounts.size == policies.size
     spec before = due
     due.push(extra_payments(latest, revised))
     prove due[..number] == before
@@ -90,7 +95,7 @@ fn extra_payments(before: Settlement, after: Settlement) -> List<i128> {
   proved require before.accounts.size == after.accounts.size
   claim result.size == after.accounts.size
   claim every at, extra in result {
-    before.accounts[at].owed() + extra == after.accounts[at].owed()
+    owes(before.accounts[at]) + extra == owes(after.accounts[at])
   }
 
   List.filled_by(before.accounts.size, at => after.accounts[at].owed() - before.accounts[at].owed())

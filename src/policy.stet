@@ -125,13 +125,25 @@ pub fn Policy.covered_parts(self, categories: [Text], amounts: [Cents]) -> List<
   List.filled_by(amounts.size, at => if @covers.has(categories[at]) { amounts[at] } else { 0 })
 }
 
+// What an insurer owes in all, if it pays this much for the items: that and its percentage, rounded
+// up, and held to its policy limit. A Percent's units are millionths of the whole.
+pub spec fn with_allowance(policy: Policy, paid: Int) -> Int {
+  opaque
+
+  claim if policy.limit is some(limit) { result <= limit }
+  claim if 0 <= paid <= (policy.limit else paid) { paid <= result }
+
+  held_to(policy.limit, paid + (paid * policy.cleanup_percent.units + 999_999) / 1_000_000)
+}
+
 // What the insurer adds for cleaning up, given all that it pays for the items. The items come first
 // under the policy limit.
 pub fn Policy.cleanup_allowance(self, paid: Cents) -> Cents {
   require paid <= (@limit else paid)
 
-  // It's never a whole cent above the percentage, and it's only below it at the limit. A Percent's
-  // units are millionths of the whole.
+  claim paid + result == with_allowance(self, paid)
+
+  // It's never a whole cent above the percentage, and it's only below it at the limit.
   claim (result - 1) * 1_000_000 < paid * @cleanup_percent.units
   claim result * 1_000_000 >= paid * @cleanup_percent.units or @limit == paid + result
 

@@ -4,7 +4,7 @@ part proofs/tier
 
 import ./dividing { LeftOver }
 import ./money { Cents, excess_over, minus, plus, prorate }
-import ./policy { Assessment, Policy, allows, are_values, is_assessed, loss_for }
+import ./policy { Assessment, Policy, allows, are_values, is_assessed, loss_for, with_allowance }
 import ./sharing { Cover, Shares }
 
 // One policy's part in a settlement. Each list has an amount for each category.
@@ -58,7 +58,11 @@ pub fn Account.is_depreciated(self) -> Bool { not @policy.pays_replacement_cost 
 pub fn Account.allowance(self) -> Cents { @policy.cleanup_allowance(@paid.sum()) }
 
 // All that the insurer owes for the event. With its allowance, that may not fit in an Int.
-pub fn Account.owed(self) -> i128 { i128(@paid.sum()) + @allowance() }
+pub fn Account.owed(self) -> i128 {
+  claim result == with_allowance(@policy, @paid.sum())
+
+  i128(@paid.sum()) + @allowance()
+}
 
 // Amounts that fall under an account's policy, up to these caps and this budget.
 pub fn Account.cover(self, take caps: List<Cents>, budget: Cents) -> Cover {
