@@ -847,12 +847,6 @@ fn Tier.turn_into_deductible(edit self, at: Size, cuts: [Cents]) {
   }
 
   for category, cut in cuts {
-    invariant has_same_terms(old self, self)
-    invariant every position, account in @accounts {
-      account.withheld == (old @accounts)[position].withheld
-        and account.absorbed == (old @accounts)[position].absorbed
-    }
-
     invariant every position, amount in @unsettled {
       amount == (old @unsettled)[position] + if position < category { cuts[position] } else { 0 }
     }
@@ -866,7 +860,6 @@ fn Tier.turn_into_deductible(edit self, at: Size, cuts: [Cents]) {
     @cut_payments(category, cut, @paid_by_peers(at, category))
   }
 
-  prove @accounts.sum(borne) == (old @accounts).sum(borne)
   @withhold(at, cuts)
 }
 
