@@ -35,10 +35,11 @@ numbers with at most two decimal places. A field in italics may be left out.
 | | `order` | 1 pays first, then 2, and so on. Policies with the same order share |
 | | `covers` | a list of categories |
 | | *`category_limits`* | the most that it pays for a category, as in `{"stock": 5000}` |
-| | *`limit`* | the most that it pays for the event |
+| | *`limit`* | the most that it pays for the event, with any clean-up allowance |
 | | `deductible` | |
 | | `absorbs_deductible` | `true` if loss that's over a limit counts toward the deductible |
 | | *`pays_replacement_cost`* | `true` if it pays depreciation once an item is replaced. Otherwise it pays only depreciated value |
+| | *`cleanup_percent`* | its clean-up allowance, from 0 to 100, with at most four decimal places. With 0, it has none |
 | an item | `name`, `category`, `replacement_cost` | |
 | | *`depreciation`* or *`depreciation_percent`* | an amount, or a percentage that follows a revised cost |
 | | *`replaced_for`* | what was spent on replacing it, or 0 if it won't be replaced. Some policy has to pay replacement cost |
@@ -74,6 +75,28 @@ Keystone doesn't, so [the statement](examples/replacement/shared.txt) has:
 The last row is each insurer's extra payment if every item without `replaced_for` were now replaced for
 its replacement cost. It can be negative. [examples/replacement](examples/replacement) has more claims.
 
+## The clean-up allowance
+
+A policy with `"cleanup_percent": 7.5` adds 7.5% of all that it pays for the items, rounded up to a cent.
+For [examples/cleanup/revised.json](examples/cleanup/revised.json),
+[the statement](examples/cleanup/revised.txt) ends with:
+
+    Pays                          4,300.13
+    Clean-up rate                     7.5%
+    Clean-up allowance              322.51
+
+    PAYMENTS                   Harbor
+    First settlement         4,300.11
+    Revision 1: Stock count    430.11
+    Revision 2: Invoice       -107.58
+    Total                    4,622.64
+
+    Overpaid by Harbor: 107.58
+
+"Pays" counts only the items, and every amount from PAYMENTS on includes the allowance. It belongs to no
+item or category, bears no deductible, and isn't shared or passed on. **It counts toward the policy
+limit,** so it's never more than the items leave of that, and an insurer at its limit has none.
+
 ## How a loss is settled
 
 1. An item's loss is its replacement cost. The customer bears the depreciation that isn't released. A
@@ -95,7 +118,8 @@ its replacement cost. It can be negative. [examples/replacement](examples/replac
    All that an earlier order settles comes out of the depreciated value first.
 6. Each category's amounts are spread over its items, by their depreciated values. What's under a
    replacement-cost policy comes last, and goes by what's left of each item with what it has released.
-7. A revision settles the whole event again, and the difference is what's due.
+7. Each insurer adds its clean-up allowance, as far as its policy limit allows.
+8. A revision settles the whole event again, and the difference is what's due.
 
 [NOTES.md](NOTES.md) says when sharing departs from those proportions, and has the other rules.
 
@@ -112,7 +136,7 @@ ties.
 
 These hold of every settlement, whether it's worked out as listed or in the fixed order. The proofs
 start from the policies and items as they were read, and stop at the figures that are handed over to be
-printed.
+printed. What a policy pays means what it pays for the items, and what it owes includes its allowance.
 
 - Every item appears once. The insurers' payments and the customer's part add up exactly to its loss,
   and no part is negative.
@@ -129,6 +153,8 @@ printed.
   allow that.
 - A policy that has its order to itself pays exactly what it would alone. If that's anything, the
   customer bears exactly one deductible under it.
+- A clean-up allowance is just the policy's percentage of what it pays, rounded up to a cent, or what's
+  left of its policy limit if that's less. So an insurer never owes more than that limit.
 - Earlier revisions have no effect on the latest settlement. After each revision, an insurer's first
   and extra payments add up to exactly what it owes for the costs as they then stood. So no revision
   brings a second deductible or a new limit.
@@ -187,7 +213,8 @@ On examples and on random claims:
 - Where both kinds share, no depreciated-value policy pays less than with nothing released. With no
   limits and the same cover, it pays just the same. With no deductibles, the customer gets the most
   that the policies can pay, and those policies take over the least that allows it.
+- A clean-up allowance changes nobody's figure for any item, and a claim with none has no rows for it.
 - Reading the file and printing the statement. Random files with revisions are run through the command,
   and the figures in each statement are read back and checked. So are the payments for one claim of
   10,000 items, 8 policies and 50 revisions, which takes about a second, with and without
-  replacements.
+  replacements and allowances.
