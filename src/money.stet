@@ -80,6 +80,9 @@ pub fn excess_over(amounts: [Cents], others: [Cents]) -> List<Cents> {
 
 // Formats an amount, as in 1,234.50.
 pub fn format(cents: i128) -> Text {
+  if Int.of(cents) is some(units) { return Money.units(units).text().with_commas() }
+
+  // Only a payment with its allowance can be too large for Money.
   sign = if cents < 0 { "-" } else { "" }
   "{sign}{Int(cents.abs() / 100).with_commas()}.{Int(cents.abs() % 100).zero_pad(2)}"
 }
