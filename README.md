@@ -134,9 +134,10 @@ ties.
 
 ### Proved
 
-These hold of every settlement, whether it's worked out as listed or in the fixed order. The proofs
-start from the policies and items as they were read, and stop at the figures that are handed over to be
-printed. What a policy pays means what it pays for the items, and what it owes includes its allowance.
+These hold of every settlement. The proofs start from the policies, and the items as they stand after
+each revision, and stop at the figures to be printed. Reading the file, applying a revision's changes,
+turning a percentage of depreciation into an amount, and printing are only tested. Below, what a policy
+*pays* is for the items, and what it *owes* includes its clean-up allowance.
 
 - Every item appears once. The insurers' payments and the customer's part add up exactly to its loss,
   and no part is negative.
@@ -149,28 +150,30 @@ printed. What a policy pays means what it pays for the items, and what it owes i
 - What a policy would pay alone is just what its terms make of the loss that reaches it. That's the
   items' depreciated loss, with what's released if it pays replacement cost, less what earlier orders
   paid or took as deductible. No insurer pays more.
-- No policy charges the customer more than its one deductible, and it's only absorbed if the terms
-  allow that.
+- No policy charges the customer more than its one deductible, however many revisions follow, and it's
+  only absorbed if the terms allow that. Where policies share, the customer can still bear more than
+  one policy's deductible in all, and a revision can bring that about.
 - A policy that has its order to itself pays exactly what it would alone. If that's anything, the
   customer bears exactly one deductible under it.
 - A clean-up allowance is just the policy's percentage of what it pays, rounded up to a cent, or what's
   left of its policy limit if that's less. So an insurer never owes more than that limit.
-- Earlier revisions have no effect on the latest settlement. After each revision, an insurer's first
-  and extra payments add up to exactly what it owes for the costs as they then stood. So no revision
-  brings a second deductible or a new limit.
+- After each revision, an insurer's first and extra payments add up to exactly what it would owe had
+  those costs been known from the start.
 - What's due if the rest is replaced takes each insurer's payments to exactly what it would then owe.
   Which items that replaces, and for how much, is only tested.
 
-Where several policies have one order, these two are proved of the pass that finds their totals. That
-dividing those totals among the insurers changes neither is checked on every run. Where
-both kinds of policy share released depreciation, dividing can change the totals, so there the two rules
-themselves are checked on every run.
+**Where policies share an order, the amounts aren't proved to be right,** only to keep within the rules
+above and the two below. Each insurer's share, how much is deductible and how much is over a limit, and
+so what's left for a later order, are only tested. [REVIEWS.md](REVIEWS.md) has four claims where they
+come out wrong.
 
-- Together they pay at least what any one of them would alone.
-- For each of them that would pay something alone, the deductibles that the customer bears in that
-  order come to at least its own, less what those with smaller deductibles would pay alone. So the
-  customer bears at least the smallest. This bound is loose, since it counts policies and deductibles
-  that have nothing to do with this one's loss. How much is really waived is only tested.
+- Together, the sharing policies pay at least what any one of them would alone.
+- If one of them would pay something alone, the customer bears at least its deductible, less what those
+  with smaller deductibles would pay alone. So the customer bears at least the smallest. This is a loose
+  bound, since it counts all the policies and deductibles of that order, even those for unrelated loss.
+
+These two are proved of the totals, before they're divided among the insurers. That they still hold
+afterward is checked on every run.
 
 ### Checked on every run
 
@@ -179,8 +182,8 @@ none can fail, or that the loops that share a loss always end.
 
 - Dividing in proportion changes neither the total that an order pays nor the deductible that the
   customer bears.
-- Where both kinds share released depreciation, the two rules above still hold once the
-  depreciated-value policies are put back to what they would pay without it.
+- Where replacement-cost and depreciated-value policies share released depreciation, dividing can
+  change those totals. There, the two rules for sharing above are checked on the final amounts.
 - A shared deductible is moved in rounds, until the insurers can pay all the rest. Each round has to
   find enough to move, and leave less unpaid than the last, so the rounds can't go on forever. They
   should always succeed, since the first pass has already found one way that fits. That's tested on
@@ -207,7 +210,8 @@ On examples and on random claims:
 - Absorbed deductibles are spread by what was over the limits, where they all fit. With equal
   deductibles, a policy that would pay nothing moves no money from one of the others to another.
 - Nothing is called over a limit while a policy of any order that covers it has room, or called not
-  covered if one covers it.
+  covered if one covers it. The first can fail where both kinds share released depreciation (bug 3 in
+  REVIEWS.md).
 - If nothing is released, or every policy pays replacement cost, every figure is the same as with each
   item's depreciation lowered by what's released.
 - Where both kinds share, no depreciated-value policy pays less than with nothing released. With no
