@@ -111,3 +111,80 @@ The program does these as README.md or NOTES.md says, but they could hurt someon
   customer has to give back B's 125.00.
 - **Editing an entry that's been paid gives no warning.** With a cost of 5,000 that's revised to 7,000,
   2,000.00 is due. If the 5,000 is then changed to 6,000, only 1,000.00 is, and the rest is never paid.
+
+## 2027-01-07, of ee8dcd7
+
+Three more bugs, numbered on from those above, which are still open. Each needs a policy that would pay
+nothing alone, as when its deductible is above its loss, in an order with others. None needs released
+depreciation, and each gives a wrong payment with no warning.
+
+**Tried:** about 370,000 random claims through the built program. Most were run again with one change:
+a twin of a policy, one policy fewer, a category split in two, a worthless item, a cent more of cost or
+deductible, every amount scaled up, or absorbing switched on a policy with no limits. Those with one
+category were checked against exact proportions. None panicked or hung. About 4,400 wide claims, with up
+to 40 policies or 200 categories, took at most 0.11 seconds each. By hand, and with no bug found: odd
+numbers, look-alike and right-to-left names, UTF-16, deep nesting, links, pipes and `--revision`.
+
+### Bug 5: of two insurers with the same terms, the one whose name comes first pays everything
+
+    {"event": "Flood", "policies": [
+      {"name": "A", "order": 1, "covers": ["stock"], "limit": 3000, "deductible": 5000,
+       "absorbs_deductible": true},
+      {"name": "B", "order": 1, "covers": ["stock"], "limit": 3000, "deductible": 5000,
+       "absorbs_deductible": true},
+      {"name": "C", "order": 1, "covers": ["stock"], "deductible": 10000, "absorbs_deductible": false}],
+     "items": [{"name": "Stock", "category": "stock", "replacement_cost": 8000}]}
+
+**Right:** 1,500.00 each from A and B, as the program prints without C. Each would pay 3,000.00 alone,
+and a shared category is divided in that proportion unless a limit forces otherwise. None does, and C
+would pay nothing, so it "shares with nobody".
+
+**Did:** 3,000.00 from A and 0.00 from B. If A is renamed Z, B pays it all. It isn't a matter of an odd
+cent: a loss of 7,000 gives 2,000.00 and 0.00, and one of 9,000 gives 3,000.00 and 1,000.00.
+
+### Bug 6: a larger deductible is taken before a smaller one, and a later policy pays too little
+
+    {"event": "Flood", "policies": [
+      {"name": "A", "order": 1, "covers": ["stock", "tools"], "limit": 5000, "deductible": 2000,
+       "absorbs_deductible": true},
+      {"name": "B", "order": 1, "covers": ["tools"], "deductible": 2500, "absorbs_deductible": true},
+      {"name": "C", "order": 2, "covers": ["stock"], "deductible": 0, "absorbs_deductible": false}],
+     "items": [{"name": "Stock", "category": "stock", "replacement_cost": 8000},
+               {"name": "Tools", "category": "tools", "replacement_cost": 2000}]}
+
+**Right:** C pays 2,400.00. A leaves 4,000 of stock and 1,000 of tools over its limit, so it absorbs
+1,600 and 400. B would pay nothing, and NOTES.md only has it go first "if its deductible is smaller".
+Unpaid loss that several deductibles could explain is put "down to the smallest". The program prints
+2,400.00 without B, or if B's deductible is 2,000.
+
+**Did:** "Payment due from C: 2,000.00", so the customer is 400.00 short. All 1,000.00 of the unpaid
+tools is withheld under B, and A's whole deductible falls on the stock.
+
+### Bug 7: with no limits anywhere, whether a deductible may be absorbed changes who pays
+
+    {"event": "Flood", "policies": [
+      {"name": "A", "order": 1, "covers": ["tools", "signs"], "deductible": 5000, "absorbs_deductible": false},
+      {"name": "B", "order": 1, "covers": ["signs"], "deductible": 2500, "absorbs_deductible": false},
+      {"name": "C", "order": 1, "covers": ["tools"], "deductible": 2500, "absorbs_deductible": false}],
+     "items": [{"name": "Tools", "category": "tools", "replacement_cost": 2000},
+               {"name": "Signs", "category": "signs", "replacement_cost": 6000}]}
+
+**Right:** A pays 3,000.00 and B 2,500.00, with the whole deductible under B. C would pay nothing and
+its deductible equals B's, so it "only has what the policies that would pay something don't withhold
+or absorb". The program prints that without C. It also does if B may absorb, which can't matter, since
+nothing is over a limit. Unlike bug 4, this has no unrelated policy, no limit and no later order.
+
+**Did:** 2,608.70 from A and 2,891.30 from B, with 1,250.00 withheld under each of B and C.
+
+### For the owner to decide
+
+An owner could fairly want these, but they could hurt someone.
+
+- **One more policy can raise the deductible.** A covers stock and signs, with a deductible of 1,500.
+  B and C cover tools and signs, with 2,000 each. Nobody has a limit. Stock lost 7,000, tools 2,000 and
+  signs 1,000, and the customer gets 8,500.00. With a third policy just like B and C, it's 8,000.00.
+- **A lower deductible can cost the customer money.** A covers stock up to 5,500, and absorbs. B covers
+  signs. C covers both, with 3,500 for stock. Each has a deductible of 500. Stock lost 11,000 and signs
+  2,000, and the customer gets 11,000.00. If A has no deductible, it's 10,500.00.
+- **A point typed for a comma isn't caught.** A cost of `12.500` is read as 12.50 with no warning, though
+  README.md allows only two decimal places. Should trailing zeros be refused too?
