@@ -2,14 +2,7 @@
 
 ## Open questions about the spec
 
-1. **Does the clean-up allowance count toward the policy limit?** The ticket doesn't mention the limit,
-   so rule 2 stands, and it does. At 5%, an insurer that pays 8,000.00 for the items under a limit of
-   8,100.00 has an allowance of 100.00, and not 400.00. One that's at its limit has none. If your
-   policies pay it on top of the limit, rule 2 has to change.
-2. **Should sharing be able to lower the customer's allowance?** Each insurer's is on its own share,
-   and isn't shared, so rule 5 is read as being about the items. Say that Harbor, at 10%, would pay
-   9,000.00 alone, and so 9,900.00 in all. If it pays 5,400.00, and Keystone pays 3,600.00 with no
-   allowance, the customer gets 9,540.00. To make that up, Harbor would have to pay more than its rate.
+None.
 
 ## Rules that must always hold
 
@@ -64,6 +57,8 @@ depreciated-value policy, and its loss is the depreciated value alone.
   larger absorbs what's left in its categories.
 - That a depreciated-value policy "pays what it would" with nothing released is about its total. It may
   pay more in one category and less in another, before it's billed any more.
+- The clean-up allowance counts toward the policy limit. Each insurer's is on its own share, so sharing
+  can lower the customer's, and rule 5 is only about the items.
 
 ### The clean-up allowance
 

@@ -156,6 +156,10 @@ test "the allowance is a percentage of what's paid, and follows each revision" w
   expect_cleanup_example(each("rounded-up", "revised", "nothing-paid"))
 }
 
+test "the allowance counts toward the policy limit" with scenarios {
+  expect_cleanup_example("within-limit")
+}
+
 test "each insurer has its own allowance" with scenarios {
   expect_cleanup_example(each("shared", "later-policy"))
 }
