@@ -457,3 +457,21 @@ test "with released depreciation too, listing and names move only odd cents" (se
     for name, paid in before { expect (paid - after[name]).abs() <= 2 * categories.size }
   }
 }
+
+test "whether an unrelated policy may absorb doesn't change what a later one pays" {
+  policies = [
+    Policy { name: "A", covers: ["tools"], deductible: 150_000 },
+    Policy { name: "B", covers: ["stock", "tools"], limit: 650_000, deductible: 250_000 },
+    Policy { name: "C", order: 2, covers: ["stock"] },
+    Policy {
+      name: "D",
+      covers: ["signs"],
+      deductible: 150_000,
+      absorbs_deductible: each(false, true),
+    },
+  ]
+  items = [("stock", 850_000), ("tools", 100_000), ("signs", 400_000)].map(
+    ((category, cost)) => Item { name: category, category, replacement_cost: cost }
+  )
+  expect totals_by_name(policies, items)["C"] == 242_105
+}

@@ -57,6 +57,18 @@ test "depreciated-value policies don't pay their own deductible because of a rel
   expect accounts.map(account => account.withheld.sum()) == [1000, 500, 500]
 }
 
+test "nor do they if a policy that would pay nothing links them to other damage" {
+  policies = [
+    replacing(1000, ["stock"], 2000),
+    depreciated(1000, ["stock"]),
+    depreciated(1000, ["stock"]),
+    replacing(0, ["tools"]),
+    depreciated(0, ["tools"]),
+    depreciated(50_000),
+  ]
+  expect paid(policies, [13_000, 6000], [10_000, 6000])[..3] == [[1000, 0], [4500, 0], [4500, 0]]
+}
+
 test "released depreciation alone doesn't make the two kinds overlap" {
   policies = [replacing(1000, ["tools"]), depreciated(1000), depreciated(1000)]
   expect paid(policies, [5000, 3000], [5000, 0]) == [[0, 2000], [2000, 0], [2000, 0]]

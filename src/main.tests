@@ -80,6 +80,10 @@ test "a depreciated-value policy that shares only pays more to help the customer
   expect_replacement_example(each("shared", "taken-over"))
 }
 
+test "damage under other policies doesn't bill insurers their own deductible" with scenarios {
+  expect_replacement_example("unrelated-damage")
+}
+
 test "an earlier statement shows what was then held back" with scenarios {
   with_tool(() => {
     write_file("claim.json", replacement_example("receipts.json"))
