@@ -475,3 +475,27 @@ test "whether an unrelated policy may absorb doesn't change what a later one pay
   )
   expect totals_by_name(policies, items)["C"] == 242_105
 }
+
+// The policies of an order, and a later one that pays all that they leave of some categories.
+fn with_later_policy(edit rng: random.Rng, policies: [Policy]) -> List<Policy> {
+  covers = categories.filter(_ => rng.below(2) == 0)
+  policies + [Policy { name: "later", order: 2, covers, pays_replacement_cost: rng.below(2) == 0 }]
+}
+
+test "policies with no category in common don't change each other's payments" (seed: u64) {
+  var rng = random.new(seed)
+  for _ in 0..30 {
+    first = samples.close_call(edit rng)
+    second = samples.close_call(edit rng)
+    policies = with_later_policy(edit rng, first.policies)
+    others = with_later_policy(edit rng, second.policies)
+      .map(policy => Policy { ..with_aliases(policy), name: "other {policy.name}" })
+    other_items = second.items().map(item => Item { ..item, category: alias(item.category) })
+
+    all = policies + others
+    together = totals_by_name(all, first.items() + other_items)
+    for apart in [totals_by_name(policies, first.items()), totals_by_name(others, other_items)] {
+      for name, paid in apart { expect (paid - together[name]).abs() <= 4 }
+    }
+  }
+}

@@ -102,6 +102,52 @@ pub fn mixed_order(edit rng: random.Rng) -> MixedOrder {
   }
 }
 
+// Two to five policies of one order, and twins of some. Amounts are round, so they often tie.
+// Deductibles can be as large as the losses, so it's common for a policy to pay nothing alone.
+pub fn close_call(edit rng: random.Rng) -> MixedOrder {
+  deductibles = [0, 1 + rng.below(4), rng.below(8), rng.below(12), rng.below(20)]
+  damaged = categories.first_items(1 + rng.below(categories.size))
+  limit_odds = 2 + rng.below(6)
+  var policies = List<Policy>()
+  for number in 0..2 + rng.below(4) {
+    var policy = Policy {
+      name: "policy {number}",
+      covers: damaged.filter(_ => rng.below(5) < 3),
+      limit: if rng.below(limit_odds) == 0 { 50_000 * rng.below(16) } else { none },
+      deductible: 50_000 * deductibles[rng.below(deductibles.size)],
+      absorbs_deductible: rng.below(2) == 0,
+      pays_replacement_cost: rng.below(3) == 0,
+    }
+
+    for category in policy.covers {
+      if rng.below(2 * limit_odds) == 0 {
+        policy.category_limits[category] = 50_000 * rng.below(10)
+      }
+    }
+
+    policies.push(policy)
+    if rng.below(4) == 0 { policies.push(Policy { ..policy, name: "twin of {number}" }) }
+  }
+
+  losses = categories.map(_ => Cents(50_000 * rng.below([7, 21, 21][rng.below(3)])))
+  MixedOrder {
+    policies,
+    losses,
+    values: losses.map(loss => Cents(min(loss, 50_000 * rng.below(20)))),
+  }
+}
+
+// An item for each category, which has been replaced for its cost.
+pub fn MixedOrder.items(self) -> List<Item> {
+  List.filled_by(categories.size, at => Item {
+    name: categories[at],
+    category: categories[at],
+    replacement_cost: @losses[at],
+    depreciation: @losses[at] - @values[at],
+    replaced_for: @losses[at],
+  })
+}
+
 pub fn MixedOrder.loss_of(self, policy: Policy) -> [Cents] {
   if policy.pays_replacement_cost { @losses } else { @values }
 }
