@@ -33,6 +33,8 @@ depreciated-value policy, and its loss is the depreciated value alone.
     released.
 12. A clean-up allowance changes nobody's figure for any item, and a claim with none prints nothing
     about it.
+13. Policies that have no category in common, directly or through other policies, never change each
+    other's payments by more than odd cents.
 
 ## Other rules
 

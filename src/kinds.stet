@@ -7,6 +7,32 @@ import ./tier {
   Account, is_deductible_taken, is_matched, keeps_terms, policies_of, settled, settled_of_value,
 }
 
+// Whether the accounts of one order keep their terms, settle no more than was lost, pay enough and
+// take their deductibles.
+pub spec fn is_settled(
+  accounts: [Account],
+  categories: [Text],
+  losses: [Int],
+  values: [Int],
+) -> Bool {
+  losses.size == categories.size
+    and are_values(values, losses)
+    and (every account in accounts { keeps_terms(account, categories) })
+    and (every account in accounts {
+      is_assessed(
+        account.alone,
+        account.policy,
+        categories,
+        loss_for(account.policy, losses, values),
+      )
+    })
+    and (every at, loss in losses { accounts.sum(account => settled(account, at)) <= loss })
+    and (every at, value in values { settled_of_value(accounts, at) <= value })
+    and every account in accounts {
+      is_deductible_taken(account, accounts) and is_matched(account, accounts)
+    }
+}
+
 pub fn settle(
   policies: [Policy],
   categories: [Text],
@@ -15,16 +41,7 @@ pub fn settle(
 ) -> List<Account> {
   proved require categories.size == losses.size and are_values(values, losses)
   claim identical(policies_of(result), policies)
-  claim every account in result { keeps_terms(account, categories) }
-  claim every account in result {
-    is_assessed(account.alone, account.policy, categories, loss_for(account.policy, losses, values))
-  }
-
-  claim every at, loss in losses { result.sum(account => settled(account, at)) <= loss }
-  claim every at, value in values { settled_of_value(result, at) <= value }
-  claim every account in result {
-    is_deductible_taken(account, result) and is_matched(account, result)
-  }
+  claim is_settled(result, categories, losses, values)
 
   if losses == values or policies.all(policy => not policy.pays_replacement_cost) {
     return tier.settle(policies, categories, values).accounts

@@ -1,6 +1,6 @@
 // Applies the policies in their order. Each tier gets only what the earlier ones left unsettled, so
 // a later policy never changes an earlier one's payment, or pays its deductible.
-import ./kinds
+import ./linking
 import ./money { Cents, excess_over, minus }
 import ./policy { Policy, are_values, is_assessed, loss_for }
 import ./tier {
@@ -76,7 +76,7 @@ pub fn settle(
     waiting = in_order[accounts.size..]
     tier_size = waiting.count(policy => policy.order == waiting[0].order)
     value_left = excess_over(unsettled, released)
-    next = kinds.settle(waiting[..tier_size], categories, unsettled, value_left)
+    next = linking.settle(waiting[..tier_size], categories, unsettled, value_left)
     proof first_tier(waiting, tier_size)
     spec before = accounts
     prove every account in next { account.policy.order == waiting[0].order }

@@ -1,0 +1,140 @@
+// Keeps the policies of one order from affecting each other, unless damage links them. Each set of
+// linked policies is settled by itself, and sees no loss but its own.
+part proofs/linking
+
+import ./kinds { is_settled }
+import ./money { Cents, minus }
+import ./policy { Policy, are_values, in_cover, is_assessed, loss_for }
+import ./tier {
+  Account, borne, has_size, is_deductible_taken, is_matched, keeps_terms, policies_of, relief,
+  settled, settled_of_value,
+}
+
+pub fn settle(
+  policies: [Policy],
+  categories: [Text],
+  losses: [Cents],
+  values: [Cents],
+) -> List<Account> {
+  proved require categories.size == losses.size and are_values(values, losses)
+  claim identical(policies_of(result), policies)
+  claim is_settled(result, categories, losses, values)
+
+  linked = first_linked(policies, categories, losses)
+  if linked.is_empty() { return kinds.settle(policies, categories, losses, values) }
+
+  own_losses = only_in(linked, categories, losses)
+  own_values = only_in(linked, categories, values)
+  inside = kinds.settle(
+    policies.filter(policy => covers_any(policy, linked)),
+    categories,
+    own_losses,
+    own_values,
+  )
+
+  other_losses = minus(losses, own_losses)
+  other_values = minus(values, own_values)
+  outside = settle(
+    policies.filter(policy => not covers_any(policy, linked)),
+    categories,
+    other_losses,
+    other_values,
+  )
+
+  accounts = as_listed(policies, linked, inside, outside)
+  prove every account in inside { covers_any(account.policy, linked) }
+  prove every account in outside { not covers_any(account.policy, linked) }
+  prove every account in inside { is_assessed_on(account, categories, losses, values) } by {
+    same_in_cover(account, categories, own_losses, own_values, losses, values)
+  }
+
+  prove every account in outside { is_assessed_on(account, categories, losses, values) } by {
+    same_in_cover(account, categories, other_losses, other_values, losses, values)
+  }
+
+  proof both_are_settled(inside, outside, accounts, categories, losses, values)
+  accounts
+}
+
+fn covers_any(policy: Policy, categories: [Text]) -> Bool {
+  categories.any(name => policy.covers.has(name))
+}
+
+// The first damaged category that's covered, and all the others that the policies link to it,
+// directly or through each other.
+fn first_linked(policies: [Policy], categories: [Text], losses: [Cents]) -> List<Text> {
+  proved require categories.size == losses.size
+  claim every policy in policies {
+    if covers_any(policy, result) {
+      every at, name in categories {
+        result.has(name) or losses[at] == 0 or not policy.covers.has(name)
+      }
+    }
+  }
+
+  damaged =
+    List.filled_by(losses.size, at => at).filter(at => losses[at] > 0).map(at => categories[at])
+  first =
+    damaged.first_where(name => policies.any(policy => policy.covers.has(name))) else return []
+  var linked: List<Text> = [first]
+  loop {
+    members = policies.filter(policy => covers_any(policy, linked))
+    wider = damaged.filter(name => members.any(policy => policy.covers.has(name)))
+    if wider == linked { return linked }
+    linked = wider
+  }
+}
+
+// The amounts, with 0 for each category that isn't linked.
+fn only_in(linked: [Text], categories: [Text], amounts: [Cents]) -> List<Cents> {
+  List.filled_by(amounts.size, at => if linked.has(categories[at]) { amounts[at] } else { 0 })
+}
+
+// Puts the accounts of the policies inside and outside a linked set back in the policies' order.
+fn as_listed(
+  policies: [Policy],
+  linked: [Text],
+  inside: [Account],
+  outside: [Account],
+) -> List<Account> {
+  proved require identical(
+    policies_of(inside),
+    policies.filter(policy => covers_any(policy, linked)),
+  )
+  proved require identical(
+    policies_of(outside),
+    policies.filter(policy => not covers_any(policy, linked)),
+  )
+  claim identical(policies_of(result), policies) and is_permutation(result, inside + outside)
+
+  var accounts = List<Account>(), taken = 0
+  for at, policy in policies {
+    invariant 0 <= taken <= at and taken <= inside.size and at - taken <= outside.size
+    invariant identical(
+      policies_of(inside)[taken..],
+      policies[at..].filter(each => covers_any(each, linked)),
+    )
+    invariant identical(
+      policies_of(outside)[at - taken..],
+      policies[at..].filter(each => not covers_any(each, linked)),
+    )
+    invariant identical(policies_of(accounts), policies[..at])
+    invariant identical(
+      accounts.filter(account => covers_any(account.policy, linked)),
+      inside[..taken],
+    )
+    invariant identical(
+      accounts.filter(account => not covers_any(account.policy, linked)),
+      outside[..at - taken],
+    )
+
+    if covers_any(policy, linked) {
+      accounts.push(inside[taken])
+      taken += 1
+    } else {
+      accounts.push(outside[at - taken])
+    }
+  }
+
+  accounts
+}
