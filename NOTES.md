@@ -121,9 +121,10 @@ released, and these are tried in turn until the rest is paid:
 3. They take over from a depreciated-value policy in one category, and it pays as much more in another.
 4. The depreciated-value policies pay more, in proportion to what they already pay for that category.
 
-Together, the depreciated-value policies pay no more than all the policies would have paid in their
-cover with nothing released. Anything beyond that was their deductible, which the customer still bears,
-even if that makes two. But rule 6 comes first, so they do pay loss that's left over a limit if they have room for it.
+Among policies that overlap and would pay something, the depreciated-value ones together pay no more than
+all the policies would have paid in their cover with nothing released. Anything beyond that was their
+deductible, which the customer still bears, even if that makes two. But rule 6 comes first, so they do
+pay loss that's left over a limit if they have room for it.
 
 If their payments leave no room for a part of the deductible, it goes to the other policies, in
 proportion to their room. If those have none, the customer doesn't bear it.

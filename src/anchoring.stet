@@ -12,6 +12,7 @@ import ./tier { Account, borne_at, has_size, keeps_terms, settled, settled_of_va
 data Order {
   found: List<Account>,       // As they share the whole loss, in the usual proportions.
   unreleased: List<Account>,  // As they share it with nothing released.
+  groups: List<List<Int>>,    // The positions of those that overlap, and would pay something.
   categories: List<Text>,
   losses: List<Cents>,
   values: List<Cents>,
@@ -29,6 +30,7 @@ pub spec fn is_divisible(account: Account, categories: [Text]) -> Bool {
 pub fn divide(
   found: [Account],
   unreleased: [Account],
+  groups: [List<Int>],
   categories: [Text],
   losses: [Cents],
   values: [Cents],
@@ -46,7 +48,7 @@ pub fn divide(
   claim every at, value in values { settled_of_value(result, at) <= value }
 
   count = found.size
-  rows = Order { found, unreleased, categories, losses, values }.share().paid
+  rows = Order { found, unreleased, groups, categories, losses, values }.share().paid
   accounts = List.filled_by(count, at => Account { ..found[at], withheld: rows[count + at] })
   pay_in_full(accounts, rows[..count], losses, values)
 }
@@ -64,7 +66,6 @@ spec fn Order.keeps_deductibles(self, shares: Shares) -> Bool {
 fn Order.share(self) -> Shares {
   claim @keeps_deductibles(result)
 
-  count = @found.size
   payers = @found.map(account => @payer(account))
   start = @start(payers)
 
@@ -75,13 +76,14 @@ fn Order.share(self) -> Shares {
 
   // Only then does a depreciated-value policy pay more in all.
   most = @pay_more(shares, payers, shares.paid)
-  paid =
-    List.filled_by(count, at => if payers[at].is_depreciated { most.paid[at].sum() } else { 0 })
-  excess = paid.sum() - @most_to_take_over()
-  if excess <= 0 { return most }
+  excesses = @groups.map(group => @not_taken_over(group, most))
+  if excesses.sum() == 0 { return most }
 
-  // That much isn't taken over from anyone. It was their deductible, so it's withheld again.
-  shares = @withhold_more(shares, excess, account => account.is_depreciated())
+  // That much was their deductible, so it's withheld again.
+  for at, group in @groups {
+    shares = @withhold_more(shares, excesses[at], @depreciated_in(group))
+  }
+
   @pay_more(shares, payers, shares.paid)
 }
 
@@ -122,7 +124,7 @@ fn Order.start(self, payers: [Cover]) -> Shares {
 
   // If those payments leave no room for some of a part, it goes to the other policies.
   short = parts.sum() - row_totals(shares.paid[payers.size..]).sum()
-  @withhold_more(shares, short, account => account.alone.payable > 0)
+  @withhold_more(shares, short, @groups.flat_map(group => group))
 }
 
 // What's to be paid or withheld in each category. A depreciated-value policy that's held by its
@@ -144,13 +146,13 @@ fn Order.bearers(self, pool: [Cents], parts: [Cents]) -> List<Cover> {
 }
 
 // Withholds up to this much more under some of the policies, in proportion to their room.
-fn Order.withhold_more(self, shares: Shares, amount: Cents, is_in: fn(Account) -> Bool) -> Shares {
+fn Order.withhold_more(self, shares: Shares, amount: Cents, members: [Int]) -> Shares {
   if amount == 0 { return copy shares }
 
   count = @found.size
   payers = List.filled_by(count, at => Cover { ..shares.covers[at], budget: shares.paid[at].sum() })
   least = row_totals(shares.paid[count..])
-  whole: List<Cents> = List.filled_by(count, at => if is_in(@found[at]) {
+  whole: List<Cents> = List.filled_by(count, at => if members.has(at) {
     @found[at].policy.deductible
   } else {
     least[at]
@@ -202,14 +204,20 @@ fn Order.with_rest(self, shares: Shares) -> List<List<Cents>> {
   rows
 }
 
-// What all the policies would pay with nothing released, in the depreciated-value policies' cover.
-fn Order.most_to_take_over(self) -> Cents {
-  policies = depreciated(@found).map(account => account.policy)
-  paid = @total(@unreleased, (account, at) => account.paid[at])
-  List
-    .filled_by(paid.size, at => at)
-    .filter(at => policies.any(policy => policy.covers.has(@categories[at])))
-    .sum(at => paid[at])
+// How much more a group's depreciated-value policies pay than all the policies would in their
+// cover, with nothing released. That isn't taken over from anyone.
+fn Order.not_taken_over(self, group: [Int], shares: Shares) -> Cents {
+  members = @depreciated_in(group)
+  before = @total(@unreleased, (account, at) => account.paid[at])
+  most = List
+    .filled_by(before.size, at => at)
+    .filter(at => members.any(member => @found[member].policy.covers.has(@categories[at])))
+    .sum(at => before[at])
+  max(members.sum(member => shares.paid[member].sum()) - most, 0)
+}
+
+fn Order.depreciated_in(self, group: [Int]) -> List<Int> {
+  group.filter(at => @found[at].is_depreciated())
 }
 
 // Adds up one of the accounts' amounts, for each category.

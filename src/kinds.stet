@@ -52,8 +52,8 @@ pub fn settle(
   }
 
   unreleased = tier.settle(policies, categories, values).accounts
-  found = settle_together(policies, categories, losses, values)
-  accounts = anchoring.divide(found, unreleased, categories, losses, values)
+  (found, groups) = settle_together(policies, categories, losses, values)
+  accounts = anchoring.divide(found, unreleased, groups, categories, losses, values)
 
   // Dividing can change the totals here, so what's proved of those that were found doesn't carry
   // over.
@@ -84,16 +84,17 @@ fn keeps_bounds(account: Account, accounts: [Account]) -> Bool {
 }
 
 // Settles both kinds as any policies share. Released depreciation only counts where it's covered,
-// and it doesn't make a depreciated-value policy overlap with another.
+// and it doesn't make a depreciated-value policy overlap with another. Returns the accounts, and
+// the groups that overlap.
 fn settle_together(
   policies: [Policy],
   categories: [Text],
   losses: [Cents],
   values: [Cents],
-) -> List<Account> {
+) -> (List<Account>, List<List<Int>>) {
   proved require categories.size == losses.size and are_values(values, losses)
-  claim identical(policies_of(result), policies)
-  claim every account in result {
+  claim identical(policies_of(result.0), policies)
+  claim every account in result.0 {
     anchoring.is_divisible(account, categories)
       and is_assessed(
         account.alone,
@@ -118,10 +119,12 @@ fn settle_together(
     ),
   })
 
-  accounts = tier.settle_within(narrowed, categories, reached, values).accounts
-  List.filled_by(policies.size, at => Account {
-    ..accounts[at],
+  together = tier.settle_within(narrowed, categories, reached, values)
+  accounts = List.filled_by(policies.size, at => Account {
+    ..together.accounts[at],
     policy: policies[at],
     alone: policies[at].assess(categories, policies[at].own_loss(losses, values)),
   })
+
+  (accounts, together.groups())
 }

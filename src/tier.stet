@@ -154,7 +154,7 @@ pub fn settle_within(
   var tier = settle_totals(policies, categories, losses, values)
   spec found = tier
   totals = tier.totals()
-  for group in tier.overlapping_groups(List.filled_by(policies.size, at => at)) {
+  for group in tier.groups() {
     invariant has_same_terms(found, tier)
 
     tier.divide_group(group)
@@ -597,6 +597,11 @@ fn Tier.overlapping_groups(self, positions: [Int]) -> List<List<Int>> {
   }
 
   groups
+}
+
+// The positions of the policies in each of those groups, as they're listed.
+pub fn Tier.groups(self) -> List<List<Int>> {
+  @overlapping_groups(List.filled_by(@accounts.size, at => at))
 }
 
 // Gives each policy a label, which it has in common with the others of its group.
