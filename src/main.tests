@@ -51,6 +51,15 @@ test "a policy that would pay nothing comes after those with an equal deductible
   expect_sharing_example(each("one-pays-nothing", "one-pays-nothing-with-a-limit"))
 }
 
+test "a policy that would pay nothing comes after a smaller deductible that's absorbed"
+    with scenarios {
+  expect_sharing_example("absorbed-first")
+}
+
+test "policies with the same terms pay the same, beside one that would pay nothing" with scenarios {
+  expect_sharing_example(each("same-terms", "same-terms-revised"))
+}
+
 test "each absorbed deductible is spread by what was over the limits before any" with scenarios {
   expect_sharing_example(each("both-absorb", "three-absorb"))
 }
