@@ -248,6 +248,25 @@ test "with equal deductibles, policies that would pay nothing move nothing betwe
   })
 }
 
+test "a policy with the largest deductible, that would pay nothing, only has what the others leave" (
+  seed: u64,
+) {
+  var rng = random.new(seed)
+  for _ in 0..50 {
+    order = samples.close_call(edit rng)
+    idle = Policy { ..order.policies[0], deductible: 10_000_000 }
+    others = order.policies[1..]
+    all = settle([idle][..] + others, order.losses).accounts
+    rest = all[1..]
+    without = settle(others, order.losses).accounts
+
+    // What the customer bears under it counts toward a deductible that the others are short of.
+    gain = rest.sum(account => account.paid.sum()) - without.sum(account => account.paid.sum())
+    expect 0 <= gain <= all[0].withheld.sum() + all[0].absorbed.sum()
+    if gain == 0 { expect rest == without }
+  }
+}
+
 test "absorbed deductibles are spread by what was over the limits, if they all fit" (seed: u64) {
   for_limited_policies(seed, (drawn, losses) => {
     settled = settle(drawn.filter(policy => pays_alone(policy, losses) > 0), losses)

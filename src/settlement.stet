@@ -7,6 +7,7 @@ import ./ranking
 import ./tier {
   Account, is_deductible_taken, is_matched, keeps_terms, policies_of, settled, settled_of_value,
 }
+import ./twins { pay_alike }
 
 pub data Section { category: Text, lines: List<Line> }
 
@@ -133,6 +134,9 @@ pub fn settle(policies: [Policy], items: [Item]) -> Settlement {
         and (account.alone.payable == 0 or tier.borne(account) == account.policy.deductible)
     }
   }
+
+  // Neither a name nor a place in the list decides who pays.
+  claim pay_alike(result.accounts)
 
   // Each account's figures for a category are those on its lines.
   claim every at, section in result.sections {
