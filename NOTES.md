@@ -147,11 +147,12 @@ of it is shown as over a limit, even if only a depreciated-value policy has room
 - Policies with smaller deductibles waive no more of a larger one than they could pay of the loss that
   it comes out of, on top of what's paid elsewhere. That's the loss that its policy covers, held to its
   category limits unless it absorbs, and likewise for overlapping policies with deductibles as large.
-- A policy that would pay nothing alone shares with nobody, and has no equal part. Unpaid loss in its
-  cover is shown under it first if its deductible is smaller. If it's equal, it only has what the
-  policies that would pay something don't withhold or absorb. What the customer bears under it, in
-  their cover, still counts toward their deductible. Of several such policies with equal deductibles,
-  those that a policy limit holds back share the loss, and then the first listed shows what it can.
+- A policy that would pay nothing alone shares with nobody, and has no equal part. It only has what
+  policies with smaller or equal deductibles don't withhold or absorb. Unpaid loss in its cover is shown
+  under it before a larger deductible, unless it has to wait for one of those, and then it goes last.
+  What the customer bears under it, in the others' cover, still counts toward their deductible. Of several
+  such policies with equal deductibles, those that a policy limit holds back share the loss, and then the
+  first listed shows what it can.
 - Where something is withheld, but the customer bears no more than the smallest of the sharing
   policies' deductibles, only loss that they couldn't pay even with no deductibles counts as absorbed.
 - A higher cost can lower one insurer's share.

@@ -55,6 +55,9 @@ pub spec fn keeps_terms(account: Account, categories: [Text]) -> Bool {
 
 pub fn Account.is_depreciated(self) -> Bool { not @policy.pays_replacement_cost }
 
+// An idle policy would pay nothing alone.
+fn Account.is_idle(self) -> Bool { @alone.payable == 0 }
+
 pub fn Account.allowance(self) -> Cents { @policy.cleanup_allowance(@paid.sum()) }
 
 // All that the insurer owes for the event. With its allowance, that may not fit in an Int.
@@ -110,6 +113,7 @@ pub type Tier {
   pub readonly values: List<Cents>,  // The losses, without their released depreciation.
   pub readonly accounts: List<Account>,
   pub readonly unsettled: List<Cents>,  // This is over the tier's limits, or outside its cover.
+  is_late: List<Bool>,  // For each policy, whether its deductible waits for all the others.
 }
   claim @losses.size == @categories.size and @unsettled.size == @categories.size
   claim are_values(@values, @losses)
@@ -240,6 +244,7 @@ fn settle_sparing(
   var tier = share_payments(policies, categories, losses, values, spared)
   spec shared = tier
 
+  tier.is_late = tier.late_ones()
   tier.record_deductibles()
 
   smallest_first = List.filled_by(policies.size, at => at).sorted_by(at => policies[at].deductible)
@@ -281,39 +286,71 @@ fn settle_sparing(
 // The lowest rank has its deductible recorded first. In a tie, one that would pay nothing is last.
 fn Account.rank(self) -> (Cents, Bool) { (@policy.deductible, @alone.payable == 0) }
 
-// For each policy, how many take their turn before it. Those of equal rank go together, except
-// where a policy would pay nothing and no limit holds it back. It takes all that's unpaid under its
-// caps whenever it goes, so those go as they're listed, and the first shows the loss.
+// For each policy, how many take their turn before it. They go by rank, first the others and then
+// the late ones. Those of equal rank go together, except where a policy would pay nothing and no
+// limit holds it back. It takes all that's unpaid under its caps whenever it goes, so those go as
+// they're listed, and the first shows the loss.
 fn Tier.turns(self) -> List<Int> {
   claim result.size == @accounts.size and every turn in result { 0 <= turn < @accounts.size }
 
   keys = List.filled_by(@accounts.size, at => {
     account = @accounts[at]
     goes_alone = account.alone.payable == 0 and not account.alone.is_limited()
-    (account.rank(), goes_alone, if goes_alone { at } else { 0 })
+    (@is_late[at], account.rank(), goes_alone, if goes_alone { at } else { 0 })
   })
 
   keys.map(key => keys.count(other => other < key))
 }
 
-// Whether a policy that would pay nothing has to wait for one with an equal deductible to absorb.
-// Otherwise, all that's withheld comes before anything is absorbed.
-fn Tier.withholds_late(self, account: Account) -> Bool {
-  account.alone.payable == 0 and @accounts.any(other => {
-    other.policy.absorbs_deductible and other.rank() == (account.policy.deductible, false)
-  })
+spec fn are_idle(is_late: [Bool], accounts: [Account]) -> Bool {
+  is_late.size == accounts.size
+    and every at, account in accounts { not is_late[at] or account.alone.payable == 0 }
+}
+
+// Finds the idle policies that have to wait for all the others. One does if, in the turn of its
+// rank, it could take loss that's explained by a deductible no larger than its own.
+fn Tier.late_ones(self) -> List<Bool> {
+  claim are_idle(result, @accounts)
+
+  var late = List<Account>()
+  loop {
+    is_late = @accounts.map(account => account.is_idle() and @waits_for_another(account, late))
+    if is_late.count(waits => waits) == late.size { return is_late }
+    late = List.filled_by(is_late.size, at => at).filter(at => is_late[at]).map(at => @accounts[at])
+  }
+}
+
+// An idle policy waits for one of lower rank that absorbs, and can't pass one that's late.
+fn Tier.waits_for_another(self, account: Account, late: [Account]) -> Bool {
+  absorbing =
+    @accounts.filter(other => other.policy.absorbs_deductible and other.rank() < account.rank())
+  absorbing.any(other => @compete(account, other))
+    or late.any(other => other.rank() <= account.rank() and @compete(account, other))
+}
+
+// Whether two policies both cover some loss that's unsettled.
+fn Tier.compete(self, first: Account, second: Account) -> Bool {
+  for at, name in @categories {
+    if @unsettled[at] > 0 and first.policy.covers.has(name) and second.policy.covers.has(name) {
+      return true
+    }
+  }
+
+  false
 }
 
 // Puts unpaid loss down to the policies' deductibles. Where several could explain the same loss, it
-// goes to the lowest rank.
+// goes to the lowest rank. All that's withheld comes before anything is absorbed, except under
+// the late ones.
 fn Tier.record_deductibles(edit self) {
+  proved require are_idle(@is_late, @accounts)
   proved require has_surplus(self) and every account in @accounts { borne(account) == 0 }
   claim every at in 0..@accounts.size { has_room(self, at) }
   claim paid_by_category(self) == paid_by_category(old self)
 
   count = @accounts.size
   turns = @turns()
-  is_late = @accounts.map(account => @withholds_late(account))
+  is_late = copy @is_late
   for turn in 0..count {
     invariant every at, account in @accounts { turns[at] < turn or borne(account) == 0 }
     invariant every at, account in @accounts {
@@ -368,7 +405,8 @@ fn share_payments(
     absorbed: nothing,
   })
 
-  tier = Tier { categories, losses, values, accounts, unsettled: shares.unpaid }
+  is_late = List.filled(policies.size, false)
+  tier = Tier { categories, losses, values, accounts, unsettled: shares.unpaid, is_late }
   prove every at, account in tier.accounts { surplus(tier, at) >= 0 } by {
     spec part = cover_of(account.policy, categories)
     prove every category in 0..losses.size {
@@ -959,9 +997,14 @@ fn Tier.divide_among(edit self, group: [Int]) {
 fn Tier.left_over_by(self, group: [Int]) -> List<LeftOver> {
   claim result.size == @unsettled.size
 
-  afterwards = @accounts.filter(account => {
-    account.alone.payable == 0 and group.all(at => @accounts[at].rank() < account.rank())
-  })
+  afterwards = List
+    .filled_by(@accounts.size, at => at)
+    .filter(at => {
+      account = @accounts[at]
+      @is_late[at]
+        or (account.is_idle() and group.all(member => @accounts[member].rank() < account.rank()))
+    })
+    .map(at => @accounts[at])
 
   value_left = values_left(@accounts.filter(account => not afterwards.has(account)), @values)
   List.filled_by(@unsettled.size, category => {
