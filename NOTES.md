@@ -35,6 +35,8 @@ depreciated-value policy, and its loss is the depreciated value alone.
     about it.
 13. Policies that have no category in common, directly or through other policies, never change each
     other's payments by more than odd cents.
+14. Two policies with the same order and terms pay the same, to within odd cents, whatever their names
+    and however many share.
 
 ## Other rules
 
@@ -158,7 +160,8 @@ of it is shown as over a limit, even if only a depreciated-value policy has room
 - A higher cost can lower one insurer's share.
 - An odd cent goes to the largest remainder, and in a tie to the item or policy that's listed first.
   Where policies share, that's only if no amount moves by more than 4 cents from what it is in the
-  fixed order that README.md describes. Otherwise the whole claim is settled in that order.
+  fixed order that README.md describes. Otherwise the whole claim is settled in that order. If odd cents
+  take two policies with the same order and terms more than 4 cents apart, they split the difference.
 - An item that no replacement-cost policy covers may still have `replaced_for`. It releases nothing.
 - A percentage of depreciation is rounded down, in the customer's favor.
 - Names of items, and of policies, have to differ by more than case. A category has to be spelled the

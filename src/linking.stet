@@ -9,6 +9,7 @@ import ./tier {
   Account, borne, has_size, is_deductible_taken, is_matched, keeps_terms, policies_of, relief,
   settled, settled_of_value,
 }
+import ./twins { are_twins, pay_alike }
 
 pub fn settle(
   policies: [Policy],
@@ -18,14 +19,14 @@ pub fn settle(
 ) -> List<Account> {
   proved require categories.size == losses.size and are_values(values, losses)
   claim identical(policies_of(result), policies)
-  claim is_settled(result, categories, losses, values)
+  claim is_settled(result, categories, losses, values) and pay_alike(result)
 
   linked = first_linked(policies, categories, losses)
-  if linked.is_empty() { return kinds.settle(policies, categories, losses, values) }
+  if linked.is_empty() { return settle_linked(policies, categories, losses, values) }
 
   own_losses = only_in(linked, categories, losses)
   own_values = only_in(linked, categories, values)
-  inside = kinds.settle(
+  inside = settle_linked(
     policies.filter(policy => covers_any(policy, linked)),
     categories,
     own_losses,
@@ -53,7 +54,21 @@ pub fn settle(
   }
 
   proof both_are_settled(inside, outside, accounts, categories, losses, values)
+  proof both_pay_alike(inside, outside, accounts, linked)
   accounts
+}
+
+fn settle_linked(
+  policies: [Policy],
+  categories: [Text],
+  losses: [Cents],
+  values: [Cents],
+) -> List<Account> {
+  proved require categories.size == losses.size and are_values(values, losses)
+  claim identical(policies_of(result), policies)
+  claim is_settled(result, categories, losses, values) and pay_alike(result)
+
+  twins.even_out(kinds.settle(policies, categories, losses, values), categories, losses, values)
 }
 
 fn covers_any(policy: Policy, categories: [Text]) -> Bool {

@@ -5,16 +5,14 @@
 // settlement stands unless the two differ only by odd cents.
 part proofs/listing
 
-import ./money { Cents }
+import ./money { Cents, odd_cents }
 import ./policy { Assessment, Policy, are_values, in_cover, is_assessed, loss_for }
 import ./ranking { is_ranked, of_order, ranked, reaching }
 import ./tier {
   Account, borne, has_size, is_deductible_taken, is_matched, keeps_terms, policies_of, relief,
   settled, settled_of_value,
 }
-
-// The furthest that listing may take an amount from what it is in the fixed order.
-const odd_cents = 4
+import ./twins { pay_alike }
 
 // All that `ranking.settle` claims of its accounts, apart from which policies they're for.
 pub spec fn is_settlement(
@@ -28,6 +26,7 @@ pub spec fn is_settlement(
     and values.size == categories.size
     and (every at, value in values { settled_of_value(accounts, at) <= value })
     and (every at, loss in losses { accounts.sum(account => settled(account, at)) <= loss })
+    and pay_alike(accounts)
     and every account in accounts {
       is_in_turn(account, accounts, categories, loss_for(account.policy, losses, values))
     }

@@ -4,6 +4,9 @@
 pub type Money = Decimal(2)
 pub type Cents = Int where it >= 0
 
+// The furthest that rounding may take two amounts apart, where they ought to be the same.
+pub const odd_cents = 4
+
 pub type Rate = Decimal(4)
 pub type Percent = Rate where 0 <= it <= 100, "must be from 0 to 100"
 

@@ -53,6 +53,9 @@ pub data Assessment {
 // itself, so one that can't be reached is the same as none.
 pub fn Assessment.is_limited(self) -> Bool { @within_limits < @caps.sum() }
 
+// Whether some of the loss is over a limit of either kind. If none is, there's nothing to absorb.
+pub fn Assessment.has_excess(self) -> Bool { @within_limits < @covered }
+
 // What the policy would pay for each category.
 pub fn Assessment.paid(self) -> List<Cents> { prorate(@payable, @caps) }
 

@@ -7,6 +7,7 @@ import ./tier {
   Account, has_size, is_deductible_taken, is_matched, keeps_terms, policies_of, settled,
   settled_of_value,
 }
+import ./twins { pay_alike }
 
 // What the policies that come before an order leave of each category's loss, or of its value. All
 // that they settle comes out of the value first.
@@ -44,6 +45,7 @@ pub fn settle(
   }
 
   claim every account in result { is_matched(account, of_order(account.policy.order, result)) }
+  claim pay_alike(result)
 
   var accounts = List<Account>(), unsettled = copy losses
   released = minus(losses, values)
@@ -72,6 +74,8 @@ pub fn settle(
     invariant every account in accounts {
       is_matched(account, of_order(account.policy.order, accounts))
     }
+
+    invariant pay_alike(accounts)
 
     waiting = in_order[accounts.size..]
     tier_size = waiting.count(policy => policy.order == waiting[0].order)

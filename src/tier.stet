@@ -58,6 +58,9 @@ pub fn Account.is_depreciated(self) -> Bool { not @policy.pays_replacement_cost 
 // An idle policy would pay nothing alone.
 fn Account.is_idle(self) -> Bool { @alone.payable == 0 }
 
+// Whether a policy may absorb its deductible, and has loss over its own limits to absorb it in.
+pub fn Account.absorbs(self) -> Bool { @policy.absorbs_deductible and @alone.has_excess() }
+
 pub fn Account.allowance(self) -> Cents { @policy.cleanup_allowance(@paid.sum()) }
 
 // All that the insurer owes for the event. With its allowance, that may not fit in an Int.

@@ -79,3 +79,28 @@ proof fn both_are_settled(
     cases inside.has(account)
   }
 }
+
+// Twins have the same cover, so they're in the same set.
+proof fn both_pay_alike(
+  inside: [Account],
+  outside: [Account],
+  accounts: [Account],
+  linked: [Text],
+) {
+  require is_permutation(accounts, inside + outside) and pay_alike(inside) and pay_alike(outside)
+  require every account in inside {
+    any name in linked { account.policy.covers.has(name) }
+  }
+
+  require every account in outside {
+    every name in linked { not account.policy.covers.has(name) }
+  }
+
+  claim pay_alike(accounts)
+
+  prove every first in inside {
+    every second in outside {
+      not are_twins(first.policy, second.policy) and not are_twins(second.policy, first.policy)
+    }
+  }
+}
