@@ -60,6 +60,10 @@ test "policies with the same terms pay the same, beside one that would pay nothi
   expect_sharing_example(each("same-terms", "same-terms-revised"))
 }
 
+test "a policy that would pay nothing has none of an equal deductible that's moved" with scenarios {
+  expect_sharing_example("no-limits")
+}
+
 test "each absorbed deductible is spread by what was over the limits before any" with scenarios {
   expect_sharing_example(each("both-absorb", "three-absorb"))
 }

@@ -174,6 +174,15 @@ test "a policy that would pay nothing alone has only what an equal deductible do
   expect totals(policies, 800, 7200) == [(0, 200, 0), (5000, 0, 1000)]
 }
 
+test "a policy that would pay nothing has none of the one deductible that the others bear" {
+  policies = [
+    Policy { ..insurer(5000, limit: each(none, 3000)), absorbs_deductible: true },
+    Policy { ..insurer(2500, ["tools"]), absorbs_deductible: each(false, true) },
+    insurer(each(2500, 3000), ["stock"]),
+  ]
+  expect totals(policies, 2000, 6000) == [(3000, 0, 0), (2500, 2500, 0), (0, 0, 0)]
+}
+
 test "a smaller deductible's unpaid loss doesn't stop the others from dividing in proportion" {
   limited = with_limits(absorbing(insurer(2500)), [("tools", 4000)])
   policies: List<Policy> = [
