@@ -267,6 +267,31 @@ test "a policy with the largest deductible, that would pay nothing, only has wha
   }
 }
 
+test "where the others bear just one deductible, no larger one that would pay nothing moves it" (
+  seed: u64,
+) {
+  var rng = random.new(seed)
+  for _ in 0..100 {
+    order = samples.close_call(edit rng)
+    liable = order.policies.filter(policy => pays_alone(policy, order.losses) > 0)
+    smallest = liable.map(policy => policy.deductible).min() else continue
+    without = settle(liable, order.losses)
+    borne = without.accounts.sum(account => account.withheld.sum() + account.absorbed.sum())
+    if borne != smallest or without.groups().size > 1 { continue }
+
+    // It covers a category in which the others leave nothing over a limit.
+    at = rng.below(categories.size)
+    if without.unsettled[at] > 0 { continue }
+    idle = Policy {
+      name: "",
+      covers: [categories[at]],
+      deductible: max(smallest, order.losses[at]),
+    }
+
+    expect settle(liable + [idle], order.losses).accounts[..liable.size] == without.accounts
+  }
+}
+
 test "absorbed deductibles are spread by what was over the limits, if they all fit" (seed: u64) {
   for_limited_policies(seed, (drawn, losses) => {
     settled = settle(drawn.filter(policy => pays_alone(policy, losses) > 0), losses)
@@ -535,4 +560,18 @@ test "odd cents don't pile up on one of several policies with the same terms" {
   )
   paid = totals_by_name(policies, items)
   expect (paid["B"] - paid[each("C", "D", "E")]).abs() <= 4
+}
+
+test "whether a policy with no limits may absorb changes no figure" (seed: u64) {
+  var rng = random.new(seed)
+  for _ in 0..30 {
+    order = samples.close_call(edit rng)
+    var policies = with_later_policy(edit rng, order.policies)
+    at = rng.below(order.policies.size)
+    policies[at].limit = none
+    policies[at].category_limits = Map()
+    before = settlement.settle(policies, order.items()).sections
+    policies[at].absorbs_deductible = not policies[at].absorbs_deductible
+    expect settlement.settle(policies, order.items()).sections == before
+  }
 }
