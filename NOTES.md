@@ -37,6 +37,7 @@ depreciated-value policy, and its loss is the depreciated value alone.
     other's payments by more than odd cents.
 14. Two policies with the same order and terms pay the same, to within odd cents, whatever their names
     and however many share.
+15. Where a policy has no limits, whether it may absorb changes no payment.
 
 ## Other rules
 
@@ -151,7 +152,8 @@ of it is shown as over a limit, even if only a depreciated-value policy has room
   category limits unless it absorbs, and likewise for overlapping policies with deductibles as large.
 - A policy that would pay nothing alone shares with nobody, and has no equal part. It only has what
   policies with smaller or equal deductibles don't withhold or absorb. Unpaid loss in its cover is shown
-  under it before a larger deductible, unless it has to wait for one of those, and then it goes last.
+  under it before a larger deductible. But it goes after them all if a smaller one could absorb that loss,
+  if it overlaps with a group that has its deductible, or if that group bears just one smaller deductible.
   What the customer bears under it, in the others' cover, still counts toward their deductible. Of several
   such policies with equal deductibles, those that a policy limit holds back share the loss, and then the
   first listed shows what it can.

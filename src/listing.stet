@@ -127,13 +127,14 @@ fn settle_in_fixed_order(
   as_listed
 }
 
-// A policy's terms, as far as they bear on these losses. A limit that can't be reached doesn't.
+// A policy's terms, as far as they bear on these losses. A limit that can't be reached doesn't,
+// and nor does absorbing where nothing is over a limit.
 fn sort_key(policy: Policy, categories: [Text], losses: [Cents]) -> (List<Cents>, Bool, Text) {
   require categories.size == losses.size
 
   alone = policy.assess(categories, losses)
   amounts = [policy.deductible] + alone.caps + [alone.covered, alone.within_limits]
-  (amounts, policy.absorbs_deductible, policy.name)
+  (amounts, policy.absorbs_deductible and alone.has_excess(), policy.name)
 }
 
 fn positions_of(size: Size) -> List<Int> {

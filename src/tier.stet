@@ -313,11 +313,24 @@ spec fn are_idle(is_late: [Bool], accounts: [Account]) -> Bool {
 // Finds the idle policies that have to wait for all the others. One does if, in the turn of its
 // rank, it could take loss that's explained by a deductible no larger than its own.
 fn Tier.late_ones(self) -> List<Bool> {
+  proved require has_surplus(self) and every account in @accounts { borne(account) == 0 }
   claim are_idle(result, @accounts)
 
+  is_idle = @accounts.map(account => account.is_idle())
+  if not is_idle.has(true) { return is_idle }
+
+  // With all of them late, this shows what the groups would bear without them.
+  var unhindered = Tier { ..self, is_late: is_idle }
+  unhindered.record_deductibles()
+  groups = unhindered.groups().map(group => group.map(at => unhindered.accounts[at]))
   var late = List<Account>()
   loop {
-    is_late = @accounts.map(account => account.is_idle() and @waits_for_another(account, late))
+    is_late = @accounts.map(account => {
+      account.is_idle()
+        and (@waits_for_another(account, late)
+          or groups.any(group => @waits_for_group(account, group)))
+    })
+
     if is_late.count(waits => waits) == late.size { return is_late }
     late = List.filled_by(is_late.size, at => at).filter(at => is_late[at]).map(at => @accounts[at])
   }
@@ -325,10 +338,21 @@ fn Tier.late_ones(self) -> List<Bool> {
 
 // An idle policy waits for one of lower rank that absorbs, and can't pass one that's late.
 fn Tier.waits_for_another(self, account: Account, late: [Account]) -> Bool {
-  absorbing =
-    @accounts.filter(other => other.policy.absorbs_deductible and other.rank() < account.rank())
+  absorbing = @accounts.filter(other => other.absorbs() and other.rank() < account.rank())
   absorbing.any(other => @compete(account, other))
     or late.any(other => other.rank() <= account.rank() and @compete(account, other))
+}
+
+// Whether an idle policy waits for a group, given what that would bear without it. It does if one
+// of them has an equal deductible. It also does if they bear just one, which is smaller, since
+// dividing then moves all that they withhold under that one.
+fn Tier.waits_for_group(self, account: Account, group: [Account]) -> Bool {
+  deductibles = group.map(other => other.policy.deductible)
+  smallest = deductibles.min() else return false
+  in_all = group.sum(other => other.withheld.sum() + other.absorbed.sum())
+  own = account.policy.deductible
+  group.any(other => @compete(account, other))
+    and (deductibles.has(own) or 0 < in_all <= smallest < own)
 }
 
 // Whether two policies both cover some loss that's unsettled.
@@ -357,7 +381,7 @@ fn Tier.record_deductibles(edit self) {
   for turn in 0..count {
     invariant every at, account in @accounts { turns[at] < turn or borne(account) == 0 }
     invariant every at, account in @accounts {
-      turns[at] >= turn or account.policy.absorbs_deductible or has_room(self, at)
+      turns[at] >= turn or account.absorbs() or has_room(self, at)
     }
 
     @withhold_deductibles(List.filled_by(count, at => turns[at] == turn and not is_late[at]))
@@ -370,7 +394,7 @@ fn Tier.record_deductibles(edit self) {
 
   for turn in 0..count {
     invariant every at, account in @accounts {
-      (turns[at] >= turn and account.policy.absorbs_deductible) or has_room(self, at)
+      (turns[at] >= turn and account.absorbs()) or has_room(self, at)
     }
 
     @withhold_deductibles(List.filled_by(count, at => turns[at] == turn and is_late[at]))
@@ -488,7 +512,7 @@ fn Tier.withhold_deductibles(edit self, is_due: [Bool]) {
   claim has_surplus(self) and is_within_subjects(self) and keeps_room(old self, self)
   claim every at, account in @accounts {
     if is_due[at] {
-      account.policy.absorbs_deductible or has_room(self, at)
+      account.absorbs() or has_room(self, at)
     } else {
       borne(account) == borne((old @accounts)[at])
     }
@@ -512,9 +536,7 @@ fn Tier.withhold_deductibles(edit self, is_due: [Bool]) {
   @record(shares, is_absorbed: false)
 
   prove every at, account in @accounts {
-    if is_due[at] and account.alone.payable > 0 and not account.policy.absorbs_deductible {
-      has_room(self, at)
-    }
+    if is_due[at] and account.alone.payable > 0 and not account.absorbs() { has_room(self, at) }
   } by {
     prove covers[at].budget == account.policy.deductible
     prove @unsettled == shares.unpaid
@@ -553,7 +575,7 @@ fn Tier.absorb_deductibles(edit self, is_due: [Bool], over_limits: [List<Cents>]
   proved require is_due.size == @accounts.size and has_surplus(self) and is_within_subjects(self)
   claim has_surplus(self) and is_within_subjects(self) and keeps_room(old self, self)
   claim every at, account in @accounts {
-    if is_due[at] and account.policy.absorbs_deductible { has_room(self, at) }
+    if is_due[at] and account.absorbs() { has_room(self, at) }
   }
 
   claim paid_by_category(self) == paid_by_category(old self)
@@ -562,7 +584,7 @@ fn Tier.absorb_deductibles(edit self, is_due: [Bool], over_limits: [List<Cents>]
 
   covers = List.filled_by(is_due.size, at => {
     account = @accounts[at]
-    absorbs = is_due[at] and account.policy.absorbs_deductible
+    absorbs = is_due[at] and account.absorbs()
     account.cover(
       account.policy.covered_parts(@categories, @unsettled),
       if absorbs { account.deductible_left() } else { 0 },
@@ -574,7 +596,7 @@ fn Tier.absorb_deductibles(edit self, is_due: [Bool], over_limits: [List<Cents>]
   @record(shares, is_absorbed: true)
 
   prove every at, account in @accounts {
-    if is_due[at] and account.policy.absorbs_deductible { has_room(self, at) }
+    if is_due[at] and account.absorbs() { has_room(self, at) }
   } by {
     prove covers[at].budget == account.policy.deductible - borne((old @accounts)[at])
     prove @unsettled == shares.unpaid
@@ -766,7 +788,7 @@ fn Tier.subject_to_deductible(self, at: Size, category: Size) -> Cents {
   claim result == subject(self, at)[category]
 
   policy = @accounts[at].policy
-  if policy.absorbs_deductible and policy.covers.has(@categories[category]) {
+  if @accounts[at].absorbs() and policy.covers.has(@categories[category]) {
     policy.own_loss(@losses, @values)[category]
   } else {
     @accounts[at].alone.caps[category]

@@ -183,6 +183,12 @@ test "a policy that would pay nothing has none of the one deductible that the ot
   expect totals(policies, 2000, 6000) == [(3000, 0, 0), (2500, 2500, 0), (0, 0, 0)]
 }
 
+test "a policy that would pay nothing goes before a larger deductible that's borne anyway" {
+  limited = with_limits(insurer(each(0, 100)), [("stock", 1000), ("tools", 1000)])
+  policies = [insurer(6000, ["stock"]), insurer(3000, limit: 1500), limited]
+  expect settle(policies, shop, [8000, 4000]).accounts[1].withheld == [1000, 500]
+}
+
 test "a smaller deductible's unpaid loss doesn't stop the others from dividing in proportion" {
   limited = with_limits(absorbing(insurer(2500)), [("tools", 4000)])
   policies: List<Policy> = [

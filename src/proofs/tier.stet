@@ -58,7 +58,7 @@ spec fn subject(tier: Tier, at: Int) -> [Int] {
 
   account = tier.accounts[at]
   range_list(0, tier.losses.size).map(category => {
-    if account.policy.absorbs_deductible and account.policy.covers.has(tier.categories[category]) {
+    if account.absorbs() and account.policy.covers.has(tier.categories[category]) {
       loss_for(account.policy, tier.losses, tier.values)[category]
     } else {
       account.alone.caps[category]
@@ -255,7 +255,7 @@ proof fn absorbs_within_subjects(tier: Tier, shares: Shares) {
   require every at, row in shares.paid {
     policy = tier.accounts[at].policy
     every category, amount in row {
-      amount == 0 or (policy.absorbs_deductible and policy.covers.has(tier.categories[category]))
+      amount == 0 or (tier.accounts[at].absorbs() and policy.covers.has(tier.categories[category]))
     }
   }
 
@@ -283,7 +283,7 @@ spec fn is_used_up(tier: Tier, policy: Policy, category: Int) -> Bool {
 proof fn withholds_enough(before: Tier, after: Tier, at: Int, amounts: [Int]) {
   require has_same_terms(before, after) and 0 <= at < before.accounts.size
   require amounts.size == before.losses.size and surplus(after, at) >= amounts.sum()
-  require not before.accounts[at].policy.absorbs_deductible
+  require not before.accounts[at].absorbs()
   require every category, amount in amounts {
     0 <= amount <= before.accounts[at].alone.caps[category]
       and after.unsettled[category] + amount <= before.unsettled[category]
@@ -317,7 +317,7 @@ proof fn withholds_enough(before: Tier, after: Tier, at: Int, amounts: [Int]) {
 // A policy that absorbs has room once it bears its whole deductible, or all its cover is settled.
 proof fn absorbs_enough(tier: Tier, at: Int) {
   require 0 <= at < tier.accounts.size and has_surplus(tier) and is_within_subjects(tier)
-  require tier.accounts[at].policy.absorbs_deductible
+  require tier.accounts[at].absorbs()
   require borne(tier.accounts[at]) == tier.accounts[at].policy.deductible
     or every category, name in tier.categories {
       is_used_up(tier, tier.accounts[at].policy, category)
