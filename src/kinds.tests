@@ -96,6 +96,16 @@ test "an insurer that dividing leaves with room pays what was over its limit" {
   expect accounts.map(account => account.paid) == [[1, 2, 0, 0], [0, 3, 0, 3], [0, 2, 8, 0]]
 }
 
+test "what's left in a policy's cover is its deductible, whichever kind it is" {
+  policies = [
+    depreciated(0, ["signs", "cash"], 2500),
+    replacing(0, ["stock", "cash"], 5500),
+    each(depreciated(2500, ["cash"]), replacing(2500, ["cash"])),
+  ]
+  accounts = settle(policies, categories, [3500, 0, 3000, 3000], [3000, 0, 3000, 3000])
+  expect accounts.sum(account => account.settles(3)) == 3000
+}
+
 fn for_mixed_orders(seed: u64, check: fn(MixedOrder)) {
   var rng = random.new(seed)
   for _ in 0..30 { check(samples.mixed_order(edit rng)) }

@@ -97,6 +97,10 @@ test "damage under other policies doesn't bill insurers their own deductible" wi
   expect_replacement_example("unrelated-damage")
 }
 
+test "a later policy doesn't pay the deductible of one with no limits" with scenarios {
+  expect_replacement_example("deductible-not-passed-on")
+}
+
 test "an earlier statement shows what was then held back" with scenarios {
   with_tool(() => {
     write_file("claim.json", replacement_example("receipts.json"))
