@@ -229,6 +229,39 @@ test "loss is only left over where no policy of either kind has room for it" (se
   })
 }
 
+// Whether a policy has a limit that accounts for the loss that's left over in a category. What its
+// order withholds counts toward that.
+fn is_at_a_limit(account: Account, accounts: [Account], at: Size) -> Bool {
+  policy = account.policy
+  (policy.limit is some(limit)
+      and account.paid.sum() + accounts.sum(other => other.withheld.sum()) >= limit)
+    or (policy.category_limits.get(categories[at]) is some(limit)
+      and account.paid[at] + accounts.sum(other => other.withheld[at]) >= limit)
+}
+
+test "none of a policy's own loss is left over, unless it has reached a limit" (seed: u64) {
+  var rng = random.new(seed)
+  for _ in 0..50 {
+    // It's hardest where a release changes how an insurer at its limit spreads its payment.
+    var order = samples.close_call(edit rng)
+    if rng.below(4) > 0 {
+      order.policies.truncate(1 + rng.below(2))
+      order.policies[0].limit = none
+      order.policies[0].pays_replacement_cost = true
+      order.policies.push(depreciated(0, categories, 50_000 * rng.below(20)))
+    }
+
+    accounts = settle_order(order)
+    for at, category in categories {
+      settled_here = accounts.sum(account => account.settles(at))
+      for account in accounts.filter(account => account.policy.covers.has(category)) {
+        expect settled_here >= order.loss_of(account.policy)[at]
+          or is_at_a_limit(account, accounts, at)
+      }
+    }
+  }
+}
+
 test "with both kinds, a policy limit that can't be reached changes nothing" (
   seed: u64,
   margin: u8,
