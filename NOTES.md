@@ -37,7 +37,8 @@ depreciated-value policy, and its loss is the depreciated value alone.
     other's payments by more than odd cents.
 14. Two policies with the same order and terms pay the same, to within odd cents, whatever their names
     and however many share.
-15. Where a policy has no limits, whether it may absorb changes no payment.
+15. Where a policy has no limits, none of its loss is shown as over a limit or paid by a later order, and
+    whether it may absorb changes no payment.
 
 ## Other rules
 
@@ -131,6 +132,10 @@ pay loss that's left over a limit if they have room for it.
 
 If their payments leave no room for a part of the deductible, it goes to the other policies, in
 proportion to their room. If those have none, the customer doesn't bear it.
+
+Loss that's then unpaid, and that a policy would pay but for its deductible, is withheld under it, the
+smallest deductible first. A replacement-cost policy that withholds more in this way has its whole part
+spread as usual, over those of its categories that have nothing over a limit.
 
 Released depreciation doesn't make a depreciated-value policy overlap with another. What can't be paid
 of it is shown as over a limit, even if only a depreciated-value policy has room.

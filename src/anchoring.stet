@@ -7,6 +7,7 @@ import ./money { Cents, excess_over, prorate }
 import ./policy { allows }
 import ./sharing { Cover, Shares, share_within }
 import ./tier { Account, borne_at, has_size, keeps_terms, settled, settled_of_value }
+import ./withholding { withhold_in_full }
 
 // Each list of accounts has one for every policy.
 data Order {
@@ -50,7 +51,8 @@ pub fn divide(
   count = found.size
   rows = Order { found, unreleased, groups, categories, losses, values }.share().paid
   accounts = List.filled_by(count, at => Account { ..found[at], withheld: rows[count + at] })
-  pay_in_full(accounts, rows[..count], losses, values)
+  paid = pay_in_full(accounts, rows[..count], losses, values)
+  withhold_in_full(paid, losses, values)
 }
 
 // Whether what's withheld under each policy fits in its deductible, besides what's absorbed.

@@ -4,7 +4,7 @@ import ./linking
 import ./money { Cents, excess_over, minus }
 import ./policy { Policy, are_values, is_assessed, loss_for }
 import ./tier {
-  Account, has_size, is_deductible_taken, is_matched, keeps_terms, policies_of, settled,
+  Account, has_size, is_deductible_taken, is_matched, keeps_terms, left_by, policies_of, settled,
   settled_of_value,
 }
 import ./twins { pay_alike }
@@ -119,16 +119,6 @@ pub fn settle(
   }
 
   accounts
-}
-
-fn left_by(accounts: [Account], losses: [Cents]) -> List<Cents> {
-  proved require every account in accounts { has_size(account, losses.size) }
-  claim result.size == losses.size
-  claim every at, left in result {
-    accounts.sum(account => settled(account, at)) + left == losses[at]
-  }
-
-  List.filled_by(losses.size, at => losses[at] - accounts.sum(account => account.settles(at)))
 }
 
 proof fn later_ones_change_nothing(order: Int, before: [Account], later: [Account], losses: [Int]) {

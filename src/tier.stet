@@ -75,6 +75,17 @@ pub fn Account.cover(self, take caps: List<Cents>, budget: Cents) -> Cover {
   Cover { caps, budget, is_depreciated: @is_depreciated() }
 }
 
+// What's left of each category's loss, after all that the accounts settle.
+pub fn left_by(accounts: [Account], losses: [Cents]) -> List<Cents> {
+  proved require every account in accounts { has_size(account, losses.size) }
+  claim result.size == losses.size
+  claim every at, left in result {
+    accounts.sum(account => settled(account, at)) + left == losses[at]
+  }
+
+  List.filled_by(losses.size, at => losses[at] - accounts.sum(account => account.settles(at)))
+}
+
 // What's left of each category's value, after all that the depreciated-value policies settle.
 pub fn values_left(accounts: [Account], values: [Cents]) -> List<Cents> {
   proved require every account in accounts { has_size(account, values.size) }
@@ -287,7 +298,7 @@ fn settle_sparing(
 }
 
 // The lowest rank has its deductible recorded first. In a tie, one that would pay nothing is last.
-fn Account.rank(self) -> (Cents, Bool) { (@policy.deductible, @alone.payable == 0) }
+pub fn Account.rank(self) -> (Cents, Bool) { (@policy.deductible, @alone.payable == 0) }
 
 // For each policy, how many take their turn before it. They go by rank, first the others and then
 // the late ones. Those of equal rank go together, except where a policy would pay nothing and no
@@ -450,7 +461,9 @@ fn share_payments(
   tier
 }
 
-fn Account.deductible_left(self) -> Cents { @policy.deductible - @withheld.sum() - @absorbed.sum() }
+pub fn Account.deductible_left(self) -> Cents {
+  @policy.deductible - @withheld.sum() - @absorbed.sum()
+}
 
 // Shares out what's unsettled. The depreciated-value policies only have the values that are left.
 fn Tier.share_unsettled(self, covers: [Cover], weights: [List<Cents>]) -> Shares {
