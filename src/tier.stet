@@ -327,13 +327,7 @@ fn Tier.late_ones(self) -> List<Bool> {
   proved require has_surplus(self) and every account in @accounts { borne(account) == 0 }
   claim are_idle(result, @accounts)
 
-  is_idle = @accounts.map(account => account.is_idle())
-  if not is_idle.has(true) { return is_idle }
-
-  // With all of them late, this shows what the groups would bear without them.
-  var unhindered = Tier { ..self, is_late: is_idle }
-  unhindered.record_deductibles()
-  groups = unhindered.groups().map(group => group.map(at => unhindered.accounts[at]))
+  groups = if @accounts.any(account => account.is_idle()) { @groups_without_idle() } else { [] }
   var late = List<Account>()
   loop {
     is_late = @accounts.map(account => {
@@ -345,6 +339,16 @@ fn Tier.late_ones(self) -> List<Bool> {
     if is_late.count(waits => waits) == late.size { return is_late }
     late = List.filled_by(is_late.size, at => at).filter(at => is_late[at]).map(at => @accounts[at])
   }
+}
+
+// The accounts of each group, with the deductibles that they'd have without the idle policies.
+fn Tier.groups_without_idle(self) -> List<List<Account>> {
+  proved require has_surplus(self) and every account in @accounts { borne(account) == 0 }
+
+  accounts = @accounts.filter(account => not account.is_idle())
+  var tier = Tier { ..self, accounts, is_late: List.filled(accounts.size, false) }
+  tier.record_deductibles()
+  tier.groups().map(group => group.map(at => tier.accounts[at]))
 }
 
 // An idle policy waits for one of lower rank that absorbs, and can't pass one that's late.
