@@ -2,7 +2,11 @@
 
 ## Open questions about the spec
 
-None.
+1. **Is rule 15 about each item, or each category?** It's read as each category, since your rule for
+   spreading over the items can clash with it. Say that Harbor pays replacement cost up to 500.00, and
+   Summit comes later and pays depreciated value with no limits. In one category, a mixer is worth
+   1,000.00, and an oven is worth 1,000.00 and releases 1,000.00. Only as much as is released is over a
+   limit, but 166.67 of that is shown on the mixer. Moving it to the oven would change no insurer's total.
 
 ## Rules that must always hold
 

@@ -130,6 +130,16 @@ one policy at a time. An odd cent can also decide something larger, such as whet
 policies of each order from the smallest deductible up, and then by their other terms. Names only break
 ties.
 
+## What to watch for
+
+- Replacing an item, one more policy, or a lower deductible can each lower what the customer is paid, or
+  raise the deductible that the customer bears.
+- Editing an entry that's been paid isn't noticed, and the extra payment is then wrong.
+- Trailing zeros aren't counted as decimal places, so `12.500` means 12.50.
+- **A known limit:** where both kinds share, depreciated-value policies are in rare cases billed for a
+  release that a sharer had room to take over. The customer gets the same. Bug 2 in
+  [REVIEWS.md](REVIEWS.md) is an example.
+
 ## What's proved, and what's only tested
 
 ### Proved
@@ -155,6 +165,8 @@ turning a percentage of depreciation into an amount, and printing are only teste
   one policy's deductible in all, and a revision can bring that about.
 - A policy that has its order to itself pays exactly what it would alone. If that's anything, the
   customer bears exactly one deductible under it.
+- Two policies with the same order and terms pay within 4 cents of each other, whatever their names and
+  however many share. That's of their totals, and not of each category.
 - A clean-up allowance is just the policy's percentage of what it pays, rounded up to a cent, or what's
   left of its policy limit if that's less. So an insurer never owes more than that limit.
 - After each revision, an insurer's first and extra payments add up to exactly what it would owe had
@@ -164,8 +176,7 @@ turning a percentage of depreciation into an amount, and printing are only teste
 
 **Where policies share an order, the amounts aren't proved to be right,** only to keep within the rules
 above and the two below. Each insurer's share, how much is deductible and how much is over a limit, and
-so what's left for a later order, are only tested. [REVIEWS.md](REVIEWS.md) has four claims where they
-come out wrong.
+so what's left for a later order, are only tested.
 
 - Together, the sharing policies pay at least what any one of them would alone.
 - If one of them would pay something alone, the customer bears at least its deductible, less what those
@@ -188,6 +199,8 @@ none can fail, or that the loops that share a loss always end.
   find enough to move, and leave less unpaid than the last, so the rounds can't go on forever. They
   should always succeed, since the first pass has already found one way that fits. That's tested on
   random claims with up to 10 policies, and with tiny or huge amounts.
+- Where two policies with the same terms split a difference, the one that pays more is within its
+  cover and its category limits.
 - No sum overflows, and no index is out of range.
 
 ### Only tested
@@ -207,11 +220,14 @@ On examples and on random claims:
   Nor does renaming them or their categories, with up to two in each order.
 - An insurer that's held by its policy limit spreads its payment over the categories with loss left
   over as it would alone, and a policy limit that can't be reached changes nothing.
-- Absorbed deductibles are spread by what was over the limits, where they all fit. With equal
-  deductibles, a policy that would pay nothing moves no money from one of the others to another.
+- Absorbed deductibles are spread by what was over the limits, where they all fit.
+- A policy that would pay nothing moves no money from one of the others to another, if the deductibles
+  are all equal, if its own is the largest, or if the others bear just one that's no larger.
+- Policies with no category in common, directly or through others, change each other's payments by no
+  more than odd cents.
 - Nothing is called over a limit while a policy of any order that covers it has room, or called not
-  covered if one covers it. The first can fail where both kinds share released depreciation (bug 3 in
-  REVIEWS.md).
+  covered if one covers it. So where a policy has no limits, none of its loss in a category is over a
+  limit or left for a later order. Whether it may absorb changes no figure.
 - If nothing is released, or every policy pays replacement cost, every figure is the same as with each
   item's depreciation lowered by what's released.
 - Where both kinds share, no depreciated-value policy pays less than with nothing released. With no

@@ -1,5 +1,8 @@
 # Reviews
 
+Bugs 1 and 3 to 7 below have since been fixed. Bug 2 is a known limit, and the owner has kept all the
+points that were put for a decision. README.md warns of them.
+
 ## 2027-01-07, of 444db6f
 
 Four bugs, all where policies share an order. Each is rare, and gives a wrong payment with no warning.
