@@ -4,12 +4,12 @@ part proofs/linking
 
 import ./kinds { is_settled }
 import ./money { Cents, minus }
-import ./policy { Policy, are_values, in_cover, is_assessed, loss_for }
+import ./policy { Policy, are_values, is_assessed, loss_for }
 import ./tier {
-  Account, borne, has_size, is_deductible_taken, is_matched, keeps_terms, policies_of, relief,
-  settled, settled_of_value,
+  Account, borne, is_deductible_taken, is_matched, keeps_terms, policies_of, relief, settled,
+  settled_of_value,
 }
-import ./twins { are_twins, pay_alike }
+import ./twins { pay_alike }
 
 pub fn settle(
   policies: [Policy],

@@ -110,10 +110,8 @@ fn settle_in_fixed_order(
   )
 
   fixed_policies = pick(policies, by_terms.sorted)
-  prove is_ranked(fixed_policies)
   accounts = ranking.settle(fixed_policies, fixed_categories, fixed_losses, fixed_values)
   prove identical(policies_of(accounts), fixed_policies)
-  prove is_settlement(accounts, fixed_categories, fixed_losses, fixed_values)
 
   in_order = pick(accounts, by_terms.restored)
   prove identical(policies_of(in_order), policies)

@@ -39,6 +39,8 @@ pub fn even_out(
   var evened = copy accounts
   while uneven_pair(evened, is_released: losses != values) is some((giver, taker)) {
     invariant identical(policies_of(evened), policies_of(accounts))
+
+    // Money only moves between policies that stand alike, so every term is still kept.
     invariant is_settled(evened, categories, losses, values)
 
     evened = split_difference(evened, giver, taker, categories, losses, values)
@@ -67,7 +69,6 @@ proof fn are_assessed_alike(first: Account, second: Account, categories: [Text],
   }
 
   prove first.alone.caps == second.alone.caps
-  prove first.alone.covered == second.alone.covered
 }
 
 // Finds a policy that pays too much more than another that stands just as it does.

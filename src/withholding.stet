@@ -142,24 +142,4 @@ proof fn adds_shares(before: [Account], after: [Account], shares: Shares, at: In
 
   claim settled_of_value(after, at)
     == sharing.paid_of_value(shares.covers, shares.paid, at) + settled_of_value(before, at)
-
-  added = range_list(0, after.size).map(number => if shares.covers[number].is_depreciated {
-    shares.paid[number].get(at) else 0
-  } else {
-    0
-  })
-
-  earlier = before.map(account => if account.policy.pays_replacement_cost {
-    0
-  } else {
-    settled(account, at)
-  })
-
-  both = after.map(account => if account.policy.pays_replacement_cost {
-    0
-  } else {
-    settled(account, at)
-  })
-
-  prove every number, amount in both { amount == added[number] + earlier[number] }
 }

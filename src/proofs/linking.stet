@@ -23,11 +23,6 @@ proof fn same_in_cover(
   }
 
   claim is_assessed_on(account, categories, losses, values)
-
-  prove in_cover(account.policy, categories, own_losses)
-    == in_cover(account.policy, categories, losses)
-  prove in_cover(account.policy, categories, own_values)
-    == in_cover(account.policy, categories, values)
 }
 
 proof fn both_are_settled(
@@ -97,10 +92,4 @@ proof fn both_pay_alike(
   }
 
   claim pay_alike(accounts)
-
-  prove every first in inside {
-    every second in outside {
-      not are_twins(first.policy, second.policy) and not are_twins(second.policy, first.policy)
-    }
-  }
 }

@@ -581,20 +581,6 @@ proof fn room_beside(tier: Tier, group: [Int], at: Int, outside: [Int]) {
   }
 
   claim tier.accounts[at].policy.deductible + outside.sum() <= settled_in(group, tier)
-
-  cover = group_cover(group, policies_of(tier.accounts), tier.categories)
-
-  totals_beside(cover, subject(tier, at), outside, settled_by_category(tier))
-}
-
-proof fn totals_beside(part: [Bool], inside: [Int], outside: [Int], amounts: [Int]) {
-  require part.size == inside.size == outside.size == amounts.size
-  require every at, amount in amounts {
-    outside[at] <= max(amount - inside[at], 0)
-      and (part[at] or (inside[at] == 0 and outside[at] == 0))
-  }
-
-  claim overlap(inside, amounts) + outside.sum() <= total_in(part, amounts)
 }
 
 // A category's loss is paid, borne as deductible, or unsettled.
