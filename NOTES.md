@@ -1,13 +1,5 @@
 # Notes
 
-## Open questions about the spec
-
-1. **Is rule 15 about each item, or each category?** It's read as each category, since your rule for
-   spreading over the items can clash with it. Say that Harbor pays replacement cost up to 500.00, and
-   Summit comes later and pays depreciated value with no limits. In one category, a mixer is worth
-   1,000.00, and an oven is worth 1,000.00 and releases 1,000.00. Only as much as is released is over a
-   limit, but 166.67 of that is shown on the mixer. Moving it to the oven would change no insurer's total.
-
 ## Rules that must always hold
 
 A replacement-cost policy's loss is the depreciated value plus what's released. Any other policy is a
@@ -41,8 +33,9 @@ depreciated-value policy, and its loss is the depreciated value alone.
     other's payments by more than odd cents.
 14. Two policies with the same order and terms pay the same, to within odd cents, whatever their names
     and however many share.
-15. Where a policy has no limits, none of its loss is shown as over a limit or paid by a later order, and
-    whether it may absorb changes no payment.
+15. Where a policy has no limits, none of its loss in a category is shown as over a limit or paid by a
+    later order, and whether it may absorb changes no payment. This is about each category, and not each
+    item.
 
 ## Other rules
 
