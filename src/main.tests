@@ -4,108 +4,96 @@ import server/scenarios { CommandResult, run_command, start_command, write_file 
 import ./audit
 import ./claim_drafts
 
-const bakery: Str = embed "../examples/bakery.json"
-const bakery_statement: Str = embed "../examples/bakery.txt"
-const sharing_examples = embed "../examples/sharing/"
-const replacement_examples = embed "../examples/replacement/"
-const cleanup_examples = embed "../examples/cleanup/"
+const examples = embed "../examples/"
+
+// The text of a file in examples/.
+fn example(path: Str) -> Text {
+  (_, bytes) = examples.first_where(((file, _)) => file == path) else panic("it's an example")
+  bytes.utf8_lossy()
+}
+
+const bakery = example("bakery.json")
+const bakery_statement = example("bakery.txt")
 
 fn with_tool(scene: fn()) {
   scenarios.run(main, autostart: false, files: [("bakery.json", bakery)], scene)
 }
 
-test "the example is settled" with scenarios {
+// Checks that an example's claim gives the statement that's beside it.
+fn expect_example(name: Str, options: Str = "") {
   with_tool(() => {
-    expect run_command("bakery.json") == CommandResult { stdout: bakery_statement }
+    write_file("claim.json", example("{name}.json"))
+    expect run_command("claim.json {options}") == CommandResult { stdout: example("{name}.txt") }
   })
 }
 
-fn expect_sharing_example(name: Str) {
-  files = Map.of(sharing_examples, ((file, bytes)) => (Text(file), bytes.utf8_lossy()))
-  with_tool(() => {
-    write_file("claim.json", files["{name}.json"])
-    expect run_command("claim.json") == CommandResult { stdout: files["{name}.txt"] }
-  })
-}
+test "the example is settled" with scenarios { expect_example("bakery") }
 
 test "a shared category is divided by what each policy would pay for it alone" with scenarios {
-  expect_sharing_example(each("limit-forces-a-handover", "different-deductibles"))
+  expect_example(each("sharing/limit-forces-a-handover", "sharing/different-deductibles"))
 }
 
 test "policies with equal deductibles each have an equal part, whoever is first" with scenarios {
   variant =
     each("", "-reversed", "-revised", "-unequal-cover", "-category-limits", "-three-policies")
-  expect_sharing_example("equal-deductibles{variant}")
+  expect_example("sharing/equal-deductibles{variant}")
 }
 
 test "what's taken over from an insurer goes to its unpaid categories in proportion"
     with scenarios {
-  expect_sharing_example(each("taken-over", "taken-over-revised"))
+  expect_example(each("sharing/taken-over", "sharing/taken-over-revised"))
 }
 
 test "an insurer at its limit pays as it would alone, beside one with no limit" with scenarios {
-  expect_sharing_example("limit-and-category-limit")
+  expect_example("sharing/limit-and-category-limit")
 }
 
 test "a policy that would pay nothing comes after those with an equal deductible" with scenarios {
-  expect_sharing_example(each("one-pays-nothing", "one-pays-nothing-with-a-limit"))
+  expect_example(each("sharing/one-pays-nothing", "sharing/one-pays-nothing-with-a-limit"))
 }
 
 test "a policy that would pay nothing comes after a smaller deductible that's absorbed"
     with scenarios {
-  expect_sharing_example("absorbed-first")
+  expect_example("sharing/absorbed-first")
 }
 
 test "policies with the same terms pay the same, beside one that would pay nothing" with scenarios {
-  expect_sharing_example(each("same-terms", "same-terms-revised"))
+  expect_example(each("sharing/same-terms", "sharing/same-terms-revised"))
 }
 
 test "a policy that would pay nothing has none of an equal deductible that's moved" with scenarios {
-  expect_sharing_example("no-limits")
+  expect_example("sharing/no-limits")
 }
 
 test "each absorbed deductible is spread by what was over the limits before any" with scenarios {
-  expect_sharing_example(each("both-absorb", "three-absorb"))
-}
-
-fn replacement_example(name: Str) -> Text {
-  (_, bytes) =
-    replacement_examples.first_where(((file, _)) => file == name) else panic("it's an example")
-  bytes.utf8_lossy()
-}
-
-fn expect_replacement_example(name: Str) {
-  with_tool(() => {
-    write_file("claim.json", replacement_example("{name}.json"))
-    expect run_command("claim.json") == CommandResult { stdout: replacement_example("{name}.txt") }
-  })
+  expect_example(each("sharing/both-absorb", "sharing/three-absorb"))
 }
 
 test "what's released is settled under the same limits and the same deductible" with scenarios {
-  expect_replacement_example(each("receipts", "absorbed"))
+  expect_example(each("replacement/receipts", "replacement/absorbed"))
 }
 
 test "a later policy gets what's left of its own kind of loss" with scenarios {
-  expect_replacement_example(each("later-policy-pays", "later-policy-gets-value"))
+  expect_example(each("replacement/later-policy-pays", "replacement/later-policy-gets-value"))
 }
 
 test "a depreciated-value policy that shares only pays more to help the customer" with scenarios {
-  expect_replacement_example(each("shared", "taken-over"))
+  expect_example(each("replacement/shared", "replacement/taken-over"))
 }
 
 test "damage under other policies doesn't bill insurers their own deductible" with scenarios {
-  expect_replacement_example("unrelated-damage")
+  expect_example("replacement/unrelated-damage")
 }
 
 test "a later policy doesn't pay the deductible of one with no limits" with scenarios {
-  expect_replacement_example("deductible-not-passed-on")
+  expect_example("replacement/deductible-not-passed-on")
 }
 
 test "an earlier statement shows what was then held back" with scenarios {
   with_tool(() => {
-    write_file("claim.json", replacement_example("receipts.json"))
+    write_file("claim.json", example("replacement/receipts.json"))
     expect run_command("claim.json --revision 0")
-      == CommandResult { stdout: replacement_example("receipts-first.txt") }
+      == CommandResult { stdout: example("replacement/receipts-first.txt") }
   })
 }
 
@@ -149,7 +137,7 @@ test "a replacement is a mistake if no policy pays replacement cost" with scenar
   with_tool(() => {
     write_file(
       "claim.json",
-      replacement_example("shared.json").replace(`cost": true`, `cost": false`),
+      example("replacement/shared.json").replace(`cost": true`, `cost": false`),
     )
     expect run_command("claim.json") == CommandResult {
       exit_code: 1,
@@ -159,45 +147,31 @@ test "a replacement is a mistake if no policy pays replacement cost" with scenar
   })
 }
 
-fn cleanup_example(name: Str) -> Text {
-  (_, bytes) =
-    cleanup_examples.first_where(((file, _)) => file == name) else panic("it's an example")
-  bytes.utf8_lossy()
-}
-
-fn expect_cleanup_example(name: Str, options: Str = "") {
-  with_tool(() => {
-    write_file("claim.json", cleanup_example("{name}.json"))
-    expect run_command("claim.json {options}")
-      == CommandResult { stdout: cleanup_example("{name}.txt") }
-  })
-}
-
 test "the allowance is a percentage of what's paid, and follows each revision" with scenarios {
-  expect_cleanup_example(each("rounded-up", "revised", "nothing-paid"))
+  expect_example(each("cleanup/rounded-up", "cleanup/revised", "cleanup/nothing-paid"))
 }
 
 test "the allowance counts toward the policy limit" with scenarios {
-  expect_cleanup_example("within-limit")
+  expect_example("cleanup/within-limit")
 }
 
 test "each insurer has its own allowance" with scenarios {
-  expect_cleanup_example(each("shared", "later-policy"))
+  expect_example(each("cleanup/shared", "cleanup/later-policy"))
 }
 
 test "what's due if the rest is replaced includes the allowance" with scenarios {
-  expect_cleanup_example("held-back", "--revision 0")
+  expect_example("cleanup/held-back", "--revision 0")
 }
 
 test "a rate of 0 adds nothing to the statement" with scenarios {
-  expect_cleanup_example("zero-rate")
+  expect_example("cleanup/zero-rate")
 }
 
 test "a rate above 100 is a mistake in the file" with scenarios {
   with_tool(() => {
     write_file(
       "claim.json",
-      cleanup_example("zero-rate.json").replace(`percent": 0`, `percent": 100.5`),
+      example("cleanup/zero-rate.json").replace(`percent": 0`, `percent": 100.5`),
     )
     expect run_command("claim.json") == CommandResult {
       exit_code: 1,
@@ -210,7 +184,7 @@ test "an allowance stops at the policy limit, and no later policy pays the rest"
   with_tool(() => {
     write_file(
       "claim.json",
-      cleanup_example("later-policy.json")
+      example("cleanup/later-policy.json")
         .replace(`"order": 1,`, `"order": 1, "limit": 9100, "cleanup_percent": 20,`),
     )
     printed = run_command("claim.json").stdout
