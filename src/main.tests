@@ -69,6 +69,10 @@ test "each absorbed deductible is spread by what was over the limits before any"
   expect_example(each("sharing/both-absorb", "sharing/three-absorb"))
 }
 
+test "an unrelated policy that may absorb changes nothing for a later one" with scenarios {
+  expect_example("sharing/unrelated-policy-absorbs")
+}
+
 test "what's released is settled under the same limits and the same deductible" with scenarios {
   expect_example(each("replacement/receipts", "replacement/absorbed"))
 }
@@ -87,6 +91,10 @@ test "damage under other policies doesn't bill insurers their own deductible" wi
 
 test "a later policy doesn't pay the deductible of one with no limits" with scenarios {
   expect_example("replacement/deductible-not-passed-on")
+}
+
+test "an item that releases nothing shows its part of what's over a limit" with scenarios {
+  expect_example("replacement/over-limit-on-each-item")
 }
 
 test "an earlier statement shows what was then held back" with scenarios {
@@ -131,6 +139,8 @@ test "what's due if the rest is replaced can be negative" with scenarios {
     expect run_command("claim.json").stdout
       .contains("Due if the rest is replaced    0.00  -25.00\n")
   })
+
+  expect_example("replacement/negative-if-replaced")
 }
 
 test "a replacement is a mistake if no policy pays replacement cost" with scenarios {
@@ -272,6 +282,57 @@ test "a revision that confirms a cost makes nothing due" with scenarios {
     expect printed.ends_with(
       "Extra payment due from Harbor: 0.00\nExtra payment due from Keystone: 0.00\n"
     )
+  })
+}
+
+test "a withdrawn item stays on the statement, and a percentage follows its cost" with scenarios {
+  expect_example("revisions/withdrawn")
+}
+
+test "a revision that changes no item says so" with scenarios {
+  expect_example("revisions/unchanged")
+}
+
+test "a category that's neither covered nor listed as uninsured is a mistake" with scenarios {
+  claim_text = """
+    \{"event": "Flood", "policies": [
+      \{"name": "Harbor", "order": 1, "covers": ["stock"], "deductible": 250.00,
+       "absorbs_deductible": false}
+    ], "items": [\{"name": "Flour", "category": "stok", "replacement_cost": 1000.00}]}
+    """
+  with_tool(() => {
+    write_file("claim.json", claim_text)
+    expect run_command("claim.json") == CommandResult {
+      exit_code: 1,
+      stderr: `allocate: claim.json: item "Flour": no policy covers "stok". If that's right, list it under "uninsured"`
+        + "\n",
+    }
+  })
+}
+
+test "a mistake in a later revision stops an earlier statement too" with scenarios {
+  with_tool(() => {
+    write_file(
+      "claim.json",
+      example("revisions/unchanged.json").replace(
+        `"Recount", "changes": [{"name": "Flour"`,
+        `"Quote", "changes": [{"name": "Freezer"`,
+      ),
+    )
+    expect run_command("claim.json --revision 0") == CommandResult {
+      exit_code: 1,
+      stderr: `allocate: claim.json: revision 1: no item is named "Freezer"` + "\n",
+    }
+  })
+}
+
+test "asking for a revision after the last exits with 2" with scenarios {
+  with_tool(() => {
+    write_file("claim.json", example("revisions/unchanged.json"))
+    expect run_command("claim.json --revision 2") == CommandResult {
+      exit_code: 2,
+      stderr: "allocate: there's no revision 2: the file has 1 revision\n",
+    }
   })
 }
 
