@@ -1,8 +1,8 @@
 // Reads the figures back out of a printed statement, and checks them against the claim.
 import ./itemizing { Item }
+import ./model
 import ./money { Cents, Rate }
 import ./policy { Policy }
-import ./samples
 import ./settlement
 
 // A printed table's cells, by the label of their row. The title is the label of the headings.
@@ -58,7 +58,7 @@ pub fn expect_rules(statement: Str, policies: [Policy], items: [Item]) {
     row = bearers.amounts(item.name)
     why = reasons.amounts(item.name)
     expect row[0] == item.replacement_cost and row[1..].sum() == row[0]
-    released = samples.released(item, policies)
+    released = model.released(item, policies)
     expect why[0] == item.depreciation - released and why.sum() == row.last()
     expect row.all(amount => amount >= 0) and why.all(amount => amount >= 0)
 
@@ -162,7 +162,7 @@ pub fn expect_held_back(statement: Str, policies: [Policy], items: [Item]) {
   for item in held {
     [depreciation, spent, released] = rows[item.name] else panic("there are three columns")
     expect cents(depreciation) == item.depreciation
-      and cents(released) == samples.released(item, policies)
+      and cents(released) == model.released(item, policies)
     expect_spent(spent, item)
   }
 }
@@ -178,7 +178,7 @@ pub fn expect_allowances(statement: Str, policies: [Policy]) {
   expect terms.rows.keys().last_items(3) == ["Pays", "Clean-up rate", "Clean-up allowance"]
   for at, policy in by_order(policies) {
     paid = terms.amounts("Pays")[at]
-    expect paid + terms.amounts("Clean-up allowance")[at] == samples.with_cleanup(policy, paid)
+    expect paid + terms.amounts("Clean-up allowance")[at] == model.with_cleanup(policy, paid)
 
     cell = terms.rows["Clean-up rate"][at]
     expect (cell == "none") == (policy.cleanup_percent == 0)
@@ -197,7 +197,7 @@ fn expect_limit(cell: Str, limit: Cents?) {
 // What each insurer owes for these items, with its allowance.
 fn owed(policies: [Policy], items: [Item]) -> List<Int> {
   settlement.settle(policies, items).accounts
-    .map(account => samples.with_cleanup(account.policy, account.paid.sum()))
+    .map(account => model.with_cleanup(account.policy, account.paid.sum()))
 }
 
 // Checks rule 4: each payment takes an insurer to what it owes for the costs as they then stood.

@@ -1,11 +1,11 @@
 // Checks each insurer's share on random claims, as an insurer who doubted the statement would.
 import random
 import ./itemizing { Item }
-import ./model { within_limit }
+import ./model { pays_alone, within_limit }
 import ./money { Cents }
 import ./policy { Policy }
 import ./ranking
-import ./samples { categories, pays_alone }
+import ./samples { categories }
 import ./settlement
 import ./tier { Tier }
 

@@ -1,6 +1,6 @@
 import random
-import ./model
-import ./samples { MixedOrder, categories, pays_alone }
+import ./model { pays_alone }
+import ./samples { MixedOrder, categories }
 import ./sharing { Cover }
 
 const shop: List<Text> = ["stock", "tools"]
@@ -229,16 +229,6 @@ test "loss is only left over where no policy of either kind has room for it" (se
   })
 }
 
-// Whether a policy has a limit that accounts for the loss that's left over in a category. What its
-// order withholds counts toward that.
-fn is_at_a_limit(account: Account, accounts: [Account], at: Size) -> Bool {
-  policy = account.policy
-  (policy.limit is some(limit)
-      and account.paid.sum() + accounts.sum(other => other.withheld.sum()) >= limit)
-    or (policy.category_limits.get(categories[at]) is some(limit)
-      and account.paid[at] + accounts.sum(other => other.withheld[at]) >= limit)
-}
-
 test "none of a policy's own loss is left over, unless it has reached a limit" (seed: u64) {
   var rng = random.new(seed)
   for _ in 0..50 {
@@ -256,7 +246,7 @@ test "none of a policy's own loss is left over, unless it has reached a limit" (
       settled_here = accounts.sum(account => account.settles(at))
       for account in accounts.filter(account => account.policy.covers.has(category)) {
         expect settled_here >= order.loss_of(account.policy)[at]
-          or is_at_a_limit(account, accounts, at)
+          or model.is_at_a_limit(account, accounts, category, at)
       }
     }
   }

@@ -1,10 +1,12 @@
-// Slow, plain models, exact to the cent: of a policy that has its order to itself, and of the most
-// that several could pay. They're written from README.md and NOTES.md, and call none of the
-// program's code.
+// Slow, plain models, exact to the cent: of a policy that has its order to itself, of the most that
+// several could pay, and of releases and allowances. They're written from README.md and NOTES.md,
+// and call none of the program's code.
+import ./itemizing { Item }
 import ./money { Cents }
 import ./policy { Policy }
-import ./samples { categories, pays_alone }
+import ./samples { categories }
 import ./sharing { Cover }
+import ./tier { Account }
 
 // Divides an amount by the weights. Odd cents go to the largest remainders, and in a tie to the
 // first.
@@ -95,4 +97,66 @@ pub fn most_paid_by(policies: [Policy], losses: [Cents]) -> Int {
 pub fn within_limit(policy: Policy, losses: [Cents], at: Size) -> Int {
   if not policy.covers.has(categories[at]) { return 0 }
   min(losses[at], policy.category_limits.get(categories[at]) else losses[at])
+}
+
+// What a policy pays alone, given the loss in each of `categories`. Absorbing comes to the same as
+// taking the deductible before the limits, and not absorbing, as taking it after them.
+pub fn pays_alone(policy: Policy, losses: [Cents]) -> Int {
+  var covered = 0, limited = 0
+  for at, category in categories {
+    if not policy.covers.has(category) { continue }
+    covered += losses[at]
+    limited += min(losses[at], policy.category_limits.get(category) else losses[at])
+  }
+
+  if policy.limit is some(limit) { limited = min(limited, limit) }
+  if policy.absorbs_deductible {
+    max(0, min(limited, covered - policy.deductible))
+  } else {
+    max(0, limited - policy.deductible)
+  }
+}
+
+// The depreciated loss in each of `categories`.
+pub fn losses(all: [Item]) -> List<Cents> {
+  categories.map(category => {
+    all
+      .filter(item => item.category == category)
+      .sum(item => item.replacement_cost - item.depreciation)
+  })
+}
+
+// What an item releases.
+pub fn released(item: Item, all: [Policy]) -> Cents {
+  if not all.any(policy => policy.pays_replacement_cost and policy.covers.has(item.category)) {
+    return 0
+  }
+
+  max(
+    min(item.replaced_for else 0, item.replacement_cost)
+      - (item.replacement_cost - item.depreciation),
+    0,
+  )
+}
+
+// What an insurer sends, if it pays this much for the items. It adds a cent at a
+// time, until it has reached the percentage or the limit.
+pub fn with_cleanup(policy: Policy, paid: Int) -> Int {
+  var sent = paid
+  while (sent - paid) * 1_000_000 < paid * policy.cleanup_percent.units and policy.limit != sent {
+    sent += 1
+  }
+
+  sent
+}
+
+// Whether a policy has reached a limit that applies to a category, which is at this position in the
+// accounts. The limits come before the deductible, so what its order withholds counts toward them.
+pub fn is_at_a_limit(account: Account, accounts: [Account], category: Str, at: Size) -> Bool {
+  policy = account.policy
+  peers = accounts.filter(other => other.policy.order == policy.order)
+  (policy.limit is some(limit)
+      and account.paid.sum() + peers.sum(peer => peer.withheld.sum()) >= limit)
+    or (policy.category_limits.get(category) is some(limit)
+      and account.paid[at] + peers.sum(peer => peer.withheld[at]) >= limit)
 }

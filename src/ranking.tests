@@ -95,7 +95,7 @@ test "in any order, sharing leaves neither the customer nor an insurer worse off
   for_random_orders(seed, (accounts, left) => {
     total = accounts.sum(account => account.paid.sum())
     for account in accounts {
-      expect account.paid.sum() <= samples.pays_alone(account.policy, left) <= total
+      expect account.paid.sum() <= model.pays_alone(account.policy, left) <= total
     }
   })
 }

@@ -1,4 +1,4 @@
-// Random policies and items for the tests, and a plain model of one policy.
+// Random policies and items for the tests.
 import random
 import ./itemizing { Item }
 import ./money { Cents, Percent, Rate }
@@ -74,17 +74,6 @@ pub fn with_allowances(edit rng: random.Rng, all: [Policy]) -> List<Policy> {
     units = [0, 1, 1_000_000, 10_000 * rng.below(101), rng.below(1_000_001)][rng.below(5)]
     Policy { ..policy, cleanup_percent: Percent(Rate.units(units)) }
   })
-}
-
-// A plain model of what an insurer sends, if it pays this much for the items. It adds a cent at a
-// time, until it has reached the percentage or the limit.
-pub fn with_cleanup(policy: Policy, paid: Int) -> Int {
-  var sent = paid
-  while (sent - paid) * 1_000_000 < paid * policy.cleanup_percent.units and policy.limit != sent {
-    sent += 1
-  }
-
-  sent
 }
 
 // Policies of one order and of both kinds, with a loss and its value for each of `categories`.
@@ -179,45 +168,5 @@ pub fn spending(edit rng: random.Rng, cost: Cents) -> Cents? {
     1 => 0
     2 => cost
     else => cost / 2 + rng.below(cost + 1)
-  }
-}
-
-// A plain model of what an item releases.
-pub fn released(item: Item, all: [Policy]) -> Cents {
-  if not all.any(policy => policy.pays_replacement_cost and policy.covers.has(item.category)) {
-    return 0
-  }
-
-  max(
-    min(item.replaced_for else 0, item.replacement_cost)
-      - (item.replacement_cost - item.depreciation),
-    0,
-  )
-}
-
-// The depreciated loss in each of `categories`.
-pub fn losses(all: [Item]) -> List<Cents> {
-  categories.map(category => {
-    all
-      .filter(item => item.category == category)
-      .sum(item => item.replacement_cost - item.depreciation)
-  })
-}
-
-// What a policy pays alone, given the loss in each of `categories`. Absorbing comes to the same as
-// taking the deductible before the limits, and not absorbing, as taking it after them.
-pub fn pays_alone(policy: Policy, losses: [Cents]) -> Int {
-  var covered = 0, limited = 0
-  for at, category in categories {
-    if not policy.covers.has(category) { continue }
-    covered += losses[at]
-    limited += min(losses[at], policy.category_limits.get(category) else losses[at])
-  }
-
-  if policy.limit is some(limit) { limited = min(limited, limit) }
-  if policy.absorbs_deductible {
-    max(0, min(limited, covered - policy.deductible))
-  } else {
-    max(0, limited - policy.deductible)
   }
 }

@@ -1,4 +1,5 @@
 import random
+import ./model
 import ./samples
 
 fn item(category: Str, replacement_cost: Cents, depreciation: Cents = 0) -> Item {
@@ -54,7 +55,7 @@ test "a single policy pays what the plain model says" (seed: u64) {
   for _ in 0..20 {
     policy = samples.policies(edit rng, last_order: 1)[0]
     items = samples.items(edit rng)
-    expect settle([policy], items).paid_by(0) == samples.pays_alone(policy, samples.losses(items))
+    expect settle([policy], items).paid_by(0) == model.pays_alone(policy, model.losses(items))
   }
 }
 
@@ -75,17 +76,6 @@ test "an item's payment is within a few cents of its proportion of the category'
   }
 }
 
-// Whether a policy has reached a limit that applies to the category at this position. The limits
-// come before the deductible, so what its order withholds counts toward them.
-fn Settlement.is_used_up(self, account: Account, at: Size) -> Bool {
-  policy = account.policy
-  peers = @accounts.filter(other => other.policy.order == policy.order)
-  (policy.limit is some(limit)
-      and account.paid.sum() + peers.sum(peer => peer.withheld.sum()) >= limit)
-    or (policy.category_limits.get(@sections[at].category) is some(limit)
-      and account.paid[at] + peers.sum(peer => peer.withheld[at]) >= limit)
-}
-
 test "no item is over a limit or not covered while a policy of any order has room" (seed: u64) {
   var rng = random.new(seed)
   for _ in 0..50 {
@@ -95,7 +85,10 @@ test "no item is over a limit or not covered while a policy of any order has roo
       for line in section.lines {
         if line.not_covered > 0 { expect covering.is_empty() }
         if line.over_limit == 0 { continue }
-        expect covering.size > 0 and covering.all(account => settlement.is_used_up(account, at))
+        expect covering.size > 0
+        for account in covering {
+          expect model.is_at_a_limit(account, settlement.accounts, section.category, at)
+        }
       }
     }
   }
@@ -132,7 +125,7 @@ test "if every policy pays replacement cost, a release is the same as lower depr
       item(
         each.category,
         each.replacement_cost,
-        each.depreciation - samples.released(each, replacing),
+        each.depreciation - model.released(each, replacing),
       )
     })
 
@@ -148,7 +141,7 @@ test "a depreciated-value policy's payment is spread by value, whatever is relea
     for section in settlement.sections {
       whole = section.lines.sum(line => line.item.value())
       for line in section.lines {
-        expect line.released == samples.released(line.item, policies)
+        expect line.released == model.released(line.item, policies)
         for at, payment in line.payments {
           if settlement.accounts[at].policy.pays_replacement_cost { continue }
           expect (payment * whole - section.paid_by(at) * line.item.value()).abs()

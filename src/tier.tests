@@ -255,7 +255,7 @@ test "sharing leaves neither the customer nor an insurer worse off" (seed: u64) 
   for_random_tiers(seed, tier => {
     total = tier.accounts.sum(account => account.paid.sum())
     for account in tier.accounts {
-      expect account.paid.sum() <= samples.pays_alone(account.policy, tier.losses) <= total
+      expect account.paid.sum() <= model.pays_alone(account.policy, tier.losses) <= total
     }
   })
 }
@@ -281,7 +281,7 @@ test "dividing changes no total, and nothing of a policy that shares with no oth
 test "if anything is paid, the customer bears a whole deductible of a liable policy" (seed: u64) {
   for_random_tiers(seed, tier => {
     borne = tier.accounts.sum(account => account.withheld.sum() + account.absorbed.sum())
-    liable = tier.accounts.filter(account => samples.pays_alone(account.policy, tier.losses) > 0)
+    liable = tier.accounts.filter(account => model.pays_alone(account.policy, tier.losses) > 0)
     expect liable.is_empty() or liable.any(account => borne >= account.policy.deductible)
   })
 }
@@ -291,10 +291,9 @@ test "only policies with smaller deductibles relieve the customer of a deductibl
     borne = tier.accounts.sum(account => account.withheld.sum() + account.absorbed.sum())
     policies = tier.accounts.map(account => account.policy)
     for policy in policies {
-      if samples.pays_alone(policy, tier.losses) == 0 { continue }
+      if model.pays_alone(policy, tier.losses) == 0 { continue }
       smaller = policies.filter(other => other.deductible < policy.deductible)
-      expect borne + smaller.sum(other => samples.pays_alone(other, tier.losses))
-        >= policy.deductible
+      expect borne + smaller.sum(other => model.pays_alone(other, tier.losses)) >= policy.deductible
     }
   })
 }
@@ -327,7 +326,7 @@ test "no more is paid than if only smaller deductibles' policies paid a larger o
     losses = samples.categories.map(_ => samples.amount(edit rng))
     policies = samples.crowded(edit rng)
     found = settle_totals(policies, samples.categories, losses, losses)
-    liable = policies.filter(policy => samples.pays_alone(policy, losses) > 0)
+    liable = policies.filter(policy => model.pays_alone(policy, losses) > 0)
     for policy in liable {
       as_large = liable.filter(other => other.deductible >= policy.deductible)
       reached = reach(policy, as_large, losses)
@@ -355,10 +354,10 @@ test "policies with no deductible waive just as much of the others' as they can 
     small = samples.crowded(edit rng).first_items(2).map(each => Policy { ..each, deductible: 0 })
     deductible = 1 + rng.below(3000)
     tied = [first, second].map(policy => insurer(deductible, policy.covers + ["stock"]))
-    if tied.any(policy => samples.pays_alone(policy, losses) == 0) { continue }
+    if tied.any(policy => model.pays_alone(policy, losses) == 0) { continue }
 
     policies = small + tied
-    theirs = samples.pays_alone(insurer(deductible, tied[0].covers + tied[1].covers), losses)
+    theirs = model.pays_alone(insurer(deductible, tied[0].covers + tied[1].covers), losses)
     expect payments(settle(policies, samples.categories, losses))
       == min(model.most_paid_by(policies, losses), model.most_paid_by(small, losses) + theirs)
   }
@@ -378,14 +377,9 @@ test "with the same cover and no limits, the customer bears just the smallest de
 test "a loss is only left over where each policy that covers it has reached a limit" (seed: u64) {
   for_random_tiers(seed, tier => {
     for at, category in samples.categories {
-      withheld_here = tier.accounts.sum(account => account.withheld[at])
-      withheld = tier.accounts.sum(account => account.withheld.sum())
       for account in tier.accounts {
-        policy = account.policy
-        if tier.unsettled[at] == 0 or not policy.covers.has(category) { continue }
-        expect (policy.limit is some(limit) and account.paid.sum() + withheld >= limit)
-          or (policy.category_limits.get(category) is some(cap)
-            and account.paid[at] + withheld_here >= cap)
+        if tier.unsettled[at] == 0 or not account.policy.covers.has(category) { continue }
+        expect model.is_at_a_limit(account, tier.accounts, category, at)
       }
     }
   })
@@ -407,7 +401,7 @@ test "a loss is only left over if its insurers pay all that they would alone" (s
 
     tier = settle(policies, samples.categories, losses)
     for account in tier.accounts {
-      if account.paid.sum() == samples.pays_alone(account.policy, losses) { continue }
+      if account.paid.sum() == model.pays_alone(account.policy, losses) { continue }
       for at, left in tier.unsettled {
         used = account.paid[at] + tier.accounts.sum(other => other.withheld[at])
         expect left == 0 or used >= model.within_limit(account.policy, losses, at)
@@ -535,7 +529,7 @@ test "with both kinds, nobody is worse off, and the values are kept to" (seed: u
     order = samples.mixed_order(edit rng)
     tier = settle_within(order.policies, samples.categories, order.losses, order.values)
     for account in tier.accounts {
-      alone = samples.pays_alone(account.policy, order.loss_of(account.policy))
+      alone = model.pays_alone(account.policy, order.loss_of(account.policy))
       expect account.paid.sum() <= alone <= payments(tier)
     }
 
