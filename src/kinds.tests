@@ -2,84 +2,71 @@ import random
 import ./model { pays_alone }
 import ./samples { MixedOrder, categories }
 import ./sharing { Cover }
-
-const shop: List<Text> = ["stock", "tools"]
-
-fn depreciated(deductible: Cents, covers: [Text] = shop, limit: Cents? = none) -> Policy {
-  Policy { name: "", covers, limit, deductible }
-}
-
-fn replacing(deductible: Cents, covers: [Text] = shop, limit: Cents? = none) -> Policy {
-  Policy { ..depreciated(deductible, covers, limit), pays_replacement_cost: true }
-}
-
-fn with_stock_limit(policy: Policy, limit: Cents) -> Policy {
-  Policy { ..policy, category_limits: Map.of_pairs([("stock", limit)]) }
-}
+import ./terms { absorbing, insurer, replacing, shop, with_stock_limit }
 
 fn paid(policies: [Policy], losses: [Cents], values: [Cents]) -> List<List<Cents>> {
   settle(policies, shop, losses, values).map(account => account.paid)
 }
 
 test "a depreciated-value policy pays what it did, and the other pays all that's released" {
-  policies = [replacing(1000), depreciated(4000)]
+  policies = [replacing(insurer(1000)), insurer(4000)]
   expect paid(policies, [10_000, 0], [10_000, 0]) == [[5400, 0], [3600, 0]]
   expect paid(policies, [13_600, 0], [10_000, 0]) == [[9000, 0], [3600, 0]]
 }
 
 test "replacement-cost policies divide the rest by what each would pay alone" {
-  policies = [replacing(0), replacing(0, limit: 5000), depreciated(0)]
+  policies = [replacing(insurer(0)), replacing(insurer(0, limit: 5000)), insurer(0)]
   expect paid(policies, [15_000, 0], [10_000, 0]) == [[8250, 0], [2750, 0], [4000, 0]]
 }
 
 test "depreciated-value policies take over in proportion, and no more than the value" {
-  policies = [replacing(0, limit: 5000), depreciated(0), depreciated(0, limit: 5000)]
+  policies = [replacing(insurer(0, limit: 5000)), insurer(0), insurer(0, limit: 5000)]
   expect paid(policies, [13_000, 0], [10_000, 0]) == [[5000, 0], [5333, 0], [2667, 0]]
   expect paid(policies, [19_000, 0], [10_000, 0]) == [[5000, 0], [6667, 0], [3333, 0]]
 }
 
 test "a depreciated-value policy pays no more in all, if the other can take over elsewhere" {
-  policies = [with_stock_limit(replacing(0), 4000), depreciated(0)]
+  policies = [with_stock_limit(replacing(insurer(0)), 4000), insurer(0)]
   expect paid(policies, [4000, 4000], [4000, 4000]) == [[2000, 2000], [2000, 2000]]
   expect paid(policies, [7000, 4000], [4000, 4000]) == [[4000, 3000], [3000, 1000]]
 }
 
 test "a release in one category doesn't move a held policy's payments for another" {
-  policies = [replacing(0, ["tools"], 4000), depreciated(0, limit: 4000)]
+  policies = [replacing(insurer(0, ["tools"], 4000)), insurer(0, limit: 4000)]
   expect paid(policies, [4000, 4000], [4000, 4000]) == [[0, 4000], [4000, 0]]
   expect paid(policies, [4000, 9000], [4000, 4000]) == [[0, 4000], [4000, 0]]
 }
 
 test "depreciated-value policies don't pay their own deductible because of a release" {
-  policies = [replacing(1000, limit: 2000), depreciated(1000), depreciated(1000)]
+  policies = [replacing(insurer(1000, limit: 2000)), insurer(1000), insurer(1000)]
   accounts = settle(policies, shop, [13_000, 0], [10_000, 0])
   expect accounts.map(account => account.paid.sum()) == [1000, 4500, 4500]
   expect accounts.map(account => account.withheld.sum()) == [1000, 500, 500]
 }
 
-test "nor do they if a policy that would pay nothing links them to other damage" {
+test "depreciated-value policies don't pay their own deductible when an idle one links them to other damage" {
   policies = [
-    replacing(1000, ["stock"], 2000),
-    depreciated(1000, ["stock"]),
-    depreciated(1000, ["stock"]),
-    replacing(0, ["tools"]),
-    depreciated(0, ["tools"]),
-    depreciated(50_000),
+    replacing(insurer(1000, ["stock"], 2000)),
+    insurer(1000, ["stock"]),
+    insurer(1000, ["stock"]),
+    replacing(insurer(0, ["tools"])),
+    insurer(0, ["tools"]),
+    insurer(50_000),
   ]
   expect paid(policies, [13_000, 6000], [10_000, 6000])[..3] == [[1000, 0], [4500, 0], [4500, 0]]
 }
 
 test "released depreciation alone doesn't make the two kinds overlap" {
-  policies = [replacing(1000, ["tools"]), depreciated(1000), depreciated(1000)]
+  policies = [replacing(insurer(1000, ["tools"])), insurer(1000), insurer(1000)]
   expect paid(policies, [5000, 3000], [5000, 0]) == [[0, 2000], [2000, 0], [2000, 0]]
 }
 
 test "a deductible that the earlier payments leave no room for goes to another policy" {
   policies = [
-    replacing(3985, ["tools", "signs", "cash"]),
-    depreciated(2026, ["tools", "cash"]),
-    replacing(3985, categories),
-    depreciated(2026, ["tools", "signs", "cash"]),
+    replacing(insurer(3985, ["tools", "signs", "cash"])),
+    insurer(2026, ["tools", "cash"]),
+    replacing(insurer(3985, categories)),
+    insurer(2026, ["tools", "signs", "cash"]),
   ]
   accounts = settle(policies, categories, [9232, 3760, 175, 1441], [4621, 1591, 23, 1441])
   expect accounts.sum(account => account.withheld.sum()) == 2026
@@ -88,9 +75,9 @@ test "a deductible that the earlier payments leave no room for goes to another p
 
 test "an insurer that dividing leaves with room pays what was over its limit" {
   policies: List<Policy> = [
-    Policy { ..depreciated(6, limit: 9), absorbs_deductible: true },
-    depreciated(6, ["stock", "tools", "cash"]),
-    Policy { ..replacing(0, ["tools", "signs"], 10), absorbs_deductible: true },
+    absorbing(insurer(6, limit: 9)),
+    insurer(6, ["stock", "tools", "cash"]),
+    absorbing(replacing(insurer(0, ["tools", "signs"], 10))),
   ]
   accounts = settle(policies, categories, [6, 11, 8, 4], [1, 9, 3, 3])
   expect accounts.map(account => account.paid) == [[1, 2, 0, 0], [0, 3, 0, 3], [0, 2, 8, 0]]
@@ -98,9 +85,9 @@ test "an insurer that dividing leaves with room pays what was over its limit" {
 
 test "what's left in a policy's cover is its deductible, whichever kind it is" {
   policies = [
-    depreciated(0, ["signs", "cash"], 2500),
-    replacing(0, ["stock", "cash"], 5500),
-    each(depreciated(2500, ["cash"]), replacing(2500, ["cash"])),
+    insurer(0, ["signs", "cash"], 2500),
+    replacing(insurer(0, ["stock", "cash"], 5500)),
+    each(insurer(2500, ["cash"]), replacing(insurer(2500, ["cash"]))),
   ]
   accounts = settle(policies, categories, [3500, 0, 3000, 3000], [3000, 0, 3000, 3000])
   expect accounts.sum(account => account.settles(3)) == 3000
@@ -238,7 +225,7 @@ test "none of a policy's own loss is left over, unless it has reached a limit" (
       order.policies.truncate(1 + rng.below(2))
       order.policies[0].limit = none
       order.policies[0].pays_replacement_cost = true
-      order.policies.push(depreciated(0, categories, 50_000 * rng.below(20)))
+      order.policies.push(insurer(0, categories, 50_000 * rng.below(20)))
     }
 
     accounts = settle_order(order)

@@ -1,18 +1,7 @@
 import random
 import ./model
 import ./samples
-
-const shop: List<Text> = ["stock", "tools"]
-
-fn insurer(deductible: Cents, covers: [Text] = shop, limit: Cents? = none) -> Policy {
-  Policy { name: "", covers, limit, deductible }
-}
-
-fn absorbing(policy: Policy) -> Policy { Policy { ..policy, absorbs_deductible: true } }
-
-fn with_stock_limit(policy: Policy, limit: Cents) -> Policy {
-  Policy { ..policy, category_limits: Map.of_pairs([("stock", limit)]) }
-}
+import ./terms { absorbing, insurer, replacing, shop, with_limits, with_stock_limit }
 
 // Each policy's payment, and its deductible as withheld and as absorbed.
 fn totals(policies: [Policy], stock: Cents, tools: Cents) -> List<(Int, Int, Int)> {
@@ -432,10 +421,6 @@ fn expect_same_totals(policies: [Policy], categories: [Text], losses: [Cents]) {
   expect payments(tier) == payments(found) and tier.unsettled.sum() == found.unsettled.sum()
 }
 
-fn with_limits(policy: Policy, limits: [(Text, Cents)]) -> Policy {
-  Policy { ..policy, category_limits: Map.of_pairs(limits) }
-}
-
 test "a deductible is placed even if that takes four rounds" {
   policies = [
     with_limits(insurer(6666, ["a", "d"], 10_000), [("a", 10_000), ("d", 40_000)]),
@@ -473,8 +458,6 @@ test "a deductible is placed among many policies, with tiny or huge amounts" (se
     expect_same_totals(policies, categories, categories.map(_ => Cents(rng.below(ceiling))))
   }
 }
-
-fn replacing(policy: Policy) -> Policy { Policy { ..policy, pays_replacement_cost: true } }
 
 fn settle_stock(policies: [Policy], loss: Cents, value: Cents) -> Tier {
   settle_within(policies, ["stock"], [loss], [value])
