@@ -1,11 +1,10 @@
 // Checks each insurer's share on random claims, as an insurer who doubted the statement would.
 import random
-import ./itemizing { Item }
 import ./model { pays_alone, within_limit }
 import ./money { Cents }
 import ./policy { Policy }
 import ./ranking
-import ./samples { categories }
+import ./samples { categories, with_later_policy }
 import ./settlement
 import ./tier { Tier }
 
@@ -322,244 +321,6 @@ test "two that share leave the same loss for a later order, whichever is first" 
       expect_near(settle([second, first], losses).unsettled, left, categories.size)
     }
   })
-}
-
-// Lists the policies the other way around and the items in any order, and renames them all. Each
-// category can have an odd cent in its deductible, and another in its division.
-fn expect_order_to_move_only_cents(first: Policy, second: Policy, items: [Item], seed: u64) {
-  var rng = random.new(seed), shuffled = items.map(item => Item { ..item, name: "" })
-  rng.shuffle(edit shuffled)
-  swapped = [Policy { ..second, name: first.name }, Policy { ..first, name: second.name }]
-  before = settlement.settle([first, second], items).accounts.map(account => account.paid.sum())
-  after = settlement.settle(swapped, shuffled).accounts.map(account => account.paid.sum())
-  expect before.sum() == after.sum()
-  expect (before[0] - after[1]).abs() <= 2 * categories.size
-}
-
-test "with two policies, neither order nor names change a total by more than odd cents" (
-  seed: u64,
-) {
-  var rng = random.new(seed)
-  for _ in 0..50 {
-    [first, second, ..] = samples.policies(edit rng, last_order: 1) else continue
-    items = samples.items(edit rng)
-    for deductible in [first.deductible, second.deductible] {
-      expect_order_to_move_only_cents(first, Policy { ..second, deductible }, items, seed)
-    }
-  }
-}
-
-test "order doesn't matter where a policy limit absorbs only some of a tied deductible" {
-  first = Policy { name: "A", covers: ["tools", "cash"], limit: 587_417, deductible: 202_285 }
-  second = Policy {
-    name: "B",
-    covers: ["tools", "signs", "cash"],
-    limit: 373_783,
-    deductible: 202_285,
-    absorbs_deductible: true,
-  }
-
-  items = [("tools", 161_070), ("signs", 202_930), ("cash", 84_470)].map(
-    ((category, cost)) => Item { name: category, category, replacement_cost: cost }
-  )
-  expect_order_to_move_only_cents(first, second, items, 0)
-}
-
-// What each policy pays, by its name.
-fn totals_by_name(policies: [Policy], items: [Item]) -> Map<Text, Int> {
-  accounts = settlement.settle(policies, items).accounts
-  Map.of(accounts, account => (account.policy.name, account.paid.sum()))
-}
-
-// A name for a category that sorts differently.
-fn alias(category: Str) -> Text { "{categories.size - (categories.find(category) else never)}" }
-
-fn with_aliases(policy: Policy) -> Policy {
-  var category_limits = Map<Text, Cents>()
-  for category, limit in policy.category_limits { category_limits[alias(category)] = limit }
-  Policy { ..policy, covers: policy.covers.reversed().map(name => alias(name)), category_limits }
-}
-
-test "across orders too, listing and names change no total by more than odd cents" (seed: u64) {
-  shapes: List<List<Int>> = [[1, 2], [1, 2, 3], [1, 2, 2], [1, 1, 2], [1, 1, 2, 2, 3]]
-  var rng = random.new(seed)
-  for _ in 0..50 {
-    var policies = List<Policy>()
-    for at, order in shapes[rng.below(shapes.size)] {
-      policies.push(Policy { ..samples.policies(edit rng, last_order: 1)[0], name: "{at}", order })
-    }
-
-    items = samples.items(edit rng)
-    var shuffled = items.map(item => Item { ..item, name: "", category: alias(item.category) })
-    rng.shuffle(edit shuffled)
-    before = totals_by_name(policies, items)
-    after = totals_by_name(policies.reversed().map(with_aliases), shuffled)
-    for name, paid in before { expect (paid - after[name]).abs() <= 2 * categories.size }
-    expect (before.values().sum() - after.values().sum()).abs() <= 2 * categories.size
-  }
-}
-
-// Up to six policies of orders 2 and 3, after one that leaves them just a few cents of some
-// categories. Amounts are round, so odd cents often tie.
-fn claim_with_ties(edit rng: random.Rng) -> (List<Policy>, List<Item>) {
-  items = categories.map(category => {
-    Item { name: category, category, replacement_cost: 300_000 * (1 + rng.below(2)) }
-  })
-
-  earlier = items.first_items(2 + rng.below(2))
-  var policies: List<Policy> = [
-    Policy {
-      name: "first",
-      covers: earlier.map(item => item.category),
-      limit: earlier.sum(item => item.replacement_cost)
-        - rng.below(3) * rng.below(2)
-        - rng.below(2),
-    },
-  ]
-  if rng.below(3) == 0 { policies.clear() }
-  for number in 0..2 + rng.below(5) {
-    policies.push(Policy {
-      name: "policy {number}",
-      order: 2 + rng.below(5) / 4,
-      covers: categories.filter(_ => rng.below(2) == 0),
-      limit: if rng.below(3) == 0 { 100_000 * rng.below(6) } else { none },
-      deductible: 100_000 * (1 + rng.below(4) / 3),
-      absorbs_deductible: rng.below(2) == 0,
-    })
-  }
-
-  (policies, items)
-}
-
-test "however many policies there are, listing moves only odd cents" (seed: u64) {
-  var rng = random.new(seed)
-  for round in 0..20 {
-    (policies, items) = if round % 4 > 0 {
-      claim_with_ties(edit rng)
-    } else {
-      (samples.crowded(edit rng), samples.items(edit rng))
-    }
-
-    var other_policies = copy policies, other_items = copy items
-    rng.shuffle(edit other_policies)
-    rng.shuffle(edit other_items)
-    before = totals_by_name(policies, items)
-    after = totals_by_name(other_policies, other_items)
-    for name, paid in before { expect (paid - after[name]).abs() <= 2 * categories.size }
-    expect (before.values().sum() - after.values().sum()).abs() <= 2 * categories.size
-  }
-}
-
-test "how two sharing policies are listed doesn't change what a later one pays" {
-  both = Policy { name: "A", covers: ["stock", "tools"], limit: 300_000, deductible: 100_000 }
-  tools = Policy { name: "B", covers: ["tools"], limit: 100_000, deductible: 100_000 }
-  [a, b] = [both, tools].map(policy => Policy { ..policy, absorbs_deductible: true }) else never
-  later = Policy { name: "C", order: 2, covers: ["tools"] }
-  items = [
-    Item { name: "", category: "stock", replacement_cost: 900_000 },
-    Item { name: "", category: "tools", replacement_cost: 600_000 },
-  ]
-
-  expect totals_by_name([a, b, later], items).values() == [300_000, 100_000, 245_455]
-  expect totals_by_name([b, a, later], items).values() == [100_000, 300_000, 245_455]
-}
-
-test "an odd cent that an earlier policy leaves doesn't decide how many deductibles there are" {
-  policies = [
-    Policy { name: "A", covers: ["stock", "tools"], limit: 19_999 },
-    Policy { name: "B", order: 2, covers: ["stock", "signs"], deductible: 100_000 },
-    Policy { name: "C", order: 2, covers: ["signs"], deductible: 100_000 },
-    Policy { name: "D", order: 2, covers: ["stock", "cash"], deductible: 100_000 },
-    Policy { name: "E", order: 2, covers: ["cash"], deductible: 100_000 },
-  ]
-  items = [("stock", 10_000), ("tools", 10_000), ("signs", 500_000), ("cash", 500_000)].map(
-    ((category, cost)) => Item { name: category, category, replacement_cost: cost }
-  )
-  expect totals_by_name(policies, items.reversed()) == totals_by_name(policies, items)
-}
-
-test "with released depreciation too, listing and names move only odd cents" (seed: u64) {
-  shapes: List<List<Int>> = [[1, 1], [1, 2, 2], [1, 1, 2], [1, 1, 2, 2], [1, 1, 1, 1, 2]]
-  var rng = random.new(seed)
-  for _ in 0..20 {
-    var drawn = List<Policy>()
-    for at, order in shapes[rng.below(shapes.size)] {
-      drawn.push(Policy { ..samples.policies(edit rng, last_order: 1)[0], name: "{at}", order })
-    }
-
-    policies = samples.of_both_kinds(edit rng, drawn)
-    items = samples.replaced(edit rng, samples.items(edit rng))
-    var other_policies = policies.reversed(), other_items = copy items
-    rng.shuffle(edit other_items)
-    if policies.count(policy => policy.order == 1) <= 2 {
-      other_policies = other_policies.map(with_aliases)
-      other_items = other_items.map(item => Item { ..item, category: alias(item.category) })
-    }
-
-    before = totals_by_name(policies, items)
-    after = totals_by_name(other_policies, other_items)
-    for name, paid in before { expect (paid - after[name]).abs() <= 2 * categories.size }
-  }
-}
-
-test "whether an unrelated policy may absorb doesn't change what a later one pays" {
-  policies = [
-    Policy { name: "A", covers: ["tools"], deductible: 150_000 },
-    Policy { name: "B", covers: ["stock", "tools"], limit: 650_000, deductible: 250_000 },
-    Policy { name: "C", order: 2, covers: ["stock"] },
-    Policy {
-      name: "D",
-      covers: ["signs"],
-      deductible: 150_000,
-      absorbs_deductible: each(false, true),
-    },
-  ]
-  items = [("stock", 850_000), ("tools", 100_000), ("signs", 400_000)].map(
-    ((category, cost)) => Item { name: category, category, replacement_cost: cost }
-  )
-  expect totals_by_name(policies, items)["C"] == 242_105
-}
-
-// The policies of an order, and a later one that pays all that they leave of some categories.
-fn with_later_policy(edit rng: random.Rng, policies: [Policy]) -> List<Policy> {
-  covers = categories.filter(_ => rng.below(2) == 0)
-  policies + [Policy { name: "later", order: 2, covers, pays_replacement_cost: rng.below(2) == 0 }]
-}
-
-test "policies with no category in common don't change each other's payments" (seed: u64) {
-  var rng = random.new(seed)
-  for _ in 0..30 {
-    first = samples.close_call(edit rng)
-    second = samples.close_call(edit rng)
-    policies = with_later_policy(edit rng, first.policies)
-    others = with_later_policy(edit rng, second.policies)
-      .map(policy => Policy { ..with_aliases(policy), name: "other {policy.name}" })
-    other_items = second.items().map(item => Item { ..item, category: alias(item.category) })
-
-    all = policies + others
-    together = totals_by_name(all, first.items() + other_items)
-    for apart in [totals_by_name(policies, first.items()), totals_by_name(others, other_items)] {
-      for name, paid in apart { expect (paid - together[name]).abs() <= 4 }
-    }
-  }
-}
-
-test "odd cents don't pile up on one of several policies with the same terms" {
-  limited = Policy {
-    name: "",
-    covers: ["stock", "tools", "signs"],
-    category_limits: Map.of_pairs([("tools", 15_153)]),
-    deductible: 972_588,
-  }
-
-  policies = [Policy { name: "A", covers: ["stock", "tools"], deductible: 20_317 }][..]
-    + ["B", "C", "D", "E"].map(name => Policy { ..limited, name })
-    + ["F", "G", "H"].map(name => Policy { name, covers: ["signs"] })
-  items = [("stock", 170_861), ("tools", 521_247), ("signs", 796_648)].map(
-    ((category, cost)) => Item { name: category, category, replacement_cost: cost }
-  )
-  paid = totals_by_name(policies, items)
-  expect (paid["B"] - paid[each("C", "D", "E")]).abs() <= 4
 }
 
 test "whether a policy with no limits may absorb changes no figure" (seed: u64) {

@@ -170,3 +170,18 @@ pub fn spending(edit rng: random.Rng, cost: Cents) -> Cents? {
     else => cost / 2 + rng.below(cost + 1)
   }
 }
+
+// A name for a category that sorts differently.
+pub fn alias(category: Str) -> Text { "{categories.size - (categories.find(category) else never)}" }
+
+pub fn with_aliases(policy: Policy) -> Policy {
+  var category_limits = Map<Text, Cents>()
+  for category, limit in policy.category_limits { category_limits[alias(category)] = limit }
+  Policy { ..policy, covers: policy.covers.reversed().map(name => alias(name)), category_limits }
+}
+
+// The policies of an order, and a later one that pays all that they leave of some categories.
+pub fn with_later_policy(edit rng: random.Rng, policies: [Policy]) -> List<Policy> {
+  covers = categories.filter(_ => rng.below(2) == 0)
+  policies + [Policy { name: "later", order: 2, covers, pays_replacement_cost: rng.below(2) == 0 }]
+}

@@ -168,3 +168,9 @@ test "a clean-up allowance changes nobody's figure for any item" (seed: u64) {
       == settle(policies, items).sections
   }
 }
+
+// What each policy pays, by its name.
+pub fn totals_by_name(policies: [Policy], items: [Item]) -> Map<Text, Int> {
+  accounts = settle(policies, items).accounts
+  Map.of(accounts, account => (account.policy.name, account.paid.sum()))
+}
