@@ -3,10 +3,10 @@
 //
 // The shares here have a row for each policy's payments, and then one for what each withholds.
 // What's absorbed stays as it was found.
+import ./account { Account, borne_at, has_size, keeps_terms, settled, settled_of_value }
 import ./money { Cents, excess_over, prorate }
 import ./policy { allows }
 import ./sharing { Cover, Shares, share_within }
-import ./tier { Account, borne_at, has_size, keeps_terms, settled, settled_of_value }
 import ./withholding { withhold_in_full }
 
 // Each list of accounts has one for every policy.

@@ -4,9 +4,9 @@
 //
 // A deductible is shared out just as a payment is, with its policy's part as its budget. It has two
 // columns for each category: first all those for what's withheld, then those for what's absorbed.
+import ./account { Account, keeps_terms, settled }
 import ./money { Cents, excess_over, minus, plus, prorate }
 import ./sharing { Cover, Shares, share_like, share_within }
-import ./tier { Account, keeps_terms, settled }
 
 // Which loss in a category is over a group's limits. Released depreciation only counts for a policy
 // that pays replacement cost.

@@ -4,10 +4,10 @@
 // as they now stand, and what's due is the difference from what was owed before. That's why no
 // revision can bring a second deductible, or a fresh limit. Every payment includes the clean-up
 // allowance, so that's worked out on the new total too, and only ever rounded once.
+import ./account { Account }
 import ./itemizing { Item }
 import ./policy { Policy, with_allowance }
 import ./settlement { Settlement, settle }
-import ./tier { Account }
 
 // All of an event's items, as first entered or as they stand after a revision.
 pub data Version { note: Text, items: List<Item> }

@@ -1,11 +1,12 @@
 // Settles one order, whose policies may be of either kind. Those that pay replacement cost get the
 // whole of each loss, and the others only its depreciated value.
+import ./account {
+  Account, is_deductible_taken, is_matched, keeps_terms, policies_of, settled, settled_of_value,
+}
 import ./anchoring
 import ./money { Cents }
 import ./policy { Policy, are_values, holds_back, is_assessed, loss_for }
-import ./tier {
-  Account, is_deductible_taken, is_matched, keeps_terms, policies_of, settled, settled_of_value,
-}
+import ./tier
 
 // Whether the accounts of one order keep their terms, settle no more than was lost, pay enough and
 // take their deductibles.

@@ -2,13 +2,13 @@
 // linked policies is settled by itself, and sees no loss but its own.
 part proofs/linking
 
-import ./kinds { is_settled }
-import ./money { Cents, minus }
-import ./policy { Policy, are_values, is_assessed, loss_for }
-import ./tier {
+import ./account {
   Account, borne, is_deductible_taken, is_matched, keeps_terms, policies_of, relief, settled,
   settled_of_value,
 }
+import ./kinds { is_settled }
+import ./money { Cents, minus }
+import ./policy { Policy, are_values, is_assessed, loss_for }
 import ./twins { pay_alike }
 
 pub fn settle(

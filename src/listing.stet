@@ -5,13 +5,13 @@
 // settlement stands unless the two differ only by odd cents.
 part proofs/listing
 
-import ./money { Cents, odd_cents }
-import ./policy { Assessment, Policy, are_values, in_cover, is_assessed, loss_for }
-import ./ranking { is_ranked, of_order, ranked, reaching }
-import ./tier {
+import ./account {
   Account, borne, has_size, is_deductible_taken, is_matched, keeps_terms, policies_of, relief,
   settled, settled_of_value,
 }
+import ./money { Cents, odd_cents }
+import ./policy { Assessment, Policy, are_values, in_cover, is_assessed, loss_for }
+import ./ranking { is_ranked, of_order, ranked, reaching }
 import ./twins { pay_alike }
 
 // All that `ranking.settle` claims of its accounts, apart from which policies they're for.

@@ -1,12 +1,12 @@
 // Slow, plain models, exact to the cent: of a policy that has its order to itself, of the most that
 // several could pay, and of releases and allowances. They're written from README.md and NOTES.md,
 // and call none of the program's code.
+import ./account { Account }
 import ./itemizing { Item }
 import ./money { Cents }
 import ./policy { Policy }
 import ./samples { categories }
 import ./sharing { Cover }
-import ./tier { Account }
 
 // Divides an amount by the weights. Odd cents go to the largest remainders, and in a tie to the
 // first.

@@ -1,12 +1,12 @@
 // Applies the policies in their order. Each tier gets only what the earlier ones left unsettled, so
 // a later policy never changes an earlier one's payment, or pays its deductible.
-import ./linking
-import ./money { Cents, excess_over, minus }
-import ./policy { Policy, are_values, is_assessed, loss_for }
-import ./tier {
+import ./account {
   Account, has_size, is_deductible_taken, is_matched, keeps_terms, left_by, policies_of, settled,
   settled_of_value,
 }
+import ./linking
+import ./money { Cents, excess_over, minus }
+import ./policy { Policy, are_values, is_assessed, loss_for }
 import ./twins { pay_alike }
 
 // What the policies that come before an order leave of each category's loss, or of its value. All

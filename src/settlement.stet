@@ -1,12 +1,13 @@
 // Settles a whole event, from its policies and its items as they stand.
+import ./account {
+  Account, borne, is_deductible_taken, is_matched, keeps_terms, policies_of, settled,
+  settled_of_value,
+}
 import ./itemizing { Item, Line, Totals, in_all, itemize }
 import ./listing
 import ./money { Cents, minus, plus }
 import ./policy { Policy, allows, holds_back, is_assessed, loss_for }
 import ./ranking
-import ./tier {
-  Account, is_deductible_taken, is_matched, keeps_terms, policies_of, settled, settled_of_value,
-}
 import ./twins { pay_alike }
 
 pub data Section { category: Text, lines: List<Line> }
@@ -131,7 +132,7 @@ pub fn settle(policies: [Policy], items: [Item]) -> Settlement {
   claim every account in result.accounts {
     if ranking.of_order(account.policy.order, result.accounts).size == 1 {
       account.paid.sum() == account.alone.payable
-        and (account.alone.payable == 0 or tier.borne(account) == account.policy.deductible)
+        and (account.alone.payable == 0 or borne(account) == account.policy.deductible)
     }
   }
 

@@ -1,12 +1,12 @@
 // Writes a settlement as plain-text tables.
 import printf
 import unicode
+import ./account { Account }
 import ./history { History, Version }
 import ./itemizing { Item, Line }
 import ./money { Cents, Percent }
 import ./policy { holds_back }
 import ./settlement { Settlement }
-import ./tier { Account }
 
 // The statement for the last of these versions.
 pub fn write(title: Str, versions: [Version], history: History) -> Text {

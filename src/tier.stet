@@ -2,124 +2,14 @@
 // part of the rest is the customer's deductible.
 part proofs/tier
 
+import ./account {
+  Account, borne, borne_at, has_size, is_deductible_taken, is_matched, keeps_terms, policies_of,
+  relief, settled, settled_of_value, values_left,
+}
 import ./dividing { LeftOver }
 import ./money { Cents, excess_over, minus, plus, prorate }
-import ./policy { Assessment, Policy, allows, are_values, is_assessed, loss_for, with_allowance }
+import ./policy { Policy, are_values, is_assessed, loss_for }
 import ./sharing { Cover, Shares }
-
-// One policy's part in a settlement. Each list has an amount for each category.
-pub data Account {
-  policy: Policy,
-  alone: Assessment,
-  paid: List<Cents>,
-  // The deductible that the customer bears out of what would have been paid.
-  withheld: List<Cents>,
-  absorbed: List<Cents>,  // The deductible that the customer bears out of what's over a limit.
-}
-
-// All that an account settles of a category's loss, which no later policy may pay.
-pub spec fn settled(account: Account, category: Int) -> Int {
-  account.paid[category] + account.withheld[category] + account.absorbed[category]
-}
-
-// All that the depreciated-value policies settle of a category's loss.
-pub spec fn settled_of_value(accounts: [Account], category: Int) -> Int {
-  accounts.sum(account => if account.policy.pays_replacement_cost {
-    0
-  } else {
-    settled(account, category)
-  })
-}
-
-pub spec fn has_size(account: Account, size: Int) -> Bool {
-  account.paid.size == size
-    and account.withheld.size == size
-    and account.absorbed.size == size
-    and account.alone.caps.size == size
-}
-
-pub spec fn keeps_terms(account: Account, categories: [Text]) -> Bool {
-  policy = account.policy
-  account.paid.size == categories.size
-    and account.withheld.size == categories.size
-    and account.absorbed.size == categories.size
-    and account.alone.caps.size == categories.size
-    and (every at, cap in account.alone.caps { allows(policy, categories[at], cap) })
-    and (if policy.limit is some(limit) { account.alone.payable <= limit })
-    and (every at, payment in account.paid { allows(policy, categories[at], payment) })
-    and (if policy.limit is some(limit) { account.paid.sum() <= limit })
-    and account.paid.sum() <= account.alone.payable
-    and account.withheld.sum() + account.absorbed.sum() <= policy.deductible
-    and (policy.absorbs_deductible or account.absorbed.sum() == 0)
-}
-
-pub fn Account.is_depreciated(self) -> Bool { not @policy.pays_replacement_cost }
-
-// An idle policy would pay nothing alone.
-fn Account.is_idle(self) -> Bool { @alone.payable == 0 }
-
-// Whether a policy may absorb its deductible, and has loss over its own limits to absorb it in.
-pub fn Account.absorbs(self) -> Bool { @policy.absorbs_deductible and @alone.has_excess() }
-
-pub fn Account.allowance(self) -> Cents { @policy.cleanup_allowance(@paid.sum()) }
-
-// All that the insurer owes for the event. With its allowance, that may not fit in an Int.
-pub fn Account.owed(self) -> i128 {
-  claim result == with_allowance(@policy, @paid.sum())
-
-  i128(@paid.sum()) + @allowance()
-}
-
-// Amounts that fall under an account's policy, up to these caps and this budget.
-pub fn Account.cover(self, take caps: List<Cents>, budget: Cents) -> Cover {
-  Cover { caps, budget, is_depreciated: @is_depreciated() }
-}
-
-// What's left of each category's loss, after all that the accounts settle.
-pub fn left_by(accounts: [Account], losses: [Cents]) -> List<Cents> {
-  proved require every account in accounts { has_size(account, losses.size) }
-  claim result.size == losses.size
-  claim every at, left in result {
-    accounts.sum(account => settled(account, at)) + left == losses[at]
-  }
-
-  List.filled_by(losses.size, at => losses[at] - accounts.sum(account => account.settles(at)))
-}
-
-// What's left of each category's value, after all that the depreciated-value policies settle.
-pub fn values_left(accounts: [Account], values: [Cents]) -> List<Cents> {
-  proved require every account in accounts { has_size(account, values.size) }
-  claim result.size == values.size
-  claim every at, left in result { left == max(values[at] - settled_of_value(accounts, at), 0) }
-
-  excess_over(values, List.filled_by(values.size, at => {
-    accounts.sum(account => if account.is_depreciated() { account.settles(at) } else { 0 })
-  }))
-}
-
-// All of the deductible that the customer bears under a policy.
-pub spec fn borne(account: Account) -> Int { account.withheld.sum() + account.absorbed.sum() }
-
-// The most of a policy's deductible that others may pay: what those with smaller ones would alone.
-pub spec fn relief(policy: Policy, accounts: [Account]) -> Int {
-  accounts.sum(other => if other.policy.deductible < policy.deductible {
-    other.alone.payable
-  } else {
-    0
-  })
-}
-
-// Whether the customer bears the deductible of a policy that would pay something, under it or under
-// another of these accounts, apart from that relief.
-pub spec fn is_deductible_taken(account: Account, accounts: [Account]) -> Bool {
-  account.alone.payable == 0
-    or accounts.sum(borne) + relief(account.policy, accounts) >= account.policy.deductible
-}
-
-// Whether these accounts pay at least as much together as this one's policy would alone.
-pub spec fn is_matched(account: Account, accounts: [Account]) -> Bool {
-  account.alone.payable <= accounts.sum(other => other.paid.sum())
-}
 
 pub type Tier {
   pub readonly categories: List<Text>,
@@ -146,8 +36,6 @@ pub type Tier {
   claim every method {
     identical(policies_of(@accounts), policies_of(old @accounts)) and has_same_terms(old self, self)
   }
-
-pub spec fn policies_of(accounts: [Account]) -> [Policy] { accounts.map(account => account.policy) }
 
 // Settles a loss that's the same for every policy.
 pub fn settle(policies: [Policy], categories: [Text], losses: [Cents]) -> Tier {
@@ -225,13 +113,6 @@ fn settle_totals(policies: [Policy], categories: [Text], losses: [Cents], values
   if again.liable_totals() == found.liable_totals() { again } else { found }
 }
 
-// Whether a policy limit is used up by that policy's own payments and deductible.
-fn Account.has_spent_limit(self) -> Bool {
-  @alone.payable > 0
-    and @alone.is_limited()
-    and @paid.sum() + @withheld.sum() == @alone.within_limits
-}
-
 // What's paid, and what's borne as deductible, under the policies that would pay something alone.
 fn Tier.liable_totals(self) -> (Cents, Cents) {
   liable = @accounts.filter(account => account.alone.payable > 0)
@@ -298,7 +179,7 @@ fn settle_sparing(
 }
 
 // The lowest rank has its deductible recorded first. In a tie, one that would pay nothing is last.
-pub fn Account.rank(self) -> (Cents, Bool) { (@policy.deductible, @alone.payable == 0) }
+pub fn rank(account: Account) -> (Cents, Bool) { (account.policy.deductible, account.is_idle()) }
 
 // For each policy, how many take their turn before it. They go by rank, first the others and then
 // the late ones. Those of equal rank go together, except where a policy would pay nothing and no
@@ -310,7 +191,7 @@ fn Tier.turns(self) -> List<Int> {
   keys = List.filled_by(@accounts.size, at => {
     account = @accounts[at]
     goes_alone = account.alone.payable == 0 and not account.alone.is_limited()
-    (@is_late[at], account.rank(), goes_alone, if goes_alone { at } else { 0 })
+    (@is_late[at], rank(account), goes_alone, if goes_alone { at } else { 0 })
   })
 
   keys.map(key => keys.count(other => other < key))
@@ -353,9 +234,9 @@ fn Tier.groups_without_idle(self) -> List<List<Account>> {
 
 // An idle policy waits for one of lower rank that absorbs, and can't pass one that's late.
 fn Tier.waits_for_another(self, account: Account, late: [Account]) -> Bool {
-  absorbing = @accounts.filter(other => other.absorbs() and other.rank() < account.rank())
+  absorbing = @accounts.filter(other => other.absorbs() and rank(other) < rank(account))
   absorbing.any(other => @compete(account, other))
-    or late.any(other => other.rank() <= account.rank() and @compete(account, other))
+    or late.any(other => rank(other) <= rank(account) and @compete(account, other))
 }
 
 // Whether an idle policy waits for a group, given what that would bear without it. It does if one
@@ -465,10 +346,6 @@ fn share_payments(
   tier
 }
 
-pub fn Account.deductible_left(self) -> Cents {
-  @policy.deductible - @withheld.sum() - @absorbed.sum()
-}
-
 // Shares out what's unsettled. The depreciated-value policies only have the values that are left.
 fn Tier.share_unsettled(self, covers: [Cover], weights: [List<Cents>]) -> Shares {
   proved require covers.size == @accounts.size
@@ -564,15 +441,6 @@ fn Tier.withhold_deductibles(edit self, is_due: [Bool]) {
     prove surplus(self, at) >= shares.paid[at].sum()
     withholds_enough(old self, self, at, shares.paid[at])
   }
-}
-
-// How much of its deductible a policy withholds now, and where that may fall.
-fn Account.withholding(self, is_due: Bool) -> Cover {
-  wanted = min(@alone.within_limits - @alone.payable, @deductible_left())
-  @cover(
-    List.filled_by(@paid.size, category => @alone.caps[category] - @paid[category]),
-    if is_due { wanted } else { 0 },
-  )
 }
 
 fn Tier.withhold(edit self, at: Size, amounts: [Cents]) {
@@ -1044,7 +912,7 @@ fn Tier.left_over_by(self, group: [Int]) -> List<LeftOver> {
     .filter(at => {
       account = @accounts[at]
       @is_late[at]
-        or (account.is_idle() and group.all(member => @accounts[member].rank() < account.rank()))
+        or (account.is_idle() and group.all(member => rank(@accounts[member]) < rank(account)))
     })
     .map(at => @accounts[at])
 
@@ -1075,13 +943,4 @@ fn Tier.enter(edit self, at: Size, account: Account) {
   })
 
   @accounts[at] = account
-}
-
-pub fn Account.settles(self, category: Size) -> Cents {
-  @paid[category] + @withheld[category] + @absorbed[category]
-}
-
-fn Account.blank(self) -> Account {
-  nothing = List.filled(@paid.size, Cents(0))
-  Account { ..self, paid: nothing, withheld: nothing, absorbed: nothing }
 }

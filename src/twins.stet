@@ -1,9 +1,9 @@
 // Holds policies with the same terms to the same payment. Sharing treats them alike, but it can
 // take many rounds, and the odd cents of each round go to the one that's first.
+import ./account { Account, policies_of, settled, settled_of_value }
 import ./kinds { is_settled }
 import ./money { Cents, excess_over, minus, odd_cents, plus, prorate }
 import ./policy { Policy, is_assessed, loss_for }
-import ./tier { Account, policies_of, settled, settled_of_value }
 
 pub spec fn are_twins(first: Policy, second: Policy) -> Bool {
   first.order == second.order

@@ -1,8 +1,9 @@
 // Withholds the loss that anchoring leaves unpaid, where only a deductible explains it. Otherwise
 // it would be called over a limit, and a later order would pay it.
+import ./account { Account, borne, has_size, left_by, settled, settled_of_value, values_left }
 import ./money { Cents, excess_over, minus, plus }
 import ./sharing { Shares, share_within }
-import ./tier { Account, borne, has_size, left_by, settled, settled_of_value, values_left }
+import ./tier
 
 // Whether the accounts keep within their caps and deductibles, and settle no more than was lost.
 pub spec fn fits(accounts: [Account], losses: [Int], values: [Int]) -> Bool {
@@ -31,7 +32,7 @@ pub fn withhold_in_full(accounts: [Account], losses: [Cents], values: [Cents]) -
   proved require fits(accounts, losses, values)
   claim are_redivided(result, accounts) and fits(result, losses, values)
 
-  var ranks = accounts.map(account => account.rank()).sorted(), raised = copy accounts
+  var ranks = accounts.map(account => tier.rank(account)).sorted(), raised = copy accounts
   ranks.dedup()
   for rank in ranks {
     invariant are_redivided(raised, accounts) and fits(raised, losses, values)
@@ -77,7 +78,7 @@ fn withhold_under(
 
     account.cover(
       caps,
-      if account.rank() == rank { min(room, account.deductible_left()) } else { 0 },
+      if tier.rank(account) == rank { min(room, account.deductible_left()) } else { 0 },
     )
   })
 

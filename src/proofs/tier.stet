@@ -211,10 +211,6 @@ spec fn is_added(before: [Account], after: [Account], rows: [List<Cents>], done:
   }
 }
 
-pub spec fn borne_at(account: Account, category: Int) -> Int {
-  account.withheld[category] + account.absorbed[category]
-}
-
 // What's recorded under a policy that would pay something is part of the loss that it comes out of.
 spec fn is_within_subjects(tier: Tier) -> Bool {
   every at, account in tier.accounts {
