@@ -24,9 +24,7 @@ pub fn Account.absorbs(self) -> Bool { @policy.absorbs_deductible and @alone.has
 
 // Whether a policy limit is used up by that policy's own payments and deductible.
 pub fn Account.has_spent_limit(self) -> Bool {
-  @alone.payable > 0
-    and @alone.is_limited()
-    and @paid.sum() + @withheld.sum() == @alone.within_limits
+  not @is_idle() and @alone.is_limited() and @paid.sum() + @withheld.sum() == @alone.within_limits
 }
 
 // All that it settles of a category's loss, which no later policy may pay.
@@ -34,9 +32,14 @@ pub fn Account.settles(self, category: Size) -> Cents {
   @paid[category] + @withheld[category] + @absorbed[category]
 }
 
-pub fn Account.deductible_left(self) -> Cents {
-  @policy.deductible - @withheld.sum() - @absorbed.sum()
+// All of the deductible that the customer bears under the policy.
+pub fn Account.deductible_borne(self) -> Cents { @withheld.sum() + @absorbed.sum() }
+
+pub fn Account.deductible_borne_in(self, category: Size) -> Cents {
+  @withheld[category] + @absorbed[category]
 }
+
+pub fn Account.deductible_left(self) -> Cents { @policy.deductible - @deductible_borne() }
 
 pub fn Account.allowance(self) -> Cents { @policy.cleanup_allowance(@paid.sum()) }
 
@@ -65,6 +68,16 @@ pub fn Account.withholding(self, is_due: Bool) -> Cover {
 pub fn Account.blank(self) -> Account {
   nothing = List.filled(@paid.size, Cents(0))
   Account { ..self, paid: nothing, withheld: nothing, absorbed: nothing }
+}
+
+pub fn without_idle(accounts: [Account]) -> List<Account> {
+  accounts.filter(account => not account.is_idle())
+}
+
+pub fn total_paid(accounts: [Account]) -> Cents { accounts.sum(account => account.paid.sum()) }
+
+pub fn total_borne(accounts: [Account]) -> Cents {
+  accounts.sum(account => account.deductible_borne())
 }
 
 // What's left of each category's loss, after all that the accounts settle.

@@ -298,7 +298,7 @@ fn deductible_of_value(accounts: [Account], at: Size) -> Cents {
   claim result == borne_of_value(accounts, at)
 
   accounts.sum(account => if account.is_depreciated() {
-    account.withheld[at] + account.absorbed[at]
+    account.deductible_borne_in(at)
   } else {
     0
   })

@@ -4,7 +4,7 @@
 //
 // A deductible is shared out just as a payment is, with its policy's part as its budget. It has two
 // columns for each category: first all those for what's withheld, then those for what's absorbed.
-import ./account { Account, keeps_terms, settled }
+import ./account { Account, keeps_terms, settled, total_borne }
 import ./money { Cents, excess_over, minus, plus, prorate }
 import ./sharing { Cover, Shares, share_like, share_within }
 
@@ -106,15 +106,11 @@ pub fn divide(
   spread
 }
 
-fn borne_under(account: Account) -> Cents { account.withheld.sum() + account.absorbed.sum() }
-
-fn Group.deductible(self) -> Cents { @accounts.sum(borne_under) }
-
 fn Group.withheld(self) -> Cents { @accounts.sum(account => account.withheld.sum()) }
 
 // Whether something is withheld, but the customer bears no more than the smallest deductible.
 fn Group.bears_one_deductible(self) -> Bool {
-  deductible = @deductible()
+  deductible = total_borne(@accounts)
   @withheld() > 0 and @accounts.all(account => deductible <= account.policy.deductible)
 }
 
@@ -156,13 +152,12 @@ fn Group.payer(self, account: Account) -> Cover {
 fn Group.proper_parts(self) -> List<Cents> {
   is_one = @bears_one_deductible()
   deductibles = @deductibles()
-  found = @accounts.map(borne_under)
   List.filled_by(deductibles.size, at => {
     own = deductibles[at]
     total = if not is_one {
-      @accounts.filter(other => other.policy.deductible == own).sum(borne_under)
+      total_borne(@accounts.filter(other => other.policy.deductible == own))
     } else if deductibles.min() == own {
-      found.sum()
+      total_borne(@accounts)
     } else {
       0
     }
@@ -199,7 +194,7 @@ fn Group.nothing(self) -> List<Cents> { List.filled(@categories.size, Cents(0)) 
 // Splits each category's value between its two columns. The depreciated-value policies may absorb
 // what they were found to, or whatever value the pool can't use.
 fn Group.column_values(self) -> List<Cents> {
-  depreciated = @accounts.filter(account => not account.policy.pays_replacement_cost)
+  depreciated = @accounts.filter(account => account.is_depreciated())
   absorbable: List<Cents> = List.filled_by(@values.size, at => {
     min(
       @absorbed[at],

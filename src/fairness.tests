@@ -231,18 +231,18 @@ test "with equal deductibles, policies that would pay nothing move nothing betwe
 ) {
   for_limited_policies(seed, (drawn, losses) => {
     policies = drawn.map(policy => Policy { ..policy, deductible: drawn[0].deductible + 100_000 })
-    liable = policies.filter(policy => pays_alone(policy, losses) > 0)
+    paying = policies.filter(policy => pays_alone(policy, losses) > 0)
     all = settle(policies, losses).accounts
-    without = settle(liable, losses).accounts
+    without = settle(paying, losses).accounts
 
     // What the customer bears under them counts toward a deductible that the others are short of.
     gain = all.sum(account => account.paid.sum()) - without.sum(account => account.paid.sum())
     counted = all
-      .filter(account => not liable.has(account.policy))
+      .filter(account => not paying.has(account.policy))
       .sum(account => account.withheld.sum() + account.absorbed.sum())
     expect 0 <= gain <= counted
     if gain == 0 {
-      expect all.filter(account => liable.has(account.policy)) == without
+      expect all.filter(account => paying.has(account.policy)) == without
     }
   })
 }
@@ -272,9 +272,9 @@ test "where the others bear just one deductible, no larger one that would pay no
   var rng = random.new(seed)
   for _ in 0..100 {
     order = samples.close_call(edit rng)
-    liable = order.policies.filter(policy => pays_alone(policy, order.losses) > 0)
-    smallest = liable.map(policy => policy.deductible).min() else continue
-    without = settle(liable, order.losses)
+    paying = order.policies.filter(policy => pays_alone(policy, order.losses) > 0)
+    smallest = paying.map(policy => policy.deductible).min() else continue
+    without = settle(paying, order.losses)
     borne = without.accounts.sum(account => account.withheld.sum() + account.absorbed.sum())
     if borne != smallest or without.groups().size > 1 { continue }
 
@@ -287,7 +287,7 @@ test "where the others bear just one deductible, no larger one that would pay no
       deductible: max(smallest, order.losses[at]),
     }
 
-    expect settle(liable + [idle], order.losses).accounts[..liable.size] == without.accounts
+    expect settle(paying + [idle], order.losses).accounts[..paying.size] == without.accounts
   }
 }
 

@@ -2,6 +2,7 @@
 // whole of each loss, and the others only its depreciated value.
 import ./account {
   Account, is_deductible_taken, is_matched, keeps_terms, policies_of, settled, settled_of_value,
+  total_paid,
 }
 import ./anchoring
 import ./money { Cents }
@@ -67,13 +68,11 @@ pub fn settle(
   accounts
 }
 
-fn total_paid(accounts: [Account]) -> Cents { accounts.sum(account => account.paid.sum()) }
-
 fn keeps_bounds(account: Account, accounts: [Account]) -> Bool {
   claim result == (is_deductible_taken(account, accounts) and is_matched(account, accounts))
 
   deductible = account.policy.deductible
-  borne = accounts.sum(other => i128(other.withheld.sum()) + other.absorbed.sum())
+  borne = accounts.sum(other => i128(other.deductible_borne()))
   relief = accounts.sum(other => if other.policy.deductible < deductible {
     i128(other.alone.payable)
   } else {
@@ -81,7 +80,7 @@ fn keeps_bounds(account: Account, accounts: [Account]) -> Bool {
   })
 
   account.alone.payable <= total_paid(accounts)
-    and (account.alone.payable == 0 or borne + relief >= deductible)
+    and (account.is_idle() or borne + relief >= deductible)
 }
 
 // Settles both kinds as any policies share. Released depreciation only counts where it's covered,

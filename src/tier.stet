@@ -4,7 +4,7 @@ part proofs/tier
 
 import ./account {
   Account, borne, borne_at, has_size, is_deductible_taken, is_matched, keeps_terms, policies_of,
-  relief, settled, settled_of_value, values_left,
+  relief, settled, settled_of_value, total_borne, total_paid, values_left, without_idle,
 }
 import ./dividing { LeftOver }
 import ./money { Cents, excess_over, minus, plus, prorate }
@@ -59,7 +59,7 @@ pub fn settle_within(
 
   var tier = settle_totals(policies, categories, losses, values)
   spec found = tier
-  totals = tier.totals()
+  undivided = totals(tier.accounts)
   for group in tier.groups() {
     invariant has_same_terms(found, tier)
 
@@ -67,7 +67,7 @@ pub fn settle_within(
   }
 
   // What's proved of the totals only carries over because of this check.
-  if tier.totals() != totals { panic("dividing changes no total") }
+  if totals(tier.accounts) != undivided { panic("dividing changes no total") }
 
   prove every at, account in tier.accounts {
     relief(account.policy, tier.accounts) == relief(found.accounts[at].policy, found.accounts)
@@ -77,14 +77,10 @@ pub fn settle_within(
 }
 
 // All that the policies pay, and all the deductible that the customer bears.
-fn Tier.totals(self) -> (Cents, Cents) {
-  claim result.0 == @accounts.sum(account => account.paid.sum())
-    and result.1 == @accounts.sum(borne)
+fn totals(accounts: [Account]) -> (Cents, Cents) {
+  claim result.0 == accounts.sum(account => account.paid.sum()) and result.1 == accounts.sum(borne)
 
-  (
-    @accounts.sum(account => account.paid.sum()),
-    @accounts.sum(account => account.withheld.sum() + account.absorbed.sum()),
-  )
+  (total_paid(accounts), total_borne(accounts))
 }
 
 // Finds how much the policies pay, and how much deductible the customer bears. Where policies
@@ -110,16 +106,8 @@ fn settle_totals(policies: [Policy], categories: [Text], losses: [Cents], values
 
   if spared == nothing { return found }
   again = settle_sparing(policies, categories, losses, values, spared)
-  if again.liable_totals() == found.liable_totals() { again } else { found }
-}
-
-// What's paid, and what's borne as deductible, under the policies that would pay something alone.
-fn Tier.liable_totals(self) -> (Cents, Cents) {
-  liable = @accounts.filter(account => account.alone.payable > 0)
-  (
-    liable.sum(account => account.paid.sum()),
-    liable.sum(account => account.withheld.sum() + account.absorbed.sum()),
-  )
+  keeps_totals = totals(without_idle(again.accounts)) == totals(without_idle(found.accounts))
+  if keeps_totals { again } else { found }
 }
 
 // Shares the payments, leaving the spared loss until last, and then takes the deductibles.
@@ -190,7 +178,7 @@ fn Tier.turns(self) -> List<Int> {
 
   keys = List.filled_by(@accounts.size, at => {
     account = @accounts[at]
-    goes_alone = account.alone.payable == 0 and not account.alone.is_limited()
+    goes_alone = account.is_idle() and not account.alone.is_limited()
     (@is_late[at], rank(account), goes_alone, if goes_alone { at } else { 0 })
   })
 
@@ -226,7 +214,7 @@ fn Tier.late_ones(self) -> List<Bool> {
 fn Tier.groups_without_idle(self) -> List<List<Account>> {
   proved require has_surplus(self) and every account in @accounts { borne(account) == 0 }
 
-  accounts = @accounts.filter(account => not account.is_idle())
+  accounts = without_idle(@accounts)
   var tier = Tier { ..self, accounts, is_late: List.filled(accounts.size, false) }
   tier.record_deductibles()
   tier.groups().map(group => group.map(at => tier.accounts[at]))
@@ -245,7 +233,7 @@ fn Tier.waits_for_another(self, account: Account, late: [Account]) -> Bool {
 fn Tier.waits_for_group(self, account: Account, group: [Account]) -> Bool {
   deductibles = group.map(other => other.policy.deductible)
   smallest = deductibles.min() else return false
-  in_all = group.sum(other => other.withheld.sum() + other.absorbed.sum())
+  in_all = total_borne(group)
   own = account.policy.deductible
   group.any(other => @compete(account, other))
     and (deductibles.has(own) or 0 < in_all <= smallest < own)
@@ -523,16 +511,16 @@ fn Tier.overlapping_groups(self, positions: [Int]) -> List<List<Int>> {
     every other, second in result { other == number or are_apart(group, second, self) }
   }
 
-  liable = positions.filter(at => @accounts[at].alone.payable > 0)
-  labels = @group_labels(liable)
-  by_label = liable.group_by(at => labels[at])
+  paying = positions.filter(at => not @accounts[at].is_idle())
+  labels = @group_labels(paying)
+  by_label = paying.group_by(at => labels[at])
   groups = by_label.values()
   spec keys = by_label.keys()
   prove every number, group in groups {
-    every at in group { liable.has(at) and labels[at] == keys[number] }
+    every at in group { paying.has(at) and labels[at] == keys[number] }
   }
 
-  prove every at in liable {
+  prove every at in paying {
     any group in groups { group.has(at) }
   } by {
     if keys.find(labels[at]) is some(number) { prove groups[number].has(at) }
@@ -553,22 +541,22 @@ pub fn Tier.groups(self) -> List<List<Int>> {
 }
 
 // Gives each policy a label, which it has in common with the others of its group.
-fn Tier.group_labels(self, liable: [Int]) -> List<Int> {
-  proved require every at in liable { 0 <= at < @accounts.size }
+fn Tier.group_labels(self, paying: [Int]) -> List<Int> {
+  proved require every at in paying { 0 <= at < @accounts.size }
   claim result.size == @accounts.size
   claim every category, name in @categories {
-    @losses[category] == 0 or has_one_label(liable, result, @accounts, name)
+    @losses[category] == 0 or has_one_label(paying, result, @accounts, name)
   }
 
   var labels = List.filled_by(@accounts.size, at => at)
   for category, name in @categories {
     invariant labels.size == @accounts.size
     invariant every done in 0..category {
-      @losses[done] == 0 or has_one_label(liable, labels, @accounts, @categories[done])
+      @losses[done] == 0 or has_one_label(paying, labels, @accounts, @categories[done])
     }
 
     if @losses[category] == 0 { continue }
-    joined = liable.filter(at => @accounts[at].policy.covers.has(name)).map(at => labels[at])
+    joined = paying.filter(at => @accounts[at].policy.covers.has(name)).map(at => labels[at])
 
     labels = labels.map(label => if joined.has(label) { joined[0] } else { label })
   }
@@ -662,7 +650,7 @@ fn Tier.paid_beyond(self, peers: [Int], category: Size) -> Cents {
   borne_under_others = List
     .filled_by(@accounts.size, at => at)
     .filter(at => not peers.has(at))
-    .sum(at => @accounts[at].withheld[category] + @accounts[at].absorbed[category])
+    .sum(at => @accounts[at].deductible_borne_in(category))
   beyond = i128(@losses[category] - @unsettled[category]) - borne_under_others - theirs
   if beyond > 0 { Int(beyond) } else { 0 }
 }
@@ -714,9 +702,7 @@ fn Tier.deductible_shortfall(self, at: Size, group: [Int], waived: Cents) -> Cen
           - @accounts[..position].sum(each => each.withheld[category] + each.absorbed[category])
           + if at < position { own_by_category(account)[category] } else { 0 }
 
-      if position != at {
-        shortfall -= other.withheld[category] + other.absorbed[category]
-      }
+      if position != at { shortfall -= other.deductible_borne_in(category) }
     }
   }
 

@@ -4,7 +4,7 @@ import ./samples
 import ./terms { absorbing, insurer, replacing, shop, with_limits, with_stock_limit }
 
 // Each policy's payment, and its deductible as withheld and as absorbed.
-fn totals(policies: [Policy], stock: Cents, tools: Cents) -> List<(Int, Int, Int)> {
+fn figures(policies: [Policy], stock: Cents, tools: Cents) -> List<(Int, Int, Int)> {
   settle(policies, shop, [stock, tools]).accounts.map(account => {
     (account.paid.sum(), account.withheld.sum(), account.absorbed.sum())
   })
@@ -17,28 +17,28 @@ test "a deductible is spread over the categories" {
 
 test "a deductible is absorbed as far as the loss is over a limit" {
   limited = with_stock_limit(insurer(500), 5000)
-  expect totals([absorbing(limited)], 5200, 1000) == [(5700, 300, 200)]
-  expect totals([absorbing(limited)], 8000, 1000) == [(6000, 0, 500)]
-  expect totals([limited], 8000, 1000) == [(5500, 500, 0)]
+  expect figures([absorbing(limited)], 5200, 1000) == [(5700, 300, 200)]
+  expect figures([absorbing(limited)], 8000, 1000) == [(6000, 0, 500)]
+  expect figures([limited], 8000, 1000) == [(5500, 500, 0)]
   expect settle([absorbing(limited)], shop, [8000, 1000]).unsettled == [2500, 0]
 }
 
 test "a loss below the deductible is all the customer's" {
-  expect totals([insurer(500)], 300, 100) == [(0, 400, 0)]
+  expect figures([insurer(500)], 300, 100) == [(0, 400, 0)]
 }
 
 test "two policies share all but the smaller deductible" {
-  expect totals([insurer(1000), insurer(500)], 10_000, 0) == [(4622, 0, 0), (4878, 500, 0)]
-  expect totals([insurer(500), insurer(500)], 6000, 4000) == [(4750, 250, 0), (4750, 250, 0)]
+  expect figures([insurer(1000), insurer(500)], 10_000, 0) == [(4622, 0, 0), (4878, 500, 0)]
+  expect figures([insurer(500), insurer(500)], 6000, 4000) == [(4750, 250, 0), (4750, 250, 0)]
 }
 
 test "a second policy with a large deductible costs the customer nothing" {
-  expect totals([insurer(25_000), insurer(500)], 10_000, 0) == [(0, 0, 0), (9500, 500, 0)]
+  expect figures([insurer(25_000), insurer(500)], 10_000, 0) == [(0, 0, 0), (9500, 500, 0)]
 }
 
 test "once the smaller deductible's policy is used up, the larger deductible applies" {
   policies = [absorbing(insurer(100, limit: 1000)), insurer(5000)]
-  expect totals(policies, 10_000, 0) == [(1000, 0, 0), (5000, 4000, 0)]
+  expect figures(policies, 10_000, 0) == [(1000, 0, 0), (5000, 4000, 0)]
 }
 
 test "a deductible isn't absorbed by an excess that another sharing policy pays" {
@@ -50,7 +50,7 @@ test "a deductible isn't absorbed by an excess that another sharing policy pays"
 
 test "policies that don't overlap each take their own deductible" {
   policies = [insurer(500, ["stock"]), insurer(200, ["tools"]), insurer(300, ["tools"])]
-  expect totals(policies, 1000, 1000) == [(500, 500, 0), (427, 200, 0), (373, 0, 0)]
+  expect figures(policies, 1000, 1000) == [(500, 500, 0), (427, 200, 0), (373, 0, 0)]
 }
 
 test "a small policy with no deductible waives no more of the others' than it could pay" {
@@ -87,7 +87,7 @@ test "what's withheld inside a category limit isn't waived there too" {
 
 test "a deductible that's absorbed elsewhere isn't taken again from a shared category" {
   policies = [insurer(500, ["tools"]), absorbing(with_stock_limit(insurer(1000), 5000))]
-  expect totals(policies, 8000, 10_000) == [(4872, 0, 0), (10_128, 0, 1000)]
+  expect figures(policies, 8000, 10_000) == [(4872, 0, 0), (10_128, 0, 1000)]
 }
 
 fn paid_and_withheld(tier: Tier) -> List<(List<Cents>, List<Cents>)> {
@@ -150,17 +150,17 @@ test "a policy at its limit hands over no more of a shared category than the oth
 }
 
 test "the odd cent of a tied deductible goes to the policy that's listed first" {
-  expect totals([insurer(501), insurer(501)], 1001, 0) == [(250, 251, 0), (250, 250, 0)]
+  expect figures([insurer(501), insurer(501)], 1001, 0) == [(250, 251, 0), (250, 250, 0)]
 }
 
 test "a policy that would pay nothing alone has no equal part" {
-  expect totals([insurer(500), insurer(500, ["tools"])], 9600, 400) == [(9500, 500, 0), (0, 0, 0)]
+  expect figures([insurer(500), insurer(500, ["tools"])], 9600, 400) == [(9500, 500, 0), (0, 0, 0)]
 }
 
 test "a policy that would pay nothing alone has only what an equal deductible doesn't absorb" {
   policies = [insurer(1000, ["stock"]), absorbing(insurer(1000, limit: 5000))]
-  expect totals(policies, 600, 5400) == [(0, 0, 0), (5000, 0, 1000)]
-  expect totals(policies, 800, 7200) == [(0, 200, 0), (5000, 0, 1000)]
+  expect figures(policies, 600, 5400) == [(0, 0, 0), (5000, 0, 1000)]
+  expect figures(policies, 800, 7200) == [(0, 200, 0), (5000, 0, 1000)]
 }
 
 test "a policy that would pay nothing has none of the one deductible that the others bear" {
@@ -169,7 +169,7 @@ test "a policy that would pay nothing has none of the one deductible that the ot
     Policy { ..insurer(2500, ["tools"]), absorbs_deductible: each(false, true) },
     insurer(each(2500, 3000), ["stock"]),
   ]
-  expect totals(policies, 2000, 6000) == [(3000, 0, 0), (2500, 2500, 0), (0, 0, 0)]
+  expect figures(policies, 2000, 6000) == [(3000, 0, 0), (2500, 2500, 0), (0, 0, 0)]
 }
 
 test "a policy that would pay nothing goes before a larger deductible that's borne anyway" {
@@ -199,7 +199,7 @@ test "what's borne under a policy that would pay nothing counts toward the other
 
 test "tied policies absorb equal parts too" {
   limited = absorbing(insurer(1000, limit: 5000))
-  expect totals([limited, limited], 10_600, 0) == [(4800, 200, 300), (4800, 200, 300)]
+  expect figures([limited, limited], 10_600, 0) == [(4800, 200, 300), (4800, 200, 300)]
 }
 
 test "an absorbed deductible leaves a category to an equal one that has nowhere else to go" {
@@ -212,7 +212,7 @@ test "an absorbed deductible leaves a category to an equal one that has nowhere 
 
 test "a tied deductible stays where it's absorbed, if the customer would otherwise get less" {
   policies = [insurer(1000, ["tools"]), absorbing(with_stock_limit(insurer(1000), 5000))]
-  expect totals(policies, 8000, 9500) == [(4486, 0, 0), (10_014, 0, 1000)]
+  expect figures(policies, 8000, 9500) == [(4486, 0, 0), (10_014, 0, 1000)]
 }
 
 test "where the customer has to bear more than a tied deductible, the parts are still equal" {
@@ -229,7 +229,7 @@ test "a part that's larger than its policy's limits is still spread in proportio
 
 test "tied policies that cover too little for their parts leave the rest to another" {
   policies = [insurer(1000, ["tools"]), insurer(1000, ["tools"]), insurer(1000, limit: 5000)]
-  expect totals(policies, 20_000, 1100) == [(100, 450, 0), (100, 450, 0), (4000, 791, 0)]
+  expect figures(policies, 20_000, 1100) == [(100, 450, 0), (100, 450, 0), (4000, 791, 0)]
 }
 
 fn for_random_tiers(seed: u64, check: fn(Tier)) {
@@ -267,11 +267,13 @@ test "dividing changes no total, and nothing of a policy that shares with no oth
   })
 }
 
-test "if anything is paid, the customer bears a whole deductible of a liable policy" (seed: u64) {
+test "if anything is paid, the customer bears a whole deductible of a policy that isn't idle" (
+  seed: u64,
+) {
   for_random_tiers(seed, tier => {
     borne = tier.accounts.sum(account => account.withheld.sum() + account.absorbed.sum())
-    liable = tier.accounts.filter(account => model.pays_alone(account.policy, tier.losses) > 0)
-    expect liable.is_empty() or liable.any(account => borne >= account.policy.deductible)
+    paying = tier.accounts.filter(account => model.pays_alone(account.policy, tier.losses) > 0)
+    expect paying.is_empty() or paying.any(account => borne >= account.policy.deductible)
   })
 }
 
@@ -315,12 +317,12 @@ test "no more is paid than if only smaller deductibles' policies paid a larger o
     losses = samples.categories.map(_ => samples.amount(edit rng))
     policies = samples.crowded(edit rng)
     found = settle_totals(policies, samples.categories, losses, losses)
-    liable = policies.filter(policy => model.pays_alone(policy, losses) > 0)
-    for policy in liable {
-      as_large = liable.filter(other => other.deductible >= policy.deductible)
+    paying = policies.filter(policy => model.pays_alone(policy, losses) > 0)
+    for policy in paying {
+      as_large = paying.filter(other => other.deductible >= policy.deductible)
       reached = reach(policy, as_large, losses)
       peers = as_large.filter(other => other.covers.any(name => reached.has(name)))
-      others = liable.filter(other => not peers.has(other))
+      others = paying.filter(other => not peers.has(other))
       var most = model.most_paid_by(others, losses) - policy.deductible
       for at, loss in losses {
         theirs = peers.sum(peer => subject_to_deductible(peer, losses, at))
@@ -493,7 +495,7 @@ test "a deductible stays withheld if the excess is where no policy that's dividi
   ]
   tier =
     settle_within(policies, ["a", "b", "c", "d"], [4741, 5142, 3006, 5567], [951, 1361, 3006, 1823])
-  expect tier.totals() == (14_966, 962) and tier.accounts[1].withheld.sum() == 962
+  expect totals(tier.accounts) == (14_966, 962) and tier.accounts[1].withheld.sum() == 962
 }
 
 test "released depreciation that's over a limit doesn't hold a depreciated-value policy" {
@@ -503,7 +505,7 @@ test "released depreciation that's over a limit doesn't hold a depreciated-value
     absorbing(insurer(965, ["a", "b", "c"], 2207)),
   ]
   tier = settle_within(policies, ["a", "b", "c"], [3051, 1181, 7473], [1773, 1165, 4867])
-  expect tier.totals() == (10_773, 916) and tier.unsettled == [0, 16, 0]
+  expect totals(tier.accounts) == (10_773, 916) and tier.unsettled == [0, 16, 0]
 }
 
 test "with both kinds, nobody is worse off, and the values are kept to" (seed: u64) {
