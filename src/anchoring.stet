@@ -4,7 +4,8 @@
 // The shares here have a row for each policy's payments, and then one for what each withholds.
 // What's absorbed stays as it was found.
 import ./account { Account, borne_at, has_size, keeps_terms, settled, settled_of_value }
-import ./money { Cents, excess_over, prorate }
+import ./lists { positions_of }
+import ./money { Cents, excess_over, prorate, row_totals }
 import ./policy { allows }
 import ./sharing { Cover, Shares, share_within }
 import ./withholding { withhold_in_full }
@@ -190,7 +191,7 @@ fn Order.pay_more(self, start: Shares, payers: [Cover], wanted: [List<Cents>]) -
 // The shares, with what's unpaid divided among the replacement-cost policies in proportion to what
 // each would pay alone. If they were found to pay just that much, they keep those payments.
 fn Order.with_rest(self, shares: Shares) -> List<List<Cents>> {
-  replacing = List.filled_by(@found.size, at => at).filter(at => not @found[at].is_depreciated())
+  replacing = positions_of(@found.size).filter(at => not @found[at].is_depreciated())
   alone = replacing.map(at => @found[at].alone.paid())
   var rows = copy shares.paid
   for category, rest in shares.unpaid {
@@ -211,8 +212,7 @@ fn Order.with_rest(self, shares: Shares) -> List<List<Cents>> {
 fn Order.not_taken_over(self, group: [Int], shares: Shares) -> Cents {
   members = @depreciated_in(group)
   before = @total(@unreleased, (account, at) => account.paid[at])
-  most = List
-    .filled_by(before.size, at => at)
+  most = positions_of(before.size)
     .filter(at => members.any(member => @found[member].policy.covers.has(@categories[at])))
     .sum(at => before[at])
   max(members.sum(member => shares.paid[member].sum()) - most, 0)
@@ -230,8 +230,6 @@ fn Order.total(self, accounts: [Account], amount_of: fn(Account, Size) -> Cents)
 fn depreciated(accounts: [Account]) -> List<Account> {
   accounts.filter(account => account.is_depreciated())
 }
-
-fn row_totals(rows: [List<Cents>]) -> List<Cents> { rows.map(row => row.sum()) }
 
 // The payers, with each depreciated one's cover taken from the first list.
 fn by_kind(covers: [Cover], payers: [Cover]) -> List<Cover> {

@@ -5,7 +5,7 @@
 // A deductible is shared out just as a payment is, with its policy's part as its budget. It has two
 // columns for each category: first all those for what's withheld, then those for what's absorbed.
 import ./account { Account, keeps_terms, settled, total_borne }
-import ./money { Cents, excess_over, minus, plus, prorate }
+import ./money { Cents, excess_over, minus, plus, prorate, row_totals }
 import ./sharing { Cover, Shares, share_like, share_within }
 
 // Which loss in a category is over a group's limits. Released depreciation only counts for a policy
@@ -280,8 +280,8 @@ fn Group.place_deductible(self, payers: [Cover]) -> Shares? {
     last_short = short
 
     // Raise the parts that can bear what's short, and lower those that an insurer can replace.
-    raised =
-      row_totals(share_within(@bearers(@deductibles()) + copy paying, losses, values, shares.paid))
+    widest = share_within(@bearers(@deductibles()) + copy paying, losses, values, shares.paid)
+    raised = row_totals(widest.paid)
     lowering = prorate(short, shares.replaceable()[..count])
     if lowering.sum() < short { return none }
 
@@ -294,13 +294,12 @@ fn Group.fit_to_cover(self, parts: [Cents]) -> List<Cents> {
   claim are_parts(result, @accounts)
 
   borne = @spread_deductible(parts)
-  least = row_totals(borne)
-  most = row_totals(share_within(@bearers(@deductibles()), borne.losses, borne.values, borne.paid))
+  least = row_totals(borne.paid)
+  widest = share_within(@bearers(@deductibles()), borne.losses, borne.values, borne.paid)
+  most = row_totals(widest.paid)
   room: List<Cents> = List.filled_by(least.size, at => most[at] - least[at])
   plus(least, prorate(parts.sum() - least.sum(), room))
 }
-
-fn row_totals(shares: Shares) -> List<Cents> { shares.paid.map(row => row.sum()) }
 
 // Divides what the deductible leaves. An insurer that's at its policy limit has already spread it
 // over the categories with loss left over, so it keeps those payments if it can.

@@ -1,5 +1,6 @@
 // Checks each insurer's share on random claims, as an insurer who doubted the statement would.
 import random
+import ./lists { positions_of }
 import ./model { pays_alone, within_limit }
 import ./money { Cents }
 import ./policy { Policy }
@@ -173,7 +174,7 @@ fn for_limited_policies(seed: u64, check: fn([Policy], [Cents])) {
 // proportions that it would alone, whatever was taken over from it elsewhere.
 fn expect_spread_as_alone(policies: [Policy], losses: [Cents]) {
   settled = settle(policies, losses)
-  unpaid = List.filled_by(losses.size, at => at).filter(at => settled.unsettled[at] > 0)
+  unpaid = positions_of(losses.size).filter(at => settled.unsettled[at] > 0)
   for account in settled.accounts {
     caps = List.filled_by(losses.size, at => within_limit(account.policy, losses, at))
     limit = account.policy.limit else continue

@@ -5,6 +5,7 @@ import ./account {
   total_paid,
 }
 import ./anchoring
+import ./lists { positions_of }
 import ./money { Cents }
 import ./policy { Policy, are_values, holds_back, is_assessed, loss_for }
 import ./tier
@@ -108,8 +109,7 @@ fn settle_together(
     if holds_back(policies, categories[at]) { losses[at] } else { values[at] }
   })
 
-  only_released = List
-    .filled_by(losses.size, at => at)
+  only_released = positions_of(losses.size)
     .filter(at => values[at] == 0 and reached[at] > 0)
     .map(at => categories[at])
   narrowed = policies.map(policy => Policy {

@@ -7,6 +7,7 @@ import ./account {
   settled_of_value,
 }
 import ./kinds { is_settled }
+import ./lists { positions_of }
 import ./money { Cents, minus }
 import ./policy { Policy, are_values, is_assessed, loss_for }
 import ./twins { pay_alike }
@@ -87,8 +88,7 @@ fn first_linked(policies: [Policy], categories: [Text], losses: [Cents]) -> List
     }
   }
 
-  damaged =
-    List.filled_by(losses.size, at => at).filter(at => losses[at] > 0).map(at => categories[at])
+  damaged = positions_of(losses.size).filter(at => losses[at] > 0).map(at => categories[at])
   first =
     damaged.first_where(name => policies.any(policy => policy.covers.has(name))) else return []
   var linked: List<Text> = [first]

@@ -9,6 +9,7 @@ import ./account {
   Account, borne, has_size, is_deductible_taken, is_matched, keeps_terms, policies_of, relief,
   settled, settled_of_value,
 }
+import ./lists { positions_of }
 import ./money { Cents, odd_cents }
 import ./policy { Assessment, Policy, are_values, in_cover, is_assessed, loss_for }
 import ./ranking { is_ranked, of_order, ranked, reaching }
@@ -133,12 +134,6 @@ fn sort_key(policy: Policy, categories: [Text], losses: [Cents]) -> (List<Cents>
   alone = policy.assess(categories, losses)
   amounts = [policy.deductible] + alone.caps + [alone.covered, alone.within_limits]
   (amounts, policy.absorbs_deductible and alone.has_excess(), policy.name)
-}
-
-fn positions_of(size: Size) -> List<Int> {
-  claim result == range_list(0, size)
-
-  List.filled_by(size, at => at)
 }
 
 // The positions that put a list in order, and those that put it back.

@@ -81,6 +81,8 @@ pub fn excess_over(amounts: [Cents], others: [Cents]) -> List<Cents> {
   List.filled_by(amounts.size, at => max(amounts[at] - others[at], 0))
 }
 
+pub fn row_totals(rows: [List<Cents>]) -> List<Cents> { rows.map(row => row.sum()) }
+
 // Formats an amount, as in 1,234.50.
 pub fn format(cents: i128) -> Text {
   if Int.of(cents) is some(units) { return Money.units(units).text().with_commas() }

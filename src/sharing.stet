@@ -1,5 +1,6 @@
 // Shares a loss among policies that rank equally. It works on the total of each category, and knows
 // nothing of items or deductibles. Policies and categories are named by their positions.
+import ./lists { positions_of }
 import ./money { Cents, excess_over, minus, plus, prorate }
 
 // The most that a policy may pay for each category, and for all of them together.
@@ -357,7 +358,7 @@ fn Shares.spare(self, policy: Size, openings: [Opening]) -> Cents {
 // A category is open if a policy with something to spare could pay more for it. Returns none if
 // that opens no further category.
 fn Shares.open_further(self, openings: [Opening]) -> List<Opening>? {
-  able = List.filled_by(@covers.size, at => at).filter(policy => @spare(policy, openings) > 0)
+  able = positions_of(@covers.size).filter(policy => @spare(policy, openings) > 0)
   wider: List<Opening> = List.filled_by(@losses.size, at => {
     if not able.any(policy => @cap_left(policy, at) > 0) { return :closed }
 
@@ -408,7 +409,7 @@ fn Shares.paid_by(self, policies: [Int]) -> List<Cents> {
 // policies have room for loss that's still unpaid.
 fn Shares.find_chain(self) -> List<List<Int>>? {
   var chain = List<List<Int>>(), needed = copy @unpaid
-  var others = List.filled_by(@covers.size, policy => policy)
+  var others = positions_of(@covers.size)
   loop {
     link = others.filter(policy => @room(policy, needed).sum() > 0)
     if link.is_empty() { return none }

@@ -7,6 +7,7 @@ import ./account {
   relief, settled, settled_of_value, total_borne, total_paid, values_left, without_idle,
 }
 import ./dividing { LeftOver }
+import ./lists { positions_of }
 import ./money { Cents, excess_over, minus, plus, prorate }
 import ./policy { Policy, are_values, is_assessed, loss_for }
 import ./sharing { Cover, Shares }
@@ -130,7 +131,7 @@ fn settle_sparing(
   tier.is_late = tier.late_ones()
   tier.record_deductibles()
 
-  smallest_first = List.filled_by(policies.size, at => at).sorted_by(at => policies[at].deductible)
+  smallest_first = positions_of(policies.size).sorted_by(at => policies[at].deductible)
   prove every at in smallest_first { smallest_first.count_of(at) == 1 }
   groups = tier.overlapping_groups(smallest_first)
   spec found = tier
@@ -206,7 +207,7 @@ fn Tier.late_ones(self) -> List<Bool> {
     })
 
     if is_late.count(waits => waits) == late.size { return is_late }
-    late = List.filled_by(is_late.size, at => at).filter(at => is_late[at]).map(at => @accounts[at])
+    late = positions_of(is_late.size).filter(at => is_late[at]).map(at => @accounts[at])
   }
 }
 
@@ -536,9 +537,7 @@ fn Tier.overlapping_groups(self, positions: [Int]) -> List<List<Int>> {
 }
 
 // The positions of the policies in each of those groups, as they're listed.
-pub fn Tier.groups(self) -> List<List<Int>> {
-  @overlapping_groups(List.filled_by(@accounts.size, at => at))
-}
+pub fn Tier.groups(self) -> List<List<Int>> { @overlapping_groups(positions_of(@accounts.size)) }
 
 // Gives each policy a label, which it has in common with the others of its group.
 fn Tier.group_labels(self, paying: [Int]) -> List<Int> {
@@ -548,7 +547,7 @@ fn Tier.group_labels(self, paying: [Int]) -> List<Int> {
     @losses[category] == 0 or has_one_label(paying, result, @accounts, name)
   }
 
-  var labels = List.filled_by(@accounts.size, at => at)
+  var labels = positions_of(@accounts.size)
   for category, name in @categories {
     invariant labels.size == @accounts.size
     invariant every done in 0..category {
@@ -647,8 +646,7 @@ fn Tier.paid_beyond(self, peers: [Int], category: Size) -> Cents {
 
   // The depreciated-value policies have one value among them.
   theirs = whole + min(of_value, i128(@values[category]))
-  borne_under_others = List
-    .filled_by(@accounts.size, at => at)
+  borne_under_others = positions_of(@accounts.size)
     .filter(at => not peers.has(at))
     .sum(at => @accounts[at].deductible_borne_in(category))
   beyond = i128(@losses[category] - @unsettled[category]) - borne_under_others - theirs
@@ -893,8 +891,7 @@ fn Tier.divide_among(edit self, group: [Int]) {
 fn Tier.left_over_by(self, group: [Int]) -> List<LeftOver> {
   claim result.size == @unsettled.size
 
-  afterwards = List
-    .filled_by(@accounts.size, at => at)
+  afterwards = positions_of(@accounts.size)
     .filter(at => {
       account = @accounts[at]
       @is_late[at]
