@@ -10,8 +10,8 @@ import ./policy { allows }
 import ./sharing { Cover, Shares, share_within }
 import ./withholding { withhold_in_full }
 
-// Each list of accounts has one for every policy.
-data Order {
+// The two settlements that anchoring starts from. Each has an account for every policy.
+data Anchoring {
   found: List<Account>,       // As they share the whole loss, in the usual proportions.
   unreleased: List<Account>,  // As they share it with nothing released.
   groups: List<List<Int>>,    // The positions of those that overlap, and would pay something.
@@ -50,14 +50,14 @@ pub fn divide(
   claim every at, value in values { settled_of_value(result, at) <= value }
 
   count = found.size
-  rows = Order { found, unreleased, groups, categories, losses, values }.share().paid
+  rows = Anchoring { found, unreleased, groups, categories, losses, values }.share().paid
   accounts = List.filled_by(count, at => Account { ..found[at], withheld: rows[count + at] })
   paid = pay_in_full(accounts, rows[..count], losses, values)
   withhold_in_full(paid, losses, values)
 }
 
 // Whether what's withheld under each policy fits in its deductible, besides what's absorbed.
-spec fn Order.keeps_deductibles(self, shares: Shares) -> Bool {
+spec fn Anchoring.keeps_deductibles(self, shares: Shares) -> Bool {
   shares.paid.size == 2 * @found.size
     and shares.losses.size == @categories.size
     and every at, account in @found {
@@ -66,7 +66,7 @@ spec fn Order.keeps_deductibles(self, shares: Shares) -> Bool {
 }
 
 // Each step only pays what the earlier ones leave.
-fn Order.share(self) -> Shares {
+fn Anchoring.share(self) -> Shares {
   claim @keeps_deductibles(result)
 
   payers = @found.map(account => @payer(account))
@@ -92,7 +92,7 @@ fn Order.share(self) -> Shares {
 
 // The most that an insurer may pay. Where loss is over the limits, one that pays replacement cost
 // mustn't displace another, which would then have room for it.
-fn Order.payer(self, account: Account) -> Cover {
+fn Anchoring.payer(self, account: Account) -> Cover {
   caps = if account.is_depreciated() {
     copy account.alone.caps
   } else {
@@ -102,17 +102,17 @@ fn Order.payer(self, account: Account) -> Cover {
   account.cover(caps, account.alone.payable)
 }
 
-fn Order.is_left_over(self, at: Size) -> Bool {
+fn Anchoring.is_left_over(self, at: Size) -> Bool {
   @found.sum(account => account.settles(at)) < @losses[at]
 }
 
-fn Order.held_where_left_over(self, caps: [Cents], amounts: [Cents]) -> List<Cents> {
+fn Anchoring.held_where_left_over(self, caps: [Cents], amounts: [Cents]) -> List<Cents> {
   List.filled_by(caps.size, at => if @is_left_over(at) { amounts[at] } else { caps[at] })
 }
 
 // The depreciated-value policies pay what they would with nothing released, and the customer bears
 // the deductible that was found.
-fn Order.start(self, payers: [Cover]) -> Shares {
+fn Anchoring.start(self, payers: [Cover]) -> Shares {
   pool = @pool()
   absorbed = @total(depreciated(@found), (account, at) => account.absorbed[at])
   values: List<Cents> = List.filled_by(pool.size, at => @values[at] - absorbed[at])
@@ -132,7 +132,7 @@ fn Order.start(self, payers: [Cover]) -> Shares {
 
 // What's to be paid or withheld in each category. A depreciated-value policy that's held by its
 // limit may spread it differently with nothing released, so there's room for that too.
-fn Order.pool(self) -> List<Cents> {
+fn Anchoring.pool(self) -> List<Cents> {
   found = @total(@found, (account, at) => account.paid[at] + account.withheld[at])
   owed = @total(depreciated(@unreleased), (account, at) => account.paid[at] + account.withheld[at])
   absorbed = @total(@found, (account, at) => account.absorbed[at])
@@ -140,7 +140,7 @@ fn Order.pool(self) -> List<Cents> {
 }
 
 // Where each policy's part of the deductible may be withheld.
-fn Order.bearers(self, pool: [Cents], parts: [Cents]) -> List<Cover> {
+fn Anchoring.bearers(self, pool: [Cents], parts: [Cents]) -> List<Cover> {
   List.filled_by(@found.size, at => {
     account = @found[at]
     most = account.policy.deductible - account.absorbed.sum()
@@ -149,7 +149,7 @@ fn Order.bearers(self, pool: [Cents], parts: [Cents]) -> List<Cover> {
 }
 
 // Withholds up to this much more under some of the policies, in proportion to their room.
-fn Order.withhold_more(self, shares: Shares, amount: Cents, members: [Int]) -> Shares {
+fn Anchoring.withhold_more(self, shares: Shares, amount: Cents, members: [Int]) -> Shares {
   if amount == 0 { return copy shares }
 
   count = @found.size
@@ -169,7 +169,7 @@ fn Order.withhold_more(self, shares: Shares, amount: Cents, members: [Int]) -> S
 
 // Pays more under these covers. The deductible only moves if they can't pay all that it leaves, and
 // never to where loss is over the limits.
-fn Order.pay_more(self, start: Shares, payers: [Cover], wanted: [List<Cents>]) -> Shares {
+fn Anchoring.pay_more(self, start: Shares, payers: [Cover], wanted: [List<Cents>]) -> Shares {
   require payers.size == @found.size and start.losses.size == @categories.size
   claim @keeps_deductibles(result)
 
@@ -190,7 +190,7 @@ fn Order.pay_more(self, start: Shares, payers: [Cover], wanted: [List<Cents>]) -
 
 // The shares, with what's unpaid divided among the replacement-cost policies in proportion to what
 // each would pay alone. If they were found to pay just that much, they keep those payments.
-fn Order.with_rest(self, shares: Shares) -> List<List<Cents>> {
+fn Anchoring.with_rest(self, shares: Shares) -> List<List<Cents>> {
   replacing = positions_of(@found.size).filter(at => not @found[at].is_depreciated())
   alone = replacing.map(at => @found[at].alone.paid())
   var rows = copy shares.paid
@@ -209,7 +209,7 @@ fn Order.with_rest(self, shares: Shares) -> List<List<Cents>> {
 
 // How much more a group's depreciated-value policies pay than all the policies would in their
 // cover, with nothing released. That isn't taken over from anyone.
-fn Order.not_taken_over(self, group: [Int], shares: Shares) -> Cents {
+fn Anchoring.not_taken_over(self, group: [Int], shares: Shares) -> Cents {
   members = @depreciated_in(group)
   before = @total(@unreleased, (account, at) => account.paid[at])
   most = positions_of(before.size)
@@ -218,12 +218,16 @@ fn Order.not_taken_over(self, group: [Int], shares: Shares) -> Cents {
   max(members.sum(member => shares.paid[member].sum()) - most, 0)
 }
 
-fn Order.depreciated_in(self, group: [Int]) -> List<Int> {
+fn Anchoring.depreciated_in(self, group: [Int]) -> List<Int> {
   group.filter(at => @found[at].is_depreciated())
 }
 
 // Adds up one of the accounts' amounts, for each category.
-fn Order.total(self, accounts: [Account], amount_of: fn(Account, Size) -> Cents) -> List<Cents> {
+fn Anchoring.total(
+  self,
+  accounts: [Account],
+  amount_of: fn(Account, Size) -> Cents,
+) -> List<Cents> {
   List.filled_by(@categories.size, at => accounts.sum(account => amount_of(account, at)))
 }
 

@@ -7,9 +7,11 @@ import ./policy { Policy }
 import ./ranking
 import ./samples { categories, with_later_policy }
 import ./settlement
-import ./tier { Tier }
+import ./ledger { Ledger }
 
-fn settle(policies: [Policy], losses: [Cents]) -> Tier { tier.settle(policies, categories, losses) }
+fn settle(policies: [Policy], losses: [Cents]) -> Ledger {
+  ledger.settle(policies, categories, losses)
+}
 
 // What each policy would pay for each category, if it were the only one.
 fn paid_alone(policies: [Policy], losses: [Cents]) -> List<List<Cents>> {
@@ -208,7 +210,7 @@ test "an insurer at its limit spreads its payment over unpaid categories as it w
   })
 }
 
-fn amounts(settled: Tier) -> List<List<List<Cents>>> {
+fn amounts(settled: Ledger) -> List<List<List<Cents>>> {
   settled.accounts.map(account => [account.paid, account.withheld, account.absorbed])
 }
 

@@ -8,7 +8,7 @@ import ./anchoring
 import ./lists { positions_of }
 import ./money { Cents }
 import ./policy { Policy, are_values, holds_back, is_assessed, loss_for }
-import ./tier
+import ./ledger
 
 // Whether the accounts of one order keep their terms, settle no more than was lost, pay enough and
 // take their deductibles.
@@ -47,14 +47,14 @@ pub fn settle(
   claim is_settled(result, categories, losses, values)
 
   if losses == values or policies.all(policy => not policy.pays_replacement_cost) {
-    return tier.settle(policies, categories, values).accounts
+    return ledger.settle(policies, categories, values).accounts
   }
 
   if policies.all(policy => policy.pays_replacement_cost) {
-    return tier.settle(policies, categories, losses).accounts
+    return ledger.settle(policies, categories, losses).accounts
   }
 
-  unreleased = tier.settle(policies, categories, values).accounts
+  unreleased = ledger.settle(policies, categories, values).accounts
   (found, groups) = settle_together(policies, categories, losses, values)
   accounts = anchoring.divide(found, unreleased, groups, categories, losses, values)
 
@@ -119,7 +119,7 @@ fn settle_together(
     ),
   })
 
-  together = tier.settle_within(narrowed, categories, reached, values)
+  together = ledger.settle_within(narrowed, categories, reached, values)
   accounts = List.filled_by(policies.size, at => Account {
     ..together.accounts[at],
     policy: policies[at],

@@ -103,7 +103,7 @@ fn settle_order(order: MixedOrder) -> List<Account> {
 }
 
 fn unreleased(order: MixedOrder) -> List<Account> {
-  tier.settle(order.policies, categories, order.values).accounts
+  ledger.settle(order.policies, categories, order.values).accounts
 }
 
 test "no depreciated-value policy pays less than with nothing released, and nobody is worse off" (

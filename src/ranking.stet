@@ -1,5 +1,5 @@
-// Applies the policies in their order. Each tier gets only what the earlier ones left unsettled, so
-// a later policy never changes an earlier one's payment, or pays its deductible.
+// Applies the policies in their order. Each order gets only what the earlier ones left unsettled,
+// so a later policy never changes an earlier one's payment, or pays its deductible.
 import ./account {
   Account, has_size, is_deductible_taken, is_matched, keeps_terms, left_by, policies_of, settled,
   settled_of_value,
@@ -78,10 +78,10 @@ pub fn settle(
     invariant pay_alike(accounts)
 
     waiting = in_order[accounts.size..]
-    tier_size = waiting.count(policy => policy.order == waiting[0].order)
+    order_size = waiting.count(policy => policy.order == waiting[0].order)
     value_left = excess_over(unsettled, released)
-    next = linking.settle(waiting[..tier_size], categories, unsettled, value_left)
-    proof first_tier(waiting, tier_size)
+    next = linking.settle(waiting[..order_size], categories, unsettled, value_left)
+    proof first_order(waiting, order_size)
     spec before = accounts
     prove every account in next { account.policy.order == waiting[0].order }
     prove reaching(waiting[0].order, before, losses) == unsettled
@@ -128,7 +128,7 @@ proof fn later_ones_change_nothing(order: Int, before: [Account], later: [Accoun
 }
 
 // In a ranked list, the policies of the first order come before all the others.
-proof fn first_tier(waiting: [Policy], size: Int) {
+proof fn first_order(waiting: [Policy], size: Int) {
   require every at, policy in waiting {
     every before in 0..at { waiting[before].order <= policy.order }
   }

@@ -3,7 +3,7 @@
 import ./account { Account, borne, has_size, left_by, settled, settled_of_value, values_left }
 import ./money { Cents, excess_over, minus, plus }
 import ./sharing { Shares, share_within }
-import ./tier
+import ./ledger
 
 // Whether the accounts keep within their caps and deductibles, and settle no more than was lost.
 pub spec fn fits(accounts: [Account], losses: [Int], values: [Int]) -> Bool {
@@ -32,7 +32,7 @@ pub fn withhold_in_full(accounts: [Account], losses: [Cents], values: [Cents]) -
   proved require fits(accounts, losses, values)
   claim are_redivided(result, accounts) and fits(result, losses, values)
 
-  var ranks = accounts.map(account => tier.rank(account)).sorted(), raised = copy accounts
+  var ranks = accounts.map(account => ledger.rank(account)).sorted(), raised = copy accounts
   ranks.dedup()
   for rank in ranks {
     invariant are_redivided(raised, accounts) and fits(raised, losses, values)
@@ -78,7 +78,7 @@ fn withhold_under(
 
     account.cover(
       caps,
-      if tier.rank(account) == rank { min(room, account.deductible_left()) } else { 0 },
+      if ledger.rank(account) == rank { min(room, account.deductible_left()) } else { 0 },
     )
   })
 

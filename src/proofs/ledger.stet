@@ -1,4 +1,4 @@
-// Terms and lemmas for proving that a tier takes its deductible, and still pays enough.
+// Terms and lemmas for proving that a ledger takes its deductible, and still pays enough.
 //
 // Once the deductibles are first recorded, enough is settled in each policy's cover for both what
 // it would pay alone and its deductible (`has_room`). So what's still short of a deductible can
@@ -7,7 +7,7 @@
 // another's payments.
 //
 // Most of these add up amounts over a part of the categories, which is given as a Bool for each.
-part of tier
+part of ledger
 
 spec fn total_in(part: [Bool], amounts: [Int]) -> Int {
   range_list(0, min(part.size, amounts.size)).sum(at => if part[at] { amounts[at] } else { 0 })
@@ -25,41 +25,41 @@ spec fn group_cover(group: [Int], policies: [Policy], categories: [Text]) -> [Bo
   })
 }
 
-spec fn paid_by_category(tier: Tier) -> [Int] {
-  range_list(0, tier.losses.size).map(at => tier.accounts.sum(account => account.paid[at]))
+spec fn paid_by_category(ledger: Ledger) -> [Int] {
+  range_list(0, ledger.losses.size).map(at => ledger.accounts.sum(account => account.paid[at]))
 }
 
-spec fn borne_by_category(tier: Tier) -> [Int] {
-  range_list(0, tier.losses.size)
-    .map(at => tier.accounts.sum(account => account.withheld[at] + account.absorbed[at]))
+spec fn borne_by_category(ledger: Ledger) -> [Int] {
+  range_list(0, ledger.losses.size)
+    .map(at => ledger.accounts.sum(account => account.withheld[at] + account.absorbed[at]))
 }
 
-spec fn settled_by_category(tier: Tier) -> [Int] {
-  range_list(0, tier.losses.size).map(at => tier.losses[at] - tier.unsettled[at])
+spec fn settled_by_category(ledger: Ledger) -> [Int] {
+  range_list(0, ledger.losses.size).map(at => ledger.losses[at] - ledger.unsettled[at])
 }
 
 // How much more is settled in a policy's cover, by anyone, than it would pay alone.
-spec fn surplus(tier: Tier, at: Int) -> Int {
-  require 0 <= at < tier.accounts.size
+spec fn surplus(ledger: Ledger, at: Int) -> Int {
+  require 0 <= at < ledger.accounts.size
 
-  account = tier.accounts[at]
-  total_in(cover_of(account.policy, tier.categories), settled_by_category(tier))
+  account = ledger.accounts[at]
+  total_in(cover_of(account.policy, ledger.categories), settled_by_category(ledger))
     - account.alone.payable
 }
 
 // The deductible that's recorded under a policy comes on top of all that it would pay alone.
-spec fn has_surplus(tier: Tier) -> Bool {
-  every at, account in tier.accounts { surplus(tier, at) >= borne(account) }
+spec fn has_surplus(ledger: Ledger) -> Bool {
+  every at, account in ledger.accounts { surplus(ledger, at) >= borne(account) }
 }
 
 // The loss that a policy's deductible comes out of.
-spec fn subject(tier: Tier, at: Int) -> [Int] {
-  require 0 <= at < tier.accounts.size
+spec fn subject(ledger: Ledger, at: Int) -> [Int] {
+  require 0 <= at < ledger.accounts.size
 
-  account = tier.accounts[at]
-  range_list(0, tier.losses.size).map(category => {
-    if account.absorbs() and account.policy.covers.has(tier.categories[category]) {
-      loss_for(account.policy, tier.losses, tier.values)[category]
+  account = ledger.accounts[at]
+  range_list(0, ledger.losses.size).map(category => {
+    if account.absorbs() and account.policy.covers.has(ledger.categories[category]) {
+      loss_for(account.policy, ledger.losses, ledger.values)[category]
     } else {
       account.alone.caps[category]
     }
@@ -71,33 +71,33 @@ spec fn overlap(first: [Int], second: [Int]) -> Int {
 }
 
 // How much of that loss is settled, by anyone.
-spec fn settled_subject(tier: Tier, at: Int) -> Int {
-  require 0 <= at < tier.accounts.size
+spec fn settled_subject(ledger: Ledger, at: Int) -> Int {
+  require 0 <= at < ledger.accounts.size
 
-  overlap(subject(tier, at), settled_by_category(tier))
+  overlap(subject(ledger, at), settled_by_category(ledger))
 }
 
-proof fn within_subject(tier: Tier, at: Int, amounts: [Int]) {
-  require 0 <= at < tier.accounts.size and amounts.size == tier.losses.size
+proof fn within_subject(ledger: Ledger, at: Int, amounts: [Int]) {
+  require 0 <= at < ledger.accounts.size and amounts.size == ledger.losses.size
   require every category, amount in amounts {
-    amount <= subject(tier, at)[category] and amount <= settled_by_category(tier)[category]
+    amount <= subject(ledger, at)[category] and amount <= settled_by_category(ledger)[category]
   }
 
-  claim amounts.sum() <= settled_subject(tier, at)
+  claim amounts.sum() <= settled_subject(ledger, at)
 }
 
 // Enough is settled in a policy's cover for all that it would pay alone, and for its deductible.
 // There's also enough for the deductible within the loss that it comes out of.
-spec fn has_room(tier: Tier, at: Int) -> Bool {
-  require 0 <= at < tier.accounts.size
+spec fn has_room(ledger: Ledger, at: Int) -> Bool {
+  require 0 <= at < ledger.accounts.size
 
-  account = tier.accounts[at]
+  account = ledger.accounts[at]
   account.alone.payable == 0
-    or (surplus(tier, at) >= account.policy.deductible
-      and settled_subject(tier, at) >= account.policy.deductible)
+    or (surplus(ledger, at) >= account.policy.deductible
+      and settled_subject(ledger, at) >= account.policy.deductible)
 }
 
-spec fn keeps_room(before: Tier, after: Tier) -> Bool {
+spec fn keeps_room(before: Ledger, after: Ledger) -> Bool {
   after.accounts.size == before.accounts.size and every at in 0..before.accounts.size {
     surplus(after, at) >= surplus(before, at)
       and settled_subject(after, at) >= settled_subject(before, at)
@@ -150,7 +150,7 @@ proof fn total_is_part(part: [Bool], amounts: [Int]) {
 }
 
 // Recording some more of a policy's deductible, within its cover, adds that much to its surplus.
-proof fn surplus_grows(before: Tier, after: Tier, at: Int, amounts: [Int]) {
+proof fn surplus_grows(before: Ledger, after: Ledger, at: Int, amounts: [Int]) {
   require has_same_terms(before, after) and 0 <= at < before.accounts.size
   require amounts.size == before.losses.size
   require every category, amount in amounts {
@@ -182,7 +182,7 @@ proof fn surplus_grows(before: Tier, after: Tier, at: Int, amounts: [Int]) {
 
 // Whether the first `done` rows of these shares have been recorded as deductible, and nothing else
 // has changed.
-spec fn is_recording(before: Tier, after: Tier, shares: Shares, done: Int) -> Bool {
+spec fn is_recording(before: Ledger, after: Ledger, shares: Shares, done: Int) -> Bool {
   require 0 <= done <= shares.paid.size == before.accounts.size
   require shares.losses.size == before.losses.size
 
@@ -212,71 +212,73 @@ spec fn is_added(before: [Account], after: [Account], rows: [List<Cents>], done:
 }
 
 // What's recorded under a policy that would pay something is part of the loss that it comes out of.
-spec fn is_within_subjects(tier: Tier) -> Bool {
-  every at, account in tier.accounts {
-    account.alone.payable == 0 or every category in 0..tier.losses.size {
-      borne_at(account, category) <= subject(tier, at)[category]
+spec fn is_within_subjects(ledger: Ledger) -> Bool {
+  every at, account in ledger.accounts {
+    account.alone.payable == 0 or every category in 0..ledger.losses.size {
+      borne_at(account, category) <= subject(ledger, at)[category]
     }
   }
 }
 
-spec fn has_room_in_subjects(tier: Tier, rows: [List<Cents>]) -> Bool {
-  rows.size == tier.accounts.size and every at, account in tier.accounts {
-    rows[at].size == tier.losses.size
+spec fn has_room_in_subjects(ledger: Ledger, rows: [List<Cents>]) -> Bool {
+  rows.size == ledger.accounts.size and every at, account in ledger.accounts {
+    rows[at].size == ledger.losses.size
       and (account.alone.payable == 0 or every category, amount in rows[at] {
-        borne_at(account, category) + amount <= subject(tier, at)[category]
+        borne_at(account, category) + amount <= subject(ledger, at)[category]
       })
   }
 }
 
-proof fn stays_within_subjects(before: Tier, after: Tier, rows: [List<Cents>]) {
+proof fn stays_within_subjects(before: Ledger, after: Ledger, rows: [List<Cents>]) {
   require has_same_terms(before, after) and has_room_in_subjects(before, rows)
   require is_added(before.accounts, after.accounts, rows, rows.size)
   claim is_within_subjects(after)
 }
 
 // Whether each depreciated-value policy's shares fit in the values that are left.
-spec fn keeps_to_values(shares: Shares, tier: Tier) -> Bool {
-  shares.losses == tier.unsettled
-    and shares.paid.size == tier.accounts.size
+spec fn keeps_to_values(shares: Shares, ledger: Ledger) -> Bool {
+  shares.losses == ledger.unsettled
+    and shares.paid.size == ledger.accounts.size
     and every at, row in shares.paid {
-      tier.accounts[at].policy.pays_replacement_cost or every category, amount in row {
-        amount == 0 or settled_of_value(tier.accounts, category) + amount <= tier.values[category]
+      ledger.accounts[at].policy.pays_replacement_cost or every category, amount in row {
+        amount == 0
+          or settled_of_value(ledger.accounts, category) + amount <= ledger.values[category]
       }
     }
 }
 
-proof fn absorbs_within_subjects(tier: Tier, shares: Shares) {
-  require is_within_subjects(tier) and keeps_to_values(shares, tier)
+proof fn absorbs_within_subjects(ledger: Ledger, shares: Shares) {
+  require is_within_subjects(ledger) and keeps_to_values(shares, ledger)
   require every at, row in shares.paid {
-    policy = tier.accounts[at].policy
+    policy = ledger.accounts[at].policy
     every category, amount in row {
-      amount == 0 or (tier.accounts[at].absorbs() and policy.covers.has(tier.categories[category]))
+      amount == 0
+        or (ledger.accounts[at].absorbs() and policy.covers.has(ledger.categories[category]))
     }
   }
 
-  claim has_room_in_subjects(tier, shares.paid)
+  claim has_room_in_subjects(ledger, shares.paid)
 
-  prove every at, account in tier.accounts {
+  prove every at, account in ledger.accounts {
     every category, amount in shares.paid[at] {
-      amount <= tier.unsettled[category]
-        and settled(account, category) + tier.unsettled[category] <= tier.losses[category]
+      amount <= ledger.unsettled[category]
+        and settled(account, category) + ledger.unsettled[category] <= ledger.losses[category]
         and (account.policy.pays_replacement_cost
-          or settled(account, category) <= settled_of_value(tier.accounts, category))
+          or settled(account, category) <= settled_of_value(ledger.accounts, category))
     }
   }
 }
 
 // Whether as much of a category is settled as the loss that counts for a policy.
-spec fn is_used_up(tier: Tier, policy: Policy, category: Int) -> Bool {
-  require 0 <= category < tier.losses.size
+spec fn is_used_up(ledger: Ledger, policy: Policy, category: Int) -> Bool {
+  require 0 <= category < ledger.losses.size
 
-  tier.losses[category] - tier.unsettled[category]
-    >= loss_for(policy, tier.losses, tier.values)[category]
+  ledger.losses[category] - ledger.unsettled[category]
+    >= loss_for(policy, ledger.losses, ledger.values)[category]
 }
 
 // A policy has room once it has withheld its whole deductible, or all that's unpaid under its caps.
-proof fn withholds_enough(before: Tier, after: Tier, at: Int, amounts: [Int]) {
+proof fn withholds_enough(before: Ledger, after: Ledger, at: Int, amounts: [Int]) {
   require has_same_terms(before, after) and 0 <= at < before.accounts.size
   require amounts.size == before.losses.size and surplus(after, at) >= amounts.sum()
   require not before.accounts[at].absorbs()
@@ -311,35 +313,35 @@ proof fn withholds_enough(before: Tier, after: Tier, at: Int, amounts: [Int]) {
 }
 
 // A policy that absorbs has room once it bears its whole deductible, or all its cover is settled.
-proof fn absorbs_enough(tier: Tier, at: Int) {
-  require 0 <= at < tier.accounts.size and has_surplus(tier) and is_within_subjects(tier)
-  require tier.accounts[at].absorbs()
-  require borne(tier.accounts[at]) == tier.accounts[at].policy.deductible
-    or every category, name in tier.categories {
-      is_used_up(tier, tier.accounts[at].policy, category)
-        or not tier.accounts[at].policy.covers.has(name)
+proof fn absorbs_enough(ledger: Ledger, at: Int) {
+  require 0 <= at < ledger.accounts.size and has_surplus(ledger) and is_within_subjects(ledger)
+  require ledger.accounts[at].absorbs()
+  require borne(ledger.accounts[at]) == ledger.accounts[at].policy.deductible
+    or every category, name in ledger.categories {
+      is_used_up(ledger, ledger.accounts[at].policy, category)
+        or not ledger.accounts[at].policy.covers.has(name)
     }
 
-  claim has_room(tier, at)
+  claim has_room(ledger, at)
 
-  if borne(tier.accounts[at]) != tier.accounts[at].policy.deductible {
+  if borne(ledger.accounts[at]) != ledger.accounts[at].policy.deductible {
     total_grows(
-      cover_of(tier.accounts[at].policy, tier.categories),
-      loss_for(tier.accounts[at].policy, tier.losses, tier.values),
-      settled_by_category(tier),
+      cover_of(ledger.accounts[at].policy, ledger.categories),
+      loss_for(ledger.accounts[at].policy, ledger.losses, ledger.values),
+      settled_by_category(ledger),
     )
-    within_subject(tier, at, subject(tier, at))
-  } else if tier.accounts[at].alone.payable > 0 {
-    prove every category in 0..tier.losses.size {
-      borne_at(tier.accounts[at], category) <= settled_by_category(tier)[category]
+    within_subject(ledger, at, subject(ledger, at))
+  } else if ledger.accounts[at].alone.payable > 0 {
+    prove every category in 0..ledger.losses.size {
+      borne_at(ledger.accounts[at], category) <= settled_by_category(ledger)[category]
     }
 
-    within_subject(tier, at, own_by_category(tier.accounts[at]))
+    within_subject(ledger, at, own_by_category(ledger.accounts[at]))
   }
 }
 
-// Whether two tiers have the same losses, policies and assessments.
-spec fn has_same_terms(before: Tier, after: Tier) -> Bool {
+// Whether two ledgers have the same losses, policies and assessments.
+spec fn has_same_terms(before: Ledger, after: Ledger) -> Bool {
   after.categories == before.categories
     and after.losses == before.losses
     and after.values == before.values
@@ -378,12 +380,12 @@ spec fn has_one_label(positions: [Int], labels: [Int], accounts: [Account], name
 }
 
 // Whether two groups have no damaged category in common.
-spec fn are_apart(first: [Int], second: [Int], tier: Tier) -> Bool {
-  policies = policies_of(tier.accounts)
-  every at, loss in tier.losses {
+spec fn are_apart(first: [Int], second: [Int], ledger: Ledger) -> Bool {
+  policies = policies_of(ledger.accounts)
+  every at, loss in ledger.losses {
     loss == 0
-      or not group_cover(first, policies, tier.categories)[at]
-      or not group_cover(second, policies, tier.categories)[at]
+      or not group_cover(first, policies, ledger.categories)[at]
+      or not group_cover(second, policies, ledger.categories)[at]
   }
 }
 
@@ -405,86 +407,93 @@ spec fn own_by_category(account: Account) -> [Int] {
 }
 
 // What's borne under the other policies.
-spec fn borne_elsewhere(tier: Tier, at: Int) -> [Int] {
-  require 0 <= at < tier.accounts.size
+spec fn borne_elsewhere(ledger: Ledger, at: Int) -> [Int] {
+  require 0 <= at < ledger.accounts.size
 
-  range_list(0, tier.losses.size).map(
-    category => borne_by_category(tier)[category] - own_by_category(tier.accounts[at])[category]
+  range_list(0, ledger.losses.size).map(
+    category => borne_by_category(ledger)[category] - own_by_category(ledger.accounts[at])[category]
   )
 }
 
 // The amounts come to the same whether they're added up by category or by policy.
-proof fn columns_add_up(tier: Tier) {
-  claim borne_by_category(tier).sum() == tier.accounts.sum(borne)
-  claim paid_by_category(tier).sum() == tier.accounts.sum(account => account.paid.sum())
+proof fn columns_add_up(ledger: Ledger) {
+  claim borne_by_category(ledger).sum() == ledger.accounts.sum(borne)
+  claim paid_by_category(ledger).sum() == ledger.accounts.sum(account => account.paid.sum())
 
-  first_columns_add_up(tier, tier.losses.size)
+  first_columns_add_up(ledger, ledger.losses.size)
 }
 
-proof fn first_columns_add_up(tier: Tier, size: Int) {
-  require 0 <= size <= tier.losses.size
-  claim borne_by_category(tier)[..size].sum()
-    == tier.accounts.sum(account => account.withheld[..size].sum() + account.absorbed[..size].sum())
-  claim paid_by_category(tier)[..size].sum()
-    == tier.accounts.sum(account => account.paid[..size].sum())
+proof fn first_columns_add_up(ledger: Ledger, size: Int) {
+  require 0 <= size <= ledger.losses.size
+  claim borne_by_category(ledger)[..size].sum() == ledger.accounts.sum(
+    account => account.withheld[..size].sum() + account.absorbed[..size].sum()
+  )
+  claim paid_by_category(ledger)[..size].sum()
+    == ledger.accounts.sum(account => account.paid[..size].sum())
 
-  if size > 0 { first_columns_add_up(tier, size - 1) }
+  if size > 0 { first_columns_add_up(ledger, size - 1) }
 }
 
 // A policy's own deductible and the others' in a part are at least all that's borne in that part,
 // and at most all that's borne anywhere.
-proof fn borne_is_between(tier: Tier, at: Int, part: [Bool]) {
-  require 0 <= at < tier.accounts.size and part.size == tier.losses.size
-  claim total_in(part, borne_by_category(tier))
-    <= borne(tier.accounts[at]) + total_in(part, borne_elsewhere(tier, at))
-    <= tier.accounts.sum(borne)
+proof fn borne_is_between(ledger: Ledger, at: Int, part: [Bool]) {
+  require 0 <= at < ledger.accounts.size and part.size == ledger.losses.size
+  claim total_in(part, borne_by_category(ledger))
+    <= borne(ledger.accounts[at]) + total_in(part, borne_elsewhere(ledger, at))
+    <= ledger.accounts.sum(borne)
 
-  own = own_by_category(tier.accounts[at])
-  others = borne_elsewhere(tier, at)
-  columns_add_up(tier)
-  prove own.sum() + others.sum() == borne_by_category(tier).sum()
-  total_adds(part, own, others, borne_by_category(tier))
+  own = own_by_category(ledger.accounts[at])
+  others = borne_elsewhere(ledger, at)
+  columns_add_up(ledger)
+  prove own.sum() + others.sum() == borne_by_category(ledger).sum()
+  total_adds(part, own, others, borne_by_category(ledger))
   total_is_part(part, own)
   total_is_part(part, others)
 }
 
 // All that's settled in a policy's cover is either paid there, or borne in its group's cover.
-proof fn settled_is_paid_or_borne(tier: Tier, part: [Bool], wider: [Bool]) {
-  require part.size == wider.size == tier.losses.size
+proof fn settled_is_paid_or_borne(ledger: Ledger, part: [Bool], wider: [Bool]) {
+  require part.size == wider.size == ledger.losses.size
   require every at, is_in in part {
     if is_in { wider[at] }
   }
 
-  claim total_in(part, settled_by_category(tier))
-    <= total_in(part, paid_by_category(tier)) + total_in(wider, borne_by_category(tier))
+  claim total_in(part, settled_by_category(ledger))
+    <= total_in(part, paid_by_category(ledger)) + total_in(wider, borne_by_category(ledger))
 
-  total_adds(part, paid_by_category(tier), borne_by_category(tier), settled_by_category(tier))
-  total_widens(part, wider, borne_by_category(tier))
+  total_adds(part, paid_by_category(ledger), borne_by_category(ledger), settled_by_category(ledger))
+  total_widens(part, wider, borne_by_category(ledger))
 }
 
 // What's paid in a group's cover.
-spec fn paid_in(group: [Int], tier: Tier) -> Int {
-  total_in(group_cover(group, policies_of(tier.accounts), tier.categories), paid_by_category(tier))
+spec fn paid_in(group: [Int], ledger: Ledger) -> Int {
+  total_in(
+    group_cover(group, policies_of(ledger.accounts), ledger.categories),
+    paid_by_category(ledger),
+  )
 }
 
-spec fn borne_in(group: [Int], tier: Tier) -> Int {
-  total_in(group_cover(group, policies_of(tier.accounts), tier.categories), borne_by_category(tier))
+spec fn borne_in(group: [Int], ledger: Ledger) -> Int {
+  total_in(
+    group_cover(group, policies_of(ledger.accounts), ledger.categories),
+    borne_by_category(ledger),
+  )
 }
 
-spec fn settled_in(group: [Int], tier: Tier) -> Int {
-  cover = group_cover(group, policies_of(tier.accounts), tier.categories)
-  total_in(cover, settled_by_category(tier))
+spec fn settled_in(group: [Int], ledger: Ledger) -> Int {
+  cover = group_cover(group, policies_of(ledger.accounts), ledger.categories)
+  total_in(cover, settled_by_category(ledger))
 }
 
 // Whether a group pays at least what any one of its members would alone.
-spec fn pays_enough(group: [Int], tier: Tier) -> Bool {
+spec fn pays_enough(group: [Int], ledger: Ledger) -> Bool {
   every at in group {
-    0 <= at < tier.accounts.size and tier.accounts[at].alone.payable <= paid_in(group, tier)
+    0 <= at < ledger.accounts.size and ledger.accounts[at].alone.payable <= paid_in(group, ledger)
   }
 }
 
 // Whether the payments are as they were, except for damaged categories in the group's cover.
-spec fn changes_only(group: [Int], before: Tier, after: Tier) -> Bool {
+spec fn changes_only(group: [Int], before: Ledger, after: Ledger) -> Bool {
   cover = group_cover(group, policies_of(before.accounts), before.categories)
   before.losses == after.losses and every at, loss in before.losses {
     (loss > 0 and cover[at]) or paid_by_category(after)[at] == paid_by_category(before)[at]
@@ -492,26 +501,30 @@ spec fn changes_only(group: [Int], before: Tier, after: Tier) -> Bool {
 }
 
 // Before any deductible is recorded, all that's settled is paid.
-proof fn starts_with_enough(shared: Tier, tier: Tier, group: [Int]) {
+proof fn starts_with_enough(shared: Ledger, ledger: Ledger, group: [Int]) {
   require has_surplus(shared) and every account in shared.accounts { borne(account) == 0 }
-  require has_same_terms(shared, tier) and paid_by_category(tier) == paid_by_category(shared)
-  require is_group(group, tier.accounts)
-  claim pays_enough(group, tier)
+  require has_same_terms(shared, ledger) and paid_by_category(ledger) == paid_by_category(shared)
+  require is_group(group, ledger.accounts)
+  claim pays_enough(group, ledger)
 
-  cover = group_cover(group, policies_of(tier.accounts), tier.categories)
+  cover = group_cover(group, policies_of(ledger.accounts), ledger.categories)
   prove every at in 0..shared.losses.size { borne_by_category(shared)[at] == 0 }
   prove settled_by_category(shared) == paid_by_category(shared)
-  prove every at in group { tier.accounts[at].alone.payable <= paid_in(group, tier) } by {
+  prove every at in group { ledger.accounts[at].alone.payable <= paid_in(group, ledger) } by {
     prove surplus(shared, at) >= 0
-    total_widens(cover_of(tier.accounts[at].policy, tier.categories), cover, paid_by_category(tier))
+    total_widens(
+      cover_of(ledger.accounts[at].policy, ledger.categories),
+      cover,
+      paid_by_category(ledger),
+    )
   }
 }
 
 // A cut leaves no more borne than one member's deductible, less what's waived. A fair waiver allows
 // for that, so enough is still paid.
 proof fn cut_leaves_enough(
-  before: Tier,
-  after: Tier,
+  before: Ledger,
+  after: Ledger,
   group: [Int],
   at: Int,
   waived: Int,
@@ -550,56 +563,58 @@ proof fn cut_leaves_enough(
 }
 
 // As `has_room`, but over the whole of a group's cover.
-spec fn has_group_room(at: Int, group: [Int], tier: Tier) -> Bool {
-  require 0 <= at < tier.accounts.size
+spec fn has_group_room(at: Int, group: [Int], ledger: Ledger) -> Bool {
+  require 0 <= at < ledger.accounts.size
 
-  tier.accounts[at].alone.payable + tier.accounts[at].policy.deductible <= settled_in(group, tier)
+  ledger.accounts[at].alone.payable + ledger.accounts[at].policy.deductible
+    <= settled_in(group, ledger)
 }
 
-proof fn room_in_group(tier: Tier, group: [Int], at: Int) {
-  require is_group(group, tier.accounts) and group.has(at) and has_room(tier, at)
-  claim has_group_room(at, group, tier)
+proof fn room_in_group(ledger: Ledger, group: [Int], at: Int) {
+  require is_group(group, ledger.accounts) and group.has(at) and has_room(ledger, at)
+  claim has_group_room(at, group, ledger)
 
-  own = cover_of(tier.accounts[at].policy, tier.categories)
-  cover = group_cover(group, policies_of(tier.accounts), tier.categories)
+  own = cover_of(ledger.accounts[at].policy, ledger.categories)
+  cover = group_cover(group, policies_of(ledger.accounts), ledger.categories)
 
-  total_widens(own, cover, settled_by_category(tier))
+  total_widens(own, cover, settled_by_category(ledger))
 }
 
 // A group's cover has room for a member's deductible, besides what's settled beyond the loss that
 // it comes out of.
-proof fn room_beside(tier: Tier, group: [Int], at: Int, outside: [Int]) {
-  require is_group(group, tier.accounts) and group.has(at) and has_room(tier, at)
-  require outside.size == tier.losses.size
+proof fn room_beside(ledger: Ledger, group: [Int], at: Int, outside: [Int]) {
+  require is_group(group, ledger.accounts) and group.has(at) and has_room(ledger, at)
+  require outside.size == ledger.losses.size
   require every category, amount in outside {
-    0 <= amount <= max(settled_by_category(tier)[category] - subject(tier, at)[category], 0)
-      and (amount == 0 or group_cover(group, policies_of(tier.accounts), tier.categories)[category])
+    0 <= amount <= max(settled_by_category(ledger)[category] - subject(ledger, at)[category], 0)
+      and (amount == 0
+        or group_cover(group, policies_of(ledger.accounts), ledger.categories)[category])
   }
 
-  claim tier.accounts[at].policy.deductible + outside.sum() <= settled_in(group, tier)
+  claim ledger.accounts[at].policy.deductible + outside.sum() <= settled_in(group, ledger)
 }
 
 // A category's loss is paid, borne as deductible, or unsettled.
-proof fn columns_are_parts(tier: Tier, at: Int) {
-  require 0 <= at < tier.losses.size
-  claim paid_by_category(tier)[at] >= 0 and borne_by_category(tier)[at] >= 0
-  claim paid_by_category(tier)[at] + borne_by_category(tier)[at] + tier.unsettled[at]
-    == tier.losses[at]
+proof fn columns_are_parts(ledger: Ledger, at: Int) {
+  require 0 <= at < ledger.losses.size
+  claim paid_by_category(ledger)[at] >= 0 and borne_by_category(ledger)[at] >= 0
+  claim paid_by_category(ledger)[at] + borne_by_category(ledger)[at] + ledger.unsettled[at]
+    == ledger.losses[at]
 }
 
 // Whether a waiver of part of a policy's deductible is within its relief, and yet so large that the
 // customer can bear the rest and still get what any member of the group would pay alone.
-spec fn is_fair_waiver(waived: Int, at: Int, group: [Int], tier: Tier) -> Bool {
-  require 0 <= at < tier.accounts.size and is_group(group, tier.accounts)
+spec fn is_fair_waiver(waived: Int, at: Int, group: [Int], ledger: Ledger) -> Bool {
+  require 0 <= at < ledger.accounts.size and is_group(group, ledger.accounts)
 
-  policy = tier.accounts[at].policy
-  waived <= relief(policy, tier.accounts) and every member in group {
-    tier.accounts[member].alone.payable + policy.deductible <= settled_in(group, tier) + waived
+  policy = ledger.accounts[at].policy
+  waived <= relief(policy, ledger.accounts) and every member in group {
+    ledger.accounts[member].alone.payable + policy.deductible <= settled_in(group, ledger) + waived
   }
 }
 
 // Cutting one group's payments leaves another's alone.
-proof fn others_keep_enough(before: Tier, after: Tier, group: [Int], other: [Int]) {
+proof fn others_keep_enough(before: Ledger, after: Ledger, group: [Int], other: [Int]) {
   require has_same_terms(before, after) and changes_only(group, before, after)
   require are_apart(group, other, before) and pays_enough(other, before)
   claim pays_enough(other, after)
@@ -609,12 +624,12 @@ proof fn others_keep_enough(before: Tier, after: Tier, group: [Int], other: [Int
   total_grows(cover, paid_by_category(before), paid_by_category(after))
 }
 
-proof fn paid_in_is_part(group: [Int], tier: Tier) {
-  claim paid_in(group, tier) <= tier.accounts.sum(account => account.paid.sum())
+proof fn paid_in_is_part(group: [Int], ledger: Ledger) {
+  claim paid_in(group, ledger) <= ledger.accounts.sum(account => account.paid.sum())
 
-  columns_add_up(tier)
+  columns_add_up(ledger)
   total_is_part(
-    group_cover(group, policies_of(tier.accounts), tier.categories),
-    paid_by_category(tier),
+    group_cover(group, policies_of(ledger.accounts), ledger.categories),
+    paid_by_category(ledger),
   )
 }

@@ -1,6 +1,6 @@
 // Settles the policies that have the same order, category by category: what each pays, and which
 // part of the rest is the customer's deductible.
-part proofs/tier
+part proofs/ledger
 
 import ./account {
   Account, borne, borne_at, has_size, is_deductible_taken, is_matched, keeps_terms, policies_of,
@@ -12,12 +12,14 @@ import ./money { Cents, excess_over, minus, plus, prorate }
 import ./policy { Policy, are_values, is_assessed, loss_for }
 import ./sharing { Cover, Shares }
 
-pub type Tier {
+// The accounts of some policies that have the same order, and the loss that they leave.
+pub type Ledger {
   pub readonly categories: List<Text>,
   pub readonly losses: List<Cents>,
   pub readonly values: List<Cents>,  // The losses, without their released depreciation.
   pub readonly accounts: List<Account>,
-  pub readonly unsettled: List<Cents>,  // This is over the tier's limits, or outside its cover.
+  // This is over the policies' limits, or outside their cover.
+  pub readonly unsettled: List<Cents>,
   is_late: List<Bool>,  // For each policy, whether its deductible waits for all the others.
 }
   claim @losses.size == @categories.size and @unsettled.size == @categories.size
@@ -39,7 +41,7 @@ pub type Tier {
   }
 
 // Settles a loss that's the same for every policy.
-pub fn settle(policies: [Policy], categories: [Text], losses: [Cents]) -> Tier {
+pub fn settle(policies: [Policy], categories: [Text], losses: [Cents]) -> Ledger {
   proved require categories.size == losses.size
 
   settle_within(policies, categories, losses, losses)
@@ -51,30 +53,30 @@ pub fn settle_within(
   categories: [Text],
   losses: [Cents],
   values: [Cents],
-) -> Tier {
+) -> Ledger {
   proved require categories.size == losses.size and are_values(values, losses)
   claim result.categories == categories and result.losses == losses and result.values == values
   claim identical(policies_of(result.accounts), policies)
   claim every account in result.accounts { is_deductible_taken(account, result.accounts) }
   claim every account in result.accounts { is_matched(account, result.accounts) }
 
-  var tier = settle_totals(policies, categories, losses, values)
-  spec found = tier
-  undivided = totals(tier.accounts)
-  for group in tier.groups() {
-    invariant has_same_terms(found, tier)
+  var ledger = settle_totals(policies, categories, losses, values)
+  spec found = ledger
+  undivided = totals(ledger.accounts)
+  for group in ledger.groups() {
+    invariant has_same_terms(found, ledger)
 
-    tier.divide_group(group)
+    ledger.divide_group(group)
   }
 
   // What's proved of the totals only carries over because of this check.
-  if totals(tier.accounts) != undivided { panic("dividing changes no total") }
+  if totals(ledger.accounts) != undivided { panic("dividing changes no total") }
 
-  prove every at, account in tier.accounts {
-    relief(account.policy, tier.accounts) == relief(found.accounts[at].policy, found.accounts)
+  prove every at, account in ledger.accounts {
+    relief(account.policy, ledger.accounts) == relief(found.accounts[at].policy, found.accounts)
   }
 
-  tier
+  ledger
 }
 
 // All that the policies pay, and all the deductible that the customer bears.
@@ -86,7 +88,12 @@ fn totals(accounts: [Account]) -> (Cents, Cents) {
 
 // Finds how much the policies pay, and how much deductible the customer bears. Where policies
 // overlap, only their totals are final.
-fn settle_totals(policies: [Policy], categories: [Text], losses: [Cents], values: [Cents]) -> Tier {
+fn settle_totals(
+  policies: [Policy],
+  categories: [Text],
+  losses: [Cents],
+  values: [Cents],
+) -> Ledger {
   proved require categories.size == losses.size and are_values(values, losses)
   claim result.categories == categories and result.losses == losses and result.values == values
   claim identical(policies_of(result.accounts), policies)
@@ -118,53 +125,53 @@ fn settle_sparing(
   losses: [Cents],
   values: [Cents],
   spared: [Cents],
-) -> Tier {
+) -> Ledger {
   proved require categories.size == losses.size and are_values(values, losses)
   claim result.categories == categories and result.losses == losses and result.values == values
   claim identical(policies_of(result.accounts), policies)
   claim every account in result.accounts { is_deductible_taken(account, result.accounts) }
   claim every account in result.accounts { is_matched(account, result.accounts) }
 
-  var tier = share_payments(policies, categories, losses, values, spared)
-  spec shared = tier
+  var ledger = share_payments(policies, categories, losses, values, spared)
+  spec shared = ledger
 
-  tier.is_late = tier.late_ones()
-  tier.record_deductibles()
+  ledger.is_late = ledger.late_ones()
+  ledger.record_deductibles()
 
   smallest_first = positions_of(policies.size).sorted_by(at => policies[at].deductible)
   prove every at in smallest_first { smallest_first.count_of(at) == 1 }
-  groups = tier.overlapping_groups(smallest_first)
-  spec found = tier
-  prove every group in groups { pays_enough(group, tier) } by {
-    starts_with_enough(shared, tier, group)
+  groups = ledger.overlapping_groups(smallest_first)
+  spec found = ledger
+  prove every group in groups { pays_enough(group, ledger) } by {
+    starts_with_enough(shared, ledger, group)
   }
 
   for done, group in groups {
-    invariant has_same_terms(found, tier) and tier.unsettled == found.unsettled
-    invariant every at in 0..policies.size { has_room(tier, at) }
+    invariant has_same_terms(found, ledger) and ledger.unsettled == found.unsettled
+    invariant every at in 0..policies.size { has_room(ledger, at) }
     invariant every earlier in groups[..done] {
-      every at in earlier { is_deductible_taken(tier.accounts[at], tier.accounts) }
+      every at in earlier { is_deductible_taken(ledger.accounts[at], ledger.accounts) }
     }
 
-    invariant every each in groups { pays_enough(each, tier) }
+    invariant every each in groups { pays_enough(each, ledger) }
 
-    spec before = tier
-    tier.restore_deductibles(group)
+    spec before = ledger
+    ledger.restore_deductibles(group)
     prove every number, other in groups {
-      if number != done { pays_enough(other, tier) }
+      if number != done { pays_enough(other, ledger) }
     } by {
       prove are_apart(group, other, found)
-      others_keep_enough(before, tier, group, other)
+      others_keep_enough(before, ledger, group, other)
     }
   }
 
   prove every group in groups {
-    every at in group { is_matched(tier.accounts[at], tier.accounts) }
+    every at in group { is_matched(ledger.accounts[at], ledger.accounts) }
   } by {
-    paid_in_is_part(group, tier)
+    paid_in_is_part(group, ledger)
   }
 
-  tier
+  ledger
 }
 
 // The lowest rank has its deductible recorded first. In a tie, one that would pay nothing is last.
@@ -174,7 +181,7 @@ pub fn rank(account: Account) -> (Cents, Bool) { (account.policy.deductible, acc
 // the late ones. Those of equal rank go together, except where a policy would pay nothing and no
 // limit holds it back. It takes all that's unpaid under its caps whenever it goes, so those go as
 // they're listed, and the first shows the loss.
-fn Tier.turns(self) -> List<Int> {
+fn Ledger.turns(self) -> List<Int> {
   claim result.size == @accounts.size and every turn in result { 0 <= turn < @accounts.size }
 
   keys = List.filled_by(@accounts.size, at => {
@@ -193,7 +200,7 @@ spec fn are_idle(is_late: [Bool], accounts: [Account]) -> Bool {
 
 // Finds the idle policies that have to wait for all the others. One does if, in the turn of its
 // rank, it could take loss that's explained by a deductible no larger than its own.
-fn Tier.late_ones(self) -> List<Bool> {
+fn Ledger.late_ones(self) -> List<Bool> {
   proved require has_surplus(self) and every account in @accounts { borne(account) == 0 }
   claim are_idle(result, @accounts)
 
@@ -212,17 +219,17 @@ fn Tier.late_ones(self) -> List<Bool> {
 }
 
 // The accounts of each group, with the deductibles that they'd have without the idle policies.
-fn Tier.groups_without_idle(self) -> List<List<Account>> {
+fn Ledger.groups_without_idle(self) -> List<List<Account>> {
   proved require has_surplus(self) and every account in @accounts { borne(account) == 0 }
 
   accounts = without_idle(@accounts)
-  var tier = Tier { ..self, accounts, is_late: List.filled(accounts.size, false) }
-  tier.record_deductibles()
-  tier.groups().map(group => group.map(at => tier.accounts[at]))
+  var ledger = Ledger { ..self, accounts, is_late: List.filled(accounts.size, false) }
+  ledger.record_deductibles()
+  ledger.groups().map(group => group.map(at => ledger.accounts[at]))
 }
 
 // An idle policy waits for one of lower rank that absorbs, and can't pass one that's late.
-fn Tier.waits_for_another(self, account: Account, late: [Account]) -> Bool {
+fn Ledger.waits_for_another(self, account: Account, late: [Account]) -> Bool {
   absorbing = @accounts.filter(other => other.absorbs() and rank(other) < rank(account))
   absorbing.any(other => @compete(account, other))
     or late.any(other => rank(other) <= rank(account) and @compete(account, other))
@@ -231,7 +238,7 @@ fn Tier.waits_for_another(self, account: Account, late: [Account]) -> Bool {
 // Whether an idle policy waits for a group, given what that would bear without it. It does if one
 // of them has an equal deductible. It also does if they bear just one, which is smaller, since
 // dividing then moves all that they withhold under that one.
-fn Tier.waits_for_group(self, account: Account, group: [Account]) -> Bool {
+fn Ledger.waits_for_group(self, account: Account, group: [Account]) -> Bool {
   deductibles = group.map(other => other.policy.deductible)
   smallest = deductibles.min() else return false
   in_all = total_borne(group)
@@ -241,7 +248,7 @@ fn Tier.waits_for_group(self, account: Account, group: [Account]) -> Bool {
 }
 
 // Whether two policies both cover some loss that's unsettled.
-fn Tier.compete(self, first: Account, second: Account) -> Bool {
+fn Ledger.compete(self, first: Account, second: Account) -> Bool {
   for at, name in @categories {
     if @unsettled[at] > 0 and first.policy.covers.has(name) and second.policy.covers.has(name) {
       return true
@@ -254,7 +261,7 @@ fn Tier.compete(self, first: Account, second: Account) -> Bool {
 // Puts unpaid loss down to the policies' deductibles. Where several could explain the same loss, it
 // goes to the lowest rank. All that's withheld comes before anything is absorbed, except under
 // the late ones.
-fn Tier.record_deductibles(edit self) {
+fn Ledger.record_deductibles(edit self) {
   proved require are_idle(@is_late, @accounts)
   proved require has_surplus(self) and every account in @accounts { borne(account) == 0 }
   claim every at in 0..@accounts.size { has_room(self, at) }
@@ -294,7 +301,7 @@ fn share_payments(
   losses: [Cents],
   values: [Cents],
   spared: [Cents],
-) -> Tier {
+) -> Ledger {
   proved require categories.size == losses.size and are_values(values, losses)
   claim result.categories == categories and result.losses == losses and result.values == values
   claim identical(policies_of(result.accounts), policies)
@@ -318,25 +325,25 @@ fn share_payments(
   })
 
   is_late = List.filled(policies.size, false)
-  tier = Tier { categories, losses, values, accounts, unsettled: shares.unpaid, is_late }
-  prove every at, account in tier.accounts { surplus(tier, at) >= 0 } by {
+  ledger = Ledger { categories, losses, values, accounts, unsettled: shares.unpaid, is_late }
+  prove every at, account in ledger.accounts { surplus(ledger, at) >= 0 } by {
     spec part = cover_of(account.policy, categories)
     prove every category in 0..losses.size {
-      account.paid[category] <= settled_by_category(tier)[category]
+      account.paid[category] <= settled_by_category(ledger)[category]
     }
 
     if account.paid.sum() == account.alone.payable {
-      reaches_caps(part, account.paid, settled_by_category(tier))
+      reaches_caps(part, account.paid, settled_by_category(ledger))
     } else {
-      reaches_caps(part, account.alone.caps, settled_by_category(tier))
+      reaches_caps(part, account.alone.caps, settled_by_category(ledger))
     }
   }
 
-  tier
+  ledger
 }
 
 // Shares out what's unsettled. The depreciated-value policies only have the values that are left.
-fn Tier.share_unsettled(self, covers: [Cover], weights: [List<Cents>]) -> Shares {
+fn Ledger.share_unsettled(self, covers: [Cover], weights: [List<Cents>]) -> Shares {
   proved require covers.size == @accounts.size
   proved require every at, cover in covers {
     cover.is_depreciated == not @accounts[at].policy.pays_replacement_cost
@@ -357,7 +364,7 @@ fn Tier.share_unsettled(self, covers: [Cover], weights: [List<Cents>]) -> Shares
 }
 
 // Records each policy's share as its deductible.
-fn Tier.record(edit self, shares: Shares, is_absorbed: Bool) {
+fn Ledger.record(edit self, shares: Shares, is_absorbed: Bool) {
   proved require shares.losses == @unsettled and has_surplus(self)
   proved require has_room_in_subjects(self, shares.paid)
   proved require every at, row in shares.paid {
@@ -386,7 +393,7 @@ fn Tier.record(edit self, shares: Shares, is_absorbed: Bool) {
 }
 
 // Marks as deductible the unpaid loss that the policies that are due would have paid with none.
-fn Tier.withhold_deductibles(edit self, is_due: [Bool]) {
+fn Ledger.withhold_deductibles(edit self, is_due: [Bool]) {
   proved require is_due.size == @accounts.size and has_surplus(self) and is_within_subjects(self)
   proved require every at, account in @accounts {
     not is_due[at] or account.alone.payable == 0 or borne(account) == 0
@@ -432,7 +439,7 @@ fn Tier.withhold_deductibles(edit self, is_due: [Bool]) {
   }
 }
 
-fn Tier.withhold(edit self, at: Size, amounts: [Cents]) {
+fn Ledger.withhold(edit self, at: Size, amounts: [Cents]) {
   proved require at < @accounts.size and amounts.size == @unsettled.size
   proved require every category, amount in amounts { amount <= @unsettled[category] }
   proved require amounts.sum() + borne(@accounts[at]) <= @accounts[at].policy.deductible
@@ -445,7 +452,7 @@ fn Tier.withhold(edit self, at: Size, amounts: [Cents]) {
 
 // Counts what's over the limits toward the rest of the deductibles that are due, where the terms
 // allow. Each is spread by its `over_limits`, which is what it had before any was absorbed.
-fn Tier.absorb_deductibles(edit self, is_due: [Bool], over_limits: [List<Cents>]) {
+fn Ledger.absorb_deductibles(edit self, is_due: [Bool], over_limits: [List<Cents>]) {
   proved require is_due.size == @accounts.size and has_surplus(self) and is_within_subjects(self)
   claim has_surplus(self) and is_within_subjects(self) and keeps_room(old self, self)
   claim every at, account in @accounts {
@@ -488,7 +495,7 @@ fn Tier.absorb_deductibles(edit self, is_due: [Bool], over_limits: [List<Cents>]
   }
 }
 
-fn Tier.absorb(edit self, at: Size, amounts: [Cents]) {
+fn Ledger.absorb(edit self, at: Size, amounts: [Cents]) {
   proved require at < @accounts.size and amounts.size == @unsettled.size
   proved require every category, amount in amounts { amount <= @unsettled[category] }
   proved require amounts.sum() + borne(@accounts[at]) <= @accounts[at].policy.deductible
@@ -501,7 +508,7 @@ fn Tier.absorb(edit self, at: Size, amounts: [Cents]) {
 
 // Groups the policies that cover some damaged category in common, directly or through others. It
 // leaves out those that would pay nothing alone.
-fn Tier.overlapping_groups(self, positions: [Int]) -> List<List<Int>> {
+fn Ledger.overlapping_groups(self, positions: [Int]) -> List<List<Int>> {
   proved require every at in positions { 0 <= at < @accounts.size and positions.count_of(at) == 1 }
   claim every group in result { is_group(group, @accounts) }
   claim every at in positions {
@@ -537,10 +544,10 @@ fn Tier.overlapping_groups(self, positions: [Int]) -> List<List<Int>> {
 }
 
 // The positions of the policies in each of those groups, as they're listed.
-pub fn Tier.groups(self) -> List<List<Int>> { @overlapping_groups(positions_of(@accounts.size)) }
+pub fn Ledger.groups(self) -> List<List<Int>> { @overlapping_groups(positions_of(@accounts.size)) }
 
 // Gives each policy a label, which it has in common with the others of its group.
-fn Tier.group_labels(self, paying: [Int]) -> List<Int> {
+fn Ledger.group_labels(self, paying: [Int]) -> List<Int> {
   proved require every at in paying { 0 <= at < @accounts.size }
   claim result.size == @accounts.size
   claim every category, name in @categories {
@@ -565,7 +572,7 @@ fn Tier.group_labels(self, paying: [Int]) -> List<Int> {
 
 // How much of a policy's deductible the insurers may pay. Only a policy with a smaller deductible
 // may pay part of it, and no more than that policy would pay alone, or has to spare.
-fn Tier.waivable(self, at: Size, group: [Int]) -> Cents {
+fn Ledger.waivable(self, at: Size, group: [Int]) -> Cents {
   proved require is_group(group, @accounts) and group.has(at)
   proved require every member in group { has_room(self, member) }
   claim is_fair_waiver(result, at, group, self)
@@ -595,7 +602,7 @@ fn Tier.waivable(self, at: Size, group: [Int]) -> Cents {
 // A policy's peers overlap with it, directly or through each other, and have deductibles at least
 // as large, so they mustn't pay its own. This is what the rest of the group could pay of the loss
 // that the peers' deductibles come out of, on top of all that's paid outside that.
-fn Tier.spare_for(self, at: Size, group: [Int]) -> Cents {
+fn Ledger.spare_for(self, at: Size, group: [Int]) -> Cents {
   proved require is_group(group, @accounts) and group.has(at) and has_room(self, at)
   claim every member in group {
     if @accounts[member].policy.deductible < @accounts[at].policy.deductible {
@@ -632,7 +639,7 @@ fn Tier.spare_for(self, at: Size, group: [Int]) -> Cents {
 }
 
 // What's paid for a category, beyond the loss that these policies' deductibles come out of.
-fn Tier.paid_beyond(self, peers: [Int], category: Size) -> Cents {
+fn Ledger.paid_beyond(self, peers: [Int], category: Size) -> Cents {
   proved require category < @losses.size and every at in peers { 0 <= at < @accounts.size }
   claim every at in peers {
     result <= max(settled_by_category(self)[category] - subject(self, at)[category], 0)
@@ -654,7 +661,7 @@ fn Tier.paid_beyond(self, peers: [Int], category: Size) -> Cents {
 }
 
 // The loss that a policy's deductible comes out of. If it absorbs, that's before its limits.
-fn Tier.subject_to_deductible(self, at: Size, category: Size) -> Cents {
+fn Ledger.subject_to_deductible(self, at: Size, category: Size) -> Cents {
   proved require at < @accounts.size and category < @losses.size
   claim result == subject(self, at)[category]
 
@@ -666,14 +673,14 @@ fn Tier.subject_to_deductible(self, at: Size, category: Size) -> Cents {
   }
 }
 
-fn Tier.is_covered_by(self, positions: [Int], category: Text) -> Bool {
+fn Ledger.is_covered_by(self, positions: [Int], category: Text) -> Bool {
   proved require every at in positions { 0 <= at < @accounts.size }
 
   positions.any(at => @accounts[at].policy.covers.has(category))
 }
 
 // How much more of a policy's deductible the customer has to bear, if some of it is waived.
-fn Tier.deductible_shortfall(self, at: Size, group: [Int], waived: Cents) -> Cents {
+fn Ledger.deductible_shortfall(self, at: Size, group: [Int], waived: Cents) -> Cents {
   proved require is_group(group, @accounts) and group.has(at)
   claim result <= @accounts[at].deductible_left()
   claim result + @accounts.sum(borne) + waived >= @accounts[at].policy.deductible
@@ -710,7 +717,7 @@ fn Tier.deductible_shortfall(self, at: Size, group: [Int], waived: Cents) -> Cen
 
 // Overlapping policies can end up paying each other's deductibles. This leaves them with the
 // customer.
-fn Tier.restore_deductibles(edit self, group: [Int]) {
+fn Ledger.restore_deductibles(edit self, group: [Int]) {
   proved require is_group(group, @accounts) and every at in group { has_room(self, at) }
   claim @unsettled == old @unsettled and @accounts.sum(borne) >= (old @accounts).sum(borne)
   claim every at in group { is_deductible_taken(@accounts[at], @accounts) }
@@ -731,7 +738,7 @@ fn Tier.restore_deductibles(edit self, group: [Int]) {
 
 // Cuts its peers' payments for a policy's categories in proportion, by what's short of its
 // deductible.
-fn Tier.restore_deductible(edit self, at: Size, group: [Int], waived: Cents) {
+fn Ledger.restore_deductible(edit self, at: Size, group: [Int], waived: Cents) {
   proved require is_group(group, @accounts) and group.has(at) and has_room(self, at)
   proved require is_fair_waiver(waived, at, group, self)
   claim @unsettled == old @unsettled and @accounts.sum(borne) >= (old @accounts).sum(borne)
@@ -758,7 +765,7 @@ fn Tier.restore_deductible(edit self, at: Size, group: [Int], waived: Cents) {
 
 // What each policy pays for a category, or 0 if its deductible is smaller than this one's. Those
 // are spared a cut, since they may have spent a limit that the customer needs.
-fn Tier.paid_by_peers(self, at: Size, category: Size) -> List<Cents> {
+fn Ledger.paid_by_peers(self, at: Size, category: Size) -> List<Cents> {
   claim result.size == @accounts.size
 
   deductible = @accounts[at].policy.deductible
@@ -770,7 +777,7 @@ fn Tier.paid_by_peers(self, at: Size, category: Size) -> List<Cents> {
 }
 
 // Takes an amount back from the payments for each category, and withholds it under this policy.
-fn Tier.turn_into_deductible(edit self, at: Size, cuts: [Cents]) {
+fn Ledger.turn_into_deductible(edit self, at: Size, cuts: [Cents]) {
   proved require at < @accounts.size and cuts.size == @losses.size
   proved require cuts.sum() <= @accounts[at].deductible_left()
   proved require every category, cut in cuts {
@@ -801,7 +808,7 @@ fn Tier.turn_into_deductible(edit self, at: Size, cuts: [Cents]) {
 }
 
 // Takes an amount back from those who pay for a category, in proportion to the weights.
-fn Tier.cut_payments(edit self, category: Size, amount: Cents, weights: [Cents]) {
+fn Ledger.cut_payments(edit self, category: Size, amount: Cents, weights: [Cents]) {
   proved require category < @unsettled.size and weights.size == @accounts.size
   proved require amount <= @accounts.sum(account => account.paid[category])
   claim @unsettled == (old @unsettled).with_item_at(category, old @unsettled[category] + amount)
@@ -836,7 +843,7 @@ fn Tier.cut_payments(edit self, category: Size, amount: Cents, weights: [Cents])
 
 // Divides what a group settles. If that would leave loss over the limits that an insurer could
 // still pay, that insurer keeps the account that was found for it, and the others divide the rest.
-fn Tier.divide_group(edit self, group: [Int]) {
+fn Ledger.divide_group(edit self, group: [Int]) {
   var members = copy group
   while members.size > 1 {
     var divided = copy self
@@ -852,7 +859,7 @@ fn Tier.divide_group(edit self, group: [Int]) {
 }
 
 // Whether a policy has room for some of the loss that's unsettled.
-fn Tier.could_pay_more(self, at: Size) -> Bool {
+fn Ledger.could_pay_more(self, at: Size) -> Bool {
   account = @accounts[at]
   if account.paid.sum() == account.alone.payable { return false }
 
@@ -867,7 +874,7 @@ fn Tier.could_pay_more(self, at: Size) -> Bool {
 }
 
 // Gives overlapping policies their proper shares of what they settle together.
-fn Tier.divide_among(edit self, group: [Int]) {
+fn Ledger.divide_among(edit self, group: [Int]) {
   left_over = @left_over_by(group)
   var members = List<Account>()
   for at in group {
@@ -888,7 +895,7 @@ fn Tier.divide_among(edit self, group: [Int]) {
 
 // For each category, which loss a group leaves over. It still does if that only went to a
 // policy that would pay nothing, after the group's deductibles.
-fn Tier.left_over_by(self, group: [Int]) -> List<LeftOver> {
+fn Ledger.left_over_by(self, group: [Int]) -> List<LeftOver> {
   claim result.size == @unsettled.size
 
   afterwards = positions_of(@accounts.size)
@@ -912,7 +919,7 @@ fn Tier.left_over_by(self, group: [Int]) -> List<LeftOver> {
 }
 
 // Replaces a policy's account, and takes the difference out of what's unsettled.
-fn Tier.enter(edit self, at: Size, account: Account) {
+fn Ledger.enter(edit self, at: Size, account: Account) {
   proved require at < @accounts.size and identical(account.policy, @accounts[at].policy)
   proved require account.alone == @accounts[at].alone and keeps_terms(account, @categories)
   proved require every category, amount in @unsettled { settled(account, category) <= amount }

@@ -43,9 +43,9 @@ test "once the smaller deductible's policy is used up, the larger deductible app
 
 test "a deductible isn't absorbed by an excess that another sharing policy pays" {
   policies = [absorbing(with_stock_limit(insurer(1000), 5000)), insurer(1000)]
-  tier = settle(policies, shop, [10_000, 10_000])
-  expect tier.accounts.sum(account => account.paid.sum()) == 19_000
-  expect tier.accounts.sum(account => account.withheld.sum()) == 1000
+  ledger = settle(policies, shop, [10_000, 10_000])
+  expect ledger.accounts.sum(account => account.paid.sum()) == 19_000
+  expect ledger.accounts.sum(account => account.withheld.sum()) == 1000
 }
 
 test "policies that don't overlap each take their own deductible" {
@@ -54,21 +54,21 @@ test "policies that don't overlap each take their own deductible" {
 }
 
 test "a small policy with no deductible waives no more of the others' than it could pay" {
-  tier = settle([insurer(1000), insurer(1000), insurer(0, ["tools"])], shop, [50_000, 10])
-  expect tier.accounts.sum(account => account.withheld.sum()) == 990
+  ledger = settle([insurer(1000), insurer(1000), insurer(0, ["tools"])], shop, [50_000, 10])
+  expect ledger.accounts.sum(account => account.withheld.sum()) == 990
 }
 
 test "a policy waives no more of the others' deductible than it could pay of their loss" {
   twin = insurer(1000, ["tools", "signs"])
-  tier = settle([insurer(0), twin, twin], ["stock", "tools", "signs"], [50_000, 10, 10_000])
-  expect tier.accounts.map(account => account.withheld.sum()) == [0, 495, 495]
+  ledger = settle([insurer(0), twin, twin], ["stock", "tools", "signs"], [50_000, 10, 10_000])
+  expect ledger.accounts.map(account => account.withheld.sum()) == [0, 495, 495]
 }
 
 test "a limit that's spent on other loss waives none of the others' deductible" {
   twin = insurer(1000, ["tools"])
-  tier = settle([insurer(0, limit: 1000), twin, twin], shop, [5000, 5000])
-  expect tier.accounts.map(account => account.withheld.sum()) == [0, 500, 500]
-  expect tier.accounts[0].paid == [1000, 0] and payments(tier) == 5000
+  ledger = settle([insurer(0, limit: 1000), twin, twin], shop, [5000, 5000])
+  expect ledger.accounts.map(account => account.withheld.sum()) == [0, 500, 500]
+  expect ledger.accounts[0].paid == [1000, 0] and payments(ledger) == 5000
 }
 
 test "paying what's over the others' limits waives their deductible only if it's absorbed there" {
@@ -90,14 +90,14 @@ test "a deductible that's absorbed elsewhere isn't taken again from a shared cat
   expect figures(policies, 8000, 10_000) == [(4872, 0, 0), (10_128, 0, 1000)]
 }
 
-fn paid_and_withheld(tier: Tier) -> List<(List<Cents>, List<Cents>)> {
-  tier.accounts.map(account => (account.paid, account.withheld))
+fn paid_and_withheld(ledger: Ledger) -> List<(List<Cents>, List<Cents>)> {
+  ledger.accounts.map(account => (account.paid, account.withheld))
 }
 
 test "one deductible goes under the smallest, even where a larger one could explain some of it" {
   policies = [insurer(1000, ["stock", "tools"]), insurer(1200, ["tools", "signs"])]
-  tier = settle(policies, ["stock", "tools", "signs"], [100, 2100, 10_000])
-  expect paid_and_withheld(tier) == [([55, 432, 0], [45, 955, 0]), ([0, 713, 10_000], [0, 0, 0])]
+  ledger = settle(policies, ["stock", "tools", "signs"], [100, 2100, 10_000])
+  expect paid_and_withheld(ledger) == [([55, 432, 0], [45, 955, 0]), ([0, 713, 10_000], [0, 0, 0])]
 }
 
 test "an insurer that proportion would cost more than it pays alone hands over the difference" {
@@ -121,9 +121,9 @@ test "a policy at its limit doesn't displace one with room, where loss is over t
 
 test "the others' deductible doesn't come out of a limit that the customer still needs" {
   shared = [insurer(2000, ["tools"]), absorbing(insurer(2000, ["tools"], 1000))]
-  tier = settle([insurer(0, limit: 500)] + shared, shop, [5000, 10_000])
-  expect tier.unsettled[0] > 0 and tier.accounts[0].paid.sum() == 500
-  expect payments(tier) == 8500
+  ledger = settle([insurer(0, limit: 500)] + shared, shop, [5000, 10_000])
+  expect ledger.unsettled[0] > 0 and ledger.accounts[0].paid.sum() == 500
+  expect payments(ledger) == 8500
 }
 
 // The first policy has a limit of 15,000, and both are at their limits.
@@ -144,9 +144,9 @@ test "policies at their limits divide a shared category in proportion, if it has
 test "a policy at its limit hands over no more of a shared category than the other takes" {
   // Alone, they would pay 4,235 and 5,000 for tools, so none of it is over their limits.
   policies = [insurer(1000, limit: 10_000), insurer(1000, ["tools"], 6000)]
-  tier = settle(policies, shop, [9000, 8000])
-  expect tier.accounts.map(account => account.paid.sum()) == [9000, 5000]
-  expect tier.unsettled[1] == 0
+  ledger = settle(policies, shop, [9000, 8000])
+  expect ledger.accounts.map(account => account.paid.sum()) == [9000, 5000]
+  expect ledger.unsettled[1] == 0
 }
 
 test "the odd cent of a tied deductible goes to the policy that's listed first" {
@@ -232,7 +232,7 @@ test "tied policies that cover too little for their parts leave the rest to anot
   expect figures(policies, 20_000, 1100) == [(100, 450, 0), (100, 450, 0), (4000, 791, 0)]
 }
 
-fn for_random_tiers(seed: u64, check: fn(Tier)) {
+fn for_random_ledgers(seed: u64, check: fn(Ledger)) {
   var rng = random.new(seed)
   for _ in 0..50 {
     losses = samples.categories.map(_ => samples.amount(edit rng))
@@ -241,23 +241,23 @@ fn for_random_tiers(seed: u64, check: fn(Tier)) {
 }
 
 test "sharing leaves neither the customer nor an insurer worse off" (seed: u64) {
-  for_random_tiers(seed, tier => {
-    total = tier.accounts.sum(account => account.paid.sum())
-    for account in tier.accounts {
-      expect account.paid.sum() <= model.pays_alone(account.policy, tier.losses) <= total
+  for_random_ledgers(seed, ledger => {
+    total = ledger.accounts.sum(account => account.paid.sum())
+    for account in ledger.accounts {
+      expect account.paid.sum() <= model.pays_alone(account.policy, ledger.losses) <= total
     }
   })
 }
 
-fn payments(tier: Tier) -> Int { tier.accounts.sum(account => account.paid.sum()) }
+fn payments(ledger: Ledger) -> Int { ledger.accounts.sum(account => account.paid.sum()) }
 
 test "dividing changes no total, and nothing of a policy that shares with no other" (seed: u64) {
-  for_random_tiers(seed, tier => {
-    policies = tier.accounts.map(account => account.policy)
-    found = settle_totals(policies, tier.categories, tier.losses, tier.losses)
-    expect payments(tier) == payments(found) and tier.unsettled == found.unsettled
-    for at, account in tier.accounts {
-      sharers = tier.accounts.count(other => {
+  for_random_ledgers(seed, ledger => {
+    policies = ledger.accounts.map(account => account.policy)
+    found = settle_totals(policies, ledger.categories, ledger.losses, ledger.losses)
+    expect payments(ledger) == payments(found) and ledger.unsettled == found.unsettled
+    for at, account in ledger.accounts {
+      sharers = ledger.accounts.count(other => {
         other.alone.payable > 0
           and account.policy.covers.any(category => other.policy.covers.has(category))
       })
@@ -270,21 +270,22 @@ test "dividing changes no total, and nothing of a policy that shares with no oth
 test "if anything is paid, the customer bears a whole deductible of a policy that isn't idle" (
   seed: u64,
 ) {
-  for_random_tiers(seed, tier => {
-    borne = tier.accounts.sum(account => account.withheld.sum() + account.absorbed.sum())
-    paying = tier.accounts.filter(account => model.pays_alone(account.policy, tier.losses) > 0)
+  for_random_ledgers(seed, ledger => {
+    borne = ledger.accounts.sum(account => account.withheld.sum() + account.absorbed.sum())
+    paying = ledger.accounts.filter(account => model.pays_alone(account.policy, ledger.losses) > 0)
     expect paying.is_empty() or paying.any(account => borne >= account.policy.deductible)
   })
 }
 
 test "only policies with smaller deductibles relieve the customer of a deductible" (seed: u64) {
-  for_random_tiers(seed, tier => {
-    borne = tier.accounts.sum(account => account.withheld.sum() + account.absorbed.sum())
-    policies = tier.accounts.map(account => account.policy)
+  for_random_ledgers(seed, ledger => {
+    borne = ledger.accounts.sum(account => account.withheld.sum() + account.absorbed.sum())
+    policies = ledger.accounts.map(account => account.policy)
     for policy in policies {
-      if model.pays_alone(policy, tier.losses) == 0 { continue }
+      if model.pays_alone(policy, ledger.losses) == 0 { continue }
       smaller = policies.filter(other => other.deductible < policy.deductible)
-      expect borne + smaller.sum(other => model.pays_alone(other, tier.losses)) >= policy.deductible
+      expect borne + smaller.sum(other => model.pays_alone(other, ledger.losses))
+        >= policy.deductible
     }
   })
 }
@@ -359,18 +360,18 @@ test "with the same cover and no limits, the customer bears just the smallest de
   stock: u16,
   tools: u16,
 ) {
-  tier = settle(deductibles.map(deductible => insurer(deductible)), shop, [stock, tools])
+  ledger = settle(deductibles.map(deductible => insurer(deductible)), shop, [stock, tools])
   smallest = min(deductibles[0], min(deductibles[1], deductibles[2]))
-  expect tier.accounts.sum(account => account.paid.sum()) == max(Int(stock) + tools - smallest, 0)
-  expect tier.unsettled == [0, 0]
+  expect ledger.accounts.sum(account => account.paid.sum()) == max(Int(stock) + tools - smallest, 0)
+  expect ledger.unsettled == [0, 0]
 }
 
 test "a loss is only left over where each policy that covers it has reached a limit" (seed: u64) {
-  for_random_tiers(seed, tier => {
+  for_random_ledgers(seed, ledger => {
     for at, category in samples.categories {
-      for account in tier.accounts {
-        if tier.unsettled[at] == 0 or not account.policy.covers.has(category) { continue }
-        expect model.is_at_a_limit(account, tier.accounts, category, at)
+      for account in ledger.accounts {
+        if ledger.unsettled[at] == 0 or not account.policy.covers.has(category) { continue }
+        expect model.is_at_a_limit(account, ledger.accounts, category, at)
       }
     }
   })
@@ -390,11 +391,11 @@ test "a loss is only left over if its insurers pay all that they would alone" (s
       policies[0].limit = rng.below(1500)
     }
 
-    tier = settle(policies, samples.categories, losses)
-    for account in tier.accounts {
+    ledger = settle(policies, samples.categories, losses)
+    for account in ledger.accounts {
       if account.paid.sum() == model.pays_alone(account.policy, losses) { continue }
-      for at, left in tier.unsettled {
-        used = account.paid[at] + tier.accounts.sum(other => other.withheld[at])
+      for at, left in ledger.unsettled {
+        used = account.paid[at] + ledger.accounts.sum(other => other.withheld[at])
         expect left == 0 or used >= model.within_limit(account.policy, losses, at)
       }
     }
@@ -403,13 +404,13 @@ test "a loss is only left over if its insurers pay all that they would alone" (s
 
 // This doesn't hold for any number of policies, as NOTES.md says.
 test "a higher loss never lowers what two policies pay together" (seed: u64, rise: u8) {
-  for_random_tiers(seed, tier => {
-    policies = tier.accounts.first_items(2).map(account => account.policy)
-    before = settle(policies, tier.categories, tier.losses)
-    for category in 0..tier.losses.size {
-      var higher = copy tier.losses
+  for_random_ledgers(seed, ledger => {
+    policies = ledger.accounts.first_items(2).map(account => account.policy)
+    before = settle(policies, ledger.categories, ledger.losses)
+    for category in 0..ledger.losses.size {
+      var higher = copy ledger.losses
       higher[category] += rise
-      expect settle(policies, tier.categories, higher).accounts.sum(account => account.paid.sum())
+      expect settle(policies, ledger.categories, higher).accounts.sum(account => account.paid.sum())
         >= before.accounts.sum(account => account.paid.sum())
     }
   })
@@ -419,8 +420,8 @@ test "a higher loss never lowers what two policies pay together" (seed: u64, ris
 // that too.
 fn expect_same_totals(policies: [Policy], categories: [Text], losses: [Cents]) {
   found = settle_totals(policies, categories, losses, losses)
-  tier = settle(policies, categories, losses)
-  expect payments(tier) == payments(found) and tier.unsettled.sum() == found.unsettled.sum()
+  ledger = settle(policies, categories, losses)
+  expect payments(ledger) == payments(found) and ledger.unsettled.sum() == found.unsettled.sum()
 }
 
 test "a deductible is placed even if that takes four rounds" {
@@ -461,7 +462,7 @@ test "a deductible is placed among many policies, with tiny or huge amounts" (se
   }
 }
 
-fn settle_stock(policies: [Policy], loss: Cents, value: Cents) -> Tier {
+fn settle_stock(policies: [Policy], loss: Cents, value: Cents) -> Ledger {
   settle_within(policies, ["stock"], [loss], [value])
 }
 
@@ -472,8 +473,9 @@ test "a depreciated-value policy doesn't absorb its deductible into released dep
 }
 
 test "depreciated-value policies share one value, however much is released" {
-  tier = settle_stock([insurer(0), insurer(0), replacing(insurer(0, limit: 1000))], 13_000, 10_000)
-  expect tier.accounts.map(account => account.paid) == [[5000], [5000], [1000]]
+  ledger =
+    settle_stock([insurer(0), insurer(0), replacing(insurer(0, limit: 1000))], 13_000, 10_000)
+  expect ledger.accounts.map(account => account.paid) == [[5000], [5000], [1000]]
 }
 
 test "depreciated-value policies waive no more of a deductible than the value, all together" {
@@ -493,9 +495,9 @@ test "a deductible stays withheld if the excess is where no policy that's dividi
     with_limits(absorbing(insurer(962, ["a", "b", "d"], 1674)), [("b", 787), ("d", 2846)]),
     with_limits(absorbing(insurer(2391, ["b", "c"])), [("b", 2088)]),
   ]
-  tier =
+  ledger =
     settle_within(policies, ["a", "b", "c", "d"], [4741, 5142, 3006, 5567], [951, 1361, 3006, 1823])
-  expect totals(tier.accounts) == (14_966, 962) and tier.accounts[1].withheld.sum() == 962
+  expect totals(ledger.accounts) == (14_966, 962) and ledger.accounts[1].withheld.sum() == 962
 }
 
 test "released depreciation that's over a limit doesn't hold a depreciated-value policy" {
@@ -504,21 +506,21 @@ test "released depreciation that's over a limit doesn't hold a depreciated-value
     replacing(with_limits(absorbing(insurer(965, ["a", "c"])), [("c", 2678)])),
     absorbing(insurer(965, ["a", "b", "c"], 2207)),
   ]
-  tier = settle_within(policies, ["a", "b", "c"], [3051, 1181, 7473], [1773, 1165, 4867])
-  expect totals(tier.accounts) == (10_773, 916) and tier.unsettled == [0, 16, 0]
+  ledger = settle_within(policies, ["a", "b", "c"], [3051, 1181, 7473], [1773, 1165, 4867])
+  expect totals(ledger.accounts) == (10_773, 916) and ledger.unsettled == [0, 16, 0]
 }
 
 test "with both kinds, nobody is worse off, and the values are kept to" (seed: u64) {
   var rng = random.new(seed)
   for _ in 0..100 {
     order = samples.mixed_order(edit rng)
-    tier = settle_within(order.policies, samples.categories, order.losses, order.values)
-    for account in tier.accounts {
+    ledger = settle_within(order.policies, samples.categories, order.losses, order.values)
+    for account in ledger.accounts {
       alone = model.pays_alone(account.policy, order.loss_of(account.policy))
-      expect account.paid.sum() <= alone <= payments(tier)
+      expect account.paid.sum() <= alone <= payments(ledger)
     }
 
-    depreciated = tier.accounts.filter(account => not account.policy.pays_replacement_cost)
+    depreciated = ledger.accounts.filter(account => not account.policy.pays_replacement_cost)
     for at, value in order.values {
       expect depreciated.sum(account => account.settles(at)) <= value
     }
