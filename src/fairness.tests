@@ -4,13 +4,13 @@ import ./lists { positions_of }
 import ./model { pays_alone, within_limit }
 import ./money { Cents }
 import ./policy { Policy }
-import ./ranking
+import ./orders
 import ./samples { categories, with_later_policy }
 import ./settlement
 import ./ledger { Ledger }
 
 fn settle(policies: [Policy], losses: [Cents]) -> Ledger {
-  ledger.settle(policies, categories, losses)
+  ledger.settle_one_loss(policies, categories, losses)
 }
 
 // What each policy would pay for each category, if it were the only one.
@@ -66,7 +66,8 @@ test "a later order divides what reaches it in that proportion too" (seed: u64) 
     first = samples.policies(edit rng, last_order: 1)[0]
     later = samples.policies(edit rng, last_order: 1)
       .map(policy => Policy { ..policy, order: 2, limit: none, category_limits: Map() })
-    accounts = ranking.settle(later + [first], categories, losses, losses).last_items(later.size)
+    accounts =
+      orders.settle_each_order(later + [first], categories, losses, losses).last_items(later.size)
     totals = List.filled_by(losses.size, at => F64(accounts.sum(account => account.paid[at])))
     left = model.settle_alone(first, losses).leaves(losses)
     shares = proportional(later, left, totals) else continue

@@ -36,7 +36,7 @@ pub spec fn is_settled(
     }
 }
 
-pub fn settle(
+pub fn settle_by_kind(
   policies: [Policy],
   categories: [Text],
   losses: [Cents],
@@ -47,14 +47,14 @@ pub fn settle(
   claim is_settled(result, categories, losses, values)
 
   if losses == values or policies.all(policy => not policy.pays_replacement_cost) {
-    return ledger.settle(policies, categories, values).accounts
+    return ledger.settle_one_loss(policies, categories, values).accounts
   }
 
   if policies.all(policy => policy.pays_replacement_cost) {
-    return ledger.settle(policies, categories, losses).accounts
+    return ledger.settle_one_loss(policies, categories, losses).accounts
   }
 
-  unreleased = ledger.settle(policies, categories, values).accounts
+  unreleased = ledger.settle_one_loss(policies, categories, values).accounts
   (found, groups) = settle_together(policies, categories, losses, values)
   accounts = anchoring.divide(found, unreleased, groups, categories, losses, values)
 
@@ -119,7 +119,7 @@ fn settle_together(
     ),
   })
 
-  together = ledger.settle_within(narrowed, categories, reached, values)
+  together = ledger.settle_within_values(narrowed, categories, reached, values)
   accounts = List.filled_by(policies.size, at => Account {
     ..together.accounts[at],
     policy: policies[at],

@@ -5,7 +5,7 @@ import ./sharing { Cover }
 import ./terms { absorbing, insurer, replacing, shop, with_stock_limit }
 
 fn paid(policies: [Policy], losses: [Cents], values: [Cents]) -> List<List<Cents>> {
-  settle(policies, shop, losses, values).map(account => account.paid)
+  settle_by_kind(policies, shop, losses, values).map(account => account.paid)
 }
 
 test "a depreciated-value policy pays what it did, and the other pays all that's released" {
@@ -39,7 +39,7 @@ test "a release in one category doesn't move a held policy's payments for anothe
 
 test "depreciated-value policies don't pay their own deductible because of a release" {
   policies = [replacing(insurer(1000, limit: 2000)), insurer(1000), insurer(1000)]
-  accounts = settle(policies, shop, [13_000, 0], [10_000, 0])
+  accounts = settle_by_kind(policies, shop, [13_000, 0], [10_000, 0])
   expect accounts.map(account => account.paid.sum()) == [1000, 4500, 4500]
   expect accounts.map(account => account.withheld.sum()) == [1000, 500, 500]
 }
@@ -68,7 +68,7 @@ test "a deductible that the earlier payments leave no room for goes to another p
     replacing(insurer(3985, categories)),
     insurer(2026, ["tools", "signs", "cash"]),
   ]
-  accounts = settle(policies, categories, [9232, 3760, 175, 1441], [4621, 1591, 23, 1441])
+  accounts = settle_by_kind(policies, categories, [9232, 3760, 175, 1441], [4621, 1591, 23, 1441])
   expect accounts.sum(account => account.withheld.sum()) == 2026
   expect accounts[1].paid.sum() == 964 and accounts[3].paid.sum() == 995
 }
@@ -79,7 +79,7 @@ test "an insurer that dividing leaves with room pays what was over its limit" {
     insurer(6, ["stock", "tools", "cash"]),
     absorbing(replacing(insurer(0, ["tools", "signs"], 10))),
   ]
-  accounts = settle(policies, categories, [6, 11, 8, 4], [1, 9, 3, 3])
+  accounts = settle_by_kind(policies, categories, [6, 11, 8, 4], [1, 9, 3, 3])
   expect accounts.map(account => account.paid) == [[1, 2, 0, 0], [0, 3, 0, 3], [0, 2, 8, 0]]
 }
 
@@ -89,7 +89,7 @@ test "what's left in a policy's cover is its deductible, whichever kind it is" {
     replacing(insurer(0, ["stock", "cash"], 5500)),
     each(insurer(2500, ["cash"]), replacing(insurer(2500, ["cash"]))),
   ]
-  accounts = settle(policies, categories, [3500, 0, 3000, 3000], [3000, 0, 3000, 3000])
+  accounts = settle_by_kind(policies, categories, [3500, 0, 3000, 3000], [3000, 0, 3000, 3000])
   expect accounts.sum(account => account.settles(3)) == 3000
 }
 
@@ -99,11 +99,11 @@ fn for_mixed_orders(seed: u64, check: fn(MixedOrder)) {
 }
 
 fn settle_order(order: MixedOrder) -> List<Account> {
-  settle(order.policies, categories, order.losses, order.values)
+  settle_by_kind(order.policies, categories, order.losses, order.values)
 }
 
 fn unreleased(order: MixedOrder) -> List<Account> {
-  ledger.settle(order.policies, categories, order.values).accounts
+  ledger.settle_one_loss(order.policies, categories, order.values).accounts
 }
 
 test "no depreciated-value policy pays less than with nothing released, and nobody is worse off" (

@@ -41,14 +41,14 @@ pub type Ledger {
   }
 
 // Settles a loss that's the same for every policy.
-pub fn settle(policies: [Policy], categories: [Text], losses: [Cents]) -> Ledger {
+pub fn settle_one_loss(policies: [Policy], categories: [Text], losses: [Cents]) -> Ledger {
   proved require categories.size == losses.size
 
-  settle_within(policies, categories, losses, losses)
+  settle_within_values(policies, categories, losses, losses)
 }
 
 // Settles a loss of which the depreciated-value policies, all together, only get the values.
-pub fn settle_within(
+pub fn settle_within_values(
   policies: [Policy],
   categories: [Text],
   losses: [Cents],
@@ -174,20 +174,23 @@ fn settle_sparing(
   ledger
 }
 
-// The lowest rank has its deductible recorded first. In a tie, one that would pay nothing is last.
-pub fn rank(account: Account) -> (Cents, Bool) { (account.policy.deductible, account.is_idle()) }
+// The lowest precedence has its deductible recorded first. In a tie, one that would pay nothing is
+// last.
+pub fn precedence(account: Account) -> (Cents, Bool) {
+  (account.policy.deductible, account.is_idle())
+}
 
-// For each policy, how many take their turn before it. They go by rank, first the others and then
-// the late ones. Those of equal rank go together, except where a policy would pay nothing and no
-// limit holds it back. It takes all that's unpaid under its caps whenever it goes, so those go as
-// they're listed, and the first shows the loss.
+// For each policy, how many take their turn before it. They go by precedence, first the others and
+// then the late ones. Those of equal precedence go together, except where a policy would pay
+// nothing and no limit holds it back. It takes all that's unpaid under its caps whenever it goes,
+// so those go as they're listed, and the first shows the loss.
 fn Ledger.turns(self) -> List<Int> {
   claim result.size == @accounts.size and every turn in result { 0 <= turn < @accounts.size }
 
   keys = List.filled_by(@accounts.size, at => {
     account = @accounts[at]
     goes_alone = account.is_idle() and not account.alone.is_limited()
-    (@is_late[at], rank(account), goes_alone, if goes_alone { at } else { 0 })
+    (@is_late[at], precedence(account), goes_alone, if goes_alone { at } else { 0 })
   })
 
   keys.map(key => keys.count(other => other < key))
@@ -199,7 +202,7 @@ spec fn are_idle(is_late: [Bool], accounts: [Account]) -> Bool {
 }
 
 // Finds the idle policies that have to wait for all the others. One does if, in the turn of its
-// rank, it could take loss that's explained by a deductible no larger than its own.
+// precedence, it could take loss that's explained by a deductible no larger than its own.
 fn Ledger.late_ones(self) -> List<Bool> {
   proved require has_surplus(self) and every account in @accounts { borne(account) == 0 }
   claim are_idle(result, @accounts)
@@ -228,11 +231,11 @@ fn Ledger.groups_without_idle(self) -> List<List<Account>> {
   ledger.groups().map(group => group.map(at => ledger.accounts[at]))
 }
 
-// An idle policy waits for one of lower rank that absorbs, and can't pass one that's late.
+// An idle policy waits for one of lower precedence that absorbs, and can't pass one that's late.
 fn Ledger.waits_for_another(self, account: Account, late: [Account]) -> Bool {
-  absorbing = @accounts.filter(other => other.absorbs() and rank(other) < rank(account))
+  absorbing = @accounts.filter(other => other.absorbs() and precedence(other) < precedence(account))
   absorbing.any(other => @compete(account, other))
-    or late.any(other => rank(other) <= rank(account) and @compete(account, other))
+    or late.any(other => precedence(other) <= precedence(account) and @compete(account, other))
 }
 
 // Whether an idle policy waits for a group, given what that would bear without it. It does if one
@@ -259,8 +262,8 @@ fn Ledger.compete(self, first: Account, second: Account) -> Bool {
 }
 
 // Puts unpaid loss down to the policies' deductibles. Where several could explain the same loss, it
-// goes to the lowest rank. All that's withheld comes before anything is absorbed, except under
-// the late ones.
+// goes to the lowest precedence. All that's withheld comes before anything is absorbed, except
+// under the late ones.
 fn Ledger.record_deductibles(edit self) {
   proved require are_idle(@is_late, @accounts)
   proved require has_surplus(self) and every account in @accounts { borne(account) == 0 }
@@ -902,7 +905,8 @@ fn Ledger.left_over_by(self, group: [Int]) -> List<LeftOver> {
     .filter(at => {
       account = @accounts[at]
       @is_late[at]
-        or (account.is_idle() and group.all(member => rank(@accounts[member]) < rank(account)))
+        or (account.is_idle()
+          and group.all(member => precedence(@accounts[member]) < precedence(account)))
     })
     .map(at => @accounts[at])
 

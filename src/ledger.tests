@@ -5,13 +5,13 @@ import ./terms { absorbing, insurer, replacing, shop, with_limits, with_stock_li
 
 // Each policy's payment, and its deductible as withheld and as absorbed.
 fn figures(policies: [Policy], stock: Cents, tools: Cents) -> List<(Int, Int, Int)> {
-  settle(policies, shop, [stock, tools]).accounts.map(account => {
+  settle_one_loss(policies, shop, [stock, tools]).accounts.map(account => {
     (account.paid.sum(), account.withheld.sum(), account.absorbed.sum())
   })
 }
 
 test "a deductible is spread over the categories" {
-  account = settle([insurer(100)], shop, [3000, 1000]).accounts[0]
+  account = settle_one_loss([insurer(100)], shop, [3000, 1000]).accounts[0]
   expect account.paid == [2925, 975] and account.withheld == [75, 25]
 }
 
@@ -20,7 +20,7 @@ test "a deductible is absorbed as far as the loss is over a limit" {
   expect figures([absorbing(limited)], 5200, 1000) == [(5700, 300, 200)]
   expect figures([absorbing(limited)], 8000, 1000) == [(6000, 0, 500)]
   expect figures([limited], 8000, 1000) == [(5500, 500, 0)]
-  expect settle([absorbing(limited)], shop, [8000, 1000]).unsettled == [2500, 0]
+  expect settle_one_loss([absorbing(limited)], shop, [8000, 1000]).unsettled == [2500, 0]
 }
 
 test "a loss below the deductible is all the customer's" {
@@ -43,7 +43,7 @@ test "once the smaller deductible's policy is used up, the larger deductible app
 
 test "a deductible isn't absorbed by an excess that another sharing policy pays" {
   policies = [absorbing(with_stock_limit(insurer(1000), 5000)), insurer(1000)]
-  ledger = settle(policies, shop, [10_000, 10_000])
+  ledger = settle_one_loss(policies, shop, [10_000, 10_000])
   expect ledger.accounts.sum(account => account.paid.sum()) == 19_000
   expect ledger.accounts.sum(account => account.withheld.sum()) == 1000
 }
@@ -54,19 +54,21 @@ test "policies that don't overlap each take their own deductible" {
 }
 
 test "a small policy with no deductible waives no more of the others' than it could pay" {
-  ledger = settle([insurer(1000), insurer(1000), insurer(0, ["tools"])], shop, [50_000, 10])
+  ledger =
+    settle_one_loss([insurer(1000), insurer(1000), insurer(0, ["tools"])], shop, [50_000, 10])
   expect ledger.accounts.sum(account => account.withheld.sum()) == 990
 }
 
 test "a policy waives no more of the others' deductible than it could pay of their loss" {
   twin = insurer(1000, ["tools", "signs"])
-  ledger = settle([insurer(0), twin, twin], ["stock", "tools", "signs"], [50_000, 10, 10_000])
+  ledger =
+    settle_one_loss([insurer(0), twin, twin], ["stock", "tools", "signs"], [50_000, 10, 10_000])
   expect ledger.accounts.map(account => account.withheld.sum()) == [0, 495, 495]
 }
 
 test "a limit that's spent on other loss waives none of the others' deductible" {
   twin = insurer(1000, ["tools"])
-  ledger = settle([insurer(0, limit: 1000), twin, twin], shop, [5000, 5000])
+  ledger = settle_one_loss([insurer(0, limit: 1000), twin, twin], shop, [5000, 5000])
   expect ledger.accounts.map(account => account.withheld.sum()) == [0, 500, 500]
   expect ledger.accounts[0].paid == [1000, 0] and payments(ledger) == 5000
 }
@@ -75,14 +77,15 @@ test "paying what's over the others' limits waives their deductible only if it's
   small = insurer(0, ["stock"], 1500)
   limited = with_stock_limit(insurer(2500), 2000)
   tools = insurer(2500, ["tools"])
-  expect payments(settle([small, limited, tools], shop, [6000, 10_000])) == 11_000
-  expect payments(settle([small, absorbing(limited), tools], shop, [6000, 10_000])) == 13_500
+  expect payments(settle_one_loss([small, limited, tools], shop, [6000, 10_000])) == 11_000
+  expect payments(settle_one_loss([small, absorbing(limited), tools], shop, [6000, 10_000]))
+    == 13_500
 }
 
 test "what's withheld inside a category limit isn't waived there too" {
   limited = with_limits(insurer(2000), [("stock", 3000), ("tools", 2000)])
   policies = [limited, insurer(0, ["tools"], 7000), insurer(2000, ["stock"])]
-  expect payments(settle(policies, shop, [9000, 9000])) == 16_000
+  expect payments(settle_one_loss(policies, shop, [9000, 9000])) == 16_000
 }
 
 test "a deductible that's absorbed elsewhere isn't taken again from a shared category" {
@@ -96,32 +99,33 @@ fn paid_and_withheld(ledger: Ledger) -> List<(List<Cents>, List<Cents>)> {
 
 test "one deductible goes under the smallest, even where a larger one could explain some of it" {
   policies = [insurer(1000, ["stock", "tools"]), insurer(1200, ["tools", "signs"])]
-  ledger = settle(policies, ["stock", "tools", "signs"], [100, 2100, 10_000])
+  ledger = settle_one_loss(policies, ["stock", "tools", "signs"], [100, 2100, 10_000])
   expect paid_and_withheld(ledger) == [([55, 432, 0], [45, 955, 0]), ([0, 713, 10_000], [0, 0, 0])]
 }
 
 test "an insurer that proportion would cost more than it pays alone hands over the difference" {
   // In proportion, the second would pay 784 for tools, which is 284 more in all than alone.
   policies = [insurer(1000), insurer(1500, ["tools", "signs"])]
-  expect paid_and_withheld(settle(policies, ["stock", "tools", "signs"], [1000, 2000, 30_000]))
-    == [([667, 833, 0], [333, 667, 0]), ([0, 500, 30_000], [0, 0, 0])]
+  expect paid_and_withheld(
+    settle_one_loss(policies, ["stock", "tools", "signs"], [1000, 2000, 30_000])
+  ) == [([667, 833, 0], [333, 667, 0]), ([0, 500, 30_000], [0, 0, 0])]
 }
 
 test "a deductible moves off a shared category if the customer would otherwise get less" {
   policies = [insurer(1000, limit: 10_000), insurer(0, ["tools"])]
-  expect paid_and_withheld(settle(policies, shop, [20_000, 5000]))
+  expect paid_and_withheld(settle_one_loss(policies, shop, [20_000, 5000]))
     == [([9000, 0], [1000, 0]), ([0, 5000], [0, 0])]
 }
 
 test "a policy at its limit doesn't displace one with room, where loss is over the limits" {
   policies = [insurer(0, limit: 2000), with_stock_limit(insurer(1000), 3000)]
-  account = settle(policies, shop, [10_000, 1000]).accounts[1]
+  account = settle_one_loss(policies, shop, [10_000, 1000]).accounts[1]
   expect account.paid[0] + account.withheld[0] == 3000
 }
 
 test "the others' deductible doesn't come out of a limit that the customer still needs" {
   shared = [insurer(2000, ["tools"]), absorbing(insurer(2000, ["tools"], 1000))]
-  ledger = settle([insurer(0, limit: 500)] + shared, shop, [5000, 10_000])
+  ledger = settle_one_loss([insurer(0, limit: 500)] + shared, shop, [5000, 10_000])
   expect ledger.unsettled[0] > 0 and ledger.accounts[0].paid.sum() == 500
   expect payments(ledger) == 8500
 }
@@ -129,7 +133,7 @@ test "the others' deductible doesn't come out of a limit that the customer still
 // The first policy has a limit of 15,000, and both are at their limits.
 fn at_limits(second_limit: Cents) -> List<(List<Cents>, List<Cents>)> {
   policies = [insurer(1000, limit: 15_000), insurer(500, ["tools", "signs"], second_limit)]
-  paid_and_withheld(settle(policies, ["stock", "tools", "signs"], [20_000, 5000, 20_000]))
+  paid_and_withheld(settle_one_loss(policies, ["stock", "tools", "signs"], [20_000, 5000, 20_000]))
 }
 
 test "policies at their limits settle as they would alone, if a shared category has room" {
@@ -144,7 +148,7 @@ test "policies at their limits divide a shared category in proportion, if it has
 test "a policy at its limit hands over no more of a shared category than the other takes" {
   // Alone, they would pay 4,235 and 5,000 for tools, so none of it is over their limits.
   policies = [insurer(1000, limit: 10_000), insurer(1000, ["tools"], 6000)]
-  ledger = settle(policies, shop, [9000, 8000])
+  ledger = settle_one_loss(policies, shop, [9000, 8000])
   expect ledger.accounts.map(account => account.paid.sum()) == [9000, 5000]
   expect ledger.unsettled[1] == 0
 }
@@ -175,7 +179,7 @@ test "a policy that would pay nothing has none of the one deductible that the ot
 test "a policy that would pay nothing goes before a larger deductible that's borne anyway" {
   limited = with_limits(insurer(each(0, 100)), [("stock", 1000), ("tools", 1000)])
   policies = [insurer(6000, ["stock"]), insurer(3000, limit: 1500), limited]
-  expect settle(policies, shop, [8000, 4000]).accounts[1].withheld == [1000, 500]
+  expect settle_one_loss(policies, shop, [8000, 4000]).accounts[1].withheld == [1000, 500]
 }
 
 test "a smaller deductible's unpaid loss doesn't stop the others from dividing in proportion" {
@@ -186,15 +190,16 @@ test "a smaller deductible's unpaid loss doesn't stop the others from dividing i
     insurer(1500, limit: 1000),
   ]
   for listed in [policies, policies.reversed()] {
-    paid = settle(listed, shop, [2000, 7500]).accounts[1].paid.sum()
+    paid = settle_one_loss(listed, shop, [2000, 7500]).accounts[1].paid.sum()
     expect paid == 5573
   }
 }
 
 test "what's borne under a policy that would pay nothing counts toward the others' deductible" {
   sharing: List<Policy> = [with_stock_limit(insurer(1500), 1000), insurer(1500, ["tools"])]
-  expect payments(settle(sharing, shop, [6500, 2500])) == 2000
-  expect payments(settle(sharing + [insurer(1500, ["stock"], 300)], shop, [6500, 2500])) == 2300
+  expect payments(settle_one_loss(sharing, shop, [6500, 2500])) == 2000
+  expect payments(settle_one_loss(sharing + [insurer(1500, ["stock"], 300)], shop, [6500, 2500]))
+    == 2300
 }
 
 test "tied policies absorb equal parts too" {
@@ -206,7 +211,7 @@ test "an absorbed deductible leaves a category to an equal one that has nowhere 
   both = absorbing(insurer(1000, limit: 2000))
   tools = absorbing(insurer(1000, ["tools"], 4000))
   for policies in [[both, tools], [tools, both]] {
-    expect settle(policies, shop, [6000, 6000]).unsettled == [4000, 0]
+    expect settle_one_loss(policies, shop, [6000, 6000]).unsettled == [4000, 0]
   }
 }
 
@@ -217,14 +222,15 @@ test "a tied deductible stays where it's absorbed, if the customer would otherwi
 
 test "where the customer has to bear more than a tied deductible, the parts are still equal" {
   policies = [insurer(1000), insurer(1000, ["tools", "signs"])]
-  expect paid_and_withheld(settle(policies, ["stock", "tools", "signs"], [9900, 100, 9900]))
-    == [([8959, 41, 0], [941, 9, 0]), ([0, 40, 8960], [0, 10, 940])]
+  expect paid_and_withheld(
+    settle_one_loss(policies, ["stock", "tools", "signs"], [9900, 100, 9900])
+  ) == [([8959, 41, 0], [941, 9, 0]), ([0, 40, 8960], [0, 10, 940])]
 }
 
 test "a part that's larger than its policy's limits is still spread in proportion to them" {
   limits: Map<Text, Cents> = Map.of_pairs([("stock", 300), ("tools", 100)])
   policies = [Policy { ..absorbing(insurer(1000)), category_limits: limits }, insurer(1000)]
-  expect settle(policies, shop, [5000, 5000]).accounts[0].withheld == [375, 125]
+  expect settle_one_loss(policies, shop, [5000, 5000]).accounts[0].withheld == [375, 125]
 }
 
 test "tied policies that cover too little for their parts leave the rest to another" {
@@ -236,7 +242,7 @@ fn for_random_ledgers(seed: u64, check: fn(Ledger)) {
   var rng = random.new(seed)
   for _ in 0..50 {
     losses = samples.categories.map(_ => samples.amount(edit rng))
-    check(settle(samples.policies(edit rng, last_order: 1), samples.categories, losses))
+    check(settle_one_loss(samples.policies(edit rng, last_order: 1), samples.categories, losses))
   }
 }
 
@@ -350,7 +356,7 @@ test "policies with no deductible waive just as much of the others' as they can 
 
     policies = small + tied
     theirs = model.pays_alone(insurer(deductible, tied[0].covers + tied[1].covers), losses)
-    expect payments(settle(policies, samples.categories, losses))
+    expect payments(settle_one_loss(policies, samples.categories, losses))
       == min(model.most_paid_by(policies, losses), model.most_paid_by(small, losses) + theirs)
   }
 }
@@ -360,7 +366,7 @@ test "with the same cover and no limits, the customer bears just the smallest de
   stock: u16,
   tools: u16,
 ) {
-  ledger = settle(deductibles.map(deductible => insurer(deductible)), shop, [stock, tools])
+  ledger = settle_one_loss(deductibles.map(deductible => insurer(deductible)), shop, [stock, tools])
   smallest = min(deductibles[0], min(deductibles[1], deductibles[2]))
   expect ledger.accounts.sum(account => account.paid.sum()) == max(Int(stock) + tools - smallest, 0)
   expect ledger.unsettled == [0, 0]
@@ -391,7 +397,7 @@ test "a loss is only left over if its insurers pay all that they would alone" (s
       policies[0].limit = rng.below(1500)
     }
 
-    ledger = settle(policies, samples.categories, losses)
+    ledger = settle_one_loss(policies, samples.categories, losses)
     for account in ledger.accounts {
       if account.paid.sum() == model.pays_alone(account.policy, losses) { continue }
       for at, left in ledger.unsettled {
@@ -406,11 +412,12 @@ test "a loss is only left over if its insurers pay all that they would alone" (s
 test "a higher loss never lowers what two policies pay together" (seed: u64, rise: u8) {
   for_random_ledgers(seed, ledger => {
     policies = ledger.accounts.first_items(2).map(account => account.policy)
-    before = settle(policies, ledger.categories, ledger.losses)
+    before = settle_one_loss(policies, ledger.categories, ledger.losses)
     for category in 0..ledger.losses.size {
       var higher = copy ledger.losses
       higher[category] += rise
-      expect settle(policies, ledger.categories, higher).accounts.sum(account => account.paid.sum())
+      expect settle_one_loss(policies, ledger.categories, higher).accounts
+          .sum(account => account.paid.sum())
         >= before.accounts.sum(account => account.paid.sum())
     }
   })
@@ -420,7 +427,7 @@ test "a higher loss never lowers what two policies pay together" (seed: u64, ris
 // that too.
 fn expect_same_totals(policies: [Policy], categories: [Text], losses: [Cents]) {
   found = settle_totals(policies, categories, losses, losses)
-  ledger = settle(policies, categories, losses)
+  ledger = settle_one_loss(policies, categories, losses)
   expect payments(ledger) == payments(found) and ledger.unsettled.sum() == found.unsettled.sum()
 }
 
@@ -463,7 +470,7 @@ test "a deductible is placed among many policies, with tiny or huge amounts" (se
 }
 
 fn settle_stock(policies: [Policy], loss: Cents, value: Cents) -> Ledger {
-  settle_within(policies, ["stock"], [loss], [value])
+  settle_within_values(policies, ["stock"], [loss], [value])
 }
 
 test "a depreciated-value policy doesn't absorb its deductible into released depreciation" {
@@ -495,8 +502,12 @@ test "a deductible stays withheld if the excess is where no policy that's dividi
     with_limits(absorbing(insurer(962, ["a", "b", "d"], 1674)), [("b", 787), ("d", 2846)]),
     with_limits(absorbing(insurer(2391, ["b", "c"])), [("b", 2088)]),
   ]
-  ledger =
-    settle_within(policies, ["a", "b", "c", "d"], [4741, 5142, 3006, 5567], [951, 1361, 3006, 1823])
+  ledger = settle_within_values(
+    policies,
+    ["a", "b", "c", "d"],
+    [4741, 5142, 3006, 5567],
+    [951, 1361, 3006, 1823],
+  )
   expect totals(ledger.accounts) == (14_966, 962) and ledger.accounts[1].withheld.sum() == 962
 }
 
@@ -506,7 +517,7 @@ test "released depreciation that's over a limit doesn't hold a depreciated-value
     replacing(with_limits(absorbing(insurer(965, ["a", "c"])), [("c", 2678)])),
     absorbing(insurer(965, ["a", "b", "c"], 2207)),
   ]
-  ledger = settle_within(policies, ["a", "b", "c"], [3051, 1181, 7473], [1773, 1165, 4867])
+  ledger = settle_within_values(policies, ["a", "b", "c"], [3051, 1181, 7473], [1773, 1165, 4867])
   expect totals(ledger.accounts) == (10_773, 916) and ledger.unsettled == [0, 16, 0]
 }
 
@@ -514,7 +525,7 @@ test "with both kinds, nobody is worse off, and the values are kept to" (seed: u
   var rng = random.new(seed)
   for _ in 0..100 {
     order = samples.mixed_order(edit rng)
-    ledger = settle_within(order.policies, samples.categories, order.losses, order.values)
+    ledger = settle_within_values(order.policies, samples.categories, order.losses, order.values)
     for account in ledger.accounts {
       alone = model.pays_alone(account.policy, order.loss_of(account.policy))
       expect account.paid.sum() <= alone <= payments(ledger)

@@ -12,7 +12,7 @@ import ./money { Cents, minus }
 import ./policy { Policy, are_values, is_assessed, loss_for }
 import ./twins { pay_alike }
 
-pub fn settle(
+pub fn settle_each_set(
   policies: [Policy],
   categories: [Text],
   losses: [Cents],
@@ -23,11 +23,11 @@ pub fn settle(
   claim is_settled(result, categories, losses, values) and pay_alike(result)
 
   linked = first_linked(policies, categories, losses)
-  if linked.is_empty() { return settle_linked(policies, categories, losses, values) }
+  if linked.is_empty() { return settle_one_set(policies, categories, losses, values) }
 
   own_losses = only_in(linked, categories, losses)
   own_values = only_in(linked, categories, values)
-  inside = settle_linked(
+  inside = settle_one_set(
     policies.filter(policy => covers_any(policy, linked)),
     categories,
     own_losses,
@@ -36,7 +36,7 @@ pub fn settle(
 
   other_losses = minus(losses, own_losses)
   other_values = minus(values, own_values)
-  outside = settle(
+  outside = settle_each_set(
     policies.filter(policy => not covers_any(policy, linked)),
     categories,
     other_losses,
@@ -59,7 +59,7 @@ pub fn settle(
   accounts
 }
 
-fn settle_linked(
+fn settle_one_set(
   policies: [Policy],
   categories: [Text],
   losses: [Cents],
@@ -69,7 +69,12 @@ fn settle_linked(
   claim identical(policies_of(result), policies)
   claim is_settled(result, categories, losses, values) and pay_alike(result)
 
-  twins.even_out(kinds.settle(policies, categories, losses, values), categories, losses, values)
+  twins.even_out(
+    kinds.settle_by_kind(policies, categories, losses, values),
+    categories,
+    losses,
+    values,
+  )
 }
 
 fn covers_any(policy: Policy, categories: [Text]) -> Bool {

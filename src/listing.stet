@@ -12,7 +12,7 @@ import ./account {
 import ./lists { positions_of }
 import ./money { Cents, odd_cents }
 import ./policy { Assessment, Policy, are_values, in_cover, is_assessed, loss_for }
-import ./ranking { is_ranked, of_order, ranked, reaching }
+import ./orders { is_by_order, of_order, by_order, reaching }
 import ./twins { pay_alike }
 
 // All that `ranking.settle` claims of its accounts, apart from which policies they're for.
@@ -48,20 +48,20 @@ pub spec fn is_in_turn(
 }
 
 // Returns an account for each policy, in the order in which they pay.
-pub fn settle(
+pub fn settle_however_listed(
   policies: [Policy],
   categories: [Text],
   losses: [Cents],
   values: [Cents],
 ) -> List<Account> {
   proved require categories.size == losses.size and are_values(values, losses)
-  claim identical(policies_of(result), ranked(policies))
+  claim identical(policies_of(result), by_order(policies))
   claim is_settlement(result, categories, losses, values)
 
-  as_listed = ranking.settle(policies, categories, losses, values)
+  as_listed = orders.settle_each_order(policies, categories, losses, values)
   if Set.of(policies.map(policy => policy.order)).size == policies.size { return as_listed }
 
-  fixed = settle_in_fixed_order(ranked(policies), categories, losses, values)
+  fixed = settle_in_fixed_order(by_order(policies), categories, losses, values)
   if differ_by_odd_cents(as_listed, fixed) { as_listed } else { fixed }
 }
 
@@ -111,7 +111,7 @@ fn settle_in_fixed_order(
   )
 
   fixed_policies = pick(policies, by_terms.sorted)
-  accounts = ranking.settle(fixed_policies, fixed_categories, fixed_losses, fixed_values)
+  accounts = orders.settle_each_order(fixed_policies, fixed_categories, fixed_losses, fixed_values)
   prove identical(policies_of(accounts), fixed_policies)
 
   in_order = pick(accounts, by_terms.restored)

@@ -1,4 +1,18 @@
 // Settles a whole event, from its policies and its items as they stand.
+//
+// This is the map of a settlement. `settle` adds up the items into a loss for each category, and
+// hands those down through the steps below. Each takes care of one thing, calls the next, and
+// returns an account for each of its policies.
+//
+//   1. `listing.settle_however_listed` keeps the listing of the file from moving more than odd cents.
+//   2. `orders.settle_each_order` gives each order what the earlier ones leave.
+//   3. `linking.settle_each_set` splits an order into the sets of policies that damage links. In
+//      each set, twins.stet then evens out the policies that have the same terms.
+//   4. `kinds.settle_by_kind` picks the loss that counts, with or without what's released. Where both
+//      kinds of policy share a release, anchoring.stet divides the result again.
+//   5. `ledger.settle_within_values` shares that loss, and takes the deductibles.
+//
+// Last, itemizing.stet spreads each category's amounts over its items.
 import ./account {
   Account, borne, is_deductible_taken, is_matched, keeps_terms, policies_of, settled,
   settled_of_value,
@@ -7,7 +21,7 @@ import ./itemizing { Item, Line, Totals, in_all, itemize }
 import ./listing
 import ./money { Cents, minus, plus }
 import ./policy { Policy, allows, holds_back, is_assessed, loss_for }
-import ./ranking
+import ./orders
 import ./twins { pay_alike }
 
 pub data Section { category: Text, lines: List<Line> }
@@ -79,7 +93,7 @@ spec fn keeps_to_values(section: Section, accounts: [Account]) -> Bool {
 
 pub fn settle(policies: [Policy], items: [Item]) -> Settlement {
   // Each policy has one account, each category has one section, and each item has one line.
-  claim identical(policies_of(result.accounts), ranking.ranked(policies))
+  claim identical(policies_of(result.accounts), orders.by_order(policies))
   claim every at, section in result.sections {
     every before in 0..at { result.sections[before].category != section.category }
   }
@@ -120,17 +134,17 @@ pub fn settle(policies: [Policy], items: [Item]) -> Settlement {
 
   // Nor is it left out. Each order takes its own.
   claim every account in result.accounts {
-    is_deductible_taken(account, ranking.of_order(account.policy.order, result.accounts))
+    is_deductible_taken(account, orders.of_order(account.policy.order, result.accounts))
   }
 
   // Each order pays at least what any one of its policies would alone.
   claim every account in result.accounts {
-    is_matched(account, ranking.of_order(account.policy.order, result.accounts))
+    is_matched(account, orders.of_order(account.policy.order, result.accounts))
   }
 
   // So a policy that has its order to itself pays exactly that, and takes exactly one deductible.
   claim every account in result.accounts {
-    if ranking.of_order(account.policy.order, result.accounts).size == 1 {
+    if orders.of_order(account.policy.order, result.accounts).size == 1 {
       account.paid.sum() == account.alone.payable
         and (account.alone.payable == 0 or borne(account) == account.policy.deductible)
     }
@@ -149,7 +163,7 @@ pub fn settle(policies: [Policy], items: [Item]) -> Settlement {
   // the items' loss. Released depreciation only counts if it pays replacement cost.
   claim every account in result.accounts {
     own = loss_for(account.policy, claimable(result.sections), values_of(result.sections))
-    left = ranking.reaching(account.policy.order, result.accounts, own)
+    left = orders.reaching(account.policy.order, result.accounts, own)
     names = result.sections.map(section => section.category)
     is_assessed(account.alone, account.policy, names, left)
   }
@@ -161,9 +175,9 @@ pub fn settle(policies: [Policy], items: [Item]) -> Settlement {
     List.filled_by(groups.size, at => releases(groups[at], holds_back(policies, categories[at])))
   values: List<Cents> = groups.map(group => group.sum(item => item.value()))
   losses = plus(values, released.map(amounts => amounts.sum()))
-  accounts = listing.settle(policies, categories, losses, values)
+  accounts = listing.settle_however_listed(policies, categories, losses, values)
   prove every account in accounts {
-    peers = ranking.of_order(account.policy.order, accounts)
+    peers = orders.of_order(account.policy.order, accounts)
     if peers.size == 1 { identical(peers, [account]) }
   }
 

@@ -1,5 +1,5 @@
-// Shares a loss among policies that rank equally. It works on the total of each category, and knows
-// nothing of items or deductibles. Policies and categories are named by their positions.
+// Shares a loss among policies that have the same order. It works on the total of each category,
+// and knows nothing of items or deductibles. Policies and categories are named by their positions.
 import ./lists { positions_of }
 import ./money { Cents, excess_over, minus, plus, prorate }
 

@@ -27,17 +27,18 @@ spec fn are_redivided(after: [Account], before: [Account]) -> Bool {
   }
 }
 
-// Withholds the unpaid loss that a policy would pay but for its deductible, lowest rank first.
+// Withholds the unpaid loss that a policy would pay but for its deductible, in order of precedence.
 pub fn withhold_in_full(accounts: [Account], losses: [Cents], values: [Cents]) -> List<Account> {
   proved require fits(accounts, losses, values)
   claim are_redivided(result, accounts) and fits(result, losses, values)
 
-  var ranks = accounts.map(account => ledger.rank(account)).sorted(), raised = copy accounts
-  ranks.dedup()
-  for rank in ranks {
+  var precedences = accounts.map(account => ledger.precedence(account)).sorted()
+  var raised = copy accounts
+  precedences.dedup()
+  for precedence in precedences {
     invariant are_redivided(raised, accounts) and fits(raised, losses, values)
 
-    raised = withhold_under(rank, raised, losses, values)
+    raised = withhold_under(precedence, raised, losses, values)
   }
 
   // A depreciated-value policy's payments stay where they'd be with nothing released.
@@ -55,10 +56,10 @@ pub fn withhold_in_full(accounts: [Account], losses: [Cents], values: [Cents]) -
   spread
 }
 
-// Withholds what it can of the unpaid loss, under the policies of one rank. All that's withheld
-// already counts toward their limits.
+// Withholds what it can of the unpaid loss, under the policies of one precedence. All that's
+// withheld already counts toward their limits.
 fn withhold_under(
-  rank: (Cents, Bool),
+  precedence: (Cents, Bool),
   accounts: [Account],
   losses: [Cents],
   values: [Cents],
@@ -78,7 +79,11 @@ fn withhold_under(
 
     account.cover(
       caps,
-      if ledger.rank(account) == rank { min(room, account.deductible_left()) } else { 0 },
+      if ledger.precedence(account) == precedence {
+        min(room, account.deductible_left())
+      } else {
+        0
+      },
     )
   })
 

@@ -22,14 +22,14 @@ pub spec fn of_order(order: Int, accounts: [Account]) -> [Account] {
 }
 
 // Returns an account for each policy, in the order in which they pay.
-pub fn settle(
+pub fn settle_each_order(
   policies: [Policy],
   categories: [Text],
   losses: [Cents],
   values: [Cents],
 ) -> List<Account> {
   proved require categories.size == losses.size and are_values(values, losses)
-  claim identical(policies_of(result), ranked(policies))
+  claim identical(policies_of(result), by_order(policies))
   claim every account in result { keeps_terms(account, categories) }
   claim every category, loss in losses { result.sum(account => settled(account, category)) <= loss }
   claim every category, value in values { settled_of_value(result, category) <= value }
@@ -49,7 +49,7 @@ pub fn settle(
 
   var accounts = List<Account>(), unsettled = copy losses
   released = minus(losses, values)
-  in_order = ranked(policies)
+  in_order = by_order(policies)
   while accounts.size < in_order.size {
     invariant every category, loss in losses {
       accounts.sum(account => settled(account, category)) + unsettled[category] == loss
@@ -80,7 +80,7 @@ pub fn settle(
     waiting = in_order[accounts.size..]
     order_size = waiting.count(policy => policy.order == waiting[0].order)
     value_left = excess_over(unsettled, released)
-    next = linking.settle(waiting[..order_size], categories, unsettled, value_left)
+    next = linking.settle_each_set(waiting[..order_size], categories, unsettled, value_left)
     proof first_order(waiting, order_size)
     spec before = accounts
     prove every account in next { account.policy.order == waiting[0].order }
@@ -127,7 +127,7 @@ proof fn later_ones_change_nothing(order: Int, before: [Account], later: [Accoun
   claim reaching(order, before + later, losses) == reaching(order, before, losses)
 }
 
-// In a ranked list, the policies of the first order come before all the others.
+// In a list that's sorted by order, the policies of the first order come before all the others.
 proof fn first_order(waiting: [Policy], size: Int) {
   require every at, policy in waiting {
     every before in 0..at { waiting[before].order <= policy.order }
@@ -137,20 +137,20 @@ proof fn first_order(waiting: [Policy], size: Int) {
   claim every at, policy in waiting { (at < size) == (policy.order == waiting[0].order) }
 }
 
-pub spec fn is_ranked(policies: [Policy]) -> Bool {
+pub spec fn is_by_order(policies: [Policy]) -> Bool {
   every at, policy in policies {
     every before in 0..at { policies[before].order <= policy.order }
   }
 }
 
 // Policies of equal order stay as they were listed.
-pub fn ranked(policies: [Policy]) -> List<Policy> {
+pub fn by_order(policies: [Policy]) -> List<Policy> {
   claim is_permutation(result, policies)
   claim every at, policy in result {
     every before in 0..at { result[before].order <= policy.order }
   }
 
-  claim if is_ranked(policies) { identical(result, policies) }
+  claim if is_by_order(policies) { identical(result, policies) }
 
   policies.sorted_by(policy => policy.order)
 }

@@ -13,7 +13,7 @@ const primary = Policy {
 const excess = Policy { name: "excess", order: 2, covers: ["stock", "tools"], deductible: 1000 }
 
 fn payments(policies: [Policy], stock: Cents, tools: Cents) -> List<(Text, Int)> {
-  settle(policies, ["stock", "tools"], [stock, tools], [stock, tools])
+  settle_each_order(policies, ["stock", "tools"], [stock, tools], [stock, tools])
     .map(account => (account.policy.name, account.paid.sum()))
 }
 
@@ -36,9 +36,14 @@ test "a later policy never changes an earlier one's account" (seed: u64) {
   for _ in 0..20 {
     policies = samples.policies(edit rng, last_order: 3)
     losses = samples.categories.map(_ => samples.amount(edit rng))
-    without =
-      settle(policies.filter(policy => policy.order < 3), samples.categories, losses, losses)
-    expect settle(policies, samples.categories, losses, losses)[..without.size] == without
+    without = settle_each_order(
+      policies.filter(policy => policy.order < 3),
+      samples.categories,
+      losses,
+      losses,
+    )
+    expect settle_each_order(policies, samples.categories, losses, losses)[..without.size]
+      == without
   }
 }
 
@@ -55,7 +60,7 @@ test "with an order for each policy, every amount is what the plain model says" 
     rng.shuffle(edit listed)
 
     var left = samples.categories.map(_ => samples.amount(edit rng))
-    accounts = settle(listed, samples.categories, left, left)
+    accounts = settle_each_order(listed, samples.categories, left, left)
     for at, policy in policies {
       expected = model.settle_alone(policy, left)
       expect accounts[at].policy == policy and outcome(accounts[at]) == expected
@@ -70,7 +75,7 @@ fn for_random_orders(seed: u64, check: fn([Account], [Cents])) {
   for _ in 0..50 {
     policies = samples.policies(edit rng, last_order: 3) + samples.policies(edit rng, last_order: 3)
     var left = samples.categories.map(_ => Cents(3 * samples.amount(edit rng)))
-    all = settle(policies, samples.categories, left, left)
+    all = settle_each_order(policies, samples.categories, left, left)
     for order in 1..=3 {
       accounts = all.filter(account => account.policy.order == order)
       expect accounts.map(account => account.policy)
@@ -84,7 +89,7 @@ fn for_random_orders(seed: u64, check: fn([Account], [Cents])) {
 test "an order settles what's left as if it were the whole loss" (seed: u64) {
   for_random_orders(seed, (accounts, left) => {
     expect accounts
-      == settle(accounts.map(account => account.policy), samples.categories, left, left)
+      == settle_each_order(accounts.map(account => account.policy), samples.categories, left, left)
     if accounts is [only] {
       expect outcome(only) == model.settle_alone(only.policy, left)
     }
@@ -105,7 +110,9 @@ test "with both kinds, each policy gets what the model leaves of its own loss" (
   for _ in 0..50 {
     var order = samples.mixed_order(edit rng)
     for at in 0..order.policies.size { order.policies[at].order = 1 + at }
-    for account in settle(order.policies, samples.categories, order.losses, order.values) {
+    for account in settle_each_order(
+      order.policies, samples.categories, order.losses, order.values,
+    ) {
       expected = model.settle_alone(account.policy, order.loss_of(account.policy))
       expect outcome(account) == expected
 
