@@ -12,40 +12,7 @@ import ./account {
 import ./lists { positions_of }
 import ./money { Cents, odd_cents }
 import ./policy { Assessment, Policy, are_values, in_cover, is_assessed, loss_for }
-import ./orders { is_by_order, of_order, by_order, reaching }
-import ./twins { pay_alike }
-
-// All that `ranking.settle` claims of its accounts, apart from which policies they're for.
-pub spec fn is_settlement(
-  accounts: [Account],
-  categories: [Text],
-  losses: [Int],
-  values: [Int],
-) -> Bool {
-  (every account in accounts { keeps_terms(account, categories) })
-    and losses.size == categories.size
-    and values.size == categories.size
-    and (every at, value in values { settled_of_value(accounts, at) <= value })
-    and (every at, loss in losses { accounts.sum(account => settled(account, at)) <= loss })
-    and pay_alike(accounts)
-    and every account in accounts {
-      is_in_turn(account, accounts, categories, loss_for(account.policy, losses, values))
-    }
-}
-
-// Whether an account is for the loss that reaches its order, and that order pays and takes enough.
-pub spec fn is_in_turn(
-  account: Account,
-  accounts: [Account],
-  categories: [Text],
-  losses: [Int],
-) -> Bool {
-  order = account.policy.order
-  (every each in accounts { has_size(each, losses.size) })
-    and is_assessed(account.alone, account.policy, categories, reaching(order, accounts, losses))
-    and is_deductible_taken(account, of_order(order, accounts))
-    and is_matched(account, of_order(order, accounts))
-}
+import ./orders { is_by_order, is_in_turn, is_settlement, of_order, by_order, reaching }
 
 // Returns an account for each policy, in the order in which they pay.
 pub fn settle_however_listed(

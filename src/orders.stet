@@ -21,6 +21,40 @@ pub spec fn of_order(order: Int, accounts: [Account]) -> [Account] {
   accounts.filter(account => account.policy.order == order)
 }
 
+// Whether the accounts of all the orders keep their terms, settle no more than was lost, pay alike
+// where their terms are alike, and are each settled in turn.
+pub spec fn is_settlement(
+  accounts: [Account],
+  categories: [Text],
+  losses: [Int],
+  values: [Int],
+) -> Bool {
+  (every account in accounts { keeps_terms(account, categories) })
+    and losses.size == categories.size
+    and values.size == categories.size
+    and (every at, value in values { settled_of_value(accounts, at) <= value })
+    and (every at, loss in losses { accounts.sum(account => settled(account, at)) <= loss })
+    and pay_alike(accounts)
+    and every account in accounts {
+      is_in_turn(account, accounts, categories, loss_for(account.policy, losses, values))
+    }
+}
+
+// Whether what a policy would pay alone follows from its terms and the loss that reaches its order,
+// and that order pays enough and takes its deductible.
+pub spec fn is_in_turn(
+  account: Account,
+  accounts: [Account],
+  categories: [Text],
+  losses: [Int],
+) -> Bool {
+  order = account.policy.order
+  (every each in accounts { has_size(each, losses.size) })
+    and is_assessed(account.alone, account.policy, categories, reaching(order, accounts, losses))
+    and is_deductible_taken(account, of_order(order, accounts))
+    and is_matched(account, of_order(order, accounts))
+}
+
 // Returns an account for each policy, in the order in which they pay.
 pub fn settle_each_order(
   policies: [Policy],
@@ -30,22 +64,7 @@ pub fn settle_each_order(
 ) -> List<Account> {
   proved require categories.size == losses.size and are_values(values, losses)
   claim identical(policies_of(result), by_order(policies))
-  claim every account in result { keeps_terms(account, categories) }
-  claim every category, loss in losses { result.sum(account => settled(account, category)) <= loss }
-  claim every category, value in values { settled_of_value(result, category) <= value }
-
-  // What a policy would pay alone follows from its terms, and from the loss that reaches it.
-  claim every account in result {
-    left = reaching(account.policy.order, result, loss_for(account.policy, losses, values))
-    is_assessed(account.alone, account.policy, categories, left)
-  }
-
-  claim every account in result {
-    is_deductible_taken(account, of_order(account.policy.order, result))
-  }
-
-  claim every account in result { is_matched(account, of_order(account.policy.order, result)) }
-  claim pay_alike(result)
+  claim is_settlement(result, categories, losses, values)
 
   var accounts = List<Account>(), unsettled = copy losses
   released = minus(losses, values)
