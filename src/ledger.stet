@@ -1,6 +1,6 @@
 // Settles the policies that have the same order, category by category: what each pays, and which
 // part of the rest is the customer's deductible.
-part proofs/ledger
+part ledger/turns, proofs/ledger
 
 import ./account {
   Account, borne, borne_at, has_size, is_deductible_taken, is_matched, keeps_terms, policies_of,
@@ -172,93 +172,6 @@ fn settle_sparing(
   }
 
   ledger
-}
-
-// The lowest precedence has its deductible recorded first. In a tie, one that would pay nothing is
-// last.
-pub fn precedence(account: Account) -> (Cents, Bool) {
-  (account.policy.deductible, account.is_idle())
-}
-
-// For each policy, how many take their turn before it. They go by precedence, first the others and
-// then the late ones. Those of equal precedence go together, except where a policy would pay
-// nothing and no limit holds it back. It takes all that's unpaid under its caps whenever it goes,
-// so those go as they're listed, and the first shows the loss.
-fn Ledger.turns(self) -> List<Int> {
-  claim result.size == @accounts.size and every turn in result { 0 <= turn < @accounts.size }
-
-  keys = List.filled_by(@accounts.size, at => {
-    account = @accounts[at]
-    goes_alone = account.is_idle() and not account.alone.is_limited()
-    (@is_late[at], precedence(account), goes_alone, if goes_alone { at } else { 0 })
-  })
-
-  keys.map(key => keys.count(other => other < key))
-}
-
-spec fn are_idle(is_late: [Bool], accounts: [Account]) -> Bool {
-  is_late.size == accounts.size
-    and every at, account in accounts { not is_late[at] or account.alone.payable == 0 }
-}
-
-// Finds the idle policies that have to wait for all the others. One does if, in the turn of its
-// precedence, it could take loss that's explained by a deductible no larger than its own.
-fn Ledger.late_ones(self) -> List<Bool> {
-  proved require has_surplus(self) and every account in @accounts { borne(account) == 0 }
-  claim are_idle(result, @accounts)
-
-  groups = if @accounts.any(account => account.is_idle()) { @groups_without_idle() } else { [] }
-  var late = List<Account>()
-  loop {
-    is_late = @accounts.map(account => {
-      account.is_idle()
-        and (@waits_for_another(account, late)
-          or groups.any(group => @waits_for_group(account, group)))
-    })
-
-    if is_late.count(waits => waits) == late.size { return is_late }
-    late = positions_of(is_late.size).filter(at => is_late[at]).map(at => @accounts[at])
-  }
-}
-
-// The accounts of each group, with the deductibles that they'd have without the idle policies.
-fn Ledger.groups_without_idle(self) -> List<List<Account>> {
-  proved require has_surplus(self) and every account in @accounts { borne(account) == 0 }
-
-  accounts = without_idle(@accounts)
-  var ledger = Ledger { ..self, accounts, is_late: List.filled(accounts.size, false) }
-  ledger.record_deductibles()
-  ledger.groups().map(group => group.map(at => ledger.accounts[at]))
-}
-
-// An idle policy waits for one of lower precedence that absorbs, and can't pass one that's late.
-fn Ledger.waits_for_another(self, account: Account, late: [Account]) -> Bool {
-  absorbing = @accounts.filter(other => other.absorbs() and precedence(other) < precedence(account))
-  absorbing.any(other => @compete(account, other))
-    or late.any(other => precedence(other) <= precedence(account) and @compete(account, other))
-}
-
-// Whether an idle policy waits for a group, given what that would bear without it. It does if one
-// of them has an equal deductible. It also does if they bear just one, which is smaller, since
-// dividing then moves all that they withhold under that one.
-fn Ledger.waits_for_group(self, account: Account, group: [Account]) -> Bool {
-  deductibles = group.map(other => other.policy.deductible)
-  smallest = deductibles.min() else return false
-  in_all = total_borne(group)
-  own = account.policy.deductible
-  group.any(other => @compete(account, other))
-    and (deductibles.has(own) or 0 < in_all <= smallest < own)
-}
-
-// Whether two policies both cover some loss that's unsettled.
-fn Ledger.compete(self, first: Account, second: Account) -> Bool {
-  for at, name in @categories {
-    if @unsettled[at] > 0 and first.policy.covers.has(name) and second.policy.covers.has(name) {
-      return true
-    }
-  }
-
-  false
 }
 
 // Puts unpaid loss down to the policies' deductibles. Where several could explain the same loss, it
@@ -901,15 +814,8 @@ fn Ledger.divide_among(edit self, group: [Int]) {
 fn Ledger.left_over_by(self, group: [Int]) -> List<LeftOver> {
   claim result.size == @unsettled.size
 
-  afterwards = positions_of(@accounts.size)
-    .filter(at => {
-      account = @accounts[at]
-      @is_late[at]
-        or (account.is_idle()
-          and group.all(member => precedence(@accounts[member]) < precedence(account)))
-    })
-    .map(at => @accounts[at])
-
+  afterwards =
+    positions_of(@accounts.size).filter(at => @is_idle_after(at, group)).map(at => @accounts[at])
   value_left = values_left(@accounts.filter(account => not afterwards.has(account)), @values)
   List.filled_by(@unsettled.size, category => {
     if @unsettled[category] == 0 and afterwards.all(account => account.settles(category) == 0) {
