@@ -16,6 +16,7 @@ import ./account {
 import ./dividing { LeftOver }
 import ./lists { positions_of }
 import ./money { Cents, excess_over, minus, plus, prorate }
+import ./overlap
 import ./policy { Policy, are_values, is_assessed, loss_for }
 import ./sharing { Cover, Shares }
 

@@ -1,5 +1,6 @@
 // Keeps the policies of one order from affecting each other, unless damage links them. Each set of
-// linked policies is settled by itself, and sees no loss but its own.
+// linked policies is settled by itself, and sees no loss but its own. Unlike a ledger's groups, a
+// set includes the idle policies.
 part proofs/linking
 
 import ./account {
@@ -9,6 +10,7 @@ import ./account {
 import ./kinds { is_settled }
 import ./lists { positions_of }
 import ./money { Cents, minus }
+import ./overlap
 import ./policy { Policy, are_values, is_assessed, loss_for }
 import ./twins { pay_alike }
 
@@ -22,9 +24,36 @@ pub fn settle_each_set(
   claim identical(policies_of(result), policies)
   claim is_settled(result, categories, losses, values) and pay_alike(result)
 
-  linked = first_linked(policies, categories, losses)
-  if linked.is_empty() { return settle_one_set(policies, categories, losses, values) }
+  settle_sets(linked_categories(policies, categories, losses), policies, categories, losses, values)
+}
 
+// For each set of linked policies, the damaged categories that they cover.
+fn linked_categories(policies: [Policy], categories: [Text], losses: [Cents]) -> List<List<Text>> {
+  proved require categories.size == losses.size
+  claim every linked in result { is_closed(linked, policies, categories, losses) }
+
+  damaged = positions_of(losses.size).filter(at => losses[at] > 0).map(at => categories[at])
+  covers = policies.map(policy => policy.covers[..])
+  overlap.groups(positions_of(policies.size), covers, categories, losses)
+    .map(group => damaged.filter(name => group.any(at => covers[at].has(name))))
+    .filter(linked => not linked.is_empty())
+}
+
+// Settles the policies that cover the first set of categories, and then the others. Those that are
+// left at the end cover no damage.
+fn settle_sets(
+  sets: [List<Text>],
+  policies: [Policy],
+  categories: [Text],
+  losses: [Cents],
+  values: [Cents],
+) -> List<Account> {
+  proved require categories.size == losses.size and are_values(values, losses)
+  proved require every linked in sets { is_closed(linked, policies, categories, losses) }
+  claim identical(policies_of(result), policies)
+  claim is_settled(result, categories, losses, values) and pay_alike(result)
+
+  linked = sets.first() else return settle_one_set(policies, categories, losses, values)
   own_losses = only_in(linked, categories, losses)
   own_values = only_in(linked, categories, values)
   inside = settle_one_set(
@@ -36,7 +65,8 @@ pub fn settle_each_set(
 
   other_losses = minus(losses, own_losses)
   other_values = minus(values, own_values)
-  outside = settle_each_set(
+  outside = settle_sets(
+    sets[1..],
     policies.filter(policy => not covers_any(policy, linked)),
     categories,
     other_losses,
@@ -79,30 +109,6 @@ fn settle_one_set(
 
 fn covers_any(policy: Policy, categories: [Text]) -> Bool {
   categories.any(name => policy.covers.has(name))
-}
-
-// The first damaged category that's covered, and all the others that the policies link to it,
-// directly or through each other.
-fn first_linked(policies: [Policy], categories: [Text], losses: [Cents]) -> List<Text> {
-  proved require categories.size == losses.size
-  claim every policy in policies {
-    if covers_any(policy, result) {
-      every at, name in categories {
-        result.has(name) or losses[at] == 0 or not policy.covers.has(name)
-      }
-    }
-  }
-
-  damaged = positions_of(losses.size).filter(at => losses[at] > 0).map(at => categories[at])
-  first =
-    damaged.first_where(name => policies.any(policy => policy.covers.has(name))) else return []
-  var linked: List<Text> = [first]
-  loop {
-    members = policies.filter(policy => covers_any(policy, linked))
-    wider = damaged.filter(name => members.any(policy => policy.covers.has(name)))
-    if wider == linked { return linked }
-    linked = wider
-  }
 }
 
 // The amounts, with 0 for each category that isn't linked.

@@ -16,55 +16,12 @@ fn Ledger.overlapping_groups(self, positions: [Int]) -> List<List<Int>> {
   }
 
   paying = positions.filter(at => not @accounts[at].is_idle())
-  labels = @group_labels(paying)
-  by_label = paying.group_by(at => labels[at])
-  groups = by_label.values()
-  spec keys = by_label.keys()
-  prove every number, group in groups {
-    every at in group { paying.has(at) and labels[at] == keys[number] }
-  }
-
-  prove every at in paying {
-    any group in groups { group.has(at) }
-  } by {
-    if keys.find(labels[at]) is some(number) { prove groups[number].has(at) }
-  }
-
-  prove every number, group in groups {
-    every other, second in groups {
-      if other != number { are_apart(group, second, self) }
-    }
-  }
-
-  groups
+  covers = @accounts.map(account => account.policy.covers[..])
+  overlap.groups(paying, covers, @categories, @losses)
 }
 
 // The positions of the policies in each of those groups, as they're listed.
 pub fn Ledger.groups(self) -> List<List<Int>> { @overlapping_groups(positions_of(@accounts.size)) }
-
-// Gives each policy a label, which it has in common with the others of its group.
-fn Ledger.group_labels(self, paying: [Int]) -> List<Int> {
-  proved require every at in paying { 0 <= at < @accounts.size }
-  claim result.size == @accounts.size
-  claim every category, name in @categories {
-    @losses[category] == 0 or has_one_label(paying, result, @accounts, name)
-  }
-
-  var labels = positions_of(@accounts.size)
-  for category, name in @categories {
-    invariant labels.size == @accounts.size
-    invariant every done in 0..category {
-      @losses[done] == 0 or has_one_label(paying, labels, @accounts, @categories[done])
-    }
-
-    if @losses[category] == 0 { continue }
-    joined = paying.filter(at => @accounts[at].policy.covers.has(name)).map(at => labels[at])
-
-    labels = labels.map(label => if joined.has(label) { joined[0] } else { label })
-  }
-
-  labels
-}
 
 // Divides what a group settles. If that would leave loss over the limits that an insurer could
 // still pay, that insurer keeps the account that was found for it, and the others divide the rest.

@@ -130,8 +130,7 @@ fn Ledger.spare_for(self, at: Size, group: [Int]) -> Cents {
 
   deductible = @accounts[at].policy.deductible
   as_large = group.filter(other => @accounts[other].policy.deductible >= deductible)
-  labels = @group_labels(as_large)
-  peers = as_large.filter(other => labels[other] == labels[at])
+  peers = @overlapping_groups(as_large).first_where(each => each.has(at)) else never
   rest = group.filter(other => not peers.has(other))
   covers = rest.map(other => {
     @accounts[other].cover(@accounts[other].alone.caps, @accounts[other].alone.payable)

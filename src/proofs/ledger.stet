@@ -66,7 +66,7 @@ spec fn subject(ledger: Ledger, at: Int) -> [Int] {
   })
 }
 
-spec fn overlap(first: [Int], second: [Int]) -> Int {
+spec fn in_both(first: [Int], second: [Int]) -> Int {
   range_list(0, min(first.size, second.size)).sum(at => min(first[at], second[at]))
 }
 
@@ -74,7 +74,7 @@ spec fn overlap(first: [Int], second: [Int]) -> Int {
 spec fn settled_subject(ledger: Ledger, at: Int) -> Int {
   require 0 <= at < ledger.accounts.size
 
-  overlap(subject(ledger, at), settled_by_category(ledger))
+  in_both(subject(ledger, at), settled_by_category(ledger))
 }
 
 proof fn within_subject(ledger: Ledger, at: Int, amounts: [Int]) {
@@ -365,17 +365,6 @@ spec fn is_group(group: [Int], accounts: [Account]) -> Bool {
     0 <= member < accounts.size
       and accounts[member].alone.payable > 0
       and group.count_of(member) == 1
-  }
-}
-
-// Whether the policies at these positions that cover a category all have the same label.
-spec fn has_one_label(positions: [Int], labels: [Int], accounts: [Account], name: Text) -> Bool {
-  every first in positions {
-    every second in positions {
-      if accounts[first].policy.covers.has(name) and accounts[second].policy.covers.has(name) {
-        labels[first] == labels[second]
-      }
-    }
   }
 }
 

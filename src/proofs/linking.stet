@@ -1,6 +1,17 @@
 // Lemmas for proving that an order is settled once each of its linked sets is.
 part of linking
 
+// Whether each policy that covers one of the linked categories covers no damage outside them.
+spec fn is_closed(linked: [Text], policies: [Policy], categories: [Text], losses: [Int]) -> Bool {
+  losses.size == categories.size and every policy in policies {
+    if covers_any(policy, linked) {
+      every at, name in categories {
+        linked.has(name) or losses[at] == 0 or not policy.covers.has(name)
+      }
+    }
+  }
+}
+
 spec fn is_assessed_on(account: Account, categories: [Text], losses: [Int], values: [Int]) -> Bool {
   is_assessed(account.alone, account.policy, categories, loss_for(account.policy, losses, values))
 }
