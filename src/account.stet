@@ -1,6 +1,6 @@
 // What one policy pays, and how much of its deductible the customer bears, category by category.
 // Every step of a settlement returns accounts, so the terms for claims about them are here too.
-import ./money { Cents, excess_over }
+import ./money { Cents, excess_over, minus, plus }
 import ./policy { Assessment, Policy, allows, with_allowance }
 import ./sharing { Cover }
 
@@ -62,6 +62,36 @@ pub fn Account.withholding(self, is_due: Bool) -> Cover {
     List.filled_by(@paid.size, category => @alone.caps[category] - @paid[category]),
     if is_due { wanted } else { 0 },
   )
+}
+
+// One of the two amounts that a policy's caps are divided into.
+pub type Portion = payments | deductible
+
+// Trades a policy's payments against what's withheld under it, in the categories that are free to
+// change, so that one of those portions is in proportion to its caps. The other takes what that
+// leaves, with the odd cents. No total changes, for the policy or for a category.
+pub fn Account.respread(self, portion: Portion, is_free: [Bool]) -> Account {
+  proved require has_size(self, is_free.size)
+  proved require every at, paid in @paid { paid <= @alone.caps[at] }
+  claim identical(result, Account { ..self, paid: result.paid, withheld: result.withheld })
+  claim has_size(result, is_free.size)
+  claim result.paid.sum() == @paid.sum() and result.withheld.sum() == @withheld.sum()
+  claim every at, paid in result.paid { paid <= @alone.caps[at] }
+  claim every at in 0..is_free.size { settled(result, at) == settled(self, at) }
+
+  whole = plus(@paid, @withheld)
+  movable: List<Cents> = List.filled_by(whole.size, at => if is_free[at] { @paid[at] } else { 0 })
+  room: List<Cents> = List.filled_by(whole.size, at => {
+    if is_free[at] { min(whole[at], @alone.caps[at]) } else { 0 }
+  })
+
+  moved = match portion {
+    :payments => money.divide(movable.sum(), @alone.caps, room)
+    :deductible => minus(room, money.divide(room.sum() - movable.sum(), @alone.caps, room))
+  }
+
+  paid = plus(minus(@paid, movable), moved)
+  Account { ..self, paid, withheld: minus(whole, paid) }
 }
 
 // The same account, with nothing paid and no deductible borne.

@@ -352,13 +352,5 @@ fn Group.spread_as_alone(self, number: Size, account: Account) -> Account {
   claim every at in 0..@categories.size { settled(result, at) == settled(account, at) }
 
   is_held = List.filled_by(@categories.size, at => @is_held(@accounts[number], at))
-  whole = plus(account.paid, account.withheld)
-  movable: List<Cents> =
-    List.filled_by(whole.size, at => if is_held[at] { account.paid[at] } else { 0 })
-  room: List<Cents> = List.filled_by(whole.size, at => {
-    if is_held[at] { min(whole[at], account.alone.caps[at]) } else { 0 }
-  })
-
-  paid = plus(minus(account.paid, movable), money.divide(movable.sum(), account.alone.caps, room))
-  Account { ..account, paid, withheld: minus(whole, paid) }
+  account.respread(:payments, is_held)
 }

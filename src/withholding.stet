@@ -1,7 +1,7 @@
 // Withholds the loss that anchoring leaves unpaid, where only a deductible explains it. Otherwise
 // it would be called over a limit, and a later order would pay it.
 import ./account { Account, borne, has_size, left_by, settled, settled_of_value, values_left }
-import ./money { Cents, excess_over, minus, plus }
+import ./money { Cents, excess_over, plus }
 import ./sharing { Shares, share_within }
 import ./ledger
 
@@ -41,14 +41,15 @@ pub fn withhold_in_full(accounts: [Account], losses: [Cents], values: [Cents]) -
     raised = withhold_under(precedence, raised, losses, values)
   }
 
-  // A depreciated-value policy's payments stay where they'd be with nothing released.
-  left = left_by(raised, losses)
+  // A depreciated-value policy's payments stay where they'd be with nothing released. And a
+  // deductible stays wherever loss is left over, since it counts toward the others' limits there.
+  is_free = left_by(raised, losses).map(left => left == 0)
   spread = List.filled_by(raised.size, at => {
     account = raised[at]
     if account.is_depreciated() or account.withheld == accounts[at].withheld {
       account
     } else {
-      spread_deductible(account, left)
+      account.respread(:deductible, is_free)
     }
   })
 
@@ -101,25 +102,6 @@ fn withhold_under(
   }
 
   raised
-}
-
-// Spreads a policy's deductible in proportion to its caps, by trading it against its own payments.
-// It stays as it is wherever loss is left over, since it counts toward the others' limits there.
-fn spread_deductible(account: Account, left: [Cents]) -> Account {
-  proved require keeps_caps(account, left.size)
-  claim identical(result, Account { ..account, paid: result.paid, withheld: result.withheld })
-  claim keeps_caps(result, left.size)
-  claim every at in 0..left.size { settled(result, at) == settled(account, at) }
-
-  whole = plus(account.paid, account.withheld)
-  most: List<Cents> = List.filled_by(left.size, at => {
-    if left[at] > 0 { account.paid[at] } else { min(whole[at], account.alone.caps[at]) }
-  })
-
-  room: List<Cents> = List.filled_by(left.size, at => if left[at] > 0 { 0 } else { most[at] })
-  movable = minus(most, account.paid).sum()
-  paid = minus(most, money.divide(movable, account.alone.caps, room))
-  Account { ..account, paid, withheld: minus(whole, paid) }
 }
 
 proof fn settles_the_same(before: [Account], after: [Account], size: Int) {
