@@ -3,12 +3,12 @@
 //
 // The shares here have a row for each policy's payments, and then one for what each withholds.
 // What's absorbed stays as it was found.
-import ./account { Account, borne_at, has_size, keeps_terms, settled, settled_of_value }
+import ./account { Account, has_size, keeps_terms, settled, settled_of_value }
 import ./lists { positions_of }
 import ./money { Cents, excess_over, prorate, row_totals }
 import ./policy { allows }
+import ./remainder
 import ./sharing { Cover, Shares, share_within }
-import ./withholding { withhold_in_full }
 
 // The two settlements that anchoring starts from. Each has an account for every policy.
 data Anchoring {
@@ -52,8 +52,7 @@ pub fn divide(
   count = found.size
   rows = Anchoring { found, unreleased, groups, categories, losses, values }.share().paid
   accounts = List.filled_by(count, at => Account { ..found[at], withheld: rows[count + at] })
-  paid = pay_in_full(accounts, rows[..count], losses, values)
-  withhold_in_full(paid, losses, values)
+  remainder.pay_or_withhold(accounts, rows[..count], losses, values)
 }
 
 // Whether what's withheld under each policy fits in its deductible, besides what's absorbed.
@@ -243,105 +242,4 @@ fn by_kind(covers: [Cover], payers: [Cover]) -> List<Cover> {
 // Covers that keep every amount where it is.
 fn as_they_stand(shares: Shares) -> List<Cover> {
   List.filled_by(shares.covers.size, at => Cover { ..shares.covers[at], caps: shares.paid[at] })
-}
-
-// Gives the accounts these payments. If that leaves loss over the limits that an insurer now has
-// room for, it pays that too. What's withheld counts toward its category limit.
-fn pay_in_full(
-  accounts: [Account],
-  payments: [List<Cents>],
-  losses: [Cents],
-  values: [Cents],
-) -> List<Account> {
-  proved require values.size == losses.size
-    and every account in accounts { has_size(account, losses.size) }
-  claim result.size == accounts.size
-  claim every at, account in result {
-    identical(account, Account { ..accounts[at], paid: account.paid })
-      and account.paid.size == losses.size
-      and account.paid.sum() <= account.alone.payable
-      and every category, paid in account.paid { paid <= account.alone.caps[category] }
-  }
-
-  claim every at, loss in losses { result.sum(account => settled(account, at)) <= loss }
-  claim every at, value in values { settled_of_value(result, at) <= value }
-
-  size = losses.size
-  withheld: List<Cents> = List.filled_by(size, at => accounts.sum(account => account.withheld[at]))
-  payable: List<Cents> = List.filled_by(
-    size,
-    at => losses[at] - withheld[at] - accounts.sum(account => account.absorbed[at]),
-  )
-  value_left: List<Cents> =
-    List.filled_by(size, at => values[at] - deductible_of_value(accounts, at))
-  is_left_over = List.filled_by(size, at => payments.sum(row => row[at]) < payable[at])
-  payers = List.filled_by(accounts.size, number => {
-    alone = accounts[number].alone
-    caps: List<Cents> = List.filled_by(size, at => {
-      most = if is_left_over[at] { alone.caps[at] - withheld[at] } else { 0 }
-      min(alone.caps[at], max(payments[number][at], most))
-    })
-
-    accounts[number].cover(caps, alone.payable)
-  })
-
-  shares = share_within(payers, payable, value_left, payments)
-  paid = List.filled_by(accounts.size, at => Account { ..accounts[at], paid: shares.paid[at] })
-
-  prove every at, value in values { settled_of_value(paid, at) <= value } by {
-    adds_payments(accounts, paid, shares, at)
-  }
-
-  paid
-}
-
-// The deductible that the customer bears in a category, under the depreciated-value policies.
-fn deductible_of_value(accounts: [Account], at: Size) -> Cents {
-  claim result == borne_of_value(accounts, at)
-
-  accounts.sum(account => if account.is_depreciated() {
-    account.deductible_borne_in(at)
-  } else {
-    0
-  })
-}
-
-spec fn borne_of_value(accounts: [Account], at: Int) -> Int {
-  accounts.sum(account => if account.policy.pays_replacement_cost {
-    0
-  } else {
-    borne_at(account, at)
-  })
-}
-
-proof fn adds_payments(before: [Account], after: [Account], shares: Shares, at: Int) {
-  require before.size == after.size == shares.paid.size and 0 <= at < shares.losses.size
-  require every number, account in after {
-    has_size(before[number], shares.losses.size)
-      and identical(account, Account { ..before[number], paid: shares.paid[number] })
-      and shares.covers[number].is_depreciated == not account.policy.pays_replacement_cost
-  }
-
-  claim settled_of_value(after, at)
-    == sharing.paid_of_value(shares.covers, shares.paid, at) + borne_of_value(before, at)
-
-  payments = range_list(0, after.size).map(number => if shares.covers[number].is_depreciated {
-    shares.paid[number].get(at) else 0
-  } else {
-    0
-  })
-
-  deductibles = before.map(account => if account.policy.pays_replacement_cost {
-    0
-  } else {
-    borne_at(account, at)
-  })
-
-  both = after.map(account => if account.policy.pays_replacement_cost {
-    0
-  } else {
-    settled(account, at)
-  })
-
-  prove every number, amount in both { amount == payments[number] + deductibles[number] }
 }

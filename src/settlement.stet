@@ -9,7 +9,8 @@
 //   3. `linking.settle_each_set` splits an order into the sets of policies that damage links. In
 //      each set, twins.stet then evens out the policies that have the same terms.
 //   4. `kinds.settle_by_kind` picks the loss that counts, with or without what's released. Where both
-//      kinds of policy share a release, anchoring.stet divides the result again.
+//      kinds of policy share a release, anchoring.stet divides the result again, and remainder.stet
+//      settles what that leaves.
 //   5. `ledger.settle_within_values` shares that loss, and takes the deductibles.
 //
 // Last, itemizing.stet spreads each category's amounts over its items.
