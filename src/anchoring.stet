@@ -8,7 +8,7 @@ import ./lists { positions_of }
 import ./money { Cents, excess_over, prorate, row_totals }
 import ./policy { allows }
 import ./remainder
-import ./sharing { Cover, Shares, share_within }
+import ./sharing { Cover, Shares, share_as_wanted }
 
 // The two settlements that anchoring starts from. Each has an account for every policy.
 data Anchoring {
@@ -121,7 +121,7 @@ fn Anchoring.start(self, payers: [Cover]) -> Shares {
   withheld = @found.map(account => account.withheld)
   parts = row_totals(withheld)
   paid =
-    share_within(owing + @bearers(pool, parts.map(_ => Cents(0))), pool, values, owed + withheld)
+    share_as_wanted(owing + @bearers(pool, parts.map(_ => Cents(0))), pool, values, owed + withheld)
   shares = paid.extended(owing + @bearers(pool, parts), owed + withheld)
 
   // If those payments leave no room for some of a part, it goes to the other policies.

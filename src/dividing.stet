@@ -6,7 +6,7 @@
 // columns for each category: first all those for what's withheld, then those for what's absorbed.
 import ./account { Account, keeps_terms, settled, total_borne }
 import ./money { Cents, excess_over, minus, plus, prorate, row_totals }
-import ./sharing { Cover, Shares, share_like, share_within }
+import ./sharing { Cover, Shares, share_as_wanted }
 
 // Which loss in a category is over a group's limits. Released depreciation only counts for a policy
 // that pays replacement cost.
@@ -119,7 +119,7 @@ fn Group.bears_one_deductible(self) -> Bool {
 fn Group.absorb_only_excess(edit self) {
   whole = plus(@pool, @absorbed)
   covers = @accounts.map(account => account.cover(account.alone.caps, account.alone.within_limits))
-  @absorbed = share_within(covers, whole, @values, covers.map(cover => cover.caps)).unpaid
+  @absorbed = share_as_wanted(covers, whole, @values, covers.map(cover => cover.caps)).unpaid
   @pool = minus(whole, @absorbed)
 }
 
@@ -222,13 +222,13 @@ fn Group.spread_deductible(self, parts: [Cents]) -> Shares {
   })
 
   values = @column_values()
-  absorbed = share_within(absorbers, @absorbed, values[@pool.size..], as_found).paid
+  absorbed = share_as_wanted(absorbers, @absorbed, values[@pool.size..], as_found).paid
   wanted = List.filled_by(@accounts.size, at => {
     rest = parts[at] - absorbed[at].sum()
     money.divide(rest, @accounts[at].alone.caps, bearers[at].caps[..@pool.size]) + absorbed[at]
   })
 
-  share_within(bearers, @pool + @absorbed, values, wanted)
+  share_as_wanted(bearers, @pool + @absorbed, values, wanted)
 }
 
 // What each policy would pay for each category alone.
@@ -239,7 +239,7 @@ fn Group.pay_rest(self, payers: [Cover], borne: Shares) -> Shares {
   claim result.unpaid.size == @pool.size
   claim every at, amount in result.unpaid { amount <= borne.unpaid[at] }
 
-  share_within(payers, borne.unpaid[..@pool.size], borne.value_left[..@pool.size], @alone())
+  share_as_wanted(payers, borne.unpaid[..@pool.size], borne.value_left[..@pool.size], @alone())
 }
 
 // Places the deductible so that the insurers can pay all the rest. If they can't even by taking
@@ -270,17 +270,17 @@ fn Group.place_deductible(self, payers: [Cover]) -> Shares? {
 
     borne = @spread_deductible(parts)
     wanted = borne.paid + @pay_rest(payers, borne).paid.map(row => row + @nothing())
-    shares = share_within(@bearers(parts) + copy paying, losses, values, wanted)
+    shares = share_as_wanted(@bearers(parts) + copy paying, losses, values, wanted)
     short = shares.unpaid.sum()
     if short == 0 {
-      return share_within(@bearers(parts), losses, values, shares.paid[..count])
+      return share_as_wanted(@bearers(parts), losses, values, shares.paid[..count])
     }
 
     if last_short is some(last) and short >= last { return none }
     last_short = short
 
     // Raise the parts that can bear what's short, and lower those that an insurer can replace.
-    widest = share_within(@bearers(@deductibles()) + copy paying, losses, values, shares.paid)
+    widest = share_as_wanted(@bearers(@deductibles()) + copy paying, losses, values, shares.paid)
     raised = row_totals(widest.paid)
     lowering = prorate(short, shares.replaceable()[..count])
     if lowering.sum() < short { return none }
@@ -295,7 +295,7 @@ fn Group.fit_to_cover(self, parts: [Cents]) -> List<Cents> {
 
   borne = @spread_deductible(parts)
   least = row_totals(borne.paid)
-  widest = share_within(@bearers(@deductibles()), borne.losses, borne.values, borne.paid)
+  widest = share_as_wanted(@bearers(@deductibles()), borne.losses, borne.values, borne.paid)
   most = row_totals(widest.paid)
   room: List<Cents> = List.filled_by(least.size, at => most[at] - least[at])
   plus(least, prorate(parts.sum() - least.sum(), room))
@@ -324,7 +324,7 @@ fn Group.divide_payments(self, payers: [Cover], borne: Shares) -> Shares {
 
   left = excess_over(totals, List.filled_by(totals.size, at => kept.sum(row => row[at])))
   divided = @divide_in_proportion(rest, left).paid
-  share_within(
+  share_as_wanted(
     payers,
     totals,
     borne.value_left[..@pool.size],
@@ -339,7 +339,8 @@ fn Group.divide_in_proportion(self, payers: [Cover], totals: [Cents]) -> Shares 
     money.divide(totals[at], alone.map(row => row[at]), payers.map(payer => payer.caps[at]))
   })
 
-  share_like(payers, totals, List.filled_by(payers.size, at => columns.map(column => column[at])))
+  wanted = List.filled_by(payers.size, at => columns.map(column => column[at]))
+  share_as_wanted(payers, totals, totals, wanted)
 }
 
 // Placing the deductible can push an insurer that's at its policy limit out of proportion. Where

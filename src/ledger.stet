@@ -202,7 +202,7 @@ fn share_payments(
     is_depreciated: not policies[at].pays_replacement_cost,
   })
 
-  shares = sharing.share_sparing(covers, losses, spared).held_to(values)
+  shares = sharing.share_spared_last(covers, losses, spared).held_to(values)
   nothing = List.filled(losses.size, Cents(0))
   accounts = List.filled_by(policies.size, at => Account {
     policy: policies[at],

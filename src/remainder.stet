@@ -9,7 +9,7 @@ import ./account {
   Account, borne, borne_at, has_size, left_by, settled, settled_of_value, values_left,
 }
 import ./money { Cents, excess_over, plus }
-import ./sharing { Shares, share_within }
+import ./sharing { Shares, share_as_wanted }
 import ./ledger
 
 // Whether the accounts keep within their caps and deductibles, and settle no more than was lost.
@@ -91,7 +91,7 @@ fn pay_in_full(
     accounts[number].cover(caps, alone.payable)
   })
 
-  shares = share_within(payers, payable, value_left, payments)
+  shares = share_as_wanted(payers, payable, value_left, payments)
   paid = List.filled_by(accounts.size, at => Account { ..accounts[at], paid: shares.paid[at] })
 
   prove every at, value in values { settled_of_value(paid, at) <= value } by {
@@ -176,7 +176,7 @@ fn withhold_under(
   if covers.all(cover => cover.budget == 0) { return copy accounts }
 
   wanted = covers.map(cover => cover.caps)
-  shares = share_within(covers, left_by(accounts, losses), values_left(accounts, values), wanted)
+  shares = share_as_wanted(covers, left_by(accounts, losses), values_left(accounts, values), wanted)
   raised = List.filled_by(accounts.size, at => Account {
     ..accounts[at],
     withheld: plus(accounts[at].withheld, shares.paid[at]),

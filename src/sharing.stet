@@ -1,5 +1,24 @@
 // Shares a loss among policies that have the same order. It works on the total of each category,
 // and knows nothing of items or deductibles. Policies and categories are named by their positions.
+//
+// Each way in pays as much as can be paid. Choose one by what you know of who should pay what:
+//
+//   `share_by_weights`   How each policy should spread its budget over its categories.
+//   `share_spared_last`  That each should spread it as it would alone, with some loss left until last.
+//   `share_as_wanted`    What each policy should pay for each category, if that fits.
+//   `Shares.extended`    The same, on top of shares that you already have.
+//   `capacity`           Nothing, since you only need the total.
+//
+// The first two ignore depreciated values, so follow them with `held_to` where those matter.
+//
+// To pay the most, policies have to take over from each other. There are two ways of doing that,
+// which reach the same total but keep different proportions, and NOTES.md has rules for both:
+//
+// - By weights (`find_chain` and `hand_over`) keeps each policy's proportions among its categories.
+//   What's taken over from it, it spends by its own weights, and it gives back what it can't spend.
+// - As wanted (`open_further` and `shift`) keeps each category's proportions among the policies. It
+//   also keeps within the values. It gives nothing back, so it first has to learn how much there is
+//   to gain, which it does by sharing the other way.
 import ./lists { positions_of }
 import ./money { Cents, excess_over, minus, plus, prorate }
 
@@ -68,7 +87,7 @@ pub spec fn is_spent_within(shares: Shares, values: [Int]) -> Bool {
 }
 
 // Pays as much of the losses as the covers allow, in the proportions that each would pay alone.
-pub fn share(covers: [Cover], losses: [Cents]) -> Shares {
+fn share_by_caps(covers: [Cover], losses: [Cents]) -> Shares {
   proved require every cover in covers { cover.caps.size == losses.size }
   claim result.covers == covers and result.losses == losses and is_spent(result)
 
@@ -76,32 +95,33 @@ pub fn share(covers: [Cover], losses: [Cents]) -> Shares {
     List.filled_by(losses.size, at => Cents(min(cover.caps[at], losses[at])))
   })
 
-  share_by(covers, losses, weights)
+  share_by_weights(covers, losses, weights)
 }
 
 // Pays as much of the losses as the covers allow. Each policy spreads its budget by its weights.
 // Whatever others then take over from it, it spreads over what's still unpaid by the same weights.
 // All the policies take each step together, so their order decides nothing but odd cents.
-pub fn share_by(covers: [Cover], losses: [Cents], weights: [List<Cents>]) -> Shares {
+pub fn share_by_weights(covers: [Cover], losses: [Cents], weights: [List<Cents>]) -> Shares {
   require every cover in covers { cover.caps.size == losses.size }
   claim result.covers == covers and result.losses == losses and is_spent(result)
 
   first = List.filled_by(covers.size, at => prorate(covers[at].budget, weights[at]))
-  share_from(first, covers, losses, weights)
+  share_from_offers(first, covers, losses, weights)
 }
 
-// Pays as much as `share` does, but turns to the spared part of each loss only when the rest has
-// been shared.
-pub fn share_sparing(covers: [Cover], losses: [Cents], spared: [Cents]) -> Shares {
+// Pays as much of the losses as the covers allow, with their caps as the weights. It turns to the
+// spared part of each loss only when the rest has been shared.
+pub fn share_spared_last(covers: [Cover], losses: [Cents], spared: [Cents]) -> Shares {
   proved require every cover in covers { cover.caps.size == losses.size }
   claim result.covers == covers and result.losses == losses and is_spent(result)
 
   weights = covers.map(cover => cover.caps)
-  first = share_by(covers, excess_over(losses, spared), weights).paid
-  share_from(first, covers, losses, weights)
+  first = share_by_weights(covers, excess_over(losses, spared), weights).paid
+  share_from_offers(first, covers, losses, weights)
 }
 
-fn share_from(
+// Accepts the first offers, and then shares the rest by the weights.
+fn share_from_offers(
   first_offers: [List<Cents>],
   covers: [Cover],
   losses: [Cents],
@@ -133,7 +153,7 @@ pub fn capacity(covers: [Cover], losses: [Cents], values: [Cents]) -> Cents {
 
   claim every cover in covers { min(cover.budget, cover.caps.sum()) <= result }
 
-  shares = share(covers, losses).held_to(values)
+  shares = share_by_caps(covers, losses).held_to(values)
   paid = minus(losses, shares.unpaid)
   prove every row in shares.paid {
     every at, amount in row { amount <= paid[at] }
@@ -144,18 +164,11 @@ pub fn capacity(covers: [Cover], losses: [Cents], values: [Cents]) -> Cents {
   paid.sum()
 }
 
-// Pays as much as `share` does, but starts from what each policy is wanted to pay. It departs from
-// that only as caps, budgets and unpaid losses require, and then in proportion over all the
-// policies and categories that can help, so that their order decides nothing but odd cents.
-pub fn share_like(covers: [Cover], losses: [Cents], wanted: [List<Cents>]) -> Shares {
-  require every cover in covers { cover.caps.size == losses.size }
-  claim result.covers == covers and result.losses == losses
-
-  share_within(covers, losses, losses, wanted)
-}
-
-// As `share_like`, but the depreciated covers together keep within each category's value.
-pub fn share_within(
+// Pays as much of the losses as the covers and the values allow, starting from what each policy is
+// wanted to pay. It departs from that only as caps, budgets and unpaid losses require, and then in
+// proportion over all the policies and categories that can help, so that their order decides
+// nothing but odd cents. Where no values apply, pass the losses again.
+pub fn share_as_wanted(
   covers: [Cover],
   losses: [Cents],
   values: [Cents],
@@ -180,7 +193,7 @@ pub fn Shares.held_to(take self, values: [Cents]) -> Shares {
 
   for category, value in values {
     if @values[category] - @value_left[category] > value {
-      return share_within(@covers, @losses, values, @paid)
+      return share_as_wanted(@covers, @losses, values, @paid)
     }
   }
 
@@ -210,7 +223,7 @@ fn Shares.completed(take self, wanted: [List<Cents>]) -> Shares {
 
   // The values can leave more unpaid than this. Too much is then moved in trying to pay it, so it's
   // done again.
-  least_unpaid = share(start.covers, start.losses).unpaid.sum()
+  least_unpaid = share_by_caps(start.covers, start.losses).unpaid.sum()
   found = start.filled(wanted, least_unpaid)
   if found.unpaid.sum() == least_unpaid { found } else { start.filled(wanted, found.unpaid.sum()) }
 }

@@ -147,7 +147,7 @@ fn Ledger.share_unsettled(self, covers: [Cover], weights: [List<Cents>]) -> Shar
   }
 
   prove every at, left in @unsettled { settled_of_value(@accounts, at) + left <= @losses[at] }
-  sharing.share_by(covers, @unsettled, weights).held_to(values_left(@accounts, @values))
+  sharing.share_by_weights(covers, @unsettled, weights).held_to(values_left(@accounts, @values))
 }
 
 // Records each policy's share as its deductible.
