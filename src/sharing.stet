@@ -19,6 +19,8 @@
 // - As wanted (`open_further` and `shift`) keeps each category's proportions among the policies. It
 //   also keeps within the values. It gives nothing back, so it first has to learn how much there is
 //   to gain, which it does by sharing the other way.
+part sharing/by_weights, sharing/as_wanted
+
 import ./lists { positions_of }
 import ./money { Cents, excess_over, minus, plus, prorate }
 
@@ -120,28 +122,6 @@ pub fn share_spared_last(covers: [Cover], losses: [Cents], spared: [Cents]) -> S
   share_from_offers(first, covers, losses, weights)
 }
 
-// Accepts the first offers, and then shares the rest by the weights.
-fn share_from_offers(
-  first_offers: [List<Cents>],
-  covers: [Cover],
-  losses: [Cents],
-  weights: [List<Cents>],
-) -> Shares {
-  proved require every cover in covers { cover.caps.size == losses.size }
-  claim result.covers == covers and result.losses == losses and is_spent(result)
-
-  var shares = Shares.new(covers, losses, losses)
-  shares.accept(first_offers)
-  loop {
-    offers = shares.offers(weights)
-    if offers.any(offer => offer.sum() > 0) {
-      shares.accept(offers)
-    } else {
-      shares.hand_over(shares.find_chain() else return shares, weights)
-    }
-  }
-}
-
 // The most that these policies could pay together.
 pub fn capacity(covers: [Cover], losses: [Cents], values: [Cents]) -> Cents {
   proved require values.size == losses.size
@@ -211,44 +191,6 @@ pub fn Shares.extended(self, covers: [Cover], wanted: [List<Cents>]) -> Shares {
   if shares.unpaid.sum() == 0 { shares } else { shares.completed(wanted) }
 }
 
-// Adds what each policy is still wanted to pay, and then as much more as can be paid.
-fn Shares.completed(take self, wanted: [List<Cents>]) -> Shares {
-  claim result.covers == @covers and result.losses == @losses and result.values == @values
-  claim is_spent_within(result, @values)
-
-  var start = self
-  start.accept(List.filled_by(start.covers.size, at => {
-    prorate(start.budget_left(at), start.room(at, excess_over(wanted[at], start.paid[at])))
-  }))
-
-  // The values can leave more unpaid than this. Too much is then moved in trying to pay it, so it's
-  // done again.
-  least_unpaid = share_by_caps(start.covers, start.losses).unpaid.sum()
-  found = start.filled(wanted, least_unpaid)
-  if found.unpaid.sum() == least_unpaid { found } else { start.filled(wanted, found.unpaid.sum()) }
-}
-
-// Policies first offer what's left of their budgets. Only if that pays nothing do they also offer
-// what others could take over from them, one link further away each time.
-fn Shares.filled(self, wanted: [List<Cents>], least_unpaid: Cents) -> Shares {
-  claim result.covers == @covers and result.losses == @losses and result.values == @values
-  claim is_spent_within(result, @values)
-
-  var shares = copy self, openings = @all_closed()
-  loop {
-    offers = List.filled_by(@covers.size, at => {
-      prorate(shares.spare(at, openings), shares.room(at, shares.payable_by(at)))
-    })
-
-    if offers.any(offer => offer.sum() > 0) {
-      shares.shift(offers, shares.unpaid.sum() - least_unpaid, wanted, openings)
-      openings = @all_closed()
-    } else {
-      openings = shares.open_further(openings) else return shares
-    }
-  }
-}
-
 // For each policy, how much it pays where others could take over, directly or through a chain.
 pub fn Shares.replaceable(self) -> List<Cents> {
   var openings = @all_closed()
@@ -278,12 +220,6 @@ fn Shares.cap_left(self, policy: Size, category: Size) -> Cents {
   @covers[policy].caps[category] - @paid[policy][category]
 }
 
-// What's unpaid of each category, as far as a policy of this kind may pay it.
-fn Shares.payable_by(self, policy: Size) -> List<Cents> {
-  if not @covers[policy].is_depreciated { return copy @unpaid }
-  List.filled_by(@losses.size, at => min(@unpaid[at], @value_left[at]))
-}
-
 // Scales down the depreciated covers' new payments for a category, if they're more than the value
 // that's left.
 fn Shares.fit_to_value(self, category: Size, take amounts: List<Cents>) -> List<Cents> {
@@ -297,20 +233,6 @@ fn Shares.fit_to_value(self, category: Size, take amounts: List<Cents>) -> List<
 // How much of each of these amounts fits under a policy's caps.
 fn Shares.room(self, policy: Size, amounts: [Cents]) -> List<Cents> {
   List.filled_by(@losses.size, category => min(amounts[category], @cap_left(policy, category)))
-}
-
-// How a policy would spend the rest of its budget on these amounts, if no other policy did. It aims
-// to have all that it pays for them in proportion, so that odd cents don't add up over the rounds.
-fn Shares.offer(self, policy: Size, amounts: [Cents], weights: [Cents]) -> List<Cents> {
-  room = @room(policy, amounts)
-  paid = @paid_where(policy, room.map(amount => amount > 0))
-  aim = money.divide(paid.sum() + @budget_left(policy), weights, plus(paid, room))
-  money.divide(@budget_left(policy), excess_over(aim, paid), room)
-}
-
-// What each policy offers for the unpaid losses.
-fn Shares.offers(self, weights: [List<Cents>]) -> List<List<Cents>> {
-  List.filled_by(@covers.size, policy => @offer(policy, @unpaid, weights[policy]))
 }
 
 // Where the offers for a category come to more than is unpaid, each is scaled down in proportion.
@@ -347,126 +269,4 @@ fn Shares.take_back(edit self, policy: Size, category: Size, amount: Cents) {
 
 fn Shares.paid_where(self, policy: Size, is_open: [Bool]) -> List<Cents> {
   List.filled_by(@losses.size, at => if is_open[at] { @paid[policy][at] } else { 0 })
-}
-
-// Whose payments for a category could be taken over. Once its value is all paid, a depreciated
-// cover can only take over from another.
-type Opening = closed | depreciated_only | open
-
-fn Shares.all_closed(self) -> List<Opening> { List.filled(@losses.size, Opening.closed) }
-
-fn Shares.paid_where_open(self, policy: Size, openings: [Opening]) -> List<Cents> {
-  is_depreciated = @covers[policy].is_depreciated
-  @paid_where(
-    policy,
-    openings.map(opening => opening is :open or (is_depreciated and opening is :depreciated_only)),
-  )
-}
-
-// What a policy could spend, if others took over its payments for the open categories.
-fn Shares.spare(self, policy: Size, openings: [Opening]) -> Cents {
-  @budget_left(policy) + @paid_where_open(policy, openings).sum()
-}
-
-// A category is open if a policy with something to spare could pay more for it. Returns none if
-// that opens no further category.
-fn Shares.open_further(self, openings: [Opening]) -> List<Opening>? {
-  able = positions_of(@covers.size).filter(policy => @spare(policy, openings) > 0)
-  wider: List<Opening> = List.filled_by(@losses.size, at => {
-    if not able.any(policy => @cap_left(policy, at) > 0) { return :closed }
-
-    is_open = @value_left[at] > 0
-      or able.any(policy => @cap_left(policy, at) > 0 and not @covers[policy].is_depreciated)
-    if is_open { :open } else { :depreciated_only }
-  })
-
-  if wider == openings { none } else { wider }
-}
-
-// Takes up the offers, in the proportions that are wanted. Each policy pays that much less for the
-// open categories, which leaves it for the others to take over. An offer can be far more than they
-// have room for, so no more is taken up than `gain`, which is all that's still to be gained.
-fn Shares.shift(
-  edit self,
-  offers: [List<Cents>],
-  gain: Cents,
-  wanted: [List<Cents>],
-  openings: [Opening],
-) {
-  offered: List<Cents> = List.filled_by(@losses.size, at => {
-    Int(min(i128(@unpaid[at]), offers.sum(offer => i128(offer[at]))))
-  })
-
-  amounts = prorate(gain, offered)
-  taken = List.filled_by(@losses.size, at => {
-    column = money.divide(amounts[at], wanted.map(row => row[at]), offers.map(offer => offer[at]))
-    @fit_to_value(at, column)
-  })
-
-  for policy in 0..@covers.size {
-    freed = prorate(taken.sum(column => column[policy]), @paid_where_open(policy, openings))
-    for category, amount in freed { @take_back(policy, category, amount) }
-    for category, column in taken { @pay_up_to(policy, category, column[policy]) }
-  }
-}
-
-// What these policies pay together for each category.
-fn Shares.paid_by(self, policies: [Int]) -> List<Cents> {
-  List.filled_by(@losses.size, category => policies.sum(policy => @paid[policy][category]))
-}
-
-// Finds the shortest chain. If there's none, no way of sharing would pay the customer more.
-//
-// Each link is a list of policies. Some in the first have budget left, and can take over what those
-// in the next link pay. That frees them to do the same, and so on until the last link, whose
-// policies have room for loss that's still unpaid.
-fn Shares.find_chain(self) -> List<List<Int>>? {
-  var chain = List<List<Int>>(), needed = copy @unpaid
-  var others = positions_of(@covers.size)
-  loop {
-    link = others.filter(policy => @room(policy, needed).sum() > 0)
-    if link.is_empty() { return none }
-
-    chain.insert(0, link)
-    if link.any(policy => @budget_left(policy) > 0) { return chain }
-
-    others.retain(policy => not link.has(policy))
-    needed = @paid_by(link)
-  }
-}
-
-// Has each link take over all that it can from the next, which gives back what it can't spend.
-fn Shares.hand_over(edit self, chain: [List<Int>], weights: [List<Cents>]) {
-  [takers, givers, ..] = chain else {
-    @accept(@offers(weights))
-    return
-  }
-
-  before = copy @paid
-  theirs = @paid_by(givers)
-  offers = takers.map(policy => @offer(policy, theirs, weights[policy]))
-  @transfer(takers, offers, givers, givers.map(policy => before[policy]))
-  taken = takers.map(policy => excess_over(@paid[policy], before[policy]))
-  given = givers.map(policy => excess_over(before[policy], @paid[policy]))
-
-  @hand_over(chain[1..], weights)
-  unspent = List.filled_by(givers.size, at => prorate(@budget_left(givers[at]), given[at]))
-  @transfer(givers, unspent, takers, taken)
-}
-
-// Moves as much of each category as the takers offer and the givers release. Whichever side has
-// more is scaled down in proportion.
-fn Shares.transfer(
-  edit self,
-  takers: [Int],
-  offers: [List<Cents>],
-  givers: [Int],
-  released: [List<Cents>],
-) {
-  for category in 0..@losses.size {
-    most = released.map(row => row[category])
-    taken = prorate(most.sum(), offers.map(offer => offer[category]))
-    for at, amount in prorate(taken.sum(), most) { @take_back(givers[at], category, amount) }
-    for at, amount in taken { @pay_up_to(takers[at], category, amount) }
-  }
 }
