@@ -34,9 +34,31 @@ fn linked_categories(policies: [Policy], categories: [Text], losses: [Cents]) ->
 
   damaged = positions_of(losses.size).filter(at => losses[at] > 0).map(at => categories[at])
   covers = policies.map(policy => policy.covers[..])
-  overlap.groups(positions_of(policies.size), covers, categories, losses)
-    .map(group => damaged.filter(name => group.any(at => covers[at].has(name))))
-    .filter(linked => not linked.is_empty())
+  groups = overlap.groups(positions_of(policies.size), covers, categories, losses)
+  sets = groups.map(group => damaged.filter(name => group.any(at => covers[at].has(name))))
+  prove every name in damaged {
+    any at, each in categories { each == name and losses[at] > 0 }
+  }
+
+  prove every at, name in categories { losses[at] == 0 or damaged.has(name) }
+  prove every at, policy in policies { covers[at] == policy.covers }
+  prove every number, linked in sets { is_closed(linked, policies, categories, losses) } by {
+    prove every name in linked {
+      damaged.has(name) and any member in groups[number] { policies[member].covers.has(name) }
+    }
+
+    prove every name in damaged {
+      every member in groups[number] { linked.has(name) or not policies[member].covers.has(name) }
+    }
+
+    prove every at in 0..policies.size {
+      any group in groups { group.has(at) }
+    }
+
+    group_is_closed(groups, number, linked, policies, categories, losses)
+  }
+
+  sets.filter(linked => not linked.is_empty())
 }
 
 // Settles the policies that cover the first set of categories, and then the others. Those that are

@@ -129,7 +129,11 @@ pub fn settle_each_order(
         == loss_for(account.policy, unsettled, value_left)
     }
 
-    prove identical(of_order(waiting[0].order, accounts), next)
+    prove identical(of_order(waiting[0].order, accounts), next) by {
+      prove of_order(waiting[0].order, before).size == 0
+      prove identical(of_order(waiting[0].order, next), next)
+    }
+
     prove every account in before {
       identical(of_order(account.policy.order, accounts), of_order(account.policy.order, before))
     }

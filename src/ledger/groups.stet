@@ -7,6 +7,10 @@ part of ledger
 fn Ledger.overlapping_groups(self, positions: [Int]) -> List<List<Int>> {
   proved require every at in positions { 0 <= at < @accounts.size and positions.count_of(at) == 1 }
   claim every group in result { is_group(group, @accounts) }
+  claim every group in result {
+    every at in group { positions.has(at) }
+  }
+
   claim every at in positions {
     @accounts[at].alone.payable == 0 or any group in result { group.has(at) }
   }
@@ -59,7 +63,14 @@ fn Ledger.could_pay_more(self, at: Size) -> Bool {
 fn Ledger.divide_among(edit self, group: [Int]) {
   left_over = @left_over_by(group)
   var members = List<Account>()
-  for at in group {
+  for done, at in group {
+    invariant has_same_terms(old self, self) and members.size == done
+    invariant every number, member in members {
+      0 <= group[number] < @accounts.size
+        and identical(member.policy, (old @accounts)[group[number]].policy)
+        and member.alone == (old @accounts)[group[number]].alone
+    }
+
     members.push(@accounts[at])
     @enter(at, @accounts[at].blank())
   }
@@ -67,6 +78,7 @@ fn Ledger.divide_among(edit self, group: [Int]) {
   divided =
     dividing.divide(members, @categories, @unsettled, values_left(@accounts, @values), left_over)
   for member, at in group {
+    invariant has_same_terms(old self, self)
     invariant every category, amount in @unsettled {
       divided[member..].sum(account => settled(account, category)) <= amount
     }
@@ -99,6 +111,7 @@ fn Ledger.enter(edit self, at: Size, account: Account) {
   proved require at < @accounts.size and identical(account.policy, @accounts[at].policy)
   proved require account.alone == @accounts[at].alone and keeps_terms(account, @categories)
   proved require every category, amount in @unsettled { settled(account, category) <= amount }
+  claim identical(@accounts, (old @accounts).with_item_at(at, account))
   claim every category, amount in @unsettled {
     amount >= old @unsettled[category] - settled(account, category)
   }

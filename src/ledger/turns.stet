@@ -69,6 +69,15 @@ fn Ledger.groups_without_idle(self) -> List<List<Account>> {
   proved require has_surplus(self) and every account in @accounts { borne(account) == 0 }
 
   accounts = without_idle(@accounts)
+  prove every category in 0..@losses.size {
+    accounts.sum(account => settled(account, category))
+      == @accounts.sum(account => settled(account, category))
+  } by {
+    prove every account in @accounts {
+      if account.is_idle() { settled(account, category) == 0 }
+    }
+  }
+
   var trial = Ledger { ..self, accounts, is_late: List.filled(accounts.size, false) }
   trial.record_deductibles()
   trial.groups().map(group => group.map(at => trial.accounts[at]))

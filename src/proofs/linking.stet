@@ -12,6 +12,53 @@ spec fn is_closed(linked: [Text], policies: [Policy], categories: [Text], losses
   }
 }
 
+// A policy that covers some of a group's damage is in that group, so the rest of its own is there
+// too.
+proof fn group_is_closed(
+  groups: [List<Int>],
+  number: Int,
+  linked: [Text],
+  policies: [Policy],
+  categories: [Text],
+  losses: [Int],
+) {
+  require 0 <= number < groups.size and losses.size == categories.size
+  require every group in groups {
+    every at in group { 0 <= at < policies.size }
+  }
+
+  require every at in 0..policies.size {
+    any group in groups { group.has(at) }
+  }
+
+  require every other, second in groups {
+    other == number or every at in groups[number] {
+      every rival in second {
+        not overlap.meet(policies[at].covers, policies[rival].covers, categories, losses)
+      }
+    }
+  }
+
+  require every name in linked {
+    (any at, each in categories { each == name and losses[at] > 0 })
+      and any member in groups[number] { policies[member].covers.has(name) }
+  }
+
+  require every at, name in categories {
+    every member in groups[number] {
+      losses[at] == 0 or linked.has(name) or not policies[member].covers.has(name)
+    }
+  }
+
+  claim is_closed(linked, policies, categories, losses)
+
+  prove every at, policy in policies {
+    every name in linked {
+      if policy.covers.has(name) { groups[number].has(at) }
+    }
+  }
+}
+
 spec fn is_assessed_on(account: Account, categories: [Text], losses: [Int], values: [Int]) -> Bool {
   is_assessed(account.alone, account.policy, categories, loss_for(account.policy, losses, values))
 }
