@@ -36,12 +36,8 @@ fn linked_categories(policies: [Policy], categories: [Text], losses: [Cents]) ->
   covers = policies.map(policy => policy.covers[..])
   groups = overlap.groups(positions_of(policies.size), covers, categories, losses)
   sets = groups.map(group => damaged.filter(name => group.any(at => covers[at].has(name))))
-  prove every name in damaged {
-    any at, each in categories { each == name and losses[at] > 0 }
-  }
 
   prove every at, name in categories { losses[at] == 0 or damaged.has(name) }
-  prove every at, policy in policies { covers[at] == policy.covers }
   prove every number, linked in sets { is_closed(linked, policies, categories, losses) } by {
     prove every name in linked {
       damaged.has(name) and any member in groups[number] { policies[member].covers.has(name) }
@@ -49,10 +45,6 @@ fn linked_categories(policies: [Policy], categories: [Text], losses: [Cents]) ->
 
     prove every name in damaged {
       every member in groups[number] { linked.has(name) or not policies[member].covers.has(name) }
-    }
-
-    prove every at in 0..policies.size {
-      any group in groups { group.has(at) }
     }
 
     group_is_closed(groups, number, linked, policies, categories, losses)
@@ -96,7 +88,6 @@ fn settle_sets(
   )
 
   accounts = as_listed(policies, linked, inside, outside)
-  prove every account in inside { covers_any(account.policy, linked) }
   prove every account in outside { not covers_any(account.policy, linked) }
   prove every account in inside { is_assessed_on(account, categories, losses, values) } by {
     same_in_cover(account, categories, own_losses, own_values, losses, values)

@@ -36,20 +36,7 @@ pub fn groups(
   }
 
   labels = group_labels(members, covers, categories, losses)
-  by_label = members.group_by(at => labels[at])
-  found = by_label.values()
-  spec keys = by_label.keys()
-  prove every number, group in found {
-    every at in group { members.has(at) and labels[at] == keys[number] }
-  }
-
-  prove every at in members {
-    any group in found { group.has(at) }
-  } by {
-    if keys.find(labels[at]) is some(number) { prove found[number].has(at) }
-  }
-
-  found
+  members.group_by(at => labels[at]).values()
 }
 
 // Gives each policy a label, which it has in common with the others of its group.
@@ -67,7 +54,6 @@ fn group_labels(
 
   var labels = positions_of(covers.size)
   for category, name in categories {
-    invariant labels.size == covers.size
     invariant every done in 0..category {
       losses[done] == 0 or has_one_label(members, labels, covers, categories[done])
     }

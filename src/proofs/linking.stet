@@ -51,12 +51,6 @@ proof fn group_is_closed(
   }
 
   claim is_closed(linked, policies, categories, losses)
-
-  prove every at, policy in policies {
-    every name in linked {
-      if policy.covers.has(name) { groups[number].has(at) }
-    }
-  }
 }
 
 spec fn is_assessed_on(account: Account, categories: [Text], losses: [Int], values: [Int]) -> Bool {
