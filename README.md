@@ -1,13 +1,85 @@
 # Property Claim Cent Allocator
 
-Applies deductibles, category limits and overlapping policies to a property loss. It prints who bears
-every cent of every damaged item, and the extra payment that's due when a cost is revised.
+This command is for someone who processes property claims. You enter the damaged items and the terms of
+each insurer's policy. It applies the deductibles and limits, shares the loss where policies overlap, and
+prints who bears every cent of every item. When a cost is revised, it prints the extra payment that's due.
+
+## Settling a claim
+
+A claim is one JSON file. This is the whole of [examples/shop.json](examples/shop.json):
+
+    {
+      "event": "Flood at the corner shop",
+      "policies": [
+        {"name": "Harbor", "order": 1, "covers": ["stock", "equipment"],
+         "category_limits": {"stock": 2000}, "deductible": 500, "absorbs_deductible": false}
+      ],
+      "items": [
+        {"name": "Flour", "category": "stock", "replacement_cost": 2400},
+        {"name": "Mixer", "category": "equipment", "replacement_cost": 4000, "depreciation": 1000}
+      ]
+    }
+
+Build the program, and give it the file:
 
     stet build
+    tmp/main examples/shop.json
+
+It prints this statement:
+
+    Settlement for Flood at the corner shop
+    First settlement
+
+    WHO BEARS EACH ITEM      Loss    Harbor  Customer
+    stock
+      Flour              2,400.00  1,800.00    600.00
+    equipment
+      Mixer              4,000.00  2,700.00  1,300.00
+    Total                6,400.00  4,500.00  1,900.00
+
+    WHY THE CUSTOMER BEARS IT  Depreciation  Deductible  Absorbed  Over limit  Not covered
+    stock
+      Flour                            0.00      200.00      0.00      400.00         0.00
+    equipment
+      Mixer                        1,000.00      300.00      0.00        0.00         0.00
+    Total                          1,000.00      500.00      0.00      400.00         0.00
+    Absorbed is loss over a limit that also counts as deductible.
+
+    TERMS APPLIED                   Harbor
+    Order                                1
+    Limit for stock               2,000.00
+    Limit for equipment           no limit
+    Policy limit                  no limit
+    Deductible                      500.00
+    May be absorbed                     no
+    Covered loss that reaches it  5,400.00
+    Would pay without sharing     4,500.00
+    Deductible withheld             500.00
+    Deductible absorbed               0.00
+    Pays                          4,500.00
+
+    PAYMENTS            Harbor
+    First settlement  4,500.00
+    Total             4,500.00
+
+    Payment due from Harbor: 4,500.00
+
+The flour is 400.00 over the limit for stock, and the mixer had lost 1,000.00 of its value. That leaves
+5,000.00, and Harbor pays it less the deductible of 500.00.
+
+The command exits with 1 for a mistake in the file, with 2 for a wrong command line or a file that can't
+be read, and with 3 if the output couldn't be written.
+
+## Revising a claim
+
+The program saves nothing, and takes each earlier payment to have been made as it was printed. So once
+something is paid, add a revision to the end of the file, and don't edit what's already there.
+[examples/bakery.json](examples/bakery.json) has two insurers and two revisions.
+
     tmp/main examples/bakery.json                # the latest statement
     tmp/main examples/bakery.json --revision 0   # the first settlement, before any revision
 
-The first prints [examples/bakery.txt](examples/bakery.txt), which ends with:
+The first command prints [examples/bakery.txt](examples/bakery.txt), which ends with:
 
     PAYMENTS                     Harbor  Keystone
     First settlement          15,311.17  3,228.82
@@ -18,13 +90,13 @@ The first prints [examples/bakery.txt](examples/bakery.txt), which ends with:
     Extra payment due from Harbor: 573.39
     Extra payment due from Keystone: 26.61
 
-It exits with 1 for a mistake in the file, 2 for a wrong command line or a file that can't be read,
-and 3 if the output couldn't be written.
+If a revision lowers a payment, the statement shows an overpayment by that insurer, which isn't set
+against what another owes. To withdraw an item, revise its cost and its depreciation to 0.
 
 ## The claim file
 
-One JSON file holds one event. Start from [examples/bakery.json](examples/bakery.json). Amounts are
-numbers with at most two decimal places. A field in italics may be left out.
+One file holds one event. Amounts are numbers with at most two decimal places. A field in italics may be
+left out.
 
 | In | Field | Meaning |
 |-|-|-|
@@ -47,10 +119,6 @@ numbers with at most two decimal places. A field in italics may be left out.
 | | *`changes`* | for each item, its `name` and any of a new cost, a new depreciation and `replaced_for` |
 | | *`new_items`* | items that were found later |
 
-The program saves nothing, and takes each earlier payment to have been made as it was printed. So once
-something is paid, add a revision to the end, and don't edit what's already in the file. To withdraw
-an item, revise its cost and its depreciation to 0.
-
 ## Depreciation that's held back
 
 A policy with `"pays_replacement_cost": true` pays an item's depreciated value now, and the rest once
@@ -58,7 +126,8 @@ it's replaced. Enter what was spent in a revision. It stands until another chang
 
     {"note": "Oven replaced", "changes": [{"name": "Oven", "replaced_for": 11600}]}
 
-The item releases what was spent above its depreciated value, up to its depreciation. In
+The item then *releases* what was spent above its depreciated value, up to its depreciation, and that
+follows any later change to its cost or depreciation. In
 [examples/replacement/shared.json](examples/replacement/shared.json), Harbor pays replacement cost and
 Keystone doesn't, so [the statement](examples/replacement/shared.txt) has:
 
@@ -114,12 +183,14 @@ limit,** so it's never more than the items leave of that, and an insurer at its 
    alone. [examples/sharing](examples/sharing) has some claims with their statements. But a policy that
    pays only depreciated value pays what it would with nothing released, and more only if the customer
    would otherwise get less.
-5. The next order gets what's over those limits or outside that cover, and takes its own deductible.
-   All that an earlier order settles comes out of the depreciated value first.
-6. Each category's amounts are spread over its items, by their depreciated values. What's under a
-   replacement-cost policy comes last, and goes by what's left of each item with what it has released.
-7. Each insurer adds its clean-up allowance, as far as its policy limit allows.
-8. A revision settles the whole event again, and the difference is what's due.
+5. The next order gets what's over those limits or outside that cover, and takes its own deductible. It
+   never pays an earlier deductible, even an absorbed one. All that an earlier order pays or takes as
+   deductible comes out of the depreciated value first.
+6. Each category's amounts are spread over its items. What's under a depreciated-value policy goes by
+   their depreciated values. Everything else goes by what's then left of each item, with what it has
+   released.
+7. Each insurer adds the clean-up allowance on its own share, as far as its policy limit allows.
+8. A revision settles the whole event again, allowances included, and the difference is what's due.
 
 [NOTES.md](NOTES.md) says when sharing departs from those proportions, and has the other rules.
 
@@ -132,109 +203,107 @@ ties.
 
 ## What to watch for
 
-- Replacing an item, one more policy, or a lower deductible can each lower what the customer is paid, or
+- Replacing an item, adding a policy or lowering a deductible can each lower what the customer is paid, or
   raise the deductible that the customer bears.
-- Editing an entry that's been paid isn't noticed, and the extra payment is then wrong.
+- If you edit an entry that's been paid, the program doesn't notice, and the extra payment is then wrong.
 - Trailing zeros aren't counted as decimal places, so `12.500` means 12.50.
-- **A known limit:** where both kinds share, depreciated-value policies are in rare cases billed for a
-  release that a sharer had room to take over. The customer gets the same. Bug 2 in
-  [REVIEWS.md](REVIEWS.md) is an example.
+- What's over a limit is worked out for each category, and not for each item. So an item can show a part
+  of what's over a limit in its category, even though a policy with no limits covers its whole loss. In
+  [this statement](examples/replacement/over-limit-on-each-item.txt), only as much is over a limit as the
+  oven released, but 166.67 of it is shown on the mixer. No insurer's total depends on that.
+
+### A known limit
+
+Where both kinds of policy share, depreciated-value policies are in rare cases billed for a release that
+a sharer had room to take over. The customer gets the same.
+
+In [examples/replacement/known-limit.json](examples/replacement/known-limit.json), only B pays replacement
+cost. When the signs are replaced, [the statement](examples/replacement/known-limit.txt) asks for 113.68
+from A, 500.00 from B and 246.32 from C. All 860.00 should come from B, which has room to take over that
+much of A's stock and C's tools.
 
 ## What's proved, and what's only tested
 
-### Proved
+*Proved* means that the compiler has shown it for every claim that the program settles. *Tested* means
+that it held on the examples, and on many random claims.
 
-These hold of every settlement. The proofs start from the policies, and the items as they stand after
-each revision, and stop at the figures to be printed. Reading the file, applying a revision's changes,
-turning a percentage of depreciation into an amount, and printing are only tested. Below, what a policy
-*pays* is for the items, and what it *owes* includes its clean-up allowance.
+### The three promises are proved
 
-- Every item appears once. The insurers' payments and the customer's part add up exactly to its loss,
-  and no part is negative.
-- An item that a replacement-cost policy covers releases just what was spent above its depreciated
-  value, up to its depreciation. Any other item releases nothing.
-- Insurers never pay more for an item than its depreciated value plus what's released. Those that pay
-  only depreciated value, all together, never pay more for it than that value.
-- An insurer's rounded payments for the items never add up to more than a category limit or its policy
-  limit, and it pays nothing for a category that it doesn't cover.
-- What a policy would pay alone is just what its terms make of the loss that reaches it. That's the
-  items' depreciated loss, with what's released if it pays replacement cost, less what earlier orders
-  paid or took as deductible. No insurer pays more.
-- No policy charges the customer more than its one deductible, however many revisions follow, and it's
-  only absorbed if the terms allow that. Where policies share, the customer can still bear more than
-  one policy's deductible in all, and a revision can bring that about.
-- A policy that has its order to itself pays exactly what it would alone. If that's anything, the
-  customer bears exactly one deductible under it.
-- Two policies with the same order and terms pay within 4 cents of each other, whatever their names and
-  however many share. That's of their totals, and not of each category.
-- A clean-up allowance is just the policy's percentage of what it pays, rounded up to a cent, or what's
-  left of its policy limit if that's less. So an insurer never owes more than that limit.
-- After each revision, an insurer's first and extra payments add up to exactly what it would owe had
-  those costs been known from the start.
-- What's due if the rest is replaced takes each insurer's payments to exactly what it would then owe.
-  Which items that replaces, and for how much, is only tested.
+1. **Every cent is accounted for.** Each item appears once. The insurers' payments and the customer's part
+   add up exactly to its loss, and nobody's part is negative.
+2. **No limit is exceeded, not even by a rounded cent.** An insurer keeps within each category limit, and
+   pays nothing for a category that it doesn't cover. It keeps within its policy limit, even with its
+   clean-up allowance.
+3. **A deductible is taken only once, however many revisions follow.** No policy charges more than its one
+   deductible. After each revision, an insurer's payments add up to just what it would owe had those costs
+   been known from the start. The customer can still bear the deductibles of several policies.
 
-**Where policies share an order, the amounts aren't proved to be right,** only to keep within the rules
-above and the two below. Each insurer's share, how much is deductible and how much is over a limit, and
-so what's left for a later order, are only tested.
+The proofs start from the policies and the items as they stand after each revision, and stop at the
+figures to be printed. Reading the file, applying a revision's changes, turning a percentage of
+depreciation into an amount, and printing are only tested.
 
-- Together, the sharing policies pay at least what any one of them would alone.
-- If one of them would pay something alone, the customer bears at least its deductible, less what those
-  with smaller deductibles would pay alone. So the customer bears at least the smallest. This is a loose
-  bound, since it counts all the policies and deductibles of that order, even those for unrelated loss.
+**Where policies share an order, their shares aren't proved to be right.** They're proved to keep the
+promises above and the bounds below. But the exact amount that each insurer pays, that's deductible, or
+that's left for a later order is only tested.
 
-These two are proved of the totals, before they're divided among the insurers. That they still hold
-afterward is checked on every run.
+### What else is proved
 
-### Checked on every run
+- **A policy that has its order to itself** pays just what its terms make of the loss that reaches it. If
+  it pays anything, the customer bears exactly one deductible under it.
+- **A policy that shares** never pays more than it would alone. Two with the same order and terms pay
+  totals within 4 cents of each other.
+- **Sharing policies together** pay at least what any one of them would alone. If one of them would pay
+  something, the customer bears at least its deductible, less what those with smaller deductibles would
+  pay alone. That's a loose bound, since it counts all the policies of the order, even unrelated ones.
+  These two bounds are proved before the totals are divided among the insurers, and are checked on every
+  run afterward.
+- **A deductible is only absorbed** if the policy allows that.
+- **An item releases just what's described above,** and only if a replacement-cost policy covers it.
+  Insurers never pay more for it than its depreciated value plus what's released. Depreciated-value
+  policies together never pay more than that value.
+- **A clean-up allowance** is just the policy's percentage, rounded up to a cent, or what's left of the
+  policy limit if that's less.
+- **What's due if the rest is replaced** takes each insurer to just what it would then owe. Which items
+  that replaces, and for how much, is only tested.
 
-If one of these checks failed, the program would stop before it printed anything. It isn't proved that
-none can fail, or that the loops that share a loss always end.
+### What's checked on every run
 
-- Dividing in proportion changes neither the total that an order pays nor the deductible that the
-  customer bears.
-- Where replacement-cost and depreciated-value policies share released depreciation, dividing can
-  change those totals. There, the two rules for sharing above are checked on the final amounts.
-- A shared deductible is moved in rounds, until the insurers can pay all the rest. Each round has to
-  find enough to move, and leave less unpaid than the last, so the rounds can't go on forever. They
-  should always succeed, since the first pass has already found one way that fits. That's tested on
-  random claims with up to 10 policies, and with tiny or huge amounts.
-- Where two policies with the same terms split a difference, the one that pays more is within its
-  cover and its category limits.
+The program checks its own work as it shares a loss. If a check failed, it would stop before it printed
+anything. It isn't proved that none can fail, or that sharing always comes to an end. It checks that:
+
+- Dividing a loss in proportion changes neither the total that's paid nor the deductible. Where both kinds
+  of policy share a release, those can change, so it checks the two bounds above on the final amounts.
+- Each round of moving a shared deductible finds enough to move, and leaves less unpaid than the last.
+- Where two policies with the same terms split a difference, the one that pays more is within its cover
+  and its category limits.
 - No sum overflows, and no index is out of range.
 
-### Only tested
+### What's only tested
 
-On examples and on random claims:
+- A policy that has its order to itself pays, withholds and absorbs in each category what a plain model
+  says, to the cent.
+- Sharing policies divide their payments and deductibles as this page and NOTES.md say. A category's
+  amounts are spread over its items by their values. Sharing is tested with up to 10 policies, and with
+  tiny and huge amounts.
+- Nothing in a category is called over a limit while a policy that covers it has room, or called not
+  covered if one covers it.
+- Listing the policies or items differently moves only odd cents, which is tested with up to 7 policies.
+  So does renaming them, with up to two in each order.
+- A limit that can't be reached changes nothing, and nor does letting a policy with no limits absorb.
+  Unrelated policies change each other's payments by no more than odd cents.
+- Where both kinds share, no depreciated-value policy pays less than it would with nothing released. With
+  no deductibles, the customer gets the most that the policies can pay.
+- If nothing is released, or every policy pays replacement cost, a release is the same as lower
+  depreciation. A clean-up allowance changes nobody's figure for any item.
+- The file is read and the statement is printed correctly. The tests run random files through the command,
+  and read the figures back. They do the same for a claim of 10,000 items, 8 policies and 50 revisions,
+  which takes about a second.
 
-- What a policy that has its order to itself pays, withholds and absorbs in each category is what a
-  plain model says, to the cent, however many orders come before it. Sharing policies settle what
-  reaches them as if it were the whole loss.
-- How much sharing policies pay and withhold, between the bounds above. With the same cover and no
-  limits, the customer bears just the smallest deductible. No more of a deductible is waived than
-  policies with smaller ones could pay of the loss that it comes out of.
-- The parts of a deductible, their spread and each insurer's share are in the proportions above, where
-  nothing forces a departure. Sharing leaves no more of a category over the limits than if each policy
-  paid what it would alone. A category's amounts are spread over its items by their values.
-- Listing policies or items differently changes no total by more than odd cents, with up to 7 policies.
-  Nor does renaming them or their categories, with up to two in each order.
-- An insurer that's held by its policy limit spreads its payment over the categories with loss left
-  over as it would alone, and a policy limit that can't be reached changes nothing.
-- Absorbed deductibles are spread by what was over the limits, where they all fit.
-- A policy that would pay nothing moves no money from one of the others to another, if the deductibles
-  are all equal, if its own is the largest, or if the others bear just one that's no larger.
-- Policies with no category in common, directly or through others, change each other's payments by no
-  more than odd cents.
-- Nothing is called over a limit while a policy of any order that covers it has room, or called not
-  covered if one covers it. So where a policy has no limits, none of its loss in a category is over a
-  limit or left for a later order. Whether it may absorb changes no figure.
-- If nothing is released, or every policy pays replacement cost, every figure is the same as with each
-  item's depreciation lowered by what's released.
-- Where both kinds share, no depreciated-value policy pays less than with nothing released. With no
-  limits and the same cover, it pays just the same. With no deductibles, the customer gets the most
-  that the policies can pay, and those policies take over the least that allows it.
-- A clean-up allowance changes nobody's figure for any item, and a claim with none has no rows for it.
-- Reading the file and printing the statement. Random files with revisions are run through the command,
-  and the figures in each statement are read back and checked. So are the payments for one claim of
-  10,000 items, 8 policies and 50 revisions, which takes about a second, with and without
-  replacements and allowances.
+## Working on the code
+
+Start at the top of [src/settlement.stet](src/settlement.stet), which has a map of the steps of a
+settlement. Most modules have their tests beside them, and the lemmas for the longer proofs are in
+src/proofs. A change has to pass both of these commands:
+
+    stet prove --thorough
+    stet test --thorough --scripts

@@ -27,7 +27,9 @@ fn expect_example(name: Str, options: Str = "") {
   })
 }
 
-test "the example is settled" with scenarios { expect_example("bakery") }
+test "the examples in README.md are settled" with scenarios {
+  expect_example(each("shop", "bakery"))
+}
 
 test "a shared category is divided by what each policy would pay for it alone" with scenarios {
   expect_example(each("sharing/limit-forces-a-handover", "sharing/different-deductibles"))
@@ -95,6 +97,11 @@ test "a later policy doesn't pay the deductible of one with no limits" with scen
 
 test "an item that releases nothing shows its part of what's over a limit" with scenarios {
   expect_example("replacement/over-limit-on-each-item")
+}
+
+// This records what the program does, which falls short of the rule in NOTES.md.
+test "the known limit is as README.md describes it" with scenarios {
+  expect_example("replacement/known-limit")
 }
 
 test "an earlier statement shows what was then held back" with scenarios {
