@@ -39,63 +39,38 @@ depreciated-value policy, and its loss is the depreciated value alone.
 
 ## Other rules
 
-### Settled by the owner
+These are the rules that neither SPEC.md nor README.md gives.
 
-- Overlapping cover is shared by what each policy would have paid alone (the independent liability
-  method), and not by the policies' limits.
-- Where policies share, the customer bears at least the smallest of their deductibles, but not always
-  their sum. Only a policy with a smaller deductible may pay part of a larger one.
-- The customer comes before strict proportion. A policy with room takes over part of a shared
-  category, if that frees the other to pay for something that only it covers.
-- A later policy never pays an earlier one's deductible, even an absorbed one. It covers only what's
-  over the earlier limits or outside the earlier cover, and takes its own deductible from that.
-- If a revision lowers a payment, that's shown as an overpayment by that insurer. It's not set against
-  what another insurer owes.
-- The proportions of sharing win, even if they change what a later policy pays.
-- A higher cost may lower the total that's paid, and that's shown as an overpayment.
+### Deductibles where policies share
+
 - Any overlap makes two deductibles one, even by a cent or through other policies.
-- What the customer bears under a policy that would pay nothing counts toward the others' deductible,
-  so such a policy can raise what they pay.
-- If absorbed deductibles of different sizes don't all fit, the smaller keeps its proportions, and the
-  larger absorbs what's left in its categories.
-- That a depreciated-value policy "pays what it would" with nothing released is about its total. It may
-  pay more in one category and less in another, before it's billed any more.
-- The clean-up allowance counts toward the policy limit. Each insurer's is on its own share, so sharing
-  can lower the customer's, and rule 5 is only about the items.
-
-### The clean-up allowance
-
-- It's the policy's percentage of all that the insurer pays for the items, rounded up to a cent. A
-  revision works it out again on the new total.
-- It belongs to no item or category, so no category limit holds it, and it bears no deductible.
-- The items come first under the policy limit, and the allowance gets no more than they leave. No other
-  insurer pays what's cut off. The statement still shows the policy's full rate.
-
-### Depreciation that's held back
-
-- The customer bears an item's depreciation until it's released. An item that a replacement-cost policy
-  covers releases what was spent above its depreciated value, up to its depreciation. That follows
-  later changes to its cost or depreciation.
-- What an earlier order pays, withholds or absorbs in a category comes out of its depreciated value
-  first. A later replacement-cost policy gets all that's left, and any other gets only the depreciated
-  value that's left.
-- Where both kinds share an order, a depreciated-value policy pays what it would if no released
-  depreciation reached that order. It pays more only where the customer would otherwise get less, by
-  taking over depreciated value from a sharer. The replacement-cost policies pay the rest.
-- Within a category, a depreciated-value policy's payment and deductible are spread over the items by
-  depreciated value. Everything else is spread by what's then left of each item, including its released
-  depreciation.
+- Only a policy with a smaller deductible may pay part of a larger one. Such policies waive no more of it
+  than they could pay of the loss that it comes out of, on top of what's paid elsewhere. That's the loss
+  that its policy covers, held to its category limits unless it absorbs, and likewise for overlapping
+  policies with deductibles as large.
+- Where several deductibles could explain the same unpaid loss, the statement puts it down to the
+  smallest. If the customer has to bear more than the smallest, each policy has the part that it leaves
+  unpaid, but sharing policies with equal deductibles still have equal parts.
+- **An absorbed deductible** is spread by what was over the limits in its categories before any was
+  absorbed. If those of one order don't all fit, the smaller keeps its proportions, and the larger absorbs
+  what's left in its categories. Equal ones are scaled down in proportion where they compete, and move to
+  their other categories if that lets more of them fit. Equal deductibles are withheld together in the same
+  way. Where something is withheld, but the customer bears no more than the smallest of the sharing
+  policies' deductibles, only loss that they couldn't pay even with no deductibles counts as absorbed.
+- **A policy that would pay nothing alone,** which the code calls *idle*, shares with nobody and has no
+  equal part. It only has what policies with smaller or equal deductibles don't withhold or absorb. Unpaid
+  loss in its cover is shown under it before a larger deductible. But it goes after them all if a smaller
+  one could absorb that loss, if it overlaps with a group that has its deductible, or if that group bears
+  just one smaller deductible. Of several with equal deductibles, those that a policy limit holds back share
+  the loss, and then the first listed shows what it can. What the customer bears under it, in the others'
+  cover, counts toward their deductible, so it can raise what they pay.
 
 ### Departing from the parts and proportions
 
-An insurer that's held by its policy limit spreads its payment over its categories as it would alone.
-What another takes over from it goes to its categories that are still unpaid, in those same
-proportions. If several could take over, each offers all that it can, and what isn't needed goes back
-in proportion. Where several at their limits compete for a category, they share what their deductibles
-leave of it, unless that would change what they pay or the deductible that the customer bears.
-
-Sharing departs from those in README.md only where a limit, or what an insurer would pay alone, forces
-it, or where the customer would otherwise get less. These are tried in turn:
+The parts and proportions in README.md hold even if they change what a later policy pays. Sharing departs
+from them only where a limit, or what an insurer would pay alone, forces it, or where the customer would
+otherwise get less. So a policy with room takes over part of a shared category, if that frees another to
+pay for something that only it covers. These are tried in turn:
 
 1. An insurer that can't pay its proportion hands the difference to those that can. It comes off its
    shared categories in proportion, and the others take it in their own proportions.
@@ -103,6 +78,12 @@ it, or where the customer would otherwise get less. These are tried in turn:
    full. It comes off the policy's other categories in proportion.
 3. Deductible moves to the policies that cover those categories. It comes off the other policies'
    parts in proportion.
+
+What's taken over from an insurer that's held by its policy limit goes to its categories that are still
+unpaid, in the proportions that it would pay alone. If several could take over, each offers all that it
+can, and what isn't needed goes back in proportion. Where several at their limits compete for a category,
+they share what their deductibles leave of it, unless that would change what they pay or the deductible
+that the customer bears.
 
 Where some of a category's loss is over the limits, an insurer that's at its policy limit doesn't take
 over any of it from one that isn't. Sharing never leaves more of a category over the limits than if
@@ -114,8 +95,9 @@ part, which takes three or more that share.
 ### Where both kinds share released depreciation
 
 The policies first share as any others do, each with its own loss. That sets what the customer gets,
-and the deductible. Each depreciated-value policy is then put back to what it would pay with nothing
-released, and these are tried in turn until the rest is paid:
+and the deductible. Each depreciated-value policy is then put back to what it would pay if no released
+depreciation reached that order. That's about its total, so it may pay more in one category and less in
+another before it's billed any more. These are tried in turn until the rest is paid:
 
 1. The replacement-cost policies divide it, in proportion to what each would pay for that category alone.
 2. The deductible moves to the categories that they can't pay in full.
@@ -139,29 +121,11 @@ of it is shown as over a limit, even if only a depreciated-value policy has room
 
 ### The rest
 
-- The customer's deductible is spread over the items in proportion to what would have been paid for
-  them, and an absorbed one in proportion to what's over the limits. So a revision can move the
-  shares of items that it doesn't name.
-- Where policies of one order each absorb a deductible, each is spread by what was over the limits in
-  its categories before any was absorbed, as far as they all fit. If they don't, a smaller deductible
-  goes first. Equal ones are scaled down in proportion where they compete, and move to their other
-  categories if that lets more of them fit. Equal deductibles are withheld together in the same way.
-- Where several deductibles could explain the same unpaid loss, the statement puts it down to the
-  smallest. If the customer has to bear more than the smallest, each policy has the part that it
-  leaves unpaid, but sharing policies with equal deductibles still have equal parts.
-- Policies with smaller deductibles waive no more of a larger one than they could pay of the loss that
-  it comes out of, on top of what's paid elsewhere. That's the loss that its policy covers, held to its
-  category limits unless it absorbs, and likewise for overlapping policies with deductibles as large.
-- A policy that would pay nothing alone shares with nobody, and has no equal part. It only has what
-  policies with smaller or equal deductibles don't withhold or absorb. Unpaid loss in its cover is shown
-  under it before a larger deductible. But it goes after them all if a smaller one could absorb that loss,
-  if it overlaps with a group that has its deductible, or if that group bears just one smaller deductible.
-  What the customer bears under it, in the others' cover, still counts toward their deductible. Of several
-  such policies with equal deductibles, those that a policy limit holds back share the loss, and then the
-  first listed shows what it can.
-- Where something is withheld, but the customer bears no more than the smallest of the sharing
-  policies' deductibles, only loss that they couldn't pay even with no deductibles counts as absorbed.
-- A higher cost can lower one insurer's share.
+- A deductible is spread over the items in proportion to what would have been paid for them, or if it's
+  absorbed, to what's over the limits. So a revision can move the shares of items that it doesn't name.
+- A higher cost can lower one insurer's share, and even the total that's paid.
+- Sharing can lower the clean-up allowance that the customer gets, so rule 5 is only about the items.
+  Where a policy limit cuts an allowance, the statement shows the policy's full rate.
 - An odd cent goes to the largest remainder, and in a tie to the item or policy that's listed first.
   Where policies share, that's only if no amount moves by more than 4 cents from what it is in the
   fixed order that README.md describes. Otherwise the whole claim is settled in that order. If odd cents
