@@ -4,14 +4,15 @@
 // hands those down through the steps below. Each takes care of one thing, calls the next, and
 // returns an account for each of its policies.
 //
-//   1. `listing.settle_however_listed` keeps the listing of the file from moving more than odd cents.
+//   1. `listing.settle_however_listed` sees that how things are listed moves only odd cents.
 //   2. `orders.settle_each_order` gives each order what the earlier ones leave.
 //   3. `linking.settle_each_set` splits an order into the sets of policies that damage links. In
 //      each set, twins.stet then evens out the policies that have the same terms.
-//   4. `kinds.settle_by_kind` picks the loss that counts, with or without what's released. Where both
-//      kinds of policy share a release, anchoring.stet divides the result again, and remainder.stet
-//      settles what that leaves.
-//   5. `ledger.settle_within_values` shares that loss, and takes the deductibles.
+//   4. `kinds.settle_by_kind` picks the loss that counts, with or without what's released. Where
+//      both kinds of policy share a release, anchoring.stet divides what step 5 finds again, and
+//      remainder.stet settles what that leaves.
+//   5. `ledger.settle_within_values` shares that loss, and takes the deductibles. The top of
+//      ledger.stet lists its own steps.
 //
 // Last, itemizing.stet spreads each category's amounts over its items.
 import ./account {

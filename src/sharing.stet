@@ -4,7 +4,7 @@
 // Each way in pays as much as can be paid. Choose one by what you know of who should pay what:
 //
 //   `share_by_weights`   How each policy should spread its budget over its categories.
-//   `share_spared_last`  That each should spread it as it would alone, with some loss left until last.
+//   `share_spared_last`  Which loss should wait until last. Each policy spreads as it would alone.
 //   `share_as_wanted`    What each policy should pay for each category, if that fits.
 //   `Shares.extended`    The same, on top of shares that you already have.
 //   `capacity`           Nothing, since you only need the total.
