@@ -285,16 +285,16 @@ anything. It isn't proved that none can fail, or that sharing always comes to an
 - Sharing policies divide their payments and deductibles as this page and NOTES.md say. A category's
   amounts are spread over its items by their values. Sharing is tested with up to 10 policies, and with
   tiny and huge amounts.
-- Nothing in a category is called over a limit while a policy that covers it has room, or called not
-  covered if one covers it.
+- Nothing in a category is called over a limit while a policy that covers it could still pay, or called
+  not covered if one covers it.
 - Listing the policies or items differently moves only odd cents, which is tested with up to 7 policies.
   So does renaming them, with up to two in each order.
 - A limit that can't be reached changes nothing, and nor does letting a policy with no limits absorb.
   Unrelated policies change each other's payments by no more than odd cents.
 - Where both kinds share, no depreciated-value policy pays less than it would with nothing released. With
   no deductibles, the customer gets the most that the policies can pay.
-- If nothing is released, or every policy pays replacement cost, a release is the same as lower
-  depreciation. A clean-up allowance changes nobody's figure for any item.
+- With nothing released, a policy's kind changes no figure. If every policy pays replacement cost, a
+  release is the same as lower depreciation. A clean-up allowance changes nobody's figure for any item.
 - The file is read and the statement is printed correctly. The tests run random files through the command,
   and read the figures back. They do the same for a claim of 10,000 items, 8 policies and 50 revisions,
   which takes about a second.
