@@ -25,6 +25,8 @@ pub fn prorate(wanted: Cents, amounts: [Cents]) -> List<Cents> {
     }
   }
 
+  if wanted == 0 { return List.filled(amounts.size, Cents(0)) }
+
   // Several insurers' offers can add up to more than an Int holds.
   if amounts.sum(amount => i128(amount)) <= wanted { return copy amounts }
 
